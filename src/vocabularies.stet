@@ -1,0 +1,167 @@
+// The caller's words and links, checked and indexed.
+
+import ./words { Word }
+
+// Lets `to` follow `from` in a line, in any of their pronunciations. Among the links that can still
+// complete a line, each is taken in proportion to its weight.
+pub data Link { from: Text, to: Text, weight: F64 = 1.0 }
+
+// A position in a vocabulary's words.
+pub type WordId = Size
+
+// A word that may come next. The pronunciations that one link leads to are listed together, and
+// have the same `group`, so that they can share its weight.
+pub data Step { word: WordId, group: Size, weight: F64 }
+
+pub type Vocabulary {
+  pub readonly words: List<Word>,
+  pub readonly links: ProofOnly<List<Link>>,
+  pronunciations: Map<Text, List<WordId>>,
+  openers: List<Step>,
+  followers: List<List<Step>>,
+}
+  claim every word in @words { word.stresses.size > 0 }
+  claim indexes(@pronunciations, @words)
+  claim lists_openers(@openers, @words)
+  claim lists_followers(@followers, @words, @links)
+
+pub type VocabularyError =
+  | blank_text(Word)
+  | no_syllables(Word)
+  | blank_rhyme_key(Word)
+  | unknown_word(Text)
+  | bad_weight(Link)
+
+VocabularyError is Shown {
+  fn text(self) -> Text {
+    match self {
+      :blank_text(_) => "a word is blank"
+      :no_syllables(word) => "\"{word.text}\" has no syllables"
+      :blank_rhyme_key(word) => "\"{word.text}\" has a blank rhyme key"
+      :unknown_word(text) => "\"{text}\" is in a link, but isn't among the words"
+      :bad_weight(link) => "the link \"{link.from} {link.to}\" needs a finite weight above 0"
+    }
+  }
+}
+
+// Indexes words and links once, for any number of verses. To give a word several pronunciations,
+// list it once for each.
+pub fn Vocabulary.new(take words: List<Word>, links: [Link]) -> Vocabulary fails VocabularyError {
+  claim if succeeds { result.words == old words and identical(result.links, links) }
+
+  for word in words {
+    if word.text.is_blank() { fail :blank_text(word) }
+    if word.stresses.is_empty() { fail :no_syllables(word) }
+
+    // Otherwise all the words whose keys were left blank would rhyme with each other.
+    if word.rhyme_key is some(key) and key.is_blank() { fail :blank_rhyme_key(word) }
+  }
+
+  pronunciations = index_by_text(words)
+  openers = find_openers(words, pronunciations)
+  followers = find_followers(words, pronunciations, links)
+  Vocabulary { words, links: proof_only(links), pronunciations, openers, followers }
+}
+
+fn index_by_text(words: [Word]) -> Map<Text, List<WordId>> {
+  claim indexes(result, words)
+
+  var pronunciations = Map<Text, List<WordId>>()
+  for id, word in words {
+    invariant indexes(pronunciations, words[..id])
+
+    pronunciations.get_or_insert(word.text, []).push(id)
+  }
+
+  pronunciations
+}
+
+fn find_openers(words: [Word], pronunciations: Map<Text, List<WordId>>) -> List<Step> {
+  proved require indexes(pronunciations, words)
+  claim lists_openers(result, words)
+
+  var openers = List<Step>()
+  for id, word in words {
+    if word.can_start_line {
+      openers.push(Step { word: id, group: pronunciations[word.text][0], weight: 1.0 })
+    }
+  }
+
+  openers.sort_by_int(step => step.group)
+  openers
+}
+
+fn find_followers(
+  words: [Word],
+  pronunciations: Map<Text, List<WordId>>,
+  links: [Link],
+) -> List<List<Step>> fails VocabularyError {
+  proved require indexes(pronunciations, words)
+  claim if succeeds { lists_followers(result, words, links) }
+
+  var followers = List.filled(words.size, List<Step>())
+  for group, link in links {
+    invariant lists_followers(followers, words, links[..group])
+
+    if not (link.weight > 0.0 and link.weight.is_finite()) { fail :bad_weight(link) }
+    sources = pronunciations.get(link.from) else fail :unknown_word(link.from)
+    targets = pronunciations.get(link.to) else fail :unknown_word(link.to)
+    steps = targets.map(word => Step { word, group, weight: link.weight })
+    add_steps(edit followers, sources, steps)
+  }
+
+  followers
+}
+
+fn add_steps(edit followers: List<List<Step>>, sources: [WordId], steps: [Step]) {
+  claim followers.size == (old followers).size
+  claim every from in 0..followers.size {
+    every to: Int {
+      leads_to(followers[from], to)
+        == (leads_to((old followers)[from], to) or (sources.has(from) and leads_to(steps, to)))
+    }
+  }
+
+  for source in sources { followers[source].extend(steps) }
+}
+
+// Returns the words that may follow `previous`, or if that's none, the ones that may start a line.
+internal fn Vocabulary.steps_after(self, previous: WordId?) -> [Step] {
+  if previous is some(id) { @followers[id] } else { @openers }
+}
+
+// Returns each pronunciation of a word, and nothing for a word that isn't in the vocabulary.
+internal fn Vocabulary.ids_of(self, text: Str) -> [WordId] {
+  if @pronunciations.get(text) is some(ids) { ids } else { [] }
+}
+
+pub spec fn is_linked(links: [Link], from: Word, to: Word) -> Bool {
+  any link in links { link.from == from.text and link.to == to.text }
+}
+
+pub spec fn leads_to(steps: [Step], id: Int) -> Bool {
+  any step in steps { step.word == id }
+}
+
+spec fn indexes(pronunciations: Map<Text, List<WordId>>, words: [Word]) -> Bool {
+  (every id, word in words {
+    pronunciations.get(word.text) is some(ids) and any each in ids { each == id }
+  })
+    and every text, ids in pronunciations {
+      every id in ids { id < words.size and words[id].text == text }
+    }
+}
+
+spec fn lists_openers(openers: [Step], words: [Word]) -> Bool {
+  every id: Int {
+    leads_to(openers, id) == (0 <= id < words.size and words[id].can_start_line)
+  }
+}
+
+spec fn lists_followers(followers: [List<Step>], words: [Word], links: [Link]) -> Bool {
+  followers.size == words.size and every from, steps in followers {
+    every to: Int {
+      leads_to(steps, to) == (0 <= to < words.size and is_linked(links, words[from], words[to]))
+    }
+  }
+}

@@ -1,0 +1,35 @@
+fn words() -> List<Word> {
+  [Word("fire", "/"), Word("burns", "/", can_start_line: false), Word("fire", "/x")]
+}
+
+test "a link joins every pronunciation of its words, in one direction" {
+  vocabulary = Vocabulary(words(), [Link { from: "fire", to: "burns" }])
+  expect vocabulary.steps_after(each(0, 2)).map(step => step.word) == [1]
+  expect vocabulary.steps_after(1).is_empty()
+}
+
+test "a line may start with any word that allows it" {
+  expect Vocabulary(words(), []).steps_after(none).map(step => step.word) == [0, 2]
+}
+
+test "a word is found by its exact text" {
+  vocabulary = Vocabulary(words(), [])
+  expect vocabulary.ids_of("fire") == [0, 2]
+  expect vocabulary.ids_of("Fire").is_empty()
+}
+
+test "a word with something missing is refused" {
+  expect Vocabulary([Word(" ", "/")], []) fails :blank_text(_)
+  expect Vocabulary([Word("hm", "")], []) fails :no_syllables(_)
+  expect Vocabulary([Word("sea", "/", "")], []) fails :blank_rhyme_key(_)
+}
+
+test "a link to or from an unknown word is refused" {
+  link = each(Link { from: "fire", to: "ice" }, Link { from: "ice", to: "fire" })
+  expect Vocabulary(words(), [link]) fails :unknown_word("ice")
+}
+
+test "a weight has to be finite and above 0" {
+  weight = each(0.0, -1.0, F64.infinity(), 0.0 / 0.0)
+  expect Vocabulary(words(), [Link { from: "fire", to: "burns", weight }]) fails :bad_weight(_)
+}

@@ -1,0 +1,12 @@
+test "a pattern gives a stress for each syllable" {
+  expect Word("river", "/x", "iver")
+    == Word { text: "river", stresses: [:stressed, :unstressed], rhyme_key: "iver" }
+}
+
+test "a word's pattern has only the two marks" {
+  expect Word("river", "/?") fails UnknownMark { pattern: "/?", mark: '?' }
+}
+
+test "a word's pattern reads back as its stresses" (word: Word) {
+  expect Word(word.text, word.pattern()).stresses == word.stresses
+}
