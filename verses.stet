@@ -2,6 +2,8 @@
 
 pub module
 
+import ./src/forms
+import ./src/lines
 import ./src/vocabularies
 import ./src/words
 
@@ -11,3 +13,6 @@ pub type UnknownMark = words.UnknownMark
 pub type Link = vocabularies.Link
 pub type Vocabulary = vocabularies.Vocabulary
 pub type VocabularyError = vocabularies.VocabularyError
+pub type Beat = forms.Beat
+pub type LineForm = forms.LineForm
+pub type Line = lines.Line

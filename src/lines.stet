@@ -1,0 +1,29 @@
+// A written line, and the ways to show it.
+
+import unicode
+import ./words { Stress, Word }
+
+// Each word is in the pronunciation that makes the line scan.
+pub data Line { words: List<Word> }
+
+pub Line is Shown {
+  fn text(self) -> Text { @words.map(word => word.text).join(" ") }
+}
+
+// Returns the stress of each of the line's syllables.
+pub fn Line.stresses(self) -> List<Stress> { @words.flat_map(word => word.stresses) }
+
+// Returns two rows for a fixed-width font, with each word's stresses above it:
+//
+//     x   /x    /
+//     the river runs
+pub fn Line.marked(self) -> Text {
+  var marks = List<Text>(), texts = List<Text>()
+  for word in @words {
+    width = max(unicode.display_width(word.text), word.stresses.size)
+    marks.push(unicode.pad_end(word.pattern(), width))
+    texts.push(unicode.pad_end(word.text, width))
+  }
+
+  "{marks.join(" ").trim_end()}\n{texts.join(" ").trim_end()}"
+}
