@@ -1,0 +1,42 @@
+// What a good line is, in the words of SPEC.md. The claims are written in these terms, which call
+// none of the code that they judge.
+
+import ./forms { Beat, LineForm }
+import ./vocabularies { Vocabulary, is_linked }
+import ./words { Stress, Word }
+
+pub spec fn is_good_line(vocabulary: Vocabulary, form: LineForm, words: [Word]) -> Bool {
+  words.size > 0
+    and is_phrase(vocabulary, words)
+    and words[words.size - 1].can_end_line
+    and fills(form, words)
+}
+
+// Every word is the caller's, the first may start a line, and every neighboring pair is a link.
+pub spec fn is_phrase(vocabulary: Vocabulary, words: [Word]) -> Bool {
+  (every word in words { vocabulary.words.has(word) })
+    and (words.size == 0 or words[0].can_start_line)
+    and every i in 1..words.size { is_linked(vocabulary.links, words[i - 1], words[i]) }
+}
+
+// The words have exactly the syllables and stresses that the form asks for.
+pub spec fn fills(form: LineForm, words: [Word]) -> Bool {
+  syllables_before(words, words.size) == form.meter.size
+    and every i, word in words { scans_at(form.meter, word, syllables_before(words, i)) }
+}
+
+pub spec fn scans_at(meter: [Beat], word: Word, at: Int) -> Bool {
+  0 <= at <= meter.size - word.stresses.size
+    and every i, stress in word.stresses { not clashes(meter[at + i], stress) }
+}
+
+spec fn clashes(beat: Beat, stress: Stress) -> Bool {
+  (beat is :stressed and stress is :unstressed) or (beat is :unstressed and stress is :stressed)
+}
+
+// The number of syllables in the first `count` words.
+pub spec fn syllables_before(words: [Word], count: Int) -> Int {
+  require 0 <= count <= words.size
+
+  words[..count].sum(word => word.stresses.size)
+}

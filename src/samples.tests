@@ -1,0 +1,20 @@
+// Short ways for tests to write their inputs.
+
+import ./vocabularies { Link, Vocabulary }
+import ./words { Word }
+
+// Reads words such as "the:x sea:/:ee", and links such as "the>sea the>sky*3".
+pub fn vocabulary_of(words: Str, links: Str = "") -> Vocabulary {
+  Vocabulary(words.words().map(word_of), links.words().map(link_of))
+}
+
+fn word_of(entry: Str) -> Word {
+  parts = entry.split(':').list()
+  Word(parts[0], parts[1], parts.get(2))
+}
+
+fn link_of(entry: Str) -> Link {
+  (pair, weight) = entry.cut('*')
+  ends = pair.split('>').list()
+  Link { from: ends[0], to: ends[1], weight: (weight else "1").to_float() else panic("bad weight") }
+}
