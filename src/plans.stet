@@ -1,8 +1,9 @@
 // Works backward from the end of a line, to find which choices can still complete it.
 
 import ./forms { LineForm }
-import ./rules { scans_at }
-import ./vocabularies { Step, Vocabulary, WordId, is_linked, leads_to }
+import ./rules { is_good_line, scans_at, syllables_before }
+import ./vocabularies { Step, Vocabulary, WordId, is_linked }
+import ./words { Word }
 
 pub type Plan {
   pub readonly vocabulary: read Vocabulary,
@@ -36,11 +37,38 @@ pub fn Plan.new(vocabulary: Vocabulary, form: LineForm, is_ending: [Bool]) -> Pl
 
 // Returns the words that may come at syllable `at`, after `previous`, without stranding the line.
 pub fn Plan.choices(self, previous: WordId?, at: Size) -> List<Step> {
+  require at < @form.meter.size
+  claim (result.size > 0) == @can_go_on(previous, at)
+  claim every step in result { @is_safe_choice(previous, at, step.word) }
+
   @vocabulary.steps_after(previous).filter(step => @viable[at][step.word])
 }
 
 pub fn Plan.has_line(self) -> Bool {
-  @form.meter.size > 0 and @vocabulary.steps_after(none).any(step => @viable[0][step.word])
+  claim result == @can_go_on(none, 0)
+
+  @form.meter.size > 0 and @choices(none, 0).size > 0
+}
+
+// A line that has reached syllable `at` is either complete, or has a viable next word.
+pub spec fn Plan.can_go_on(self, previous: WordId?, at: Int) -> Bool {
+  if at == @form.meter.size {
+    previous is some(id)
+      and id < @is_ending.size
+      and @is_ending[id]
+      and @vocabulary.words[id].can_end_line
+  } else {
+    0 <= at < @form.meter.size and any id in 0..@vocabulary.words.size {
+      @viable[at][id] and @vocabulary.may_follow(previous, id)
+    }
+  }
+}
+
+// The word is allowed here, and the line can go on after it.
+pub spec fn Plan.is_safe_choice(self, previous: WordId?, at: Int, id: WordId) -> Bool {
+  @vocabulary.may_follow(previous, id)
+    and scans_at(@form.meter, @vocabulary.words[id], at)
+    and @can_go_on(id, at + @vocabulary.words[id].stresses.size)
 }
 
 // From syllable `first` on, the table says exactly which words can lead to the end of the line.
@@ -69,4 +97,27 @@ spec fn is_planned_from(
             })
       }
     }
+}
+
+// A plan that allows every ending overlooks no good line.
+pub proof fn overlooks_nothing(plan: Plan, words: [Word]) {
+  require every is_allowed in plan.is_ending { is_allowed }
+  require is_good_line(plan.vocabulary, plan.form, words)
+  claim plan.can_go_on(none, 0)
+
+  is_viable_from(plan, words, 0)
+}
+
+proof fn is_viable_from(plan: Plan, words: [Word], i: Int) {
+  require every is_allowed in plan.is_ending { is_allowed }
+  require is_good_line(plan.vocabulary, plan.form, words), 0 <= i < words.size
+  claim every id, word in plan.vocabulary.words {
+    if word == words[i] { plan.viable[syllables_before(words, i)][id] }
+  }
+
+  decreases words.size - i
+
+  prove syllables_before(words, i + 1) == syllables_before(words, i) + words[i].stresses.size
+
+  if i + 1 < words.size { is_viable_from(plan, words, i + 1) }
 }

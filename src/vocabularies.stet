@@ -127,6 +127,8 @@ fn add_steps(edit followers: List<List<Step>>, sources: [WordId], steps: [Step])
 
 // Returns the words that may follow `previous`, or if that's none, the ones that may start a line.
 internal fn Vocabulary.steps_after(self, previous: WordId?) -> [Step] {
+  claim every id: Int { leads_to(result, id) == @may_follow(previous, id) }
+
   if previous is some(id) { @followers[id] } else { @openers }
 }
 
@@ -135,11 +137,17 @@ internal fn Vocabulary.ids_of(self, text: Str) -> [WordId] {
   if @pronunciations.get(text) is some(ids) { ids } else { [] }
 }
 
+internal spec fn Vocabulary.may_follow(self, previous: WordId?, id: Int) -> Bool {
+  if not 0 <= id < @words.size { return false }
+  from = previous else return @words[id].can_start_line
+  from < @words.size and is_linked(@links, @words[from], @words[id])
+}
+
 pub spec fn is_linked(links: [Link], from: Word, to: Word) -> Bool {
   any link in links { link.from == from.text and link.to == to.text }
 }
 
-pub spec fn leads_to(steps: [Step], id: Int) -> Bool {
+spec fn leads_to(steps: [Step], id: Int) -> Bool {
   any step in steps { step.word == id }
 }
 

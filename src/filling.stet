@@ -1,0 +1,43 @@
+// Finds out whether a line can be filled, and says why not.
+
+import ./forms { LineForm }
+import ./plans { Plan, overlooks_nothing }
+import ./rules { is_good_line }
+import ./vocabularies { Vocabulary }
+import ./words { Word }
+
+// Names the line that stopped a verse. `index` counts from 0, and the message counts from 1.
+pub data LineError { index: Size, reason: Reason }
+
+pub type Reason = no_syllables | no_words_fit
+
+LineError is Shown {
+  fn text(self) -> Text {
+    problem: Text = match @reason {
+      :no_syllables => "has no syllables"
+      :no_words_fit => "can't be filled, since no chain of linked words fits it"
+    }
+
+    "line {@index + 1} {problem}"
+  }
+}
+
+// Returns why a line can't be filled even if it needn't rhyme, or none if it can.
+pub fn find_obstacle(vocabulary: Vocabulary, form: LineForm) -> Reason? {
+  claim if result is not none { is_unfillable(vocabulary, form) }
+
+  if form.meter.is_empty() { return :no_syllables }
+
+  is_ending = List.filled(vocabulary.words.size, true)
+  plan = Plan(vocabulary, form, is_ending)
+  if plan.has_line() { return none }
+  prove every words: [Word] { not is_good_line(vocabulary, form, words) } by {
+    if is_good_line(vocabulary, form, words) { overlooks_nothing(plan, words) }
+  }
+
+  :no_words_fit
+}
+
+pub spec fn is_unfillable(vocabulary: Vocabulary, form: LineForm) -> Bool {
+  every words: [Word] { not is_good_line(vocabulary, form, words) }
+}

@@ -1,0 +1,37 @@
+// Grows a line forward, a word at a time, by the choices that its plan leaves open.
+
+import ./chance { Fraction, pick }
+import ./lines { Line }
+import ./plans { Plan }
+import ./rules { is_good_line, is_phrase, scans_at, syllables_before }
+import ./vocabularies { WordId }
+import ./words { Word }
+
+// Draws one number for each word, and never has to take a word back.
+pub fn grow(plan: Plan, draw: fn() -> Fraction) -> Line {
+  proved require plan.can_go_on(none, 0)
+  claim is_good_line(plan.vocabulary, plan.form, result.words)
+
+  var words = List<Word>(), previous: WordId? = none, at: Size = 0
+  while at < plan.form.meter.size {
+    invariant at == syllables_before(words, words.size)
+    invariant is_phrase(plan.vocabulary, words)
+    invariant every i, word in words { scans_at(plan.form.meter, word, syllables_before(words, i)) }
+    invariant if previous is some(id) {
+      id < plan.vocabulary.words.size and words.last() == plan.vocabulary.words[id]
+    } else {
+      words.is_empty()
+    }
+
+    invariant plan.can_go_on(previous, at)
+    decreases plan.form.meter.size - at
+
+    id = pick(plan.choices(previous, at), draw()).word
+    word = plan.vocabulary.words[id]
+    words.push(word)
+    previous = id
+    at += word.stresses.size
+  }
+
+  Line { words }
+}

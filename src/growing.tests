@@ -1,0 +1,35 @@
+import ./forms { LineForm }
+import ./samples { vocabulary_of }
+
+test "a heavy link into a dead end is never taken" (number: Fraction) {
+  vocabulary = vocabulary_of(
+    "the:x sky:/ is:x sea:/ returns:x/",
+    "the>sky*1e300 sky>is the>sea*1e-300 sea>returns",
+  )
+  expect grow(Plan(vocabulary, LineForm("x/x/"), [true; 5]), () => number).text()
+    == "the sea returns"
+}
+
+test "each word takes one number, which chooses by weight" {
+  vocabulary = vocabulary_of("the:x sea:/ sky:/", "the>sea*3 the>sky")
+  (second, expected) = each((0.74, "the sea"), (0.76, "the sky"))
+  var numbers: List<F64> = [second, 0.0]
+  line = grow(
+    Plan(vocabulary, LineForm("x/"), [true; 3]),
+    () => numbers.pop() else panic("a third draw"),
+  )
+  expect line.text() == expected and numbers.is_empty()
+}
+
+test "a word follows itself if it's linked to itself" {
+  vocabulary = vocabulary_of("la:/", "la>la")
+  expect grow(Plan(vocabulary, LineForm("???"), [true]), () => 0.5).text() == "la la la"
+}
+
+test "a word is said in the way that scans" (number: Fraction) {
+  vocabulary = vocabulary_of("the:x fire:/ fire:/x burns:/", "the>fire fire>burns")
+  pattern = each("x//", "x/x/")
+  line = grow(Plan(vocabulary, LineForm(pattern), [true; 4]), () => number)
+  expect line.text() == "the fire burns"
+  expect line.words.map(word => word.pattern()).join("") == pattern
+}
