@@ -19,6 +19,8 @@ pub type Link = vocabularies.Link
 pub type Vocabulary = vocabularies.Vocabulary
 pub type VocabularyError = vocabularies.VocabularyError
 pub type Beat = forms.Beat
+pub type Place = forms.Place
+pub type FixedWord = forms.FixedWord
 pub type LineForm = forms.LineForm
 pub type Line = lines.Line
 pub type Fraction = chance.Fraction

@@ -9,12 +9,14 @@ import ./words { Word }
 // Names the line that stopped a verse. `index` counts from 0, and the message counts from 1.
 pub data LineError { index: Size, reason: Reason }
 
-pub type Reason = no_syllables | no_words_fit
+pub type Reason = no_syllables | unknown_fixed_word(Text) | fixed_word_past_end(Text) | no_words_fit
 
 LineError is Shown {
   fn text(self) -> Text {
     problem: Text = match @reason {
       :no_syllables => "has no syllables"
+      :unknown_fixed_word(text) => "has the fixed word \"{text}\", which isn't in the vocabulary"
+      :fixed_word_past_end(text) => "ends before the place of its fixed word \"{text}\""
       :no_words_fit => "can't be filled, since no chain of linked words fits it"
     }
 
@@ -27,6 +29,12 @@ pub fn find_obstacle(vocabulary: Vocabulary, form: LineForm) -> Reason? {
   claim if result is not none { is_unfillable(vocabulary, form) }
 
   if form.meter.is_empty() { return :no_syllables }
+  for fixed in form.fixed {
+    if not vocabulary.has(fixed.text) { return :unknown_fixed_word(fixed.text) }
+    if fixed.place is :starts_at(place) and place >= form.meter.size {
+      return :fixed_word_past_end(fixed.text)
+    }
+  }
 
   is_ending = List.filled(vocabulary.words.size, true)
   plan = Plan(vocabulary, form, is_ending)

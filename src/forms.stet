@@ -1,5 +1,6 @@
 // What the caller asks of each line. A verse's form is a list of these.
 
+import ./fitting { fits_at }
 import ./words { Stress, UnknownMark, Word }
 
 // What a meter asks of one syllable.
@@ -9,24 +10,40 @@ pub table Beat | mark: Char {
   either       | '?'
 }
 
+// Syllables count from 0, so `:starts_at(0)` is the line's first word.
+pub type Place = starts_at(Size) | last
+
+// A word of the vocabulary that has to stand at one place. It scans and is linked like any other.
+pub data FixedWord { text: Text, place: Place }
+
 pub data LineForm {
   meter: List<Beat>,  // There's one beat for each syllable.
+  fixed: List<FixedWord> = [],
 }
 
 // Makes a line's form from a pattern that has `/` for each stressed syllable, `x` for each
 // unstressed one and `?` for each that may be either. So "?????" is any five syllables.
-pub fn LineForm.new(pattern: Str) -> LineForm fails UnknownMark {
+pub fn LineForm.new(pattern: Str, take fixed: List<FixedWord> = []) -> LineForm fails UnknownMark {
   meter = pattern.char_list().map(mark => {
     Beat.all.first_where(beat => beat.mark == mark) else fail UnknownMark { pattern, mark }
   })
 
-  LineForm { meter }
+  LineForm { meter, fixed }
 }
 
 // Whether a word may begin at syllable `at`, whatever its neighbors are.
 internal fn LineForm.admits(self, word: Word, at: Size) -> Bool {
-  at + word.stresses.size <= @meter.size
-    and every i, stress in word.stresses { suits(@meter[at + i], stress) }
+  claim if word.stresses.size > 0 { result == fits_at(self, word, at) }
+
+  end = at + word.stresses.size
+  end <= @meter.size
+    and (every i, stress in word.stresses { suits(@meter[at + i], stress) })
+    and @fixed.all(fixed => match fixed.place {
+      // A word may not run over a fixed word's place, and the line may not end before it.
+      :starts_at(place) if place > at => end <= place and end < @meter.size
+      :starts_at(place) => place < at or word.text == fixed.text
+      :last => end < @meter.size or word.text == fixed.text
+    })
 }
 
 table suits(beat: Beat, stress: Stress) -> Bool {

@@ -1,9 +1,10 @@
 // Grows a line forward, a word at a time, by the choices that its plan leaves open.
 
 import ./chance { Fraction, pick }
+import ./fitting { fits_at, fitting_line_keeps }
 import ./lines { Line }
 import ./plans { Plan }
-import ./rules { is_good_line, is_phrase, scans_at, syllables_before }
+import ./rules { is_good_line, is_phrase, keeps, syllables_before }
 import ./vocabularies { WordId }
 import ./words { Word }
 
@@ -16,7 +17,7 @@ pub fn grow(plan: Plan, draw: fn() -> Fraction) -> Line {
   while at < plan.form.meter.size {
     invariant at == syllables_before(words, words.size)
     invariant is_phrase(plan.vocabulary, words)
-    invariant every i, word in words { scans_at(plan.form.meter, word, syllables_before(words, i)) }
+    invariant every i, word in words { fits_at(plan.form, word, syllables_before(words, i)) }
     invariant if previous is some(id) {
       id < plan.vocabulary.words.size and words.last() == plan.vocabulary.words[id]
     } else {
@@ -31,6 +32,10 @@ pub fn grow(plan: Plan, draw: fn() -> Fraction) -> Line {
     words.push(word)
     previous = id
     at += word.stresses.size
+  }
+
+  prove every fixed in plan.form.fixed { keeps(words, fixed) } by {
+    fitting_line_keeps(plan.form, words, fixed)
   }
 
   Line { words }

@@ -1,7 +1,8 @@
 // Works backward from the end of a line, to find which choices can still complete it.
 
+import ./fitting { fits_at, good_line_fits }
 import ./forms { LineForm }
-import ./rules { is_good_line, scans_at, syllables_before }
+import ./rules { is_good_line, syllables_before }
 import ./vocabularies { Step, Vocabulary, WordId, is_linked }
 import ./words { Word }
 
@@ -67,7 +68,7 @@ pub spec fn Plan.can_go_on(self, previous: WordId?, at: Int) -> Bool {
 // The word is allowed here, and the line can go on after it.
 pub spec fn Plan.is_safe_choice(self, previous: WordId?, at: Int, id: WordId) -> Bool {
   @vocabulary.may_follow(previous, id)
-    and scans_at(@form.meter, @vocabulary.words[id], at)
+    and fits_at(@form, @vocabulary.words[id], at)
     and @can_go_on(id, at + @vocabulary.words[id].stresses.size)
 }
 
@@ -87,7 +88,7 @@ spec fn is_planned_from(
       every id, word in vocabulary.words {
         end = at + word.stresses.size
         viable[at][id]
-          == (scans_at(form.meter, word, at)
+          == (fits_at(form, word, at)
             and if end == form.meter.size {
               word.can_end_line and is_ending[id]
             } else {
@@ -117,6 +118,7 @@ proof fn is_viable_from(plan: Plan, words: [Word], i: Int) {
 
   decreases words.size - i
 
+  good_line_fits(plan.form, words, i)
   prove syllables_before(words, i + 1) == syllables_before(words, i) + words[i].stresses.size
 
   if i + 1 < words.size { is_viable_from(plan, words, i + 1) }

@@ -1,7 +1,7 @@
 // What a good line is, in the words of SPEC.md. The claims are written in these terms, which call
 // none of the code that they judge.
 
-import ./forms { Beat, LineForm }
+import ./forms { Beat, FixedWord, LineForm }
 import ./vocabularies { Vocabulary, is_linked }
 import ./words { Stress, Word }
 
@@ -9,7 +9,8 @@ pub spec fn is_good_line(vocabulary: Vocabulary, form: LineForm, words: [Word]) 
   words.size > 0
     and is_phrase(vocabulary, words)
     and words[words.size - 1].can_end_line
-    and fills(form, words)
+    and scans(form.meter, words)
+    and every fixed in form.fixed { keeps(words, fixed) }
 }
 
 // Every word is the caller's, the first may start a line, and every neighboring pair is a link.
@@ -19,10 +20,10 @@ pub spec fn is_phrase(vocabulary: Vocabulary, words: [Word]) -> Bool {
     and every i in 1..words.size { is_linked(vocabulary.links, words[i - 1], words[i]) }
 }
 
-// The words have exactly the syllables and stresses that the form asks for.
-pub spec fn fills(form: LineForm, words: [Word]) -> Bool {
-  syllables_before(words, words.size) == form.meter.size
-    and every i, word in words { scans_at(form.meter, word, syllables_before(words, i)) }
+// The words have exactly the syllables and stresses that the meter asks for.
+pub spec fn scans(meter: [Beat], words: [Word]) -> Bool {
+  syllables_before(words, words.size) == meter.size
+    and every i, word in words { scans_at(meter, word, syllables_before(words, i)) }
 }
 
 pub spec fn scans_at(meter: [Beat], word: Word, at: Int) -> Bool {
@@ -32,6 +33,16 @@ pub spec fn scans_at(meter: [Beat], word: Word, at: Int) -> Bool {
 
 spec fn clashes(beat: Beat, stress: Stress) -> Bool {
   (beat is :stressed and stress is :unstressed) or (beat is :unstressed and stress is :stressed)
+}
+
+// The fixed word stands where it was put.
+pub spec fn keeps(words: [Word], fixed: FixedWord) -> Bool {
+  match fixed.place {
+    :starts_at(place) => any i, word in words {
+      word.text == fixed.text and syllables_before(words, i) == place
+    }
+    :last => words.size > 0 and words[words.size - 1].text == fixed.text
+  }
 }
 
 // The number of syllables in the first `count` words.

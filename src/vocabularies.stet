@@ -132,9 +132,13 @@ internal fn Vocabulary.steps_after(self, previous: WordId?) -> [Step] {
   if previous is some(id) { @followers[id] } else { @openers }
 }
 
-// Returns each pronunciation of a word, and nothing for a word that isn't in the vocabulary.
-internal fn Vocabulary.ids_of(self, text: Str) -> [WordId] {
-  if @pronunciations.get(text) is some(ids) { ids } else { [] }
+// Whether some word has exactly this text.
+pub fn Vocabulary.has(self, text: Str) -> Bool {
+  claim if not result {
+    every word in @words { word.text != text }
+  }
+
+  @pronunciations.has(text)
 }
 
 internal spec fn Vocabulary.may_follow(self, previous: WordId?, id: Int) -> Bool {

@@ -14,8 +14,8 @@ test "a line may start with any word that allows it" {
 
 test "a word is found by its exact text" {
   vocabulary = Vocabulary(words(), [])
-  expect vocabulary.ids_of("fire") == [0, 2]
-  expect vocabulary.ids_of("Fire").is_empty()
+  expect vocabulary.has("fire") and vocabulary.pronunciations["fire"] == [0, 2]
+  expect not vocabulary.has("Fire")
 }
 
 test "a word with something missing is refused" {
