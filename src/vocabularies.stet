@@ -16,6 +16,7 @@ pub data Step { word: WordId, group: Size, weight: F64 }
 pub type Vocabulary {
   pub readonly words: List<Word>,
   pub readonly links: ProofOnly<List<Link>>,
+  internal readonly rhyme_families: List<List<WordId>>,  // The words of each rhyme key.
   pronunciations: Map<Text, List<WordId>>,
   openers: List<Step>,
   followers: List<List<Step>>,
@@ -60,7 +61,17 @@ pub fn Vocabulary.new(take words: List<Word>, links: [Link]) -> Vocabulary fails
   pronunciations = index_by_text(words)
   openers = find_openers(words, pronunciations)
   followers = find_followers(words, pronunciations, links)
-  Vocabulary { words, links: proof_only(links), pronunciations, openers, followers }
+  rhyme_families = find_rhyme_families(words)
+  Vocabulary { words, links: proof_only(links), rhyme_families, pronunciations, openers, followers }
+}
+
+fn find_rhyme_families(words: [Word]) -> List<List<WordId>> {
+  var families = Map<Text, List<WordId>>()
+  for id, word in words {
+    if word.rhyme_key is some(key) { families.get_or_insert(key, []).push(id) }
+  }
+
+  families.values()
 }
 
 fn index_by_text(words: [Word]) -> Map<Text, List<WordId>> {

@@ -1,0 +1,66 @@
+// Looks ahead across lines, so that no line takes an ending that would strand one it rhymes with.
+
+import ./forms { LineForm }
+import ./matching { needed_words }
+import ./vocabularies { Vocabulary, WordId }
+
+// A set of words that may end a line, with an entry for each word of the vocabulary.
+pub type Endings = List<Bool>
+
+// Returns the words that some good line of this form ends in, by working forward from its start.
+pub fn reachable_endings(vocabulary: Vocabulary, form: LineForm) -> Endings {
+  require form.meter.size > 0
+
+  var endings = List.filled(vocabulary.words.size, false)
+  var is_reached = List.filled(form.meter.size, endings)
+  for step in vocabulary.steps_after(none) { is_reached[0][step.word] = true }
+  for at in 0..form.meter.size {
+    for id, word in vocabulary.words {
+      if not (is_reached[at][id] and form.admits(word, at)) { continue }
+      end = at + word.stresses.size
+      if end == form.meter.size {
+        endings[id] = word.can_end_line
+      } else {
+        for step in vocabulary.steps_after(id) { is_reached[end][step.word] = true }
+      }
+    }
+  }
+
+  endings
+}
+
+// Returns those of the `available` words that a line can end in, and still leave each of the
+// `later` lines an available rhyme of its own among the endings that it can reach.
+pub fn spare_endings(vocabulary: Vocabulary, available: Endings, later: [Endings]) -> Endings {
+  claim result.size == available.size
+  claim every id, is_spare in result {
+    if is_spare { available[id] }
+  }
+
+  if later.is_empty() { return available }
+
+  var spare = List.filled(available.size, false)
+  for family in vocabulary.rhyme_families {
+    ids = family.filter(id => available[id])
+    if ids.size <= later.size { continue }
+
+    needed = needed_words(options_among(vocabulary, ids, later)) else continue
+    for id in ids { spare[id] = not needed.has(vocabulary.words[id].text) }
+  }
+
+  spare
+}
+
+// Given the endings that some lines can reach, returns whether they can all rhyme with each other.
+pub fn can_rhyme(vocabulary: Vocabulary, lines: [Endings]) -> Bool {
+  vocabulary.rhyme_families.any(
+    family => needed_words(options_among(vocabulary, family, lines)) is not none
+  )
+}
+
+// Pronunciations of one word count once, since they don't rhyme with each other.
+fn options_among(vocabulary: Vocabulary, ids: [WordId], lines: [Endings]) -> List<Set<Text>> {
+  lines.map(
+    reachable => Set.of(ids.filter(id => reachable[id]).map(id => vocabulary.words[id].text))
+  )
+}
