@@ -3,12 +3,12 @@
 pub module
 
 import ./src/chance
+import ./src/drafts { Draft }
+import ./src/endings { find_unrhymable, reachable_endings }
 import ./src/filling { find_obstacle, is_unfillable }
-import ./src/forms
-import ./src/growing { grow }
+import ./src/forms { rhyme_groups }
 import ./src/lines
-import ./src/plans { Plan }
-import ./src/rules { is_good_line }
+import ./src/rules { is_good_verse }
 import ./src/vocabularies
 import ./src/words
 
@@ -31,26 +31,28 @@ pub type Reason = filling.Reason
 // numbers give the same verse.
 pub fn compose(vocabulary: Vocabulary, form: [LineForm], draw: fn() -> Fraction) -> List<Line>
     fails LineError {
-  claim if succeeds {
-    result.size == form.size
-      and every index, line in result { is_good_line(vocabulary, form[index], line.words) }
-  }
-
-  claim if fails LineError { index, .. } {
-    index < form.size and is_unfillable(vocabulary, form[index])
+  claim if succeeds { is_good_verse(vocabulary, form, result) }
+  claim if fails LineError { index, reason } {
+    index < form.size and (reason is :no_rhyme or is_unfillable(vocabulary, form[index]))
   }
 
   for index, line_form in form {
     if find_obstacle(vocabulary, line_form) is some(reason) { fail LineError { index, reason } }
   }
 
-  is_ending = List.filled(vocabulary.words.size, true)
-  var verse = List<Line>()
-  for line_form in form {
-    plan = Plan(vocabulary, line_form, is_ending)
-    if not plan.has_line() { panic("a line with no obstacle can be filled") }
-    verse.push(grow(plan, draw))
+  var draft = Draft(vocabulary, form)
+  for group in rhyme_groups(form) {
+    reachable = group.map(index => reachable_endings(vocabulary, form[index]))
+    if find_unrhymable(vocabulary, reachable) is some(member) {
+      fail LineError { index: group[member], reason: :no_rhyme }
+    }
+
+    for member, index in group {
+      if not draft.write(index, reachable[member + 1..], draw) {
+        panic("planning ahead leaves every line an ending")
+      }
+    }
   }
 
-  verse
+  draft.finish()
 }

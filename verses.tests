@@ -94,3 +94,68 @@ fn refusal(vocabulary: Vocabulary, form: [LineForm]) -> LineError? {
   _ = composed(vocabulary, form) catch error { return error }
   none
 }
+
+// Reads lines such as "x/:A x/ //:A".
+fn form_of(lines: Str) -> List<LineForm> {
+  lines.words().map(line => {
+    (pattern, rhyme) = line.cut(':')
+    LineForm(pattern, rhyme)
+  })
+}
+
+test "rhyming lines end in different words with one key" (seed: Int) {
+  vocabulary = vocabulary_of("sea:/:ee tree:/:ee moon:/:oon hush:/")
+  expect texts(composed(vocabulary, form_of("/:A /:A"), seed)).sorted() == ["sea", "tree"]
+}
+
+test "a line doesn't take the only word that a later line can end in" (seed: Int) {
+  vocabulary =
+    vocabulary_of("the:x tall:/ sea:/:ee tree:/:ee free:/:ee", "the>sea the>tree tall>tree")
+  expect texts(composed(vocabulary, form_of("/:A x/:A //:A"), seed))
+    == ["free", "the sea", "tall tree"]
+}
+
+test "a word doesn't rhyme with itself, however it's said" {
+  vocabulary = vocabulary_of("fire:/:ire fire:/x:ire")
+  expect composed(vocabulary, form_of("/:A /x:A")) fails LineError { index: 1, reason: :no_rhyme }
+}
+
+test "a word with two keys rhymes by one of them at a time" {
+  vocabulary = vocabulary_of("tear:/:ear tear:/:air near:/:ear fair:/:air")
+  expect composed(vocabulary, form_of("/:A /:A /:A")) fails LineError {
+    index: 2,
+    reason: :no_rhyme,
+  }
+}
+
+test "words with no key don't rhyme, but can end a line that has no partner" {
+  vocabulary = vocabulary_of("month:/ wolf:/")
+  expect composed(vocabulary, form_of("/:A /:A")) fails LineError { index: 0, reason: :no_rhyme }
+  expect composed(vocabulary, form_of("/:A /:B /")).size == 3
+}
+
+test "the line that's named is the one where the rhymes run out" {
+  vocabulary = vocabulary_of("sea:/:ee tree:/:ee")
+  expect composed(vocabulary, form_of("/:A / /:A /:A /:A")) fails LineError {
+    index: 3,
+    reason: :no_rhyme,
+  }
+}
+
+test "labels get different keys if there are enough, and otherwise share" (seed: Int) {
+  form = form_of("/:A /:B /:A /:B")
+  expect texts(composed(two_rhymes(), form, seed)).sorted() == ["high", "sea", "sky", "tree"]
+  expect texts(composed(vocabulary_of("sea:/:ee tree:/:ee"), form, seed)).sorted()
+    == ["sea", "sea", "tree", "tree"]
+}
+
+test "a fixed last word sets the rhyme for an earlier line, and keeps its key from other labels" (
+  seed: Int,
+) {
+  var form = form_of("/:A /:B /:A /:B")
+  form[3].fixed.push(FixedWord { text: "sky", place: :last })
+  verse = texts(composed(two_rhymes(), form, seed))
+  expect verse == ["sea", "high", "tree", "sky"] or verse == ["tree", "high", "sea", "sky"]
+}
+
+fn two_rhymes() -> Vocabulary { vocabulary_of("sea:/:ee tree:/:ee sky:/:y high:/:y") }

@@ -51,8 +51,15 @@ pub fn spare_endings(vocabulary: Vocabulary, available: Endings, later: [Endings
   spare
 }
 
-// Given the endings that some lines can reach, returns whether they can all rhyme with each other.
-pub fn can_rhyme(vocabulary: Vocabulary, lines: [Endings]) -> Bool {
+// Given the endings that some lines can reach, finds the first line that can't rhyme with all of
+// those before it. A line on its own has nothing to rhyme with, so it needs no key.
+pub fn find_unrhymable(vocabulary: Vocabulary, lines: [Endings]) -> Size? {
+  if lines.size < 2 or can_rhyme(vocabulary, lines) { return none }
+  counts = List.filled_by(lines.size, line => line + 1)
+  counts.partition_point(count => can_rhyme(vocabulary, lines[..count]))
+}
+
+fn can_rhyme(vocabulary: Vocabulary, lines: [Endings]) -> Bool {
   vocabulary.rhyme_families.any(
     family => needed_words(options_among(vocabulary, family, lines)) is not none
   )

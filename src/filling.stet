@@ -9,7 +9,12 @@ import ./words { Word }
 // Names the line that stopped a verse. `index` counts from 0, and the message counts from 1.
 pub data LineError { index: Size, reason: Reason }
 
-pub type Reason = no_syllables | unknown_fixed_word(Text) | fixed_word_past_end(Text) | no_words_fit
+pub type Reason =
+  | no_syllables
+  | unknown_fixed_word(Text)
+  | fixed_word_past_end(Text)
+  | no_words_fit
+  | no_rhyme
 
 LineError is Shown {
   fn text(self) -> Text {
@@ -17,6 +22,7 @@ LineError is Shown {
       :no_syllables => "has no syllables"
       :unknown_fixed_word(text) => "has the fixed word \"{text}\", which isn't in the vocabulary"
       :fixed_word_past_end(text) => "ends before the place of its fixed word \"{text}\""
+      :no_rhyme => "has no ending that lets all the lines with its label rhyme"
       :no_words_fit => "can't be filled, since no chain of linked words fits it"
     }
 
@@ -26,6 +32,7 @@ LineError is Shown {
 
 // Returns why a line can't be filled even if it needn't rhyme, or none if it can.
 pub fn find_obstacle(vocabulary: Vocabulary, form: LineForm) -> Reason? {
+  claim result != :no_rhyme
   claim if result is not none { is_unfillable(vocabulary, form) }
 
   if form.meter.is_empty() { return :no_syllables }

@@ -17,18 +17,37 @@ pub type Place = starts_at(Size) | last
 pub data FixedWord { text: Text, place: Place }
 
 pub data LineForm {
-  meter: List<Beat>,  // There's one beat for each syllable.
+  meter: List<Beat>,    // There's one beat for each syllable.
+  rhyme: Text? = none,  // Lines that have the same label, such as "A", rhyme with each other.
   fixed: List<FixedWord> = [],
 }
 
 // Makes a line's form from a pattern that has `/` for each stressed syllable, `x` for each
 // unstressed one and `?` for each that may be either. So "?????" is any five syllables.
-pub fn LineForm.new(pattern: Str, take fixed: List<FixedWord> = []) -> LineForm fails UnknownMark {
+pub fn LineForm.new(pattern: Str, rhyme: Str? = none, take fixed: List<FixedWord> = []) -> LineForm
+    fails UnknownMark {
   meter = pattern.char_list().map(mark => {
     Beat.all.first_where(beat => beat.mark == mark) else fail UnknownMark { pattern, mark }
   })
 
-  LineForm { meter, fixed }
+  LineForm { meter, rhyme, fixed }
+}
+
+// Returns the indexes of the lines, with those that share a label together. Groups with fixed words
+// come first, and then larger ones, so that others don't take the few rhyme keys that they can use.
+pub fn rhyme_groups(form: [LineForm]) -> List<List<Size>> {
+  var by_label = Map<Text, List<Size>>(), groups = List<List<Size>>()
+  for index, line in form {
+    if line.rhyme is some(label) {
+      by_label.get_or_insert(label, []).push(index)
+    } else {
+      groups.push([index])
+    }
+  }
+
+  groups.append(by_label.values())
+  groups.sort_by(group => (group.all(index => form[index].fixed.is_empty()), -group.size))
+  groups
 }
 
 // Whether a word may begin at syllable `at`, whatever its neighbors are.

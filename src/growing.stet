@@ -12,6 +12,7 @@ import ./words { Word }
 pub fn grow(plan: Plan, draw: fn() -> Fraction) -> Line {
   proved require plan.can_go_on(none, 0)
   claim is_good_line(plan.vocabulary, plan.form, result.words)
+  claim any id, word in plan.vocabulary.words { plan.is_ending[id] and result.words.last() == word }
 
   var words = List<Word>(), previous: WordId? = none, at: Size = 0
   while at < plan.form.meter.size {

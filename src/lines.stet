@@ -10,6 +10,10 @@ pub Line is Shown {
   fn text(self) -> Text { @words.map(word => word.text).join(" ") }
 }
 
+internal fn Line.last_word(self) -> read Word {
+  @words.last() else panic("a written line has a word")
+}
+
 // Returns the stress of each of the line's syllables.
 pub fn Line.stresses(self) -> List<Stress> { @words.flat_map(word => word.stresses) }
 

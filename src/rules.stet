@@ -2,8 +2,32 @@
 // none of the code that they judge.
 
 import ./forms { Beat, FixedWord, LineForm }
+import ./lines { Line }
 import ./vocabularies { Vocabulary, is_linked }
 import ./words { Stress, Word }
+
+pub spec fn is_good_verse(vocabulary: Vocabulary, form: [LineForm], verse: [Line]) -> Bool {
+  verse.size == form.size
+    and (every i, line in verse { is_good_line(vocabulary, form[i], line.words) })
+    and every i in 0..verse.size {
+      every j in 0..verse.size {
+        if should_rhyme(form, i, j) { end_in_rhyme(verse[i].words, verse[j].words) }
+      }
+    }
+}
+
+pub spec fn should_rhyme(form: [LineForm], i: Int, j: Int) -> Bool {
+  i != j and form.get(i)?.rhyme is some(label) and form.get(j)?.rhyme == label
+}
+
+// The lines end in different words with the same rhyme key.
+pub spec fn end_in_rhyme(a: [Word], b: [Word]) -> Bool {
+  a.last() is some(first)
+    and b.last() is some(second)
+    and first.text != second.text
+    and first.rhyme_key is some(key)
+    and second.rhyme_key == key
+}
 
 pub spec fn is_good_line(vocabulary: Vocabulary, form: LineForm, words: [Word]) -> Bool {
   words.size > 0

@@ -39,3 +39,8 @@ pub fn Word.new(
 
 // Returns the stresses as `Word.new` reads them.
 pub fn Word.pattern(self) -> Text { @stresses.map(stress => "{stress.mark}").join("") }
+
+// Whether these are different words with the same rhyme key.
+pub fn Word.rhymes_with(self, other: Word) -> Bool {
+  @rhyme_key is not none and @rhyme_key == other.rhyme_key and @text != other.text
+}

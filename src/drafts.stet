@@ -1,0 +1,99 @@
+// A verse that's partly written. Whatever is in it obeys the rules.
+
+import ./chance { Fraction }
+import ./endings { Endings, spare_endings }
+import ./forms { LineForm }
+import ./growing { grow }
+import ./lines { Line }
+import ./plans { Plan }
+import ./rules { end_in_rhyme, is_good_line, is_good_verse, should_rhyme }
+import ./vocabularies { Vocabulary }
+import ./words { Word }
+
+pub type Draft {
+  pub readonly vocabulary: read Vocabulary,
+  pub readonly form: [LineForm],
+  pub readonly lines: List<Line?>,
+}
+  claim @lines.size == @form.size
+  claim every i, slot in @lines {
+    if slot is some(line) { is_good_line(@vocabulary, @form[i], line.words) }
+  }
+  claim every i in 0..@lines.size {
+    every j in 0..@lines.size {
+      if should_rhyme(@form, i, j) and @lines[i] is some(a) and @lines[j] is some(b) {
+        end_in_rhyme(a.words, b.words)
+      }
+    }
+  }
+
+pub fn Draft.new(vocabulary: Vocabulary, form: [LineForm]) -> Draft {
+  Draft { vocabulary, form, lines: List<Line?>.filled(form.size, none) }
+}
+
+// Writes one line, leaving a rhyme for each of the `later` lines, which are given by the endings
+// that they can reach. Returns false if there's no such line.
+pub fn Draft.write(edit self, index: Size, later: [Endings], draw: fn() -> Fraction) -> Bool {
+  claim every other, slot in old @lines { other == index or @lines[other] == slot }
+
+  partners = @partner_endings(index)
+  rhymes = @vocabulary.words.map(word => partners.all(partner => word.rhymes_with(partner)))
+  allowed = spare_endings(@vocabulary, rhymes, later)
+  for endings in [@with_fresh_keys(index, allowed), allowed] {
+    plan = Plan(@vocabulary, @form[index], endings)
+    if plan.has_line() {
+      @lines[index] = grow(plan, draw)
+      return true
+    }
+  }
+
+  false
+}
+
+// Returns the last words of the written lines that this one has to rhyme with.
+fn Draft.partner_endings(self, index: Size) -> List<Word> {
+  claim every other, slot in @lines {
+    if should_rhyme(@form, index, other) and slot is some(line) {
+      result.has(line.words[line.words.size - 1])
+    }
+  }
+
+  var endings = List<Word>()
+  label = @form[index].rhyme else return endings
+  for other, slot in @lines {
+    if other != index and slot is some(line) and @form[other].rhyme == label {
+      endings.push(line.last_word())
+    }
+  }
+
+  endings
+}
+
+// Leaves out the endings that have another label's rhyme key, which would turn ABAB into AAAA.
+fn Draft.with_fresh_keys(self, index: Size, endings: Endings) -> Endings {
+  claim result.size == endings.size
+  claim every id, is_kept in result {
+    if is_kept { endings[id] }
+  }
+
+  label = @form[index].rhyme else return endings
+  var used = Set<Text>()
+  for other, slot in @lines {
+    line = slot else continue
+    other_label = @form[other].rhyme else continue
+    if other_label != label and line.last_word().rhyme_key is some(key) { used.add(key) }
+  }
+
+  List.filled_by(
+    endings.size,
+    id => endings[id] and not (@vocabulary.words[id].rhyme_key is some(key) and used.has(key)),
+  )
+}
+
+// Returns the lines, which all have to be written by now.
+pub fn Draft.finish(self) -> List<Line> {
+  claim is_good_verse(@vocabulary, @form, result)
+  claim every index, line in result { @lines[index] == line }
+
+  @lines.map(slot => slot else panic("every line has been written"))
+}
