@@ -1,0 +1,112 @@
+// A slow model, written from SPEC.md, that tries every line and every way of rhyming. It uses the
+// package's data types, and none of its functions.
+
+import random
+import verses { Beat, FixedWord, Line, LineForm, Link, Stress, Word }
+
+pub data World { words: List<Word>, links: List<Link>, form: List<LineForm> }
+
+// With so few texts and keys, words often have several pronunciations, and lines compete for them.
+pub fn random_world(edit rng: random.Rng) -> World {
+  texts: List<Text> = ["a", "b", "c", "d", "e"]
+  words = List.filled_by(rng.between(5, 9), n => Word {
+    text: if n < texts.size { texts[n] } else { one_of(edit rng, texts) },
+    stresses: List.filled_by(
+      one_of(edit rng, [1, 1, 1, 2, 2, 3]),
+      _ => one_of(edit rng, Stress.all),
+    ),
+    rhyme_key: if rng.chance(0.1) { none } else { "key {rng.below(2)}" },
+    can_start_line: rng.chance(0.9),
+    can_end_line: rng.chance(0.9),
+  })
+
+  links = List.filled_by(rng.between(5, 30), _ => Link {
+    from: one_of(edit rng, texts),
+    to: one_of(edit rng, texts),
+    weight: one_of(edit rng, [1e-300, 1.0, 1.0, 2.0, 1e308]),
+  })
+
+  form = List.filled_by(rng.between(1, 5), _ => random_line_form(edit rng, texts + ["unknown"]))
+  World { words, links, form }
+}
+
+fn random_line_form(edit rng: random.Rng, texts: [Text]) -> LineForm {
+  LineForm {
+    meter: List.filled_by(rng.between(1, 4), _ => if rng.chance(0.6) {
+      Beat.either
+    } else {
+      one_of(edit rng, Beat.all)
+    }),
+    rhyme: if rng.chance(0.15) { none } else { "{one_of(edit rng, ['A', 'A', 'B'])}" },
+    fixed: List.filled_by(if rng.chance(0.15) { rng.between(1, 2) } else { 0 }, _ => FixedWord {
+      text: one_of(edit rng, texts),
+      place: if rng.chance(0.4) { :last } else { :starts_at(rng.below(3)) },
+    }),
+  }
+}
+
+fn one_of<T: Copy>(edit rng: random.Rng, items: [T]) -> T { items[rng.below(items.size)] }
+
+// Every good line for one line of the form, whether or not it rhymes.
+pub fn World.lines_for(self, index: Size) -> List<Line> {
+  form = @form[index]
+  @chains([], form.meter.size).filter(words => is_good(form, words)).map(words => Line { words })
+}
+
+// Every way to add exactly `left` syllables of linked words.
+fn World.chains(self, so_far: List<Word>, left: Int) -> List<List<Word>> {
+  if left < 0 { return [] }
+  if left == 0 { return [so_far] }
+  @words
+    .filter(
+      word => so_far.is_empty()
+        or @links.any(link => link.from == so_far[so_far.size - 1].text and link.to == word.text)
+    )
+    .flat_map(word => @chains(so_far + [word], left - word.stresses.size))
+}
+
+fn is_good(form: LineForm, words: [Word]) -> Bool {
+  var stresses = List<Stress>(), places = List<FixedWord>()
+  for word in words {
+    places.push(FixedWord { text: word.text, place: :starts_at(stresses.size) })
+    stresses.extend(word.stresses)
+  }
+
+  last = words[words.size - 1]
+  places.push(FixedWord { text: last.text, place: :last })
+  words[0].can_start_line
+    and last.can_end_line
+    and form.fixed.all(fixed => places.has(fixed))
+    and every at, beat in form.meter { beat is :either or beat.name == stresses[at].name }
+}
+
+// Whether a line's last word rhymes as it should with those of some other lines.
+pub fn World.rhymes(self, index: Size, ending: Word, others: [(Size, Word)]) -> Bool {
+  others.all(((other, word)) => {
+    if other == index or @form[index].rhyme is none or @form[index].rhyme != @form[other].rhyme {
+      return true
+    }
+
+    word.text != ending.text and word.rhyme_key is not none and word.rhyme_key == ending.rhyme_key
+  })
+}
+
+// Whether all of these lines can be written, given the endings of some others.
+pub fn World.can_write(self, indexes: [Size], others: List<(Size, Word)> = []) -> Bool {
+  index = indexes.first() else return true
+  Set.of(@lines_for(index).map(ending_of)).any(ending => {
+    @rhymes(index, ending, others) and @can_write(indexes[1..], others + [(index, ending)])
+  })
+}
+
+pub fn ending_of(line: Line) -> Word { line.words[line.words.size - 1] }
+
+pub fn endings_of(verse: [Line]) -> List<(Size, Word)> {
+  List.filled_by(verse.size, index => (Size(index), ending_of(verse[index])))
+}
+
+pub fn World.accepts(self, verse: [Line]) -> Bool {
+  verse.size == @form.size
+    and (every index, line in verse { @lines_for(index).has(line) })
+    and every index, line in verse { @rhymes(index, ending_of(line), endings_of(verse)) }
+}
