@@ -33,3 +33,40 @@ test "a word is said in the way that scans" (number: Fraction) {
   expect line.text() == "the fire burns"
   expect line.words.map(word => word.pattern()).join("") == pattern
 }
+
+fn regrown(words: Str, links: Str, pattern: Str, avoided: Str, number: Fraction) -> Text {
+  vocabulary = vocabulary_of(words, links)
+  is_ending = List.filled(vocabulary.words.size, true)
+  texts = avoided.words().map(text => "{text}")
+  grow(Plan(vocabulary, LineForm(pattern), is_ending), () => number, texts).text()
+}
+
+test "a line turns off the avoided one while it still can" (number: Fraction) {
+  expect regrown(
+    "the:x sea:/ sky:/ is:x blue:/",
+    "the>sea*1e9 the>sky sea>is sky>is is>blue",
+    "x/x/",
+    "the sea is blue",
+    number,
+  ) == "the sky is blue"
+}
+
+test "saying the same words another way doesn't avoid a line" (number: Fraction) {
+  expect regrown(
+    "our:x our:x/ fire:/ fire:// flames://",
+    "our>fire*1e9 our>flames",
+    "x//",
+    "our fire",
+    number,
+  ) == "our flames"
+}
+
+test "a line may differ by stopping sooner, or by going on" (number: Fraction) {
+  (avoided, expected) = each(("the fire", "the fire burns"), ("the fire burns", "the fire"))
+  expect regrown("the:x fire:/ fire:/x burns:/", "the>fire fire>burns", "x/?", avoided, number)
+    == expected
+}
+
+test "the avoided line comes back if it's the only one" {
+  expect regrown("the:x sea:/", "the>sea", "x/", "the sea", 0.5) == "the sea"
+}

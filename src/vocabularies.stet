@@ -152,6 +152,11 @@ pub fn Vocabulary.has(self, text: Str) -> Bool {
   @pronunciations.has(text)
 }
 
+// Returns each pronunciation of a word, and nothing for a word that isn't in the vocabulary.
+internal fn Vocabulary.ids_of(self, text: Str) -> [WordId] {
+  if @pronunciations.get(text) is some(ids) { ids } else { [] }
+}
+
 internal spec fn Vocabulary.may_follow(self, previous: WordId?, id: Int) -> Bool {
   if not 0 <= id < @words.size { return false }
   from = previous else return @words[id].can_start_line
