@@ -8,7 +8,7 @@ import ./src/endings { find_unrhymable, reachable_endings }
 import ./src/filling { find_obstacle, is_unfillable }
 import ./src/forms { rhyme_groups }
 import ./src/lines
-import ./src/rules { is_good_verse }
+import ./src/rules { is_good_verse, read_alike }
 import ./src/vocabularies
 import ./src/words
 
@@ -55,4 +55,46 @@ pub fn compose(vocabulary: Vocabulary, form: [LineForm], draw: fn() -> Fraction)
   }
 
   draft.finish()
+}
+
+// Returns the verse with other words in the line at `index`. The lines that are kept have to fit
+// the form, but the old line needn't, so its form may have changed since it was written.
+pub fn redo(
+  vocabulary: Vocabulary,
+  form: [LineForm],
+  verse: [Line],
+  index: Size,
+  draw: fn() -> Fraction,
+) -> List<Line> fails LineError {
+  claim if succeeds { is_good_verse(vocabulary, form, result) }
+  claim if succeeds {
+    result.size == verse.size
+      and every other, line in verse { other == index or result[other] == line }
+  }
+
+  claim if succeeds {
+    index < verse.size and not read_alike(result[index].words, verse[index].words)
+  }
+
+  if verse.size != form.size {
+    fail LineError { index: min(verse.size, form.size), reason: :no_such_line }
+  }
+
+  if index >= form.size { fail LineError { index, reason: :no_such_line } }
+
+  var draft = Draft(vocabulary, form)
+  for other, line in verse {
+    invariant every kept in 0..other { kept == index or draft.lines[kept] == verse[kept] }
+
+    if other != index and not draft.keep(other, line) {
+      fail LineError { index: other, reason: :bad_kept_line }
+    }
+  }
+
+  if find_obstacle(vocabulary, form[index]) is some(reason) { fail LineError { index, reason } }
+  old_texts = verse[index].texts()
+  if not draft.write(index, [], draw, old_texts) { fail LineError { index, reason: :no_rhyme } }
+  redone = draft.finish()
+  if redone[index].texts() == old_texts { fail LineError { index, reason: :no_other_line } }
+  redone
 }

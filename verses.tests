@@ -159,3 +159,88 @@ test "a fixed last word sets the rhyme for an earlier line, and keeps its key fr
 }
 
 fn two_rhymes() -> Vocabulary { vocabulary_of("sea:/:ee tree:/:ee sky:/:y high:/:y") }
+
+fn redone(
+  vocabulary: Vocabulary,
+  form: [LineForm],
+  verse: [Line],
+  index: Size,
+  seed: Int = 0,
+) -> List<Line> {
+  var rng = random.new(seed)
+  redo(vocabulary, form, verse, index, () => rng.float())
+}
+
+// A verse with one of these words in each line.
+fn verse_of(words: Str) -> List<Line> {
+  vocabulary_of(words).words.map(word => Line { words: [word] })
+}
+
+test "a redone line is new, and rhymes with the kept lines before and after it" (seed: Int) {
+  vocabulary = vocabulary_of("sea:/:ee tree:/:ee free:/:ee key:/:ee sky:/:y")
+  verse = verse_of("sea:/:ee tree:/:ee free:/:ee")
+  expect texts(redone(vocabulary, form_of("/:A /:A /:A"), verse, 1, seed)) == ["sea", "key", "free"]
+}
+
+test "a line can be redone to a new form" (seed: Int) {
+  verse = composed(evening(), form_of("x/ x/"), seed)
+  form = [LineForm("x/"), LineForm("x/x/", fixed: [FixedWord { text: "returns", place: :last }])]
+  expect texts(redone(evening(), form, verse, 1, seed)) == [verse[0].text(), "the moon returns"]
+}
+
+test "the old line may be empty, or have words that are no longer known" {
+  verse = verse_of("sea:/:ee") + [Line { words: vocabulary_of(each("", "gone:/")).words }]
+  expect texts(redone(two_rhymes(), form_of("/:A /:A"), verse, 1)) == ["sea", "tree"]
+}
+
+test "a redone line takes another label's key sooner than stay as it was" {
+  vocabulary = vocabulary_of("sea:/:ee sky:/:y")
+  expect texts(redone(vocabulary, form_of("/:A /:B"), verse_of("sea:/:ee sky:/:y"), 1))
+    == ["sea", "sea"]
+}
+
+test "a line that can't be redone is named" {
+  verse = verse_of("sea:/:ee tree:/:ee")
+  expect redone(two_rhymes(), form_of("/:A /:A"), verse, 1) fails LineError {
+    index: 1,
+    reason: :no_other_line,
+  }
+
+  expect redone(two_rhymes(), form_of("/:A x:A"), verse, 1) fails LineError {
+    index: 1,
+    reason: :no_words_fit,
+  }
+
+  expect redone(vocabulary_of("sea:/:ee sky:/:y"), form_of("/:A /:A"), verse, 1) fails LineError {
+    index: 1,
+    reason: :no_rhyme,
+  }
+}
+
+test "a kept line that doesn't scan, rhyme or use the vocabulary is named" {
+  (pattern, second) =
+    each(("x", "tree:/:ee"), ("/", "sky:/:y"), ("/", "sea:/:ee"), ("/", "bee:/:ee"))
+  verse = verse_of("sea:/:ee {second} high:/:y")
+  expect redone(two_rhymes(), form_of("/:A {pattern}:A /"), verse, 2) fails LineError {
+    index: 1,
+    reason: :bad_kept_line,
+  }
+}
+
+test "a line that the form or the verse lacks is named" {
+  verse = verse_of("sea:/:ee tree:/:ee")
+  expect redone(two_rhymes(), form_of("/ /"), verse, 2) fails LineError {
+    index: 2,
+    reason: :no_such_line,
+  }
+
+  expect redone(two_rhymes(), form_of("/ / /"), verse, 0) fails LineError {
+    index: 2,
+    reason: :no_such_line,
+  }
+
+  expect redone(two_rhymes(), form_of("/"), verse, 0) fails LineError {
+    index: 1,
+    reason: :no_such_line,
+  }
+}

@@ -1,6 +1,7 @@
 // A verse that's partly written. Whatever is in it obeys the rules.
 
 import ./chance { Fraction }
+import ./checking { check_line }
 import ./endings { Endings, spare_endings }
 import ./forms { LineForm }
 import ./growing { grow }
@@ -32,8 +33,15 @@ pub fn Draft.new(vocabulary: Vocabulary, form: [LineForm]) -> Draft {
 }
 
 // Writes one line, leaving a rhyme for each of the `later` lines, which are given by the endings
-// that they can reach. Returns false if there's no such line.
-pub fn Draft.write(edit self, index: Size, later: [Endings], draw: fn() -> Fraction) -> Bool {
+// that they can reach. Returns false if there's no such line. It only has the words of
+// `avoided` if no others will do.
+pub fn Draft.write(
+  edit self,
+  index: Size,
+  later: [Endings],
+  draw: fn() -> Fraction,
+  avoided: [Text] = [],
+) -> Bool {
   claim every other, slot in old @lines { other == index or @lines[other] == slot }
 
   partners = @partner_endings(index)
@@ -41,13 +49,27 @@ pub fn Draft.write(edit self, index: Size, later: [Endings], draw: fn() -> Fract
   allowed = spare_endings(@vocabulary, rhymes, later)
   for endings in [@with_fresh_keys(index, allowed), allowed] {
     plan = Plan(@vocabulary, @form[index], endings)
-    if plan.has_line() {
-      @lines[index] = grow(plan, draw)
-      return true
-    }
+    if not plan.has_line() { continue }
+    line = grow(plan, draw, avoided)
+    @lines[index] = line
+    if line.texts() != avoided { break }
   }
 
-  false
+  @lines[index] is not none
+}
+
+// Adds a line that's already written. Returns false if it breaks a rule.
+pub fn Draft.keep(edit self, index: Size, line: Line) -> Bool {
+  claim if result { @lines[index] == line }
+  claim every other, slot in old @lines { other == index or @lines[other] == slot }
+
+  if not check_line(@vocabulary, @form[index], line.words) { return false }
+  if not @partner_endings(index).all(partner => line.last_word().rhymes_with(partner)) {
+    return false
+  }
+
+  @lines[index] = line
+  true
 }
 
 // Returns the last words of the written lines that this one has to rhyme with.

@@ -15,6 +15,10 @@ pub type Reason =
   | fixed_word_past_end(Text)
   | no_words_fit
   | no_rhyme
+  // Only redoing a line fails in these ways.
+  | no_such_line
+  | bad_kept_line
+  | no_other_line
 
 LineError is Shown {
   fn text(self) -> Text {
@@ -23,6 +27,9 @@ LineError is Shown {
       :unknown_fixed_word(text) => "has the fixed word \"{text}\", which isn't in the vocabulary"
       :fixed_word_past_end(text) => "ends before the place of its fixed word \"{text}\""
       :no_rhyme => "has no ending that lets all the lines with its label rhyme"
+      :no_such_line => "isn't in both the form and the verse"
+      :bad_kept_line => "can't be kept, since it doesn't fit the form or the vocabulary"
+      :no_other_line => "can't be written in any other words"
       :no_words_fit => "can't be filled, since no chain of linked words fits it"
     }
 

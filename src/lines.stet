@@ -7,8 +7,11 @@ import ./words { Stress, Word }
 pub data Line { words: List<Word> }
 
 pub Line is Shown {
-  fn text(self) -> Text { @words.map(word => word.text).join(" ") }
+  fn text(self) -> Text { @texts().join(" ") }
 }
+
+// Returns the text of each of the line's words.
+pub fn Line.texts(self) -> List<Text> { @words.map(word => word.text) }
 
 internal fn Line.last_word(self) -> read Word {
   @words.last() else panic("a written line has a word")

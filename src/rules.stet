@@ -29,6 +29,11 @@ pub spec fn end_in_rhyme(a: [Word], b: [Word]) -> Bool {
     and second.rhyme_key == key
 }
 
+// The lines have the same words, however those are said.
+pub spec fn read_alike(a: [Word], b: [Word]) -> Bool {
+  a.size == b.size and every i, word in a { word.text == b[i].text }
+}
+
 pub spec fn is_good_line(vocabulary: Vocabulary, form: LineForm, words: [Word]) -> Bool {
   words.size > 0
     and is_phrase(vocabulary, words)

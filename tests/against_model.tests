@@ -1,6 +1,6 @@
 import random
-import verses { LineError, Vocabulary }
-import ./model { World, ending_of, random_world }
+import verses { Line, LineError, Vocabulary }
+import ./model { World, ending_of, endings_of, random_world }
 
 test "a verse is written exactly when the model finds one, and is one that the model accepts" {
   set_time_limit(120s)
@@ -36,4 +36,37 @@ fn is_at_fault(world: World, error: LineError) -> Bool {
   partners = earlier.filter(index => world.form[index].rhyme == label)
   if partners.is_empty() { return lines.all(line => ending_of(line).rhyme_key is none) }
   world.can_write(partners) and not world.can_write(partners + [error.index])
+}
+
+test "a line is redone exactly when the model finds other words for it" {
+  set_time_limit(120s)
+  var redone_count = 0, refused_count = 0
+  for seed in 0..4000 {
+    var rng = random.new(seed)
+    world = random_world(edit rng)
+    vocabulary = Vocabulary(world.words, world.links)
+    var verse = verses.compose(vocabulary, world.form, () => rng.float()) catch _ { continue }
+    for index in 0..world.form.size {
+      others = other_lines(world, verse, index)
+      redone = verses.redo(vocabulary, world.form, verse, index, () => rng.float()) catch error {
+        expect others.is_empty() and error == LineError { index, reason: :no_other_line }
+        refused_count += 1
+        continue
+      }
+
+      expect others.has(redone[index])
+      verse[index] = redone[index]
+      expect redone == verse
+      redone_count += 1
+    }
+  }
+
+  expect redone_count > 1000 and refused_count > 100
+}
+
+fn other_lines(world: World, verse: [Line], index: Size) -> List<Line> {
+  world.lines_for(index).filter(line => {
+    line.words.map(word => word.text) != verse[index].words.map(word => word.text)
+      and world.rhymes(index, ending_of(line), endings_of(verse))
+  })
 }
