@@ -4,7 +4,7 @@ pub module
 
 import ./src/chance
 import ./src/drafts { Draft }
-import ./src/endings { find_unrhymable, reachable_endings }
+import ./src/endings { Endings, find_unrhymable, reachable_endings }
 import ./src/filling { find_obstacle, is_unfillable }
 import ./src/forms { rhyme_groups }
 import ./src/lines
@@ -42,15 +42,20 @@ pub fn compose(vocabulary: Vocabulary, form: [LineForm], draw: fn() -> Fraction)
 
   var draft = Draft(vocabulary, form)
   for group in rhyme_groups(form) {
-    reachable = group.map(index => reachable_endings(vocabulary, form[index]))
+    // A line with no partner needs no key, and can't strand another.
+    reachable: List<Endings> = if group.size == 1 {
+      []
+    } else {
+      group.map(index => reachable_endings(vocabulary, form[index]))
+    }
+
     if find_unrhymable(vocabulary, reachable) is some(member) {
       fail LineError { index: group[member], reason: :no_rhyme }
     }
 
     for member, index in group {
-      if not draft.write(index, reachable[member + 1..], draw) {
-        panic("planning ahead leaves every line an ending")
-      }
+      later = reachable.last_items(group.size - 1 - member)
+      if not draft.write(index, later, draw) { panic("planning ahead leaves every line an ending") }
     }
   }
 

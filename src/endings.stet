@@ -52,9 +52,9 @@ pub fn spare_endings(vocabulary: Vocabulary, available: Endings, later: [Endings
 }
 
 // Given the endings that some lines can reach, finds the first line that can't rhyme with all of
-// those before it. A line on its own has nothing to rhyme with, so it needs no key.
+// those before it.
 pub fn find_unrhymable(vocabulary: Vocabulary, lines: [Endings]) -> Size? {
-  if lines.size < 2 or can_rhyme(vocabulary, lines) { return none }
+  if lines.is_empty() or can_rhyme(vocabulary, lines) { return none }
   counts = List.filled_by(lines.size, line => line + 1)
   counts.partition_point(count => can_rhyme(vocabulary, lines[..count]))
 }
