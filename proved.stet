@@ -1,0 +1,41 @@
+// This file is only here for its proofs. A function that takes a closure is proved for the calls
+// that the package makes, so these calls cover every vocabulary, form and sequence of numbers.
+
+import ./src/filling { is_unfillable }
+import ./src/rules { is_good_verse, read_alike }
+import ./verses { Fraction, Line, LineError, LineForm, Vocabulary, compose, redo }
+
+pub fn compose_with(
+  vocabulary: Vocabulary,
+  form: [LineForm],
+  take numbers: List<Fraction>,
+) -> List<Line> fails LineError {
+  claim if succeeds { is_good_verse(vocabulary, form, result) }
+  claim if fails LineError { index, reason } {
+    index < form.size and (reason is :no_rhyme or is_unfillable(vocabulary, form[index]))
+  }
+
+  compose(vocabulary, form, () => numbers.pop() else panic("too few numbers"))
+}
+
+pub fn redo_with(
+  vocabulary: Vocabulary,
+  form: [LineForm],
+  verse: [Line],
+  index: Size,
+  take numbers: List<Fraction>,
+) -> List<Line> fails LineError {
+  claim if succeeds {
+    is_good_verse(vocabulary, form, result)
+      and result.size == verse.size
+      and every other, line in verse {
+        if other == index {
+          not read_alike(result[other].words, line.words)
+        } else {
+          result[other] == line
+        }
+      }
+  }
+
+  redo(vocabulary, form, verse, index, () => numbers.pop() else panic("too few numbers"))
+}
