@@ -13,3 +13,16 @@
 5. If a verse can be written, I get one, whatever the random numbers are.
 6. If it can't, I'm told which line is at fault, and get nothing fudged.
 7. Redoing a line changes that line and no other, and all of the above still holds.
+
+## Other rules
+- Words, rhyme keys and labels are compared exactly, so "Night" and "night" are different words.
+- A word's text may have spaces in it, and still counts as one word.
+- A vocabulary is refused for a blank word or rhyme key, a word with no syllables, a link with an unknown word, or a weight that isn't finite and above 0.
+- A link that's listed twice has the sum of its weights.
+- Each word that can start a line is equally likely to. Having more pronunciations makes no word likelier, there or after a link.
+- A fixed word has to scan and be linked like any other.
+- A line with a label avoids the rhyme keys that other labels already have, if it can, whatever the weights say. Labels with fixed words choose first, and then those with more lines.
+- A line that's alone with its label may end in a word with no key. A line with no label may happen to rhyme with any other.
+- Lines that don't have to rhyme with each other may come out the same.
+- If several lines can't be filled, the first is named. Rhymes are only blamed if every line can be filled, and then the named line is the first of its label that can't rhyme with those before it, or that has no ending with a key.
+- A form with no lines gives a verse with no lines.
