@@ -1,6 +1,6 @@
 // Checks a line that the caller hands back, and may have saved or edited since it was written.
 
-import ./fitting { fits_at, fitting_line_keeps, good_line_fits }
+import ./fitting { fits_at, fitting_line_keeps }
 import ./forms { LineForm }
 import ./rules { is_good_line, is_phrase, keeps, scans, syllables_before }
 import ./vocabularies { Vocabulary, WordId }
@@ -18,7 +18,6 @@ fn check_links(vocabulary: Vocabulary, words: [Word]) -> Bool {
 
   var previous: WordId? = none
   for i, word in words {
-    invariant is_phrase(vocabulary, words[..i])
     invariant if previous is some(id) {
       i > 0 and id < vocabulary.words.size and vocabulary.words[id] == words[i - 1]
     } else {
@@ -43,15 +42,7 @@ fn check_form(form: LineForm, words: [Word]) -> Bool {
     invariant at == syllables_before(words, i)
     invariant every j in 0..i { fits_at(form, words[j], syllables_before(words, j)) }
 
-    if not form.admits(word, at) {
-      prove if scans(form.meter, words) and (every fixed in form.fixed { keeps(words, fixed) }) {
-        false
-      } by {
-        good_line_fits(form, words, i)
-      }
-
-      return false
-    }
+    if not form.admits(word, at) { return false }
 
     at += word.stresses.size
   }

@@ -22,12 +22,6 @@ pub proof fn good_line_fits(form: LineForm, words: [Word], i: Int) {
   require 0 <= i < words.size, every word in words { word.stresses.size > 0 }
   require scans(form.meter, words), every fixed in form.fixed { keeps(words, fixed) }
   claim fits_at(form, words[i], syllables_before(words, i))
-
-  prove syllables_before(words, i + 1) == syllables_before(words, i) + words[i].stresses.size
-  prove every j in 0..i { syllables_before(words, j) < syllables_before(words, i) }
-  prove every j in i + 1..=words.size {
-    syllables_before(words, i + 1) <= syllables_before(words, j)
-  }
 }
 
 // If each word of a full line fits, no fixed word has been left out.
@@ -39,6 +33,5 @@ pub proof fn fitting_line_keeps(form: LineForm, words: [Word], fixed: FixedWord)
 
   if fixed.place is :starts_at(place) and not keeps(words, fixed) {
     prove every i in 0..words.size { syllables_before(words, i) <= place }
-    prove fits_at(form, words[words.size - 1], syllables_before(words, words.size - 1))
   }
 }

@@ -21,6 +21,9 @@ pub fn grow(plan: Plan, draw: fn() -> Fraction, avoided: [Text] = []) -> Line {
   while at < plan.form.meter.size {
     invariant at == syllables_before(words, words.size)
     invariant is_phrase(plan.vocabulary, words)
+
+    // Each word fits where it stands, which is why the finished line scans and keeps its fixed
+    // words.
     invariant every i, word in words { fits_at(plan.form, word, syllables_before(words, i)) }
     invariant if previous is some(id) {
       id < plan.vocabulary.words.size and words.last() == plan.vocabulary.words[id]
