@@ -244,3 +244,23 @@ test "a line that the form or the verse lacks is named" {
     reason: :no_such_line,
   }
 }
+
+// How often each line comes up, for 12 evenly spread numbers.
+fn tally(vocabulary: Vocabulary, pattern: Str) -> Map<Text, Int> {
+  var counts = Map<Text, Int>()
+  for n in 0..12 {
+    counts.increment(compose(vocabulary, form_of(pattern), () => (F64(n) + 0.5) / 12.0)[0].text())
+  }
+
+  counts
+}
+
+test "first words are equally likely, however many pronunciations they have" {
+  counts = tally(vocabulary_of("in:x sea:/ in:/"), "?")
+  expect counts["in"] == 6 and counts["sea"] == 6
+}
+
+test "a link that's listed twice has the sum of its weights" {
+  counts = tally(vocabulary_of("the:x sea:/ sky:/", "the>sea the>sky the>sea*2"), "x/")
+  expect counts["the sea"] == 9 and counts["the sky"] == 3
+}
