@@ -12,6 +12,7 @@ import ./words { Word }
 // Draws one number for each word, and never has to take a word back. The line has the
 // words of `avoided` only if the plan allows no others.
 pub fn grow(plan: Plan, draw: fn() -> Fraction, avoided: [Text] = []) -> Line {
+  require plan.has_line()
   proved require plan.can_go_on(none, 0)
   claim is_good_line(plan.vocabulary, plan.form, result.words)
   claim any id, word in plan.vocabulary.words { plan.is_ending[id] and result.words.last() == word }
