@@ -21,7 +21,7 @@
 - A link that's listed twice has the sum of its weights.
 - Each word that can start a line is equally likely to. Having more pronunciations makes no word likelier, there or after a link.
 - A fixed word has to scan and be linked like any other.
-- A line with a label avoids the rhyme keys that other labels already have, if it can, whatever the weights say. Labels with fixed words choose first, and then those with more lines.
+- A line with a label avoids the rhyme keys that other labels already have, if it can, whatever the weights say. Labels with fixed words choose first, then those with more lines, and then those that come earlier in the form.
 - A line that's alone with its label may end in a word with no key. A line with no label may happen to rhyme with any other.
 - Lines that don't have to rhyme with each other may come out the same.
 - If several lines can't be filled, the first is named. Rhymes are only blamed if every line can be filled, and then the named line is the first of its label that can't rhyme with those before it, or that has no ending with a key.

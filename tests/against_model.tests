@@ -1,13 +1,14 @@
 import random
 import verses { Line, LineError, Vocabulary }
-import ./model { World, ending_of, endings_of, random_world }
+import ./model { Kind, World, ending_of, endings_of, has_key_in, world_of }
 
 test "a verse is written exactly when the model finds one, and is one that the model accepts" {
   set_time_limit(120s)
+  kind = each(Kind.all)
   var outcomes = Map<Text, Int>()
   for seed in 0..4000 {
     var rng = random.new(seed)
-    world = random_world(edit rng)
+    world = world_of(kind, edit rng)
     vocabulary = Vocabulary(world.words, world.links)
     verse = verses.compose(vocabulary, world.form, () => rng.float()) catch error {
       expect is_at_fault(world, error)
@@ -38,12 +39,34 @@ fn is_at_fault(world: World, error: LineError) -> Bool {
   world.can_write(partners) and not world.can_write(partners + [error.index])
 }
 
+test "a label shares a key with one that chose before it only if it has to" {
+  set_time_limit(120s)
+  var shared_count = 0, avoided_count = 0
+  for seed in 0..4000 {
+    var rng = random.new(seed)
+    world = world_of(:crowded, edit rng)
+    vocabulary = Vocabulary(world.words, world.links)
+    verse = verses.compose(vocabulary, world.form, () => rng.float()) catch _ { continue }
+    for label in Set.of(world.form.filter_map(line => line.rhyme)) {
+      taken = world.keys_of(verse, other => world.chooses_before(other, label))
+      if taken.is_empty() { continue }
+      lines = world.lines_labeled(label)
+      is_shared = lines.any(index => has_key_in(ending_of(verse[index]), taken))
+      expect is_shared == not world.can_write(lines, barred: taken)
+      if is_shared { shared_count += 1 } else { avoided_count += 1 }
+    }
+  }
+
+  expect shared_count > 400 and avoided_count > 400
+}
+
 test "a line is redone exactly when the model finds other words for it" {
   set_time_limit(120s)
+  kind = each(Kind.all)
   var redone_count = 0, refused_count = 0
   for seed in 0..4000 {
     var rng = random.new(seed)
-    world = random_world(edit rng)
+    world = world_of(kind, edit rng)
     vocabulary = Vocabulary(world.words, world.links)
     var verse = verses.compose(vocabulary, world.form, () => rng.float()) catch _ { continue }
     for index in 0..world.form.size {

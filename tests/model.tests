@@ -7,7 +7,7 @@ import verses { Beat, FixedWord, Line, LineForm, Link, Stress, Word }
 pub data World { words: List<Word>, links: List<Link>, form: List<LineForm> }
 
 // With so few texts and keys, words often have several pronunciations, and lines compete for them.
-pub fn random_world(edit rng: random.Rng) -> World {
+fn small_world(edit rng: random.Rng) -> World {
   texts: List<Text> = ["a", "b", "c", "d", "e"]
   words = List.filled_by(rng.between(5, 9), n => Word {
     text: if n < texts.size { texts[n] } else { one_of(edit rng, texts) },
@@ -28,6 +28,42 @@ pub fn random_world(edit rng: random.Rng) -> World {
 
   form = List.filled_by(rng.between(1, 5), _ => random_line_form(edit rng, texts + ["unknown"]))
   World { words, links, form }
+}
+
+// Has more words, keys and labels, and longer forms. Lines are short and links are few, so that
+// each line can reach different endings, and the labels compete for keys.
+fn crowded_world(edit rng: random.Rng) -> World {
+  texts = List.filled_by(rng.between(8, 14), n => "w{n}")
+  key_count = rng.between(1, 4)
+  words = List.filled_by(texts.size + rng.below(5), n => Word {
+    text: if n < texts.size { texts[n] } else { one_of(edit rng, texts) },
+    stresses: List.filled_by(one_of(edit rng, [1, 1, 1, 2]), _ => one_of(edit rng, Stress.all)),
+    rhyme_key: if rng.chance(0.1) { none } else { "key {rng.below(key_count)}" },
+  })
+
+  links = List.filled_by(rng.between(15, 40), _ => Link {
+    from: one_of(edit rng, texts),
+    to: one_of(edit rng, texts),
+    weight: one_of(edit rng, [1e-300, 1.0, 1e308]),
+  })
+
+  label_count = rng.between(1, 4)
+  form = List.filled_by(rng.between(3, 8), _ => LineForm {
+    meter: List.filled_by(rng.between(1, 2), _ => one_of(edit rng, Beat.all)),
+    rhyme: if rng.chance(0.1) { none } else { "label {rng.below(label_count)}" },
+    fixed: List.filled_by(if rng.chance(0.1) { 1 } else { 0 }, _ => FixedWord {
+      text: one_of(edit rng, texts),
+      place: if rng.chance(0.6) { :last } else { :starts_at(0) },
+    }),
+  })
+
+  World { words, links, form }
+}
+
+pub type Kind = small | crowded
+
+pub fn world_of(kind: Kind, edit rng: random.Rng) -> World {
+  if kind is :small { small_world(edit rng) } else { crowded_world(edit rng) }
 }
 
 fn random_line_form(edit rng: random.Rng, texts: [Text]) -> LineForm {
@@ -91,11 +127,46 @@ pub fn World.rhymes(self, index: Size, ending: Word, others: [(Size, Word)]) -> 
   })
 }
 
-// Whether all of these lines can be written, given the endings of some others.
-pub fn World.can_write(self, indexes: [Size], others: List<(Size, Word)> = []) -> Bool {
-  index = indexes.first() else return true
-  Set.of(@lines_for(index).map(ending_of)).any(ending => {
-    @rhymes(index, ending, others) and @can_write(indexes[1..], others + [(index, ending)])
+// Whether all of these lines can be written, without ending in any of the `barred` keys.
+pub fn World.can_write(self, indexes: [Size], barred: [Text] = []) -> Bool {
+  options = indexes.map(index => {
+    (index, Set.of(@lines_for(index).map(ending_of).filter(word => not has_key_in(word, barred))))
+  })
+
+  @can_choose(options, [])
+}
+
+fn World.can_choose(self, options: [(Size, Set<Word>)], chosen: List<(Size, Word)>) -> Bool {
+  (index, endings) = options.first() else return true
+  endings.any(ending => {
+    @rhymes(index, ending, chosen) and @can_choose(options[1..], chosen + [(index, ending)])
+  })
+}
+
+pub fn has_key_in(word: Word, keys: [Text]) -> Bool {
+  word.rhyme_key is some(key) and keys.has(key)
+}
+
+pub fn World.lines_labeled(self, label: Text) -> List<Size> {
+  List.filled_by(@form.size, index => Size(index)).filter(index => @form[index].rhyme == label)
+}
+
+// Whether the lines of one label choose their key before those of another.
+pub fn World.chooses_before(self, label: Text, other: Text) -> Bool {
+  (ours, theirs) = (@lines_labeled(label), @lines_labeled(other))
+  if @has_fixed_word(ours) != @has_fixed_word(theirs) { return @has_fixed_word(ours) }
+  if ours.size != theirs.size { return ours.size > theirs.size }
+  ours[0] < theirs[0]
+}
+
+fn World.has_fixed_word(self, indexes: [Size]) -> Bool {
+  indexes.any(index => @form[index].fixed.size > 0)
+}
+
+// The keys that a verse's lines end in, for the labels that `is_counted` picks.
+pub fn World.keys_of(self, verse: [Line], is_counted: fn(Text) -> Bool) -> List<Text> {
+  endings_of(verse).filter_map(((index, word)) => {
+    if @form[index].rhyme is some(label) and is_counted(label) { word.rhyme_key } else { none }
   })
 }
 
