@@ -1,6 +1,6 @@
 import random
-import verses { Line, LineError, Vocabulary }
-import ./model { Kind, World, ending_of, endings_of, has_key_in, world_of }
+import verses { LineError, Vocabulary }
+import ./model { Kind, World, ending_of, has_key_in, world_of }
 
 test "a verse is written exactly when the model finds one, and is one that the model accepts" {
   set_time_limit(120s)
@@ -29,7 +29,9 @@ fn is_at_fault(world: World, error: LineError) -> Bool {
   earlier = List.filled_by(error.index, index => Size(index))
   lines = world.lines_for(error.index)
   if error.reason is not :no_rhyme {
-    return lines.is_empty() and earlier.all(index => world.can_write([index]))
+    return lines.is_empty()
+      and world.explains(error.index, error.reason)
+      and earlier.all(index => world.can_write([index]))
   }
 
   label = world.form[error.index].rhyme else return false
@@ -70,7 +72,7 @@ test "a line is redone exactly when the model finds other words for it" {
     vocabulary = Vocabulary(world.words, world.links)
     var verse = verses.compose(vocabulary, world.form, () => rng.float()) catch _ { continue }
     for index in 0..world.form.size {
-      others = other_lines(world, verse, index)
+      others = world.other_lines(verse, index)
       redone = verses.redo(vocabulary, world.form, verse, index, () => rng.float()) catch error {
         expect others.is_empty() and error == LineError { index, reason: :no_other_line }
         refused_count += 1
@@ -85,11 +87,4 @@ test "a line is redone exactly when the model finds other words for it" {
   }
 
   expect redone_count > 1000 and refused_count > 100
-}
-
-fn other_lines(world: World, verse: [Line], index: Size) -> List<Line> {
-  world.lines_for(index).filter(line => {
-    line.words.map(word => word.text) != verse[index].words.map(word => word.text)
-      and world.rhymes(index, ending_of(line), endings_of(verse))
-  })
 }

@@ -2,7 +2,7 @@
 // package's data types, and none of its functions.
 
 import random
-import verses { Beat, FixedWord, Line, LineForm, Link, Stress, Word }
+import verses { Beat, FixedWord, Line, LineForm, Link, Reason, Stress, Word }
 
 pub data World { words: List<Word>, links: List<Link>, form: List<LineForm> }
 
@@ -66,7 +66,7 @@ pub fn world_of(kind: Kind, edit rng: random.Rng) -> World {
   if kind is :small { small_world(edit rng) } else { crowded_world(edit rng) }
 }
 
-fn random_line_form(edit rng: random.Rng, texts: [Text]) -> LineForm {
+pub fn random_line_form(edit rng: random.Rng, texts: [Text]) -> LineForm {
   LineForm {
     meter: List.filled_by(rng.between(1, 4), _ => if rng.chance(0.6) {
       Beat.either
@@ -81,11 +81,12 @@ fn random_line_form(edit rng: random.Rng, texts: [Text]) -> LineForm {
   }
 }
 
-fn one_of<T: Copy>(edit rng: random.Rng, items: [T]) -> T { items[rng.below(items.size)] }
+pub fn one_of<T: Copy>(edit rng: random.Rng, items: [T]) -> T { items[rng.below(items.size)] }
 
 // Every good line for one line of the form, whether or not it rhymes.
 pub fn World.lines_for(self, index: Size) -> List<Line> {
   form = @form[index]
+  if form.meter.is_empty() { return [] }
   @chains([], form.meter.size).filter(words => is_good(form, words)).map(words => Line { words })
 }
 
@@ -114,6 +115,21 @@ fn is_good(form: LineForm, words: [Word]) -> Bool {
     and last.can_end_line
     and form.fixed.all(fixed => places.has(fixed))
     and every at, beat in form.meter { beat is :either or beat.name == stresses[at].name }
+}
+
+// Whether this is a true reason why a line can't be filled.
+pub fn World.explains(self, index: Size, reason: Reason) -> Bool {
+  form = @form[index]
+  match reason {
+    :no_syllables => form.meter.is_empty()
+    :unknown_fixed_word(text) =>
+      form.fixed.any(fixed => fixed.text == text) and @words.all(word => word.text != text)
+    :fixed_word_past_end(text) => form.fixed.any(
+      fixed => fixed.text == text and fixed.place is :starts_at(at) and at >= form.meter.size
+    )
+    :no_words_fit => @lines_for(index).is_empty()
+    else => false
+  }
 }
 
 // Whether a line's last word rhymes as it should with those of some other lines.
@@ -172,12 +188,26 @@ pub fn World.keys_of(self, verse: [Line], is_counted: fn(Text) -> Bool) -> List<
 
 pub fn ending_of(line: Line) -> Word { line.words[line.words.size - 1] }
 
+// A line that has been edited may have no words, and so no ending.
 pub fn endings_of(verse: [Line]) -> List<(Size, Word)> {
-  List.filled_by(verse.size, index => (Size(index), ending_of(verse[index])))
+  List
+    .filled_by(verse.size, index => Size(index))
+    .filter_map(index => (index, try verse[index].words.last()))
 }
 
 pub fn World.accepts(self, verse: [Line]) -> Bool {
   verse.size == @form.size
     and (every index, line in verse { @lines_for(index).has(line) })
     and every index, line in verse { @rhymes(index, ending_of(line), endings_of(verse)) }
+}
+
+// Every good line that rhymes with the rest of the verse, and has other words than it has there.
+pub fn World.other_lines(self, verse: [Line], index: Size) -> List<Line> {
+  @rhyming_lines(verse, index)
+    .filter(line => line.words.map(word => word.text) != verse[index].words.map(word => word.text))
+}
+
+// Every good line that rhymes with the rest of the verse.
+pub fn World.rhyming_lines(self, verse: [Line], index: Size) -> List<Line> {
+  @lines_for(index).filter(line => @rhymes(index, ending_of(line), endings_of(verse)))
 }

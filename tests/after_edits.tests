@@ -1,0 +1,128 @@
+// Compares `redo` with the model after the caller has changed the form, the verse or the
+// vocabulary.
+
+import random
+import verses { Line, LineError, LineForm, Stress, Vocabulary }
+import ./model {
+  Kind, World, ending_of, endings_of, has_key_in, one_of, random_line_form, world_of,
+}
+
+type Edit =
+  | new_form
+  | new_label
+  | no_meter
+  | other_good_line
+  | copied_line
+  | other_word
+  | dropped_word
+  | added_word
+  | other_key
+  | other_stress
+  | removed_link
+  | added_line
+
+fn apply(change: Edit, at: Size, edit world: World, edit verse: List<Line>, edit rng: random.Rng) {
+  // An earlier edit may have left the line with no words.
+  place = Size(rng.below(max(verse[at].words.size, 1)))
+  has_word = place < verse[at].words.size
+  match change {
+    :new_form => {
+      world.form[at] = random_line_form(edit rng, world.words.map(word => word.text) + ["unknown"])
+    }
+    :new_label => world.form[at].rhyme = one_of(edit rng, world.form).rhyme
+    :no_meter => world.form[at].meter = []
+    :other_good_line => if rng.choice(world.lines_for(at)) is some(line) { verse[at] = line }
+    :copied_line => verse[at] = one_of(edit rng, verse)
+    :other_word => if has_word { verse[at].words[place] = one_of(edit rng, world.words) }
+    :dropped_word => if has_word { _ = verse[at].words.remove(place) }
+    :added_word => verse[at].words.insert(place, one_of(edit rng, world.words))
+    :other_key => if has_word {
+      verse[at].words[place].rhyme_key = one_of(edit rng, world.words).rhyme_key
+    }
+    :other_stress => if has_word {
+      verse[at].words[place].stresses[0] = one_of(edit rng, Stress.all)
+    }
+    :removed_link => _ = world.links.remove(rng.below(world.links.size))
+    :added_line => if rng.chance(0.5) {
+      verse.push(verse[at])
+    } else {
+      world.form.push(LineForm("?"))
+    }
+  }
+}
+
+test "after any edits, a line is redone or refused just as the model says" {
+  set_time_limit(120s)
+  kind = each(Kind.all)
+  var outcomes = Map<Text, Int>()
+  for seed in 0..4000 {
+    var rng = random.new(seed)
+    fresh_world = world_of(kind, edit rng)
+    fresh_verse = verses.compose(
+      Vocabulary(fresh_world.words, fresh_world.links),
+      fresh_world.form,
+      () => rng.float(),
+    ) catch _ {
+      continue
+    }
+
+    for index in 0..fresh_verse.size {
+      var world = copy fresh_world, verse = copy fresh_verse
+      for _ in 0..rng.between(1, 3) {
+        at = if rng.chance(0.5) { index } else { rng.below(fresh_verse.size) }
+        apply(one_of(edit rng, Edit.all), at, edit world, edit verse, edit rng)
+      }
+
+      vocabulary = Vocabulary(world.words, world.links)
+      redone = verses.redo(vocabulary, world.form, verse, index, () => rng.float()) catch error {
+        expect is_right_refusal(world, verse, index, error)
+        outcomes.increment("{error.reason}".cut('(').0)
+        continue
+      }
+
+      expect world.accepts(redone) and world.other_lines(verse, index).has(redone[index])
+      expect takes_free_key_if_it_can(world, verse, index, redone[index])
+      verse[index] = redone[index]
+      expect redone == verse
+      outcomes.increment("redone")
+    }
+  }
+
+  // A line was redone, and refused for each of the eight reasons.
+  expect outcomes.size == 9 and outcomes.all((_, count) => count >= 5)
+}
+
+fn is_right_refusal(world: World, verse: [Line], index: Size, error: LineError) -> Bool {
+  if verse.size != world.form.size {
+    return error == LineError { index: min(verse.size, world.form.size), reason: :no_such_line }
+  }
+
+  if find_bad_kept_line(world, verse, index) is some(bad) {
+    return error == LineError { index: bad, reason: :bad_kept_line }
+  }
+
+  if error.index != index { return false }
+  if world.lines_for(index).is_empty() { return world.explains(index, error.reason) }
+  if world.rhyming_lines(verse, index).is_empty() { return error.reason is :no_rhyme }
+  world.other_lines(verse, index).is_empty() and error.reason is :no_other_line
+}
+
+// The first kept line that isn't good, or doesn't rhyme with the kept lines before it.
+fn find_bad_kept_line(world: World, verse: [Line], index: Size) -> Size? {
+  for at, line in verse {
+    if at == index { continue }
+    earlier = endings_of(verse[..at]).filter(((other, _)) => other != index)
+    if not (world.lines_for(at).has(line) and world.rhymes(at, ending_of(line), earlier)) {
+      return at
+    }
+  }
+
+  none
+}
+
+fn takes_free_key_if_it_can(world: World, verse: [Line], index: Size, redone: Line) -> Bool {
+  label = world.form[index].rhyme else return true
+  taken = world.keys_of(verse, other => other != label)
+  not has_key_in(ending_of(redone), taken)
+    or world.other_lines(verse, index).all(line => has_key_in(ending_of(line), taken))
+}
