@@ -1,43 +1,222 @@
 // Rhyming lines need different last words, which is a matching between lines and words.
 
-import graph
+// Each line has a different word, from its own options.
+pub spec fn is_assignment(options: [Set<Text>], words: [Text]) -> Bool {
+  words.size == options.size
+    and (every line, word in words { options[line].has(word) })
+    and are_different(words)
+}
+
+pub spec fn are_different(words: [Text]) -> Bool {
+  every i in 0..words.size {
+    every j in 0..words.size { i == j or words[i] != words[j] }
+  }
+}
+
+pub spec fn can_assign(options: [Set<Text>]) -> Bool {
+  any words: [Text] { is_assignment(options, words) }
+}
+
+pub spec fn can_do_without(options: [Set<Text>], word: Text) -> Bool {
+  any words: [Text] { is_assignment(options, words) and not words.has(word) }
+}
 
 // Each line has to get a different word from its own options. Returns the words that are used by
 // every way of doing that, or none if there's no way.
 pub fn needed_words(options: [Set<Text>]) -> Set<Text>? {
-  // A line with more options than there are lines has one to spare whatever the others take.
-  scarce = options.filter(words => words.size <= options.size)
-  assigned = try assign(scarce)
-
-  // A word isn't needed if its line can move to one that isn't, which may free another in turn.
-  var needed = Set.of(assigned)
-  for _ in 0..scarce.size {
-    count = needed.size
-    for line, words in scarce {
-      if not needed.has_all(words) { _ = needed.swap_remove(assigned[line]) }
-    }
-
-    if needed.size == count { break }
+  claim (result is not none) == can_assign(options)
+  claim if result is some(needed) {
+    every word: Text { needed.has(word) == not can_do_without(options, word) }
   }
 
-  needed
+  assigned = try assign(options)
+  slack = find_slack(options, assigned, wanted: Set())
+  prove every word: Text {
+    if slack.needed.has(word) { not can_do_without(options, word) }
+  } by {
+    stuck_word_is_needed(options, assigned, slack.needed, word)
+  }
+
+  prove every word: Text { slack.needed.has(word) or can_do_without(options, word) } by {
+    prove slack.needed.has(word)
+      or is_way_around(options, assigned, slack.needed, word, slack.ways.get(word) else assigned)
+  }
+
+  slack.needed
 }
 
 // Returns a different word for each line, if that can be done.
 fn assign(options: [Set<Text>]) -> List<Text>? {
-  // The graph's first nodes are the lines, and the rest are the words.
-  var nodes = Map<Text, Int>(), edges = List<(Int, Int)>()
-  for line, words in options {
-    for word in words {
-      edges.push((line, nodes.get_or_insert(word, options.size + nodes.size)))
+  claim if result is some(words) { is_assignment(options, words) } else { not can_assign(options) }
+
+  // If the lines with the fewest options go first, they seldom have to make room.
+  var order = List.filled_by(options.size, line => line)
+  order.sort_by_int(line => options[line].size)
+  prove order.all_distinct(line => line)
+  prove every line in 0..options.size { order.has(line) }
+
+  sorted = order.map(line => options[line])
+  words = assign_in_order(sorted) else {
+    prove every all: [Text] { not is_assignment(options, all) } by {
+      prove if is_assignment(options, all) { is_assignment(sorted, order.map(line => all[line])) }
     }
+
+    return none
   }
 
-  network = graph.Network.undirected(options.size + nodes.size, edges)
-    else panic("every edge joins two of the nodes")
-  mates = network.maximum_matching()
-  words = nodes.keys()
-  var assigned = List<Text>()
-  for mate in mates[..options.size] { assigned.push(words[Int(try mate) - options.size]) }
+  List.filled_by(options.size, line => words[order.find(line) else panic("every line is listed")])
+}
+
+fn assign_in_order(options: [Set<Text>]) -> List<Text>? {
+  claim if result is some(words) { is_assignment(options, words) } else { not can_assign(options) }
+
+  var assigned = List<Text>(), taken = Set<Text>()
+  for line, words in options {
+    invariant is_assignment(options[..line], assigned)
+    invariant every word: Text { taken.has(word) == assigned.has(word) }
+
+    if find_outside(words, taken) is some(word) {
+      assigned.push(word)
+      taken.add(word)
+      continue
+    }
+
+    // The earlier lines have all of this one's options, so they have to make room.
+    slack = find_slack(options[..line], assigned, wanted: words)
+    word = find_outside(words, slack.needed) else {
+      prove every all: [Text] { not is_assignment(options, all) } by {
+        if is_assignment(options, all) {
+          stuck_word_is_needed(options[..line], assigned, slack.needed, all[line])
+          prove is_assignment(options[..line], all[..line])
+        }
+      }
+
+      return none
+    }
+
+    assigned = slack.ways[word]
+    assigned.push(word)
+    taken = Set.of(assigned)
+  }
+
   assigned
+}
+
+// The words of an assignment, sorted into those that it can give up and the rest.
+data Slack {
+  ways: Map<Text, List<Text>>,  // For each word that can be given up, an assignment without it.
+  needed: Set<Text>,
+}
+
+// A word isn't needed if its line can move to one that isn't, which may free another in turn. Stops
+// early if one of the `wanted` words is freed.
+fn find_slack(options: [Set<Text>], assigned: [Text], wanted: Set<Text>) -> Slack {
+  proved require is_assignment(options, assigned)
+  claim is_slack(options, assigned, result.ways, result.needed)
+  claim is_stuck(options, assigned, result.needed, options.size)
+    or any word in wanted { not result.needed.has(word) }
+
+  var ways = Map<Text, List<Text>>(), needed = Set.of(assigned)
+  loop {
+    invariant is_slack(options, assigned, ways, needed)
+    decreases needed.size
+
+    count = needed.size
+    for line, word in assigned {
+      invariant is_slack(options, assigned, ways, needed)
+      invariant needed.size < count
+        or (needed.size == count and is_stuck(options, assigned, needed, line))
+
+      if not needed.has(word) { continue }
+      spare = find_outside(options[line], needed) else continue
+      var way: List<Text> = if ways.get(spare) is some(known) { known } else { assigned }
+      prove is_way_around(options, assigned, needed, spare, way)
+      way[line] = spare
+      needed.swap_remove(word)
+      prove is_way_around(options, assigned, needed, word, way)
+      ways[word] = way
+      if wanted.has(word) { return Slack { ways, needed } }
+    }
+
+    if needed.size == count { return Slack { ways, needed } }
+  }
+}
+
+fn find_outside(words: Set<Text>, others: Set<Text>) -> Text? {
+  claim if result is some(word) {
+    words.has(word) and not others.has(word)
+  } else {
+    every word in words { others.has(word) }
+  }
+
+  for word in words {
+    if not others.has(word) { return word }
+  }
+
+  none
+}
+
+spec fn is_slack(
+  options: [Set<Text>],
+  assigned: [Text],
+  ways: Map<Text, List<Text>>,
+  needed: Set<Text>,
+) -> Bool {
+  (every word: Text { assigned.has(word) == (needed.has(word) or ways.has(word)) })
+    and every word, way in ways { is_way_around(options, assigned, needed, word, way) }
+}
+
+// An assignment that doesn't use `word`, and moves no line whose word is still thought needed.
+spec fn is_way_around(
+  options: [Set<Text>],
+  assigned: [Text],
+  needed: Set<Text>,
+  word: Text,
+  way: [Text],
+) -> Bool {
+  is_assignment(options, way)
+    and way.size == assigned.size
+    and (every other in way { other != word })
+    and every line, own in assigned {
+      if needed.has(own) { way[line] == own }
+    }
+}
+
+// Of the first `count` lines, those with a needed word can only move to other needed words.
+spec fn is_stuck(options: [Set<Text>], assigned: [Text], needed: Set<Text>, count: Int) -> Bool {
+  count <= options.size and count <= assigned.size and every line in 0..count {
+    if needed.has(assigned[line]) {
+      every word in options[line] { needed.has(word) }
+    }
+  }
+}
+
+// The stuck lines have only as many words as there are of them, so they always use them all.
+proof fn stuck_word_is_needed(
+  options: [Set<Text>],
+  assigned: [Text],
+  needed: Set<Text>,
+  word: Text,
+) {
+  require is_assignment(options, assigned), is_stuck(options, assigned, needed, options.size)
+  require needed.has(word), every each in needed { assigned.has(each) }
+  claim not can_do_without(options, word)
+
+  prove every words: [Text] {
+    if is_assignment(options, words) { words.has(word) }
+  } by {
+    stuck = range_list(0, options.size).filter(line => needed.has(assigned[line]))
+    held = stuck.map(line => assigned[line])
+    used = stuck.map(line => words[line])
+    prove used.all_distinct(each => each)
+    prove every each in used { needed.has(each) }
+    prove every line, own in assigned {
+      if needed.has(own) { stuck.has(line) and held.has(own) }
+    }
+
+    prove every each in needed { held.has(each) }
+    prove every each in used { held.has(each) }
+    pigeonhole(used, each => each, held)
+    prove held.has(word)
+  }
 }
