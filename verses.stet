@@ -4,10 +4,11 @@ pub module
 
 import ./src/chance
 import ./src/drafts { Draft }
-import ./src/endings { Endings, find_unrhymable, reachable_endings }
+import ./src/endings { find_unrhymable }
 import ./src/filling { find_obstacle, is_unfillable }
 import ./src/forms { rhyme_groups }
 import ./src/lines
+import ./src/reaching { Endings, reachable_endings }
 import ./src/rules { is_good_verse, read_alike }
 import ./src/vocabularies
 import ./src/words

@@ -2,11 +2,12 @@
 
 import ./chance { Fraction }
 import ./checking { check_line }
-import ./endings { Endings, spare_endings }
+import ./endings { spare_endings }
 import ./forms { LineForm }
 import ./growing { grow }
 import ./lines { Line }
 import ./plans { Plan }
+import ./reaching { Endings }
 import ./rules { end_in_rhyme, is_good_line, is_good_verse, should_rhyme }
 import ./vocabularies { Vocabulary }
 import ./words { Word }

@@ -1,33 +1,8 @@
 // Looks ahead across lines, so that no line takes an ending that would strand one it rhymes with.
 
-import ./forms { LineForm }
 import ./matching { needed_words }
+import ./reaching { Endings }
 import ./vocabularies { Vocabulary, WordId }
-
-// A set of words that may end a line, with an entry for each word of the vocabulary.
-pub type Endings = List<Bool>
-
-// Returns the words that some good line of this form ends in, by working forward from its start.
-pub fn reachable_endings(vocabulary: Vocabulary, form: LineForm) -> Endings {
-  require form.meter.size > 0
-
-  var endings = List.filled(vocabulary.words.size, false)
-  var is_reached = List.filled(form.meter.size, endings)
-  for step in vocabulary.steps_after(none) { is_reached[0][step.word] = true }
-  for at in 0..form.meter.size {
-    for id, word in vocabulary.words {
-      if not (is_reached[at][id] and form.admits(word, at)) { continue }
-      end = at + word.stresses.size
-      if end == form.meter.size {
-        endings[id] = word.can_end_line
-      } else {
-        for step in vocabulary.steps_after(id) { is_reached[end][step.word] = true }
-      }
-    }
-  }
-
-  endings
-}
 
 // Returns those of the `available` words that a line can end in, and still leave each of the
 // `later` lines an available rhyme of its own among the endings that it can reach.

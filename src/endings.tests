@@ -1,3 +1,5 @@
+import ./forms { LineForm }
+import ./reaching { reachable_endings }
 import ./samples { vocabulary_of }
 
 fn shore() -> Vocabulary {

@@ -42,6 +42,13 @@ pub spec fn is_good_line(vocabulary: Vocabulary, form: LineForm, words: [Word]) 
     and every fixed in form.fixed { keeps(words, fixed) }
 }
 
+// Some good line ends in this word.
+pub spec fn can_end_in(vocabulary: Vocabulary, form: LineForm, word: Word) -> Bool {
+  any words: [Word] {
+    is_good_line(vocabulary, form, words) and words.last() == word
+  }
+}
+
 // Every word is the caller's, the first may start a line, and every neighboring pair is a link.
 pub spec fn is_phrase(vocabulary: Vocabulary, words: [Word]) -> Bool {
   (every word in words { vocabulary.words.has(word) })

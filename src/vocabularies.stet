@@ -167,7 +167,7 @@ pub spec fn is_linked(links: [Link], from: Word, to: Word) -> Bool {
   any link in links { link.from == from.text and link.to == to.text }
 }
 
-spec fn leads_to(steps: [Step], id: Int) -> Bool {
+pub spec fn leads_to(steps: [Step], id: Int) -> Bool {
   any step in steps { step.word == id }
 }
 
