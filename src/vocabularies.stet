@@ -16,13 +16,14 @@ pub data Step { word: WordId, group: Size, weight: F64 }
 pub type Vocabulary {
   pub readonly words: List<Word>,
   pub readonly links: ProofOnly<List<Link>>,
-  internal readonly rhyme_families: List<List<WordId>>,  // The words of each rhyme key.
+  internal readonly rhyme_families: Map<Text, List<WordId>>,  // The words of each rhyme key.
   pronunciations: Map<Text, List<WordId>>,
   openers: List<Step>,
   followers: List<List<Step>>,
 }
   claim every word in @words { word.stresses.size > 0 }
   claim indexes(@pronunciations, @words)
+  claim lists_families(@rhyme_families, @words)
   claim lists_openers(@openers, @words)
   claim lists_followers(@followers, @words, @links)
 
@@ -65,13 +66,17 @@ pub fn Vocabulary.new(take words: List<Word>, links: [Link]) -> Vocabulary fails
   Vocabulary { words, links: proof_only(links), rhyme_families, pronunciations, openers, followers }
 }
 
-fn find_rhyme_families(words: [Word]) -> List<List<WordId>> {
+fn find_rhyme_families(words: [Word]) -> Map<Text, List<WordId>> {
+  claim lists_families(result, words)
+
   var families = Map<Text, List<WordId>>()
   for id, word in words {
+    invariant lists_families(families, words[..id])
+
     if word.rhyme_key is some(key) { families.get_or_insert(key, []).push(id) }
   }
 
-  families.values()
+  families
 }
 
 fn index_by_text(words: [Word]) -> Map<Text, List<WordId>> {
@@ -177,6 +182,17 @@ spec fn indexes(pronunciations: Map<Text, List<WordId>>, words: [Word]) -> Bool 
   })
     and every text, ids in pronunciations {
       every id in ids { id < words.size and words[id].text == text }
+    }
+}
+
+spec fn lists_families(families: Map<Text, List<WordId>>, words: [Word]) -> Bool {
+  (every id, word in words {
+    if word.rhyme_key is some(key) {
+      families.get(key) is some(ids) and any each in ids { each == id }
+    }
+  })
+    and every key, ids in families {
+      every id in ids { id < words.size and words[id].rhyme_key == key }
     }
 }
 
