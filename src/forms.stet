@@ -36,8 +36,32 @@ pub fn LineForm.new(pattern: Str, rhyme: Str? = none, take fixed: List<FixedWord
 // Returns the indexes of the lines, with those that share a label together. Groups with fixed words
 // come first, and then larger ones, so that others don't take the few rhyme keys that they can use.
 pub fn rhyme_groups(form: [LineForm]) -> List<List<Size>> {
+  claim is_grouping(form, result)
+  claim every i, first in result {
+    every j, second in result {
+      if i < j { not chooses_before(form, second, first) }
+    }
+  }
+
   var by_label = Map<Text, List<Size>>(), groups = List<List<Size>>()
   for index, line in form {
+    invariant every group in groups {
+      group.size == 1 and group[0] < index and form[group[0]].rhyme is none
+    }
+
+    invariant groups.all_distinct(group => group.first())
+    invariant every i in 0..index {
+      if form[i].rhyme is some(label) {
+        by_label.has(label)
+      } else {
+        any group in groups { group.has(i) }
+      }
+    }
+
+    invariant every label, group in by_label {
+      group.size > 0 and lists_label(form, label, index, group)
+    }
+
     if line.rhyme is some(label) {
       by_label.get_or_insert(label, []).push(index)
     } else {
@@ -46,8 +70,53 @@ pub fn rhyme_groups(form: [LineForm]) -> List<List<Size>> {
   }
 
   groups.append(by_label.values())
+  prove is_grouping(form, groups)
   groups.sort_by(group => (group.all(index => form[index].fixed.is_empty()), -group.size))
   groups
+}
+
+// Each line is in just one group.
+pub spec fn is_grouping(form: [LineForm], groups: [List<Size>]) -> Bool {
+  (every group in groups { is_group(form, group) })
+    and groups.all_distinct(group => group.first())
+    and every index in 0..form.size {
+      any group in groups { group.has(index) }
+    }
+}
+
+// A group is all the lines with one label, or one line that has none.
+pub spec fn is_group(form: [LineForm], group: [Size]) -> Bool {
+  first = group.first() else return false
+  first < form.size
+    and if form[first].rhyme is some(label) {
+      lists_label(form, label, form.size, group)
+    } else {
+      group.size == 1
+    }
+}
+
+// The group has those of the first `count` lines that have this label, in order.
+pub spec fn lists_label(form: [LineForm], label: Text, count: Int, group: [Size]) -> Bool {
+  count <= form.size
+    and (every index in group { index < count and form[index].rhyme == label })
+    and (every index in 0..count {
+      if form[index].rhyme == label { group.has(index) }
+    })
+    and every j in 0..group.size {
+      every i in 0..j { group[i] < group[j] }
+    }
+}
+
+spec fn chooses_before(form: [LineForm], group: [Size], other: [Size]) -> Bool {
+  if has_fixed_word(form, group) == has_fixed_word(form, other) {
+    group.size > other.size
+  } else {
+    has_fixed_word(form, group)
+  }
+}
+
+spec fn has_fixed_word(form: [LineForm], group: [Size]) -> Bool {
+  any index in group { form.get(index) is some(line) and line.fixed.size > 0 }
 }
 
 // Whether a word may begin at syllable `at`, whatever its neighbors are.

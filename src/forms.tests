@@ -8,3 +8,9 @@ test "a word is admitted where its stresses match, and there's room for it" {
   river = Word("river", "/x")
   expect [0, 1, 2, 3, 4, 5, 6].filter(at => form.admits(river, at)) == [1, 3]
 }
+
+test "labels with fixed words go first, then those with more lines, then earlier ones" {
+  var form = "ABCBDCCAE".char_list().map(label => LineForm("/", "{label}"))
+  form[8].fixed.push(FixedWord { text: "sea", place: :last })
+  expect rhyme_groups(form) == [[8], [2, 5, 6], [0, 7], [1, 3], [4]]
+}
