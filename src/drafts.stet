@@ -2,11 +2,10 @@
 
 import ./chance { Fraction }
 import ./checking { check_line }
-import ./endings { spare_endings }
+import ./endings { leaves_rhymes, spare_endings }
 import ./forms { LineForm }
-import ./growing { grow }
+import ./growing { grow_preferring }
 import ./lines { Line }
-import ./plans { Plan }
 import ./reaching { Endings }
 import ./rules { end_in_rhyme, is_good_line, is_good_verse, should_rhyme }
 import ./vocabularies { Vocabulary }
@@ -44,19 +43,47 @@ pub fn Draft.write(
   avoided: [Text] = [],
 ) -> Bool {
   claim every other, slot in old @lines { other == index or @lines[other] == slot }
+  claim if result {
+    @lines[index] is some(line) and (old self).would_take(index, later, line.words)
+  }
+
+  claim if not result {
+    every words: [Word] { not (old self).would_take(index, later, words) }
+  }
 
   partners = @partner_endings(index)
   rhymes = @vocabulary.words.map(word => partners.all(partner => word.rhymes_with(partner)))
-  allowed = spare_endings(@vocabulary, rhymes, later)
-  for endings in [@with_fresh_keys(index, allowed), allowed] {
-    plan = Plan(@vocabulary, @form[index], endings)
-    if not plan.has_line() { continue }
-    line = grow(plan, draw, avoided)
-    @lines[index] = line
-    if line.texts() != avoided { break }
-  }
+  prove rhymes == @open_endings(index)
 
-  @lines[index] is not none
+  allowed = spare_endings(@vocabulary, rhymes, later)
+  fresh = @with_fresh_keys(index, allowed)
+  line = grow_preferring(@vocabulary, @form[index], fresh, allowed, draw, avoided) else return false
+  @lines[index] = line
+  true
+}
+
+// The line is good, rhymes with its partners that are written, and leaves the `later` ones a rhyme.
+pub spec fn Draft.would_take(self, index: Size, later: [Endings], words: [Word]) -> Bool {
+  index < @form.size
+    and is_good_line(@vocabulary, @form[index], words)
+    and any id, word in @vocabulary.words {
+      words.last() == word
+        and @suits_partners(index, word)
+        and leaves_rhymes(@vocabulary, @open_endings(index), later, id)
+    }
+}
+
+// The word rhymes with each written line that this one has to rhyme with.
+pub spec fn Draft.suits_partners(self, index: Size, word: Word) -> Bool {
+  every other, slot in @lines {
+    if should_rhyme(@form, index, other) and slot is some(line) {
+      word.rhymes_with(line.words[line.words.size - 1])
+    }
+  }
+}
+
+spec fn Draft.open_endings(self, index: Size) -> [Bool] {
+  @vocabulary.words.map(word => @suits_partners(index, word))
 }
 
 // Adds a line that's already written. Returns false if it breaks a rule.
@@ -78,6 +105,12 @@ fn Draft.partner_endings(self, index: Size) -> List<Word> {
   claim every other, slot in @lines {
     if should_rhyme(@form, index, other) and slot is some(line) {
       result.has(line.words[line.words.size - 1])
+    }
+  }
+
+  claim every word in result {
+    any other, slot in @lines {
+      should_rhyme(@form, index, other) and slot is some(line) and line.words.last() == word
     }
   }
 

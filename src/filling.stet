@@ -1,7 +1,7 @@
 // Finds out whether a line can be filled, and says why not.
 
 import ./forms { LineForm }
-import ./plans { Plan, overlooks_nothing }
+import ./plans { Plan, overlooks_nothing, promises_a_line }
 import ./rules { is_good_line }
 import ./vocabularies { Vocabulary }
 import ./words { Word }
@@ -39,8 +39,8 @@ LineError is Shown {
 
 // Returns why a line can't be filled even if it needn't rhyme, or none if it can.
 pub fn find_obstacle(vocabulary: Vocabulary, form: LineForm) -> Reason? {
-  claim result != :no_rhyme
-  claim if result is not none { is_unfillable(vocabulary, form) }
+  claim (result is not none) == is_unfillable(vocabulary, form)
+  claim if result is some(reason) { is_obstacle(vocabulary, form, reason) }
 
   if form.meter.is_empty() { return :no_syllables }
   for fixed in form.fixed {
@@ -52,7 +52,11 @@ pub fn find_obstacle(vocabulary: Vocabulary, form: LineForm) -> Reason? {
 
   is_ending = List.filled(vocabulary.words.size, true)
   plan = Plan(vocabulary, form, is_ending)
-  if plan.has_line() { return none }
+  if plan.has_line() {
+    proof promises_a_line(plan, [], none, 0)
+    return none
+  }
+
   prove every words: [Word] { not is_good_line(vocabulary, form, words) } by {
     if is_good_line(vocabulary, form, words) { overlooks_nothing(plan, words) }
   }
@@ -62,4 +66,18 @@ pub fn find_obstacle(vocabulary: Vocabulary, form: LineForm) -> Reason? {
 
 pub spec fn is_unfillable(vocabulary: Vocabulary, form: LineForm) -> Bool {
   every words: [Word] { not is_good_line(vocabulary, form, words) }
+}
+
+// Nothing can fill the line, and what the reason says of it is true.
+pub spec fn is_obstacle(vocabulary: Vocabulary, form: LineForm, reason: Reason) -> Bool {
+  is_unfillable(vocabulary, form) and match reason {
+    :no_syllables => form.meter.is_empty()
+    :unknown_fixed_word(text) => (any fixed in form.fixed { fixed.text == text })
+      and every word in vocabulary.words { word.text != text }
+    :fixed_word_past_end(text) => any fixed in form.fixed {
+      fixed.text == text and fixed.place is :starts_at(place) and place >= form.meter.size
+    }
+    :no_words_fit => true
+    else => false
+  }
 }

@@ -3,19 +3,71 @@
 import ./chance { Fraction, pick }
 import ./detours { Detour }
 import ./fitting { fits_at, fitting_line_keeps }
+import ./forms { LineForm }
 import ./lines { Line }
-import ./plans { Plan }
-import ./rules { is_good_line, is_phrase, keeps, syllables_before }
-import ./vocabularies { WordId }
+import ./plans { Plan, ends_among, overlooks_nothing }
+import ./rules { is_phrase, keeps, syllables_before }
+import ./vocabularies { Vocabulary, WordId }
 import ./words { Word }
+
+// Grows a line with one of the `preferred` endings if it can, and otherwise with any that's
+// allowed.
+pub fn grow_preferring(
+  vocabulary: Vocabulary,
+  form: LineForm,
+  preferred: [Bool],
+  allowed: [Bool],
+  draw: fn() -> Fraction,
+  avoided: [Text],
+) -> Line? {
+  proved require preferred.size == allowed.size, allowed.size == vocabulary.words.size
+  proved require every id, is_preferred in preferred {
+    if is_preferred { allowed[id] }
+  }
+
+  claim if result is some(line) {
+    ends_among(vocabulary, form, allowed, line.words)
+  } else {
+    every words: [Word] { not ends_among(vocabulary, form, allowed, words) }
+  }
+
+  if try_to_grow(vocabulary, form, preferred, draw, avoided) is some(line)
+      and line.texts() != avoided {
+    return line
+  }
+
+  try_to_grow(vocabulary, form, allowed, draw, avoided)
+}
+
+fn try_to_grow(
+  vocabulary: Vocabulary,
+  form: LineForm,
+  endings: [Bool],
+  draw: fn() -> Fraction,
+  avoided: [Text],
+) -> Line? {
+  proved require endings.size == vocabulary.words.size
+  claim if result is some(line) {
+    ends_among(vocabulary, form, endings, line.words)
+  } else {
+    every words: [Word] { not ends_among(vocabulary, form, endings, words) }
+  }
+
+  plan = Plan(vocabulary, form, endings)
+  if plan.has_line() { return grow(plan, draw, avoided) }
+  prove every words: [Word] { not ends_among(vocabulary, form, endings, words) } by {
+    if ends_among(vocabulary, form, endings, words) { overlooks_nothing(plan, words) }
+  }
+
+  none
+}
 
 // Draws one number for each word, and never has to take a word back. The line has the
 // words of `avoided` only if the plan allows no others.
 pub fn grow(plan: Plan, draw: fn() -> Fraction, avoided: [Text] = []) -> Line {
   require plan.has_line()
   proved require plan.can_go_on(none, 0)
-  claim is_good_line(plan.vocabulary, plan.form, result.words)
-  claim any id, word in plan.vocabulary.words { plan.is_ending[id] and result.words.last() == word }
+  claim plan.allows(result.words)
 
   detour = Detour(plan, avoided)
   var words = List<Word>(), previous: WordId? = none, at: Size = 0

@@ -1,4 +1,3 @@
-import ./forms { LineForm }
 import ./samples { vocabulary_of }
 
 test "a heavy link into a dead end is never taken" (number: Fraction) {

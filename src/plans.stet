@@ -1,8 +1,8 @@
 // Works backward from the end of a line, to find which choices can still complete it.
 
-import ./fitting { fits_at, good_line_fits }
+import ./fitting { fits_at, fitting_line_keeps, good_line_fits }
 import ./forms { LineForm }
-import ./rules { is_good_line, syllables_before }
+import ./rules { is_good_line, is_phrase, keeps, syllables_before }
 import ./vocabularies { Step, Vocabulary, WordId, is_linked }
 import ./words { Word }
 
@@ -100,20 +100,33 @@ spec fn is_planned_from(
     }
 }
 
-// A plan that allows every ending overlooks no good line.
+pub spec fn Plan.allows(self, words: [Word]) -> Bool {
+  ends_among(@vocabulary, @form, @is_ending, words)
+}
+
+// The line is good, and has one of these endings.
+pub spec fn ends_among(
+  vocabulary: Vocabulary,
+  form: LineForm,
+  is_ending: [Bool],
+  words: [Word],
+) -> Bool {
+  is_good_line(vocabulary, form, words)
+    and any id, word in vocabulary.words { is_ending.get(id) == true and words.last() == word }
+}
+
+// A plan overlooks no line that it allows.
 pub proof fn overlooks_nothing(plan: Plan, words: [Word]) {
-  require every is_allowed in plan.is_ending { is_allowed }
-  require is_good_line(plan.vocabulary, plan.form, words)
+  require plan.allows(words)
   claim plan.can_go_on(none, 0)
 
   is_viable_from(plan, words, 0)
 }
 
 proof fn is_viable_from(plan: Plan, words: [Word], i: Int) {
-  require every is_allowed in plan.is_ending { is_allowed }
-  require is_good_line(plan.vocabulary, plan.form, words), 0 <= i < words.size
-  claim every id, word in plan.vocabulary.words {
-    if word == words[i] { plan.viable[syllables_before(words, i)][id] }
+  require plan.allows(words), 0 <= i < words.size
+  claim any id, word in plan.vocabulary.words {
+    word == words[i] and plan.viable[syllables_before(words, i)][id]
   }
 
   decreases words.size - i
@@ -122,4 +135,37 @@ proof fn is_viable_from(plan: Plan, words: [Word], i: Int) {
   prove syllables_before(words, i + 1) == syllables_before(words, i) + words[i].stresses.size
 
   if i + 1 < words.size { is_viable_from(plan, words, i + 1) }
+}
+
+// If a plan says that a line can go on after `words`, then some line that it allows really exists.
+pub proof fn promises_a_line(plan: Plan, words: [Word], previous: WordId?, at: Int) {
+  require plan.can_go_on(previous, at), is_phrase(plan.vocabulary, words)
+  require at == syllables_before(words, words.size), words.size <= at
+  require every i, word in words { fits_at(plan.form, word, syllables_before(words, i)) }
+  require if previous is some(id) {
+    id < plan.vocabulary.words.size and words.last() == plan.vocabulary.words[id]
+  } else {
+    words.is_empty()
+  }
+
+  claim any line: [Word] { plan.allows(line) }
+  decreases plan.form.meter.size - at
+
+  if at == plan.form.meter.size {
+    prove every fixed in plan.form.fixed { keeps(words, fixed) } by {
+      fitting_line_keeps(plan.form, words, fixed)
+    }
+
+    prove plan.allows(words)
+    return
+  }
+
+  prove every id, word in plan.vocabulary.words {
+    if plan.viable[at][id] and plan.vocabulary.may_follow(previous, id) {
+      any line: [Word] { plan.allows(line) }
+    }
+  } by {
+    prove plan.is_safe_choice(previous, at, id)
+    promises_a_line(plan, words + [word], id, at + word.stresses.size)
+  }
 }
