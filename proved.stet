@@ -1,7 +1,7 @@
 // This file is only here for its proofs. A function that takes a closure is proved for the calls
 // that the package makes, so these calls cover every vocabulary, form and sequence of numbers.
 
-import ./src/filling { is_unfillable }
+import ./src/refusals { has_no_verse, is_right_refusal }
 import ./src/rules { is_good_verse, read_alike }
 import ./verses { Fraction, Line, LineError, LineForm, Vocabulary, compose, redo }
 
@@ -11,9 +11,8 @@ pub fn compose_with(
   take numbers: List<Fraction>,
 ) -> List<Line> fails LineError {
   claim if succeeds { is_good_verse(vocabulary, form, result) }
-  claim if fails LineError { index, reason } {
-    index < form.size and (reason is :no_rhyme or is_unfillable(vocabulary, form[index]))
-  }
+  claim if fails LineError(error) { is_right_refusal(vocabulary, form, error) }
+  claim fails == has_no_verse(vocabulary, form)
 
   compose(vocabulary, form, () => numbers.pop() else panic("too few numbers"))
 }

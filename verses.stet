@@ -4,11 +4,13 @@ pub module
 
 import ./src/chance
 import ./src/drafts { Draft }
-import ./src/endings { find_unrhymable }
-import ./src/filling { find_obstacle, is_unfillable }
-import ./src/forms { rhyme_groups }
+import ./src/filling { find_obstacle }
+import ./src/forms { groups_are_apart, rhyme_groups }
 import ./src/lines
-import ./src/reaching { Endings, reachable_endings }
+import ./src/refusals {
+  can_fill_each, has_no_verse, is_right_refusal, rhymeless_line_stops_the_verse,
+}
+import ./src/rhyming { write_group }
 import ./src/rules { is_good_verse, read_alike }
 import ./src/vocabularies
 import ./src/words
@@ -33,30 +35,26 @@ pub type Reason = filling.Reason
 pub fn compose(vocabulary: Vocabulary, form: [LineForm], draw: fn() -> Fraction) -> List<Line>
     fails LineError {
   claim if succeeds { is_good_verse(vocabulary, form, result) }
-  claim if fails LineError { index, reason } {
-    index < form.size and (reason is :no_rhyme or is_unfillable(vocabulary, form[index]))
-  }
+  claim if fails LineError(error) { is_right_refusal(vocabulary, form, error) }
+  claim fails == has_no_verse(vocabulary, form)
 
   for index, line_form in form {
+    invariant can_fill_each(vocabulary, form[..index])
+
     if find_obstacle(vocabulary, line_form) is some(reason) { fail LineError { index, reason } }
   }
 
   var draft = Draft(vocabulary, form)
-  for group in rhyme_groups(form) {
-    // A line with no partner needs no key, and can't strand another.
-    reachable: List<Endings> = if group.size == 1 {
-      []
-    } else {
-      group.map(index => reachable_endings(vocabulary, form[index]))
+  groups = rhyme_groups(form)
+  for done, group in groups {
+    invariant every index, slot in draft.lines {
+      (slot is not none) == any earlier in 0..done { groups[earlier].has(index) }
     }
 
-    if find_unrhymable(vocabulary, reachable) is some(member) {
-      fail LineError { index: group[member], reason: :no_rhyme }
-    }
-
-    for member, index in group {
-      later = reachable.last_items(group.size - 1 - member)
-      if not draft.write(index, later, draw) { panic("planning ahead leaves every line an ending") }
+    proof groups_are_apart(form, groups, done)
+    if write_group(edit draft, group, draw) is some(index) {
+      proof rhymeless_line_stops_the_verse(vocabulary, form, index)
+      fail LineError { index, reason: :no_rhyme }
     }
   }
 

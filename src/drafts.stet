@@ -82,7 +82,7 @@ pub spec fn Draft.suits_partners(self, index: Size, word: Word) -> Bool {
   }
 }
 
-spec fn Draft.open_endings(self, index: Size) -> [Bool] {
+pub spec fn Draft.open_endings(self, index: Size) -> [Bool] {
   @vocabulary.words.map(word => @suits_partners(index, word))
 }
 
@@ -148,6 +148,7 @@ fn Draft.with_fresh_keys(self, index: Size, endings: Endings) -> Endings {
 
 // Returns the lines, which all have to be written by now.
 pub fn Draft.finish(self) -> List<Line> {
+  proved require every slot in @lines { slot is not none }
   claim is_good_verse(@vocabulary, @form, result)
   claim every index, line in result { @lines[index] == line }
 

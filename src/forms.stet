@@ -107,6 +107,19 @@ pub spec fn lists_label(form: [LineForm], label: Text, count: Int, group: [Size]
     }
 }
 
+pub proof fn groups_are_apart(form: [LineForm], groups: [List<Size>], at: Int) {
+  require is_grouping(form, groups), 0 <= at < groups.size
+  claim every other, group in groups {
+    other == at or every index in group { not groups[at].has(index) }
+  }
+
+  prove every group in groups {
+    every index in group {
+      if groups[at].has(index) { group[0] == groups[at][0] }
+    }
+  }
+}
+
 spec fn chooses_before(form: [LineForm], group: [Size], other: [Size]) -> Bool {
   if has_fixed_word(form, group) == has_fixed_word(form, other) {
     group.size > other.size

@@ -29,6 +29,46 @@ pub spec fn end_in_rhyme(a: [Word], b: [Word]) -> Bool {
     and second.rhyme_key == key
 }
 
+// The line has to rhyme, and is the first of its label that can't rhyme with those before it.
+pub spec fn is_rhymeless(vocabulary: Vocabulary, form: [LineForm], index: Int) -> Bool {
+  form.get(index)?.rhyme is some(label)
+    and (any other in 0..form.size { should_rhyme(form, index, other) })
+    and can_rhyme_before(vocabulary, form, label, index)
+    and not can_rhyme_before(vocabulary, form, label, index + 1)
+}
+
+// Those of the first `count` lines that have this label can all be written so that they rhyme.
+pub spec fn can_rhyme_before(
+  vocabulary: Vocabulary,
+  form: [LineForm],
+  label: Text,
+  count: Int,
+) -> Bool {
+  any endings: [Word] {
+    endings.size == count and rhyme_by_label(vocabulary, form, label, endings)
+  }
+}
+
+// Each line with this label can end in its word, and those are different words with one rhyme key.
+pub spec fn rhyme_by_label(
+  vocabulary: Vocabulary,
+  form: [LineForm],
+  label: Text,
+  endings: [Word],
+) -> Bool {
+  endings.size <= form.size and every i, word in endings {
+    if form[i].rhyme == label {
+      can_end_in(vocabulary, form[i], word)
+        and word.rhyme_key is not none
+        and every j, other in endings {
+          if j != i and form[j].rhyme == label {
+            other.text != word.text and other.rhyme_key == word.rhyme_key
+          }
+        }
+    }
+  }
+}
+
 // The lines have the same words, however those are said.
 pub spec fn read_alike(a: [Word], b: [Word]) -> Bool {
   a.size == b.size and every i, word in a { word.text == b[i].text }
