@@ -1,12 +1,12 @@
 // Grows a line forward, a word at a time, by the choices that its plan leaves open.
 
 import ./chance { Fraction, pick }
-import ./detours { Detour }
+import ./detours { Detour, sees_other_line }
 import ./fitting { fits_at, fitting_line_keeps }
 import ./forms { LineForm }
 import ./lines { Line }
 import ./plans { Plan, ends_among, overlooks_nothing }
-import ./rules { is_phrase, keeps, syllables_before }
+import ./rules { is_phrase, keeps, reads_as, syllables_before }
 import ./vocabularies { Vocabulary, WordId }
 import ./words { Word }
 
@@ -31,6 +31,14 @@ pub fn grow_preferring(
     every words: [Word] { not ends_among(vocabulary, form, allowed, words) }
   }
 
+  claim if result is some(line) and reads_as(line.words, avoided) {
+    is_only_line(vocabulary, form, allowed, avoided)
+  }
+
+  claim if result is some(line) and not ends_among(vocabulary, form, preferred, line.words) {
+    is_only_line(vocabulary, form, preferred, avoided)
+  }
+
   if try_to_grow(vocabulary, form, preferred, draw, avoided) is some(line)
       and line.texts() != avoided {
     return line
@@ -53,6 +61,10 @@ fn try_to_grow(
     every words: [Word] { not ends_among(vocabulary, form, endings, words) }
   }
 
+  claim if result is some(line) and reads_as(line.words, avoided) {
+    is_only_line(vocabulary, form, endings, avoided)
+  }
+
   plan = Plan(vocabulary, form, endings)
   if plan.has_line() { return grow(plan, draw, avoided) }
   prove every words: [Word] { not ends_among(vocabulary, form, endings, words) } by {
@@ -68,6 +80,9 @@ pub fn grow(plan: Plan, draw: fn() -> Fraction, avoided: [Text] = []) -> Line {
   require plan.has_line()
   proved require plan.can_go_on(none, 0)
   claim plan.allows(result.words)
+  claim if reads_as(result.words, avoided) {
+    is_only_line(plan.vocabulary, plan.form, plan.is_ending, avoided)
+  }
 
   detour = Detour(plan, avoided)
   var words = List<Word>(), previous: WordId? = none, at: Size = 0
@@ -85,6 +100,13 @@ pub fn grow(plan: Plan, draw: fn() -> Fraction, avoided: [Text] = []) -> Line {
     }
 
     invariant plan.can_go_on(previous, at)
+
+    // If the line could differ at the start, then it does by now, or still can.
+    invariant words.size <= at
+    invariant if detour.can_leave(plan, none, 0, 0) and detour.is_followed_by(words) {
+      detour.can_leave(plan, previous, words.size, at)
+    }
+
     decreases plan.form.meter.size - at
 
     choices = detour.narrow(plan, words, at, plan.choices(previous, at))
@@ -99,5 +121,23 @@ pub fn grow(plan: Plan, draw: fn() -> Fraction, avoided: [Text] = []) -> Line {
     fitting_line_keeps(plan.form, words, fixed)
   }
 
+  prove every other: [Word] {
+    if plan.allows(other) and not reads_as(other, avoided) { detour.can_leave(plan, none, 0, 0) }
+  } by {
+    sees_other_line(detour, plan, other, 0, none)
+  }
+
   Line { words }
+}
+
+// No good line with one of these endings has any words but these.
+pub spec fn is_only_line(
+  vocabulary: Vocabulary,
+  form: LineForm,
+  endings: [Bool],
+  texts: [Text],
+) -> Bool {
+  every words: [Word] {
+    if ends_among(vocabulary, form, endings, words) { reads_as(words, texts) }
+  }
 }

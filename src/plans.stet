@@ -3,7 +3,7 @@
 import ./fitting { fits_at, fitting_line_keeps, good_line_fits }
 import ./forms { LineForm }
 import ./rules { is_good_line, is_phrase, keeps, syllables_before }
-import ./vocabularies { Step, Vocabulary, WordId, is_linked }
+import ./vocabularies { Step, Vocabulary, WordId, is_linked, leads_to }
 import ./words { Word }
 
 pub type Plan {
@@ -40,6 +40,7 @@ pub fn Plan.new(vocabulary: Vocabulary, form: LineForm, is_ending: [Bool]) -> Pl
 pub fn Plan.choices(self, previous: WordId?, at: Size) -> List<Step> {
   require at < @form.meter.size
   claim (result.size > 0) == @can_go_on(previous, at)
+  claim every id: Int { leads_to(result, id) == @is_choice(previous, at, id) }
   claim every step in result { @is_safe_choice(previous, at, step.word) }
 
   @vocabulary.steps_after(previous).filter(step => @viable[at][step.word])
@@ -63,6 +64,14 @@ pub spec fn Plan.can_go_on(self, previous: WordId?, at: Int) -> Bool {
       @viable[at][id] and @vocabulary.may_follow(previous, id)
     }
   }
+}
+
+pub spec fn Plan.is_choice(self, previous: WordId?, at: Int, id: Int) -> Bool {
+  @vocabulary.may_follow(previous, id) and @is_viable(at, id)
+}
+
+pub spec fn Plan.is_viable(self, at: Int, id: Int) -> Bool {
+  0 <= at < @form.meter.size and 0 <= id < @vocabulary.words.size and @viable[at][id]
 }
 
 // The word is allowed here, and the line can go on after it.
@@ -123,10 +132,10 @@ pub proof fn overlooks_nothing(plan: Plan, words: [Word]) {
   is_viable_from(plan, words, 0)
 }
 
-proof fn is_viable_from(plan: Plan, words: [Word], i: Int) {
+pub proof fn is_viable_from(plan: Plan, words: [Word], i: Int) {
   require plan.allows(words), 0 <= i < words.size
   claim any id, word in plan.vocabulary.words {
-    word == words[i] and plan.viable[syllables_before(words, i)][id]
+    word == words[i] and plan.is_viable(syllables_before(words, i), id)
   }
 
   decreases words.size - i

@@ -74,6 +74,10 @@ pub spec fn read_alike(a: [Word], b: [Word]) -> Bool {
   a.size == b.size and every i, word in a { word.text == b[i].text }
 }
 
+pub spec fn reads_as(words: [Word], texts: [Text]) -> Bool {
+  words.size == texts.size and every i, word in words { word.text == texts[i] }
+}
+
 pub spec fn is_good_line(vocabulary: Vocabulary, form: LineForm, words: [Word]) -> Bool {
   words.size > 0
     and is_phrase(vocabulary, words)

@@ -159,6 +159,10 @@ pub fn Vocabulary.has(self, text: Str) -> Bool {
 
 // Returns each pronunciation of a word, and nothing for a word that isn't in the vocabulary.
 internal fn Vocabulary.ids_of(self, text: Str) -> [WordId] {
+  claim every id: Int {
+    (any each in result { each == id }) == (0 <= id < @words.size and @words[id].text == text)
+  }
+
   if @pronunciations.get(text) is some(ids) { ids } else { [] }
 }
 
