@@ -1,8 +1,8 @@
 // This file is only here for its proofs. A function that takes a closure is proved for the calls
 // that the package makes, so these calls cover every vocabulary, form and sequence of numbers.
 
-import ./src/refusals { has_no_verse, is_right_refusal }
-import ./src/rules { is_good_verse, read_alike }
+import ./src/refusals { cannot_be_redone, has_no_verse, is_right_redo_refusal, is_right_refusal }
+import ./src/rules { is_good_verse, is_redone }
 import ./verses { Fraction, Line, LineError, LineForm, Vocabulary, compose, redo }
 
 pub fn compose_with(
@@ -24,17 +24,9 @@ pub fn redo_with(
   index: Size,
   take numbers: List<Fraction>,
 ) -> List<Line> fails LineError {
-  claim if succeeds {
-    is_good_verse(vocabulary, form, result)
-      and result.size == verse.size
-      and every other, line in verse {
-        if other == index {
-          not read_alike(result[other].words, line.words)
-        } else {
-          result[other] == line
-        }
-      }
-  }
+  claim if succeeds { is_redone(vocabulary, form, verse, index, result) }
+  claim if fails LineError(error) { is_right_redo_refusal(vocabulary, form, verse, index, error) }
+  claim fails == cannot_be_redone(vocabulary, form, verse, index)
 
   redo(vocabulary, form, verse, index, () => numbers.pop() else panic("too few numbers"))
 }

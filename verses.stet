@@ -4,14 +4,16 @@ pub module
 
 import ./src/chance
 import ./src/drafts { Draft }
+import ./src/endings { is_rhyme_choice }
 import ./src/filling { find_obstacle }
 import ./src/forms { groups_are_apart, rhyme_groups }
 import ./src/lines
 import ./src/refusals {
-  can_fill_each, has_no_verse, is_right_refusal, rhymeless_line_stops_the_verse,
+  can_fill_each, can_keep, cannot_be_redone, fits_in, has_no_verse, is_right_redo_refusal,
+  is_right_refusal, rhymeless_line_stops_the_verse,
 }
 import ./src/rhyming { write_group }
-import ./src/rules { is_good_verse, read_alike }
+import ./src/rules { is_good_verse, is_redone }
 import ./src/vocabularies
 import ./src/words
 
@@ -70,15 +72,9 @@ pub fn redo(
   index: Size,
   draw: fn() -> Fraction,
 ) -> List<Line> fails LineError {
-  claim if succeeds { is_good_verse(vocabulary, form, result) }
-  claim if succeeds {
-    result.size == verse.size
-      and every other, line in verse { other == index or result[other] == line }
-  }
-
-  claim if succeeds {
-    index < verse.size and not read_alike(result[index].words, verse[index].words)
-  }
+  claim if succeeds { is_redone(vocabulary, form, verse, index, result) }
+  claim if fails LineError(error) { is_right_redo_refusal(vocabulary, form, verse, index, error) }
+  claim fails == cannot_be_redone(vocabulary, form, verse, index)
 
   if verse.size != form.size {
     fail LineError { index: min(verse.size, form.size), reason: :no_such_line }
@@ -88,7 +84,11 @@ pub fn redo(
 
   var draft = Draft(vocabulary, form)
   for other, line in verse {
-    invariant every kept in 0..other { kept == index or draft.lines[kept] == verse[kept] }
+    invariant every at, slot in draft.lines {
+      if at < other and at != index { slot == verse[at] } else { slot is none }
+    }
+
+    invariant can_keep(vocabulary, form, verse, index, other)
 
     if other != index and not draft.keep(other, line) {
       fail LineError { index: other, reason: :bad_kept_line }
@@ -96,6 +96,11 @@ pub fn redo(
   }
 
   if find_obstacle(vocabulary, form[index]) is some(reason) { fail LineError { index, reason } }
+  prove is_rhyme_choice(vocabulary, [], [])
+  prove every words: [Word] {
+    draft.would_take(index, [], words) == fits_in(vocabulary, form, verse, index, words)
+  }
+
   old_texts = verse[index].texts()
   if not draft.write(index, [], draw, old_texts) { fail LineError { index, reason: :no_rhyme } }
   redone = draft.finish()

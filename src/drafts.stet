@@ -7,7 +7,7 @@ import ./forms { LineForm }
 import ./growing { grow_preferring }
 import ./lines { Line }
 import ./reaching { Endings }
-import ./rules { end_in_rhyme, is_good_line, is_good_verse, should_rhyme }
+import ./rules { end_in_rhyme, is_good_line, is_good_verse, reads_as, should_rhyme }
 import ./vocabularies { Vocabulary }
 import ./words { Word }
 
@@ -45,6 +45,12 @@ pub fn Draft.write(
   claim every other, slot in old @lines { other == index or @lines[other] == slot }
   claim if result {
     @lines[index] is some(line) and (old self).would_take(index, later, line.words)
+  }
+
+  claim if result and @lines[index] is some(line) and reads_as(line.words, avoided) {
+    every words: [Word] {
+      if (old self).would_take(index, later, words) { reads_as(words, avoided) }
+    }
   }
 
   claim if not result {
@@ -88,6 +94,9 @@ pub spec fn Draft.open_endings(self, index: Size) -> [Bool] {
 
 // Adds a line that's already written. Returns false if it breaks a rule.
 pub fn Draft.keep(edit self, index: Size, line: Line) -> Bool {
+  claim result
+    == (is_good_line(@vocabulary, @form[index], line.words)
+      and (old self).suits_partners(index, line.words[line.words.size - 1]))
   claim if result { @lines[index] == line }
   claim every other, slot in old @lines { other == index or @lines[other] == slot }
 

@@ -4,8 +4,12 @@
 import ./filling { LineError, is_obstacle, is_unfillable }
 import ./forms { LineForm }
 import ./lines { Line }
-import ./rules { can_end_in, is_good_verse, is_rhymeless, rhyme_by_label, should_rhyme }
+import ./rules {
+  can_end_in, end_in_rhyme, is_good_line, is_good_verse, is_redone, read_alike, is_rhymeless,
+  rhyme_by_label, should_rhyme,
+}
 import ./vocabularies { Vocabulary }
+import ./words { Word }
 
 // The first line that can't be filled is named. Rhymes are only blamed if there's no such line.
 pub spec fn is_right_refusal(vocabulary: Vocabulary, form: [LineForm], error: LineError) -> Bool {
@@ -40,6 +44,104 @@ pub proof fn rhymeless_line_stops_the_verse(vocabulary: Vocabulary, form: [LineF
       }
 
       prove rhyme_by_label(vocabulary, form, label, endings)
+    }
+  }
+}
+
+// A missing line is named first, then the first kept line that's at fault, and then the one to
+// redo.
+pub spec fn is_right_redo_refusal(
+  vocabulary: Vocabulary,
+  form: [LineForm],
+  verse: [Line],
+  index: Int,
+  error: LineError,
+) -> Bool {
+  if verse.size != form.size {
+    return error.reason is :no_such_line and error.index == min(verse.size, form.size)
+  }
+
+  if not 0 <= index < form.size {
+    return error.reason is :no_such_line and error.index == index
+  }
+
+  if error.reason is :bad_kept_line {
+    return can_keep(vocabulary, form, verse, index, error.index)
+      and error.index < verse.size
+      and not can_keep(vocabulary, form, verse, index, error.index + 1)
+  }
+
+  error.index == index
+    and can_keep(vocabulary, form, verse, index, verse.size)
+    and match error.reason {
+      :no_rhyme => not is_unfillable(vocabulary, form[index])
+        and every words: [Word] { not fits_in(vocabulary, form, verse, index, words) }
+      :no_other_line => (any words: [Word] { fits_in(vocabulary, form, verse, index, words) })
+        and every words: [Word] {
+          if fits_in(vocabulary, form, verse, index, words) {
+            read_alike(words, verse[index].words)
+          }
+        }
+      else => is_obstacle(vocabulary, form[index], error.reason)
+    }
+}
+
+// The first `count` lines, apart from the one at `index`, are good and rhyme as they should.
+pub spec fn can_keep(
+  vocabulary: Vocabulary,
+  form: [LineForm],
+  verse: [Line],
+  index: Int,
+  count: Int,
+) -> Bool {
+  count <= verse.size and count <= form.size and every i in 0..count {
+    i == index
+      or (is_good_line(vocabulary, form[i], verse[i].words) and every j in 0..i {
+        if j != index and should_rhyme(form, i, j) { end_in_rhyme(verse[i].words, verse[j].words) }
+      })
+  }
+}
+
+// The words make a good line at `index`, which rhymes as it should with the rest of the verse.
+pub spec fn fits_in(
+  vocabulary: Vocabulary,
+  form: [LineForm],
+  verse: [Line],
+  index: Int,
+  words: [Word],
+) -> Bool {
+  0 <= index < form.size
+    and is_good_line(vocabulary, form[index], words)
+    and every other, line in verse {
+      if should_rhyme(form, index, other) { end_in_rhyme(words, line.words) }
+    }
+}
+
+pub spec fn cannot_be_redone(
+  vocabulary: Vocabulary,
+  form: [LineForm],
+  verse: [Line],
+  index: Int,
+) -> Bool {
+  every redone: [Line] { not is_redone(vocabulary, form, verse, index, redone) }
+}
+
+pub proof fn right_refusal_loses_nothing(
+  vocabulary: Vocabulary,
+  form: [LineForm],
+  verse: [Line],
+  index: Int,
+  error: LineError,
+) {
+  about is_right_redo_refusal(vocabulary, form, verse, index, error)
+  claim if is_right_redo_refusal(vocabulary, form, verse, index, error) {
+    cannot_be_redone(vocabulary, form, verse, index)
+  }
+
+  prove every redone: [Line] {
+    if is_redone(vocabulary, form, verse, index, redone) {
+      can_keep(vocabulary, form, verse, index, verse.size)
+        and fits_in(vocabulary, form, verse, index, redone[index].words)
     }
   }
 }

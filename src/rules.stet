@@ -16,6 +16,21 @@ pub spec fn is_good_verse(vocabulary: Vocabulary, form: [LineForm], verse: [Line
     }
 }
 
+// A good verse that has other words at `index`, and the same lines everywhere else.
+pub spec fn is_redone(
+  vocabulary: Vocabulary,
+  form: [LineForm],
+  verse: [Line],
+  index: Int,
+  redone: [Line],
+) -> Bool {
+  is_good_verse(vocabulary, form, redone)
+    and redone.size == verse.size
+    and 0 <= index < verse.size
+    and not read_alike(redone[index].words, verse[index].words)
+    and every other, line in verse { other == index or redone[other] == line }
+}
+
 pub spec fn should_rhyme(form: [LineForm], i: Int, j: Int) -> Bool {
   i != j and form.get(i)?.rhyme is some(label) and form.get(j)?.rhyme == label
 }
