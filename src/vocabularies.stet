@@ -50,6 +50,9 @@ VocabularyError is Shown {
 // list it once for each.
 pub fn Vocabulary.new(take words: List<Word>, links: [Link]) -> Vocabulary fails VocabularyError {
   claim if succeeds { result.words == old words and identical(result.links, links) }
+  claim succeeds
+    == ((every word in old words { is_usable(word) })
+      and every link in links { joins(link, old words) })
 
   for word in words {
     if word.text.is_blank() { fail :blank_text(word) }
@@ -114,10 +117,12 @@ fn find_followers(
 ) -> List<List<Step>> fails VocabularyError {
   proved require indexes(pronunciations, words)
   claim if succeeds { lists_followers(result, words, links) }
+  claim succeeds == every link in links { joins(link, words) }
 
   var followers = List.filled(words.size, List<Step>())
   for group, link in links {
     invariant lists_followers(followers, words, links[..group])
+    invariant every earlier in links[..group] { joins(earlier, words) }
 
     if not (link.weight > 0.0 and link.weight.is_finite()) { fail :bad_weight(link) }
     sources = pronunciations.get(link.from) else fail :unknown_word(link.from)
@@ -176,6 +181,20 @@ pub spec fn is_linked(links: [Link], from: Word, to: Word) -> Bool {
   any link in links { link.from == from.text and link.to == to.text }
 }
 
+spec fn is_usable(word: Word) -> Bool {
+  not word.text.is_blank()
+    and word.stresses.size > 0
+    and not (word.rhyme_key is some(key) and key.is_blank())
+}
+
+// The link is between two of the words, and has a weight that it can be chosen by.
+spec fn joins(link: Link, words: [Word]) -> Bool {
+  link.weight > 0.0
+    and link.weight.is_finite()
+    and (any word in words { word.text == link.from })
+    and any word in words { word.text == link.to }
+}
+
 pub spec fn leads_to(steps: [Step], id: Int) -> Bool {
   any step in steps { step.word == id }
 }
@@ -185,7 +204,7 @@ spec fn indexes(pronunciations: Map<Text, List<WordId>>, words: [Word]) -> Bool 
     pronunciations.get(word.text) is some(ids) and any each in ids { each == id }
   })
     and every text, ids in pronunciations {
-      every id in ids { id < words.size and words[id].text == text }
+      ids.size > 0 and every id in ids { id < words.size and words[id].text == text }
     }
 }
 
