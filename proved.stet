@@ -13,8 +13,10 @@ pub fn compose_with(
   claim if succeeds { is_good_verse(vocabulary, form, result) }
   claim if fails LineError(error) { is_right_refusal(vocabulary, form, error) }
   claim fails == has_no_verse(vocabulary, form)
+  claim never panics except [ran_out]
+  claim terminates
 
-  compose(vocabulary, form, () => numbers.pop() else panic("too few numbers"))
+  compose(vocabulary, form, () => numbers.pop() else ran_out())
 }
 
 pub fn redo_with(
@@ -27,6 +29,10 @@ pub fn redo_with(
   claim if succeeds { is_redone(vocabulary, form, verse, index, result) }
   claim if fails LineError(error) { is_right_redo_refusal(vocabulary, form, verse, index, error) }
   claim fails == cannot_be_redone(vocabulary, form, verse, index)
+  claim never panics except [ran_out]
+  claim terminates
 
-  redo(vocabulary, form, verse, index, () => numbers.pop() else panic("too few numbers"))
+  redo(vocabulary, form, verse, index, () => numbers.pop() else ran_out())
 }
+
+fn ran_out() -> never { panic("too few numbers") }

@@ -9,6 +9,7 @@ pub type Fraction = F64 where 0.0 <= it < 1.0
 // pronunciations are in it, and splits that evenly among them.
 pub fn pick(steps: [Step], fraction: Fraction) -> Step {
   proved require steps.size > 0
+  claim never panics
   claim any step in steps { identical(step, result) }
 
   // Weights are taken relative to the largest, since their plain sum could overflow.
@@ -16,7 +17,10 @@ pub fn pick(steps: [Step], fraction: Fraction) -> Step {
   for step in steps { largest = max(largest, step.weight) }
 
   var total = 0.0, totals = List<F64>()
-  for group in steps.chunks_by(step => step.group) {
+  groups = steps.chunks_by(step => step.group)
+  for done, group in groups {
+    invariant totals.size == groups[..done].sum(each => each.size)
+
     for step in group {
       total += step.weight / largest / F64(group.size)
       totals.push(total)

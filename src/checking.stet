@@ -14,6 +14,7 @@ pub fn check_line(vocabulary: Vocabulary, form: LineForm, words: [Word]) -> Bool
 }
 
 fn check_links(vocabulary: Vocabulary, words: [Word]) -> Bool {
+  claim never panics
   claim result == is_phrase(vocabulary, words)
 
   var previous: WordId? = none

@@ -15,6 +15,7 @@ pub type Detour {
 }
 
 pub fn Detour.new(plan: Plan, old_texts: [Text]) -> Detour {
+  claim never panics
   claim result.old_texts == old_texts and result.is_mapped_after(plan, 0)
 
   var detour = Detour { old_texts, can_differ: Set() }
@@ -53,6 +54,8 @@ pub fn Detour.narrow(
   at: Size,
   take choices: List<Step>,
 ) -> List<Step> {
+  proved require every step in choices { step.word < plan.vocabulary.words.size }
+  claim never panics
   claim result.is_empty() == (old choices).is_empty()
   claim every step in result {
     any choice in old choices { choice.word == step.word }

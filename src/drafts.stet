@@ -42,6 +42,8 @@ pub fn Draft.write(
   draw: fn() -> Fraction,
   avoided: [Text] = [],
 ) -> Bool {
+  require index < @form.size
+  proved require every endings in later { endings.size == @vocabulary.words.size }
   claim every other, slot in old @lines { other == index or @lines[other] == slot }
   claim if result {
     @lines[index] is some(line) and (old self).would_take(index, later, line.words)
@@ -94,6 +96,8 @@ pub spec fn Draft.open_endings(self, index: Size) -> [Bool] {
 
 // Adds a line that's already written. Returns false if it breaks a rule.
 pub fn Draft.keep(edit self, index: Size, line: Line) -> Bool {
+  require index < @form.size
+  claim never panics
   claim result
     == (is_good_line(@vocabulary, @form[index], line.words)
       and (old self).suits_partners(index, line.words[line.words.size - 1]))
@@ -111,6 +115,8 @@ pub fn Draft.keep(edit self, index: Size, line: Line) -> Bool {
 
 // Returns the last words of the written lines that this one has to rhyme with.
 fn Draft.partner_endings(self, index: Size) -> List<Word> {
+  require index < @form.size
+  claim never panics
   claim every other, slot in @lines {
     if should_rhyme(@form, index, other) and slot is some(line) {
       result.has(line.words[line.words.size - 1])
@@ -136,6 +142,8 @@ fn Draft.partner_endings(self, index: Size) -> List<Word> {
 
 // Leaves out the endings that have another label's rhyme key, which would turn ABAB into AAAA.
 fn Draft.with_fresh_keys(self, index: Size, endings: Endings) -> Endings {
+  require index < @form.size, endings.size == @vocabulary.words.size
+  claim never panics
   claim result.size == endings.size
   claim every id, is_kept in result {
     if is_kept { endings[id] }

@@ -41,7 +41,7 @@ pub spec fn leaves_rhymes(
 // `later` lines an available rhyme of its own among the endings that it can reach.
 pub fn spare_endings(vocabulary: Vocabulary, available: Endings, later: [Endings]) -> Endings {
   require available.size == vocabulary.words.size
-  require every endings in later { endings.size == vocabulary.words.size }
+  proved require every endings in later { endings.size == vocabulary.words.size }
   claim result.size == available.size
   claim every id, is_spare in result {
     is_spare == (available[id] and leaves_rhymes(vocabulary, available, later, id))

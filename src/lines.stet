@@ -14,6 +14,9 @@ pub Line is Shown {
 pub fn Line.texts(self) -> List<Text> { @words.map(word => word.text) }
 
 internal fn Line.last_word(self) -> read Word {
+  proved require @words.size > 0
+  claim never panics
+
   @words.last() else panic("a written line has a word")
 }
 

@@ -17,6 +17,7 @@ pub type Plan {
 
 pub fn Plan.new(vocabulary: Vocabulary, form: LineForm, is_ending: [Bool]) -> Plan {
   require is_ending.size == vocabulary.words.size
+  claim never panics
   claim identical(result.vocabulary, vocabulary)
   claim result.form == form and result.is_ending == is_ending
 
@@ -24,11 +25,14 @@ pub fn Plan.new(vocabulary: Vocabulary, form: LineForm, is_ending: [Bool]) -> Pl
   for at in reverse 0..form.meter.size {
     invariant is_planned_from(vocabulary, form, is_ending, viable, at)
 
+    prove every end in at + 1..viable.size { viable[end].size == vocabulary.words.size }
+
     viable[at] = List.filled_by(vocabulary.words.size, id => {
       word = vocabulary.words[id]
       if not form.admits(word, at) { return false }
       end = at + word.stresses.size
       if end == form.meter.size { return word.can_end_line and is_ending[id] }
+      prove at < end < viable.size and viable[end].size == vocabulary.words.size
       vocabulary.steps_after(id).any(step => viable[end][step.word])
     })
   }
@@ -39,6 +43,9 @@ pub fn Plan.new(vocabulary: Vocabulary, form: LineForm, is_ending: [Bool]) -> Pl
 // Returns the words that may come at syllable `at`, after `previous`, without stranding the line.
 pub fn Plan.choices(self, previous: WordId?, at: Size) -> List<Step> {
   require at < @form.meter.size
+  require if previous is some(id) { id < @vocabulary.words.size }
+  claim never panics
+  claim every step in result { step.word < @vocabulary.words.size }
   claim (result.size > 0) == @can_go_on(previous, at)
   claim every id: Int { leads_to(result, id) == @is_choice(previous, at, id) }
   claim every step in result { @is_safe_choice(previous, at, step.word) }

@@ -19,6 +19,7 @@ pub spec fn lists_endings(vocabulary: Vocabulary, form: LineForm, endings: [Bool
 // Returns the words that some good line of this form ends in.
 pub fn reachable_endings(vocabulary: Vocabulary, form: LineForm) -> Endings {
   require form.meter.size > 0
+  claim never panics
   claim lists_endings(vocabulary, form, result)
 
   var endings = List.filled(vocabulary.words.size, false)
@@ -51,6 +52,8 @@ pub fn reachable_endings(vocabulary: Vocabulary, form: LineForm) -> Endings {
 }
 
 fn mark(edit row: [Bool], steps: [Step]) {
+  proved require every step in steps { step.word < row.size }
+  claim never panics
   claim every id in 0..row.size { row[id] == ((old row)[id] or leads_to(steps, id)) }
 
   for step in steps { row[step.word] = true }

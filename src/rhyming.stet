@@ -36,6 +36,8 @@ pub fn write_group(edit draft: Draft, group: [Size], draw: fn() -> Fraction) -> 
     return none
   }
 
+  prove every index in group { index < draft.form.size and draft.form[index].meter.size > 0 }
+
   reachable = group.map(index => reachable_endings(draft.vocabulary, draft.form[index]))
   if find_unrhymable(draft.vocabulary, reachable) is some(member) {
     proof blames_the_right_line(draft.vocabulary, draft.form, group, reachable, member)
@@ -64,6 +66,7 @@ pub fn write_group(edit draft: Draft, group: [Size], draw: fn() -> Fraction) -> 
 
 // Every caller has to prove that there's a line to write, so the panic is never reached.
 fn write_line(edit draft: Draft, index: Size, later: [Endings], draw: fn() -> Fraction) {
+  proved require every endings in later { endings.size == draft.vocabulary.words.size }
   proved require any words: [Word] { draft.would_take(index, later, words) }
   claim draft.lines[index] is some(line) and (old draft).would_take(index, later, line.words)
   claim every other, slot in (old draft).lines { other == index or draft.lines[other] == slot }

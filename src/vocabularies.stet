@@ -148,9 +148,16 @@ fn add_steps(edit followers: List<List<Step>>, sources: [WordId], steps: [Step])
 
 // Returns the words that may follow `previous`, or if that's none, the ones that may start a line.
 internal fn Vocabulary.steps_after(self, previous: WordId?) -> [Step] {
+  require if previous is some(id) { id < @words.size }
+  claim every step in result { step.word < @words.size }
   claim every id: Int { leads_to(result, id) == @may_follow(previous, id) }
 
-  if previous is some(id) { @followers[id] } else { @openers }
+  steps = if previous is some(id) { @followers[id][..] } else { @openers[..] }
+  prove every step in steps {
+    leads_to(steps, step.word) and @may_follow(previous, step.word)
+  }
+
+  steps
 }
 
 // Whether some word has exactly this text.
