@@ -132,9 +132,6 @@ pub fn find_unrhymable(vocabulary: Vocabulary, lines: [Endings]) -> Size? {
   // A binary search between a number of lines that can rhyme, and a number that can't.
   var low: Size = 0, high = lines.size
   while high - low > 1 {
-    invariant low < high <= lines.size
-    invariant has_rhyme_choice(vocabulary, lines[..low])
-    invariant not has_rhyme_choice(vocabulary, lines[..high])
     decreases high - low
 
     middle = (low + high) / 2
@@ -149,12 +146,6 @@ fn can_rhyme(vocabulary: Vocabulary, lines: [Endings]) -> Bool {
   claim result == has_rhyme_choice(vocabulary, lines)
 
   for key, family in vocabulary.rhyme_families {
-    invariant every ids: [WordId] {
-      if is_rhyme_choice(vocabulary, lines, ids) {
-        vocabulary.words[ids[0]].rhyme_key is some(own) and _rest.has(own)
-      }
-    }
-
     options = options_among(vocabulary, family, lines)
     if needed_words(options) is not none {
       prove every texts: [Text] {

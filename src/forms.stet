@@ -112,12 +112,6 @@ pub proof fn groups_are_apart(form: [LineForm], groups: [List<Size>], at: Int) {
   claim every other, group in groups {
     other == at or every index in group { not groups[at].has(index) }
   }
-
-  prove every group in groups {
-    every index in group {
-      if groups[at].has(index) { group[0] == groups[at][0] }
-    }
-  }
 }
 
 spec fn chooses_before(form: [LineForm], group: [Size], other: [Size]) -> Bool {

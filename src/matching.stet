@@ -39,11 +39,6 @@ pub fn needed_words(options: [Set<Text>]) -> Set<Text>? {
     stuck_word_is_needed(options, assigned, slack.needed, word)
   }
 
-  prove every word: Text { slack.needed.has(word) or can_do_without(options, word) } by {
-    prove slack.needed.has(word)
-      or is_way_around(options, assigned, slack.needed, word, slack.ways.get(word) else assigned)
-  }
-
   slack.needed
 }
 

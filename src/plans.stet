@@ -23,6 +23,7 @@ pub fn Plan.new(vocabulary: Vocabulary, form: LineForm, is_ending: [Bool]) -> Pl
 
   var viable = List.filled(form.meter.size, List<Bool>())
   for at in reverse 0..form.meter.size {
+    // Each row is worked out from the later ones, which are complete.
     invariant is_planned_from(vocabulary, form, is_ending, viable, at)
 
     prove every end in at + 1..viable.size { viable[end].size == vocabulary.words.size }
@@ -181,7 +182,6 @@ pub proof fn promises_a_line(plan: Plan, words: [Word], previous: WordId?, at: I
       any line: [Word] { plan.allows(line) }
     }
   } by {
-    prove plan.is_safe_choice(previous, at, id)
     promises_a_line(plan, words + [word], id, at + word.stresses.size)
   }
 }

@@ -38,10 +38,6 @@ pub proof fn rhymeless_line_stops_the_verse(vocabulary: Vocabulary, form: [LineF
   prove every verse: [Line] { not is_good_verse(vocabulary, form, verse) } by {
     if is_good_verse(vocabulary, form, verse) {
       endings = verse[..index + 1].map(line => line.words[line.words.size - 1])
-      prove every i, word in endings { can_end_in(vocabulary, form[i], word) }
-      prove every i, word in endings {
-        if form[i].rhyme == label { word.rhyme_key is not none }
-      }
 
       prove rhyme_by_label(vocabulary, form, label, endings)
     }
@@ -136,12 +132,5 @@ pub proof fn right_refusal_loses_nothing(
   about is_right_redo_refusal(vocabulary, form, verse, index, error)
   claim if is_right_redo_refusal(vocabulary, form, verse, index, error) {
     cannot_be_redone(vocabulary, form, verse, index)
-  }
-
-  prove every redone: [Line] {
-    if is_redone(vocabulary, form, verse, index, redone) {
-      can_keep(vocabulary, form, verse, index, verse.size)
-        and fits_in(vocabulary, form, verse, index, redone[index].words)
-    }
   }
 }

@@ -122,7 +122,6 @@ fn find_followers(
   var followers = List.filled(words.size, List<Step>())
   for group, link in links {
     invariant lists_followers(followers, words, links[..group])
-    invariant every earlier in links[..group] { joins(earlier, words) }
 
     if not (link.weight > 0.0 and link.weight.is_finite()) { fail :bad_weight(link) }
     sources = pronunciations.get(link.from) else fail :unknown_word(link.from)

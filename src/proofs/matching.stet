@@ -54,7 +54,6 @@ proof fn stuck_word_is_needed(
     stuck = range_list(0, options.size).filter(line => needed.has(assigned[line]))
     held = stuck.map(line => assigned[line])
     used = stuck.map(line => words[line])
-    prove used.all_distinct(each => each)
     prove every each in used { needed.has(each) }
     prove every line, own in assigned {
       if needed.has(own) { stuck.has(line) and held.has(own) }

@@ -87,7 +87,6 @@ proof fn marked_ending_is_real(
   prove every words: [Word] {
     if is_opening(vocabulary, form, words, word, at) { is_good_line(vocabulary, form, words) }
   } by {
-    prove syllables_before(words, words.size) == form.meter.size
     prove every fixed in form.fixed { keeps(words, fixed) } by {
       fitting_line_keeps(form, words, fixed)
     }

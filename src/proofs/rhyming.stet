@@ -38,7 +38,6 @@ proof fn next_line_has_an_ending(draft: Draft, index: Size, left: [Endings]) {
   } by {
     prove is_rhyme_choice(draft.vocabulary, left[1..], ids[1..])
     prove leaves_rhymes(draft.vocabulary, draft.open_endings(index), left[1..], ids[0])
-    prove can_end_in(draft.vocabulary, draft.form[index], draft.vocabulary.words[ids[0]])
   }
 }
 
@@ -148,8 +147,6 @@ proof fn real_rhyme_is_a_choice(
     prove every member, index in group {
       ids[member] < vocabulary.words.size and vocabulary.words[ids[member]] == endings[index]
     }
-
-    prove is_rhyme_choice(vocabulary, reachable, ids)
   }
 }
 
