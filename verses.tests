@@ -1,4 +1,6 @@
 import random
+import sim
+import tasks
 import ./src/samples { vocabulary_of }
 
 fn composed(vocabulary: Vocabulary, form: [LineForm], seed: Int = 0) -> List<Line> {
@@ -40,6 +42,25 @@ test "the same numbers give the same verse, and others give another" {
   form = [LineForm("?".repeat(40))]
   expect composed(vocabulary, form, 1) == composed(vocabulary, form, 1)
   expect composed(vocabulary, form, 1) != composed(vocabulary, form, 2)
+}
+
+test "composing draws one number for each word, even where labels have to share a key" {
+  vocabulary = vocabulary_of("the:x sea:/:ee tree:/:ee", "the>sea the>tree")
+  var count = 0
+  _ = compose(vocabulary, form_of("x/:A /:B x/:A /:B x/"), () => {
+    count += 1
+    0.5
+  })
+
+  expect count == 8
+}
+
+fn compose_by(number: F64) -> List<Line> { compose(two_rhymes(), form_of("/"), () => number) }
+
+test "a number outside its range is a panic" {
+  sim.allow_panics(1)
+  number = each(1.0, -0.1, 0.0 / 0.0)
+  expect tasks.isolated(() => compose_by(number)) fails tasks.StopReport { .. }
 }
 
 fn evening() -> Vocabulary {
