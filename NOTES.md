@@ -24,5 +24,6 @@
 - A line with a label avoids the rhyme keys that other labels already have, if it can, whatever the weights say. Labels with fixed words choose first, then those with more lines, and then those that come earlier in the form.
 - A line that's alone with its label may end in a word with no key. A line with no label may happen to rhyme with any other.
 - Lines that don't have to rhyme with each other may come out the same.
-- If several lines can't be filled, the first is named. Rhymes are only blamed if every line can be filled, and then the named line is the first of its label that can't rhyme with those before it, or that has no ending with a key.
+- If several lines can't be filled, the first is named. Rhymes are only blamed if every line can be filled, and then the named line is the first of its label that can't rhyme with those before it, or that has no ending with a key. If several labels can't rhyme, the one that chooses first is blamed.
+- `redo` names a missing line first, then the first kept line that doesn't fit or doesn't rhyme with the kept lines before it, and only then the line to redo.
 - A form with no lines gives a verse with no lines.

@@ -179,6 +179,10 @@ test "a fixed last word sets the rhyme for an earlier line, and keeps its key fr
   expect verse == ["sea", "high", "tree", "sky"] or verse == ["tree", "high", "sea", "sky"]
 }
 
+test "a line with no label doesn't steer away from a label's key" {
+  expect texts(compose(two_rhymes(), form_of("/:A /:A /"), () => 0.0)) == ["sea", "tree", "sea"]
+}
+
 fn two_rhymes() -> Vocabulary { vocabulary_of("sea:/:ee tree:/:ee sky:/:y high:/:y") }
 
 fn redone(

@@ -23,8 +23,8 @@ test "a verse is written exactly when the model finds one, and is one that the m
   expect outcomes.size == 3 and outcomes.all((_, count) => count > 400)
 }
 
-// Whether the named line is the first that can't be filled, or the first of its label that can't
-// rhyme.
+// Whether the named line is the first that can't be filled, or the first that can't
+// rhyme of the first label to fail.
 fn is_at_fault(world: World, error: LineError) -> Bool {
   earlier = List.filled_by(error.index, index => Size(index))
   lines = world.lines_for(error.index)
@@ -36,6 +36,20 @@ fn is_at_fault(world: World, error: LineError) -> Bool {
 
   label = world.form[error.index].rhyme else return false
   if lines.is_empty() or world.form.count(line => line.rhyme == label) < 2 { return false }
+  if not List
+      .filled_by(world.form.size, index => Size(index))
+      .all(index => world.can_write([index])) {
+    return false
+  }
+
+  if world.form.any(
+    line => line.rhyme is some(other)
+      and world.chooses_before(other, label)
+      and not world.can_write(world.lines_labeled(other))
+  ) {
+    return false
+  }
+
   partners = earlier.filter(index => world.form[index].rhyme == label)
   if partners.is_empty() { return lines.all(line => ending_of(line).rhyme_key is none) }
   world.can_write(partners) and not world.can_write(partners + [error.index])
