@@ -78,16 +78,26 @@ Either call may fail with a `LineError { index, reason }`, which prints as a sen
 A line's time grows with its syllables times the number of words and links. With 130,000 words and 2 million links, a sonnet took about 1.5 seconds, and redoing a line under 0.1.
 
 ## What's proved
-For every vocabulary, form and sequence of random numbers (src/rules.stet has the definitions):
+For every vocabulary, form and sequence of random numbers (src/rules.stet and src/refusals.stet have the definitions):
 - Each line that `compose` or `redo` returns has exactly the syllables and stresses of its form, and its fixed words in their places.
 - It has only your words, every neighboring pair is one of your links, and it starts and ends with words that may.
 - Lines with the same label end in different words with the same rhyme key.
-- Once a line is begun, there's a next word to choose until it's complete.
-- If `compose` names a line for any reason but `:no_rhyme`, nothing could fill that line.
-- `redo` keeps all the other lines. That the redone line has other words is checked on every call.
+- `compose` returns a verse whenever there is one. So no line is stranded, and none takes an ending that a later one needs.
+- If there's none, it names the first line that can't be filled, with a reason that's true. It only says `:no_rhyme` if every line can be filled, and then names the first line of some label that can't rhyme with those before it, or has no ending with a key.
+- `redo` returns other words for the line whenever there are any that fit, and keeps all the other lines. That covers a form that you've changed and lines that you've edited.
+- When `redo` refuses, the line and the reason are right. A kept line that it names is the first one at fault.
+- Neither call panics or runs forever.
+- `Vocabulary` keeps your words and links as they are. It refuses them just when a word or key is blank, a word has no syllables, or a link has an unknown word or a weight that isn't finite and above 0.
+- The labels are put in order with those that have fixed words first, and then those with more lines. What that does to their keys is only tested.
+
+The proofs start from `Word`s, `Link`s and `LineForm`s, and stop at a line's `words`. They take it that `draw` returns a number in its range each time (proved.stet stands in for it with any list of numbers), that memory doesn't run out, and that Stet's own library does what it says.
 
 ## What's only tested
-- `compose` finds a verse whenever there is one: no line takes a rhyme that a later one needs, and `:no_rhyme` names the right line. `redo` finds another line whenever there is one. Both are compared with a model that tries everything, on 4,000 small vocabularies and forms.
-- Choices follow the weights, and different labels tend to get different keys.
-- Reading patterns, printing lines and their marks, and which inputs `Vocabulary` and `redo` refuse.
-- No call panics on valid input. Some indexes and sums are checked at run time.
+- A label avoids the keys of the labels that chose before it, if it can, and a redone line avoids all other labels' keys. Ties in that order, and which label is blamed if several can't rhyme, go as NOTES.md says.
+- Choices follow the weights, `compose` draws one number for each word, and the same numbers give the same verse.
+- Reading patterns, printing lines, marks and errors, and which error `Vocabulary` gives. That these and `Vocabulary` don't panic is only tested too.
+- Time and memory, by a script with a dictionary-sized vocabulary that prints its times but sets no limit.
+
+The first of those is compared with a model that tries everything, in tests/. So are `compose` and `redo` as a whole, on 8,000 small vocabularies and forms, and `redo` again after edits to the form, the verse and the links.
+
+That `draw`'s number is in range is checked at run time.
