@@ -19,3 +19,31 @@ block stet > src/main.stet
 stet release
 out/main > "$work/printed"
 block text | diff - "$work/printed"
+
+# A program that builds on the claims of `compose` and `redo` has to prove all that they rest on.
+cat > src/main.stet <<'PROGRAM'
+import lyrics/verses { Line, LineForm, Vocabulary, Word }
+
+fn write(vocabulary: Vocabulary, form: [LineForm]) -> List<Line> {
+  claim if succeeds { result.size == form.size }
+  claim if form.is_empty() { succeeds }
+
+  verses.compose(vocabulary, form, () => if Random.below(2) == 0 { 0.25 } else { 0.75 })
+}
+
+fn rewrite(vocabulary: Vocabulary, form: [LineForm], verse: [Line], index: Size) -> List<Line> {
+  claim if succeeds { result.size == verse.size and result[index] != verse[index] }
+  claim if succeeds { every other, line in verse { other == index or result[other] == line } }
+  claim if index >= form.size { fails }
+
+  verses.redo(vocabulary, form, verse, index, () => 0.5)
+}
+
+fn main() {
+  vocabulary = Vocabulary([Word("sea", "/"), Word("sky", "/")], [])
+  form = [LineForm("/")]
+  Console.print("{rewrite(vocabulary, form, write(vocabulary, form), 0)[0]}")
+}
+PROGRAM
+stet release
+out/main
