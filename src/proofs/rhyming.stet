@@ -66,6 +66,8 @@ spec fn lists_reachable(
   }
 }
 
+// This and the next two lemmas build lists for an `any`, which only covers those that code can
+// hold. The package's own proof assumes those limits, but an importer's has to be told them.
 proof fn blames_the_right_line(
   vocabulary: Vocabulary,
   form: [LineForm],
@@ -74,6 +76,7 @@ proof fn blames_the_right_line(
   member: Size,
 ) {
   require is_group(form, group), group.size > 1, member < group.size
+  require form.size <= Size.max_items(), group.size <= Size.max_items()
   require lists_reachable(vocabulary, form, group, reachable)
   require has_rhyme_choice(vocabulary, reachable[..member])
   require not has_rhyme_choice(vocabulary, reachable[..member + 1])
@@ -104,6 +107,7 @@ proof fn choice_is_real(
 ) {
   require lists_label(form, label, count, group),
     lists_reachable(vocabulary, form, group, reachable)
+  require count <= Size.max_items(), group.size <= Size.max_items()
   claim if has_rhyme_choice(vocabulary, reachable) {
     can_rhyme_before(vocabulary, form, label, count)
   }
@@ -134,6 +138,7 @@ proof fn real_rhyme_is_a_choice(
 ) {
   require lists_label(form, label, count, group),
     lists_reachable(vocabulary, form, group, reachable)
+  require count <= Size.max_items(), group.size <= Size.max_items()
   claim if can_rhyme_before(vocabulary, form, label, count) {
     has_rhyme_choice(vocabulary, reachable)
   }
