@@ -1,7 +1,7 @@
 import random
 import sim
 import tasks
-import ./src/samples { vocabulary_of }
+import ./src/samples { link_of, vocabulary_of }
 
 fn composed(vocabulary: Vocabulary, form: [LineForm], seed: Int = 0) -> List<Line> {
   var rng = random.new(seed)
@@ -222,6 +222,25 @@ test "a redone line takes another label's key sooner than stay as it was" {
   vocabulary = vocabulary_of("sea:/:ee sky:/:y")
   expect texts(redone(vocabulary, form_of("/:A /:B"), verse_of("sea:/:ee sky:/:y"), 1))
     == ["sea", "sea"]
+}
+
+// "by the" is both one word and two.
+fn shore(more_links: Str = "") -> Vocabulary {
+  words = [
+    Word("by", "x"),
+    Word("the", "x", can_start_line: false),
+    Word("by the", "xx"),
+    Word("sea", "/"),
+    Word("shore", "/"),
+  ]
+  Vocabulary(words, "by>the,the>sea,by the>sea{more_links}".split(',').map(link_of))
+}
+
+test "a redone line doesn't read the same with its words divided another way" (seed: Int) {
+  form = form_of("xx/")
+  verse = composed(shore(), form, seed)
+  expect texts(redone(shore(",the>shore"), form, verse, 0, seed)) == ["by the shore"]
+  expect redone(shore(), form, verse, 0, seed) fails LineError { index: 0, reason: :no_other_line }
 }
 
 test "a line that can't be redone is named" {

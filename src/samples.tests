@@ -13,7 +13,7 @@ fn word_of(entry: Str) -> Word {
   Word(parts[0], parts[1], parts.get(2))
 }
 
-fn link_of(entry: Str) -> Link {
+pub fn link_of(entry: Str) -> Link {
   (pair, weight) = entry.cut('*')
   ends = pair.split('>').list()
   Link { from: ends[0], to: ends[1], weight: (weight else "1").to_float() else panic("bad weight") }
