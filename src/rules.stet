@@ -16,7 +16,7 @@ pub spec fn is_good_verse(vocabulary: Vocabulary, form: [LineForm], verse: [Line
     }
 }
 
-// A good verse that has other words at `index`, and the same lines everywhere else.
+// A good verse that reads differently at `index`, and has the same lines everywhere else.
 pub spec fn is_redone(
   vocabulary: Vocabulary,
   form: [LineForm],
@@ -84,10 +84,10 @@ pub spec fn rhyme_by_label(
   }
 }
 
-// The lines have the same words, however those are said.
-pub spec fn read_alike(a: [Word], b: [Word]) -> Bool {
-  a.size == b.size and every i, word in a { word.text == b[i].text }
-}
+// The lines look the same on the page, however they're said or divided into words.
+pub spec fn read_alike(a: [Word], b: [Word]) -> Bool { printed(a) == printed(b) }
+
+pub spec fn printed(words: [Word]) -> [u8] { words.map(word => word.text).join(" ") }
 
 pub spec fn reads_as(words: [Word], texts: [Text]) -> Bool {
   words.size == texts.size and every i, word in words { word.text == texts[i] }

@@ -7,8 +7,7 @@ import verses { Beat, FixedWord, Line, LineForm, Link, Reason, Stress, Word }
 pub data World { words: List<Word>, links: List<Link>, form: List<LineForm> }
 
 // With so few texts and keys, words often have several pronunciations, and lines compete for them.
-fn small_world(edit rng: random.Rng) -> World {
-  texts: List<Text> = ["a", "b", "c", "d", "e"]
+fn small_world(edit rng: random.Rng, texts: List<Text>) -> World {
   words = List.filled_by(rng.between(5, 9), n => Word {
     text: if n < texts.size { texts[n] } else { one_of(edit rng, texts) },
     stresses: List.filled_by(
@@ -60,10 +59,15 @@ fn crowded_world(edit rng: random.Rng) -> World {
   World { words, links, form }
 }
 
-pub type Kind = small | crowded
+pub type Kind = small | phrases | crowded
 
 pub fn world_of(kind: Kind, edit rng: random.Rng) -> World {
-  if kind is :small { small_world(edit rng) } else { crowded_world(edit rng) }
+  match kind {
+    :small => small_world(edit rng, ["a", "b", "c", "d", "e"])
+    // One line can be divided into these in several ways, and some begin with others.
+    :phrases => small_world(edit rng, ["a", "aa", "a a", "a aa", "a a a"])
+    :crowded => crowded_world(edit rng)
+  }
 }
 
 pub fn random_line_form(edit rng: random.Rng, texts: [Text]) -> LineForm {
@@ -201,11 +205,12 @@ pub fn World.accepts(self, verse: [Line]) -> Bool {
     and every index, line in verse { @rhymes(index, ending_of(line), endings_of(verse)) }
 }
 
-// Every good line that rhymes with the rest of the verse, and has other words than it has there.
+// Every good line that rhymes with the rest of the verse, and reads differently than it does there.
 pub fn World.other_lines(self, verse: [Line], index: Size) -> List<Line> {
-  @rhyming_lines(verse, index)
-    .filter(line => line.words.map(word => word.text) != verse[index].words.map(word => word.text))
+  @rhyming_lines(verse, index).filter(line => text_of(line) != text_of(verse[index]))
 }
+
+fn text_of(line: Line) -> Text { line.words.map(word => word.text).join(" ") }
 
 // Every good line that rhymes with the rest of the verse.
 pub fn World.rhyming_lines(self, verse: [Line], index: Size) -> List<Line> {
