@@ -12,11 +12,11 @@
 4. Lines that should rhyme end in different words with the same rhyme key.
 5. If a verse can be written, I get one, whatever the random numbers are.
 6. If it can't, I'm told which line is at fault, and get nothing fudged.
-7. Redoing a line changes that line and no other, and all of the above still holds.
+7. Redoing a line changes how that line reads, changes no other, and all of the above still holds.
 
 ## Other rules
 - Words, rhyme keys and labels are compared exactly, so "Night" and "night" are different words.
-- A word's text may have spaces in it, and still counts as one word.
+- A word's text may have spaces in it, and still counts as one word. But a line isn't new just because the same text is divided into other words.
 - A vocabulary is refused for a blank word or rhyme key, a word with no syllables, a link with an unknown word, or a weight that isn't finite and above 0.
 - A link that's listed twice has the sum of its weights.
 - Each word that can start a line is equally likely to. Having more pronunciations makes no word likelier, there or after a link.

@@ -60,7 +60,7 @@ demo/ is a larger program, with a ballad stanza and a haiku. Build it with `stet
 Lines and syllables count from 0, but an error's message counts lines from 1.
 
 ## What you get
-`compose` returns a list of `Line`s. `redo` returns a verse with other words in one line, and the rest as they were. You may change that line's form first, for example to fix a word. A line has its `words`, and `text()`, `texts()`, `stresses()` and `marked()`.
+`compose` returns a list of `Line`s. `redo` returns a verse in which one line reads differently, and the rest are as they were. You may change that line's form first, for example to fix a word. A line has its `words`, and `text()`, `texts()`, `stresses()` and `marked()`.
 
 Either call may fail with a `LineError { index, reason }`, which prints as a sentence:
 
@@ -71,7 +71,7 @@ Either call may fail with a `LineError { index, reason }`, which prints as a sen
 | `:no_syllables` | has an empty pattern |
 | `:unknown_fixed_word(text)` | has a fixed word that isn't in the vocabulary |
 | `:fixed_word_past_end(text)` | ends before its fixed word's place |
-| `:no_other_line` | can't be redone, since only its present words fit |
+| `:no_other_line` | can't be redone, since all that fits reads as it does now |
 | `:bad_kept_line` | was to be kept by `redo`, but doesn't fit the form or the vocabulary |
 | `:no_such_line` | is missing from the form or the verse that `redo` was given |
 
@@ -84,7 +84,7 @@ For every vocabulary, form and sequence of random numbers (src/rules.stet and sr
 - Lines with the same label end in different words with the same rhyme key.
 - `compose` returns a verse whenever there is one. So no line is stranded, and none takes an ending that a later one needs.
 - If there's none, it names the first line that can't be filled, with a reason that's true. It only says `:no_rhyme` if every line can be filled, and then names the first line of some label that can't rhyme with those before it, or has no ending with a key.
-- `redo` returns other words for the line whenever there are any that fit, and keeps all the other lines. That covers a form that you've changed and lines that you've edited.
+- `redo` returns a line whose text differs whenever one fits, and keeps all the other lines. That covers a form that you've changed and lines that you've edited.
 - When `redo` refuses, the line and the reason are right. A kept line that it names is the first one at fault.
 - Neither call panics or runs forever.
 - `Vocabulary` keeps your words and links as they are. It refuses them just when a word or key is blank, a word has no syllables, or a link has an unknown word or a weight that isn't finite and above 0.
@@ -98,6 +98,6 @@ The proofs start from `Word`s, `Link`s and `LineForm`s, and stop at a line's `wo
 - Reading patterns, printing lines, marks and errors, and which error `Vocabulary` gives. That these and `Vocabulary` don't panic is only tested too.
 - Time and memory, by a script with a dictionary-sized vocabulary that prints its times but sets no limit.
 
-The first of those is compared with a model that tries everything, in tests/. So are `compose` and `redo` as a whole, on 8,000 small vocabularies and forms, and `redo` again after edits to the form, the verse and the links.
+The first of those is compared with a model that tries everything, in tests/. So are `compose` and `redo` as a whole, on 12,000 small vocabularies and forms, and `redo` again after edits to the form, the verse and the links.
 
 That `draw`'s number is in range is checked at run time.

@@ -63,8 +63,8 @@ pub fn compose(vocabulary: Vocabulary, form: [LineForm], draw: fn() -> Fraction)
   draft.finish()
 }
 
-// Returns the verse with other words in the line at `index`. The lines that are kept have to fit
-// the form, but the old line needn't, so its form may have changed since it was written.
+// Returns the verse with a line at `index` that reads differently. The lines that are kept have to
+// fit the form, but the old line needn't, so its form may have changed since it was written.
 pub fn redo(
   vocabulary: Vocabulary,
   form: [LineForm],
@@ -101,9 +101,9 @@ pub fn redo(
     draft.would_take(index, [], words) == fits_in(vocabulary, form, verse, index, words)
   }
 
-  old_texts = verse[index].texts()
-  if not draft.write(index, [], draw, old_texts) { fail LineError { index, reason: :no_rhyme } }
+  old_text = verse[index].text()
+  if not draft.write(index, [], draw, old_text) { fail LineError { index, reason: :no_rhyme } }
   redone = draft.finish()
-  if redone[index].texts() == old_texts { fail LineError { index, reason: :no_other_line } }
+  if redone[index].text() == old_text { fail LineError { index, reason: :no_other_line } }
   redone
 }

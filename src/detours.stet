@@ -1,113 +1,172 @@
-// Steers a new line away from an old one, so that redoing a line doesn't just give it back.
+// Steers a new line away from an old one, so that redoing a line doesn't just give it back. Lines
+// are compared as text, since a word may have spaces in it.
 
 import ./fitting { good_line_fits }
 import ./plans { Plan, is_viable_from }
-import ./rules { reads_as, syllables_before }
+import ./rules { printed, syllables_before }
 import ./vocabularies { Step, WordId }
 import ./words { Word }
 
 pub type Detour {
-  pub readonly old_texts: [Text],
+  pub readonly old_text: Text,  // It has a space after each word, even the last.
 
-  // The points from which a line that has matched the old one so far can still end up different,
-  // each as a count of words and a count of syllables.
-  can_differ: Set<(Int, Int)>,
+  // By the number of bytes of the old text that a line has matched so far: the next words after
+  // which it can only match the rest, each as a syllable and a word.
+  traps: List<Set<(Int, Int)>>,
 }
 
-pub fn Detour.new(plan: Plan, old_texts: [Text]) -> Detour {
+pub fn Detour.new(plan: Plan, avoided: Str) -> Detour {
   claim never panics
-  claim result.old_texts == old_texts and result.is_mapped_after(plan, 0)
+  claim result.old_text == avoided + " " and result.is_mapped_from(plan, 0)
 
-  var detour = Detour { old_texts, can_differ: Set() }
-  for last, text in reverse old_texts {
-    invariant detour.old_texts == old_texts and detour.is_mapped_after(plan, last)
-    invariant every point in detour.can_differ { point.0 > last }
+  old_text = avoided + " "
+  var detour = Detour { old_text, traps: List.filled(old_text.size, Set<(Int, Int)>()) }
+  for offset in reverse 0..old_text.size {
+    // Each row is worked out from the later ones, which are complete.
+    invariant detour.old_text == old_text and detour.is_mapped_from(plan, offset)
 
-    // Any pronunciation has the same links. If there's none, no new line matches this far.
-    previous = plan.vocabulary.ids_of(text).first() else continue
-    count = last + 1
-    if count < old_texts.size { detour.can_differ.add((count, plan.form.meter.size)) }
-    for at in count..plan.form.meter.size {
-      invariant detour.old_texts == old_texts and detour.is_mapped_after(plan, count)
-      invariant every point in detour.can_differ { point.0 >= count }
-      invariant every start in count..=plan.form.meter.size {
-        detour.can_differ.has((count, start))
-          == ((start < at or start == plan.form.meter.size)
-            and detour.can_leave(plan, previous, count, start))
-      }
-
-      if plan.choices(previous, at)
-          .any(step => detour.allows(count, at, plan.vocabulary.words[step.word])) {
-        detour.can_differ.add((count, at))
-      }
-    }
+    detour.traps[offset] = detour.find_traps(plan, offset)
   }
 
   detour
 }
 
-// Leaves out the choices after `words` that lead only to the old line, unless they all do.
-pub fn Detour.narrow(
-  self,
-  plan: Plan,
-  words: [Word],
-  at: Size,
-  take choices: List<Step>,
-) -> List<Step> {
-  proved require every step in choices { step.word < plan.vocabulary.words.size }
+fn Detour.find_traps(self, plan: Plan, offset: Size) -> Set<(Int, Int)> {
+  require offset < @old_text.size
+  claim never panics
+  claim every at: Int {
+    every id: Int { result.has((at, id)) == @leads_back(plan, offset, at, id) }
+  }
+
+  var traps = Set<(Int, Int)>()
+  if offset > 0 and @old_text[offset - 1] != ' ' { return traps }
+  for id, word in plan.vocabulary.words {
+    invariant every at: Int {
+      every other: Int {
+        traps.has((at, other)) == (other < id and @leads_back(plan, offset, at, other))
+      }
+    }
+
+    if not @has_word_at(offset, word) { continue }
+    for at in 0..plan.form.meter.size {
+      invariant every start: Int {
+        every other: Int {
+          traps.has((start, other))
+            == ((other < id or (other == id and start < at))
+              and @leads_back(plan, offset, start, other))
+        }
+      }
+
+      if plan.is_viable(at, id)
+          and @is_stuck(plan, id, offset + word.text.size + 1, at + word.stresses.size) {
+        traps.add((at, id))
+      }
+    }
+  }
+
+  traps
+}
+
+fn Detour.has_word_at(self, offset: Size, word: Word) -> Bool {
+  require offset < @old_text.size
+  claim result == appears_at(@old_text, word.text + " ", offset)
+
+  @old_text.bytes[offset..].starts_with(word.text) and @old_text.get(offset + word.text.size) == ' '
+}
+
+// Whether a line that has matched `offset` bytes, up to syllable `at`, can only be the old one.
+fn Detour.is_stuck(self, plan: Plan, previous: WordId, offset: Size, at: Size) -> Bool {
+  require previous < plan.vocabulary.words.size, at <= plan.form.meter.size
+  claim result == not @can_leave(plan, previous, offset, at)
+
+  if at == plan.form.meter.size { return offset == @old_text.size }
+  plan.choices(previous, at).all(step => @is_trap(offset, at, step.word))
+}
+
+fn Detour.is_trap(self, offset: Size, at: Size, id: WordId) -> Bool {
+  claim result == @lists(offset, at, id)
+
+  @traps.get(offset) is some(traps) and traps.has((at, id))
+}
+
+// Leaves out the choices that lead only to the old line, unless they all do. `text` is the new
+// line so far, with a space after each word.
+pub fn Detour.narrow(self, text: Str, at: Size, take choices: List<Step>) -> List<Step> {
   claim never panics
   claim result.is_empty() == (old choices).is_empty()
   claim every step in result {
     any choice in old choices { choice.word == step.word }
   }
 
-  claim if words.size < @old_texts.size
-      and @is_followed_by(words)
-      and any choice in old choices { @is_way_off(plan, words.size, at, choice.word) } {
-    every step in result { @is_way_off(plan, words.size, at, step.word) }
+  claim if @is_followed_by(text)
+      and any choice in old choices { not @lists(text.size, at, choice.word) } {
+    every step in result { not @lists(text.size, at, step.word) }
   }
 
-  is_on_old_line = words.size < @old_texts.size
-    and every i, word in words { word.text == @old_texts[i] }
-  if not is_on_old_line { return choices }
-  others = choices.filter(step => @allows(words.size, at, plan.vocabulary.words[step.word]))
+  if not @old_text.starts_with(text) { return choices }
+  others = choices.filter(step => not @is_trap(text.size, at, step.word))
   if others.is_empty() { choices } else { others }
 }
 
-// Whether a line whose first `count` words match the old one's can go on with `word` and differ.
-fn Detour.allows(self, count: Size, at: Size, word: Word) -> Bool {
-  @old_texts.get(count) != word.text or @can_differ.has((count + 1, at + word.stresses.size))
+// The words' text, with a space after each.
+pub spec fn spaced(words: [Word]) -> [u8] {
+  claim if words.size > 0 { result == printed(words) + " " }
+
+  last = words.last() else return []
+  spaced(words[..words.size - 1]) + last.text + " "
 }
 
-// The words have matched the old line so far.
-pub spec fn Detour.is_followed_by(self, words: [Word]) -> Bool {
-  words.size <= @old_texts.size and every i, word in words { word.text == @old_texts[i] }
+// A line with this text has matched the old one so far.
+pub spec fn Detour.is_followed_by(self, text: [u8]) -> Bool { appears_at(@old_text, text, 0) }
+
+pub spec fn Detour.lists(self, offset: Int, at: Int, id: Int) -> Bool {
+  0 <= offset < @traps.size and any trap in @traps[offset] { trap.0 == at and trap.1 == id }
 }
 
-// A line whose first `count` words match the old one's, up to syllable `at`, can end up different.
-pub spec fn Detour.can_leave(self, plan: Plan, previous: WordId?, count: Int, at: Int) -> Bool {
-  if at == plan.form.meter.size { return count < @old_texts.size }
+// A line that has matched `offset` bytes, up to syllable `at`, can end up different.
+pub spec fn Detour.can_leave(self, plan: Plan, previous: WordId?, offset: Int, at: Int) -> Bool {
+  if at == plan.form.meter.size { return offset != @old_text.size }
   any id in 0..plan.vocabulary.words.size {
-    plan.is_choice(previous, at, id) and @is_way_off(plan, count, at, id)
+    plan.is_choice(previous, at, id) and not @lists(offset, at, id)
   }
 }
 
-pub spec fn Detour.is_way_off(self, plan: Plan, count: Int, at: Int, id: Int) -> Bool {
-  word = plan.vocabulary.words.get(id) else return false
-  @old_texts.get(count) != word.text
-    or any point in @can_differ { point.0 == count + 1 and point.1 == at + word.stresses.size }
+// The word may stand at syllable `at`, is what the old text has next, and leaves no way off it.
+spec fn Detour.leads_back(self, plan: Plan, offset: Int, at: Int, id: Int) -> Bool {
+  if not (0 <= id < plan.vocabulary.words.size and plan.is_viable(at, id)) { return false }
+  word = plan.vocabulary.words[id]
+  appears_at(@old_text, word.text + " ", offset)
+    and (offset == 0 or @old_text[offset - 1] == ' ')
+    and not @can_leave(plan, id, offset + word.text.size + 1, at + word.stresses.size)
 }
 
-// For more than `first` matching words, the table has just the points from which a line can leave.
-pub spec fn Detour.is_mapped_after(self, plan: Plan, first: Int) -> Bool {
-  first >= 0 and every last in first..@old_texts.size {
-    every previous, word in plan.vocabulary.words {
-      if word.text == @old_texts[last] {
-        every at in last + 1..=plan.form.meter.size {
-          @can_differ.has((last + 1, at)) == @can_leave(plan, previous, last + 1, at)
-        }
+// From byte `first` on, the table has just the words that lead back to the old line.
+pub spec fn Detour.is_mapped_from(self, plan: Plan, first: Int) -> Bool {
+  first >= 0 and @traps.size == @old_text.size and every offset in first..@traps.size {
+    every at in 0..plan.form.meter.size {
+      every id in 0..plan.vocabulary.words.size {
+        @lists(offset, at, id) == @leads_back(plan, offset, at, id)
       }
     }
+  }
+}
+
+// If a line still matches after a word that's no trap, it can leave later.
+pub proof fn can_leave_later(detour: Detour, plan: Plan, text: [u8], at: Size, id: WordId) {
+  require detour.is_mapped_from(plan, 0), plan.is_viable(at, id)
+  require text.is_empty() or text[text.size - 1] == ' '
+
+  spec word = plan.vocabulary.words[id]
+  claim if detour.is_followed_by(text + word.text + " ") {
+    detour.is_followed_by(text)
+      and (detour.lists(text.size, at, id)
+        or detour.can_leave(plan, id, text.size + word.text.size + 1, at + word.stresses.size))
+  }
+
+  if detour.is_followed_by(text + word.text + " ") {
+    prove appears_at(detour.old_text, word.text + " ", text.size)
+    prove text.is_empty() or detour.old_text[text.size - 1] == ' '
+    prove detour.lists(text.size, at, id) == detour.leads_back(plan, text.size, at, id)
   }
 }
 
@@ -119,28 +178,33 @@ pub proof fn sees_other_line(
   count: Int,
   previous: WordId?,
 ) {
-  require detour.is_mapped_after(plan, 0), plan.allows(words), not reads_as(words, detour.old_texts)
-  require 0 <= count <= words.size,
-    count <= syllables_before(words, count),
-    detour.is_followed_by(words[..count])
+  require detour.is_mapped_from(plan, 0), plan.allows(words), spaced(words) != detour.old_text
+  require 0 <= count <= words.size, detour.is_followed_by(spaced(words[..count]))
   require if previous is some(id) {
     count > 0 and plan.vocabulary.words.get(id) == words[count - 1]
   } else {
     count == 0
   }
 
-  claim detour.can_leave(plan, previous, count, syllables_before(words, count))
+  claim detour.can_leave(
+    plan,
+    previous,
+    spaced(words[..count]).size,
+    syllables_before(words, count),
+  )
   decreases words.size - count
 
   if count == words.size { return }
   at = syllables_before(words, count)
+  offset = spaced(words[..count]).size
   is_viable_from(plan, words, count)
   prove syllables_before(words, count + 1) == at + words[count].stresses.size
+  prove spaced(words[..count + 1]) == spaced(words[..count]) + words[count].text + " "
   good_line_fits(plan.form, words, count)
   prove every id, word in plan.vocabulary.words {
-    if word == words[count] { detour.is_way_off(plan, count, at, id) }
+    if word == words[count] { not detour.leads_back(plan, offset, at, id) }
   } by {
-    if detour.old_texts.get(count) == word.text {
+    if appears_at(detour.old_text, word.text + " ", offset) {
       sees_other_line(detour, plan, words, count + 1, id)
     }
   }

@@ -33,14 +33,14 @@ pub fn Draft.new(vocabulary: Vocabulary, form: [LineForm]) -> Draft {
 }
 
 // Writes one line, leaving a rhyme for each of the `later` lines, which are given by the endings
-// that they can reach. Returns false if there's no such line. It only has the words of
-// `avoided` if no others will do.
+// that they can reach. Returns false if there's no such line. It only reads as `avoided` if
+// nothing else will do.
 pub fn Draft.write(
   edit self,
   index: Size,
   later: [Endings],
   draw: fn() -> Fraction,
-  avoided: [Text] = [],
+  avoided: Str = "",
 ) -> Bool {
   require index < @form.size
   proved require every endings in later { endings.size == @vocabulary.words.size }

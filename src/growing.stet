@@ -1,7 +1,7 @@
 // Grows a line forward, a word at a time, by the choices that its plan leaves open.
 
 import ./chance { Fraction, pick }
-import ./detours { Detour, sees_other_line }
+import ./detours { Detour, can_leave_later, sees_other_line, spaced }
 import ./fitting { fits_at, fitting_line_keeps }
 import ./forms { LineForm }
 import ./lines { Line }
@@ -18,7 +18,7 @@ pub fn grow_preferring(
   preferred: [Bool],
   allowed: [Bool],
   draw: fn() -> Fraction,
-  avoided: [Text],
+  avoided: Str,
 ) -> Line? {
   proved require preferred.size == allowed.size, allowed.size == vocabulary.words.size
   proved require every id, is_preferred in preferred {
@@ -40,7 +40,7 @@ pub fn grow_preferring(
   }
 
   if try_to_grow(vocabulary, form, preferred, draw, avoided) is some(line)
-      and line.texts() != avoided {
+      and line.text() != avoided {
     return line
   }
 
@@ -52,7 +52,7 @@ fn try_to_grow(
   form: LineForm,
   endings: [Bool],
   draw: fn() -> Fraction,
-  avoided: [Text],
+  avoided: Str,
 ) -> Line? {
   proved require endings.size == vocabulary.words.size
   claim if result is some(line) {
@@ -74,9 +74,9 @@ fn try_to_grow(
   none
 }
 
-// Draws one number for each word, and never has to take a word back. The line has the
-// words of `avoided` only if the plan allows no others.
-pub fn grow(plan: Plan, draw: fn() -> Fraction, avoided: [Text] = []) -> Line {
+// Draws one number for each word, and never has to take a word back. The line reads as
+// `avoided` only if every line that the plan allows does.
+pub fn grow(plan: Plan, draw: fn() -> Fraction, avoided: Str = "") -> Line {
   require plan.has_line()
   proved require plan.can_go_on(none, 0)
   claim plan.allows(result.words)
@@ -85,7 +85,7 @@ pub fn grow(plan: Plan, draw: fn() -> Fraction, avoided: [Text] = []) -> Line {
   }
 
   detour = Detour(plan, avoided)
-  var words = List<Word>(), previous: WordId? = none, at: Size = 0
+  var words = List<Word>(), text = "", previous: WordId? = none, at: Size = 0
   while at < plan.form.meter.size {
     invariant at == syllables_before(words, words.size)
     invariant is_phrase(plan.vocabulary, words)
@@ -102,17 +102,19 @@ pub fn grow(plan: Plan, draw: fn() -> Fraction, avoided: [Text] = []) -> Line {
     invariant plan.can_go_on(previous, at)
 
     // If the line could differ at the start, then it does by now, or still can.
-    invariant words.size <= at
-    invariant if detour.can_leave(plan, none, 0, 0) and detour.is_followed_by(words) {
-      detour.can_leave(plan, previous, words.size, at)
+    invariant text == spaced(words) and (text.is_empty() or text[text.size - 1] == ' ')
+    invariant if detour.can_leave(plan, none, 0, 0) and detour.is_followed_by(text) {
+      detour.can_leave(plan, previous, text.size, at)
     }
 
     decreases plan.form.meter.size - at
 
-    choices = detour.narrow(plan, words, at, plan.choices(previous, at))
+    choices = detour.narrow(text, at, plan.choices(previous, at))
     id = pick(choices, draw()).word
     word = plan.vocabulary.words[id]
+    proof can_leave_later(detour, plan, text, at, id)
     words.push(word)
+    text.add("{word.text} ")
     previous = id
     at += word.stresses.size
   }
@@ -130,14 +132,14 @@ pub fn grow(plan: Plan, draw: fn() -> Fraction, avoided: [Text] = []) -> Line {
   Line { words }
 }
 
-// No good line with one of these endings has any words but these.
+// No good line with one of these endings reads any other way.
 pub spec fn is_only_line(
   vocabulary: Vocabulary,
   form: LineForm,
   endings: [Bool],
-  texts: [Text],
+  text: Str,
 ) -> Bool {
   every words: [Word] {
-    if ends_among(vocabulary, form, endings, words) { reads_as(words, texts) }
+    if ends_among(vocabulary, form, endings, words) { reads_as(words, text) }
   }
 }

@@ -36,8 +36,7 @@ test "a word is said in the way that scans" (number: Fraction) {
 fn regrown(words: Str, links: Str, pattern: Str, avoided: Str, number: Fraction) -> Text {
   vocabulary = vocabulary_of(words, links)
   is_ending = List.filled(vocabulary.words.size, true)
-  texts = avoided.words().map(text => "{text}")
-  grow(Plan(vocabulary, LineForm(pattern), is_ending), () => number, texts).text()
+  grow(Plan(vocabulary, LineForm(pattern), is_ending), () => number, avoided).text()
 }
 
 test "a line turns off the avoided one while it still can" (number: Fraction) {

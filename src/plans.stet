@@ -78,7 +78,8 @@ pub spec fn Plan.is_choice(self, previous: WordId?, at: Int, id: Int) -> Bool {
   @vocabulary.may_follow(previous, id) and @is_viable(at, id)
 }
 
-pub spec fn Plan.is_viable(self, at: Int, id: Int) -> Bool {
+// Whether the line can be finished if this word begins at syllable `at`.
+pub fn Plan.is_viable(self, at: Int, id: Int) -> Bool {
   0 <= at < @form.meter.size and 0 <= id < @vocabulary.words.size and @viable[at][id]
 }
 

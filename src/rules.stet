@@ -89,9 +89,7 @@ pub spec fn read_alike(a: [Word], b: [Word]) -> Bool { printed(a) == printed(b) 
 
 pub spec fn printed(words: [Word]) -> [u8] { words.map(word => word.text).join(" ") }
 
-pub spec fn reads_as(words: [Word], texts: [Text]) -> Bool {
-  words.size == texts.size and every i, word in words { word.text == texts[i] }
-}
+pub spec fn reads_as(words: [Word], text: Str) -> Bool { printed(words) == text }
 
 pub spec fn is_good_line(vocabulary: Vocabulary, form: LineForm, words: [Word]) -> Bool {
   words.size > 0
