@@ -33,3 +33,9 @@ test "a weight has to be finite and above 0" {
   weight = each(0.0, -1.0, F64.infinity(), 0.0 / 0.0)
   expect Vocabulary(words(), [Link { from: "fire", to: "burns", weight }]) fails :bad_weight(_)
 }
+
+test "words that are listed again, as those of a text are, don't multiply the links" {
+  repeated = List.filled(50, Word("the", "x")) + List.filled(50, Word("sea", "/"))
+  vocabulary = Vocabulary(repeated, [Link { from: "the", to: "sea" }])
+  expect vocabulary.followers.sum(steps => steps.size) == 1
+}
