@@ -22,6 +22,7 @@ pub type Vocabulary {
   followers: List<List<Step>>,
 }
   claim every word in @words { word.stresses.size > 0 }
+  claim @words.all_distinct(word => word)  // Or else each copy would have all of the word's links.
   claim indexes(@pronunciations, @words)
   claim lists_families(@rhyme_families, @words)
   claim lists_openers(@openers, @words)

@@ -1,6 +1,6 @@
 import random
-import verses { LineError, Vocabulary }
-import ./model { Kind, World, ending_of, has_key_in, world_of }
+import verses { Line, LineError, Vocabulary }
+import ./model { Kind, World, ending_of, has_key_in, one_of, world_of }
 
 test "a verse is written exactly when the model finds one, and is one that the model accepts" {
   set_time_limit(120s)
@@ -101,4 +101,21 @@ test "a line is redone exactly when the model finds other words for it" {
   }
 
   expect redone_count > 1000 and refused_count > 100
+}
+
+fn verse_for(world: World, seed: Int) -> List<Line>? {
+  var rng = random.new(seed)
+  vocabulary = Vocabulary(world.words, world.links)
+  verses.compose(vocabulary, world.form, () => rng.float()) catch _ { return none }
+}
+
+test "listing words again changes no verse" {
+  kind = each(Kind.all)
+  for seed in 0..300 {
+    var rng = random.new(seed)
+    world = world_of(kind, edit rng)
+    repeats = List.filled_by(10, _ => one_of(edit rng, world.words))
+    expect verse_for(World { ..world, words: world.words + repeats }, seed)
+      == verse_for(world, seed)
+  }
 }
