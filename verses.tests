@@ -1,7 +1,7 @@
 import random
 import sim
 import tasks
-import ./src/samples { link_of, vocabulary_of }
+import ./src/samples { link_of, vocabulary_of, word_of }
 
 fn composed(vocabulary: Vocabulary, form: [LineForm], seed: Int = 0) -> List<Line> {
   var rng = random.new(seed)
@@ -198,7 +198,7 @@ fn redone(
 
 // A verse with one of these words in each line.
 fn verse_of(words: Str) -> List<Line> {
-  vocabulary_of(words).words.map(word => Line { words: [word] })
+  words.words().map(entry => Line { words: [word_of(entry)] })
 }
 
 test "a redone line is new, and rhymes with the kept lines before and after it" (seed: Int) {

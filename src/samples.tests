@@ -8,7 +8,7 @@ pub fn vocabulary_of(words: Str, links: Str = "") -> Vocabulary {
   Vocabulary(words.words().map(word_of), links.words().map(link_of))
 }
 
-fn word_of(entry: Str) -> Word {
+pub fn word_of(entry: Str) -> Word {
   parts = entry.split(':').list()
   Word(parts[0], parts[1], parts.get(2))
 }

@@ -48,12 +48,16 @@ VocabularyError is Shown {
 }
 
 // Indexes words and links once, for any number of verses. To give a word several pronunciations,
-// list it once for each.
-pub fn Vocabulary.new(take words: List<Word>, links: [Link]) -> Vocabulary fails VocabularyError {
-  claim if succeeds { result.words == old words and identical(result.links, links) }
+// list it once for each. An exact repeat counts once.
+pub fn Vocabulary.new(words: [Word], links: [Link]) -> Vocabulary fails VocabularyError {
+  claim if succeeds {
+    identical(result.links, links)
+      and every word: Word { result.words.has(word) == words.has(word) }
+  }
+
+  claim if succeeds and words.all_distinct(word => word) { result.words == words }
   claim succeeds
-    == ((every word in old words { is_usable(word) })
-      and every link in links { joins(link, old words) })
+    == ((every word in words { is_usable(word) }) and every link in links { joins(link, words) })
 
   for word in words {
     if word.text.is_blank() { fail :blank_text(word) }
@@ -63,11 +67,19 @@ pub fn Vocabulary.new(take words: List<Word>, links: [Link]) -> Vocabulary fails
     if word.rhyme_key is some(key) and key.is_blank() { fail :blank_rhyme_key(word) }
   }
 
-  pronunciations = index_by_text(words)
-  openers = find_openers(words, pronunciations)
-  followers = find_followers(words, pronunciations, links)
-  rhyme_families = find_rhyme_families(words)
-  Vocabulary { words, links: proof_only(links), rhyme_families, pronunciations, openers, followers }
+  distinct = Set.of(words).keys()
+  pronunciations = index_by_text(distinct)
+  openers = find_openers(distinct, pronunciations)
+  followers = find_followers(distinct, pronunciations, links)
+  rhyme_families = find_rhyme_families(distinct)
+  Vocabulary {
+    words: distinct,
+    links: proof_only(links),
+    rhyme_families,
+    pronunciations,
+    openers,
+    followers,
+  }
 }
 
 fn find_rhyme_families(words: [Word]) -> Map<Text, List<WordId>> {
