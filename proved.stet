@@ -5,34 +5,29 @@ import ./src/refusals { cannot_be_redone, has_no_verse, is_right_redo_refusal, i
 import ./src/rules { is_good_verse, is_redone }
 import ./verses { Fraction, Line, LineError, LineForm, Vocabulary, compose, redo }
 
-pub fn compose_with(
-  vocabulary: Vocabulary,
-  form: [LineForm],
-  take numbers: List<Fraction>,
-) -> List<Line> fails LineError {
+// The proofs know nothing of its answers but their range. A list of numbers wouldn't do, since a
+// call that kept on drawing would end when the list ran out.
+pub port Numbers {
+  next() -> Fraction
+}
+
+pub fn compose_with(vocabulary: Vocabulary, form: [LineForm]) -> List<Line> fails LineError {
   claim if succeeds { is_good_verse(vocabulary, form, result) }
   claim if fails LineError(error) { is_right_refusal(vocabulary, form, error) }
   claim fails == has_no_verse(vocabulary, form)
-  claim never panics except [ran_out]
+  claim never panics
   claim terminates
 
-  compose(vocabulary, form, () => numbers.pop() else ran_out())
+  compose(vocabulary, form, () => Numbers.next())
 }
 
-pub fn redo_with(
-  vocabulary: Vocabulary,
-  form: [LineForm],
-  verse: [Line],
-  index: Size,
-  take numbers: List<Fraction>,
-) -> List<Line> fails LineError {
+pub fn redo_with(vocabulary: Vocabulary, form: [LineForm], verse: [Line], index: Size) -> List<Line>
+    fails LineError {
   claim if succeeds { is_redone(vocabulary, form, verse, index, result) }
   claim if fails LineError(error) { is_right_redo_refusal(vocabulary, form, verse, index, error) }
   claim fails == cannot_be_redone(vocabulary, form, verse, index)
-  claim never panics except [ran_out]
+  claim never panics
   claim terminates
 
-  redo(vocabulary, form, verse, index, () => numbers.pop() else ran_out())
+  redo(vocabulary, form, verse, index, () => Numbers.next())
 }
-
-fn ran_out() -> never { panic("too few numbers") }
