@@ -9,3 +9,8 @@ test "marks stay above words that are accented, wide, or shorter than their mark
   line = Line { words: [Word("café", "x/"), Word("月", "/"), Word("7", "/x"), Word("up", "/")] }
   expect line.marked() == "x/   /  /x /\ncafé 月 7  up"
 }
+
+test "any line's marks are those of its syllables, in order" (line: Line) {
+  expect line.marked().cut('\n').0.replace(" ", "")
+    == line.stresses().map(stress => "{stress.mark}").join("")
+}

@@ -174,9 +174,7 @@ internal fn Vocabulary.steps_after(self, previous: WordId?) -> [Step] {
 
 // Whether some word has exactly this text.
 pub fn Vocabulary.has(self, text: Str) -> Bool {
-  claim if not result {
-    every word in @words { word.text != text }
-  }
+  claim result == any word in @words { word.text == text }
 
   @pronunciations.has(text)
 }

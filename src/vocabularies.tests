@@ -39,3 +39,18 @@ test "words that are listed again, as those of a text are, don't multiply the li
   vocabulary = Vocabulary(repeated, [Link { from: "the", to: "sea" }])
   expect vocabulary.followers.sum(steps => steps.size) == 1
 }
+
+fn complaint(words: [Word], links: [Link] = []) -> Text {
+  _ = Vocabulary(words, links) catch error { return "{error}" }
+  "none"
+}
+
+test "each refusal has a sentence that says what to mend" {
+  expect complaint([Word("\u{a0}", "/")]) == "a word is blank"
+  expect complaint([Word("hm", "")]) == `"hm" has no syllables`
+  expect complaint([Word("sea", "/", " ")]) == `"sea" has a blank rhyme key`
+  expect complaint(words(), [Link { from: "fire", to: "ice" }])
+    == `"ice" is in a link, but isn't among the words`
+  expect complaint(words(), [Link { from: "fire", to: "burns", weight: 0.0 }])
+    == `the link "fire burns" needs a finite weight above 0`
+}
