@@ -4,7 +4,8 @@
 - Are the last word of one line and the first of the next a "neighboring pair"? Taken as no: links apply inside a line.
 - Must lines with different rhyme labels avoid rhyming? Taken as no: a label avoids the keys that are already taken if it can, but doesn't look ahead, and no verse is refused for that. So if B can only rhyme on one of A's two keys, ABAB comes out as AAAA half the time. The alternative is to match labels to keys first.
 - Are two pronunciations of one spelling "different words"? Taken as no: they never rhyme with each other.
-- Are "at night" and "night" "different words", or "Night" and "night"? Taken as yes: they rhyme if they're given one key. Comparing only what follows the last space would also stop "know it" from rhyming with "show it".
+- Are "at night" and "night" "different words"? Taken as yes: they rhyme if they're given one key, so two rhyming lines can both end in "at night". Comparing only what follows the last space would also stop "know it" from rhyming with "show it".
+- Are "night", "Night" and "night " "different words", or two encodings of "café"? Taken as yes: they rhyme if they're given one key, though they may look the same. The alternative is to ignore case, outer spaces and encoding when comparing words.
 - If a line's form has changed, and only its old text fits, said another way, should `redo` return that? Taken as no: it fails with `:no_other_line`. Passing a line with no words in its place gets it.
 - Does a blank label, as in `rhyme: ""`, mean no rhyme? Taken as no: it's a label like any other, so those lines have to rhyme. The alternative is to refuse it, as a blank key is.
 - May a word have a line break or a tab in it? Taken as yes: it's printed as it is, so `marked()` doesn't line up. The alternative is to refuse it.
