@@ -1,7 +1,6 @@
 // Steers a new line away from an old one, so that redoing a line doesn't just give it back. Lines
 // are compared as text, since a word may have spaces in it.
 
-import ./fitting { good_line_fits }
 import ./plans { Plan, is_viable_from }
 import ./rules { printed, syllables_before }
 import ./vocabularies { Step, WordId }
@@ -41,12 +40,6 @@ fn Detour.find_traps(self, plan: Plan, offset: Size) -> Set<(Int, Int)> {
   var traps = Set<(Int, Int)>()
   if offset > 0 and @old_text[offset - 1] != ' ' { return traps }
   for id, word in plan.vocabulary.words {
-    invariant every at: Int {
-      every other: Int {
-        traps.has((at, other)) == (other < id and @leads_back(plan, offset, at, other))
-      }
-    }
-
     if not @has_word_at(offset, word) { continue }
     for at in 0..plan.form.meter.size {
       invariant every start: Int {
@@ -162,12 +155,6 @@ pub proof fn can_leave_later(detour: Detour, plan: Plan, text: [u8], at: Size, i
       and (detour.lists(text.size, at, id)
         or detour.can_leave(plan, id, text.size + word.text.size + 1, at + word.stresses.size))
   }
-
-  if detour.is_followed_by(text + word.text + " ") {
-    prove appears_at(detour.old_text, word.text + " ", text.size)
-    prove text.is_empty() or detour.old_text[text.size - 1] == ' '
-    prove detour.lists(text.size, at, id) == detour.leads_back(plan, text.size, at, id)
-  }
 }
 
 // If the plan allows some other line, a detour sees that from wherever that line still matches.
@@ -198,9 +185,6 @@ pub proof fn sees_other_line(
   at = syllables_before(words, count)
   offset = spaced(words[..count]).size
   is_viable_from(plan, words, count)
-  prove syllables_before(words, count + 1) == at + words[count].stresses.size
-  prove spaced(words[..count + 1]) == spaced(words[..count]) + words[count].text + " "
-  good_line_fits(plan.form, words, count)
   prove every id, word in plan.vocabulary.words {
     if word == words[count] { not detour.leads_back(plan, offset, at, id) }
   } by {
