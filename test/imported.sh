@@ -22,6 +22,8 @@ block text | diff - "$work/printed"
 
 # A program that builds on the claims of `compose` and `redo` has to prove all that they rest on.
 cat > src/main.stet <<'PROGRAM'
+must terminate
+
 import lyrics/verses { Line, LineForm, Vocabulary, Word }
 
 fn write(vocabulary: Vocabulary, form: [LineForm]) -> List<Line> {
