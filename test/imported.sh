@@ -13,7 +13,10 @@ block() { sed -n "/^\`\`\`$1\$/,/^\`\`\`\$/p" "$package/README.md" | sed '1d;$d'
 cd "$work"
 stet new app tool empty
 cd app
-stet add "$package" lyrics/verses
+stet add "$package" lyrics/verses > "$work/added"
+
+# That report counts the loops that aren't proved to end, even in code that isn't called below.
+if grep "may not terminate" "$work/added"; then exit 1; fi
 
 block stet > src/main.stet
 stet release
