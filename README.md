@@ -88,7 +88,7 @@ For every vocabulary, form and sequence of random numbers (src/rules.stet and sr
 - If there's none, it names the first line that can't be filled, with a reason that's true. It only says `:no_rhyme` if every line can be filled, and then names the first line of some label that can't rhyme with those before it, or has no ending with a key.
 - `redo` returns a line whose text differs whenever one fits, and keeps all the other lines. That covers a form that you've changed and lines that you've edited.
 - When `redo` refuses, the line and the reason are right. A kept line that it names is the first one at fault.
-- Neither call panics or runs forever. A function of yours can `claim never panics` and `claim terminates` of them, but a file with `must not panic` or `must terminate` can't call them.
+- Neither call panics or runs forever. A function of yours can `claim never panics` and `claim terminates` of them. A file with `must terminate` or `must only panic explicitly` can call them, but one with `must not panic` can't.
 - `Vocabulary` keeps your links, and one copy of each of your words, as they are. It refuses them just when a word or key is blank, a word has no syllables, or a link has an unknown word or a weight that isn't finite and above 0.
 - The labels are put in order with those that have fixed words first, and then those with more lines. What that does to their keys is only tested.
 
@@ -98,7 +98,7 @@ The proofs start from `Word`s, `Link`s and `LineForm`s, and stop at a line's `wo
 - A label avoids the keys of the labels that chose before it, if it can, and a redone line with a label avoids all other labels' keys, if it can. Ties in that order, and which label is blamed if several can't rhyme, go as NOTES.md says.
 - Choices follow the weights, `compose` draws one number for each word, and the same numbers give the same verse.
 - Reading patterns, printing lines, marks and errors, and which error `Vocabulary` gives. That these and `Vocabulary` don't panic is only tested too.
-- That another program can add the package and be released, with the example above.
+- That another program can add the package and be released, with the example above or with `must terminate`.
 - Time, by a script with a dictionary-sized vocabulary that prints its times but sets no limit. Nothing measures memory.
 
 Key avoidance and the odds of a line's first two words are compared with a model that tries everything, in tests/. So are `compose` and `redo` as a whole, on 12,000 small vocabularies and forms, and `redo` again after edits to the form, the verse and the links.

@@ -112,6 +112,10 @@ pub fn grow(plan: Plan, draw: fn() -> Fraction, avoided: Str = "") -> Line {
     choices = detour.narrow(text, at, plan.choices(previous, at))
     id = pick(choices, draw()).word
     word = plan.vocabulary.words[id]
+
+    // An importer's `must terminate` needs this, since it doesn't use the vocabulary's claims.
+    if word.stresses.is_empty() { panic("every word of a vocabulary has a syllable") }
+
     proof can_leave_later(detour, plan, text, at, id)
     words.push(word)
     text.add("{word.text} ")
