@@ -1,12 +1,7 @@
 # Notes
 
 ## Open questions about the spec
-- Are the last word of one line and the first of the next a "neighboring pair"? Taken as no: links apply inside a line.
 - Must lines with different rhyme labels avoid rhyming? Taken as no: a label avoids the keys that are already taken if it can, but doesn't look ahead, and no verse is refused for that. So if B can only rhyme on one of A's two keys, ABAB comes out as AAAA half the time. The alternative is to match labels to keys first.
-- Are two pronunciations of one spelling "different words"? Taken as no: they never rhyme with each other.
-- Are "at night" and "night" "different words"? Taken as yes: they rhyme if they're given one key, so two rhyming lines can both end in "at night". Comparing only what follows the last space would also stop "know it" from rhyming with "show it".
-- Are "night", "Night" and "night " "different words", or two encodings of "café"? Taken as yes: they rhyme if they're given one key, though they may look the same. The alternative is to ignore case, outer spaces and encoding when comparing words.
-- If a line's form has changed, and only its old text fits, said another way, should `redo` return that? Taken as no: it fails with `:no_other_line`. Passing a line with no words in its place gets it.
 - Does a blank label, as in `rhyme: ""`, mean no rhyme? Taken as no: it's a label like any other, so those lines have to rhyme. The alternative is to refuse it, as a blank key is.
 - May a word have a line break or a tab in it? Taken as yes: it's printed as it is, so `marked()` doesn't line up. The alternative is to refuse it.
 
@@ -20,7 +15,8 @@
 7. Redoing a line changes how that line reads, changes no other, and all of the above still holds.
 
 ## Other rules
-- Words, rhyme keys and labels are compared exactly, so "Night" and "night" are different words.
+- Rhyme keys and labels are compared exactly, as words are.
+- Two pronunciations of one spelling never rhyme with each other.
 - A word's text may have spaces in it, and still counts as one word. But a line isn't new just because the same text is divided into other words.
 - A vocabulary is refused for a blank word or rhyme key, a word with no syllables, a link with an unknown word, or a weight that isn't finite and above 0.
 - A link that's listed twice has the sum of its weights.
@@ -31,4 +27,5 @@
 - Lines that don't have to rhyme with each other may come out the same.
 - If several lines can't be filled, the first is named. Rhymes are only blamed if every line can be filled, and then the named line is the first of its label that can't rhyme with those before it, or that has no ending with a key. If several labels can't rhyme, the one that chooses first is blamed.
 - `redo` names a missing line first, then the first kept line that doesn't fit or doesn't rhyme with the kept lines before it, and only then the line to redo.
+- `redo` refuses a line that would read as it does now, even if it's said another way. Passing a line with no words in its place gets it.
 - A form with no lines gives a verse with no lines.

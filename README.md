@@ -57,6 +57,8 @@ demo/ is a larger program, with a ballad stanza and a haiku. Build it with `stet
 | `FixedWord { text, place }` | A word of the vocabulary that has to come `:last`, or begin at a syllable, as in `:starts_at(0)`. |
 | `draw` | Returns a random number that's at least 0 and less than 1. Any other is a panic. The same numbers give the same verse. |
 
+Texts are compared exactly. "Night", "night" and "at night" are three words, and rhyme if they're given one key. So give each word one spelling and one encoding: "café" with its accent as a separate character is another word too.
+
 Lines and syllables count from 0, but an error's message counts lines from 1.
 
 ## What you get

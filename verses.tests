@@ -141,6 +141,12 @@ test "a word doesn't rhyme with itself, however it's said" {
   expect composed(vocabulary, form_of("/:A /x:A")) fails LineError { index: 1, reason: :no_rhyme }
 }
 
+test "texts that differ at all are different words, and rhyme" (seed: Int) {
+  other = each("Night", "at night")
+  vocabulary = Vocabulary([Word("night", "/", "ight"), Word(other, "/", "ight")], [])
+  expect texts(composed(vocabulary, form_of("/:A /:A"), seed)).sorted() == [other, "night"]
+}
+
 test "a word with two keys rhymes by one of them at a time" {
   vocabulary = vocabulary_of("tear:/:ear tear:/:air near:/:ear fair:/:air")
   expect composed(vocabulary, form_of("/:A /:A /:A")) fails LineError {
@@ -241,6 +247,14 @@ test "a redone line doesn't read the same with its words divided another way" (s
   verse = composed(shore(), form, seed)
   expect texts(redone(shore(",the>shore"), form, verse, 0, seed)) == ["by the shore"]
   expect redone(shore(), form, verse, 0, seed) fails LineError { index: 0, reason: :no_other_line }
+}
+
+test "a line isn't redone by saying it another way" {
+  vocabulary = vocabulary_of("fire:/ fire:/x")
+  expect redone(vocabulary, form_of("/x"), verse_of("fire:/"), 0) fails LineError {
+    index: 0,
+    reason: :no_other_line,
+  }
 }
 
 test "a line that can't be redone is named" {
