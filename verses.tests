@@ -161,6 +161,13 @@ test "words with no key don't rhyme, but can end a line that has no partner" {
   expect composed(vocabulary, form_of("/:A /:B /")).size == 3
 }
 
+test "lines with a blank label needn't rhyme" (seed: Int) {
+  vocabulary = vocabulary_of("day:/:ay night:/:ight")
+  blank = LineForm("/", each("", " "))
+  expect composed(vocabulary, [blank, blank], seed) == composed(vocabulary, form_of("/ /"), seed)
+  expect refusal(vocabulary, form_of("/:A /:A")) == LineError { index: 1, reason: :no_rhyme }
+}
+
 test "the line that's named is the one where the rhymes run out" {
   vocabulary = vocabulary_of("sea:/:ee tree:/:ee")
   expect composed(vocabulary, form_of("/:A / /:A /:A /:A")) fails LineError {
