@@ -1,6 +1,16 @@
+import ./samples { rows_of, white_space }
+
 test "a pattern gives a beat for each syllable" {
   expect LineForm("x/?").meter == [:unstressed, :stressed, :either]
   expect LineForm("x-") fails UnknownMark { pattern: "x-", mark: '-' }
+}
+
+test "a label is kept exactly if it has anything but white space, and is otherwise none" {
+  for pieces in rows_of(white_space + ["A", "é"], 3) {
+    label = pieces.join("")
+    expected: Text? = if pieces.all(piece => white_space.has(piece)) { none } else { label }
+    expect LineForm("/", label).rhyme == expected
+  }
 }
 
 test "a word is admitted where its stresses match, and there's room for it" {

@@ -18,3 +18,25 @@ pub fn link_of(entry: Str) -> Link {
   ends = pair.split('>').list()
   Link { from: ends[0], to: ends[1], weight: (weight else "1").to_float() else panic("bad weight") }
 }
+
+// Kinds of white space that are left in tables and word lists, some of which can't be seen.
+pub const white_space: List<Text> = [
+  " ",
+  "\t",
+  "\r",
+  "\n",
+  "\u{b}",
+  "\u{a0}",
+  "\u{2028}",
+  "\u{3000}",
+  "\u{200b}",
+  "\u{feff}",
+]
+
+// Every way to choose up to `count` of the pieces in a row, with repeats.
+pub fn rows_of(pieces: [Text], count: Int) -> List<List<Text>> {
+  var rows: List<List<Text>> = [[]]
+  if count == 0 { return rows }
+  for row in rows_of(pieces, count - 1) { rows.append(pieces.map(piece => row + [piece])) }
+  rows
+}
