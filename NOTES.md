@@ -2,7 +2,7 @@
 
 ## Open questions about the spec
 - Must lines with different rhyme labels avoid rhyming? Taken as no: a label avoids the keys that are already taken if it can, but doesn't look ahead, and no verse is refused for that. So if B can only rhyme on one of A's two keys, ABAB comes out as AAAA half the time. The alternative is to match labels to keys first.
-- Does a blank label, as in `rhyme: ""`, mean no rhyme? Taken as no: it's a label like any other, so those lines have to rhyme. The alternative is to refuse it, as a blank key is.
+- Should a blank label also mean no label when it's put straight into the field, as in `LineForm { meter, rhyme: "" }`? Taken as no: only `LineForm(pattern, rhyme)` reads it that way. The alternative is for `compose` and `redo` to ignore it too.
 - May a word have a line break or a tab in it? Taken as yes: it's printed as it is, so `marked()` doesn't line up. The alternative is to refuse it.
 
 ## Rules that must always hold
@@ -16,6 +16,7 @@
 
 ## Other rules
 - Rhyme keys and labels are compared exactly, as words are.
+- White space means every Unicode space and line break, tabs, and the zero-width characters U+200B to U+200D, U+2060 and U+FEFF. A text is blank if it has nothing else.
 - Two pronunciations of one spelling never rhyme with each other.
 - A word's text may have spaces in it, and still counts as one word. But a line isn't new just because the same text is divided into other words.
 - A vocabulary is refused for a blank word or rhyme key, a word with no syllables, a link with an unknown word, or a weight that isn't finite and above 0.

@@ -53,7 +53,7 @@ demo/ is a larger program, with a ballad stanza and a haiku. Build it with `stet
 | `Word(text, pattern, rhyme_key)` | One pronunciation. List a word once for each way that it can be said, such as "fire" as `/` and `/x`, or "in" as `x` and `/`. A word with no key rhymes with nothing. `can_start_line: false` and `can_end_line: false` keep it from those places. |
 | `Link { from, to, weight }` | `to` may follow `from` within a line. Of the links that can still complete the verse, each is taken in proportion to its weight, which is 1 unless you give one. |
 | `Vocabulary(words, links)` | Checks and indexes them, or fails with a `VocabularyError`. A word that's repeated exactly counts once. Make it once, for any number of verses. |
-| `LineForm(pattern, rhyme, fixed)` | One line of the form. Its pattern may also have `?` for either stress, so `?????` is any five syllables. Lines with the same `rhyme` label rhyme. |
+| `LineForm(pattern, rhyme, fixed)` | One line of the form. Its pattern may also have `?` for either stress, so `?????` is any five syllables. Lines with the same `rhyme` label rhyme. This call takes a label that's empty or only white space as no label. |
 | `FixedWord { text, place }` | A word of the vocabulary that has to come `:last`, or begin at a syllable, as in `:starts_at(0)`. |
 | `draw` | Returns a random number that's at least 0 and less than 1. Any other is a panic. The same numbers give the same verse. |
 
@@ -99,7 +99,7 @@ The proofs start from `Word`s, `Link`s and `LineForm`s, and stop at a line's `wo
 ## What's only tested
 - A label avoids the keys of the labels that chose before it, if it can, and a redone line with a label avoids all other labels' keys, if it can. Ties in that order, and which label is blamed if several can't rhyme, go as NOTES.md says.
 - Choices follow the weights, `compose` draws one number for each word, and the same numbers give the same verse.
-- Reading patterns, printing lines, marks and errors, and which error `Vocabulary` gives. That these and `Vocabulary` don't panic is only tested too.
+- Reading patterns and blank labels, printing lines, marks and errors, and which error `Vocabulary` gives. That these and `Vocabulary` don't panic is only tested too.
 - That another program can add the package and be released, with the example above or with `must terminate`.
 - Time, by a script with a dictionary-sized vocabulary that prints its times but sets no limit. Nothing measures memory.
 

@@ -23,14 +23,16 @@ pub data LineForm {
 }
 
 // Makes a line's form from a pattern that has `/` for each stressed syllable, `x` for each
-// unstressed one and `?` for each that may be either. So "?????" is any five syllables.
+// unstressed one and `?` for each that may be either. So "?????" is any five syllables. A blank
+// label, as from a table's empty cell, is no label.
 pub fn LineForm.new(pattern: Str, rhyme: Str? = none, take fixed: List<FixedWord> = []) -> LineForm
     fails UnknownMark {
   meter = pattern.char_list().map(mark => {
     Beat.all.first_where(beat => beat.mark == mark) else fail UnknownMark { pattern, mark }
   })
 
-  LineForm { meter, rhyme, fixed }
+  is_blank = rhyme is some(label) and label.is_blank()
+  LineForm { meter, rhyme: if is_blank { none } else { rhyme }, fixed }
 }
 
 // Returns the indexes of the lines, with those that share a label together. Groups with fixed words
