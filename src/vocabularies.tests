@@ -54,3 +54,9 @@ test "each refusal has a sentence that says what to mend" {
   expect complaint(words(), [Link { from: "fire", to: "burns", weight: 0.0 }])
     == `the link "fire burns" needs a finite weight above 0`
 }
+
+test "a word from an untrimmed list is refused, but one with a space inside isn't" {
+  text = each("night ", " night", "night\r", "at\tnight", "at\nnight")
+  expect complaint([Word("night", "/", "ight"), Word(text, "/", "ight")]) != "none"
+  expect complaint([Word("at night", "x/", "ight")]) == "none"
+}
