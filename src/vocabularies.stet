@@ -200,8 +200,21 @@ pub spec fn is_linked(links: [Link], from: Word, to: Word) -> Bool {
 
 spec fn is_usable(word: Word) -> Bool {
   not word.text.is_blank()
+    and prints_cleanly(word.text)
     and word.stresses.size > 0
     and not (word.rhyme_key is some(key) and key.is_blank())
+}
+
+// The text has no white space at either end, and nothing that starts a new row or column.
+spec fn prints_cleanly(text: Str) -> Bool {
+  codes = utf8_chars(text)
+  every at, code in codes {
+    if at == 0 or at == codes.size - 1 {
+      not is_blank_char(code)
+    } else {
+      code != Int('\t') and code != Int('\r') and code != Int('\n')
+    }
+  }
 }
 
 // The link is between two of the words, and has a weight that it can be chosen by.
