@@ -3,7 +3,6 @@
 ## Open questions about the spec
 - Must lines with different rhyme labels avoid rhyming? Taken as no: a label avoids the keys that are already taken if it can, but doesn't look ahead, and no verse is refused for that. So if B can only rhyme on one of A's two keys, ABAB comes out as AAAA half the time. The alternative is to match labels to keys first.
 - Should a blank label also mean no label when it's put straight into the field, as in `LineForm { meter, rhyme: "" }`? Taken as no: only `LineForm(pattern, rhyme)` reads it that way. The alternative is for `compose` and `redo` to ignore it too.
-- May a word have a line break or a tab in it? Taken as yes: it's printed as it is, so `marked()` doesn't line up. The alternative is to refuse it.
 
 ## Rules that must always hold
 1. Every line has exactly the syllables and stresses that I asked for.
@@ -20,6 +19,7 @@
 - Two pronunciations of one spelling never rhyme with each other.
 - A word's text may have spaces in it, and still counts as one word. But a line isn't new just because the same text is divided into other words.
 - A vocabulary is refused for a blank word or rhyme key, a word with no syllables, a link with an unknown word, or a weight that isn't finite and above 0.
+- It's also refused for a word that begins or ends with white space, or has a tab, a carriage return or a line feed anywhere. The message shows all white space but a plain space as an escape, such as `\r`. A word with one of the faults above gets that error instead.
 - A link that's listed twice has the sum of its weights.
 - Each word that can start a line is equally likely to. Having more pronunciations makes no word likelier, there or after a link.
 - A fixed word has to scan and be linked like any other.

@@ -52,7 +52,7 @@ demo/ is a larger program, with a ballad stanza and a haiku. Build it with `stet
 |-|-|
 | `Word(text, pattern, rhyme_key)` | One pronunciation. List a word once for each way that it can be said, such as "fire" as `/` and `/x`, or "in" as `x` and `/`. A word with no key rhymes with nothing. `can_start_line: false` and `can_end_line: false` keep it from those places. |
 | `Link { from, to, weight }` | `to` may follow `from` within a line. Of the links that can still complete the verse, each is taken in proportion to its weight, which is 1 unless you give one. |
-| `Vocabulary(words, links)` | Checks and indexes them, or fails with a `VocabularyError`. A word that's repeated exactly counts once. Make it once, for any number of verses. |
+| `Vocabulary(words, links)` | Checks and indexes them, or fails with a `VocabularyError`. Trim your words first: one with white space at either end, or a tab, carriage return or line feed anywhere, is refused with `:stray_space`. A word that's repeated exactly counts once. Make it once, for any number of verses. |
 | `LineForm(pattern, rhyme, fixed)` | One line of the form. Its pattern may also have `?` for either stress, so `?????` is any five syllables. Lines with the same `rhyme` label rhyme. This call takes a label that's empty or only white space as no label. |
 | `FixedWord { text, place }` | A word of the vocabulary that has to come `:last`, or begin at a syllable, as in `:starts_at(0)`. |
 | `draw` | Returns a random number that's at least 0 and less than 1. Any other is a panic. The same numbers give the same verse. |
@@ -91,7 +91,7 @@ For every vocabulary, form and sequence of random numbers (src/rules.stet and sr
 - `redo` returns a line whose text differs whenever one fits, and keeps all the other lines. That covers a form that you've changed and lines that you've edited.
 - When `redo` refuses, the line and the reason are right. A kept line that it names is the first one at fault.
 - Neither call panics or runs forever. A function of yours can `claim never panics` and `claim terminates` of them. A file with `must terminate` or `must only panic explicitly` can call them, but one with `must not panic` can't.
-- `Vocabulary` keeps your links, and one copy of each of your words, as they are. It refuses them just when a word or key is blank, a word has no syllables, or a link has an unknown word or a weight that isn't finite and above 0.
+- `Vocabulary` keeps your links, and one copy of each of your words, as they are. It refuses them just when a word or key is blank, a word has no syllables or has stray white space, or a link has an unknown word or a weight that isn't finite and above 0.
 - The labels are put in order with those that have fixed words first, and then those with more lines. What that does to their keys is only tested.
 
 The proofs start from `Word`s, `Link`s and `LineForm`s, and stop at a line's `words`, apart from comparing its text in `redo`. They take it that `draw` returns a number in its range each time (proved.stet stands in for it with a port that may give any such numbers, without end), that memory doesn't run out, and that Stet's own library does what it says.

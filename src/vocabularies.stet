@@ -1,5 +1,6 @@
 // The caller's words and links, checked and indexed.
 
+import ./spacing { has_stray_space, prints_cleanly, with_spaces_shown }
 import ./words { Word }
 
 // Lets `to` follow `from` in a line, in any of their pronunciations. Among the links that can still
@@ -32,6 +33,7 @@ pub type VocabularyError =
   | blank_text(Word)
   | no_syllables(Word)
   | blank_rhyme_key(Word)
+  | stray_space(Word)
   | unknown_word(Text)
   | bad_weight(Link)
 
@@ -41,6 +43,7 @@ VocabularyError is Shown {
       :blank_text(_) => "a word is blank"
       :no_syllables(word) => "\"{word.text}\" has no syllables"
       :blank_rhyme_key(word) => "\"{word.text}\" has a blank rhyme key"
+      :stray_space(word) => "\"{with_spaces_shown(word.text)}\" has stray white space"
       :unknown_word(text) => "\"{text}\" is in a link, but isn't among the words"
       :bad_weight(link) => "the link \"{link.from} {link.to}\" needs a finite weight above 0"
     }
@@ -65,6 +68,7 @@ pub fn Vocabulary.new(words: [Word], links: [Link]) -> Vocabulary fails Vocabula
 
     // Otherwise all the words whose keys were left blank would rhyme with each other.
     if word.rhyme_key is some(key) and key.is_blank() { fail :blank_rhyme_key(word) }
+    if has_stray_space(word.text) { fail :stray_space(word) }
   }
 
   distinct = Set.of(words).keys()
@@ -203,18 +207,6 @@ spec fn is_usable(word: Word) -> Bool {
     and prints_cleanly(word.text)
     and word.stresses.size > 0
     and not (word.rhyme_key is some(key) and key.is_blank())
-}
-
-// The text has no white space at either end, and nothing that starts a new row or column.
-spec fn prints_cleanly(text: Str) -> Bool {
-  codes = utf8_chars(text)
-  every at, code in codes {
-    if at == 0 or at == codes.size - 1 {
-      not is_blank_char(code)
-    } else {
-      code != Int('\t') and code != Int('\r') and code != Int('\n')
-    }
-  }
 }
 
 // The link is between two of the words, and has a weight that it can be chosen by.

@@ -1,3 +1,5 @@
+import ./samples { rows_of, white_space }
+
 fn words() -> List<Word> {
   [Word("fire", "/"), Word("burns", "/", can_start_line: false), Word("fire", "/x")]
 }
@@ -57,6 +59,24 @@ test "each refusal has a sentence that says what to mend" {
 
 test "a word from an untrimmed list is refused, but one with a space inside isn't" {
   text = each("night ", " night", "night\r", "at\tnight", "at\nnight")
-  expect complaint([Word("night", "/", "ight"), Word(text, "/", "ight")]) != "none"
+  expect Vocabulary([Word("night", "/", "ight"), Word(text, "/", "ight")], []) fails :stray_space(_)
   expect complaint([Word("at night", "x/", "ight")]) == "none"
+}
+
+test "the refusal of a word shows its stray character" {
+  (text, shown) = each(
+    ("night ", `"night "`),
+    ("night\r", `"night\r"`),
+    ("at\tnight", `"at\tnight"`),
+    ("at\nnight", `"at\nnight"`),
+    ("café\u{a0}", `"café\u{00a0}"`),
+    ("\u{feff}at night", `"\u{feff}at night"`),
+  )
+  expect complaint([Word(text, "/")]) == "{shown} has stray white space"
+}
+
+test "a word of white space alone is still called blank" {
+  for pieces in rows_of(white_space, 2) {
+    expect Vocabulary([Word(pieces.join(""), "/")], []) fails :blank_text(_)
+  }
 }
