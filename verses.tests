@@ -183,6 +183,57 @@ test "labels get different keys if there are enough, and otherwise share" (seed:
     == ["sea", "sea", "tree", "tree"]
 }
 
+const nights_and_days = "night:/:ight light:/:ight day:/:ay way:/:ay away:x/:ay today:x/:ay"
+
+fn keys(verse: [Line]) -> Text {
+  verse.map(line => line.words[line.words.size - 1].rhyme_key else "none").join(" ")
+}
+
+test "a label leaves a later label its only key, and each pair comes in both orders" {
+  vocabulary = vocabulary_of(nights_and_days)
+  form = form_of("/:A x/:B /:A x/:B")
+  found = List.filled_by(200, seed => texts(composed(vocabulary, form, seed)).join(" "))
+  expect Set.of(found).keys().sorted() == [
+    "light away night today",
+    "light today night away",
+    "night away light today",
+    "night today light away",
+  ]
+}
+
+test "a label leaves a key for one that needs it because of a third" (seed: Int) {
+  vocabulary = vocabulary_of(
+    "{nights_and_days} again:x/:ain remain:x/:ain entertain:xx/:ain ascertain:xx/:ain"
+  )
+  expect keys(composed(vocabulary, form_of("/:A x/:B xx/:C /:A x/:B xx/:C"), seed))
+    == "ight ay ain ight ay ain"
+}
+
+test "where two labels have to share a key, a third still keeps apart" (seed: Int) {
+  form = form_of("/:A x/:B x/:C /:A x/:B x/:C")
+  expect keys(composed(vocabulary_of(nights_and_days), form, seed)) == "ight ay ay ight ay ay"
+}
+
+test "a line that's alone with its label can keep apart by having no key" (seed: Int) {
+  vocabulary = vocabulary_of("day:/:ay love:/ away:x/:ay")
+  expect texts(composed(vocabulary, form_of("/:A x/:B"), seed)) == ["love", "away"]
+}
+
+test "the weights choose among the keys that keep labels apart" {
+  vocabulary = vocabulary_of(
+    "the:x night:/:ight light:/:ight rain:/:ain train:/:ain day:/:ay way:/:ay"
+      + " underway:xx/:ay disobey:xx/:ay",
+    "the>night*3 the>light*3 the>rain the>train the>day*100 the>way*100",
+  )
+  var counts = Map<Text, Int>()
+  for n in 0..80 {
+    verse = compose(vocabulary, form_of("x/:A xx/:B x/:A xx/:B"), () => (F64(n) + 0.5) / 80.0)
+    counts.increment(keys(verse))
+  }
+
+  expect counts == Map.of_pairs([("ight ay ight ay", 60), ("ain ay ain ay", 20)])
+}
+
 test "a fixed last word sets the rhyme for an earlier line, and keeps its key from other labels" (
   seed: Int,
 ) {
