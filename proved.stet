@@ -2,7 +2,7 @@
 // that the package makes, so these calls cover every vocabulary, form and sequence of numbers.
 
 import ./src/refusals { cannot_be_redone, has_no_verse, is_right_redo_refusal, is_right_refusal }
-import ./src/rules { is_good_verse, is_redone }
+import ./src/rules { has_most_sounds, is_good_verse, is_redone }
 import ./verses { Fraction, Line, LineError, LineForm, Vocabulary, compose, redo }
 
 // The proofs know nothing of its answers but their range. A list of numbers wouldn't do, since a
@@ -13,6 +13,7 @@ pub port Numbers {
 
 pub fn compose_with(vocabulary: Vocabulary, form: [LineForm]) -> List<Line> fails LineError {
   claim if succeeds { is_good_verse(vocabulary, form, result) }
+  claim if succeeds { has_most_sounds(vocabulary, form, result) }
   claim if fails LineError(error) { is_right_refusal(vocabulary, form, error) }
   claim fails == has_no_verse(vocabulary, form)
   claim never panics

@@ -13,7 +13,7 @@ import ./src/refusals {
   is_right_refusal, rhymeless_line_stops_the_verse,
 }
 import ./src/rhyming { write_group }
-import ./src/rules { is_good_verse, is_redone }
+import ./src/rules { has_most_sounds, is_good_verse, is_redone }
 import ./src/vocabularies
 import ./src/words
 
@@ -37,6 +37,7 @@ pub type Reason = filling.Reason
 pub fn compose(vocabulary: Vocabulary, form: [LineForm], draw: fn() -> Fraction) -> List<Line>
     fails LineError {
   claim if succeeds { is_good_verse(vocabulary, form, result) }
+  claim if succeeds { has_most_sounds(vocabulary, form, result) }
   claim if fails LineError(error) { is_right_refusal(vocabulary, form, error) }
   claim fails == has_no_verse(vocabulary, form)
 

@@ -16,6 +16,38 @@ pub spec fn is_good_verse(vocabulary: Vocabulary, form: [LineForm], verse: [Line
     }
 }
 
+// No good verse of this form has more rhyme sounds.
+pub spec fn has_most_sounds(vocabulary: Vocabulary, form: [LineForm], verse: [Line]) -> Bool {
+  every other: [Line] {
+    if is_good_verse(vocabulary, form, other) {
+      sound_count(form, other) <= sound_count(form, verse)
+    }
+  }
+}
+
+pub spec fn sound_count(form: [LineForm], verse: [Line]) -> Int {
+  range_list(0, form.size).count(index => adds_a_sound(form, verse, index))
+}
+
+// Each key that ends a line with a label counts once. A line that's alone with its label, and ends
+// in a word with no key, is a sound of its own.
+pub spec fn adds_a_sound(form: [LineForm], verse: [Line], index: Int) -> Bool {
+  if not has_label(form, index) { return false }
+  if key_of(verse, index) is some(key) {
+    every earlier in 0..index {
+      not (has_label(form, earlier) and key_of(verse, earlier) == key)
+    }
+  } else {
+    every other in 0..form.size { not should_rhyme(form, index, other) }
+  }
+}
+
+pub spec fn has_label(form: [LineForm], index: Int) -> Bool {
+  0 <= index < form.size and form[index].rhyme is not none
+}
+
+pub spec fn key_of(verse: [Line], index: Int) -> Text? { verse.get(index)?.words.last()?.rhyme_key }
+
 // A good verse that reads differently at `index`, and has the same lines everywhere else.
 pub spec fn is_redone(
   vocabulary: Vocabulary,

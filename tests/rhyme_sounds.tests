@@ -1,0 +1,123 @@
+// Compares the sounds that labels end up with to those of a model that tries every combination.
+
+import random
+import verses { Line, LineForm, Vocabulary, Word }
+import ./model { Kind, World, ending_of, one_of, world_of }
+
+// A line that ends in a word with no key has a sound that's its label's alone.
+type Sound = key(Text) | own(Text)
+
+fn sound_of(label: Text, ending: Word) -> Sound {
+  if ending.rhyme_key is some(key) { :key(key) } else { :own(label) }
+}
+
+fn labels_in_order(world: World) -> List<Text> {
+  var labels = Set.of(world.form.filter_map(line => line.rhyme)).keys()
+  labels.sort_with((a, b) => world.chooses_before(a, b))
+  labels
+}
+
+fn possible_sounds(world: World, label: Text) -> List<Sound> {
+  lines = world.lines_labeled(label)
+  keys = Set.of(world.words.filter_map(word => word.rhyme_key)).keys()
+  endings = world.lines_for(lines[0]).map(ending_of)
+  Set.of(endings.map(ending => sound_of(label, ending))).keys().filter(sound => match sound {
+    :key(key) => world.can_write(lines, barred: keys.filter(other => other != key))
+    :own(_) => lines.size == 1
+  })
+}
+
+// A scheme has a sound for each label, in the order that they choose. These are the ones with the
+// most sounds, in which no label takes an earlier one's sound where it could have had a new one.
+fn right_schemes(world: World) -> Set<List<Sound>> {
+  labels = labels_in_order(world)
+  var schemes: List<List<Sound>> = [[]]
+  for label in labels {
+    sounds = possible_sounds(world, label)
+    schemes = schemes.flat_map(scheme => sounds.map(sound => scheme + [sound]))
+  }
+
+  most = schemes.map(scheme => Set.of(scheme).size).max()
+  schemes.retain(scheme => Set.of(scheme).size == most)
+  for at in 0..labels.size {
+    has_new = Set.of(schemes.filter(scheme => is_new(scheme, at)).map(scheme => copy scheme[..at]))
+    schemes.retain(scheme => is_new(scheme, at) or not has_new.has(scheme[..at]))
+  }
+
+  Set.of(schemes)
+}
+
+fn is_new(scheme: [Sound], at: Size) -> Bool { not scheme[..at].has(scheme[at]) }
+
+fn scheme_of(world: World, verse: [Line]) -> List<Sound> {
+  labels_in_order(world)
+    .map(label => sound_of(label, ending_of(verse[world.lines_labeled(label)[0]])))
+}
+
+// Each line is one word, and a label's pattern leaves it only a few keys, which others want too.
+fn contested_world(edit rng: random.Rng, label_count: Int) -> World {
+  patterns: List<Text> = ["/", "x", "x/", "/x", "//", "xx"]
+  var words = List<Word>(), form = List<LineForm>()
+  for pattern in patterns {
+    for _ in 0..rng.between(1, 3) {
+      key: Text? = if rng.chance(0.1) { none } else { "key {rng.below(label_count)}" }
+      for _ in 0..2 { words.push(Word("w{words.size}", pattern, key)) }
+    }
+  }
+
+  for label in 0..label_count {
+    line = LineForm(one_of(edit rng, patterns), if rng.chance(0.1) { none } else { "{label}" })
+    form.grow_by(rng.between(1, 2), line)
+  }
+
+  rng.shuffle(edit form)
+  World { words, links: [], form }
+}
+
+// Returns the schemes that come up in some verses, and none if the form can't be written.
+fn schemes_found(world: World, verse_count: Int, edit rng: random.Rng) -> Set<List<Sound>> {
+  vocabulary = Vocabulary(world.words, world.links)
+  var found = Set<List<Sound>>()
+  for _ in 0..verse_count {
+    verse = verses.compose(vocabulary, world.form, () => rng.float()) catch _ { break }
+    expect world.accepts(verse)
+    found.add(scheme_of(world, verse))
+  }
+
+  found
+}
+
+test "a verse has as many sounds as any can, and labels avoid taken keys within that" {
+  set_time_limit(120s)
+  kind = each(Kind.all)
+  for seed in 0..2000 {
+    var rng = random.new(seed)
+    world = world_of(kind, edit rng)
+    found = schemes_found(world, 2, edit rng)
+    expect found.is_empty() or right_schemes(world).has_all(found)
+  }
+}
+
+test "that holds where many labels compete for keys" (seed: Int) {
+  var rng = random.new(seed)
+  for label_count in 4..=8 {
+    world = contested_world(edit rng, label_count)
+    (found, right) = (schemes_found(world, 4, edit rng), right_schemes(world))
+    expect found.is_empty() == right.is_empty() and right.has_all(found)
+  }
+}
+
+test "the numbers can give every scheme that's right" {
+  set_time_limit(120s)
+  var choice_count = 0
+  for seed in 0..120 {
+    var rng = random.new(seed)
+    world = contested_world(edit rng, 4)
+    right = right_schemes(world)
+
+    expect schemes_found(world, 40 * right.size, edit rng) == right
+    if right.size > 1 { choice_count += 1 }
+  }
+
+  expect choice_count > 60
+}
