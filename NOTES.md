@@ -1,7 +1,6 @@
 # Notes
 
 ## Open questions about the spec
-- Must lines with different rhyme labels avoid rhyming? Taken as no: a label avoids the keys that are already taken if it can, but doesn't look ahead, and no verse is refused for that. So if B can only rhyme on one of A's two keys, ABAB comes out as AAAA half the time. The alternative is to match labels to keys first.
 - Should a blank label also mean no label when it's put straight into the field, as in `LineForm { meter, rhyme: "" }`? Taken as no: only `LineForm(pattern, rhyme)` reads it that way. The alternative is for `compose` and `redo` to ignore it too.
 
 ## Rules that must always hold
@@ -9,9 +8,10 @@
 2. Every word is one of mine, and follows the word before it by one of my links.
 3. My fixed words stand where I put them.
 4. Lines that should rhyme end in different words with the same rhyme key.
-5. If a verse can be written, I get one, whatever the random numbers are.
+5. If a verse can be written, I get one, whatever the random numbers are. Keeping rhymes apart never costs me a verse.
 6. If it can't, I'm told which line is at fault, and get nothing fudged.
 7. Redoing a line changes how that line reads, changes no other, and all of the above still holds.
+8. If a verse can be composed with a different rhyme for each label, I get such a verse, whatever the random numbers are. If it can't, I get as many different rhymes as there can be.
 
 ## Other rules
 - Rhyme keys and labels are compared exactly, as words are.
@@ -23,7 +23,8 @@
 - A link that's listed twice has the sum of its weights.
 - Each word that can start a line is equally likely to. Having more pronunciations makes no word likelier, there or after a link.
 - A fixed word has to scan and be linked like any other.
-- A line with a label avoids the rhyme keys that other labels already have, if it can, whatever the weights say. Labels with fixed words choose first, then those with more lines, and then those that come earlier in the form.
+- Labels with fixed words choose their keys first, then those with more lines, and then those that come earlier in the form. Each chooses among the keys that keep rule 8, and of those it avoids the ones already taken if it can, whatever the weights say.
+- A redone line with a label avoids other labels' keys if it can. It takes one sooner than stay as it was, so `redo` can leave a verse with fewer sounds.
 - A line that's alone with its label may end in a word with no key. A line with no label may happen to rhyme with any other.
 - Lines that don't have to rhyme with each other may come out the same.
 - If several lines can't be filled, the first is named. Rhymes are only blamed if every line can be filled, and then the named line is the first of its label that can't rhyme with those before it, or that has no ending with a key. If several labels can't rhyme, the one that chooses first is blamed.

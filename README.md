@@ -51,7 +51,7 @@ demo/ is a larger program, with a ballad stanza and a haiku. Build it with `stet
 | Input | What it says |
 |-|-|
 | `Word(text, pattern, rhyme_key)` | One pronunciation. List a word once for each way that it can be said, such as "fire" as `/` and `/x`, or "in" as `x` and `/`. A word with no key rhymes with nothing. `can_start_line: false` and `can_end_line: false` keep it from those places. |
-| `Link { from, to, weight }` | `to` may follow `from` within a line. Of the links that can still complete the verse, each is taken in proportion to its weight, which is 1 unless you give one. |
+| `Link { from, to, weight }` | `to` may follow `from` within a line. Of the links that can still complete the verse with its rhymes apart, each is taken in proportion to its weight, which is 1 unless you give one. |
 | `Vocabulary(words, links)` | Checks and indexes them, or fails with a `VocabularyError`. Trim your words first: one with white space at either end, or a tab, carriage return or line feed anywhere, is refused with `:stray_space`. A word that's repeated exactly counts once. Make it once, for any number of verses. |
 | `LineForm(pattern, rhyme, fixed)` | One line of the form. Its pattern may also have `?` for either stress, so `?????` is any five syllables. Lines with the same `rhyme` label rhyme. This call takes a label that's empty or only white space as no label. |
 | `FixedWord { text, place }` | A word of the vocabulary that has to come `:last`, or begin at a syllable, as in `:starts_at(0)`. |
@@ -63,6 +63,8 @@ Lines and syllables count from 0, but an error's message counts lines from 1.
 
 ## What you get
 `compose` returns a list of `Line`s. `redo` returns a verse in which one line reads differently, and the rest are as they were. You may change that line's form first, for example to fix a word. A line has its `words`, and `text()`, `texts()`, `stresses()` and `marked()`.
+
+`compose` gives each label a different rhyme if that can be done, and otherwise writes the verse with as many rhyme sounds as it can have. Each key that ends a line with a label counts as one sound. So does a line that's alone with its label and ends in a word with no key. Lines with no label don't count. Where several keys would do, the weights and the numbers decide.
 
 Either call may fail with a `LineError { index, reason }`, which prints as a sentence:
 

@@ -8,12 +8,15 @@ import ./src/endings { is_rhyme_choice }
 import ./src/filling { find_obstacle }
 import ./src/forms { groups_are_apart, rhyme_groups }
 import ./src/lines
+import ./src/outlooks { look_ahead }
+import ./src/reaching { any_ending }
 import ./src/refusals {
   can_fill_each, can_keep, cannot_be_redone, fits_in, has_no_verse, is_right_redo_refusal,
   is_right_refusal, rhymeless_line_stops_the_verse,
 }
-import ./src/rhyming { write_group }
+import ./src/rhyming { write_label, write_unlabeled }
 import ./src/rules { has_most_sounds, is_good_verse, is_redone }
+import ./src/schemes { Scheme }
 import ./src/vocabularies
 import ./src/words
 
@@ -47,17 +50,15 @@ pub fn compose(vocabulary: Vocabulary, form: [LineForm], draw: fn() -> Fraction)
     if find_obstacle(vocabulary, line_form) is some(reason) { fail LineError { index, reason } }
   }
 
-  var draft = Draft(vocabulary, form)
   groups = rhyme_groups(form)
+  outlooks = groups.map(group => look_ahead(vocabulary, form, group))
+  var scheme = Scheme(outlooks.map(outlook => outlook?.sounds(vocabulary) else []))
+  var draft = Draft(vocabulary, form)
   for done, group in groups {
-    invariant every index, slot in draft.lines {
-      (slot is not none) == any earlier in 0..done { groups[earlier].has(index) }
-    }
-
-    proof groups_are_apart(form, groups, done)
-    if write_group(edit draft, group, draw) is some(index) {
-      proof rhymeless_line_stops_the_verse(vocabulary, form, index)
-      fail LineError { index, reason: :no_rhyme }
+    if outlooks[done] is some(outlook) {
+      write_label(edit draft, edit scheme, done, outlook, draw)
+    } else {
+      write_unlabeled(edit draft, group[0], draw)
     }
   }
 
@@ -97,13 +98,17 @@ pub fn redo(
   }
 
   if find_obstacle(vocabulary, form[index]) is some(reason) { fail LineError { index, reason } }
+  endings = any_ending(vocabulary)
   prove is_rhyme_choice(vocabulary, [], [])
   prove every words: [Word] {
-    draft.would_take(index, [], words) == fits_in(vocabulary, form, verse, index, words)
+    draft.would_take(index, endings, [], words) == fits_in(vocabulary, form, verse, index, words)
   }
 
   old_text = verse[index].text()
-  if not draft.write(index, [], draw, old_text) { fail LineError { index, reason: :no_rhyme } }
+  if not draft.write(index, endings, [], draw, old_text) {
+    fail LineError { index, reason: :no_rhyme }
+  }
+
   redone = draft.finish()
   if redone[index].text() == old_text { fail LineError { index, reason: :no_other_line } }
   redone

@@ -32,50 +32,61 @@ pub fn Draft.new(vocabulary: Vocabulary, form: [LineForm]) -> Draft {
   Draft { vocabulary, form, lines: List<Line?>.filled(form.size, none) }
 }
 
-// Writes one line, leaving a rhyme for each of the `later` lines, which are given by the endings
-// that they can reach. Returns false if there's no such line. It only reads as `avoided` if
-// nothing else will do.
+// Writes a line with one of the `own` endings, leaving a rhyme for each of the `later` lines, which
+// are given by the endings that they can reach. Returns false if there's no such line. It only
+// reads as `avoided` if nothing else will do.
 pub fn Draft.write(
   edit self,
   index: Size,
+  own: Endings,
   later: [Endings],
   draw: fn() -> Fraction,
   avoided: Str = "",
 ) -> Bool {
   require index < @form.size
+  proved require own.size == @vocabulary.words.size
   proved require every endings in later { endings.size == @vocabulary.words.size }
   claim every other, slot in old @lines { other == index or @lines[other] == slot }
   claim if result {
-    @lines[index] is some(line) and (old self).would_take(index, later, line.words)
+    @lines[index] is some(line) and (old self).would_take(index, own, later, line.words)
   }
 
   claim if result and @lines[index] is some(line) and reads_as(line.words, avoided) {
     every words: [Word] {
-      if (old self).would_take(index, later, words) { reads_as(words, avoided) }
+      if (old self).would_take(index, own, later, words) { reads_as(words, avoided) }
     }
   }
 
   claim if not result {
-    every words: [Word] { not (old self).would_take(index, later, words) }
+    every words: [Word] { not (old self).would_take(index, own, later, words) }
   }
 
   partners = @partner_endings(index)
   rhymes = @vocabulary.words.map(word => partners.all(partner => word.rhymes_with(partner)))
   prove rhymes == @open_endings(index)
 
-  allowed = spare_endings(@vocabulary, rhymes, later)
+  spare = spare_endings(@vocabulary, rhymes, later)
+  allowed = List.filled_by(spare.size, id => spare[id] and own[id])
   fresh = @with_fresh_keys(index, allowed)
   line = grow_preferring(@vocabulary, @form[index], fresh, allowed, draw, avoided) else return false
   @lines[index] = line
   true
 }
 
-// The line is good, rhymes with its partners that are written, and leaves the `later` ones a rhyme.
-pub spec fn Draft.would_take(self, index: Size, later: [Endings], words: [Word]) -> Bool {
+// The line is good, has one of its `own` endings, rhymes with its partners that are written, and
+// leaves the `later` ones a rhyme.
+pub spec fn Draft.would_take(
+  self,
+  index: Size,
+  own: [Bool],
+  later: [Endings],
+  words: [Word],
+) -> Bool {
   index < @form.size
     and is_good_line(@vocabulary, @form[index], words)
     and any id, word in @vocabulary.words {
       words.last() == word
+        and own.get(id) == true
         and @suits_partners(index, word)
         and leaves_rhymes(@vocabulary, @open_endings(index), later, id)
     }

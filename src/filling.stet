@@ -2,6 +2,7 @@
 
 import ./forms { LineForm }
 import ./plans { Plan, overlooks_nothing, promises_a_line }
+import ./reaching { any_ending }
 import ./rules { is_good_line }
 import ./vocabularies { Vocabulary }
 import ./words { Word }
@@ -50,7 +51,7 @@ pub fn find_obstacle(vocabulary: Vocabulary, form: LineForm) -> Reason? {
     }
   }
 
-  is_ending = List.filled(vocabulary.words.size, true)
+  is_ending = any_ending(vocabulary)
   plan = Plan(vocabulary, form, is_ending)
   if plan.has_line() {
     proof promises_a_line(plan, [], none, 0)

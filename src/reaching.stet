@@ -11,6 +11,8 @@ import ./words { Word }
 // A set of words that may end a line, with an entry for each word of the vocabulary.
 pub type Endings = List<Bool>
 
+pub fn any_ending(vocabulary: Vocabulary) -> Endings { List.filled(vocabulary.words.size, true) }
+
 pub spec fn lists_endings(vocabulary: Vocabulary, form: LineForm, endings: [Bool]) -> Bool {
   endings.size == vocabulary.words.size
     and every id, word in vocabulary.words { endings[id] == can_end_in(vocabulary, form, word) }

@@ -7,71 +7,62 @@ import ./drafts { Draft }
 import ./endings { find_unrhymable, has_rhyme_choice, is_rhyme_choice, leaves_rhymes }
 import ./filling { is_unfillable }
 import ./forms { LineForm, is_group, lists_label }
-import ./reaching { Endings, lists_endings, reachable_endings }
+import ./outlooks { Outlook, sound_of }
+import ./reaching { Endings, any_ending, lists_endings, reachable_endings }
 import ./rules {
   can_end_in, can_rhyme_before, is_good_line, is_rhymeless, rhyme_by_label, should_rhyme,
 }
+import ./schemes { Scheme }
 import ./vocabularies { Vocabulary, WordId }
 import ./words { Word }
 
-// Writes every line of the group, or else none, and returns the first that can't rhyme.
-pub fn write_group(edit draft: Draft, group: [Size], draw: fn() -> Fraction) -> Size? {
-  proved require is_group(draft.form, group)
-  proved require every index in group {
-    draft.lines[index] is none and not is_unfillable(draft.vocabulary, draft.form[index])
-  }
+// Writes a label's lines, with a sound that leaves the verse as many as it can have.
+pub fn write_label(
+  edit draft: Draft,
+  edit scheme: Scheme,
+  label: Size,
+  outlook: Outlook,
+  draw: fn() -> Fraction,
+) {
+  turn = scheme.begin_turn(label)
+  first = outlook.endings_with(draft.vocabulary, turn.sounds)
+  write_group(edit draft, outlook.group, first, outlook.later, draw)
+  line = draft.lines[outlook.group[0]] else panic("the group has been written")
+  scheme.end_turn(turn, sound_of(draft.vocabulary, outlook.group[0], line.last_word()))
+}
 
-  claim if result is some(index) {
-    is_rhymeless(draft.vocabulary, draft.form, index)
-  } else {
-    every index, slot in draft.lines {
-      (slot is not none) == (group.has(index) or (old draft).lines[index] is not none)
-    }
-  }
+pub fn write_unlabeled(edit draft: Draft, index: Size, draw: fn() -> Fraction) {
+  write_line(edit draft, index, any_ending(draft.vocabulary), [], draw)
+}
 
-  // A line with no partner needs no key, and can't strand another.
-  if group is [index] {
-    proof takes_any_line(draft, index)
-    write_line(edit draft, index, [], draw)
-    return none
-  }
-
-  prove every index in group { index < draft.form.size and draft.form[index].meter.size > 0 }
-
-  reachable = group.map(index => reachable_endings(draft.vocabulary, draft.form[index]))
-  if find_unrhymable(draft.vocabulary, reachable) is some(member) {
-    proof blames_the_right_line(draft.vocabulary, draft.form, group, reachable, member)
-    return group[member]
-  }
-
+// Writes every line of the group. The first has one of the `first` endings, which sets the rhyme.
+fn write_group(
+  edit draft: Draft,
+  group: [Size],
+  first: Endings,
+  later: [Endings],
+  draw: fn() -> Fraction,
+) {
   for member, index in group {
-    invariant every other, slot in draft.lines {
-      (slot is not none) == (group[..member].has(other) or (old draft).lines[other] is not none)
-    }
-
-    invariant member == group.size or can_finish(draft, group[member], reachable[member..])
-
-    spec before = draft
-    proof next_line_has_an_ending(draft, index, reachable[member..])
-    write_line(edit draft, index, reachable[member + 1..], draw)
-    prove if member + 1 < group.size {
-      can_finish(draft, group[member + 1], reachable[member + 1..])
-    } by {
-      rest_can_still_rhyme(before, draft, index, group[member + 1], reachable[member + 1..])
-    }
+    own = if member == 0 { first } else { later[member - 1] }
+    write_line(edit draft, index, own, later[member..], draw)
   }
-
-  none
 }
 
 // Every caller has to prove that there's a line to write, so the panic is never reached.
-fn write_line(edit draft: Draft, index: Size, later: [Endings], draw: fn() -> Fraction) {
+fn write_line(
+  edit draft: Draft,
+  index: Size,
+  own: Endings,
+  later: [Endings],
+  draw: fn() -> Fraction,
+) {
   proved require every endings in later { endings.size == draft.vocabulary.words.size }
-  proved require any words: [Word] { draft.would_take(index, later, words) }
-  claim draft.lines[index] is some(line) and (old draft).would_take(index, later, line.words)
+  proved require any words: [Word] { draft.would_take(index, own, later, words) }
+  claim draft.lines[index] is some(line) and (old draft).would_take(index, own, later, line.words)
   claim every other, slot in (old draft).lines { other == index or draft.lines[other] == slot }
 
-  is_written = draft.write(index, later, draw)
+  is_written = draft.write(index, own, later, draw)
 
   // This is what rules the panic out.
   prove is_written

@@ -14,26 +14,14 @@ spec fn is_way_to_finish(draft: Draft, index: Size, left: [Endings], ids: [WordI
     and every id in ids { draft.suits_partners(index, draft.vocabulary.words[id]) }
 }
 
-proof fn takes_any_line(draft: Draft, index: Size) {
-  require is_group(draft.form, [index]), not is_unfillable(draft.vocabulary, draft.form[index])
-  claim any words: [Word] { draft.would_take(index, [], words) }
-
-  prove is_rhyme_choice(draft.vocabulary, [], [])
-  prove every words: [Word] {
-    if is_good_line(draft.vocabulary, draft.form[index], words) {
-      draft.would_take(index, [], words)
-    }
-  }
-}
-
 proof fn next_line_has_an_ending(draft: Draft, index: Size, left: [Endings]) {
   require index < draft.form.size, left.size > 0, can_finish(draft, index, left)
   require lists_endings(draft.vocabulary, draft.form[index], left[0])
-  claim any words: [Word] { draft.would_take(index, left[1..], words) }
+  claim any words: [Word] { draft.would_take(index, left[0], left[1..], words) }
 
   prove every ids: [WordId] {
     if is_way_to_finish(draft, index, left, ids) {
-      any words: [Word] { draft.would_take(index, left[1..], words) }
+      any words: [Word] { draft.would_take(index, left[0], left[1..], words) }
     }
   } by {
     prove is_rhyme_choice(draft.vocabulary, left[1..], ids[1..])
@@ -46,12 +34,13 @@ proof fn rest_can_still_rhyme(
   after: Draft,
   index: Size,
   next: Size,
+  own: Endings,
   later: [Endings],
 ) {
   require identical(after.vocabulary, before.vocabulary), after.form == before.form
   require should_rhyme(before.form, index, next), before.lines[next] is none
   require every other, slot in before.lines { other == index or after.lines[other] == slot }
-  require after.lines[index] is some(line) and before.would_take(index, later, line.words)
+  require after.lines[index] is some(line) and before.would_take(index, own, later, line.words)
   claim can_finish(after, next, later)
 }
 
