@@ -15,7 +15,7 @@ import ./src/refusals {
   is_right_refusal, rhymeless_line_stops_the_verse,
 }
 import ./src/rhyming { write_label, write_unlabeled }
-import ./src/rules { has_most_sounds, is_good_verse, is_redone }
+import ./src/rules { has_most_sounds, is_good_verse, is_redone, is_rhymeless }
 import ./src/schemes { Scheme }
 import ./src/vocabularies
 import ./src/words
@@ -40,6 +40,7 @@ pub type Reason = filling.Reason
 pub fn compose(vocabulary: Vocabulary, form: [LineForm], draw: fn() -> Fraction) -> List<Line>
     fails LineError {
   claim if succeeds { is_good_verse(vocabulary, form, result) }
+
   claim if succeeds { has_most_sounds(vocabulary, form, result) }
   claim if fails LineError(error) { is_right_refusal(vocabulary, form, error) }
   claim fails == has_no_verse(vocabulary, form)
@@ -50,11 +51,28 @@ pub fn compose(vocabulary: Vocabulary, form: [LineForm], draw: fn() -> Fraction)
     if find_obstacle(vocabulary, line_form) is some(reason) { fail LineError { index, reason } }
   }
 
+  prove every index: Size {
+    if is_rhymeless(vocabulary, form, index) { has_no_verse(vocabulary, form) }
+  } by {
+    rhymeless_line_stops_the_verse(vocabulary, form, index)
+  }
+
   groups = rhyme_groups(form)
   outlooks = groups.map(group => look_ahead(vocabulary, form, group))
   var scheme = Scheme(outlooks.map(outlook => outlook?.sounds(vocabulary) else []))
   var draft = Draft(vocabulary, form)
   for done, group in groups {
+    invariant every index, slot in draft.lines {
+      (slot is not none) == any earlier in 0..done { groups[earlier].has(index) }
+    }
+
+    invariant scheme.options.size == groups.size and every label in done..groups.size {
+      if outlooks[label] is some(outlook) {
+        outlook.lists_sounds(vocabulary, scheme.options[label])
+      }
+    }
+
+    proof groups_are_apart(form, groups, done)
     if outlooks[done] is some(outlook) {
       write_label(edit draft, edit scheme, done, outlook, draw)
     } else {

@@ -1,11 +1,19 @@
 // Works out how each group of lines can end, before any of them is written.
 
-import ./endings { find_unrhymable, spare_endings }
-import ./filling { LineError }
-import ./forms { LineForm }
-import ./reaching { Endings, any_ending, reachable_endings }
+part proofs/outlooks
+
+import ./endings {
+  find_unrhymable, has_rhyme_choice, is_rhyme_choice, leaves_rhymes, spare_endings,
+}
+import ./filling { LineError, is_unfillable }
+import ./forms { LineForm, is_group, lists_label }
+import ./reaching { Endings, any_ending, every_ending, lists_endings, reachable_endings }
+import ./rules {
+  can_end_in, can_rhyme_before, has_label, is_good_line, is_rhymeless, rhyme_by_label, should_rhyme,
+}
 import ./schemes { Sound }
-import ./vocabularies { Vocabulary }
+import ./sounds { sound_number, sound_of }
+import ./vocabularies { Vocabulary, WordId }
 import ./words { Word }
 
 // The lines that share a label.
@@ -15,16 +23,60 @@ pub data Outlook {
   later: List<Endings>,  // The endings that each of the others can reach.
 }
 
+pub spec fn Outlook.is_right(self, vocabulary: Vocabulary, form: [LineForm]) -> Bool {
+  is_group(form, @group)
+    and has_label(form, @group[0])
+    and lists_later(vocabulary, form, @group, @later)
+    and @first.size == vocabulary.words.size
+    and @first.has(true)
+    and every id, word in vocabulary.words {
+      @first[id]
+        == (can_end_in(vocabulary, form[@group[0]], word)
+          and leaves_rhymes(vocabulary, every_ending(vocabulary), @later, id))
+    }
+}
+
+pub spec fn lists_later(
+  vocabulary: Vocabulary,
+  form: [LineForm],
+  group: [Size],
+  later: [Endings],
+) -> Bool {
+  later.size + 1 == group.size and every member, endings in later {
+    group[member + 1] < form.size and lists_endings(vocabulary, form[group[member + 1]], endings)
+  }
+}
+
 // Returns none for a line with no label, and fails if the group's lines can't rhyme.
 pub fn look_ahead(vocabulary: Vocabulary, form: [LineForm], group: [Size]) -> Outlook?
     fails LineError {
+  proved require is_group(form, group),
+    every index in group { not is_unfillable(vocabulary, form[index]) }
+  claim if fails LineError(error) {
+    error.reason is :no_rhyme and is_rhymeless(vocabulary, form, error.index)
+  }
+
+  claim if succeeds {
+    if result is some(outlook) {
+      outlook.group == group and outlook.is_right(vocabulary, form)
+    } else {
+      not has_label(form, group[0])
+    }
+  }
+
   if form[group[0]].rhyme is none { return none }
+  prove every index in group { index < form.size and form[index].meter.size > 0 }
+
   reachable = group.map(index => reachable_endings(vocabulary, form[index]))
 
   // A line with no partner needs no key.
   if group.size > 1 and find_unrhymable(vocabulary, reachable) is some(member) {
+    proof blames_the_right_line(vocabulary, form, group, reachable, member)
     fail LineError { index: group[member], reason: :no_rhyme }
   }
+
+  proof first_line_can_start_a_rhyme(vocabulary, form, group, reachable)
+  prove any_ending(vocabulary) == every_ending(vocabulary)
 
   spare = spare_endings(vocabulary, any_ending(vocabulary), reachable[1..])
   first = List.filled_by(spare.size, id => spare[id] and reachable[0][id])
@@ -33,25 +85,46 @@ pub fn look_ahead(vocabulary: Vocabulary, form: [LineForm], group: [Size]) -> Ou
 
 // Returns the sounds that the label can have.
 pub fn Outlook.sounds(self, vocabulary: Vocabulary) -> List<Sound> {
+  proved require @group.size > 0, @first.size == vocabulary.words.size
+  claim @lists_sounds(vocabulary, result)
+
   var sounds = Set<Sound>()
   for id, word in vocabulary.words {
+    invariant every sound: Sound {
+      sounds.has(sound) == any earlier in 0..id { @offers(vocabulary, earlier, sound) }
+    }
+
     if @first[id] { sounds.add(sound_of(vocabulary, @group[0], word)) }
   }
 
   sounds.keys()
 }
 
+pub spec fn Outlook.lists_sounds(self, vocabulary: Vocabulary, sounds: [Sound]) -> Bool {
+  every sound: Sound {
+    sounds.has(sound) == any id in 0..vocabulary.words.size { @offers(vocabulary, id, sound) }
+  }
+}
+
+// The first line can end in word `id`, which has this sound.
+pub spec fn Outlook.offers(self, vocabulary: Vocabulary, id: Int, sound: Sound) -> Bool {
+  @first.get(id) == true
+    and @group.first() is some(index)
+    and vocabulary.words.get(id) is some(word)
+    and sound == sound_number(vocabulary, index, word.rhyme_key)
+}
+
 // Returns the first line's endings that have one of these sounds.
 pub fn Outlook.endings_with(self, vocabulary: Vocabulary, sounds: [Sound]) -> Endings {
+  proved require @group.size > 0, @first.size == vocabulary.words.size
+  claim result.size == @first.size
+  claim every id, is_kept in result {
+    is_kept == any sound in sounds { @offers(vocabulary, id, sound) }
+  }
+
   wanted = Set.of(sounds)
   List.filled_by(
     @first.size,
     id => @first[id] and wanted.has(sound_of(vocabulary, @group[0], vocabulary.words[id])),
   )
-}
-
-// A key's sound is the id of its first word. A word with no key gives the line at `index` a sound
-// of its own, which is below 0.
-pub fn sound_of(vocabulary: Vocabulary, index: Size, ending: Word) -> Sound {
-  if ending.rhyme_key is some(key) { vocabulary.rhyme_families[key][0] } else { -1 - index }
 }

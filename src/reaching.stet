@@ -13,6 +13,8 @@ pub type Endings = List<Bool>
 
 pub fn any_ending(vocabulary: Vocabulary) -> Endings { List.filled(vocabulary.words.size, true) }
 
+pub spec fn every_ending(vocabulary: Vocabulary) -> [Bool] { vocabulary.words.map(_ => true) }
+
 pub spec fn lists_endings(vocabulary: Vocabulary, form: LineForm, endings: [Bool]) -> Bool {
   endings.size == vocabulary.words.size
     and every id, word in vocabulary.words { endings[id] == can_end_in(vocabulary, form, word) }

@@ -4,16 +4,16 @@ part proofs/rhyming
 
 import ./chance { Fraction }
 import ./drafts { Draft }
-import ./endings { find_unrhymable, has_rhyme_choice, is_rhyme_choice, leaves_rhymes }
+import ./endings { is_rhyme_choice, leaves_rhymes }
 import ./filling { is_unfillable }
-import ./forms { LineForm, is_group, lists_label }
-import ./outlooks { Outlook, sound_of }
-import ./reaching { Endings, any_ending, lists_endings, reachable_endings }
-import ./rules {
-  can_end_in, can_rhyme_before, is_good_line, is_rhymeless, rhyme_by_label, should_rhyme,
-}
+import ./forms { is_group }
+import ./outlooks { Outlook, lists_later }
+import ./plans { ends_among }
+import ./reaching { Endings, any_ending, every_ending, lists_endings }
+import ./rules { is_good_line, should_rhyme }
 import ./schemes { Scheme }
-import ./vocabularies { Vocabulary, WordId }
+import ./sounds { sound_of }
+import ./vocabularies { WordId }
 import ./words { Word }
 
 // Writes a label's lines, with a sound that leaves the verse as many as it can have.
@@ -24,15 +24,55 @@ pub fn write_label(
   outlook: Outlook,
   draw: fn() -> Fraction,
 ) {
+  proved require outlook.is_right(draft.vocabulary, draft.form)
+  proved require every index in outlook.group { draft.lines[index] is none }
+  proved require label < scheme.options.size,
+    outlook.lists_sounds(draft.vocabulary, scheme.options[label])
+  claim has_written(old draft, draft, outlook.group)
+  claim scheme.options.size == (old scheme).options.size
+  claim every other, sounds in (old scheme).options {
+    other == label or scheme.options[other] == sounds
+  }
+
   turn = scheme.begin_turn(label)
   first = outlook.endings_with(draft.vocabulary, turn.sounds)
+  prove any id in 0..first.size { first[id] }
+  prove every id in 0..first.size {
+    if first[id] {
+      any words: [Word] {
+        draft.would_take(outlook.group[0], first, outlook.later, words)
+      }
+    }
+  } by {
+    first_line_has_an_ending(draft, outlook, first, id)
+  }
+
   write_group(edit draft, outlook.group, first, outlook.later, draw)
   line = draft.lines[outlook.group[0]] else panic("the group has been written")
   scheme.end_turn(turn, sound_of(draft.vocabulary, outlook.group[0], line.last_word()))
 }
 
 pub fn write_unlabeled(edit draft: Draft, index: Size, draw: fn() -> Fraction) {
-  write_line(edit draft, index, any_ending(draft.vocabulary), [], draw)
+  proved require index < draft.form.size, draft.form[index].rhyme is none
+  proved require not is_unfillable(draft.vocabulary, draft.form[index])
+  claim has_written(old draft, draft, [index])
+
+  endings = any_ending(draft.vocabulary)
+  prove is_rhyme_choice(draft.vocabulary, [], [])
+  prove every words: [Word] {
+    if is_good_line(draft.vocabulary, draft.form[index], words) {
+      draft.would_take(index, endings, [], words)
+    }
+  }
+
+  write_line(edit draft, index, endings, [], draw)
+}
+
+// The group's lines are written, and the others are as they were.
+pub spec fn has_written(before: Draft, after: Draft, group: [Size]) -> Bool {
+  after.lines.size == before.lines.size and every index, slot in after.lines {
+    if group.has(index) { slot is not none } else { slot == before.lines[index] }
+  }
 }
 
 // Writes every line of the group. The first has one of the `first` endings, which sets the rhyme.
@@ -43,9 +83,37 @@ fn write_group(
   later: [Endings],
   draw: fn() -> Fraction,
 ) {
+  proved require is_group(draft.form, group),
+    lists_later(draft.vocabulary, draft.form, group, later)
+  proved require first.size == draft.vocabulary.words.size
+  proved require every index in group { draft.lines[index] is none }
+  proved require any words: [Word] { draft.would_take(group[0], first, later, words) }
+  claim has_written(old draft, draft, group)
+  claim draft.lines[group[0]] is some(line)
+    and ends_among(draft.vocabulary, draft.form[group[0]], first, line.words)
+
   for member, index in group {
+    invariant has_written(old draft, draft, group[..member])
+    invariant member > 0 or any words: [Word] { draft.would_take(group[0], first, later, words) }
+    invariant member == 0
+      or (draft.lines[group[0]] is some(line)
+        and ends_among(draft.vocabulary, draft.form[group[0]], first, line.words))
+    invariant member == 0
+      or member == group.size
+      or can_finish(draft, group[member], later[member - 1..])
+
     own = if member == 0 { first } else { later[member - 1] }
+    spec before = draft
+    prove if member > 0 {
+      any words: [Word] { draft.would_take(index, own, later[member..], words) }
+    } by {
+      next_line_has_an_ending(draft, index, later[member - 1..])
+    }
+
     write_line(edit draft, index, own, later[member..], draw)
+    prove if member + 1 < group.size { can_finish(draft, group[member + 1], later[member..]) } by {
+      rest_can_still_rhyme(before, draft, index, group[member + 1], own, later[member..])
+    }
   }
 }
 
@@ -57,6 +125,7 @@ fn write_line(
   later: [Endings],
   draw: fn() -> Fraction,
 ) {
+  proved require own.size == draft.vocabulary.words.size
   proved require every endings in later { endings.size == draft.vocabulary.words.size }
   proved require any words: [Word] { draft.would_take(index, own, later, words) }
   claim draft.lines[index] is some(line) and (old draft).would_take(index, own, later, line.words)

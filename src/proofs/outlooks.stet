@@ -1,0 +1,138 @@
+// Why a group that can rhyme has an ending for its first line, and why one that can't is blamed
+// fairly.
+
+part of outlooks
+
+spec fn lists_reachable(
+  vocabulary: Vocabulary,
+  form: [LineForm],
+  group: [Size],
+  reachable: [Endings],
+) -> Bool {
+  reachable.size == group.size and every member, index in group {
+    index < form.size and lists_endings(vocabulary, form[index], reachable[member])
+  }
+}
+
+proof fn first_line_can_start_a_rhyme(
+  vocabulary: Vocabulary,
+  form: [LineForm],
+  group: [Size],
+  reachable: [Endings],
+) {
+  require group.size > 0, lists_reachable(vocabulary, form, group, reachable)
+  require not is_unfillable(vocabulary, form[group[0]])
+  require group.size == 1 or has_rhyme_choice(vocabulary, reachable)
+  claim any id in 0..vocabulary.words.size {
+    reachable[0][id] and leaves_rhymes(vocabulary, every_ending(vocabulary), reachable[1..], id)
+  }
+
+  if group.size == 1 {
+    prove is_rhyme_choice(vocabulary, reachable[1..], [])
+    prove any word in vocabulary.words { can_end_in(vocabulary, form[group[0]], word) }
+    return
+  }
+
+  prove every ids: [WordId] {
+    if is_rhyme_choice(vocabulary, reachable, ids) {
+      leaves_rhymes(vocabulary, every_ending(vocabulary), reachable[1..], ids[0])
+    }
+  } by {
+    prove is_rhyme_choice(vocabulary, reachable[1..], ids[1..])
+  }
+}
+
+// This and the next two lemmas build lists for an `any`, which only covers those that code can
+// hold. The package's own proof assumes those limits, but an importer's has to be told them.
+proof fn blames_the_right_line(
+  vocabulary: Vocabulary,
+  form: [LineForm],
+  group: [Size],
+  reachable: [Endings],
+  member: Size,
+) {
+  require is_group(form, group), group.size > 1, member < group.size
+  require form.size <= Size.max_items(), group.size <= Size.max_items()
+  require lists_reachable(vocabulary, form, group, reachable)
+  require has_rhyme_choice(vocabulary, reachable[..member])
+  require not has_rhyme_choice(vocabulary, reachable[..member + 1])
+  claim is_rhymeless(vocabulary, form, group[member])
+
+  index = group[member]
+  label = form[index].rhyme else return
+  prove should_rhyme(form, index, group[if member == 0 { 1 } else { 0 }])
+
+  choice_is_real(vocabulary, form, label, index, group[..member], reachable[..member])
+  real_rhyme_is_a_choice(
+    vocabulary,
+    form,
+    label,
+    index + 1,
+    group[..member + 1],
+    reachable[..member + 1],
+  )
+}
+
+proof fn choice_is_real(
+  vocabulary: Vocabulary,
+  form: [LineForm],
+  label: Text,
+  count: Size,
+  group: [Size],
+  reachable: [Endings],
+) {
+  require lists_label(form, label, count, group),
+    lists_reachable(vocabulary, form, group, reachable)
+  require count <= Size.max_items(), group.size <= Size.max_items()
+  claim if has_rhyme_choice(vocabulary, reachable) {
+    can_rhyme_before(vocabulary, form, label, count)
+  }
+
+  prove every ids: [WordId] {
+    if is_rhyme_choice(vocabulary, reachable, ids) {
+      can_rhyme_before(vocabulary, form, label, count)
+    }
+  } by {
+    endings = range_list(0, count)
+      .map(index => if group.find_where(each => each == index) is some(member) {
+        vocabulary.words[ids[member]]
+      } else {
+        Word { text: "", stresses: [] }
+      })
+
+    prove endings.size == count and rhyme_by_label(vocabulary, form, label, endings)
+  }
+}
+
+proof fn real_rhyme_is_a_choice(
+  vocabulary: Vocabulary,
+  form: [LineForm],
+  label: Text,
+  count: Int,
+  group: [Size],
+  reachable: [Endings],
+) {
+  require lists_label(form, label, count, group),
+    lists_reachable(vocabulary, form, group, reachable)
+  require count <= Size.max_items(), group.size <= Size.max_items()
+  claim if can_rhyme_before(vocabulary, form, label, count) {
+    has_rhyme_choice(vocabulary, reachable)
+  }
+
+  prove every endings: [Word] {
+    if endings.size == count and rhyme_by_label(vocabulary, form, label, endings) {
+      has_rhyme_choice(vocabulary, reachable)
+    }
+  } by {
+    ids = group.map(index => id_of(vocabulary, endings[index]))
+    prove every member, index in group {
+      ids[member] < vocabulary.words.size and vocabulary.words[ids[member]] == endings[index]
+    }
+  }
+}
+
+spec fn id_of(vocabulary: Vocabulary, word: Word) -> WordId {
+  claim if vocabulary.words.has(word) { vocabulary.words.get(result) == word }
+
+  vocabulary.words.find_where(each => each == word) else 0
+}
