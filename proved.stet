@@ -13,7 +13,6 @@ pub port Numbers {
 
 pub fn compose_with(vocabulary: Vocabulary, form: [LineForm]) -> List<Line> fails LineError {
   claim if succeeds { is_good_verse(vocabulary, form, result) }
-
   claim if succeeds { has_most_sounds(vocabulary, form, result) }
   claim if fails LineError(error) { is_right_refusal(vocabulary, form, error) }
   claim fails == has_no_verse(vocabulary, form)

@@ -3,6 +3,7 @@
 pub module
 
 import ./src/chance
+import ./src/counting { no_verse_has_more, verse_has_them_all }
 import ./src/drafts { Draft }
 import ./src/endings { is_rhyme_choice }
 import ./src/filling { find_obstacle }
@@ -14,7 +15,7 @@ import ./src/refusals {
   can_fill_each, can_keep, cannot_be_redone, fits_in, has_no_verse, is_right_redo_refusal,
   is_right_refusal, rhymeless_line_stops_the_verse,
 }
-import ./src/rhyming { write_label, write_unlabeled }
+import ./src/rhyming { has_sound, write_label, write_unlabeled }
 import ./src/rules { has_most_sounds, is_good_verse, is_redone, is_rhymeless }
 import ./src/schemes { Scheme }
 import ./src/vocabularies
@@ -40,7 +41,6 @@ pub type Reason = filling.Reason
 pub fn compose(vocabulary: Vocabulary, form: [LineForm], draw: fn() -> Fraction) -> List<Line>
     fails LineError {
   claim if succeeds { is_good_verse(vocabulary, form, result) }
-
   claim if succeeds { has_most_sounds(vocabulary, form, result) }
   claim if fails LineError(error) { is_right_refusal(vocabulary, form, error) }
   claim fails == has_no_verse(vocabulary, form)
@@ -60,6 +60,9 @@ pub fn compose(vocabulary: Vocabulary, form: [LineForm], draw: fn() -> Fraction)
   groups = rhyme_groups(form)
   outlooks = groups.map(group => look_ahead(vocabulary, form, group))
   var scheme = Scheme(outlooks.map(outlook => outlook?.sounds(vocabulary) else []))
+  spec most = scheme.holders.size
+  proof no_verse_has_more(vocabulary, form, groups, outlooks, scheme.options, most)
+
   var draft = Draft(vocabulary, form)
   for done, group in groups {
     invariant every index, slot in draft.lines {
@@ -69,7 +72,13 @@ pub fn compose(vocabulary: Vocabulary, form: [LineForm], draw: fn() -> Fraction)
     invariant scheme.options.size == groups.size and every label in done..groups.size {
       if outlooks[label] is some(outlook) {
         outlook.lists_sounds(vocabulary, scheme.options[label])
+      } else {
+        scheme.options[label].is_empty()
       }
+    }
+
+    invariant scheme.holders.size == most and every label in 0..done {
+      every sound in scheme.options[label] { has_sound(draft, groups[label][0], sound) }
     }
 
     proof groups_are_apart(form, groups, done)
@@ -80,7 +89,9 @@ pub fn compose(vocabulary: Vocabulary, form: [LineForm], draw: fn() -> Fraction)
     }
   }
 
-  draft.finish()
+  verse = draft.finish()
+  proof verse_has_them_all(vocabulary, form, verse, scheme.holders.keys())
+  verse
 }
 
 // Returns the verse with a line at `index` that reads differently. The lines that are kept have to

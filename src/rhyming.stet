@@ -10,9 +10,9 @@ import ./forms { is_group }
 import ./outlooks { Outlook, lists_later }
 import ./plans { ends_among }
 import ./reaching { Endings, any_ending, every_ending, lists_endings }
-import ./rules { is_good_line, should_rhyme }
-import ./schemes { Scheme }
-import ./sounds { sound_of }
+import ./rules { has_label, is_good_line, should_rhyme }
+import ./schemes { Scheme, Sound }
+import ./sounds { sound_number, sound_of }
 import ./vocabularies { WordId }
 import ./words { Word }
 
@@ -29,6 +29,8 @@ pub fn write_label(
   proved require label < scheme.options.size,
     outlook.lists_sounds(draft.vocabulary, scheme.options[label])
   claim has_written(old draft, draft, outlook.group)
+  claim scheme.holders.size == (old scheme).holders.size
+  claim scheme.options[label] is [sound] and has_sound(draft, outlook.group[0], sound)
   claim scheme.options.size == (old scheme).options.size
   claim every other, sounds in (old scheme).options {
     other == label or scheme.options[other] == sounds
@@ -66,6 +68,13 @@ pub fn write_unlabeled(edit draft: Draft, index: Size, draw: fn() -> Fraction) {
   }
 
   write_line(edit draft, index, endings, [], draw)
+}
+
+// The line has a label, and has been written with this sound.
+pub spec fn has_sound(draft: Draft, index: Size, sound: Sound) -> Bool {
+  has_label(draft.form, index)
+    and draft.lines[index] is some(line)
+    and sound == sound_number(draft.vocabulary, index, line.words.last()?.rhyme_key)
 }
 
 // The group's lines are written, and the others are as they were.

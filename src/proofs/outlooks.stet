@@ -131,7 +131,7 @@ proof fn real_rhyme_is_a_choice(
   }
 }
 
-spec fn id_of(vocabulary: Vocabulary, word: Word) -> WordId {
+pub spec fn id_of(vocabulary: Vocabulary, word: Word) -> WordId {
   claim if vocabulary.words.has(word) { vocabulary.words.get(result) == word }
 
   vocabulary.words.find_where(each => each == word) else 0

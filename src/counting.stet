@@ -1,0 +1,225 @@
+// A scheme counts its numbered sounds, and the rules count a verse's keys. This shows that they
+// agree.
+
+import ./endings { is_rhyme_choice, leaves_rhymes }
+import ./forms { LineForm, is_grouping }
+import ./lines { Line }
+import ./outlooks { Outlook, id_of }
+import ./reaching { every_ending }
+import ./rules {
+  adds_a_sound, has_label, has_most_sounds, is_good_verse, key_of, should_rhyme, sound_count,
+}
+import ./schemes { Pairing, Scheme, Sound, has_at_most, is_pairing }
+import ./sounds { sound_number }
+import ./vocabularies { Vocabulary }
+
+pub spec fn sound_at(vocabulary: Vocabulary, verse: [Line], index: Int) -> Int {
+  sound_number(vocabulary, index, key_of(verse, index))
+}
+
+// No good verse has more than `count` sounds, if the labels can't among their outlooks' sounds.
+pub proof fn no_verse_has_more(
+  vocabulary: Vocabulary,
+  form: [LineForm],
+  groups: [List<Size>],
+  outlooks: [Outlook?],
+  options: [List<Sound>],
+  count: Int,
+) {
+  require is_grouping(form, groups), outlooks.size == groups.size, options.size == groups.size
+  require form.size <= Size.max_items(), has_at_most(options, count)
+  require every label, group in groups {
+    if outlooks[label] is some(outlook) {
+      outlook.group == group
+        and outlook.is_right(vocabulary, form)
+        and outlook.lists_sounds(vocabulary, options[label])
+    } else {
+      not has_label(form, group[0])
+    }
+  }
+
+  claim every verse: [Line] {
+    if is_good_verse(vocabulary, form, verse) { sound_count(form, verse) <= count }
+  } by {
+    prove every label, slot in outlooks {
+      if slot is some(outlook) {
+        options[label].has(sound_at(vocabulary, verse, groups[label][0]))
+      }
+    } by {
+      if slot is some(own) {
+        outlook_has_the_sound(vocabulary, form, verse, own, options[label])
+      }
+    }
+
+    verse_is_a_pairing(vocabulary, form, verse, groups, options)
+  }
+}
+
+proof fn outlook_has_the_sound(
+  vocabulary: Vocabulary,
+  form: [LineForm],
+  verse: [Line],
+  outlook: Outlook,
+  sounds: [Sound],
+) {
+  require is_good_verse(vocabulary, form, verse), outlook.is_right(vocabulary, form)
+  require outlook.lists_sounds(vocabulary, sounds)
+  claim sounds.has(sound_at(vocabulary, verse, outlook.group[0]))
+
+  ids = outlook.group.map(
+    index => id_of(vocabulary, verse[index].words[verse[index].words.size - 1])
+  )
+  prove every member, index in outlook.group {
+    ids[member] < vocabulary.words.size
+      and verse[index].words.last() == vocabulary.words[ids[member]]
+  }
+
+  prove every i, index in outlook.group {
+    every j, other in outlook.group { i == j or should_rhyme(form, index, other) }
+  }
+
+  prove every i, id in ids {
+    every j, other in ids {
+      i == j or vocabulary.words[id].rhymes_with(vocabulary.words[other])
+    }
+  }
+
+  prove is_rhyme_choice(vocabulary, outlook.later, ids[1..])
+  prove leaves_rhymes(vocabulary, every_ending(vocabulary), outlook.later, ids[0])
+  prove outlook.offers(vocabulary, ids[0], sound_at(vocabulary, verse, outlook.group[0]))
+}
+
+// The lines that add a sound have different labels and different sounds.
+proof fn verse_is_a_pairing(
+  vocabulary: Vocabulary,
+  form: [LineForm],
+  verse: [Line],
+  groups: [List<Size>],
+  options: [List<Sound>],
+) {
+  require is_good_verse(vocabulary, form, verse), is_grouping(form, groups)
+  require options.size == groups.size,
+    every label, group in groups {
+      if has_label(form, group[0]) { options[label].has(sound_at(vocabulary, verse, group[0])) }
+    }
+
+  claim any pairing: Pairing {
+    is_pairing(options, pairing) and pairing.labels.size == sound_count(form, verse)
+  }
+
+  sounds_are_keys(vocabulary, form, verse)
+  counted = range_list(0, form.size).filter(index => adds_a_sound(form, verse, index))
+  labels = counted.map(index => group_of(groups, index))
+  sounds = counted.map(index => sound_at(vocabulary, verse, index))
+  prove counted.all_distinct(index => index)
+  prove every i, index in counted {
+    adds_a_sound(form, verse, index)
+      and 0 <= labels[i] < groups.size
+      and groups[labels[i]][0] == index
+  } by {
+    counted_line_is_first(vocabulary, form, verse, groups, index)
+  }
+
+  prove labels.all_distinct(label => label)
+  prove sounds.all_distinct(sound => sound)
+  prove is_pairing(options, Pairing { labels, sounds })
+}
+
+proof fn counted_line_is_first(
+  vocabulary: Vocabulary,
+  form: [LineForm],
+  verse: [Line],
+  groups: [List<Size>],
+  index: Int,
+) {
+  require is_good_verse(vocabulary, form, verse),
+    is_grouping(form, groups),
+    adds_a_sound(form, verse, index)
+  claim 0 <= group_of(groups, index) < groups.size and groups[group_of(groups, index)][0] == index
+
+  prove 0 <= group_of(groups, index) < groups.size
+
+  first = groups[group_of(groups, index)][0]
+  prove first <= index
+  prove first == index or should_rhyme(form, index, first)
+}
+
+spec fn group_of(groups: [List<Size>], index: Int) -> Int {
+  groups.find_where(group => any each in group { each == index }) else -1
+}
+
+// A verse has at least as many sounds as any different ones that its labeled lines end in.
+pub proof fn verse_has_them_all(
+  vocabulary: Vocabulary,
+  form: [LineForm],
+  verse: [Line],
+  sounds: [Sound],
+) {
+  require is_good_verse(vocabulary, form, verse), sounds.all_distinct(sound => sound)
+  require every sound in sounds {
+    any index in 0..form.size {
+      has_label(form, index) and sound_at(vocabulary, verse, index) == sound
+    }
+  }
+
+  claim sounds.size <= sound_count(form, verse)
+
+  counted = range_list(0, form.size).filter(index => adds_a_sound(form, verse, index))
+  heard = counted.map(index => sound_at(vocabulary, verse, index))
+  prove every index in 0..form.size {
+    if adds_a_sound(form, verse, index) {
+      counted.has(index) and heard.has(sound_at(vocabulary, verse, index))
+    }
+  }
+
+  prove every index in 0..form.size {
+    if has_label(form, index) { heard.has(sound_at(vocabulary, verse, index)) }
+  } by {
+    sound_is_counted(vocabulary, form, verse, index)
+  }
+
+  pigeonhole(sounds, sound => sound, heard)
+}
+
+proof fn sound_is_counted(vocabulary: Vocabulary, form: [LineForm], verse: [Line], index: Int) {
+  require is_good_verse(vocabulary, form, verse), has_label(form, index)
+  claim any first in 0..=index {
+    adds_a_sound(form, verse, first)
+      and (first == index or (key_of(verse, index) is some(key) and key_of(verse, first) == key))
+  }
+
+  decreases index
+
+  key = key_of(verse, index) else {
+    prove adds_a_sound(form, verse, index)
+    return
+  }
+
+  if range_list(0, index)
+        .first_where(other => has_label(form, other) and key_of(verse, other) == key)
+      is some(earlier) {
+    sound_is_counted(vocabulary, form, verse, earlier)
+  } else {
+    prove adds_a_sound(form, verse, index)
+  }
+}
+
+proof fn sounds_are_keys(vocabulary: Vocabulary, form: [LineForm], verse: [Line]) {
+  require is_good_verse(vocabulary, form, verse)
+  claim every i in 0..form.size {
+    every j in 0..form.size {
+      if sound_at(vocabulary, verse, i) == sound_at(vocabulary, verse, j) {
+        i == j or (key_of(verse, i) is some(key) and key_of(verse, j) == key)
+      }
+    }
+  }
+
+  prove every i in 0..form.size {
+    sound = sound_at(vocabulary, verse, i)
+    if key_of(verse, i) is some(key) {
+      0 <= sound < vocabulary.words.size and vocabulary.words[sound].rhyme_key == key
+    } else {
+      sound == -1 - i
+    }
+  }
+}
