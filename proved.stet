@@ -1,8 +1,11 @@
 // This file is only here for its proofs. A function that takes a closure is proved for the calls
 // that the package makes, so these calls cover every vocabulary, form and sequence of numbers.
 
+import ./src/counting { most_sounds_keep_labels_apart }
 import ./src/refusals { cannot_be_redone, has_no_verse, is_right_redo_refusal, is_right_refusal }
-import ./src/rules { has_most_sounds, is_good_verse, is_redone }
+import ./src/rules {
+  can_keep_labels_apart, has_most_sounds, is_good_verse, is_redone, keeps_labels_apart,
+}
 import ./verses { Fraction, Line, LineError, LineForm, Vocabulary, compose, redo }
 
 // The proofs know nothing of its answers but their range. A list of numbers wouldn't do, since a
@@ -14,12 +17,15 @@ pub port Numbers {
 pub fn compose_with(vocabulary: Vocabulary, form: [LineForm]) -> List<Line> fails LineError {
   claim if succeeds { is_good_verse(vocabulary, form, result) }
   claim if succeeds { has_most_sounds(vocabulary, form, result) }
+  claim if can_keep_labels_apart(vocabulary, form) { succeeds and keeps_labels_apart(form, result) }
   claim if fails LineError(error) { is_right_refusal(vocabulary, form, error) }
   claim fails == has_no_verse(vocabulary, form)
   claim never panics
   claim terminates
 
-  compose(vocabulary, form, () => Numbers.next())
+  verse = compose(vocabulary, form, () => Numbers.next())
+  proof most_sounds_keep_labels_apart(vocabulary, form, verse)
+  verse
 }
 
 pub fn redo_with(vocabulary: Vocabulary, form: [LineForm], verse: [Line], index: Size) -> List<Line>

@@ -7,7 +7,8 @@ import ./lines { Line }
 import ./outlooks { Outlook, id_of }
 import ./reaching { every_ending }
 import ./rules {
-  adds_a_sound, has_label, has_most_sounds, is_good_verse, key_of, should_rhyme, sound_count,
+  adds_a_sound, can_keep_labels_apart, has_label, has_most_sounds, is_good_verse,
+  keeps_labels_apart, key_of, should_rhyme, sound_count,
 }
 import ./schemes { Pairing, Scheme, Sound, has_at_most, is_pairing }
 import ./sounds { sound_number }
@@ -221,5 +222,89 @@ proof fn sounds_are_keys(vocabulary: Vocabulary, form: [LineForm], verse: [Line]
     } else {
       sound == -1 - i
     }
+  }
+}
+
+// A verse whose labels are apart has a sound for each label, and any other has fewer.
+pub proof fn most_sounds_keep_labels_apart(
+  vocabulary: Vocabulary,
+  form: [LineForm],
+  verse: [Line],
+) {
+  require is_good_verse(vocabulary, form, verse), has_most_sounds(vocabulary, form, verse)
+  claim if can_keep_labels_apart(vocabulary, form) { keeps_labels_apart(form, verse) }
+
+  prove every other: [Line] {
+    if is_good_verse(vocabulary, form, other) and keeps_labels_apart(form, other) {
+      keeps_labels_apart(form, verse)
+    }
+  } by {
+    prove every index in 0..form.size {
+      adds_a_sound(form, other, index) == opens_a_label(form, index)
+    }
+
+    prove every index in 0..form.size {
+      if adds_a_sound(form, verse, index) { opens_a_label(form, index) }
+    }
+
+    counts_the_same_lines(form, verse, other, form.size)
+    prove every i in 0..form.size {
+      every j in 0..form.size {
+        if has_label(form, i)
+            and has_label(form, j)
+            and key_of(verse, i) is some(key)
+            and key_of(verse, j) == key {
+          form[i].rhyme == form[j].rhyme
+        }
+      }
+    } by {
+      one_key_is_one_label(vocabulary, form, verse, i, j)
+    }
+  }
+}
+
+spec fn opens_a_label(form: [LineForm], index: Int) -> Bool {
+  has_label(form, index) and every earlier in 0..index { not should_rhyme(form, index, earlier) }
+}
+
+proof fn counts_the_same_lines(form: [LineForm], verse: [Line], other: [Line], count: Int) {
+  require every index in 0..count {
+    if adds_a_sound(form, verse, index) { adds_a_sound(form, other, index) }
+  }
+
+  spec ours = range_list(0, count).count(index => adds_a_sound(form, verse, index))
+  spec theirs = range_list(0, count).count(index => adds_a_sound(form, other, index))
+  claim ours <= theirs
+  claim ours < theirs or every index in 0..count {
+    adds_a_sound(form, verse, index) == adds_a_sound(form, other, index)
+  }
+
+  decreases count
+
+  if count > 0 { counts_the_same_lines(form, verse, other, count - 1) }
+}
+
+proof fn one_key_is_one_label(
+  vocabulary: Vocabulary,
+  form: [LineForm],
+  verse: [Line],
+  i: Int,
+  j: Int,
+) {
+  require is_good_verse(vocabulary, form, verse), has_label(form, i), has_label(form, j)
+  require key_of(verse, i) is some(key) and key_of(verse, j) == key
+  require every index in 0..form.size {
+    if opens_a_label(form, index) { adds_a_sound(form, verse, index) }
+  }
+
+  claim form[i].rhyme == form[j].rhyme
+  decreases i + j
+
+  if range_list(0, i).first_where(other => should_rhyme(form, i, other)) is some(earlier) {
+    one_key_is_one_label(vocabulary, form, verse, earlier, j)
+  } else if range_list(0, j).first_where(other => should_rhyme(form, j, other)) is some(earlier) {
+    one_key_is_one_label(vocabulary, form, verse, i, earlier)
+  } else {
+    prove opens_a_label(form, i) and opens_a_label(form, j)
   }
 }

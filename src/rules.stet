@@ -42,6 +42,23 @@ pub spec fn adds_a_sound(form: [LineForm], verse: [Line], index: Int) -> Bool {
   }
 }
 
+// Lines with different labels never end in the same key, so ABAB isn't AAAA.
+pub spec fn keeps_labels_apart(form: [LineForm], verse: [Line]) -> Bool {
+  every i, first in form {
+    every j, second in form {
+      if first.rhyme is some(label) and second.rhyme is some(other) and label != other {
+        key_of(verse, i) is none or key_of(verse, i) != key_of(verse, j)
+      }
+    }
+  }
+}
+
+pub spec fn can_keep_labels_apart(vocabulary: Vocabulary, form: [LineForm]) -> Bool {
+  any verse: [Line] {
+    is_good_verse(vocabulary, form, verse) and keeps_labels_apart(form, verse)
+  }
+}
+
 pub spec fn has_label(form: [LineForm], index: Int) -> Bool {
   0 <= index < form.size and form[index].rhyme is not none
 }
