@@ -138,7 +138,7 @@ proof fn counted_line_is_first(
     adds_a_sound(form, verse, index)
   claim 0 <= group_of(groups, index) < groups.size and groups[group_of(groups, index)][0] == index
 
-  prove 0 <= group_of(groups, index) < groups.size
+  prove any group in groups { lists(group, index) }
 
   first = groups[group_of(groups, index)][0]
   prove first <= index
@@ -146,7 +146,15 @@ proof fn counted_line_is_first(
 }
 
 spec fn group_of(groups: [List<Size>], index: Int) -> Int {
-  groups.find_where(group => any each in group { each == index }) else -1
+  claim if any group in groups { lists(group, index) } {
+    0 <= result < groups.size and lists(groups[result], index)
+  }
+
+  groups.find_where(group => lists(group, index)) else -1
+}
+
+spec fn lists(group: [Size], index: Int) -> Bool {
+  any each in group { each == index }
 }
 
 // A verse has at least as many sounds as any different ones that its labeled lines end in.
