@@ -18,7 +18,7 @@ pub spec fn sound_at(vocabulary: Vocabulary, verse: [Line], index: Int) -> Int {
   sound_number(vocabulary, index, key_of(verse, index))
 }
 
-// No good verse has more than `count` sounds, if the labels can't among their outlooks' sounds.
+// The outlooks miss no sound that a label could have, so a limit on the scheme holds of any verse.
 pub proof fn no_verse_has_more(
   vocabulary: Vocabulary,
   form: [LineForm],
@@ -86,8 +86,6 @@ proof fn outlook_has_the_sound(
   }
 
   prove is_rhyme_choice(vocabulary, outlook.later, ids[1..])
-  prove leaves_rhymes(vocabulary, every_ending(vocabulary), outlook.later, ids[0])
-  prove outlook.offers(vocabulary, ids[0], sound_at(vocabulary, verse, outlook.group[0]))
 }
 
 // The lines that add a sound have different labels and different sounds.
@@ -139,10 +137,6 @@ proof fn counted_line_is_first(
   claim 0 <= group_of(groups, index) < groups.size and groups[group_of(groups, index)][0] == index
 
   prove any group in groups { lists(group, index) }
-
-  first = groups[group_of(groups, index)][0]
-  prove first <= index
-  prove first == index or should_rhyme(form, index, first)
 }
 
 spec fn group_of(groups: [List<Size>], index: Int) -> Int {
@@ -208,8 +202,6 @@ proof fn sound_is_counted(vocabulary: Vocabulary, form: [LineForm], verse: [Line
         .first_where(other => has_label(form, other) and key_of(verse, other) == key)
       is some(earlier) {
     sound_is_counted(vocabulary, form, verse, earlier)
-  } else {
-    prove adds_a_sound(form, verse, index)
   }
 }
 
@@ -220,15 +212,6 @@ proof fn sounds_are_keys(vocabulary: Vocabulary, form: [LineForm], verse: [Line]
       if sound_at(vocabulary, verse, i) == sound_at(vocabulary, verse, j) {
         i == j or (key_of(verse, i) is some(key) and key_of(verse, j) == key)
       }
-    }
-  }
-
-  prove every i in 0..form.size {
-    sound = sound_at(vocabulary, verse, i)
-    if key_of(verse, i) is some(key) {
-      0 <= sound < vocabulary.words.size and vocabulary.words[sound].rhyme_key == key
-    } else {
-      sound == -1 - i
     }
   }
 }
@@ -312,7 +295,5 @@ proof fn one_key_is_one_label(
     one_key_is_one_label(vocabulary, form, verse, earlier, j)
   } else if range_list(0, j).first_where(other => should_rhyme(form, j, other)) is some(earlier) {
     one_key_is_one_label(vocabulary, form, verse, i, earlier)
-  } else {
-    prove opens_a_label(form, i) and opens_a_label(form, j)
   }
 }

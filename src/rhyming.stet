@@ -107,6 +107,8 @@ fn write_group(
     invariant member == 0
       or (draft.lines[group[0]] is some(line)
         and ends_among(draft.vocabulary, draft.form[group[0]], first, line.words))
+
+    // Each line leaves the rest a way to rhyme, which is why none is stranded.
     invariant member == 0
       or member == group.size
       or can_finish(draft, group[member], later[member - 1..])

@@ -29,7 +29,6 @@ proof fn first_line_can_start_a_rhyme(
 
   if group.size == 1 {
     prove is_rhyme_choice(vocabulary, reachable[1..], [])
-    prove any word in vocabulary.words { can_end_in(vocabulary, form[group[0]], word) }
     return
   }
 

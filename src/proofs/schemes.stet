@@ -84,6 +84,7 @@ proof fn stuck_matching_is_largest(
       sound_held_by(holders, pairing.labels[i])
     })
 
+    // The two kinds can't meet, and within each kind the pairs differ.
     prove every i, sound in held {
       holders.has(sound)
         and if needed.has(sound) {
