@@ -3,21 +3,19 @@
 pub module
 
 import ./src/chance
-import ./src/counting { no_verse_has_more, verse_has_them_all }
 import ./src/drafts { Draft }
 import ./src/endings { is_rhyme_choice }
 import ./src/filling { find_obstacle }
-import ./src/forms { groups_are_apart, rhyme_groups }
+import ./src/forms { rhyme_groups }
 import ./src/lines
-import ./src/outlooks { look_ahead }
+import ./src/outlooks { Outlook, are_outlooks, look_ahead }
 import ./src/reaching { any_ending }
 import ./src/refusals {
   can_fill_each, can_keep, cannot_be_redone, fits_in, has_no_verse, is_right_redo_refusal,
-  is_right_refusal, rhymeless_line_stops_the_verse,
+  is_right_refusal,
 }
-import ./src/rhyming { has_sound, write_label, write_unlabeled }
-import ./src/rules { has_most_sounds, is_good_verse, is_redone, is_rhymeless }
-import ./src/schemes { Scheme }
+import ./src/rhyming { write_verse }
+import ./src/rules { has_most_sounds, is_good_verse, is_redone }
 import ./src/vocabularies
 import ./src/words
 
@@ -36,8 +34,8 @@ pub type Fraction = chance.Fraction
 pub type LineError = filling.LineError
 pub type Reason = filling.Reason
 
-// Writes a line for each line of the form. `draw` is called once for each word, and the same
-// numbers give the same verse.
+// Writes a line for each line of the form, with as many different rhymes as there can be. `draw` is
+// called once for each word, and the same numbers give the same verse.
 pub fn compose(vocabulary: Vocabulary, form: [LineForm], draw: fn() -> Fraction) -> List<Line>
     fails LineError {
   claim if succeeds { is_good_verse(vocabulary, form, result) }
@@ -51,47 +49,15 @@ pub fn compose(vocabulary: Vocabulary, form: [LineForm], draw: fn() -> Fraction)
     if find_obstacle(vocabulary, line_form) is some(reason) { fail LineError { index, reason } }
   }
 
-  prove every index: Size {
-    if is_rhymeless(vocabulary, form, index) { has_no_verse(vocabulary, form) }
-  } by {
-    rhymeless_line_stops_the_verse(vocabulary, form, index)
-  }
-
   groups = rhyme_groups(form)
-  outlooks = groups.map(group => look_ahead(vocabulary, form, group))
-  var scheme = Scheme(outlooks.map(outlook => outlook?.sounds(vocabulary) else []))
-  spec most = scheme.holders.size
-  proof no_verse_has_more(vocabulary, form, groups, outlooks, scheme.options, most)
-
-  var draft = Draft(vocabulary, form)
+  var outlooks = List<Outlook?>()
   for done, group in groups {
-    invariant every index, slot in draft.lines {
-      (slot is not none) == any earlier in 0..done { groups[earlier].has(index) }
-    }
+    invariant are_outlooks(vocabulary, form, groups[..done], outlooks)
 
-    invariant scheme.options.size == groups.size and every label in done..groups.size {
-      if outlooks[label] is some(outlook) {
-        outlook.lists_sounds(vocabulary, scheme.options[label])
-      } else {
-        scheme.options[label].is_empty()
-      }
-    }
-
-    invariant scheme.holders.size == most and every label in 0..done {
-      every sound in scheme.options[label] { has_sound(draft, groups[label][0], sound) }
-    }
-
-    proof groups_are_apart(form, groups, done)
-    if outlooks[done] is some(outlook) {
-      write_label(edit draft, edit scheme, done, outlook, draw)
-    } else {
-      write_unlabeled(edit draft, group[0], draw)
-    }
+    outlooks.push(look_ahead(vocabulary, form, group))
   }
 
-  verse = draft.finish()
-  proof verse_has_them_all(vocabulary, form, verse, scheme.holders.keys())
-  verse
+  write_verse(vocabulary, form, groups, outlooks, draw)
 }
 
 // Returns the verse with a line at `index` that reads differently. The lines that are kept have to

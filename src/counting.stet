@@ -4,13 +4,13 @@
 import ./endings { is_rhyme_choice, leaves_rhymes }
 import ./forms { LineForm, is_grouping }
 import ./lines { Line }
-import ./outlooks { Outlook, id_of }
+import ./outlooks { Outlook, are_options, are_outlooks, id_of }
 import ./reaching { every_ending }
 import ./rules {
   adds_a_sound, can_keep_labels_apart, has_label, has_most_sounds, is_good_verse,
   keeps_labels_apart, key_of, should_rhyme, sound_count,
 }
-import ./schemes { Pairing, Scheme, Sound, has_at_most, is_pairing }
+import ./schemes { Pairing, Sound, has_at_most, is_pairing }
 import ./sounds { sound_number }
 import ./vocabularies { Vocabulary }
 
@@ -27,18 +27,10 @@ pub proof fn no_verse_has_more(
   options: [List<Sound>],
   count: Int,
 ) {
-  require is_grouping(form, groups), outlooks.size == groups.size, options.size == groups.size
+  require is_grouping(form, groups)
   require form.size <= Size.max_items(), has_at_most(options, count)
-  require every label, group in groups {
-    if outlooks[label] is some(outlook) {
-      outlook.group == group
-        and outlook.is_right(vocabulary, form)
-        and outlook.lists_sounds(vocabulary, options[label])
-    } else {
-      not has_label(form, group[0])
-    }
-  }
-
+  require are_outlooks(vocabulary, form, groups, outlooks),
+    are_options(vocabulary, outlooks, options, 0)
   claim every verse: [Line] {
     if is_good_verse(vocabulary, form, verse) { sound_count(form, verse) <= count }
   } by {
@@ -96,7 +88,9 @@ proof fn verse_is_a_pairing(
   groups: [List<Size>],
   options: [List<Sound>],
 ) {
-  require is_good_verse(vocabulary, form, verse), is_grouping(form, groups)
+  require is_good_verse(vocabulary, form, verse),
+    is_grouping(form, groups),
+    form.size <= Size.max_items()
   require options.size == groups.size,
     every label, group in groups {
       if has_label(form, group[0]) { options[label].has(sound_at(vocabulary, verse, group[0])) }
@@ -134,21 +128,19 @@ proof fn counted_line_is_first(
   require is_good_verse(vocabulary, form, verse),
     is_grouping(form, groups),
     adds_a_sound(form, verse, index)
+  require form.size <= Size.max_items()
   claim 0 <= group_of(groups, index) < groups.size and groups[group_of(groups, index)][0] == index
 
-  prove any group in groups { lists(group, index) }
+  // A line that rhymes with an earlier one has its key.
+  prove 0 <= group_of(groups, index) < groups.size and groups[group_of(groups, index)].has(index)
+
+  first = groups[group_of(groups, index)][0]
+  prove first == index or (first < index and should_rhyme(form, index, first))
 }
 
 spec fn group_of(groups: [List<Size>], index: Int) -> Int {
-  claim if any group in groups { lists(group, index) } {
-    0 <= result < groups.size and lists(groups[result], index)
-  }
-
-  groups.find_where(group => lists(group, index)) else -1
-}
-
-spec fn lists(group: [Size], index: Int) -> Bool {
-  any each in group { each == index }
+  if not 0 <= index <= Size.max_items() { return -1 }
+  groups.find_where(group => group.has(index)) else -1
 }
 
 // A verse has at least as many sounds as any different ones that its labeled lines end in.

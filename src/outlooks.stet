@@ -8,6 +8,7 @@ import ./endings {
 import ./filling { LineError, is_unfillable }
 import ./forms { LineForm, is_group, lists_label }
 import ./reaching { Endings, any_ending, every_ending, lists_endings, reachable_endings }
+import ./refusals { has_no_verse, rhymeless_line_stops_the_verse }
 import ./rules {
   can_end_in, can_rhyme_before, has_label, is_good_line, is_rhymeless, rhyme_by_label, should_rhyme,
 }
@@ -23,7 +24,40 @@ pub data Outlook {
   later: List<Endings>,  // The endings that each of the others can reach.
 }
 
+// There's an outlook for each group that has a label.
+pub spec fn are_outlooks(
+  vocabulary: Vocabulary,
+  form: [LineForm],
+  groups: [List<Size>],
+  outlooks: [Outlook?],
+) -> Bool {
+  outlooks.size == groups.size and every label, group in groups {
+    if outlooks[label] is some(outlook) {
+      outlook.group == group and outlook.is_right(vocabulary, form)
+    } else {
+      group.size > 0 and not has_label(form, group[0])
+    }
+  }
+}
+
+// From label `from` on, the options are the sounds of the outlooks.
+pub spec fn are_options(
+  vocabulary: Vocabulary,
+  outlooks: [Outlook?],
+  options: [List<Sound>],
+  from: Size,
+) -> Bool {
+  options.size == outlooks.size and every label in from..options.size {
+    if outlooks[label] is some(outlook) {
+      outlook.lists_sounds(vocabulary, options[label])
+    } else {
+      options[label].is_empty()
+    }
+  }
+}
+
 pub spec fn Outlook.is_right(self, vocabulary: Vocabulary, form: [LineForm]) -> Bool {
+  opaque
   is_group(form, @group)
     and has_label(form, @group[0])
     and lists_later(vocabulary, form, @group, @later)
@@ -53,7 +87,9 @@ pub fn look_ahead(vocabulary: Vocabulary, form: [LineForm], group: [Size]) -> Ou
   proved require is_group(form, group),
     every index in group { not is_unfillable(vocabulary, form[index]) }
   claim if fails LineError(error) {
-    error.reason is :no_rhyme and is_rhymeless(vocabulary, form, error.index)
+    error.reason is :no_rhyme
+      and is_rhymeless(vocabulary, form, error.index)
+      and has_no_verse(vocabulary, form)
   }
 
   claim if succeeds {
@@ -72,11 +108,11 @@ pub fn look_ahead(vocabulary: Vocabulary, form: [LineForm], group: [Size]) -> Ou
   // A line with no partner needs no key.
   if group.size > 1 and find_unrhymable(vocabulary, reachable) is some(member) {
     proof blames_the_right_line(vocabulary, form, group, reachable, member)
+    proof rhymeless_line_stops_the_verse(vocabulary, form, group[member])
     fail LineError { index: group[member], reason: :no_rhyme }
   }
 
   proof first_line_can_start_a_rhyme(vocabulary, form, group, reachable)
-  prove any_ending(vocabulary) == every_ending(vocabulary)
 
   spare = spare_endings(vocabulary, any_ending(vocabulary), reachable[1..])
   first = List.filled_by(spare.size, id => spare[id] and reachable[0][id])
@@ -101,6 +137,7 @@ pub fn Outlook.sounds(self, vocabulary: Vocabulary) -> List<Sound> {
 }
 
 pub spec fn Outlook.lists_sounds(self, vocabulary: Vocabulary, sounds: [Sound]) -> Bool {
+  opaque
   every sound: Sound {
     sounds.has(sound) == any id in 0..vocabulary.words.size { @offers(vocabulary, id, sound) }
   }

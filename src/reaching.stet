@@ -11,7 +11,11 @@ import ./words { Word }
 // A set of words that may end a line, with an entry for each word of the vocabulary.
 pub type Endings = List<Bool>
 
-pub fn any_ending(vocabulary: Vocabulary) -> Endings { List.filled(vocabulary.words.size, true) }
+pub fn any_ending(vocabulary: Vocabulary) -> Endings {
+  claim result == every_ending(vocabulary)
+
+  List.filled(vocabulary.words.size, true)
+}
 
 pub spec fn every_ending(vocabulary: Vocabulary) -> [Bool] { vocabulary.words.map(_ => true) }
 

@@ -1,23 +1,71 @@
-// Writes the lines that share a label, one after another, without stranding any.
+// Writes each label's lines, one after another, without stranding any or costing the verse a sound.
 
 part proofs/rhyming
 
 import ./chance { Fraction }
+import ./counting { no_verse_has_more, sound_at, verse_has_them_all }
 import ./drafts { Draft }
 import ./endings { is_rhyme_choice, leaves_rhymes }
 import ./filling { is_unfillable }
-import ./forms { is_group }
-import ./outlooks { Outlook, lists_later }
+import ./forms { LineForm, groups_are_apart, is_group, is_grouping }
+import ./lines { Line }
+import ./outlooks { Outlook, are_options, are_outlooks, lists_later }
 import ./plans { ends_among }
 import ./reaching { Endings, any_ending, every_ending, lists_endings }
-import ./rules { has_label, is_good_line, should_rhyme }
+import ./refusals { can_fill_each }
+import ./rules {
+  has_label, has_most_sounds, is_good_line, is_good_verse, should_rhyme, sound_count,
+}
 import ./schemes { Scheme, Sound }
 import ./sounds { sound_number, sound_of }
-import ./vocabularies { WordId }
+import ./vocabularies { Vocabulary, WordId }
 import ./words { Word }
 
+// Writes the groups in order.
+pub fn write_verse(
+  vocabulary: Vocabulary,
+  form: [LineForm],
+  groups: [List<Size>],
+  outlooks: [Outlook?],
+  draw: fn() -> Fraction,
+) -> List<Line> {
+  proved require is_grouping(form, groups), are_outlooks(vocabulary, form, groups, outlooks)
+  proved require can_fill_each(vocabulary, form)
+  claim is_good_verse(vocabulary, form, result) and has_most_sounds(vocabulary, form, result)
+
+  var scheme = Scheme(outlooks.map(outlook => outlook?.sounds(vocabulary) else []))
+  spec most = scheme.holders.size
+  proof no_verse_has_more(vocabulary, form, groups, outlooks, scheme.options, most)
+
+  var draft = Draft(vocabulary, form)
+  for done, group in groups {
+    invariant every index, slot in draft.lines {
+      (slot is not none) == any earlier in 0..done { groups[earlier].has(index) }
+    }
+
+    // The labels that have chosen are left with just their own sounds, and none has been lost.
+    invariant are_options(vocabulary, outlooks, scheme.options, done)
+    invariant has_chosen(draft, groups, scheme.options, done) and scheme.holders.size == most
+
+    proof groups_are_apart(form, groups, done)
+    spec before = draft
+    spec options = scheme.options
+    if outlooks[done] is some(outlook) {
+      write_label(edit draft, edit scheme, done, outlook, draw)
+    } else {
+      write_unlabeled(edit draft, group[0], draw)
+    }
+
+    proof choices_stand(before, draft, groups, options, done)
+  }
+
+  verse = draft.finish()
+  proof verse_has_the_held_sounds(draft, groups, scheme, verse)
+  verse
+}
+
 // Writes a label's lines, with a sound that leaves the verse as many as it can have.
-pub fn write_label(
+fn write_label(
   edit draft: Draft,
   edit scheme: Scheme,
   label: Size,
@@ -54,7 +102,7 @@ pub fn write_label(
   scheme.end_turn(turn, sound_of(draft.vocabulary, outlook.group[0], line.last_word()))
 }
 
-pub fn write_unlabeled(edit draft: Draft, index: Size, draw: fn() -> Fraction) {
+fn write_unlabeled(edit draft: Draft, index: Size, draw: fn() -> Fraction) {
   proved require index < draft.form.size, draft.form[index].rhyme is none
   proved require not is_unfillable(draft.vocabulary, draft.form[index])
   claim has_written(old draft, draft, [index])
@@ -68,20 +116,6 @@ pub fn write_unlabeled(edit draft: Draft, index: Size, draw: fn() -> Fraction) {
   }
 
   write_line(edit draft, index, endings, [], draw)
-}
-
-// The line has a label, and has been written with this sound.
-pub spec fn has_sound(draft: Draft, index: Size, sound: Sound) -> Bool {
-  has_label(draft.form, index)
-    and draft.lines[index] is some(line)
-    and sound == sound_number(draft.vocabulary, index, line.words.last()?.rhyme_key)
-}
-
-// The group's lines are written, and the others are as they were.
-pub spec fn has_written(before: Draft, after: Draft, group: [Size]) -> Bool {
-  after.lines.size == before.lines.size and every index, slot in after.lines {
-    if group.has(index) { slot is not none } else { slot == before.lines[index] }
-  }
 }
 
 // Writes every line of the group. The first has one of the `first` endings, which sets the rhyme.

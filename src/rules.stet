@@ -26,6 +26,7 @@ pub spec fn has_most_sounds(vocabulary: Vocabulary, form: [LineForm], verse: [Li
 }
 
 pub spec fn sound_count(form: [LineForm], verse: [Line]) -> Int {
+  opaque
   range_list(0, form.size).count(index => adds_a_sound(form, verse, index))
 }
 

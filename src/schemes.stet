@@ -28,6 +28,7 @@ pub spec data Pairing { labels: List<Int>, sounds: List<Sound> }
 
 // However the labels choose, they have at most `count` different sounds.
 pub spec fn has_at_most(options: [List<Sound>], count: Int) -> Bool {
+  opaque
   every pairing: Pairing {
     if is_pairing(options, pairing) { pairing.labels.size <= count }
   }

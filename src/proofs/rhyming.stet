@@ -1,4 +1,5 @@
-// Why a group that can rhyme at the start still can after each line.
+// Why a group that can rhyme at the start still can after each line, and why the finished verse has
+// the scheme's sounds.
 
 part of rhyming
 
@@ -53,4 +54,60 @@ proof fn rest_can_still_rhyme(
   require every other, slot in before.lines { other == index or after.lines[other] == slot }
   require after.lines[index] is some(line) and before.would_take(index, own, later, line.words)
   claim can_finish(after, next, later)
+}
+
+// The line has a label, and has been written with this sound.
+spec fn has_sound(draft: Draft, index: Size, sound: Sound) -> Bool {
+  has_label(draft.form, index)
+    and draft.lines[index] is some(line)
+    and sound == sound_number(draft.vocabulary, index, line.words.last()?.rhyme_key)
+}
+
+// The group's lines are written, and the others are as they were.
+spec fn has_written(before: Draft, after: Draft, group: [Size]) -> Bool {
+  after.lines.size == before.lines.size and every index, slot in after.lines {
+    if group.has(index) { slot is not none } else { slot == before.lines[index] }
+  }
+}
+
+// The first `count` groups have no options but the sounds that they were written with.
+spec fn has_chosen(draft: Draft, groups: [List<Size>], options: [List<Sound>], count: Int) -> Bool {
+  count <= groups.size and count <= options.size and every label in 0..count {
+    every sound in options[label] {
+      groups[label].size > 0 and has_sound(draft, groups[label][0], sound)
+    }
+  }
+}
+
+proof fn choices_stand(
+  before: Draft,
+  after: Draft,
+  groups: [List<Size>],
+  options: [List<Sound>],
+  count: Int,
+) {
+  require identical(after.vocabulary, before.vocabulary), after.form == before.form
+  require every index, slot in before.lines { slot is none or after.lines[index] == slot }
+  require has_chosen(before, groups, options, count)
+  claim has_chosen(after, groups, options, count)
+}
+
+proof fn verse_has_the_held_sounds(
+  draft: Draft,
+  groups: [List<Size>],
+  scheme: Scheme,
+  verse: [Line],
+) {
+  require is_good_verse(draft.vocabulary, draft.form, verse),
+    every index, line in verse { draft.lines[index] == line }
+  require scheme.options.size == groups.size, has_chosen(draft, groups, scheme.options, groups.size)
+  claim scheme.holders.size <= sound_count(draft.form, verse)
+
+  // Each sound ends the first line of the label that holds it.
+  prove every sound, label in scheme.holders {
+    has_sound(draft, groups[label][0], sound)
+      and sound_at(draft.vocabulary, verse, groups[label][0]) == sound
+  }
+
+  verse_has_them_all(draft.vocabulary, draft.form, verse, scheme.holders.keys())
 }
