@@ -27,6 +27,7 @@ fn main() {
   sonnet = "ABABCDCDEFEFGG".char_list().map(label => LineForm(pentameter, "{label}"))
   verse = verses.compose(vocabulary, sonnet, () => rng.float())
   check(sonnet, verse)
+  check_sounds(verse, 7)
   report("a sonnet", edit started)
 
   check(sonnet, verses.redo(vocabulary, sonnet, verse, 5, () => rng.float()))
@@ -40,6 +41,24 @@ fn main() {
   long_verse = verses.compose(vocabulary, long_line, () => rng.float())
   check(long_line, verses.redo(vocabulary, long_line, long_verse, 0, () => rng.float()))
   report("writing and redoing 500 syllables", edit started)
+
+  // Each couplet but the last can use either of two keys, and has to leave one for the next.
+  var chain_words = List<Word>(), couplets = List<LineForm>()
+  for n in 0..1000 {
+    pattern = n.to_radix(2, 10).replace("0", "x").replace("1", "/")
+    for key in n..min(n + 2, 1000) {
+      for _ in 0..2 {
+        chain_words.push(Word("w{chain_words.size}", pattern, "k{key}"))
+      }
+    }
+
+    couplets.grow_by(2, LineForm(pattern, "{n}"))
+  }
+
+  chain = verses.compose(Vocabulary(chain_words, []), couplets, () => rng.float())
+  check(couplets, chain)
+  check_sounds(chain, 1000)
+  report("1,000 couplets with just enough keys", edit started)
 }
 
 // Small numbers are the likeliest, as a few words and rhymes are in real text.
@@ -60,6 +79,11 @@ fn check(form: [LineForm], verse: [Line]) {
       }
     }
   }
+}
+
+fn check_sounds(verse: [Line], count: Int) {
+  keys = Set.of(verse.map(line => line.words[line.words.size - 1].rhyme_key))
+  if keys.size != count { panic("two labels share a key") }
 }
 
 fn report(job: Str, edit started: MonotonicTime) {
