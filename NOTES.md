@@ -2,16 +2,18 @@
 
 ## Open questions about the spec
 - Should a blank label also mean no label when it's put straight into the field, as in `LineForm { meter, rhyme: "" }`? Taken as no: only `LineForm(pattern, rhyme)` reads it that way. The alternative is for `compose` and `redo` to ignore it too.
+- Do zero-width characters count as white space at a word's ends? Taken as yes, as they do for a blank word, so a file's byte order mark is caught. That also refuses a word that ends in a joiner, as some older Malayalam spellings do.
+- Should a rhyme key with a stray space, such as "ight ", be refused as a word is? Taken as no: it's another key than "ight", so those words don't rhyme, and count as two sounds.
 
 ## Rules that must always hold
 1. Every line has exactly the syllables and stresses that I asked for.
 2. Every word is one of mine, and follows the word before it by one of my links.
 3. My fixed words stand where I put them.
 4. Lines that should rhyme end in different words with the same rhyme key.
-5. If a verse can be written, I get one, whatever the random numbers are. Keeping rhymes apart never costs me a verse.
+5. If a verse can be written, I get one, whatever the random numbers are.
 6. If it can't, I'm told which line is at fault, and get nothing fudged.
 7. Redoing a line changes how that line reads, changes no other, and all of the above still holds.
-8. If a verse can be composed with a different rhyme for each label, I get such a verse, whatever the random numbers are. If it can't, I get as many different rhymes as there can be.
+8. If a verse can be composed with a different rhyme for each label, I get such a verse, whatever the random numbers are. If it can't, I get as many different rhymes as there can be. Keeping rhymes apart never costs me a verse.
 
 ## Other rules
 - Rhyme keys and labels are compared exactly, as words are.

@@ -1,7 +1,7 @@
 # verses
 A Stet package that grows lines that scan and rhyme, for songwriting aids, word games and placeholder lyrics. You give it words, weighted links that say which may follow which, a form and random numbers. It works backward to find which choices can still complete each line, so it never has to retry, and it names a line that can't be filled.
 
-Add it to your program with `stet add DIR lyrics/verses`, where DIR is this folder. Your first `stet prove` or `stet release` proves part of the package again for your `draw`, which takes about 20 seconds.
+Add it to your program with `stet add DIR lyrics/verses`, where DIR is this folder. Your first `stet prove` or `stet release` proves part of the package again for your `draw`, which takes about 30 seconds.
 
 ```stet
 import lyrics/verses { FixedWord, LineForm, Link, Vocabulary, Word }
@@ -79,9 +79,11 @@ Either call may fail with a `LineError { index, reason }`, which prints as a sen
 | `:bad_kept_line` | was to be kept by `redo`, but doesn't fit the form or the vocabulary |
 | `:no_such_line` | is missing from the form or the verse that `redo` was given |
 
-A line's time grows with its syllables times the number of words and links. With 130,000 words and 2 million links, a sonnet took about 1.5 seconds, and redoing a line under 0.1. A link counts once for each pair of its words' pronunciations. Very large forms cost more than that:
+A line's time grows with its syllables times the number of words and links. With 130,000 words and 2 million links, a sonnet took about 2 seconds, and redoing a line about 0.1. A line with a label takes about twice as long as one without. A link counts once for each pair of its words' pronunciations. Very large forms cost more than that:
 - Lines on one rhyme take time with the cube of their number, or worse. With just enough words for them, 100 took 0.01 seconds, 400 took 0.8 and 800 took 9.
-- Lines with labels take time with the square of their number, and redoing a line can with the square of its length. 10,000 couplets took 1.6 seconds, and redoing 8,000 syllables took 0.5.
+- Lines with labels take time with the square of their number, and redoing a line can with the square of its length. 10,000 couplets took 3 seconds, and redoing 8,000 syllables took 0.5.
+- Labels that compete for keys can take time with the cube of their number. Where each couplet had to leave a key for the next, 1,000 took 3 seconds and 3,000 took 80.
+- Memory grows with the labels times the keys that each can use. 4,000 couplets with 4,000 keys took 190 MB.
 
 ## What's proved
 For every vocabulary, form and sequence of random numbers (src/rules.stet and src/refusals.stet have the definitions):
@@ -89,22 +91,24 @@ For every vocabulary, form and sequence of random numbers (src/rules.stet and sr
 - It has only your words, every neighboring pair is one of your links, and it starts and ends with words that may.
 - Lines with the same label end in different words with the same rhyme key.
 - `compose` returns a verse whenever there is one. So no line is stranded, and none takes an ending that a later one needs.
-- If there's none, it names the first line that can't be filled, with a reason that's true. It only says `:no_rhyme` if every line can be filled, and then names the first line of some label that can't rhyme with those before it, or has no ending with a key.
+- No verse of that form has more rhyme sounds than the one that `compose` returns. If some verse has no key that two labels share, then this one has none either.
+- If there's no verse, it names the first line that can't be filled, with a reason that's true. It only says `:no_rhyme` if every line can be filled, and then names the first line of some label that can't rhyme with those before it, or has no ending with a key.
 - `redo` returns a line whose text differs whenever one fits, and keeps all the other lines. That covers a form that you've changed and lines that you've edited.
 - When `redo` refuses, the line and the reason are right. A kept line that it names is the first one at fault.
 - Neither call panics or runs forever. A function of yours can `claim never panics` and `claim terminates` of them. A file with `must terminate` or `must only panic explicitly` can call them, but one with `must not panic` can't.
 - `Vocabulary` keeps your links, and one copy of each of your words, as they are. It refuses them just when a word or key is blank, a word has no syllables or has stray white space, or a link has an unknown word or a weight that isn't finite and above 0.
-- The labels are put in order with those that have fixed words first, and then those with more lines. What that does to their keys is only tested.
+- The labels are put in order with those that have fixed words first, and then those with more lines. What that order does to their keys is only tested.
 
 The proofs start from `Word`s, `Link`s and `LineForm`s, and stop at a line's `words`, apart from comparing its text in `redo`. They take it that `draw` returns a number in its range each time (proved.stet stands in for it with a port that may give any such numbers, without end), that memory doesn't run out, and that Stet's own library does what it says.
 
 ## What's only tested
 - A label avoids the keys of the labels that chose before it, if it can, and a redone line with a label avoids all other labels' keys, if it can. Ties in that order, and which label is blamed if several can't rhyme, go as NOTES.md says.
+- Within that, a label can get any key that leaves the verse its most sounds.
 - Choices follow the weights, `compose` draws one number for each word, and the same numbers give the same verse.
 - Reading patterns and blank labels, printing lines, marks and errors, and which error `Vocabulary` gives. That these and `Vocabulary` don't panic is only tested too.
-- That another program can add the package and be released, with the example above or with `must terminate`.
+- That another program can add the package and be released, with the example above or with `must terminate`. That it can claim that its calls never panic is tested by slow/importer_claims.sh, which has to be run by hand.
 - Time, by a script with a dictionary-sized vocabulary that prints its times but sets no limit. Nothing measures memory.
 
-Key avoidance and the odds of a line's first two words are compared with a model that tries everything, in tests/. So are `compose` and `redo` as a whole, on 12,000 small vocabularies and forms, and `redo` again after edits to the form, the verse and the links.
+The sounds that labels get, key avoidance and the odds of a line's first two words are compared with a model that tries everything, in tests/. So are `compose` and `redo` as a whole, on 12,000 small vocabularies and forms, and `redo` again after edits to the form, the verse and the links.
 
 That `draw`'s number is in range is checked at run time.
