@@ -131,10 +131,11 @@ proof fn counted_line_is_first(
   require form.size <= Size.max_items()
   claim 0 <= group_of(groups, index) < groups.size and groups[group_of(groups, index)][0] == index
 
-  // A line that rhymes with an earlier one has its key.
   prove 0 <= group_of(groups, index) < groups.size and groups[group_of(groups, index)].has(index)
 
   first = groups[group_of(groups, index)][0]
+
+  // A line that rhymes with an earlier one has its key, and so wouldn't count.
   prove first == index or (first < index and should_rhyme(form, index, first))
 }
 
