@@ -1,9 +1,7 @@
 # Notes
 
 ## Open questions about the spec
-- Should a blank label also mean no label when it's put straight into the field, as in `LineForm { meter, rhyme: "" }`? Taken as no: only `LineForm(pattern, rhyme)` reads it that way. The alternative is for `compose` and `redo` to ignore it too.
-- Do zero-width characters count as white space at a word's ends? Taken as yes, as they do for a blank word, so a file's byte order mark is caught. That also refuses a word that ends in a joiner, as some older Malayalam spellings do.
-- Should a rhyme key with a stray space, such as "ight ", be refused as a word is? Taken as no: it's another key than "ight", so those words don't rhyme, and count as two sounds.
+- Should a typed line be told when its form is at fault, by having no syllables or a fixed word that's unknown or past its end? Taken as no: it only gets the three reasons for typed lines, so it doesn't scan, or it breaks a rule.
 
 ## Rules that must always hold
 1. Every line has exactly the syllables and stresses that I asked for.
@@ -14,14 +12,18 @@
 6. If it can't, I'm told which line is at fault, and get nothing fudged.
 7. Redoing a line changes how that line reads, changes no other, and all of the above still holds.
 8. If a verse can be composed with a different rhyme for each label, I get such a verse, whatever the random numbers are. If it can't, I get as many different rhymes as there can be. Keeping rhymes apart never costs me a verse.
+9. A finished verse obeys rules 1 to 4. My kept lines are untouched, my typed lines read as typed, and each replaced line reads differently.
+10. If any verse meets my wishes, I get one, with as many different rhymes as they allow, whatever the random numbers are. Otherwise I'm told which line is at fault, with a true reason.
 
 ## Other rules
 - Rhyme keys and labels are compared exactly, as words are.
 - White space means every Unicode space and line break, tabs, and the zero-width characters U+200B to U+200D, U+2060 and U+FEFF. A text is blank if it has nothing else.
+- Only `LineForm(pattern, rhyme)` takes a blank label as none. One that's put straight into the field, as in `LineForm { meter, rhyme: "" }`, is a label.
 - Two pronunciations of one spelling never rhyme with each other.
 - A word's text may have spaces in it, and still counts as one word. But a line isn't new just because the same text is divided into other words.
 - A vocabulary is refused for a blank word or rhyme key, a word with no syllables, a link with an unknown word, or a weight that isn't finite and above 0.
 - It's also refused for a word that begins or ends with white space, or has a tab, a carriage return or a line feed anywhere. The message shows all white space but a plain space as an escape, such as `\r`. A word with one of the faults above gets that error instead.
+- A rhyme key is refused for stray white space by the same rule, and shown in the same way. Its word's other faults come first. Of several words at fault, the first is named.
 - A link that's listed twice has the sum of its weights.
 - Each word that can start a line is equally likely to. Having more pronunciations makes no word likelier, there or after a link.
 - A fixed word has to scan and be linked like any other.
@@ -32,4 +34,9 @@
 - If several lines can't be filled, the first is named. Rhymes are only blamed if every line can be filled, and then the named line is the first of its label that can't rhyme with those before it, or that has no ending with a key. If several labels can't rhyme, the one that chooses first is blamed.
 - `redo` names a missing line first, then the first kept line that doesn't fit or doesn't rhyme with the kept lines before it, and only then the line to redo.
 - `redo` refuses a line that would read as it does now, even if it's said another way. Passing a line with no words in its place gets it.
+- `finish` names a missing line first, then the first line whose wish can't be met even without rhyming, and only then one that can't rhyme. That one is chosen as in composing, among the lines that the wishes allow, and may be kept or typed.
+- A kept or typed line counts as a fixed word for the order in which labels choose. Its key counts as taken once its label has chosen. Blank typed text is an open line in every way.
+- Typed text is only trimmed at its ends. Its words are matched exactly, with one plain space between them. A message that quotes it shows other white space as an escape.
+- A typed line draws one number for each word, even if it has only one reading. A kept line draws none.
+- A replaced line isn't new just because it's said or divided another way. It may come out as another line's old text.
 - A form with no lines gives a verse with no lines.
