@@ -34,6 +34,7 @@ pub type VocabularyError =
   | no_syllables(Word)
   | blank_rhyme_key(Word)
   | stray_space(Word)
+  | stray_space_in_key(Word)
   | unknown_word(Text)
   | bad_weight(Link)
 
@@ -44,6 +45,10 @@ VocabularyError is Shown {
       :no_syllables(word) => "\"{word.text}\" has no syllables"
       :blank_rhyme_key(word) => "\"{word.text}\" has a blank rhyme key"
       :stray_space(word) => "\"{with_spaces_shown(word.text)}\" has stray white space"
+      :stray_space_in_key(word) => {
+        key = with_spaces_shown(word.rhyme_key else "")
+        "\"{word.text}\" has stray white space in its rhyme key \"{key}\""
+      }
       :unknown_word(text) => "\"{text}\" is in a link, but isn't among the words"
       :bad_weight(link) => "the link \"{link.from} {link.to}\" needs a finite weight above 0"
     }
@@ -69,6 +74,7 @@ pub fn Vocabulary.new(words: [Word], links: [Link]) -> Vocabulary fails Vocabula
     // Otherwise all the words whose keys were left blank would rhyme with each other.
     if word.rhyme_key is some(key) and key.is_blank() { fail :blank_rhyme_key(word) }
     if has_stray_space(word.text) { fail :stray_space(word) }
+    if word.rhyme_key is some(key) and has_stray_space(key) { fail :stray_space_in_key(word) }
   }
 
   distinct = Set.of(words).keys()
@@ -206,7 +212,7 @@ spec fn is_usable(word: Word) -> Bool {
   not word.text.is_blank()
     and prints_cleanly(word.text)
     and word.stresses.size > 0
-    and not (word.rhyme_key is some(key) and key.is_blank())
+    and if word.rhyme_key is some(key) { not key.is_blank() and prints_cleanly(key) }
 }
 
 // The link is between two of the words, and has a weight that it can be chosen by.

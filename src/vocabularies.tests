@@ -80,3 +80,27 @@ test "a word of white space alone is still called blank" {
     expect Vocabulary([Word(pieces.join(""), "/")], []) fails :blank_text(_)
   }
 }
+
+test "a rhyme key with stray white space is refused, and shown beside its word" {
+  (key, shown) = each(
+    ("ight ", `"ight "`),
+    (" ight", `" ight"`),
+    ("ight\r", `"ight\r"`),
+    ("AY1\tT", `"AY1\tT"`),
+    ("\u{feff}ight", `"\u{feff}ight"`),
+  )
+  light = Word("light", "/", key)
+  expect Vocabulary([light], []) fails :stray_space_in_key(_)
+  expect complaint([light]) == "\"light\" has stray white space in its rhyme key {shown}"
+}
+
+test "a rhyme key may have a space inside" {
+  expect complaint([Word("light", "/", "AY1 T")]) == "none"
+}
+
+test "a word's other faults come before its key's stray space" {
+  expect Vocabulary([Word("light", "/", " ")], []) fails :blank_rhyme_key(_)
+  expect Vocabulary([Word(" ", "/", "ight ")], []) fails :blank_text(_)
+  expect Vocabulary([Word("light", "", "ight ")], []) fails :no_syllables(_)
+  expect Vocabulary([Word("light ", "/", "ight ")], []) fails :stray_space(_)
+}
