@@ -6,6 +6,7 @@ import ./src/refusals { cannot_be_redone, has_no_verse, is_right_redo_refusal, i
 import ./src/rules {
   can_keep_labels_apart, has_most_sounds, is_good_verse, is_redone, keeps_labels_apart,
 }
+import ./src/wishing { all_open }
 import ./verses { Fraction, Line, LineError, LineForm, Vocabulary, compose, redo }
 
 // The proofs know nothing of its answers but their range. A list of numbers wouldn't do, since a
@@ -16,15 +17,18 @@ pub port Numbers {
 
 pub fn compose_with(vocabulary: Vocabulary, form: [LineForm]) -> List<Line> fails LineError {
   claim if succeeds { is_good_verse(vocabulary, form, result) }
-  claim if succeeds { has_most_sounds(vocabulary, form, result) }
-  claim if can_keep_labels_apart(vocabulary, form) { succeeds and keeps_labels_apart(form, result) }
-  claim if fails LineError(error) { is_right_refusal(vocabulary, form, error) }
-  claim fails == has_no_verse(vocabulary, form)
+  claim if succeeds { has_most_sounds(vocabulary, form, all_open(form), result) }
+  claim if can_keep_labels_apart(vocabulary, form, all_open(form)) {
+    succeeds and keeps_labels_apart(form, result)
+  }
+
+  claim if fails LineError(error) { is_right_refusal(vocabulary, form, all_open(form), error) }
+  claim fails == has_no_verse(vocabulary, form, all_open(form))
   claim never panics
   claim terminates
 
   verse = compose(vocabulary, form, () => Numbers.next())
-  proof most_sounds_keep_labels_apart(vocabulary, form, verse)
+  proof most_sounds_keep_labels_apart(vocabulary, form, all_open(form), verse)
   verse
 }
 

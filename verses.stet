@@ -7,6 +7,7 @@ import ./src/drafts { Draft }
 import ./src/endings { is_rhyme_choice }
 import ./src/filling { find_obstacle }
 import ./src/forms { rhyme_groups }
+import ./src/granting { find_wish_obstacle }
 import ./src/lines
 import ./src/outlooks { Outlook, are_outlooks, look_ahead }
 import ./src/reaching { any_ending }
@@ -15,8 +16,9 @@ import ./src/refusals {
   is_right_refusal,
 }
 import ./src/rhyming { write_verse }
-import ./src/rules { has_most_sounds, is_good_verse, is_redone }
+import ./src/rules { has_most_sounds, is_good_verse, is_redone, is_wished_verse }
 import ./src/vocabularies
+import ./src/wishing { all_open }
 import ./src/words
 
 pub type Stress = words.Stress
@@ -30,6 +32,7 @@ pub type Place = forms.Place
 pub type FixedWord = forms.FixedWord
 pub type LineForm = forms.LineForm
 pub type Line = lines.Line
+pub type Wish = wishing.Wish
 pub type Fraction = chance.Fraction
 pub type LineError = filling.LineError
 pub type Reason = filling.Reason
@@ -39,25 +42,47 @@ pub type Reason = filling.Reason
 pub fn compose(vocabulary: Vocabulary, form: [LineForm], draw: fn() -> Fraction) -> List<Line>
     fails LineError {
   claim if succeeds { is_good_verse(vocabulary, form, result) }
-  claim if succeeds { has_most_sounds(vocabulary, form, result) }
-  claim if fails LineError(error) { is_right_refusal(vocabulary, form, error) }
-  claim fails == has_no_verse(vocabulary, form)
+  claim if succeeds { has_most_sounds(vocabulary, form, all_open(form), result) }
+  claim if fails LineError(error) { is_right_refusal(vocabulary, form, all_open(form), error) }
+  claim fails == has_no_verse(vocabulary, form, all_open(form))
+
+  finish(vocabulary, form, form.map(_ => Wish.open), draw)
+}
+
+// Writes a verse that meets a wish for each line of the form, with as many different rhymes as the
+// wishes allow. `draw` is called once for each word that isn't in a kept line.
+pub fn finish(
+  vocabulary: Vocabulary,
+  form: [LineForm],
+  wishes: [Wish],
+  draw: fn() -> Fraction,
+) -> List<Line> fails LineError {
+  claim if succeeds { is_wished_verse(vocabulary, form, wishes, result) }
+  claim if succeeds { has_most_sounds(vocabulary, form, wishes, result) }
+  claim if fails LineError(error) { is_right_refusal(vocabulary, form, wishes, error) }
+  claim fails == has_no_verse(vocabulary, form, wishes)
+
+  if wishes.size != form.size {
+    fail LineError { index: min(wishes.size, form.size), reason: :no_such_line }
+  }
 
   for index, line_form in form {
-    invariant can_fill_each(vocabulary, form[..index])
+    invariant can_fill_each(vocabulary, form[..index], wishes)
 
-    if find_obstacle(vocabulary, line_form) is some(reason) { fail LineError { index, reason } }
+    if find_wish_obstacle(vocabulary, line_form, wishes[index]) is some(reason) {
+      fail LineError { index, reason }
+    }
   }
 
-  groups = rhyme_groups(form)
+  groups = rhyme_groups(form, wishes)
   var outlooks = List<Outlook?>()
   for done, group in groups {
-    invariant are_outlooks(vocabulary, form, groups[..done], outlooks)
+    invariant are_outlooks(vocabulary, form, wishes, groups[..done], outlooks)
 
-    outlooks.push(look_ahead(vocabulary, form, group))
+    outlooks.push(look_ahead(vocabulary, form, wishes, group))
   }
 
-  write_verse(vocabulary, form, groups, outlooks, draw)
+  write_verse(vocabulary, form, wishes, groups, outlooks, draw)
 }
 
 // Returns the verse with a line at `index` that reads differently. The lines that are kept have to

@@ -1,7 +1,7 @@
 import random
 import sim
 import tasks
-import ./src/samples { link_of, vocabulary_of, word_of }
+import ./src/samples { form_of, link_of, vocabulary_of, word_of }
 
 fn composed(vocabulary: Vocabulary, form: [LineForm], seed: Int = 0) -> List<Line> {
   var rng = random.new(seed)
@@ -114,14 +114,6 @@ test "two words can't be fixed at one place" {
 fn refusal(vocabulary: Vocabulary, form: [LineForm]) -> LineError? {
   _ = composed(vocabulary, form) catch error { return error }
   none
-}
-
-// Reads lines such as "x/:A x/ //:A".
-fn form_of(lines: Str) -> List<LineForm> {
-  lines.words().map(line => {
-    (pattern, rhyme) = line.cut(':')
-    LineForm(pattern, rhyme)
-  })
 }
 
 test "rhyming lines end in different words with one key" (seed: Int) {

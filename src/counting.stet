@@ -7,12 +7,13 @@ import ./lines { Line }
 import ./outlooks { Outlook, are_options, are_outlooks, id_of }
 import ./reaching { every_ending }
 import ./rules {
-  adds_a_sound, can_keep_labels_apart, has_label, has_most_sounds, is_good_verse,
+  adds_a_sound, can_keep_labels_apart, has_label, has_most_sounds, is_good_verse, is_wished_verse,
   keeps_labels_apart, key_of, should_rhyme, sound_count,
 }
 import ./schemes { Pairing, Sound, has_at_most, is_pairing }
 import ./sounds { sound_number }
 import ./vocabularies { Vocabulary }
+import ./wishing { Wish }
 
 pub spec fn sound_at(vocabulary: Vocabulary, verse: [Line], index: Int) -> Int {
   sound_number(vocabulary, index, key_of(verse, index))
@@ -22,6 +23,7 @@ pub spec fn sound_at(vocabulary: Vocabulary, verse: [Line], index: Int) -> Int {
 pub proof fn no_verse_has_more(
   vocabulary: Vocabulary,
   form: [LineForm],
+  wishes: [Wish],
   groups: [List<Size>],
   outlooks: [Outlook?],
   options: [List<Sound>],
@@ -29,10 +31,10 @@ pub proof fn no_verse_has_more(
 ) {
   require is_grouping(form, groups)
   require form.size <= Size.max_items(), has_at_most(options, count)
-  require are_outlooks(vocabulary, form, groups, outlooks),
+  require are_outlooks(vocabulary, form, wishes, groups, outlooks),
     are_options(vocabulary, outlooks, options, 0)
   claim every verse: [Line] {
-    if is_good_verse(vocabulary, form, verse) { sound_count(form, verse) <= count }
+    if is_wished_verse(vocabulary, form, wishes, verse) { sound_count(form, verse) <= count }
   } by {
     prove every label, slot in outlooks {
       if slot is some(outlook) {
@@ -40,7 +42,7 @@ pub proof fn no_verse_has_more(
       }
     } by {
       if slot is some(own) {
-        outlook_has_the_sound(vocabulary, form, verse, own, options[label])
+        outlook_has_the_sound(vocabulary, form, wishes, verse, own, options[label])
       }
     }
 
@@ -51,11 +53,13 @@ pub proof fn no_verse_has_more(
 proof fn outlook_has_the_sound(
   vocabulary: Vocabulary,
   form: [LineForm],
+  wishes: [Wish],
   verse: [Line],
   outlook: Outlook,
   sounds: [Sound],
 ) {
-  require is_good_verse(vocabulary, form, verse), outlook.is_right(vocabulary, form)
+  require is_wished_verse(vocabulary, form, wishes, verse),
+    outlook.is_right(vocabulary, form, wishes)
   require outlook.lists_sounds(vocabulary, sounds)
   claim sounds.has(sound_at(vocabulary, verse, outlook.group[0]))
 
@@ -213,13 +217,14 @@ proof fn sounds_are_keys(vocabulary: Vocabulary, form: [LineForm], verse: [Line]
 pub proof fn most_sounds_keep_labels_apart(
   vocabulary: Vocabulary,
   form: [LineForm],
+  wishes: [Wish],
   verse: [Line],
 ) {
-  require is_good_verse(vocabulary, form, verse), has_most_sounds(vocabulary, form, verse)
-  claim if can_keep_labels_apart(vocabulary, form) { keeps_labels_apart(form, verse) }
+  require is_good_verse(vocabulary, form, verse), has_most_sounds(vocabulary, form, wishes, verse)
+  claim if can_keep_labels_apart(vocabulary, form, wishes) { keeps_labels_apart(form, verse) }
 
   prove every other: [Line] {
-    if is_good_verse(vocabulary, form, other) and keeps_labels_apart(form, other) {
+    if is_wished_verse(vocabulary, form, wishes, other) and keeps_labels_apart(form, other) {
       keeps_labels_apart(form, verse)
     }
   } by {

@@ -16,7 +16,7 @@ pub type Reason =
   | fixed_word_past_end(Text)
   | no_words_fit
   | no_rhyme
-  // Only redoing a line fails in these ways.
+  // Only redoing a line and finishing a verse fail in these ways.
   | no_such_line
   | bad_kept_line
   | no_other_line

@@ -1,6 +1,7 @@
 // What the caller asks of each line. A verse's form is a list of these.
 
 import ./fitting { fits_at }
+import ./wishing { Wish }
 import ./words { Stress, UnknownMark, Word }
 
 // What a meter asks of one syllable.
@@ -37,11 +38,12 @@ pub fn LineForm.new(pattern: Str, rhyme: Str? = none, take fixed: List<FixedWord
 
 // Returns the indexes of the lines, with those that share a label together. Groups with fixed words
 // come first, and then larger ones, so that others don't take the few rhyme keys that they can use.
-pub fn rhyme_groups(form: [LineForm]) -> List<List<Size>> {
+pub fn rhyme_groups(form: [LineForm], wishes: [Wish]) -> List<List<Size>> {
+  proved require wishes.size == form.size
   claim is_grouping(form, result)
   claim every i, first in result {
     every j, second in result {
-      if i < j { not chooses_before(form, second, first) }
+      if i < j { not chooses_before(form, wishes, second, first) }
     }
   }
 
@@ -73,7 +75,11 @@ pub fn rhyme_groups(form: [LineForm]) -> List<List<Size>> {
 
   groups.append(by_label.values())
   prove is_grouping(form, groups)
-  groups.sort_by(group => (group.all(index => form[index].fixed.is_empty()), -group.size))
+  groups.sort_by(group => {
+    is_free = group.all(index => form[index].fixed.is_empty() and not wishes[index].fixes_words())
+    (is_free, -group.size)
+  })
+
   groups
 }
 
@@ -116,16 +122,19 @@ pub proof fn groups_are_apart(form: [LineForm], groups: [List<Size>], at: Int) {
   }
 }
 
-spec fn chooses_before(form: [LineForm], group: [Size], other: [Size]) -> Bool {
-  if has_fixed_word(form, group) == has_fixed_word(form, other) {
+spec fn chooses_before(form: [LineForm], wishes: [Wish], group: [Size], other: [Size]) -> Bool {
+  if has_fixed_word(form, wishes, group) == has_fixed_word(form, wishes, other) {
     group.size > other.size
   } else {
-    has_fixed_word(form, group)
+    has_fixed_word(form, wishes, group)
   }
 }
 
-spec fn has_fixed_word(form: [LineForm], group: [Size]) -> Bool {
-  any index in group { form.get(index) is some(line) and line.fixed.size > 0 }
+// A kept line counts as a fixed word.
+spec fn has_fixed_word(form: [LineForm], wishes: [Wish], group: [Size]) -> Bool {
+  any index in group {
+    (form.get(index) is some(line) and line.fixed.size > 0) or wishes.get(index) is some(:keep(_))
+  }
 }
 
 // Whether a word may begin at syllable `at`, whatever its neighbors are.

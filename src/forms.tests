@@ -22,5 +22,5 @@ test "a word is admitted where its stresses match, and there's room for it" {
 test "labels with fixed words go first, then those with more lines, then earlier ones" {
   var form = "ABCBDCCAE".char_list().map(label => LineForm("/", "{label}"))
   form[8].fixed.push(FixedWord { text: "sea", place: :last })
-  expect rhyme_groups(form) == [[8], [2, 5, 6], [0, 7], [1, 3], [4]]
+  expect rhyme_groups(form, form.map(_ => Wish.open)) == [[8], [2, 5, 6], [0, 7], [1, 3], [4]]
 }

@@ -5,16 +5,18 @@ part proofs/outlooks
 import ./endings {
   find_unrhymable, has_rhyme_choice, is_rhyme_choice, leaves_rhymes, spare_endings,
 }
-import ./filling { LineError, is_unfillable }
+import ./filling { LineError }
 import ./forms { LineForm, is_group, lists_label }
-import ./reaching { Endings, any_ending, every_ending, lists_endings, reachable_endings }
+import ./granting { can_grant, wished_endings }
+import ./reaching { Endings, any_ending, every_ending, lists_endings }
 import ./refusals { has_no_verse, rhymeless_line_stops_the_verse }
 import ./rules {
-  can_end_in, can_rhyme_before, has_label, is_good_line, is_rhymeless, rhyme_by_label, should_rhyme,
+  can_end_in, can_rhyme_before, has_label, is_rhymeless, rhyme_by_label, should_rhyme,
 }
 import ./schemes { Sound }
 import ./sounds { sound_number, sound_of }
 import ./vocabularies { Vocabulary, WordId }
+import ./wishing { Wish }
 import ./words { Word }
 
 // The lines that share a label.
@@ -28,12 +30,13 @@ pub data Outlook {
 pub spec fn are_outlooks(
   vocabulary: Vocabulary,
   form: [LineForm],
+  wishes: [Wish],
   groups: [List<Size>],
   outlooks: [Outlook?],
 ) -> Bool {
   outlooks.size == groups.size and every label, group in groups {
     if outlooks[label] is some(outlook) {
-      outlook.group == group and outlook.is_right(vocabulary, form)
+      outlook.group == group and outlook.is_right(vocabulary, form, wishes)
     } else {
       group.size > 0 and not has_label(form, group[0])
     }
@@ -56,16 +59,22 @@ pub spec fn are_options(
   }
 }
 
-pub spec fn Outlook.is_right(self, vocabulary: Vocabulary, form: [LineForm]) -> Bool {
+pub spec fn Outlook.is_right(
+  self,
+  vocabulary: Vocabulary,
+  form: [LineForm],
+  wishes: [Wish],
+) -> Bool {
   opaque
   is_group(form, @group)
+    and wishes.size == form.size
     and has_label(form, @group[0])
-    and lists_later(vocabulary, form, @group, @later)
+    and lists_later(vocabulary, form, wishes, @group, @later)
     and @first.size == vocabulary.words.size
     and @first.has(true)
     and every id, word in vocabulary.words {
       @first[id]
-        == (can_end_in(vocabulary, form[@group[0]], word)
+        == (can_end_in(vocabulary, form[@group[0]], wishes[@group[0]], word)
           and leaves_rhymes(vocabulary, every_ending(vocabulary), @later, id))
     }
 }
@@ -73,28 +82,34 @@ pub spec fn Outlook.is_right(self, vocabulary: Vocabulary, form: [LineForm]) -> 
 pub spec fn lists_later(
   vocabulary: Vocabulary,
   form: [LineForm],
+  wishes: [Wish],
   group: [Size],
   later: [Endings],
 ) -> Bool {
-  later.size + 1 == group.size and every member, endings in later {
-    group[member + 1] < form.size and lists_endings(vocabulary, form[group[member + 1]], endings)
+  wishes.size == form.size and later.size + 1 == group.size and every member, endings in later {
+    group[member + 1] < form.size
+      and lists_endings(vocabulary, form[group[member + 1]], wishes[group[member + 1]], endings)
   }
 }
 
 // Returns none for a line with no label, and fails if the group's lines can't rhyme.
-pub fn look_ahead(vocabulary: Vocabulary, form: [LineForm], group: [Size]) -> Outlook?
-    fails LineError {
-  proved require is_group(form, group),
-    every index in group { not is_unfillable(vocabulary, form[index]) }
+pub fn look_ahead(
+  vocabulary: Vocabulary,
+  form: [LineForm],
+  wishes: [Wish],
+  group: [Size],
+) -> Outlook? fails LineError {
+  proved require is_group(form, group), wishes.size == form.size
+  proved require every index in group { can_grant(vocabulary, form[index], wishes[index]) }
   claim if fails LineError(error) {
     error.reason is :no_rhyme
-      and is_rhymeless(vocabulary, form, error.index)
-      and has_no_verse(vocabulary, form)
+      and is_rhymeless(vocabulary, form, wishes, error.index)
+      and has_no_verse(vocabulary, form, wishes)
   }
 
   claim if succeeds {
     if result is some(outlook) {
-      outlook.group == group and outlook.is_right(vocabulary, form)
+      outlook.group == group and outlook.is_right(vocabulary, form, wishes)
     } else {
       not has_label(form, group[0])
     }
@@ -103,16 +118,16 @@ pub fn look_ahead(vocabulary: Vocabulary, form: [LineForm], group: [Size]) -> Ou
   if form[group[0]].rhyme is none { return none }
   prove every index in group { index < form.size and form[index].meter.size > 0 }
 
-  reachable = group.map(index => reachable_endings(vocabulary, form[index]))
+  reachable = group.map(index => wished_endings(vocabulary, form[index], wishes[index]))
 
   // A line with no partner needs no key.
   if group.size > 1 and find_unrhymable(vocabulary, reachable) is some(member) {
-    proof blames_the_right_line(vocabulary, form, group, reachable, member)
-    proof rhymeless_line_stops_the_verse(vocabulary, form, group[member])
+    proof blames_the_right_line(vocabulary, form, wishes, group, reachable, member)
+    proof rhymeless_line_stops_the_verse(vocabulary, form, wishes, group[member])
     fail LineError { index: group[member], reason: :no_rhyme }
   }
 
-  proof first_line_can_start_a_rhyme(vocabulary, form, group, reachable)
+  proof first_line_can_start_a_rhyme(vocabulary, form, wishes, group, reachable)
 
   spare = spare_endings(vocabulary, any_ending(vocabulary), reachable[1..])
   first = List.filled_by(spare.size, id => spare[id] and reachable[0][id])

@@ -6,6 +6,7 @@ import ./fitting { fits_at, fitting_line_keeps, good_line_fits }
 import ./forms { LineForm }
 import ./rules { can_end_in, is_good_line, is_phrase, keeps, syllables_before }
 import ./vocabularies { Step, Vocabulary, is_linked, leads_to }
+import ./wishing { Wish }
 import ./words { Word }
 
 // A set of words that may end a line, with an entry for each word of the vocabulary.
@@ -19,16 +20,22 @@ pub fn any_ending(vocabulary: Vocabulary) -> Endings {
 
 pub spec fn every_ending(vocabulary: Vocabulary) -> [Bool] { vocabulary.words.map(_ => true) }
 
-pub spec fn lists_endings(vocabulary: Vocabulary, form: LineForm, endings: [Bool]) -> Bool {
-  endings.size == vocabulary.words.size
-    and every id, word in vocabulary.words { endings[id] == can_end_in(vocabulary, form, word) }
+pub spec fn lists_endings(
+  vocabulary: Vocabulary,
+  form: LineForm,
+  wish: Wish,
+  endings: [Bool],
+) -> Bool {
+  endings.size == vocabulary.words.size and every id, word in vocabulary.words {
+    endings[id] == can_end_in(vocabulary, form, wish, word)
+  }
 }
 
 // Returns the words that some good line of this form ends in.
 pub fn reachable_endings(vocabulary: Vocabulary, form: LineForm) -> Endings {
   require form.meter.size > 0
   claim never panics
-  claim lists_endings(vocabulary, form, result)
+  claim lists_endings(vocabulary, form, :open, result)
 
   var endings = List.filled(vocabulary.words.size, false)
   var is_reached = List.filled(form.meter.size, endings)
@@ -50,7 +57,7 @@ pub fn reachable_endings(vocabulary: Vocabulary, form: LineForm) -> Endings {
   }
 
   prove every id, word in vocabulary.words {
-    endings[id] == can_end_in(vocabulary, form, word)
+    endings[id] == can_end_in(vocabulary, form, :open, word)
   } by {
     marked_ending_is_real(vocabulary, form, is_reached, endings, id)
     real_ending_is_marked(vocabulary, form, is_reached, endings, id)

@@ -3,43 +3,61 @@
 
 import ./filling { LineError, is_obstacle, is_unfillable }
 import ./forms { LineForm }
+import ./granting { can_grant, stops_wish }
 import ./lines { Line }
 import ./rules {
-  can_end_in, end_in_rhyme, is_good_line, is_good_verse, is_redone, read_alike, is_rhymeless,
+  can_end_in, end_in_rhyme, is_good_line, is_wished_verse, is_redone, read_alike, is_rhymeless,
   rhyme_by_label, should_rhyme,
 }
 import ./vocabularies { Vocabulary }
+import ./wishing { Wish }
 import ./words { Word }
 
-// The first line that can't be filled is named. Rhymes are only blamed if there's no such line.
-pub spec fn is_right_refusal(vocabulary: Vocabulary, form: [LineForm], error: LineError) -> Bool {
+// A missing line is named first, and then the first that can't be filled as it's wished. Rhymes are
+// only blamed if there's no such line.
+pub spec fn is_right_refusal(
+  vocabulary: Vocabulary,
+  form: [LineForm],
+  wishes: [Wish],
+  error: LineError,
+) -> Bool {
+  if wishes.size != form.size {
+    return error.reason is :no_such_line and error.index == min(wishes.size, form.size)
+  }
+
   if error.index >= form.size { return false }
   if error.reason is :no_rhyme {
-    can_fill_each(vocabulary, form) and is_rhymeless(vocabulary, form, error.index)
+    can_fill_each(vocabulary, form, wishes) and is_rhymeless(vocabulary, form, wishes, error.index)
   } else {
-    can_fill_each(vocabulary, form[..error.index])
-      and is_obstacle(vocabulary, form[error.index], error.reason)
+    can_fill_each(vocabulary, form[..error.index], wishes)
+      and stops_wish(vocabulary, form[error.index], wishes[error.index], error.reason)
   }
 }
 
-pub spec fn can_fill_each(vocabulary: Vocabulary, form: [LineForm]) -> Bool {
-  every line_form in form { not is_unfillable(vocabulary, line_form) }
+pub spec fn can_fill_each(vocabulary: Vocabulary, form: [LineForm], wishes: [Wish]) -> Bool {
+  form.size <= wishes.size
+    and every index, line_form in form { can_grant(vocabulary, line_form, wishes[index]) }
 }
 
-pub spec fn has_no_verse(vocabulary: Vocabulary, form: [LineForm]) -> Bool {
-  every verse: [Line] { not is_good_verse(vocabulary, form, verse) }
+pub spec fn has_no_verse(vocabulary: Vocabulary, form: [LineForm], wishes: [Wish]) -> Bool {
+  every verse: [Line] { not is_wished_verse(vocabulary, form, wishes, verse) }
 }
 
-pub proof fn rhymeless_line_stops_the_verse(vocabulary: Vocabulary, form: [LineForm], index: Size) {
-  require is_rhymeless(vocabulary, form, index)
-  claim has_no_verse(vocabulary, form)
+pub proof fn rhymeless_line_stops_the_verse(
+  vocabulary: Vocabulary,
+  form: [LineForm],
+  wishes: [Wish],
+  index: Size,
+) {
+  require is_rhymeless(vocabulary, form, wishes, index)
+  claim has_no_verse(vocabulary, form, wishes)
 
   label = form[index].rhyme else return
-  prove every verse: [Line] { not is_good_verse(vocabulary, form, verse) } by {
-    if is_good_verse(vocabulary, form, verse) {
+  prove every verse: [Line] { not is_wished_verse(vocabulary, form, wishes, verse) } by {
+    if is_wished_verse(vocabulary, form, wishes, verse) {
       endings = verse[..index + 1].map(line => line.words[line.words.size - 1])
 
-      prove rhyme_by_label(vocabulary, form, label, endings)
+      prove rhyme_by_label(vocabulary, form, wishes, label, endings)
     }
   }
 }

@@ -6,41 +6,49 @@ import ./chance { Fraction }
 import ./counting { no_verse_has_more, sound_at, verse_has_them_all }
 import ./drafts { Draft }
 import ./endings { is_rhyme_choice, leaves_rhymes }
-import ./filling { is_unfillable }
 import ./forms { LineForm, groups_are_apart, is_group, is_grouping }
+import ./granting { can_grant }
 import ./lines { Line }
 import ./outlooks { Outlook, are_options, are_outlooks, lists_later }
 import ./plans { ends_among }
 import ./reaching { Endings, any_ending, every_ending, lists_endings }
 import ./refusals { can_fill_each }
 import ./rules {
-  has_label, has_most_sounds, is_good_line, is_good_verse, should_rhyme, sound_count,
+  has_label, has_most_sounds, is_good_verse, is_wished_line, is_wished_verse, meets, should_rhyme,
+  sound_count,
 }
 import ./schemes { Scheme, Sound }
 import ./sounds { sound_number, sound_of }
 import ./vocabularies { Vocabulary, WordId }
+import ./wishing { Wish }
 import ./words { Word }
 
 // Writes the groups in order.
 pub fn write_verse(
   vocabulary: Vocabulary,
   form: [LineForm],
+  wishes: [Wish],
   groups: [List<Size>],
   outlooks: [Outlook?],
   draw: fn() -> Fraction,
 ) -> List<Line> {
-  proved require is_grouping(form, groups), are_outlooks(vocabulary, form, groups, outlooks)
-  proved require can_fill_each(vocabulary, form)
-  claim is_good_verse(vocabulary, form, result) and has_most_sounds(vocabulary, form, result)
+  proved require is_grouping(form, groups), are_outlooks(vocabulary, form, wishes, groups, outlooks)
+  proved require wishes.size == form.size, can_fill_each(vocabulary, form, wishes)
+  claim is_wished_verse(vocabulary, form, wishes, result)
+  claim has_most_sounds(vocabulary, form, wishes, result)
 
   var scheme = Scheme(outlooks.map(outlook => outlook?.sounds(vocabulary) else []))
   spec most = scheme.holders.size
-  proof no_verse_has_more(vocabulary, form, groups, outlooks, scheme.options, most)
+  proof no_verse_has_more(vocabulary, form, wishes, groups, outlooks, scheme.options, most)
 
   var draft = Draft(vocabulary, form)
   for done, group in groups {
     invariant every index, slot in draft.lines {
       (slot is not none) == any earlier in 0..done { groups[earlier].has(index) }
+    }
+
+    invariant every index, slot in draft.lines {
+      if slot is some(line) { meets(wishes[index], line.words) }
     }
 
     // The labels that have chosen are left with just their own sounds, and none has been lost.
@@ -51,9 +59,9 @@ pub fn write_verse(
     spec before = draft
     spec options = scheme.options
     if outlooks[done] is some(outlook) {
-      write_label(edit draft, edit scheme, done, outlook, draw)
+      write_label(edit draft, edit scheme, wishes, done, outlook, draw)
     } else {
-      write_unlabeled(edit draft, group[0], draw)
+      write_unlabeled(edit draft, wishes, group[0], draw)
     }
 
     proof choices_stand(before, draft, groups, options, done)
@@ -68,15 +76,16 @@ pub fn write_verse(
 fn write_label(
   edit draft: Draft,
   edit scheme: Scheme,
+  wishes: [Wish],
   label: Size,
   outlook: Outlook,
   draw: fn() -> Fraction,
 ) {
-  proved require outlook.is_right(draft.vocabulary, draft.form)
+  proved require outlook.is_right(draft.vocabulary, draft.form, wishes)
   proved require every index in outlook.group { draft.lines[index] is none }
   proved require label < scheme.options.size,
     outlook.lists_sounds(draft.vocabulary, scheme.options[label])
-  claim has_written(old draft, draft, outlook.group)
+  claim has_written(old draft, draft, wishes, outlook.group)
   claim scheme.holders.size == (old scheme).holders.size
   claim scheme.options[label] is [sound] and has_sound(draft, outlook.group[0], sound)
   claim scheme.options.size == (old scheme).options.size
@@ -90,54 +99,56 @@ fn write_label(
   prove every id in 0..first.size {
     if first[id] {
       any words: [Word] {
-        draft.would_take(outlook.group[0], first, outlook.later, words)
+        would_grant(draft, wishes, outlook.group[0], first, outlook.later, words)
       }
     }
   } by {
-    first_line_has_an_ending(draft, outlook, first, id)
+    first_line_has_an_ending(draft, wishes, outlook, first, id)
   }
 
-  write_group(edit draft, outlook.group, first, outlook.later, draw)
+  write_group(edit draft, wishes, outlook.group, first, outlook.later, draw)
   line = draft.lines[outlook.group[0]] else panic("the group has been written")
   scheme.end_turn(turn, sound_of(draft.vocabulary, outlook.group[0], line.last_word()))
 }
 
-fn write_unlabeled(edit draft: Draft, index: Size, draw: fn() -> Fraction) {
+fn write_unlabeled(edit draft: Draft, wishes: [Wish], index: Size, draw: fn() -> Fraction) {
   proved require index < draft.form.size, draft.form[index].rhyme is none
-  proved require not is_unfillable(draft.vocabulary, draft.form[index])
-  claim has_written(old draft, draft, [index])
+  proved require index < wishes.size, can_grant(draft.vocabulary, draft.form[index], wishes[index])
+  claim has_written(old draft, draft, wishes, [index])
 
   endings = any_ending(draft.vocabulary)
   prove is_rhyme_choice(draft.vocabulary, [], [])
   prove every words: [Word] {
-    if is_good_line(draft.vocabulary, draft.form[index], words) {
-      draft.would_take(index, endings, [], words)
+    if is_wished_line(draft.vocabulary, draft.form[index], wishes[index], words) {
+      would_grant(draft, wishes, index, endings, [], words)
     }
   }
 
-  write_line(edit draft, index, endings, [], draw)
+  write_line(edit draft, wishes, index, endings, [], draw)
 }
 
 // Writes every line of the group. The first has one of the `first` endings, which sets the rhyme.
 fn write_group(
   edit draft: Draft,
+  wishes: [Wish],
   group: [Size],
   first: Endings,
   later: [Endings],
   draw: fn() -> Fraction,
 ) {
   proved require is_group(draft.form, group),
-    lists_later(draft.vocabulary, draft.form, group, later)
+    lists_later(draft.vocabulary, draft.form, wishes, group, later)
   proved require first.size == draft.vocabulary.words.size
   proved require every index in group { draft.lines[index] is none }
-  proved require any words: [Word] { draft.would_take(group[0], first, later, words) }
-  claim has_written(old draft, draft, group)
+  proved require any words: [Word] { would_grant(draft, wishes, group[0], first, later, words) }
+  claim has_written(old draft, draft, wishes, group)
   claim draft.lines[group[0]] is some(line)
     and ends_among(draft.vocabulary, draft.form[group[0]], first, line.words)
 
   for member, index in group {
-    invariant has_written(old draft, draft, group[..member])
-    invariant member > 0 or any words: [Word] { draft.would_take(group[0], first, later, words) }
+    invariant has_written(old draft, draft, wishes, group[..member])
+    invariant member > 0
+      or any words: [Word] { would_grant(draft, wishes, group[0], first, later, words) }
     invariant member == 0
       or (draft.lines[group[0]] is some(line)
         and ends_among(draft.vocabulary, draft.form[group[0]], first, line.words))
@@ -150,12 +161,14 @@ fn write_group(
     own = if member == 0 { first } else { later[member - 1] }
     spec before = draft
     prove if member > 0 {
-      any words: [Word] { draft.would_take(index, own, later[member..], words) }
+      any words: [Word] {
+        would_grant(draft, wishes, index, own, later[member..], words)
+      }
     } by {
-      next_line_has_an_ending(draft, index, later[member - 1..])
+      next_line_has_an_ending(draft, wishes, index, later[member - 1..])
     }
 
-    write_line(edit draft, index, own, later[member..], draw)
+    write_line(edit draft, wishes, index, own, later[member..], draw)
     prove if member + 1 < group.size { can_finish(draft, group[member + 1], later[member..]) } by {
       rest_can_still_rhyme(before, draft, index, group[member + 1], own, later[member..])
     }
@@ -165,6 +178,7 @@ fn write_group(
 // Every caller has to prove that there's a line to write, so the panic is never reached.
 fn write_line(
   edit draft: Draft,
+  wishes: [Wish],
   index: Size,
   own: Endings,
   later: [Endings],
@@ -172,11 +186,15 @@ fn write_line(
 ) {
   proved require own.size == draft.vocabulary.words.size
   proved require every endings in later { endings.size == draft.vocabulary.words.size }
-  proved require any words: [Word] { draft.would_take(index, own, later, words) }
-  claim draft.lines[index] is some(line) and (old draft).would_take(index, own, later, line.words)
+  proved require any words: [Word] { would_grant(draft, wishes, index, own, later, words) }
+  claim draft.lines[index] is some(line)
+    and would_grant(old draft, wishes, index, own, later, line.words)
   claim every other, slot in (old draft).lines { other == index or draft.lines[other] == slot }
 
-  is_written = draft.write(index, own, later, draw)
+  is_written = match wishes[index] {
+    :open => draft.write(index, own, later, draw)
+    :keep(line) => draft.keep(index, line)
+  }
 
   // This is what rules the panic out.
   prove is_written

@@ -4,6 +4,7 @@
 import ./forms { Beat, FixedWord, LineForm }
 import ./lines { Line }
 import ./vocabularies { Vocabulary, is_linked }
+import ./wishing { Wish }
 import ./words { Stress, Word }
 
 pub spec fn is_good_verse(vocabulary: Vocabulary, form: [LineForm], verse: [Line]) -> Bool {
@@ -16,10 +17,43 @@ pub spec fn is_good_verse(vocabulary: Vocabulary, form: [LineForm], verse: [Line
     }
 }
 
-// No good verse of this form has more rhyme sounds.
-pub spec fn has_most_sounds(vocabulary: Vocabulary, form: [LineForm], verse: [Line]) -> Bool {
+// A good verse in which each line is as the caller wished.
+pub spec fn is_wished_verse(
+  vocabulary: Vocabulary,
+  form: [LineForm],
+  wishes: [Wish],
+  verse: [Line],
+) -> Bool {
+  is_good_verse(vocabulary, form, verse)
+    and wishes.size == verse.size
+    and every i, line in verse { meets(wishes[i], line.words) }
+}
+
+pub spec fn is_wished_line(
+  vocabulary: Vocabulary,
+  form: LineForm,
+  wish: Wish,
+  words: [Word],
+) -> Bool {
+  is_good_line(vocabulary, form, words) and meets(wish, words)
+}
+
+pub spec fn meets(wish: Wish, words: [Word]) -> Bool {
+  match wish {
+    :open => true
+    :keep(line) => words == line.words
+  }
+}
+
+// No good verse that meets the wishes has more rhyme sounds.
+pub spec fn has_most_sounds(
+  vocabulary: Vocabulary,
+  form: [LineForm],
+  wishes: [Wish],
+  verse: [Line],
+) -> Bool {
   every other: [Line] {
-    if is_good_verse(vocabulary, form, other) {
+    if is_wished_verse(vocabulary, form, wishes, other) {
       sound_count(form, other) <= sound_count(form, verse)
     }
   }
@@ -54,9 +88,13 @@ pub spec fn keeps_labels_apart(form: [LineForm], verse: [Line]) -> Bool {
   }
 }
 
-pub spec fn can_keep_labels_apart(vocabulary: Vocabulary, form: [LineForm]) -> Bool {
+pub spec fn can_keep_labels_apart(
+  vocabulary: Vocabulary,
+  form: [LineForm],
+  wishes: [Wish],
+) -> Bool {
   any verse: [Line] {
-    is_good_verse(vocabulary, form, verse) and keeps_labels_apart(form, verse)
+    is_wished_verse(vocabulary, form, wishes, verse) and keeps_labels_apart(form, verse)
   }
 }
 
@@ -95,22 +133,28 @@ pub spec fn end_in_rhyme(a: [Word], b: [Word]) -> Bool {
 }
 
 // The line has to rhyme, and is the first of its label that can't rhyme with those before it.
-pub spec fn is_rhymeless(vocabulary: Vocabulary, form: [LineForm], index: Int) -> Bool {
+pub spec fn is_rhymeless(
+  vocabulary: Vocabulary,
+  form: [LineForm],
+  wishes: [Wish],
+  index: Int,
+) -> Bool {
   form.get(index)?.rhyme is some(label)
     and (any other in 0..form.size { should_rhyme(form, index, other) })
-    and can_rhyme_before(vocabulary, form, label, index)
-    and not can_rhyme_before(vocabulary, form, label, index + 1)
+    and can_rhyme_before(vocabulary, form, wishes, label, index)
+    and not can_rhyme_before(vocabulary, form, wishes, label, index + 1)
 }
 
 // Those of the first `count` lines that have this label can all be written so that they rhyme.
 pub spec fn can_rhyme_before(
   vocabulary: Vocabulary,
   form: [LineForm],
+  wishes: [Wish],
   label: Text,
   count: Int,
 ) -> Bool {
   any endings: [Word] {
-    endings.size == count and rhyme_by_label(vocabulary, form, label, endings)
+    endings.size == count and rhyme_by_label(vocabulary, form, wishes, label, endings)
   }
 }
 
@@ -118,12 +162,13 @@ pub spec fn can_rhyme_before(
 pub spec fn rhyme_by_label(
   vocabulary: Vocabulary,
   form: [LineForm],
+  wishes: [Wish],
   label: Text,
   endings: [Word],
 ) -> Bool {
-  endings.size <= form.size and every i, word in endings {
+  endings.size <= form.size and wishes.size == form.size and every i, word in endings {
     if form[i].rhyme == label {
-      can_end_in(vocabulary, form[i], word)
+      can_end_in(vocabulary, form[i], wishes[i], word)
         and word.rhyme_key is not none
         and every j, other in endings {
           if j != i and form[j].rhyme == label {
@@ -149,10 +194,10 @@ pub spec fn is_good_line(vocabulary: Vocabulary, form: LineForm, words: [Word]) 
     and every fixed in form.fixed { keeps(words, fixed) }
 }
 
-// Some good line ends in this word.
-pub spec fn can_end_in(vocabulary: Vocabulary, form: LineForm, word: Word) -> Bool {
+// Some good line that meets the wish ends in this word.
+pub spec fn can_end_in(vocabulary: Vocabulary, form: LineForm, wish: Wish, word: Word) -> Bool {
   any words: [Word] {
-    is_good_line(vocabulary, form, words) and words.last() == word
+    is_wished_line(vocabulary, form, wish, words) and words.last() == word
   }
 }
 

@@ -1,5 +1,6 @@
 // Short ways for tests to write their inputs.
 
+import ./forms { LineForm }
 import ./vocabularies { Link, Vocabulary }
 import ./words { Word }
 
@@ -17,6 +18,14 @@ pub fn link_of(entry: Str) -> Link {
   (pair, weight) = entry.cut('*')
   ends = pair.split('>').list()
   Link { from: ends[0], to: ends[1], weight: (weight else "1").to_float() else panic("bad weight") }
+}
+
+// Reads lines such as "x/:A x/ //:A".
+pub fn form_of(lines: Str) -> List<LineForm> {
+  lines.words().map(line => {
+    (pattern, rhyme) = line.cut(':')
+    LineForm(pattern, rhyme)
+  })
 }
 
 // Kinds of white space that are left in tables and word lists, some of which can't be seen.

@@ -6,22 +6,24 @@ part of outlooks
 spec fn lists_reachable(
   vocabulary: Vocabulary,
   form: [LineForm],
+  wishes: [Wish],
   group: [Size],
   reachable: [Endings],
 ) -> Bool {
-  reachable.size == group.size and every member, index in group {
-    index < form.size and lists_endings(vocabulary, form[index], reachable[member])
+  wishes.size == form.size and reachable.size == group.size and every member, index in group {
+    index < form.size and lists_endings(vocabulary, form[index], wishes[index], reachable[member])
   }
 }
 
 proof fn first_line_can_start_a_rhyme(
   vocabulary: Vocabulary,
   form: [LineForm],
+  wishes: [Wish],
   group: [Size],
   reachable: [Endings],
 ) {
-  require group.size > 0, lists_reachable(vocabulary, form, group, reachable)
-  require not is_unfillable(vocabulary, form[group[0]])
+  require group.size > 0, lists_reachable(vocabulary, form, wishes, group, reachable)
+  require can_grant(vocabulary, form[group[0]], wishes[group[0]])
   require group.size == 1 or has_rhyme_choice(vocabulary, reachable)
   claim any id in 0..vocabulary.words.size {
     reachable[0][id] and leaves_rhymes(vocabulary, every_ending(vocabulary), reachable[1..], id)
@@ -46,25 +48,27 @@ proof fn first_line_can_start_a_rhyme(
 proof fn blames_the_right_line(
   vocabulary: Vocabulary,
   form: [LineForm],
+  wishes: [Wish],
   group: [Size],
   reachable: [Endings],
   member: Size,
 ) {
   require is_group(form, group), group.size > 1, member < group.size
   require form.size <= Size.max_items(), group.size <= Size.max_items()
-  require lists_reachable(vocabulary, form, group, reachable)
+  require lists_reachable(vocabulary, form, wishes, group, reachable)
   require has_rhyme_choice(vocabulary, reachable[..member])
   require not has_rhyme_choice(vocabulary, reachable[..member + 1])
-  claim is_rhymeless(vocabulary, form, group[member])
+  claim is_rhymeless(vocabulary, form, wishes, group[member])
 
   index = group[member]
   label = form[index].rhyme else return
   prove should_rhyme(form, index, group[if member == 0 { 1 } else { 0 }])
 
-  choice_is_real(vocabulary, form, label, index, group[..member], reachable[..member])
+  choice_is_real(vocabulary, form, wishes, label, index, group[..member], reachable[..member])
   real_rhyme_is_a_choice(
     vocabulary,
     form,
+    wishes,
     label,
     index + 1,
     group[..member + 1],
@@ -75,21 +79,22 @@ proof fn blames_the_right_line(
 proof fn choice_is_real(
   vocabulary: Vocabulary,
   form: [LineForm],
+  wishes: [Wish],
   label: Text,
   count: Size,
   group: [Size],
   reachable: [Endings],
 ) {
   require lists_label(form, label, count, group),
-    lists_reachable(vocabulary, form, group, reachable)
+    lists_reachable(vocabulary, form, wishes, group, reachable)
   require count <= Size.max_items(), group.size <= Size.max_items()
   claim if has_rhyme_choice(vocabulary, reachable) {
-    can_rhyme_before(vocabulary, form, label, count)
+    can_rhyme_before(vocabulary, form, wishes, label, count)
   }
 
   prove every ids: [WordId] {
     if is_rhyme_choice(vocabulary, reachable, ids) {
-      can_rhyme_before(vocabulary, form, label, count)
+      can_rhyme_before(vocabulary, form, wishes, label, count)
     }
   } by {
     endings = range_list(0, count)
@@ -99,27 +104,28 @@ proof fn choice_is_real(
         Word { text: "", stresses: [] }
       })
 
-    prove endings.size == count and rhyme_by_label(vocabulary, form, label, endings)
+    prove endings.size == count and rhyme_by_label(vocabulary, form, wishes, label, endings)
   }
 }
 
 proof fn real_rhyme_is_a_choice(
   vocabulary: Vocabulary,
   form: [LineForm],
+  wishes: [Wish],
   label: Text,
   count: Int,
   group: [Size],
   reachable: [Endings],
 ) {
   require lists_label(form, label, count, group),
-    lists_reachable(vocabulary, form, group, reachable)
+    lists_reachable(vocabulary, form, wishes, group, reachable)
   require count <= Size.max_items(), group.size <= Size.max_items()
-  claim if can_rhyme_before(vocabulary, form, label, count) {
+  claim if can_rhyme_before(vocabulary, form, wishes, label, count) {
     has_rhyme_choice(vocabulary, reachable)
   }
 
   prove every endings: [Word] {
-    if endings.size == count and rhyme_by_label(vocabulary, form, label, endings) {
+    if endings.size == count and rhyme_by_label(vocabulary, form, wishes, label, endings) {
       has_rhyme_choice(vocabulary, reachable)
     }
   } by {

@@ -78,7 +78,7 @@ proof fn marked_ending_is_real(
 ) {
   require is_traced(vocabulary, form, is_reached, endings, form.meter.size, 0),
     0 <= id < endings.size
-  claim if endings[id] { can_end_in(vocabulary, form, vocabulary.words[id]) }
+  claim if endings[id] { can_end_in(vocabulary, form, :open, vocabulary.words[id]) }
 
   if not endings[id] { return }
   word = vocabulary.words[id]
@@ -143,7 +143,7 @@ proof fn real_ending_is_marked(
 ) {
   require is_traced(vocabulary, form, is_reached, endings, form.meter.size, 0),
     0 <= id < endings.size
-  claim if can_end_in(vocabulary, form, vocabulary.words[id]) { endings[id] }
+  claim if can_end_in(vocabulary, form, :open, vocabulary.words[id]) { endings[id] }
 
   prove every words: [Word] {
     if is_good_line(vocabulary, form, words) and words.last() == vocabulary.words[id] {

@@ -3,6 +3,18 @@
 
 part of rhyming
 
+// The draft would take the line, and it meets its wish.
+spec fn would_grant(
+  draft: Draft,
+  wishes: [Wish],
+  index: Size,
+  own: [Bool],
+  later: [Endings],
+  words: [Word],
+) -> Bool {
+  draft.would_take(index, own, later, words) and index < wishes.size and meets(wishes[index], words)
+}
+
 // The lines that are left, of which `index` is the first, can rhyme with each other and with those
 // that are written.
 spec fn can_finish(draft: Draft, index: Size, left: [Endings]) -> Bool {
@@ -15,25 +27,32 @@ spec fn is_way_to_finish(draft: Draft, index: Size, left: [Endings], ids: [WordI
 }
 
 // The first line of a label can have any ending that its outlook lists.
-proof fn first_line_has_an_ending(draft: Draft, outlook: Outlook, first: [Bool], id: Int) {
-  require outlook.is_right(draft.vocabulary, draft.form)
+proof fn first_line_has_an_ending(
+  draft: Draft,
+  wishes: [Wish],
+  outlook: Outlook,
+  first: [Bool],
+  id: Int,
+) {
+  require outlook.is_right(draft.vocabulary, draft.form, wishes)
   require every index in outlook.group { draft.lines[index] is none }
   require first.get(id) == true, outlook.first.get(id) == true
   claim any words: [Word] {
-    draft.would_take(outlook.group[0], first, outlook.later, words)
+    would_grant(draft, wishes, outlook.group[0], first, outlook.later, words)
   }
 
   prove draft.open_endings(outlook.group[0]) == every_ending(draft.vocabulary)
 }
 
-proof fn next_line_has_an_ending(draft: Draft, index: Size, left: [Endings]) {
+proof fn next_line_has_an_ending(draft: Draft, wishes: [Wish], index: Size, left: [Endings]) {
   require index < draft.form.size, left.size > 0, can_finish(draft, index, left)
-  require lists_endings(draft.vocabulary, draft.form[index], left[0])
-  claim any words: [Word] { draft.would_take(index, left[0], left[1..], words) }
+  require index < wishes.size,
+    lists_endings(draft.vocabulary, draft.form[index], wishes[index], left[0])
+  claim any words: [Word] { would_grant(draft, wishes, index, left[0], left[1..], words) }
 
   prove every ids: [WordId] {
     if is_way_to_finish(draft, index, left, ids) {
-      any words: [Word] { draft.would_take(index, left[0], left[1..], words) }
+      any words: [Word] { would_grant(draft, wishes, index, left[0], left[1..], words) }
     }
   } by {
     prove is_rhyme_choice(draft.vocabulary, left[1..], ids[1..])
@@ -63,10 +82,14 @@ spec fn has_sound(draft: Draft, index: Size, sound: Sound) -> Bool {
     and sound == sound_number(draft.vocabulary, index, line.words.last()?.rhyme_key)
 }
 
-// The group's lines are written, and the others are as they were.
-spec fn has_written(before: Draft, after: Draft, group: [Size]) -> Bool {
+// The group's lines are written as wished, and the others are as they were.
+spec fn has_written(before: Draft, after: Draft, wishes: [Wish], group: [Size]) -> Bool {
   after.lines.size == before.lines.size and every index, slot in after.lines {
-    if group.has(index) { slot is not none } else { slot == before.lines[index] }
+    if group.has(index) {
+      slot is some(line) and index < wishes.size and meets(wishes[index], line.words)
+    } else {
+      slot == before.lines[index]
+    }
   }
 }
 

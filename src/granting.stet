@@ -1,0 +1,45 @@
+// Finds out whether one line can be as the caller wishes, and how it can end if so.
+
+import ./checking { check_line }
+import ./filling { Reason, find_obstacle, is_obstacle }
+import ./forms { LineForm }
+import ./reaching { Endings, lists_endings, reachable_endings }
+import ./rules { is_wished_line }
+import ./vocabularies { Vocabulary }
+import ./wishing { Wish }
+import ./words { Word }
+
+// Returns why a wish can't be met even if its line needn't rhyme, or none if it can.
+pub fn find_wish_obstacle(vocabulary: Vocabulary, form: LineForm, wish: Wish) -> Reason? {
+  claim (result is none) == can_grant(vocabulary, form, wish)
+  claim if result is some(reason) { stops_wish(vocabulary, form, wish, reason) }
+
+  match wish {
+    :open => find_obstacle(vocabulary, form)
+    :keep(line) => if check_line(vocabulary, form, line.words) { none } else { :bad_kept_line }
+  }
+}
+
+// Returns the words that a line can end in and meet its wish.
+pub fn wished_endings(vocabulary: Vocabulary, form: LineForm, wish: Wish) -> Endings {
+  proved require can_grant(vocabulary, form, wish)
+  claim never panics
+  claim lists_endings(vocabulary, form, wish, result)
+
+  match wish {
+    :open => reachable_endings(vocabulary, form)
+    :keep(line) => vocabulary.words.map(word => word == line.last_word())
+  }
+}
+
+pub spec fn can_grant(vocabulary: Vocabulary, form: LineForm, wish: Wish) -> Bool {
+  any words: [Word] { is_wished_line(vocabulary, form, wish, words) }
+}
+
+// No good line meets the wish, and the reason is the one for that kind of wish.
+pub spec fn stops_wish(vocabulary: Vocabulary, form: LineForm, wish: Wish, reason: Reason) -> Bool {
+  not can_grant(vocabulary, form, wish) and match wish {
+    :open => is_obstacle(vocabulary, form, reason)
+    :keep(_) => reason is :bad_kept_line
+  }
+}

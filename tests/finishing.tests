@@ -1,0 +1,89 @@
+// Examples of finishing a verse around the lines that the caller already has.
+
+import random
+import verses { Line, LineError, LineForm, Vocabulary, Wish }
+import ../src/samples { form_of, vocabulary_of, word_of }
+
+fn small() -> Vocabulary {
+  vocabulary_of(
+    "the:x silver:/x quiet:/x night:/:ight light:/:ight day:/:ay way:/:ay",
+    "the>silver*3 the>quiet silver>light quiet>night quiet>light quiet>day quiet>way",
+  )
+}
+
+// A line of the small vocabulary's words.
+fn line_of(text: Str) -> Line {
+  words = small().words
+  Line {
+    words: text.words()
+      .map(part => words.first_where(word => word.text == part) else panic("unknown word")),
+  }
+}
+
+fn keep(text: Str) -> Wish { :keep(line_of(text)) }
+
+fn finished(vocabulary: Vocabulary, form: Str, wishes: [Wish], seed: Int) -> List<Line> {
+  var rng = random.new(seed)
+  verses.finish(vocabulary, form_of(form), wishes, () => rng.float())
+}
+
+// A refusal comes before any number is drawn, so it's the same for all of them.
+fn refusal(vocabulary: Vocabulary, form: [LineForm], wishes: [Wish]) -> LineError? {
+  _ = verses.finish(vocabulary, form, wishes, () => panic("a draw")) catch error { return error }
+  none
+}
+
+fn texts(verse: [Line]) -> List<Text> { verse.map(line => line.text()) }
+
+test "a late line sets an earlier one's rhyme, and the weights decide the rest" {
+  wishes: List<Wish> = [:open, :open, :open, keep("the quiet night")]
+  var seconds = Map<Text, Int>()
+  for seed in 0..1000 {
+    verse = texts(finished(small(), "x/x/:A x/x/:B x/x/:A x/x/:B", wishes, seed))
+    expect [verse[0], verse[2]].sorted() == ["the quiet day", "the quiet way"]
+    expect verse[3] == "the quiet night"
+    seconds.increment(verse[1])
+  }
+
+  expect seconds.keys().sorted() == ["the quiet light", "the silver light"]
+  expect 700 < seconds["the silver light"] < 800
+}
+
+test "keeping every line returns the verse, and draws no number" {
+  verse = ["the quiet way", "the silver light", "the quiet day", "the quiet night"].map(line_of)
+  form = form_of("x/x/:A x/x/:B x/x/:A x/x/:B")
+  expect verses.finish(small(), form, verse.map(line => Wish.keep(line)), () => panic("a draw"))
+    == verse
+}
+
+fn winds() -> Vocabulary {
+  vocabulary_of("wind:/:inned wind:/:ined sinned:/:inned find:/:ined behind:x/:ined remind:x/:ined")
+}
+
+const two_couplets = "/:A /:A x/:B x/:B"
+
+test "a kept line is said as it was, even if that costs a sound" (seed: Int) {
+  wind = Line { words: [word_of("wind:/:ined")] }
+  verse = finished(winds(), two_couplets, [:keep(wind), :open, :open, :open], seed)
+  expect verse[0] == wind and verse[1].text() == "find"
+}
+
+test "a missing line is named first, then one that can't be kept, then one that can't rhyme" {
+  form = form_of("x/x/:A x/x/:A x/x/")
+  (day, night, unlinked) =
+    (keep("the quiet day"), keep("the quiet night"), keep("the silver night"))
+  expect refusal(small(), form, [day, night]) == LineError { index: 2, reason: :no_such_line }
+  expect refusal(small(), form, [unlinked, day, day, day])
+    == LineError { index: 3, reason: :no_such_line }
+  expect refusal(small(), form, [day, night, each(unlinked, keep(""))])
+    == LineError { index: 2, reason: :bad_kept_line }
+  expect refusal(small(), form, [day, night, :open]) == LineError { index: 1, reason: :no_rhyme }
+}
+
+test "a label with a line that's given chooses first, and so is blamed first" {
+  vocabulary = vocabulary_of("day:/:ay")
+  form = form_of("/:A /:A /:B /:B")
+  (wish, index) = each((Wish.open, 1), (keep("day"), 3))
+  expect refusal(vocabulary, form, [:open, :open, wish, :open])
+    == LineError { index, reason: :no_rhyme }
+}
