@@ -39,13 +39,14 @@ fn Detour.find_traps(self, plan: Plan, offset: Size) -> Set<(Int, Int)> {
 
   var traps = Set<(Int, Int)>()
   if offset > 0 and @old_text[offset - 1] != ' ' { return traps }
-  for id, word in plan.vocabulary.words {
-    if not @has_word_at(offset, word) { continue }
+  ids = plan.vocabulary.words_at(@old_text, offset)
+  for done, id in ids {
+    word = plan.vocabulary.words[id]
     for at in 0..plan.form.meter.size {
       invariant every start: Int {
         every other: Int {
           traps.has((start, other))
-            == ((other < id or (other == id and start < at))
+            == (((any earlier in ids[..done] { earlier == other }) or (other == id and start < at))
               and @leads_back(plan, offset, start, other))
         }
       }
@@ -58,13 +59,6 @@ fn Detour.find_traps(self, plan: Plan, offset: Size) -> Set<(Int, Int)> {
   }
 
   traps
-}
-
-fn Detour.has_word_at(self, offset: Size, word: Word) -> Bool {
-  require offset < @old_text.size
-  claim result == appears_at(@old_text, word.text + " ", offset)
-
-  @old_text.bytes[offset..].starts_with(word.text) and @old_text.get(offset + word.text.size) == ' '
 }
 
 // Whether a line that has matched `offset` bytes, up to syllable `at`, can only be the old one.

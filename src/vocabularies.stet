@@ -19,10 +19,12 @@ pub type Vocabulary {
   pub readonly links: ProofOnly<List<Link>>,
   internal readonly rhyme_families: Map<Text, List<WordId>>,  // The words of each rhyme key.
   pronunciations: Map<Text, List<WordId>>,
+  longest_text: Size,  // In bytes.
   openers: List<Step>,
   followers: List<List<Step>>,
 }
   claim every word in @words { word.stresses.size > 0 }
+  claim every word in @words { 0 < word.text.size <= @longest_text }
   claim @words.all_distinct(word => word)  // Or else each copy would have all of the word's links.
   claim indexes(@pronunciations, @words)
   claim lists_families(@rhyme_families, @words)
@@ -87,6 +89,7 @@ pub fn Vocabulary.new(words: [Word], links: [Link]) -> Vocabulary fails Vocabula
     links: proof_only(links),
     rhyme_families,
     pronunciations,
+    longest_text: distinct.map(word => word.text.size).max() else 0,
     openers,
     followers,
   }
@@ -196,6 +199,24 @@ internal fn Vocabulary.ids_of(self, text: Str) -> [WordId] {
   }
 
   if @pronunciations.get(text) is some(ids) { ids } else { [] }
+}
+
+// Returns the words that the text has at byte `offset`, followed by a space. There may be several
+// spellings, since a word can have spaces in it.
+internal fn Vocabulary.words_at(self, text: [u8], offset: Size) -> List<WordId> {
+  claim never panics
+  claim every id: WordId {
+    result.has(id) == (id < @words.size and appears_at(text, @words[id].text + " ", offset))
+  }
+
+  var ids = List<WordId>()
+  for end in offset..min(text.size, offset + @longest_text + 1) {
+    if text[end] == ' ' and text[offset..end].utf8() is some(spelling) {
+      ids.extend(@ids_of(spelling))
+    }
+  }
+
+  ids
 }
 
 internal spec fn Vocabulary.may_follow(self, previous: WordId?, id: Int) -> Bool {

@@ -20,6 +20,14 @@ test "a word is found by its exact text" {
   expect not vocabulary.has("Fire")
 }
 
+test "the words at a place in a text are those that a space follows" {
+  vocabulary = Vocabulary(words() + [Word("fire burns", "//"), Word("café", "x/")], [])
+  expect vocabulary.words_at("fire burns ", 0) == [0, 2, 3]
+  expect vocabulary.words_at("fire burns", 0) == [0, 2]
+  expect vocabulary.words_at("fires café ", 6) == [4]
+  expect vocabulary.words_at("fires café ", each(0, 5, 10, 12)).is_empty()
+}
+
 test "a word with something missing is refused" {
   expect Vocabulary([Word(" ", "/")], []) fails :blank_text(_)
   expect Vocabulary([Word("hm", "")], []) fails :no_syllables(_)
