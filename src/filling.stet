@@ -4,6 +4,7 @@ import ./forms { LineForm }
 import ./plans { Plan, overlooks_nothing, promises_a_line }
 import ./reaching { any_ending }
 import ./rules { is_good_line }
+import ./spacing { with_spaces_shown }
 import ./vocabularies { Vocabulary }
 import ./words { Word }
 
@@ -20,6 +21,10 @@ pub type Reason =
   | no_such_line
   | bad_kept_line
   | no_other_line
+  // Only a typed line fails in these ways.
+  | unknown_typed_words(Text)
+  | typed_line_does_not_scan
+  | typed_line_breaks_rule
 
 LineError is Shown {
   fn text(self) -> Text {
@@ -32,6 +37,10 @@ LineError is Shown {
       :bad_kept_line => "can't be kept, since it doesn't fit the form or the vocabulary"
       :no_other_line => "can't be written in any other words"
       :no_words_fit => "can't be filled, since no chain of linked words fits it"
+      :unknown_typed_words(rest) =>
+        "can't be divided into the vocabulary's words, at \"{with_spaces_shown(rest)}\""
+      :typed_line_does_not_scan => "doesn't have the syllables and stresses of its form"
+      :typed_line_breaks_rule => "scans, but breaks a rule on links, fixed words, starts or ends"
     }
 
     "line {@index + 1} {problem}"

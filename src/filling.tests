@@ -21,6 +21,15 @@ test "each reason has a sentence of its own" {
     (Reason.no_such_line, "isn't in both the form and the verse"),
     (Reason.bad_kept_line, "can't be kept, since it doesn't fit the form or the vocabulary"),
     (Reason.no_other_line, "can't be written in any other words"),
+    (
+      Reason.unknown_typed_words("red\tsky"),
+      `can't be divided into the vocabulary's words, at "red\tsky"`,
+    ),
+    (Reason.typed_line_does_not_scan, "doesn't have the syllables and stresses of its form"),
+    (
+      Reason.typed_line_breaks_rule,
+      "scans, but breaks a rule on links, fixed words, starts or ends",
+    ),
   )
   expect "{LineError { index: 0, reason }}" == "line 1 {expected}"
 }
