@@ -18,7 +18,7 @@ import ./src/refusals {
 import ./src/rhyming { write_verse }
 import ./src/rules { has_most_sounds, is_good_verse, is_redone, is_wished_verse }
 import ./src/vocabularies
-import ./src/wishing { all_open }
+import ./src/wishing { all_open, tidied }
 import ./src/words
 
 pub type Stress = words.Stress
@@ -46,12 +46,26 @@ pub fn compose(vocabulary: Vocabulary, form: [LineForm], draw: fn() -> Fraction)
   claim if fails LineError(error) { is_right_refusal(vocabulary, form, all_open(form), error) }
   claim fails == has_no_verse(vocabulary, form, all_open(form))
 
-  finish(vocabulary, form, form.map(_ => Wish.open), draw)
+  grant(vocabulary, form, form.map(_ => Wish.open), draw)
 }
 
 // Writes a verse that meets a wish for each line of the form, with as many different rhymes as the
 // wishes allow. `draw` is called once for each word that isn't in a kept line.
 pub fn finish(
+  vocabulary: Vocabulary,
+  form: [LineForm],
+  wishes: [Wish],
+  draw: fn() -> Fraction,
+) -> List<Line> fails LineError {
+  claim if succeeds { is_wished_verse(vocabulary, form, tidied(wishes), result) }
+  claim if succeeds { has_most_sounds(vocabulary, form, tidied(wishes), result) }
+  claim if fails LineError(error) { is_right_refusal(vocabulary, form, tidied(wishes), error) }
+  claim fails == has_no_verse(vocabulary, form, tidied(wishes))
+
+  grant(vocabulary, form, tidied(wishes), draw)
+}
+
+fn grant(
   vocabulary: Vocabulary,
   form: [LineForm],
   wishes: [Wish],

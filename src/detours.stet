@@ -2,7 +2,7 @@
 // are compared as text, since a word may have spaces in it.
 
 import ./plans { Plan, is_viable_from }
-import ./rules { printed, syllables_before }
+import ./rules { spaced, syllables_before }
 import ./vocabularies { Step, WordId }
 import ./words { Word }
 
@@ -93,14 +93,6 @@ pub fn Detour.narrow(self, text: Str, at: Size, take choices: List<Step>) -> Lis
   if not @old_text.starts_with(text) { return choices }
   others = choices.filter(step => not @is_trap(text.size, at, step.word))
   if others.is_empty() { choices } else { others }
-}
-
-// The words' text, with a space after each.
-pub spec fn spaced(words: [Word]) -> [u8] {
-  claim if words.size > 0 { result == printed(words) + " " }
-
-  last = words.last() else return []
-  spaced(words[..words.size - 1]) + last.text + " "
 }
 
 // A line with this text has matched the old one so far.

@@ -7,6 +7,7 @@ import ./forms { LineForm }
 import ./growing { grow_preferring }
 import ./lines { Line }
 import ./reaching { Endings }
+import ./reading { choose_reading }
 import ./rules { end_in_rhyme, is_good_line, is_good_verse, reads_as, should_rhyme }
 import ./vocabularies { Vocabulary }
 import ./words { Word }
@@ -61,16 +62,64 @@ pub fn Draft.write(
     every words: [Word] { not (old self).would_take(index, own, later, words) }
   }
 
+  allowed = @allowed_endings(index, own, later)
+  fresh = @with_fresh_keys(index, allowed)
+  line = grow_preferring(@vocabulary, @form[index], fresh, allowed, draw, avoided) else return false
+  @lines[index] = line
+  true
+}
+
+// Does the same for a line that has to read as `text`.
+pub fn Draft.write_typed(
+  edit self,
+  index: Size,
+  own: Endings,
+  later: [Endings],
+  draw: fn() -> Fraction,
+  text: Str,
+) -> Bool {
+  require index < @form.size
+  proved require own.size == @vocabulary.words.size
+  proved require every endings in later { endings.size == @vocabulary.words.size }
+  claim every other, slot in old @lines { other == index or @lines[other] == slot }
+  claim if result {
+    @lines[index] is some(line)
+      and (old self).would_take(index, own, later, line.words)
+      and reads_as(line.words, text)
+  } else {
+    every words: [Word] {
+      not ((old self).would_take(index, own, later, words) and reads_as(words, text))
+    }
+  }
+
+  allowed = @allowed_endings(index, own, later)
+  fresh = @with_fresh_keys(index, allowed)
+  line = choose_reading(@vocabulary, @form[index], text, fresh, draw)
+    else choose_reading(@vocabulary, @form[index], text, allowed, draw)
+    else return false
+  @lines[index] = line
+  true
+}
+
+// Returns those of a line's `own` endings that rhyme with its written partners, and leave a rhyme
+// for the `later` ones.
+fn Draft.allowed_endings(self, index: Size, own: Endings, later: [Endings]) -> Endings {
+  proved require index < @form.size, own.size == @vocabulary.words.size
+  proved require every endings in later { endings.size == @vocabulary.words.size }
+  claim result.size == own.size
+  claim every id, word in @vocabulary.words {
+    result[id]
+      == (own[id]
+        and @suits_partners(index, word)
+        and leaves_rhymes(@vocabulary, @open_endings(index), later, id))
+  }
+
   partners = @partner_endings(index)
   rhymes = @vocabulary.words.map(word => partners.all(partner => word.rhymes_with(partner)))
   prove rhymes == @open_endings(index)
 
   spare = spare_endings(@vocabulary, rhymes, later)
-  allowed = List.filled_by(spare.size, id => spare[id] and own[id])
-  fresh = @with_fresh_keys(index, allowed)
-  line = grow_preferring(@vocabulary, @form[index], fresh, allowed, draw, avoided) else return false
-  @lines[index] = line
-  true
+  List.filled_by(spare.size, id => spare[id] and own[id])
 }
 
 // The line is good, has one of its `own` endings, rhymes with its partners that are written, and

@@ -130,10 +130,11 @@ spec fn chooses_before(form: [LineForm], wishes: [Wish], group: [Size], other: [
   }
 }
 
-// A kept line counts as a fixed word.
+// A kept or typed line counts as a fixed word.
 spec fn has_fixed_word(form: [LineForm], wishes: [Wish], group: [Size]) -> Bool {
   any index in group {
-    (form.get(index) is some(line) and line.fixed.size > 0) or wishes.get(index) is some(:keep(_))
+    (form.get(index) is some(line) and line.fixed.size > 0)
+      or wishes.get(index) is some(:keep(_) | :typed(_))
   }
 }
 

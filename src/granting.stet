@@ -5,6 +5,7 @@ import ./filling { Reason, find_obstacle, is_obstacle }
 import ./forms { LineForm }
 import ./reaching { Endings, lists_endings, reachable_endings }
 import ./rules { is_wished_line }
+import ./typing { find_typed_obstacle, is_typed_obstacle, typed_endings }
 import ./vocabularies { Vocabulary }
 import ./wishing { Wish }
 import ./words { Word }
@@ -17,6 +18,7 @@ pub fn find_wish_obstacle(vocabulary: Vocabulary, form: LineForm, wish: Wish) ->
   match wish {
     :open => find_obstacle(vocabulary, form)
     :keep(line) => if check_line(vocabulary, form, line.words) { none } else { :bad_kept_line }
+    :typed(text) => find_typed_obstacle(vocabulary, form, text)
   }
 }
 
@@ -29,6 +31,7 @@ pub fn wished_endings(vocabulary: Vocabulary, form: LineForm, wish: Wish) -> End
   match wish {
     :open => reachable_endings(vocabulary, form)
     :keep(line) => vocabulary.words.map(word => word == line.last_word())
+    :typed(text) => typed_endings(vocabulary, form, text)
   }
 }
 
@@ -41,5 +44,6 @@ pub spec fn stops_wish(vocabulary: Vocabulary, form: LineForm, wish: Wish, reaso
   not can_grant(vocabulary, form, wish) and match wish {
     :open => is_obstacle(vocabulary, form, reason)
     :keep(_) => reason is :bad_kept_line
+    :typed(text) => is_typed_obstacle(vocabulary, form, text, reason)
   }
 }

@@ -1,12 +1,12 @@
 // Grows a line forward, a word at a time, by the choices that its plan leaves open.
 
 import ./chance { Fraction, pick }
-import ./detours { Detour, can_leave_later, sees_other_line, spaced }
+import ./detours { Detour, can_leave_later, sees_other_line }
 import ./fitting { fits_at, fitting_line_keeps }
 import ./forms { LineForm }
 import ./lines { Line }
 import ./plans { Plan, ends_among, overlooks_nothing }
-import ./rules { is_phrase, keeps, reads_as, syllables_before }
+import ./rules { is_phrase, keeps, reads_as, spaced, syllables_before }
 import ./vocabularies { Vocabulary, WordId }
 import ./words { Word }
 

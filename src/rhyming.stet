@@ -194,6 +194,7 @@ fn write_line(
   is_written = match wishes[index] {
     :open => draft.write(index, own, later, draw)
     :keep(line) => draft.keep(index, line)
+    :typed(text) => draft.write_typed(index, own, later, draw, text)
   }
 
   // This is what rules the panic out.

@@ -42,6 +42,7 @@ pub spec fn meets(wish: Wish, words: [Word]) -> Bool {
   match wish {
     :open => true
     :keep(line) => words == line.words
+    :typed(text) => reads_as(words, text)
   }
 }
 
@@ -184,6 +185,14 @@ pub spec fn read_alike(a: [Word], b: [Word]) -> Bool { printed(a) == printed(b) 
 
 pub spec fn printed(words: [Word]) -> [u8] { words.map(word => word.text).join(" ") }
 
+// The words' text, with a space after each.
+pub spec fn spaced(words: [Word]) -> [u8] {
+  claim if words.size > 0 { result == printed(words) + " " }
+
+  last = words.last() else return []
+  spaced(words[..words.size - 1]) + last.text + " "
+}
+
 pub spec fn reads_as(words: [Word], text: Str) -> Bool { printed(words) == text }
 
 pub spec fn is_good_line(vocabulary: Vocabulary, form: LineForm, words: [Word]) -> Bool {
@@ -203,9 +212,13 @@ pub spec fn can_end_in(vocabulary: Vocabulary, form: LineForm, wish: Wish, word:
 
 // Every word is the caller's, the first may start a line, and every neighboring pair is a link.
 pub spec fn is_phrase(vocabulary: Vocabulary, words: [Word]) -> Bool {
-  (every word in words { vocabulary.words.has(word) })
+  are_known(vocabulary, words)
     and (words.size == 0 or words[0].can_start_line)
     and every i in 1..words.size { is_linked(vocabulary.links, words[i - 1], words[i]) }
+}
+
+pub spec fn are_known(vocabulary: Vocabulary, words: [Word]) -> Bool {
+  every word in words { vocabulary.words.has(word) }
 }
 
 // The words have exactly the syllables and stresses that the meter asks for.

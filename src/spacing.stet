@@ -1,4 +1,4 @@
-// Finds and shows the white space that an untrimmed word list leaves in a word.
+// Finds, shows and trims stray white space.
 
 // The text has no white space at either end, and nothing that starts a new row or column.
 pub spec fn prints_cleanly(text: Str) -> Bool {
@@ -20,6 +20,14 @@ pub fn has_stray_space(text: Str) -> Bool {
   is_white_space(chars[0])
     or is_white_space(chars[chars.size - 1])
     or chars.any(char => char is '\t' | '\r' | '\n')
+}
+
+// Returns the text without the white space at its ends.
+pub fn trimmed(text: Str) -> Text {
+  chars = text.char_list()
+  first = chars.find_where(char => not is_white_space(char)) else return ""
+  last = chars.find_last_where(char => not is_white_space(char)) else return ""
+  Text.from_chars(chars[first..last + 1])
 }
 
 // Writes all white space but a plain space as an escape, so that it can be seen in a message.

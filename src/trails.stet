@@ -41,25 +41,28 @@ fn Trail.moves_from(self, spots: Set<Spot>) -> List<Spot> {
 
 // Returns the spots that are one word further along the text.
 pub fn Trail.moves(self, spot: Spot) -> List<Spot> {
-  var moves = List<Spot>()
-  for id in @vocabulary.words_at(@text, spot.offset) {
-    word = @vocabulary.words[id]
-    if not @form.admits(word, spot.at) { continue }
-    if @needs_links and not @vocabulary.steps_after(spot.previous).any(step => step.word == id) {
-      continue
-    }
+  @vocabulary.words_at(@text, spot.offset)
+    .filter(id => @admits(spot, id))
+    .map(id => @after(spot, id))
+}
 
-    moves.push(Spot {
-      offset: spot.offset + word.text.size + 1,
-      at: spot.at + word.stresses.size,
-      previous: id,
-    })
-  }
+fn Trail.admits(self, spot: Spot, id: WordId) -> Bool {
+  @form.admits(@vocabulary.words[id], spot.at)
+    and (not @needs_links or @vocabulary.steps_after(spot.previous).any(step => step.word == id))
+}
 
-  moves
+pub fn Trail.after(self, spot: Spot, id: WordId) -> Spot {
+  word = @vocabulary.words[id]
+  Spot { offset: spot.offset + word.text.size + 1, at: spot.at + word.stresses.size, previous: id }
 }
 
 // Whether the text and the meter are both used up.
 pub fn Trail.is_end(self, spot: Spot) -> Bool {
   spot.offset == @text.size and spot.at == @form.meter.size
+}
+
+// Returns the last word, if a line that reads as the whole text may end here.
+pub fn Trail.ending_at(self, spot: Spot) -> WordId? {
+  id = try spot.previous
+  if @is_end(spot) and @vocabulary.words[id].can_end_line { id } else { none }
 }

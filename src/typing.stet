@@ -3,8 +3,59 @@
 import ./filling { Reason }
 import ./forms { LineForm }
 import ./reaching { Endings }
+import ./rules { are_known, is_good_line, reads_as, scans, spaced }
 import ./trails { Trail }
 import ./vocabularies { Vocabulary }
+import ./words { Word }
+
+// The reason is true of the typed text, and none of those that come before it is.
+pub spec fn is_typed_obstacle(
+  vocabulary: Vocabulary,
+  form: LineForm,
+  text: Str,
+  reason: Reason,
+) -> Bool {
+  match reason {
+    :unknown_typed_words(rest) =>
+      not can_divide(vocabulary, text) and is_left_over(vocabulary, text, rest)
+    :typed_line_does_not_scan =>
+      can_divide(vocabulary, text) and not can_scan(vocabulary, form, text)
+    :typed_line_breaks_rule => can_scan(vocabulary, form, text) and every words: [Word] {
+      not (is_good_line(vocabulary, form, words) and reads_as(words, text))
+    }
+    else => false
+  }
+}
+
+pub spec fn can_divide(vocabulary: Vocabulary, text: Str) -> Bool {
+  any words: [Word] { is_division(vocabulary, text, words) }
+}
+
+pub spec fn can_scan(vocabulary: Vocabulary, form: LineForm, text: Str) -> Bool {
+  any words: [Word] {
+    is_division(vocabulary, text, words) and scans(form.meter, words)
+  }
+}
+
+spec fn is_division(vocabulary: Vocabulary, text: Str, words: [Word]) -> Bool {
+  words.size > 0 and are_known(vocabulary, words) and reads_as(words, text)
+}
+
+// `rest` is what follows the longest start of the text that's whole words, each with its space.
+spec fn is_left_over(vocabulary: Vocabulary, text: Str, rest: Str) -> Bool {
+  offset = text.size - rest.size
+  appears_at(text, rest, offset)
+    and is_word_break(vocabulary, text, offset)
+    and every later in offset + 1..=text.size { not is_word_break(vocabulary, text, later) }
+}
+
+spec fn is_word_break(vocabulary: Vocabulary, text: [u8], offset: Int) -> Bool {
+  any words: [Word] {
+    are_known(vocabulary, words)
+      and appears_at(text, spaced(words), 0)
+      and spaced(words).size == offset
+  }
+}
 
 // Returns the first reason why no good line reads as the text, or none if one does.
 pub fn find_typed_obstacle(vocabulary: Vocabulary, form: LineForm, text: Str) -> Reason? {
@@ -20,9 +71,7 @@ pub fn typed_endings(vocabulary: Vocabulary, form: LineForm, text: Str) -> Endin
   rows = trail.spots()
   var endings = List.filled(vocabulary.words.size, false)
   for spot in rows[form.meter.size] {
-    if trail.is_end(spot) and spot.previous is some(id) {
-      endings[id] = vocabulary.words[id].can_end_line
-    }
+    if trail.ending_at(spot) is some(id) { endings[id] = true }
   }
 
   endings

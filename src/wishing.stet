@@ -2,8 +2,21 @@
 
 import ./forms { LineForm }
 import ./lines { Line }
+import ./spacing { trimmed }
 
-pub type Wish = open | keep(Line)
+pub type Wish =
+  | open         // Any line will do.
+  | keep(Line)   // This line comes back as it is, pronunciations included.
+  | typed(Text)  // The line prints as this text, trimmed. Blank text means `:open`.
+
+// Trims the typed texts, and opens the blank ones. The other modules only see tidied wishes.
+pub fn tidied(wishes: [Wish]) -> List<Wish> {
+  wishes.map(wish => match wish {
+    :typed(text) if text.is_blank() => Wish.open
+    :typed(text) => Wish.typed(trimmed(text))
+    else => wish
+  })
+}
 
 // Composing a verse is finishing it with these wishes.
 pub spec fn all_open(form: [LineForm]) -> [Wish] { form.map(_ => Wish.open) }
@@ -12,6 +25,6 @@ pub spec fn all_open(form: [LineForm]) -> [Wish] { form.map(_ => Wish.open) }
 internal fn Wish.fixes_words(self) -> Bool {
   match self {
     :open => false
-    :keep(_) => true
+    :keep(_) | :typed(_) => true
   }
 }

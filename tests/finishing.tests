@@ -1,8 +1,8 @@
 // Examples of finishing a verse around the lines that the caller already has.
 
 import random
-import verses { Line, LineError, LineForm, Vocabulary, Wish }
-import ../src/samples { form_of, vocabulary_of, word_of }
+import verses { FixedWord, Line, LineError, LineForm, Reason, Vocabulary, Wish, Word }
+import ../src/samples { form_of, link_of, vocabulary_of, white_space, word_of }
 
 fn small() -> Vocabulary {
   vocabulary_of(
@@ -36,7 +36,12 @@ fn refusal(vocabulary: Vocabulary, form: [LineForm], wishes: [Wish]) -> LineErro
 fn texts(verse: [Line]) -> List<Text> { verse.map(line => line.text()) }
 
 test "a late line sets an earlier one's rhyme, and the weights decide the rest" {
-  wishes: List<Wish> = [:open, :open, :open, keep("the quiet night")]
+  wishes: List<Wish> = [
+    :open,
+    :open,
+    :typed(" "),
+    each(keep("the quiet night"), Wish.typed(" the quiet night\n")),
+  ]
   var seconds = Map<Text, Int>()
   for seed in 0..1000 {
     verse = texts(finished(small(), "x/x/:A x/x/:B x/x/:A x/x/:B", wishes, seed))
@@ -83,7 +88,84 @@ test "a missing line is named first, then one that can't be kept, then one that 
 test "a label with a line that's given chooses first, and so is blamed first" {
   vocabulary = vocabulary_of("day:/:ay")
   form = form_of("/:A /:A /:B /:B")
-  (wish, index) = each((Wish.open, 1), (keep("day"), 3))
+  (wish, index) =
+    each((Wish.open, 1), (Wish.typed(" "), 1), (keep("day"), 3), (Wish.typed("day"), 3))
   expect refusal(vocabulary, form, [:open, :open, wish, :open])
     == LineError { index, reason: :no_rhyme }
+}
+
+test "any kind of white space is trimmed from a typed line, or leaves it open" {
+  vocabulary = vocabulary_of("café:x/ été:x/")
+  for space in white_space + [""] {
+    wishes: List<Wish> = [:typed("{space} {space}été{space}"), :typed(space)]
+    expect texts(verses.finish(vocabulary, form_of("x/ x/"), wishes, () => 0.0)) == ["été", "café"]
+  }
+}
+
+test "a typed line is said in the way that suits the rest" (seed: Int) {
+  apart = finished(winds(), two_couplets, [:typed("wind"), :open, :open, :open], seed)
+  expect apart[0].words == [word_of("wind:/:inned")] and apart[1].text() == "sinned"
+
+  alike = finished(winds(), two_couplets, [:typed("wind"), :typed("find"), :open, :open], seed)
+  expect texts(alike[..2]) == ["wind", "find"]
+  expect alike.all(line => line.words[0].rhyme_key == "ined")
+}
+
+test "a typed word doesn't rhyme with itself" {
+  expect refusal(winds(), form_of(two_couplets), [:typed("wind"), :typed("wind"), :open, :open])
+    == LineError { index: 1, reason: :no_rhyme }
+}
+
+// "at night" is both one word and two.
+fn nights() -> Vocabulary {
+  Vocabulary(
+    [Word("at", "x"), Word("night", "/", "ight"), Word("at night", "x/", "ight")],
+    [link_of("at>night")],
+  )
+}
+
+test "a typed line is divided in the way that lets it rhyme" (seed: Int) {
+  verse = finished(nights(), "x/:A /:A", [:typed("at night"), :open], seed)
+  expect verse[0].texts() == ["at night"] and verse[1].texts() == ["night"]
+}
+
+test "the numbers choose how a typed line is divided, if either way will do" {
+  sizes =
+    List.filled_by(50, seed => finished(nights(), "x/", [:typed("at night")], seed)[0].words.size)
+  expect Set.of(sizes).keys().sorted() == [1, 2]
+}
+
+test "the weights choose among a typed line's readings" {
+  vocabulary = Vocabulary(
+    nights().words + [Word("sing", "/"), Word("dawn", "/")],
+    "sing>at,sing>at night*3,at>night,at>dawn*100".split(',').map(link_of),
+  )
+  lines = List.filled_by(12, n => {
+    verses.finish(
+      vocabulary,
+      form_of("/x/"),
+      [:typed("sing at night")],
+      () => (F64(n) + 0.5) / 12.0,
+    )[0]
+  })
+
+  expect lines.count(line => line.texts() == ["sing", "at night"]) == 9
+  expect lines.count(line => line.texts() == ["sing", "at", "night"]) == 3
+}
+
+test "a typed line is refused for the first reason that applies" {
+  (text, reason) = each(
+    ("the purple night", Reason.unknown_typed_words("purple night")),
+    ("the quiet nights", Reason.unknown_typed_words("nights")),
+    ("The quiet night", Reason.unknown_typed_words("The quiet night")),
+    ("the night", Reason.typed_line_does_not_scan),
+    ("the silver night", Reason.typed_line_breaks_rule),
+  )
+  expect refusal(small(), form_of("x/x/"), [:typed(text)]) == LineError { index: 0, reason }
+}
+
+test "a typed line has to have the form's fixed words" {
+  form = [LineForm("x/x/", fixed: [FixedWord { text: "day", place: :last }])]
+  expect refusal(small(), form, [:typed("the quiet night")])
+    == LineError { index: 0, reason: :typed_line_breaks_rule }
 }
