@@ -1,6 +1,6 @@
 import ./forms { LineForm }
 import ./reaching { reachable_endings }
-import ./samples { vocabulary_of }
+import ./samples { vocabulary_of, word_of }
 
 fn shore() -> Vocabulary {
   vocabulary_of(
@@ -14,6 +14,15 @@ fn endings_of(texts: Str) -> Endings { shore().words.map(word => texts.words().h
 test "an ending is reachable if a whole line leads to it" {
   expect reachable_endings(shore(), LineForm("x//")) == endings_of("free")
   expect reachable_endings(shore(), LineForm("xx")) == endings_of("")
+}
+
+test "an ending isn't reachable if only the avoided line leads to it" {
+  expect reachable_endings(shore(), LineForm("x/"), "the sea")
+    == shore().words.map(word => word.text == "sky" or word == word_of("fire:/:ire"))
+
+  // These begin as a line does, but stop sooner or go on.
+  expect reachable_endings(shore(), LineForm("x//"), each("the sea", "the sea free sky"))
+    == endings_of("free")
 }
 
 test "a line leaves a later line its only rhyme" {

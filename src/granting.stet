@@ -1,7 +1,7 @@
 // Finds out whether one line can be as the caller wishes, and how it can end if so.
 
 import ./checking { check_line }
-import ./filling { Reason, find_obstacle, is_obstacle }
+import ./filling { Reason, find_obstacle, is_obstacle, is_unfillable }
 import ./forms { LineForm }
 import ./reaching { Endings, lists_endings, reachable_endings }
 import ./rules { is_wished_line }
@@ -19,6 +19,13 @@ pub fn find_wish_obstacle(vocabulary: Vocabulary, form: LineForm, wish: Wish) ->
     :open => find_obstacle(vocabulary, form)
     :keep(line) => if check_line(vocabulary, form, line.words) { none } else { :bad_kept_line }
     :typed(text) => find_typed_obstacle(vocabulary, form, text)
+    :replace(line) => {
+      if form.meter.size > 0 and reachable_endings(vocabulary, form, line.text()).has(true) {
+        return none
+      }
+
+      find_obstacle(vocabulary, form) else Reason.no_other_line
+    }
   }
 }
 
@@ -32,6 +39,7 @@ pub fn wished_endings(vocabulary: Vocabulary, form: LineForm, wish: Wish) -> End
     :open => reachable_endings(vocabulary, form)
     :keep(line) => vocabulary.words.map(word => word == line.last_word())
     :typed(text) => typed_endings(vocabulary, form, text)
+    :replace(line) => reachable_endings(vocabulary, form, line.text())
   }
 }
 
@@ -45,5 +53,10 @@ pub spec fn stops_wish(vocabulary: Vocabulary, form: LineForm, wish: Wish, reaso
     :open => is_obstacle(vocabulary, form, reason)
     :keep(_) => reason is :bad_kept_line
     :typed(text) => is_typed_obstacle(vocabulary, form, text, reason)
+    :replace(_) => if is_unfillable(vocabulary, form) {
+      is_obstacle(vocabulary, form, reason)
+    } else {
+      reason is :no_other_line
+    }
   }
 }

@@ -195,6 +195,7 @@ fn write_line(
     :open => draft.write(index, own, later, draw)
     :keep(line) => draft.keep(index, line)
     :typed(text) => draft.write_typed(index, own, later, draw, text)
+    :replace(line) => draft.write(index, own, later, draw, line.text())
   }
 
   // This is what rules the panic out.

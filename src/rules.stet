@@ -43,6 +43,7 @@ pub spec fn meets(wish: Wish, words: [Word]) -> Bool {
     :open => true
     :keep(line) => words == line.words
     :typed(text) => reads_as(words, text)
+    :replace(line) => not read_alike(words, line.words)
   }
 }
 

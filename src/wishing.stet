@@ -5,9 +5,10 @@ import ./lines { Line }
 import ./spacing { trimmed }
 
 pub type Wish =
-  | open         // Any line will do.
-  | keep(Line)   // This line comes back as it is, pronunciations included.
-  | typed(Text)  // The line prints as this text, trimmed. Blank text means `:open`.
+  | open           // Any line will do.
+  | keep(Line)     // This line comes back as it is, pronunciations included.
+  | typed(Text)    // The line prints as this text, trimmed. Blank text means `:open`.
+  | replace(Line)  // The line reads differently from this one, which needn't fit.
 
 // Trims the typed texts, and opens the blank ones. The other modules only see tidied wishes.
 pub fn tidied(wishes: [Wish]) -> List<Wish> {
@@ -24,7 +25,7 @@ pub spec fn all_open(form: [LineForm]) -> [Wish] { form.map(_ => Wish.open) }
 // Whether the wish counts as a fixed word, for the order in which labels choose.
 internal fn Wish.fixes_words(self) -> Bool {
   match self {
-    :open => false
+    :open | :replace(_) => false
     :keep(_) | :typed(_) => true
   }
 }

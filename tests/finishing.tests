@@ -169,3 +169,48 @@ test "a typed line has to have the form's fixed words" {
   expect refusal(small(), form, [:typed("the quiet night")])
     == LineError { index: 0, reason: :typed_line_breaks_rule }
 }
+
+fn other_than(text: Str) -> Wish { :replace(line_of(text)) }
+
+test "replacing both lines of a couplet can move it to another rhyme" {
+  wishes = [other_than("the quiet day"), other_than("the quiet way")]
+  found =
+    List.filled_by(200, seed => texts(finished(small(), "x/x/:A x/x/:A", wishes, seed)).join(", "))
+  expect Set.of(found).keys().sorted() == [
+    "the quiet light, the quiet night",
+    "the quiet night, the quiet light",
+    "the quiet night, the silver light",
+    "the quiet way, the quiet day",
+    "the silver light, the quiet night",
+  ]
+}
+
+test "a replaced line can't rhyme if only its old words would" {
+  expect refusal(small(), form_of("x/x/:A x/x/:A"), [
+    keep("the quiet day"),
+    other_than("the quiet way"),
+  ]) == LineError { index: 1, reason: :no_rhyme }
+}
+
+test "a line isn't replaced by dividing it another way" {
+  words = nights().words
+  line = Line { words: if each(false, true) { words[..2] } else { words[2..] } }
+  expect refusal(nights(), form_of("x/"), [:replace(line)])
+    == LineError { index: 0, reason: :no_other_line }
+}
+
+test "a line to replace has composing's reason if nothing can fill it" {
+  (pattern, reason) = each(("", Reason.no_syllables), ("xx", Reason.no_words_fit))
+  expect refusal(small(), [LineForm(pattern)], [other_than("day")])
+    == LineError { index: 0, reason }
+}
+
+test "a line is replaced even if that costs a sound, and the old one needn't fit" (seed: Int) {
+  (wish, first) = each(
+    (Wish.open, "night"),
+    (other_than("night"), "day"),
+    (Wish.replace(Line { words: [word_of("away:x/:ay")] }), "night"),
+  )
+  vocabulary = vocabulary_of("day:/:ay night:/:ight away:x/:ay")
+  expect texts(finished(vocabulary, "/:A x/:B", [wish, :open], seed)) == [first, "away"]
+}
