@@ -25,7 +25,7 @@ test "a verse is written exactly when the model finds one, and is one that the m
 
 // Whether the named line is the first that can't be filled, or the first that can't
 // rhyme of the first label to fail.
-fn is_at_fault(world: World, error: LineError) -> Bool {
+pub fn is_at_fault(world: World, error: LineError) -> Bool {
   earlier = List.filled_by(error.index, index => Size(index))
   lines = world.lines_for(error.index)
   if error.reason is not :no_rhyme {

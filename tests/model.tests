@@ -2,9 +2,15 @@
 // package's data types, and none of its functions.
 
 import random
-import verses { Beat, FixedWord, Line, LineForm, Link, Reason, Stress, Word }
+import verses { Beat, FixedWord, Line, LineForm, Link, Reason, Stress, Wish, Word }
 
-pub data World { words: List<Word>, links: List<Link>, form: List<LineForm> }
+// A line with no wish is open. Typed texts are trimmed, and not blank.
+pub data World {
+  words: List<Word>,
+  links: List<Link>,
+  form: List<LineForm>,
+  wishes: List<Wish> = [],
+}
 
 // With so few texts and keys, words often have several pronunciations, and lines compete for them.
 fn small_world(edit rng: random.Rng, texts: List<Text>) -> World {
@@ -87,8 +93,17 @@ pub fn random_line_form(edit rng: random.Rng, texts: [Text]) -> LineForm {
 
 pub fn one_of<T: Copy>(edit rng: random.Rng, items: [T]) -> T { items[rng.below(items.size)] }
 
-// Every good line for one line of the form, whether or not it rhymes.
+// Every good line for one line of the form that meets its wish, whether or not it rhymes.
 pub fn World.lines_for(self, index: Size) -> List<Line> {
+  @good_lines(index).filter(line => match @wishes.get(index) else Wish.open {
+    :open => true
+    :keep(kept) => line == kept
+    :typed(text) => text_of(line) == text
+    :replace(replaced) => text_of(line) != text_of(replaced)
+  })
+}
+
+pub fn World.good_lines(self, index: Size) -> List<Line> {
   form = @form[index]
   if form.meter.is_empty() { return [] }
   @chains([], form.meter.size).filter(words => is_good(form, words)).map(words => Line { words })
@@ -118,11 +133,54 @@ fn is_good(form: LineForm, words: [Word]) -> Bool {
   words[0].can_start_line
     and last.can_end_line
     and form.fixed.all(fixed => places.has(fixed))
-    and every at, beat in form.meter { beat is :either or beat.name == stresses[at].name }
+    and has_meter(form.meter, words)
+}
+
+fn has_meter(meter: [Beat], words: [Word]) -> Bool {
+  stresses = words.flat_map(word => word.stresses)
+  stresses.size == meter.size
+    and every at, beat in meter { beat is :either or beat.name == stresses[at].name }
+}
+
+// Whether this is the right reason for a line whose wish can't be met.
+pub fn World.explains(self, index: Size, reason: Reason) -> Bool {
+  match @wishes.get(index) else Wish.open {
+    :keep(_) => reason is :bad_kept_line
+    :typed(text) => reason == @fault_of_typed(@form[index].meter, text)
+    :replace(_) if @good_lines(index).size > 0 => reason is :no_other_line
+    :open | :replace(_) => @explains_unfilled(index, reason)
+  }
+}
+
+fn World.fault_of_typed(self, meter: [Beat], text: Str) -> Reason {
+  divisions = @divisions(text)
+  if divisions.any(words => has_meter(meter, words)) { return :typed_line_breaks_rule }
+  if divisions.size > 0 { return :typed_line_does_not_scan }
+  for at in reverse 0..text.size {
+    if text[at] == ' ' and @divisions(text[..at]).size > 0 {
+      return :unknown_typed_words(text[at + 1..])
+    }
+  }
+
+  :unknown_typed_words(text)
+}
+
+// Every way to divide a text into words and say them, linked or not.
+fn World.divisions(self, text: Str) -> List<List<Word>> {
+  @words.flat_map(word => {
+    first: List<Word> = [word]
+    var found = List<List<Word>>()
+    if text == word.text { found.push(first) }
+    if text.strip_prefix("{word.text} ") is some(rest) {
+      found.append(@divisions(rest).map(others => first + others))
+    }
+
+    found
+  })
 }
 
 // Whether this is a true reason why a line can't be filled.
-pub fn World.explains(self, index: Size, reason: Reason) -> Bool {
+fn World.explains_unfilled(self, index: Size, reason: Reason) -> Bool {
   form = @form[index]
   match reason {
     :no_syllables => form.meter.is_empty()
@@ -131,7 +189,7 @@ pub fn World.explains(self, index: Size, reason: Reason) -> Bool {
     :fixed_word_past_end(text) => form.fixed.any(
       fixed => fixed.text == text and fixed.place is :starts_at(at) and at >= form.meter.size
     )
-    :no_words_fit => @lines_for(index).is_empty()
+    :no_words_fit => @good_lines(index).is_empty()
     else => false
   }
 }
@@ -180,7 +238,9 @@ pub fn World.chooses_before(self, label: Text, other: Text) -> Bool {
 }
 
 fn World.has_fixed_word(self, indexes: [Size]) -> Bool {
-  indexes.any(index => @form[index].fixed.size > 0)
+  indexes.any(
+    index => @form[index].fixed.size > 0 or @wishes.get(index) is some(:keep(_) | :typed(_))
+  )
 }
 
 // The keys that a verse's lines end in, for the labels that `is_counted` picks.
@@ -210,7 +270,7 @@ pub fn World.other_lines(self, verse: [Line], index: Size) -> List<Line> {
   @rhyming_lines(verse, index).filter(line => text_of(line) != text_of(verse[index]))
 }
 
-fn text_of(line: Line) -> Text { line.words.map(word => word.text).join(" ") }
+pub fn text_of(line: Line) -> Text { line.words.map(word => word.text).join(" ") }
 
 // Every good line that rhymes with the rest of the verse.
 pub fn World.rhyming_lines(self, verse: [Line], index: Size) -> List<Line> {

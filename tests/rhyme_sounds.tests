@@ -5,7 +5,7 @@ import verses { Line, LineForm, Vocabulary, Word }
 import ./model { Kind, World, ending_of, one_of, world_of }
 
 // A line that ends in a word with no key has a sound that's its label's alone.
-type Sound = key(Text) | own(Text)
+pub type Sound = key(Text) | own(Text)
 
 fn sound_of(label: Text, ending: Word) -> Sound {
   if ending.rhyme_key is some(key) { :key(key) } else { :own(label) }
@@ -29,7 +29,7 @@ fn possible_sounds(world: World, label: Text) -> List<Sound> {
 
 // A scheme has a sound for each label, in the order that they choose. These are the ones with the
 // most sounds, in which no label takes an earlier one's sound where it could have had a new one.
-fn right_schemes(world: World) -> Set<List<Sound>> {
+pub fn right_schemes(world: World) -> Set<List<Sound>> {
   labels = labels_in_order(world)
   var schemes: List<List<Sound>> = [[]]
   for label in labels {
@@ -49,7 +49,7 @@ fn right_schemes(world: World) -> Set<List<Sound>> {
 
 fn is_new(scheme: [Sound], at: Size) -> Bool { not scheme[..at].has(scheme[at]) }
 
-fn scheme_of(world: World, verse: [Line]) -> List<Sound> {
+pub fn scheme_of(world: World, verse: [Line]) -> List<Sound> {
   labels_in_order(world)
     .map(label => sound_of(label, ending_of(verse[world.lines_labeled(label)[0]])))
 }
