@@ -1,7 +1,7 @@
 // Composes with a vocabulary as large as a pronouncing dictionary, and prints how long that takes.
 
 import random
-import verses { Line, LineForm, Link, Vocabulary, Word }
+import verses { Line, LineForm, Link, Vocabulary, Wish, Word }
 
 const word_count = 130_000
 const link_count = 2_000_000
@@ -33,6 +33,19 @@ fn main() {
   check(sonnet, verses.redo(vocabulary, sonnet, verse, 5, () => rng.float()))
   report("redoing a line", edit started)
 
+  for kind in WishKind.all {
+    finish(vocabulary, sonnet, verse.map(line => wish_for(kind, line)), edit rng)
+    report("finishing a sonnet with every line {kind.name}", edit started)
+  }
+
+  mixed = List.filled_by(verse.size, index => wish_for(WishKind.all[index % 4], verse[index]))
+  finish(vocabulary, sonnet, mixed, edit rng)
+  report("finishing a sonnet with mixed wishes", edit started)
+
+  page = Line { words: words[..10_000] }
+  finish(vocabulary, sonnet, List.filled(sonnet.size, Wish.replace(page)), edit rng)
+  report("finishing a sonnet whose old lines have 10,000 words", edit started)
+
   monorhyme = List.filled(100, LineForm(pentameter, "A"))
   check(monorhyme, verses.compose(vocabulary, monorhyme, () => rng.float()))
   report("100 lines on one rhyme", edit started)
@@ -41,6 +54,9 @@ fn main() {
   long_verse = verses.compose(vocabulary, long_line, () => rng.float())
   check(long_line, verses.redo(vocabulary, long_line, long_verse, 0, () => rng.float()))
   report("writing and redoing 500 syllables", edit started)
+
+  finish(vocabulary, long_line, [:typed(long_verse[0].text())], edit rng)
+  report("reading 500 typed syllables", edit started)
 
   // Each couplet but the last can use either of two keys, and has to leave one for the next.
   var chain_words = List<Word>(), couplets = List<LineForm>()
@@ -59,6 +75,32 @@ fn main() {
   check(couplets, chain)
   check_sounds(chain, 1000)
   report("1,000 couplets with just enough keys", edit started)
+}
+
+type WishKind = open | kept | typed | replaced
+
+fn wish_for(kind: WishKind, line: Line) -> Wish {
+  match kind {
+    :open => :open
+    :kept => :keep(line)
+    :typed => :typed(line.text())
+    :replaced => :replace(line)
+  }
+}
+
+fn finish(vocabulary: Vocabulary, form: [LineForm], wishes: [Wish], edit rng: random.Rng) {
+  verse = verses.finish(vocabulary, form, wishes, () => rng.float())
+  check(form, verse)
+  for index, line in verse {
+    is_met = match wishes[index] {
+      :open => true
+      :keep(kept) => line == kept
+      :typed(text) => line.text() == text
+      :replace(replaced) => line.text() != replaced.text()
+    }
+
+    if not is_met { panic("a line doesn't meet its wish") }
+  }
 }
 
 // Small numbers are the likeliest, as a few words and rhymes are in real text.
