@@ -4,10 +4,11 @@
 import ./src/counting { most_sounds_keep_labels_apart }
 import ./src/refusals { cannot_be_redone, has_no_verse, is_right_redo_refusal, is_right_refusal }
 import ./src/rules {
-  can_keep_labels_apart, has_most_sounds, is_good_verse, is_redone, keeps_labels_apart,
+  can_keep_labels_apart, has_most_sounds, is_good_verse, is_redone, is_wished_verse,
+  keeps_labels_apart,
 }
-import ./src/wishing { all_open }
-import ./verses { Fraction, Line, LineError, LineForm, Vocabulary, compose, redo }
+import ./src/wishing { all_open, tidied }
+import ./verses { Fraction, Line, LineError, LineForm, Vocabulary, Wish, compose, finish, redo }
 
 // The proofs know nothing of its answers but their range. A list of numbers wouldn't do, since a
 // call that kept on drawing would end when the list ran out.
@@ -29,6 +30,32 @@ pub fn compose_with(vocabulary: Vocabulary, form: [LineForm]) -> List<Line> fail
 
   verse = compose(vocabulary, form, () => Numbers.next())
   proof most_sounds_keep_labels_apart(vocabulary, form, all_open(form), verse)
+  verse
+}
+
+pub fn finish_with(vocabulary: Vocabulary, form: [LineForm], wishes: [Wish]) -> List<Line>
+    fails LineError {
+  claim if succeeds { is_wished_verse(vocabulary, form, tidied(wishes), result) }
+  claim if succeeds { has_most_sounds(vocabulary, form, tidied(wishes), result) }
+  claim if can_keep_labels_apart(vocabulary, form, tidied(wishes)) {
+    succeeds and keeps_labels_apart(form, result)
+  }
+
+  claim if fails LineError(error) { is_right_refusal(vocabulary, form, tidied(wishes), error) }
+  claim fails == has_no_verse(vocabulary, form, tidied(wishes))
+  claim never panics
+  claim terminates
+
+  // A writer never loses a line that they kept, or gets back one that they threw out.
+  claim if succeeds {
+    every index, wish in wishes {
+      (if wish is :keep(line) { result[index] == line })
+        and if wish is :replace(line) { result[index] != line }
+    }
+  }
+
+  verse = finish(vocabulary, form, wishes, () => Numbers.next())
+  proof most_sounds_keep_labels_apart(vocabulary, form, tidied(wishes), verse)
   verse
 }
 

@@ -4,9 +4,9 @@ part proofs/reaching
 
 import ./fitting { fits_at, fitting_line_keeps, good_line_fits }
 import ./forms { LineForm }
-import ./rules { can_end_in, is_good_line, is_phrase, keeps, reads_as, syllables_before }
-import ./trails { Spot, Trail }
-import ./vocabularies { Step, Vocabulary, is_linked, leads_to }
+import ./rules { can_end_in, is_good_line, is_phrase, keeps, reads_as, spaced, syllables_before }
+import ./trails { Spot, Trail, move_adds_a_word, text_goes_on }
+import ./vocabularies { Step, Vocabulary, WordId, is_linked, leads_to }
 import ./wishing { Wish }
 import ./words { Word }
 
@@ -44,12 +44,14 @@ pub fn reachable_endings(vocabulary: Vocabulary, form: LineForm, avoided: Str = 
   var endings = List.filled(vocabulary.words.size, false)
 
   // A line only counts from the word at which it turns off the avoided one.
-  var is_reached = find_turns(Trail(vocabulary, form, avoided))
+  trail = Trail(vocabulary, form, avoided)
+  var is_reached = find_turns(trail)
+  spec turns = is_reached
   for at in 0..form.meter.size {
-    invariant is_traced(vocabulary, form, is_reached, endings, at, 0)
+    invariant is_traced(vocabulary, form, turns, is_reached, endings, at, 0)
 
     for id, word in vocabulary.words {
-      invariant is_traced(vocabulary, form, is_reached, endings, at, id)
+      invariant is_traced(vocabulary, form, turns, is_reached, endings, at, id)
 
       if not (is_reached[at][id] and form.admits(word, at)) { continue }
       end = at + word.stresses.size
@@ -64,8 +66,8 @@ pub fn reachable_endings(vocabulary: Vocabulary, form: LineForm, avoided: Str = 
   prove every id, word in vocabulary.words {
     endings[id] == can_end_anew(vocabulary, form, avoided, word)
   } by {
-    marked_ending_is_real(vocabulary, form, is_reached, endings, id)
-    real_ending_is_marked(vocabulary, form, is_reached, endings, id)
+    marked_ending_is_real(trail, avoided, turns, is_reached, endings, id)
+    real_ending_is_marked(trail, avoided, turns, is_reached, endings, id)
   }
 
   endings
@@ -79,26 +81,60 @@ pub spec fn can_end_anew(vocabulary: Vocabulary, form: LineForm, avoided: Str, w
 
 // By syllable and word: whether a line that has followed the trail so far leaves it with that word.
 fn find_turns(trail: Trail) -> List<List<Bool>> {
+  claim never panics
+  claim lists_turns(trail, result)
+
   rows = trail.spots()
   List.filled_by(trail.form.meter.size, at => turns_from(trail, rows[at]))
 }
 
 fn turns_from(trail: Trail, spots: Set<Spot>) -> List<Bool> {
+  proved require every spot in spots { trail.is_spot(spot) }
+  claim never panics
+  claim result.size == trail.vocabulary.words.size
+  claim every id in 0..result.size {
+    result[id] == any spot in spots { turns_off(trail, spot, id) }
+  }
+
   var turns = List.filled(trail.vocabulary.words.size, false)
   for spot in spots {
-    // A word of the text still turns off it, if it ends the line too soon.
-    staying = trail.vocabulary.words_at(trail.text, spot.offset).filter(id => {
-      next = trail.after(spot, id)
-      next.at != trail.form.meter.size or trail.is_end(next)
-    })
+    invariant turns.size == trail.vocabulary.words.size
+    invariant every id in 0..turns.size {
+      turns[id] == any done in spots { not _rest.has(done) and turns_off(trail, done, id) }
+    }
 
-    mark(
-      edit turns,
-      trail.vocabulary.steps_after(spot.previous).filter(step => not staying.has(step.word)),
-    )
+    mark_turns(edit turns, trail, spot)
   }
 
   turns
+}
+
+fn mark_turns(edit row: [Bool], trail: Trail, spot: Spot) {
+  proved require trail.is_spot(spot), row.size == trail.vocabulary.words.size
+  claim never panics
+  claim every id in 0..row.size { row[id] == ((old row)[id] or turns_off(trail, spot, id)) }
+
+  in_text = trail.vocabulary.words_at(trail.text, spot.offset)
+  steps = trail.vocabulary.steps_after(spot.previous)
+  for done, step in steps {
+    invariant every id in 0..row.size {
+      row[id] == ((old row)[id] or (leads_to(steps[..done], id) and turns_off(trail, spot, id)))
+    }
+
+    is_turn = not in_text.has(step.word) or ends_too_soon(trail, spot, step.word)
+    prove trail.vocabulary.may_follow(spot.previous, step.word)
+    prove is_turn == turns_off(trail, spot, step.word)
+
+    if is_turn { row[step.word] = true }
+  }
+}
+
+// Whether the word uses up the meter while there's text left.
+fn ends_too_soon(trail: Trail, spot: Spot, id: WordId) -> Bool {
+  proved require trail.is_spot(spot), id < trail.vocabulary.words.size
+
+  next = trail.after(spot, id)
+  next.at == trail.form.meter.size and not trail.is_end(next)
 }
 
 fn mark(edit row: [Bool], steps: [Step]) {

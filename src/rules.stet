@@ -189,6 +189,7 @@ pub spec fn printed(words: [Word]) -> [u8] { words.map(word => word.text).join("
 // The words' text, with a space after each.
 pub spec fn spaced(words: [Word]) -> [u8] {
   claim if words.size > 0 { result == printed(words) + " " }
+  claim result.size >= words.size
 
   last = words.last() else return []
   spaced(words[..words.size - 1]) + last.text + " "

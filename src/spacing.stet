@@ -22,8 +22,20 @@ pub fn has_stray_space(text: Str) -> Bool {
     or chars.any(char => char is '\t' | '\r' | '\n')
 }
 
+// `inner` runs from the first character that isn't white space to the last.
+pub spec fn trims_to(text: Str, inner: Str) -> Bool {
+  codes = utf8_chars(text)
+  first = codes.find_where(code => not is_blank_char(code)) else return inner.size == 0
+  last = codes.find_last_where(code => not is_blank_char(code)) else return false
+  first <= last and utf8_chars(inner) == codes[first..last + 1]
+}
+
 // Returns the text without the white space at its ends.
 pub fn trimmed(text: Str) -> Text {
+  claim never panics
+  claim terminates
+  claim trims_to(text, result)
+
   chars = text.char_list()
   first = chars.find_where(char => not is_white_space(char)) else return ""
   last = chars.find_last_where(char => not is_white_space(char)) else return ""

@@ -205,6 +205,7 @@ internal fn Vocabulary.ids_of(self, text: Str) -> [WordId] {
 // spellings, since a word can have spaces in it.
 internal fn Vocabulary.words_at(self, text: [u8], offset: Size) -> List<WordId> {
   claim never panics
+  claim every id in result { id < @words.size }
   claim every id: WordId {
     result.has(id) == (id < @words.size and appears_at(text, @words[id].text + " ", offset))
   }

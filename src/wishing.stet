@@ -2,7 +2,7 @@
 
 import ./forms { LineForm }
 import ./lines { Line }
-import ./spacing { trimmed }
+import ./spacing { trimmed, trims_to }
 
 pub type Wish =
   | open           // Any line will do.
@@ -12,6 +12,17 @@ pub type Wish =
 
 // Trims the typed texts, and opens the blank ones. The other modules only see tidied wishes.
 pub fn tidied(wishes: [Wish]) -> List<Wish> {
+  claim never panics
+  claim terminates
+  claim result.size == wishes.size
+  claim every index, wish in wishes {
+    match wish {
+      :typed(text) if text.is_blank() => result[index] is :open
+      :typed(text) => result[index] is :typed(inner) and trims_to(text, inner)
+      else => result[index] == wish
+    }
+  }
+
   wishes.map(wish => match wish {
     :typed(text) if text.is_blank() => Wish.open
     :typed(text) => Wish.typed(trimmed(text))
