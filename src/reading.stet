@@ -6,11 +6,11 @@ import ./chance { Fraction, pick }
 import ./forms { LineForm }
 import ./lines { Line }
 import ./plans { ends_among }
-import ./rules { reads_as }
+import ./rules { reads_as, spaced }
 import ./trails {
   Spot, Trail, last_word_is_a_move, move_adds_a_word, reading_can_stop, stopping_gives_a_reading,
 }
-import ./vocabularies { Vocabulary }
+import ./vocabularies { Step, Vocabulary, leads_to }
 import ./words { Word }
 
 // Returns a good line that reads as the text and has one of these endings, if there is one. Draws
@@ -33,29 +33,57 @@ pub fn choose_reading(
 
   trail = Trail(vocabulary, form, text)
   viable = find_viable(trail, endings)
+  if viable.has(Spot {}) { return follow(trail, proof_only(endings), viable, draw) }
+  proof misses_no_reading(trail, text, endings, viable)
+  none
+}
+
+// Goes from the start of the text to its end, by spots that are viable.
+fn follow(
+  trail: Trail,
+  endings: ProofOnly<List<Bool>>,
+  viable: Set<Spot>,
+  draw: fn() -> Fraction,
+) -> Line {
+  proved require trail.needs_links, lists_viable(trail, endings, viable, 0), viable.has(Spot {})
+  claim ends_among(trail.vocabulary, trail.form, endings, result.words)
+  claim spaced(result.words) == trail.text
+
   var words = List<Word>(), spot = Spot {}
-  if not viable.has(spot) {
-    proof misses_no_reading(trail, endings, viable)
-    return none
-  }
 
-  while spot.at < form.meter.size {
-    invariant trail.arrives(words, spot) and viable.has(spot)
-    decreases form.meter.size - spot.at
+  // An importer's `must terminate` needs this count, since it doesn't use the vocabulary's claims.
+  for count in 0..trail.form.meter.size {
+    invariant trail.arrives(words, spot) and viable.has(spot) and words.size == count
 
-    moves = trail.moves(spot).filter(next => viable.has(next))
-    choices = vocabulary.steps_after(spot.previous)
-      .filter(step => moves.any(next => next.previous == step.word))
-    prove choices.size > 0
-
-    id = pick(choices, draw()).word
-    proof move_adds_a_word(trail, words, spot, trail.after(spot, id), id)
-    words.push(vocabulary.words[id])
-    spot = trail.after(spot, id)
+    if spot.at == trail.form.meter.size { break }
+    id = pick(choices(trail, viable, spot), draw()).word
+    next = trail.after(spot, id)
+    proof move_adds_a_word(trail, words, spot, next, id)
+    words.push(trail.vocabulary.words[id])
+    spot = next
   }
 
   proof stopping_gives_a_reading(trail, words, spot)
   Line { words }
+}
+
+// Returns the words that lead from this spot to one that's viable.
+fn choices(trail: Trail, viable: Set<Spot>, spot: Spot) -> List<Step> {
+  proved require trail.needs_links, trail.is_spot(spot)
+  proved require any next in viable { trail.is_move(spot, next) }
+  claim never panics
+  claim result.size > 0
+  claim every step in result {
+    any next in viable { next.previous == step.word and trail.is_move(spot, next) }
+  }
+
+  moves = trail.moves(spot).filter(next => viable.has(next))
+  steps = trail.vocabulary.steps_after(spot.previous)
+  prove moves.size > 0
+  prove every next in moves { viable.has(next) and trail.is_move(spot, next) }
+  prove moves[0].previous is some(id) and leads_to(steps, id)
+
+  steps.filter(step => moves.any(next => next.previous == step.word))
 }
 
 // Works backward, to find the spots from which the rest of the text leads to one of the endings.
@@ -69,18 +97,36 @@ fn find_viable(trail: Trail, endings: [Bool]) -> Set<Spot> {
   for at, row in reverse rows {
     invariant lists_viable(trail, endings, viable, at)
 
-    found = row.keys().filter(spot => goes_on(trail, endings, viable, spot))
-    prove every spot: Spot {
-      found.has(spot)
-        == (spot.at == at and trail.reaches(spot) and can_go_on(trail, endings, viable, spot))
-    }
+    prove every spot: Spot { row.has(spot) == (spot.at == at and trail.reaches(spot)) }
 
+    found = viable_among(trail, endings, viable, row)
     spec before = viable
-    viable.extend(found)
-    proof later_spots_are_settled(trail, endings, before, viable, at)
+    viable.add_all(found)
+    proof row_is_settled(trail, endings, before, viable, at)
   }
 
   viable
+}
+
+fn viable_among(trail: Trail, endings: [Bool], viable: Set<Spot>, spots: Set<Spot>) -> Set<Spot> {
+  proved require endings.size == trail.vocabulary.words.size,
+    every spot in spots { trail.is_spot(spot) }
+  claim never panics
+  claim every spot: Spot {
+    result.has(spot) == (spots.has(spot) and can_go_on(trail, endings, viable, spot))
+  }
+
+  var found = Set<Spot>()
+  for spot in spots {
+    invariant every done: Spot {
+      found.has(done)
+        == (spots.has(done) and not _rest.has(done) and can_go_on(trail, endings, viable, done))
+    }
+
+    if goes_on(trail, endings, viable, spot) { found.add(spot) }
+  }
+
+  found
 }
 
 fn goes_on(trail: Trail, endings: [Bool], viable: Set<Spot>, spot: Spot) -> Bool {
@@ -101,6 +147,7 @@ spec fn can_go_on(trail: Trail, endings: [Bool], viable: Set<Spot>, spot: Spot) 
 
 // The set has just the viable spots from syllable `first` on.
 spec fn lists_viable(trail: Trail, endings: [Bool], viable: Set<Spot>, first: Int) -> Bool {
+  opaque
   every spot: Spot {
     viable.has(spot)
       == (spot.at >= first and trail.reaches(spot) and can_go_on(trail, endings, viable, spot))
