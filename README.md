@@ -47,12 +47,58 @@ the quiet night
 ```
 demo/ is a larger program, with a ballad stanza and a haiku. Build it with `stet build demo/main.stet -o tmp/demo`, and run `tmp/demo`, or `tmp/demo 3` for another seed.
 
+## Finishing a verse
+If you already have a line or two, `finish` writes the rest around them. It takes a `Wish` for each line of the form:
+
+| Wish | The line |
+|-|-|
+| `:open` | may be any that fits |
+| `:keep(line)` | comes back exactly as it is, pronunciations included |
+| `:typed(text)` | prints as that text, once white space is trimmed from its ends. The package works out how to divide it into your words, and how each is said. Blank text means `:open`. |
+| `:replace(line)` | reads differently from that one, which needn't fit the form or the vocabulary |
+
+```stet
+import lyrics/verses { LineForm, Link, Vocabulary, Word }
+import random
+
+fn main() {
+  var words: List<Word> = [Word("the", "x"), Word("quiet", "/x")]
+  var links: List<Link> = [Link { from: "the", to: "quiet" }]
+  for (text, key) in [("night", "ight"), ("light", "ight"), ("day", "ay"), ("way", "ay")] {
+    words.push(Word(text, "/", key))
+    links.push(Link { from: "quiet", to: text })
+  }
+
+  vocabulary = Vocabulary(words, links)
+  form = List.filled(2, LineForm("x/x/", rhyme: "A"))
+  var rng = random.new(7)
+
+  // The typed line sets the rhyme for the one before it.
+  first = verses.finish(vocabulary, form, [:open, :typed("the quiet night")], () => rng.float())
+  Console.print("{first[0]}, {first[1]}")
+
+  // Replacing both lines lets the couplet move to another rhyme.
+  next = verses.finish(vocabulary, form, [:replace(first[0]), :replace(first[1])], () => rng.float())
+  Console.print("{next[0]}, {next[1]}")
+
+  _ = verses.finish(vocabulary, form, [:keep(next[0]), :typed("the gray day")], () => rng.float()) catch error {
+    Console.print("{error}")
+  }
+}
+```
+```text
+the quiet light, the quiet night
+the quiet day, the quiet way
+line 2 can't be divided into the vocabulary's words, at "gray day"
+```
+Kept and typed lines obey the same rules as any other. The whole verse is planned together, so a typed line is read in a way that suits the rest, and the verse has as many rhyme sounds as any that meets your wishes. The weights and the numbers decide what's still free, including among a typed line's readings. With every line open, `finish` gives just what `compose` does.
+
 ## What you give it
 | Input | What it says |
 |-|-|
 | `Word(text, pattern, rhyme_key)` | One pronunciation. List a word once for each way that it can be said, such as "fire" as `/` and `/x`, or "in" as `x` and `/`. A word with no key rhymes with nothing. `can_start_line: false` and `can_end_line: false` keep it from those places. |
 | `Link { from, to, weight }` | `to` may follow `from` within a line. Of the links that can still complete the verse with its rhymes apart, each is taken in proportion to its weight, which is 1 unless you give one. |
-| `Vocabulary(words, links)` | Checks and indexes them, or fails with a `VocabularyError`. Trim your words first: one with white space at either end, or a tab, carriage return or line feed anywhere, is refused with `:stray_space`. A word that's repeated exactly counts once. Make it once, for any number of verses. |
+| `Vocabulary(words, links)` | Checks and indexes them, or fails with a `VocabularyError`. Trim your words first: one with white space at either end, or a tab, carriage return or line feed anywhere, is refused with `:stray_space`, and such a rhyme key with `:stray_space_in_key`. A word that's repeated exactly counts once. Make it once, for any number of verses. |
 | `LineForm(pattern, rhyme, fixed)` | One line of the form. Its pattern may also have `?` for either stress, so `?????` is any five syllables. Lines with the same `rhyme` label rhyme. This call takes a label that's empty or only white space as no label. |
 | `FixedWord { text, place }` | A word of the vocabulary that has to come `:last`, or begin at a syllable, as in `:starts_at(0)`. |
 | `draw` | Returns a random number that's at least 0 and less than 1. Any other is a panic. The same numbers give the same verse. |
@@ -62,11 +108,11 @@ Texts are compared exactly. "Night", "night" and "at night" are three words, and
 Lines and syllables count from 0, but an error's message counts lines from 1.
 
 ## What you get
-`compose` returns a list of `Line`s. `redo` returns a verse in which one line reads differently, and the rest are as they were. You may change that line's form first, for example to fix a word. A line has its `words`, and `text()`, `texts()`, `stresses()` and `marked()`.
+`compose` and `finish` return a list of `Line`s. `redo` returns a verse in which one line reads differently, and the rest are as they were. You may change that line's form first, for example to fix a word. A line has its `words`, and `text()`, `texts()`, `stresses()` and `marked()`.
 
 `compose` gives each label a different rhyme if that can be done, and otherwise writes the verse with as many rhyme sounds as it can have. Each key that ends a line with a label counts as one sound. So does a line that's alone with its label and ends in a word with no key. Lines with no label don't count. Where several keys would do, the weights and the numbers decide.
 
-Either call may fail with a `LineError { index, reason }`, which prints as a sentence:
+Each call may fail with a `LineError { index, reason }`, which prints as a sentence:
 
 | Reason | The line at `index` |
 |-|-|
@@ -75,40 +121,46 @@ Either call may fail with a `LineError { index, reason }`, which prints as a sen
 | `:no_syllables` | has an empty pattern |
 | `:unknown_fixed_word(text)` | has a fixed word that isn't in the vocabulary |
 | `:fixed_word_past_end(text)` | ends before its fixed word's place |
-| `:no_other_line` | can't be redone, since all that fits reads as it does now |
-| `:bad_kept_line` | was to be kept by `redo`, but doesn't fit the form or the vocabulary |
-| `:no_such_line` | is missing from the form or the verse that `redo` was given |
+| `:no_other_line` | can't be redone or replaced, since all that fits reads as it does now |
+| `:bad_kept_line` | was to be kept, but doesn't fit the form or the vocabulary |
+| `:no_such_line` | is missing from the form, or from `redo`'s verse or `finish`'s wishes |
+| `:unknown_typed_words(rest)` | is typed, and can't be divided into your words. `rest` is what's left after the longest start that's whole words, each followed by one space |
+| `:typed_line_does_not_scan` | is typed, and no way of dividing and saying it has the line's syllables and stresses |
+| `:typed_line_breaks_rule` | is typed and scans, but breaks a rule on links, fixed words, starts or ends |
 
-A line's time grows with its syllables times the number of words and links. With 130,000 words and 2 million links, a sonnet took about 2 seconds, and redoing a line about 0.1. A line with a label takes about twice as long as one without. A link counts once for each pair of its words' pronunciations. Very large forms cost more than that:
+A line's time grows with its syllables times the number of words and links. With 130,000 words and 2 million links, a sonnet took about 2 seconds, and redoing a line about 0.1. Finishing the sonnet took about a tenth longer than composing it with every line replaced, and under 0.1 seconds with every line kept or typed. A line with a label takes about twice as long as one without. A link counts once for each pair of its words' pronunciations. Very large forms cost more than that:
 - Lines on one rhyme take time with the cube of their number, or worse. With just enough words for them, 100 took 0.01 seconds, 400 took 0.8 and 800 took 9.
 - Lines with labels take time with the square of their number, and redoing a line can with the square of its length. 10,000 couplets took 3 seconds, and redoing 8,000 syllables took 0.5.
 - Labels that compete for keys can take time with the cube of their number. Where each couplet had to leave a key for the next, 1,000 took 3 seconds and 3,000 took 80.
 - Memory grows with the labels times the keys that each can use. 4,000 couplets with 4,000 keys took 190 MB.
 
 ## What's proved
-For every vocabulary, form and sequence of random numbers (src/rules.stet and src/refusals.stet have the definitions):
-- Each line that `compose` or `redo` returns has exactly the syllables and stresses of its form, and its fixed words in their places.
+For every vocabulary, form and sequence of random numbers (src/rules.stet and src/refusals.stet have the main definitions):
+- Each line that `compose`, `finish` or `redo` returns has exactly the syllables and stresses of its form, and its fixed words in their places.
 - It has only your words, every neighboring pair is one of your links, and it starts and ends with words that may.
 - Lines with the same label end in different words with the same rhyme key.
 - `compose` returns a verse whenever there is one. So no line is stranded, and none takes an ending that a later one needs.
 - No verse of that form has more rhyme sounds than the one that `compose` returns. If some verse has no key that two labels share, then this one has none either.
 - If there's no verse, it names the first line that can't be filled, with a reason that's true. It only says `:no_rhyme` if every line can be filled, and then names the first line of some label that can't rhyme with those before it, or has no ending with a key.
+- `finish` returns kept lines untouched, typed lines that read as their trimmed text, and replaced lines that read differently. Blank text is taken as open.
+- It returns a verse whenever one meets your wishes, and none that meets them has more rhyme sounds. If one of those has no key that two labels share, then this one has none either.
+- Otherwise it names a missing line, or else the first line whose wish can't be met, with a reason that's true. A typed line gets the first of its reasons that applies, and the right `rest`. Only then does it say `:no_rhyme`, as `compose` does, among the lines that the wishes allow.
 - `redo` returns a line whose text differs whenever one fits, and keeps all the other lines. That covers a form that you've changed and lines that you've edited.
 - When `redo` refuses, the line and the reason are right. A kept line that it names is the first one at fault.
-- Neither call panics or runs forever. A function of yours can `claim never panics` and `claim terminates` of them. A file with `must terminate` or `must only panic explicitly` can call them, but one with `must not panic` can't.
-- `Vocabulary` keeps your links, and one copy of each of your words, as they are. It refuses them just when a word or key is blank, a word has no syllables or has stray white space, or a link has an unknown word or a weight that isn't finite and above 0.
-- The labels are put in order with those that have fixed words first, and then those with more lines. What that order does to their keys is only tested.
+- None of the three calls panics or runs forever. A function of yours can `claim never panics` and `claim terminates` of them. A file with `must terminate` or `must only panic explicitly` can call them, but one with `must not panic` can't.
+- `Vocabulary` keeps your links, and one copy of each of your words, as they are. It refuses them just when a word or key is blank or has stray white space, a word has no syllables, or a link has an unknown word or a weight that isn't finite and above 0.
+- The labels are put in order with those that have fixed words, kept lines or typed lines first, and then those with more lines. What that order does to their keys is only tested.
 
 The proofs start from `Word`s, `Link`s and `LineForm`s, and stop at a line's `words`, apart from comparing its text in `redo`. They take it that `draw` returns a number in its range each time (proved.stet stands in for it with a port that may give any such numbers, without end), that memory doesn't run out, and that Stet's own library does what it says.
 
 ## What's only tested
 - A label avoids the keys of the labels that chose before it, if it can, and a redone line with a label avoids all other labels' keys, if it can. Ties in that order, and which label is blamed if several can't rhyme, go as NOTES.md says.
 - Within that, a label can get any key that leaves the verse its most sounds.
-- Choices follow the weights, `compose` draws one number for each word, and the same numbers give the same verse.
+- Choices follow the weights, `compose` and `finish` draw one number for each word that isn't in a kept line, and the same numbers give the same verse. With every line open, the two calls agree.
 - Reading patterns and blank labels, printing lines, marks and errors, and which error `Vocabulary` gives. That these and `Vocabulary` don't panic is only tested too.
-- That another program can add the package and be released, with the example above or with `must terminate`. That it can claim that its calls never panic is tested by slow/importer_claims.sh, which has to be run by hand.
+- That another program can add the package and be released, with the examples above or with `must terminate`. That it can claim that its calls never panic is tested by slow/importer_claims.sh, which has to be run by hand.
 - Time, by a script with a dictionary-sized vocabulary that prints its times but sets no limit. Nothing measures memory.
 
-The sounds that labels get, key avoidance and the odds of a line's first two words are compared with a model that tries everything, in tests/. So are `compose` and `redo` as a whole, on 12,000 small vocabularies and forms, and `redo` again after edits to the form, the verse and the links.
+The sounds that labels get, key avoidance and the odds of a line's first two words are compared with a model that tries everything, in tests/. So are `compose`, `finish` and `redo` as a whole, on 12,000 small vocabularies and forms, and `redo` again after edits to the form, the verse and the links.
 
 That `draw`'s number is in range is checked at run time.

@@ -15,7 +15,7 @@ stet add "$package" lyrics/verses
 cat > src/main.stet <<'PROGRAM'
 must only panic explicitly
 
-import lyrics/verses { Line, LineForm, Vocabulary, Word }
+import lyrics/verses { Line, LineForm, Vocabulary, Wish, Word }
 
 fn write(vocabulary: Vocabulary, form: [LineForm]) -> List<Line> {
   claim never panics
@@ -31,10 +31,18 @@ fn rewrite(vocabulary: Vocabulary, form: [LineForm], verse: [Line], index: Size)
   verses.redo(vocabulary, form, verse, index, () => 0.5)
 }
 
+fn complete(vocabulary: Vocabulary, form: [LineForm], wishes: [Wish]) -> List<Line> {
+  claim never panics
+  claim terminates
+
+  verses.finish(vocabulary, form, wishes, () => 0.75)
+}
+
 fn main() {
   vocabulary = Vocabulary([Word("sea", "/"), Word("sky", "/")], [])
   form = [LineForm("/", "A")]
   Console.print("{rewrite(vocabulary, form, write(vocabulary, form), 0).size}")
+  Console.print("{complete(vocabulary, form, [:typed("sky")]).size}")
 }
 PROGRAM
 stet release

@@ -7,8 +7,14 @@ package=$PWD
 work=$(mktemp -d)
 trap 'rm -rf "$work"' EXIT
 
-# Prints README.md's code block in one language.
-block() { sed -n "/^\`\`\`$1\$/,/^\`\`\`\$/p" "$package/README.md" | sed '1d;$d'; }
+# Prints one of README.md's code blocks, given its language and its number among those.
+block() {
+  awk -v fence='```' -v language="$1" -v wanted="$2" '
+    $0 == fence { inside = 0 }
+    inside { print }
+    $0 == fence language && ++count == wanted { inside = 1 }
+  ' "$package/README.md"
+}
 
 cd "$work"
 stet new app tool empty
@@ -18,12 +24,14 @@ stet add "$package" lyrics/verses > "$work/added"
 # That report counts the loops that aren't proved to end, even in code that isn't called below.
 if grep "may not terminate" "$work/added"; then exit 1; fi
 
-block stet > src/main.stet
-stet release
-out/main > "$work/printed"
-block text | diff - "$work/printed"
+for example in 1 2; do
+  block stet $example > src/main.stet
+  stet release
+  out/main > "$work/printed"
+  block text $example | diff - "$work/printed"
+done
 
-# A program that builds on the claims of `compose` and `redo` has to prove all that they rest on.
+# A program that builds on the package's claims has to prove all that they rest on.
 cat > src/main.stet <<'PROGRAM'
 must terminate
 
@@ -44,10 +52,17 @@ fn rewrite(vocabulary: Vocabulary, form: [LineForm], verse: [Line], index: Size)
   verses.redo(vocabulary, form, verse, index, () => 0.5)
 }
 
+fn add_a_line(vocabulary: Vocabulary, form: [LineForm], first: Line) -> List<Line> {
+  claim if succeeds { result.size == 2 and result[0] == first }
+
+  verses.finish(vocabulary, form, [:keep(first), :open], () => 0.5)
+}
+
 fn main() {
   vocabulary = Vocabulary([Word("sea", "/"), Word("sky", "/")], [])
   form = [LineForm("/")]
   Console.print("{rewrite(vocabulary, form, write(vocabulary, form), 0)[0]}")
+  Console.print("{add_a_line(vocabulary, [form[0], form[0]], write(vocabulary, form)[0])[1]}")
 }
 PROGRAM
 stet release
