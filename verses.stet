@@ -65,6 +65,7 @@ pub fn finish(
   grant(vocabulary, form, tidied(wishes), draw)
 }
 
+// Does the work of both `compose` and `finish`, for wishes that are already tidied.
 fn grant(
   vocabulary: Vocabulary,
   form: [LineForm],
@@ -81,6 +82,7 @@ fn grant(
   }
 
   for index, line_form in form {
+    // This is why the line that's named is the first one at fault.
     invariant can_fill_each(vocabulary, form[..index], wishes)
 
     if find_wish_obstacle(vocabulary, line_form, wishes[index]) is some(reason) {

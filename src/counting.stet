@@ -135,6 +135,7 @@ proof fn counted_line_is_first(
   require form.size <= Size.max_items()
   claim 0 <= group_of(groups, index) < groups.size and groups[group_of(groups, index)][0] == index
 
+  // An importer's release can't work out for itself what `group_of` finds.
   prove 0 <= group_of(groups, index) < groups.size and groups[group_of(groups, index)].has(index)
 
   first = groups[group_of(groups, index)][0]

@@ -97,14 +97,7 @@ fn turns_from(trail: Trail, spots: Set<Spot>) -> List<Bool> {
   }
 
   var turns = List.filled(trail.vocabulary.words.size, false)
-  for spot in spots {
-    invariant turns.size == trail.vocabulary.words.size
-    invariant every id in 0..turns.size {
-      turns[id] == any done in spots { not _rest.has(done) and turns_off(trail, done, id) }
-    }
-
-    mark_turns(edit turns, trail, spot)
-  }
+  for spot in spots { mark_turns(edit turns, trail, spot) }
 
   turns
 }
@@ -122,9 +115,6 @@ fn mark_turns(edit row: [Bool], trail: Trail, spot: Spot) {
     }
 
     is_turn = not in_text.has(step.word) or ends_too_soon(trail, spot, step.word)
-    prove trail.vocabulary.may_follow(spot.previous, step.word)
-    prove is_turn == turns_off(trail, spot, step.word)
-
     if is_turn { row[step.word] = true }
   }
 }

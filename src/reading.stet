@@ -10,7 +10,7 @@ import ./rules { reads_as, spaced }
 import ./trails {
   Spot, Trail, last_word_is_a_move, move_adds_a_word, reading_can_stop, stopping_gives_a_reading,
 }
-import ./vocabularies { Step, Vocabulary, leads_to }
+import ./vocabularies { Step, Vocabulary }
 import ./words { Word }
 
 // Returns a good line that reads as the text and has one of these endings, if there is one. Draws
@@ -79,10 +79,6 @@ fn choices(trail: Trail, viable: Set<Spot>, spot: Spot) -> List<Step> {
 
   moves = trail.moves(spot).filter(next => viable.has(next))
   steps = trail.vocabulary.steps_after(spot.previous)
-  prove moves.size > 0
-  prove every next in moves { viable.has(next) and trail.is_move(spot, next) }
-  prove moves[0].previous is some(id) and leads_to(steps, id)
-
   steps.filter(step => moves.any(next => next.previous == step.word))
 }
 
@@ -95,9 +91,8 @@ fn find_viable(trail: Trail, endings: [Bool]) -> Set<Spot> {
   rows = trail.spots()
   var viable = Set<Spot>()
   for at, row in reverse rows {
+    // Each row is worked out from the later ones, which are complete.
     invariant lists_viable(trail, endings, viable, at)
-
-    prove every spot: Spot { row.has(spot) == (spot.at == at and trail.reaches(spot)) }
 
     found = viable_among(trail, endings, viable, row)
     spec before = viable

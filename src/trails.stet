@@ -77,13 +77,7 @@ fn Trail.moves_from(self, spots: Set<Spot>) -> List<Spot> {
   }
 
   var moves = List<Spot>()
-  for spot in spots {
-    invariant every next: Spot {
-      moves.has(next) == any done in spots { not _rest.has(done) and @is_move(done, next) }
-    }
-
-    moves.append(@moves(spot))
-  }
+  for spot in spots { moves.append(@moves(spot)) }
 
   moves
 }

@@ -84,7 +84,6 @@ pub fn typed_endings(vocabulary: Vocabulary, form: LineForm, text: Str) -> Endin
   var endings = List.filled(vocabulary.words.size, false)
   last_row = rows[form.meter.size]
   for spot in last_row {
-    invariant endings.size == vocabulary.words.size
     invariant every id in 0..endings.size {
       endings[id] == any done in last_row {
         not _rest.has(done) and trail.can_stop(done) and done.previous == id

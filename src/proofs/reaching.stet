@@ -206,7 +206,6 @@ proof fn turn_is_an_opening(trail: Trail, earlier: [Word], spot: Spot, id: Int) 
   claim any words: [Word] { is_opening(trail, words, word, spot.at) }
 
   text_goes_on(trail.text, earlier, word)
-  prove is_opening(trail, earlier + [word], word, spot.at)
 }
 
 proof fn opening_goes_on(trail: Trail, earlier: [Word], before: Word, start: Int, word: Word) {
@@ -273,7 +272,6 @@ proof fn turns_off_later(
 
   id = trail.vocabulary.words.find_where(word => word == words[count]) else return
   good_line_fits(trail.form, words, count)
-  prove spot.at == syllables_before(words, count)
   if turns_off(trail, spot, id) {
     prove trail.reaches(spot)
     prove turns[spot.at][id]

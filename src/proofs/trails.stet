@@ -24,8 +24,6 @@ spec fn is_followed(trail: Trail, rows: [Set<Spot>], count: Int) -> Bool {
 pub proof fn move_adds_a_word(trail: Trail, words: [Word], spot: Spot, next: Spot, id: WordId) {
   require trail.arrives(words, spot), trail.is_move(spot, next), next.previous == id
   claim trail.arrives(words + [trail.vocabulary.words[id]], next)
-
-  text_goes_on(trail.text, words, trail.vocabulary.words[id])
 }
 
 pub proof fn text_goes_on(text: [u8], words: [Word], word: Word) {
@@ -33,8 +31,6 @@ pub proof fn text_goes_on(text: [u8], words: [Word], word: Word) {
   claim appears_at(text, spaced(words + [word]), 0)
     == (appears_at(text, spaced(words), 0)
       and appears_at(text, word.text + " ", spaced(words).size))
-
-  prove spaced(words + [word]) == spaced(words) + (word.text + " ")
 }
 
 proof fn move_reaches(trail: Trail, spot: Spot, next: Spot) {

@@ -89,8 +89,6 @@ spec fn is_divided(vocabulary: Vocabulary, text: [u8], is_break: [Bool], count: 
 
 proof fn start_is_a_break(vocabulary: Vocabulary, text: [u8]) {
   claim is_word_break(vocabulary, text, 0)
-
-  prove are_known(vocabulary, []) and spaced([]).size == 0
 }
 
 proof fn words_lead_to_breaks(vocabulary: Vocabulary, text: [u8], offset: Int) {
@@ -106,7 +104,6 @@ proof fn words_lead_to_breaks(vocabulary: Vocabulary, text: [u8], offset: Int) {
       }
     } by {
       text_goes_on(text, words, word)
-      prove is_start(vocabulary, text, words + [word], offset + word.text.size + 1)
     }
   }
 }
@@ -147,23 +144,13 @@ proof fn break_is_marked(
 proof fn breaks_divide_the_text(vocabulary: Vocabulary, text: Str, is_break: [Bool]) {
   require lists_breaks(vocabulary, text + " ", is_break)
   claim is_break[0]
-  claim is_break[text.size + 1] == can_divide(vocabulary, text) by {
-    prove every words: [Word] {
-      is_start(vocabulary, text + " ", words, text.size + 1) == is_division(vocabulary, text, words)
-    }
-  }
+  claim is_break[text.size + 1] == can_divide(vocabulary, text)
 
   claim every offset in 0..=text.size {
     is_break[offset] == is_word_break(vocabulary, text, offset)
-  } by {
-    prove every words: [Word] {
-      is_start(vocabulary, text + " ", words, offset) == is_start(vocabulary, text, words, offset)
-    }
   }
 
   claim every offset in 1..=text.size {
     if is_break[offset] { text[offset - 1] == ' ' }
   }
-
-  start_is_a_break(vocabulary, text + " ")
 }
