@@ -1,7 +1,7 @@
 # verses
 A Stet package that grows lines that scan and rhyme, for songwriting aids, word games and placeholder lyrics. You give it words, weighted links that say which may follow which, a form and random numbers. It works backward to find which choices can still complete each line, so it never has to retry, and it names a line that can't be filled.
 
-Add it to your program with `stet add DIR lyrics/verses`, where DIR is this folder. Your first `stet prove` or `stet release` proves part of the package again for your `draw`, which takes about 30 seconds.
+Add it to your program with `stet add DIR lyrics/verses`, where DIR is this folder. Your first `stet prove` or `stet release` proves part of the package again for your `draw`, which takes about 40 seconds.
 
 ```stet
 import lyrics/verses { FixedWord, LineForm, Link, Vocabulary, Word }
@@ -78,10 +78,16 @@ fn main() {
   Console.print("{first[0]}, {first[1]}")
 
   // Replacing both lines lets the couplet move to another rhyme.
-  next = verses.finish(vocabulary, form, [:replace(first[0]), :replace(first[1])], () => rng.float())
+  next =
+    verses.finish(vocabulary, form, [:replace(first[0]), :replace(first[1])], () => rng.float())
   Console.print("{next[0]}, {next[1]}")
 
-  _ = verses.finish(vocabulary, form, [:keep(next[0]), :typed("the gray day")], () => rng.float()) catch error {
+  _ = verses.finish(
+    vocabulary,
+    form,
+    [:keep(next[0]), :typed("the gray day")],
+    () => rng.float(),
+  ) catch error {
     Console.print("{error}")
   }
 }
@@ -128,9 +134,10 @@ Each call may fail with a `LineError { index, reason }`, which prints as a sente
 | `:typed_line_does_not_scan` | is typed, and no way of dividing and saying it has the line's syllables and stresses |
 | `:typed_line_breaks_rule` | is typed and scans, but breaks a rule on links, fixed words, starts or ends |
 
-A line's time grows with its syllables times the number of words and links. With 130,000 words and 2 million links, a sonnet took about 2 seconds, and redoing a line about 0.1. Finishing the sonnet took about a tenth longer than composing it with every line replaced, and under 0.1 seconds with every line kept or typed. A line with a label takes about twice as long as one without. A link counts once for each pair of its words' pronunciations. Very large forms cost more than that:
+A line's time grows with its syllables times the number of words and links. With 130,000 words and 2 million links, a sonnet took about 2 seconds, and redoing a line about 0.1. Finishing the sonnet took up to a fifth longer than composing it with every line replaced, and under 0.1 seconds with every line kept or typed. A line with a label takes about twice as long as one without. A link counts once for each pair of its words' pronunciations. Very large forms cost more than that:
 - Lines on one rhyme take time with the cube of their number, or worse. With just enough words for them, 100 took 0.01 seconds, 400 took 0.8 and 800 took 9.
 - Lines with labels take time with the square of their number, and redoing a line can with the square of its length. 10,000 couplets took 3 seconds, and redoing 8,000 syllables took 0.5.
+- A typed or replaced line that can be read in very many ways takes time with the square of its length. One of 2,000 syllables took 1.4 seconds.
 - Labels that compete for keys can take time with the cube of their number. Where each couplet had to leave a key for the next, 1,000 took 3 seconds and 3,000 took 80.
 - Memory grows with the labels times the keys that each can use. 4,000 couplets with 4,000 keys took 190 MB.
 
