@@ -1,7 +1,8 @@
 # Notes
 
 ## Open questions about the spec
-- Should a typed line be told when its form is at fault, by having no syllables or a fixed word that's unknown or past its end? Taken as no: it only gets the three reasons for typed lines, so it doesn't scan, or it breaks a rule.
+- What if a line with no label can't have an end word of its own, as with three such lines and two words? The ticket for rule 11 makes no exception, but rules 5, 7 and 10 promise a verse. Taken as: they win, so an end word is repeated, and nothing new is refused. The caller isn't told.
+- Should a line with a label leave a line with no label its only end word, such as a fixed last word? Taken as no, since lines with labels are chosen as before. So some numbers repeat that word, where others don't.
 
 ## Rules that must always hold
 1. Every line has exactly the syllables and stresses that I asked for.
@@ -14,6 +15,8 @@
 8. If a verse can be composed with a different rhyme for each label, I get such a verse, whatever the random numbers are. If it can't, I get as many different rhymes as there can be. Keeping rhymes apart never costs me a verse.
 9. A finished verse obeys rules 1 to 4. My kept lines are untouched, my typed lines read as typed, and each replaced line reads differently.
 10. If any verse meets my wishes, I get one, with as many different rhymes as they allow, whatever the random numbers are. Otherwise I'm told which line is at fault, with a true reason.
+11. A line with no label that's written for me has an end word of its own, whatever the random numbers are, unless the other lines leave too few. Then I still get my verse, by rules 5, 7 and 10.
+12. If every line has a label, rule 11 changes nothing: the same numbers give the same answer as they did without it.
 
 ## Other rules
 - Rhyme keys and labels are compared exactly, as words are.
@@ -30,12 +33,18 @@
 - Labels with fixed words choose their keys first, then those with more lines, and then those that come earlier in the form. Each chooses among the keys that keep rule 8, and of those it avoids the ones already taken if it can, whatever the weights say.
 - A redone line with a label avoids other labels' keys if it can. It takes one sooner than stay as it was, so `redo` can leave a verse with fewer sounds.
 - A line that's alone with its label may end in a word with no key. A line with no label may happen to rhyme with any other.
-- Lines that don't have to rhyme with each other may come out the same.
+- Lines with different labels may come out the same.
+- Lines with labels are written first, and take the first numbers. Then come the kept and typed lines with no label, and then the other lines with no label, in order.
+- Where there are too few end words for rule 11, the verse gets as many different ones as it can, given how the lines with labels and the kept and typed lines end. The weights decide which are repeated.
+- A redone line with no label repeats another line's end word sooner than stay as it was. It may keep its own old one. A redone line with a label may take the end word of a line with none.
+- Kept and typed lines may share end words, and are never refused for that.
 - If several lines can't be filled, the first is named. Rhymes are only blamed if every line can be filled, and then the named line is the first of its label that can't rhyme with those before it, or that has no ending with a key. If several labels can't rhyme, the one that chooses first is blamed.
 - `redo` names a missing line first, then the first kept line that doesn't fit or doesn't rhyme with the kept lines before it, and only then the line to redo.
 - `redo` refuses a line that would read as it does now, even if it's said another way. Passing a line with no words in its place gets it.
 - `finish` names a missing line first, then the first line whose wish can't be met even without rhyming, and only then one that can't rhyme. That one is chosen as in composing, among the lines that the wishes allow, and may be kept or typed.
 - A kept or typed line counts as a fixed word for the order in which labels choose. Its key counts as taken once its label has chosen. Blank typed text is an open line in every way.
+- A typed line only gets the three reasons for typed lines, even if its form is at fault. So it doesn't scan, or it breaks a rule.
+- A typed line with no label that can be divided so as to end in different words leaves the open and replaced lines the words that they need for rule 11, if it can. Several such lines choose in order, and don't look ahead to each other.
 - Typed text is only trimmed at its ends. Its words are matched exactly, with one plain space between them. A message that quotes it shows other white space as an escape.
 - A typed line draws one number for each word, even if it has only one reading. A kept line draws none.
 - A replaced line isn't new just because it's said or divided another way. It may come out as another line's old text.
