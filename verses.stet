@@ -91,7 +91,7 @@ fn grant(
   }
 
   groups = rhyme_groups(form, wishes)
-  var outlooks = List<Outlook?>()
+  var outlooks = List<Outlook>()
   for done, group in groups {
     invariant are_outlooks(vocabulary, form, wishes, groups[..done], outlooks)
 

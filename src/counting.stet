@@ -25,7 +25,7 @@ pub proof fn no_verse_has_more(
   form: [LineForm],
   wishes: [Wish],
   groups: [List<Size>],
-  outlooks: [Outlook?],
+  outlooks: [Outlook],
   options: [List<Sound>],
   count: Int,
 ) {
@@ -36,14 +36,10 @@ pub proof fn no_verse_has_more(
   claim every verse: [Line] {
     if is_wished_verse(vocabulary, form, wishes, verse) { sound_count(form, verse) <= count }
   } by {
-    prove every label, slot in outlooks {
-      if slot is some(outlook) {
-        options[label].has(sound_at(vocabulary, verse, groups[label][0]))
-      }
+    prove every label, outlook in outlooks {
+      options[label].has(sound_at(vocabulary, verse, groups[label][0]))
     } by {
-      if slot is some(own) {
-        outlook_has_the_sound(vocabulary, form, wishes, verse, own, options[label])
-      }
+      outlook_has_the_sound(vocabulary, form, wishes, verse, outlook, options[label])
     }
 
     verse_is_a_pairing(vocabulary, form, verse, groups, options)

@@ -36,8 +36,8 @@ pub fn LineForm.new(pattern: Str, rhyme: Str? = none, take fixed: List<FixedWord
   LineForm { meter, rhyme: if is_blank { none } else { rhyme }, fixed }
 }
 
-// Returns the indexes of the lines, with those that share a label together. Groups with fixed words
-// come first, and then larger ones, so that others don't take the few rhyme keys that they can use.
+// Returns the indexes of each label's lines. Groups with fixed words come first, and then larger
+// ones, so that others don't take the few rhyme keys that they can use.
 pub fn rhyme_groups(form: [LineForm], wishes: [Wish]) -> List<List<Size>> {
   proved require wishes.size == form.size
   claim is_grouping(form, result)
@@ -47,33 +47,20 @@ pub fn rhyme_groups(form: [LineForm], wishes: [Wish]) -> List<List<Size>> {
     }
   }
 
-  var by_label = Map<Text, List<Size>>(), groups = List<List<Size>>()
+  var by_label = Map<Text, List<Size>>()
   for index, line in form {
-    invariant every group in groups {
-      group.size == 1 and group[0] < index and form[group[0]].rhyme is none
-    }
-
-    invariant groups.all_distinct(group => group.first())
     invariant every i in 0..index {
-      if form[i].rhyme is some(label) {
-        by_label.has(label)
-      } else {
-        any group in groups { group.has(i) }
-      }
+      if form[i].rhyme is some(label) { by_label.has(label) }
     }
 
     invariant every label, group in by_label {
       group.size > 0 and lists_label(form, label, index, group)
     }
 
-    if line.rhyme is some(label) {
-      by_label.get_or_insert(label, []).push(index)
-    } else {
-      groups.push([index])
-    }
+    if line.rhyme is some(label) { by_label.get_or_insert(label, []).push(index) }
   }
 
-  groups.append(by_label.values())
+  var groups = by_label.values()
   prove is_grouping(form, groups)
   groups.sort_by(group => {
     is_free = group.all(index => form[index].fixed.is_empty() and not wishes[index].fixes_words())
@@ -83,24 +70,21 @@ pub fn rhyme_groups(form: [LineForm], wishes: [Wish]) -> List<List<Size>> {
   groups
 }
 
-// Each line is in just one group.
+// Each line with a label is in just one group.
 pub spec fn is_grouping(form: [LineForm], groups: [List<Size>]) -> Bool {
   (every group in groups { is_group(form, group) })
     and groups.all_distinct(group => group.first())
     and every index in 0..form.size {
-      any group in groups { group.has(index) }
+      form[index].rhyme is none or any group in groups { group.has(index) }
     }
 }
 
-// A group is all the lines with one label, or one line that has none.
+// A group is all the lines with one label.
 pub spec fn is_group(form: [LineForm], group: [Size]) -> Bool {
   first = group.first() else return false
   first < form.size
-    and if form[first].rhyme is some(label) {
-      lists_label(form, label, form.size, group)
-    } else {
-      group.size == 1
-    }
+    and form[first].rhyme is some(label)
+    and lists_label(form, label, form.size, group)
 }
 
 // The group has those of the first `count` lines that have this label, in order.

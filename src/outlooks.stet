@@ -26,36 +26,28 @@ pub data Outlook {
   later: List<Endings>,  // The endings that each of the others can reach.
 }
 
-// There's an outlook for each group that has a label.
+// There's an outlook for each group.
 pub spec fn are_outlooks(
   vocabulary: Vocabulary,
   form: [LineForm],
   wishes: [Wish],
   groups: [List<Size>],
-  outlooks: [Outlook?],
+  outlooks: [Outlook],
 ) -> Bool {
   outlooks.size == groups.size and every label, group in groups {
-    if outlooks[label] is some(outlook) {
-      outlook.group == group and outlook.is_right(vocabulary, form, wishes)
-    } else {
-      group.size > 0 and not has_label(form, group[0])
-    }
+    outlooks[label].group == group and outlooks[label].is_right(vocabulary, form, wishes)
   }
 }
 
 // From label `from` on, the options are the sounds of the outlooks.
 pub spec fn are_options(
   vocabulary: Vocabulary,
-  outlooks: [Outlook?],
+  outlooks: [Outlook],
   options: [List<Sound>],
   from: Size,
 ) -> Bool {
   options.size == outlooks.size and every label in from..options.size {
-    if outlooks[label] is some(outlook) {
-      outlook.lists_sounds(vocabulary, options[label])
-    } else {
-      options[label].is_empty()
-    }
+    outlooks[label].lists_sounds(vocabulary, options[label])
   }
 }
 
@@ -92,13 +84,13 @@ pub spec fn lists_later(
   }
 }
 
-// Returns none for a line with no label, and fails if the group's lines can't rhyme.
+// Fails if the group's lines can't rhyme.
 pub fn look_ahead(
   vocabulary: Vocabulary,
   form: [LineForm],
   wishes: [Wish],
   group: [Size],
-) -> Outlook? fails LineError {
+) -> Outlook fails LineError {
   proved require is_group(form, group), wishes.size == form.size
   proved require every index in group { can_grant(vocabulary, form[index], wishes[index]) }
   claim if fails LineError(error) {
@@ -108,14 +100,9 @@ pub fn look_ahead(
   }
 
   claim if succeeds {
-    if result is some(outlook) {
-      outlook.group == group and outlook.is_right(vocabulary, form, wishes)
-    } else {
-      not has_label(form, group[0])
-    }
+    result.group == group and result.is_right(vocabulary, form, wishes)
   }
 
-  if form[group[0]].rhyme is none { return none }
   prove every index in group { index < form.size and form[index].meter.size > 0 }
 
   reachable = group.map(index => wished_endings(vocabulary, form[index], wishes[index]))

@@ -23,13 +23,13 @@ import ./vocabularies { Vocabulary, WordId }
 import ./wishing { Wish }
 import ./words { Word }
 
-// Writes the groups in order.
+// Writes the groups in order, and then the lines with no label.
 pub fn write_verse(
   vocabulary: Vocabulary,
   form: [LineForm],
   wishes: [Wish],
   groups: [List<Size>],
-  outlooks: [Outlook?],
+  outlooks: [Outlook],
   draw: fn() -> Fraction,
 ) -> List<Line> {
   proved require is_grouping(form, groups), are_outlooks(vocabulary, form, wishes, groups, outlooks)
@@ -37,7 +37,7 @@ pub fn write_verse(
   claim is_wished_verse(vocabulary, form, wishes, result)
   claim has_most_sounds(vocabulary, form, wishes, result)
 
-  var scheme = Scheme(outlooks.map(outlook => outlook?.sounds(vocabulary) else []))
+  var scheme = Scheme(outlooks.map(outlook => outlook.sounds(vocabulary)))
   spec most = scheme.holders.size
   proof no_verse_has_more(vocabulary, form, wishes, groups, outlooks, scheme.options, most)
 
@@ -58,13 +58,12 @@ pub fn write_verse(
     proof groups_are_apart(form, groups, done)
     spec before = draft
     spec options = scheme.options
-    if outlooks[done] is some(outlook) {
-      write_label(edit draft, edit scheme, wishes, done, outlook, draw)
-    } else {
-      write_unlabeled(edit draft, wishes, group[0], draw)
-    }
-
+    write_label(edit draft, edit scheme, wishes, done, outlooks[done], draw)
     proof choices_stand(before, draft, groups, options, done)
+  }
+
+  for index, line_form in form {
+    if line_form.rhyme is none { write_unlabeled(edit draft, wishes, index, draw) }
   }
 
   verse = draft.finish()
