@@ -243,7 +243,8 @@ test "lines with labels come out as they would with no other lines" (seed: Int) 
 }
 
 test "a line with no label doesn't steer away from a label's key" {
-  expect texts(compose(two_rhymes(), form_of("/:A /:A /"), () => 0.0)) == ["sea", "tree", "sea"]
+  vocabulary = vocabulary_of("sea:/:ee tree:/:ee free:/:ee sky:/:y high:/:y")
+  expect texts(compose(vocabulary, form_of("/:A /:A /"), () => 0.0)) == ["sea", "tree", "free"]
 }
 
 fn two_rhymes() -> Vocabulary { vocabulary_of("sea:/:ee tree:/:ee sky:/:y high:/:y") }

@@ -223,6 +223,16 @@ fn Draft.with_fresh_keys(self, index: Size, endings: Endings) -> Endings {
   )
 }
 
+// Returns the words that no written line ends in, in any pronunciation.
+pub fn Draft.unused_endings(self) -> Endings {
+  var used = Set<Text>()
+  for slot in @lines {
+    if slot is some(line) { used.add(line.last_word().text) }
+  }
+
+  @vocabulary.words.map(word => not used.has(word.text))
+}
+
 // Returns the lines, which all have to be written by now.
 pub fn Draft.finish(self) -> List<Line> {
   proved require every slot in @lines { slot is not none }

@@ -19,6 +19,7 @@ import ./rules {
 }
 import ./schemes { Scheme, Sound }
 import ./sounds { sound_number, sound_of }
+import ./unlabeled { write_unlabeled }
 import ./vocabularies { Vocabulary, WordId }
 import ./wishing { Wish }
 import ./words { Word }
@@ -62,9 +63,7 @@ pub fn write_verse(
     proof choices_stand(before, draft, groups, options, done)
   }
 
-  for index, line_form in form {
-    if line_form.rhyme is none { write_unlabeled(edit draft, wishes, index, draw) }
-  }
+  write_unlabeled(edit draft, wishes, draw)
 
   verse = draft.finish()
   proof verse_has_the_held_sounds(draft, groups, scheme, verse)
@@ -108,22 +107,6 @@ fn write_label(
   write_group(edit draft, wishes, outlook.group, first, outlook.later, draw)
   line = draft.lines[outlook.group[0]] else panic("the group has been written")
   scheme.end_turn(turn, sound_of(draft.vocabulary, outlook.group[0], line.last_word()))
-}
-
-fn write_unlabeled(edit draft: Draft, wishes: [Wish], index: Size, draw: fn() -> Fraction) {
-  proved require index < draft.form.size, draft.form[index].rhyme is none
-  proved require index < wishes.size, can_grant(draft.vocabulary, draft.form[index], wishes[index])
-  claim has_written(old draft, draft, wishes, [index])
-
-  endings = any_ending(draft.vocabulary)
-  prove is_rhyme_choice(draft.vocabulary, [], [])
-  prove every words: [Word] {
-    if is_wished_line(draft.vocabulary, draft.form[index], wishes[index], words) {
-      would_grant(draft, wishes, index, endings, [], words)
-    }
-  }
-
-  write_line(edit draft, wishes, index, endings, [], draw)
 }
 
 // Writes every line of the group. The first has one of the `first` endings, which sets the rhyme.
@@ -175,7 +158,7 @@ fn write_group(
 }
 
 // Every caller has to prove that there's a line to write, so the panic is never reached.
-fn write_line(
+pub fn write_line(
   edit draft: Draft,
   wishes: [Wish],
   index: Size,

@@ -1,6 +1,7 @@
 // Looks ahead across labels, so that none takes a sound that would leave the verse with fewer.
 // This is a matching between labels and sounds. Unlike the one between lines and words, it may
 // leave some labels out, and it's mended as each label chooses, since a form can have thousands.
+// The lines with no label share out their end words by a scheme too, with spellings for its sounds.
 
 part proofs/schemes
 
@@ -70,6 +71,9 @@ pub type Turn {
   pub readonly sounds: List<Sound>,  // Those of its options that cost the verse no sound.
   slack: Slack?,                     // This is none if the other labels supply all the sounds.
 }
+
+// Whether the scheme counts on this label for one of its sounds. If not, the turn needn't be ended.
+pub fn Turn.adds_a_sound(self) -> Bool { @slack is not none }
 
 // The label is out of the scheme, which will have `count` sounds whichever it chooses.
 pub spec fn Turn.is_open(self, scheme: Scheme, count: Int) -> Bool {

@@ -4,7 +4,7 @@ import random
 import verses { FixedWord, Line, LineError, LineForm, Reason, Vocabulary, Wish, Word }
 import ../src/samples { form_of, link_of, vocabulary_of, white_space, word_of }
 
-fn small() -> Vocabulary {
+pub fn small() -> Vocabulary {
   vocabulary_of(
     "the:x silver:/x quiet:/x night:/:ight light:/:ight day:/:ay way:/:ay",
     "the>silver*3 the>quiet silver>light quiet>night quiet>light quiet>day quiet>way",
@@ -20,7 +20,7 @@ fn line_of(text: Str) -> Line {
   }
 }
 
-fn keep(text: Str) -> Wish { :keep(line_of(text)) }
+pub fn keep(text: Str) -> Wish { :keep(line_of(text)) }
 
 fn finished(vocabulary: Vocabulary, form: Str, wishes: [Wish], seed: Int) -> List<Line> {
   var rng = random.new(seed)
@@ -170,7 +170,7 @@ test "a typed line has to have the form's fixed words" {
     == LineError { index: 0, reason: :typed_line_breaks_rule }
 }
 
-fn other_than(text: Str) -> Wish { :replace(line_of(text)) }
+pub fn other_than(text: Str) -> Wish { :replace(line_of(text)) }
 
 test "replacing both lines of a couplet can move it to another rhyme" {
   wishes = [other_than("the quiet day"), other_than("the quiet way")]
