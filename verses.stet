@@ -10,13 +10,13 @@ import ./src/forms { rhyme_groups }
 import ./src/granting { find_wish_obstacle }
 import ./src/lines
 import ./src/outlooks { Outlook, are_outlooks, look_ahead }
-import ./src/reaching { any_ending }
 import ./src/refusals {
   can_fill_each, can_keep, cannot_be_redone, fits_in, has_no_verse, is_right_redo_refusal,
   is_right_refusal,
 }
 import ./src/rhyming { write_verse }
 import ./src/rules { has_most_sounds, is_good_verse, is_redone, is_wished_verse }
+import ./src/unlabeled { redone_endings }
 import ./src/vocabularies
 import ./src/wishing { all_open, tidied }
 import ./src/words
@@ -134,13 +134,13 @@ pub fn redo(
   }
 
   if find_obstacle(vocabulary, form[index]) is some(reason) { fail LineError { index, reason } }
-  endings = any_ending(vocabulary)
+  old_text = verse[index].text()
+  endings = redone_endings(draft, index, old_text)
   prove is_rhyme_choice(vocabulary, [], [])
   prove every words: [Word] {
     draft.would_take(index, endings, [], words) == fits_in(vocabulary, form, verse, index, words)
   }
 
-  old_text = verse[index].text()
   if not draft.write(index, endings, [], draw, old_text) {
     fail LineError { index, reason: :no_rhyme }
   }

@@ -5,7 +5,7 @@ import ./chance { Fraction }
 import ./drafts { Draft }
 import ./forms { LineForm }
 import ./granting { wished_endings }
-import ./reaching { any_ending }
+import ./reaching { Endings, any_ending, reachable_endings }
 import ./rhyming { write_line }
 import ./schemes { Scheme }
 import ./spellings { Spelling, endings_spelled, spelling_of, spellings_of }
@@ -71,4 +71,16 @@ fn write_apart(
   line = draft.lines[index] else panic("the line has been written")
   spelling = spelling_of(draft.vocabulary, line.last_word())
   if turn.sounds.has(spelling) { scheme.end_turn(turn, spelling) }
+}
+
+// Returns the endings that a redone line chooses among. One with no label only gets those that the
+// other lines leave, unless it would then have to read as it does now.
+pub fn redone_endings(draft: Draft, index: Size, old_text: Str) -> Endings {
+  proved require index < draft.form.size, draft.form[index].meter.size > 0
+
+  if draft.form[index].rhyme is not none { return any_ending(draft.vocabulary) }
+  reachable = reachable_endings(draft.vocabulary, draft.form[index], old_text)
+  is_unused = draft.unused_endings()
+  own = List.filled_by(reachable.size, id => reachable[id] and is_unused[id])
+  if own.has(true) { own } else { any_ending(draft.vocabulary) }
 }

@@ -3,7 +3,7 @@
 import random
 import verses { FixedWord, Line, LineForm, Vocabulary, Wish }
 import ../src/samples { form_of, vocabulary_of }
-import ./finishing { keep, other_than, small }
+import ./finishing { keep, line_of, other_than, small }
 
 fn shown(verse: [Line]) -> Text { verse.map(line => line.text()).join(", ") }
 
@@ -115,4 +115,37 @@ test "a line with a label doesn't give way, even to a fixed last word" {
   form[0].fixed.push(FixedWord { text: "night", place: :last })
   expect tally(vocabulary_of("day:/ night:/"), form).keys().sorted()
     == ["night, day", "night, night"]
+}
+
+// Redoes the first line, and checks that it drew one number for each word.
+fn redone(vocabulary: Vocabulary, form: Str, lines: [Str], seed: Int) -> Text {
+  var rng = random.new(seed), count = 0
+  verse = verses.redo(vocabulary, form_of(form), lines.map(line_of), 0, () => {
+    count += 1
+    rng.float()
+  })
+
+  expect count == verse[0].words.size
+  verse[0].text()
+}
+
+test "a redone line ends in a word that no other line does" (seed: Int) {
+  lines: List<Str> = ["the quiet day", "the quiet night", "the silver light"]
+  expect redone(small(), "x/x/ x/x/:B x/x/:B", lines, seed) == "the quiet way"
+}
+
+test "a redone line may keep its end word" (seed: Int) {
+  lines: List<Str> = ["the quiet light", "the quiet night", "the quiet day", "the quiet way"]
+  expect redone(small(), "x/x/ x/x/ x/x/ x/x/", lines, seed) == "the silver light"
+}
+
+test "a redone line repeats an end word sooner than stay as it was" (seed: Int) {
+  vocabulary = vocabulary_of("day:/:ay night:/:ight")
+  expect redone(vocabulary, "/ /", ["day", "night"], seed) == "night"
+}
+
+test "a redone line with a label may take the end word of a line with none" {
+  vocabulary = vocabulary_of("day:/:ay night:/:ight way:/:ay")
+  lines = List.filled_by(50, seed => redone(vocabulary, "/:A /", ["day", "night"], seed))
+  expect Set.of(lines).keys().sorted() == ["night", "way"]
 }

@@ -12,7 +12,7 @@ pub fn small() -> Vocabulary {
 }
 
 // A line of the small vocabulary's words.
-fn line_of(text: Str) -> Line {
+pub fn line_of(text: Str) -> Line {
   words = small().words
   Line {
     words: text.words()
