@@ -15,7 +15,7 @@ import ./wishing { Wish }
 // The lines with labels have to be written already.
 pub fn write_unlabeled(edit draft: Draft, wishes: [Wish], draw: fn() -> Fraction) {
   reachable = reachable_spellings(draft.vocabulary, draft.form, wishes)
-  write_given(edit draft, wishes, draw)
+  write_given(edit draft, wishes, reachable, draw)
 
   var scheme = Scheme(unused_among(draft, reachable))
   for index in 0..draft.form.size {
@@ -41,13 +41,41 @@ fn unused_among(draft: Draft, reachable: [List<Spelling>]) -> List<List<Spelling
   reachable.map(spellings => spellings.filter(spelling => is_unused[spelling]))
 }
 
-// Writes the kept and typed lines.
-fn write_given(edit draft: Draft, wishes: [Wish], draw: fn() -> Fraction) {
-  for index, wish in wishes {
-    if draft.lines[index] is none and wish.fixes_words() {
-      write_line(edit draft, wishes, index, any_ending(draft.vocabulary), [], draw)
+// Writes the kept and typed lines. A typed line may have a choice of end words, as "at night" does
+// if it's both one word and two. Those go last, since they have to know what the rest leave.
+fn write_given(
+  edit draft: Draft,
+  wishes: [Wish],
+  reachable: [List<Spelling>],
+  draw: fn() -> Fraction,
+) {
+  for may_choose in [false, true] {
+    for index, wish in wishes {
+      if draft.lines[index] is not none or not wish.fixes_words() { continue }
+      var endings = wished_endings(draft.vocabulary, draft.form[index], wish)
+      spellings = spellings_of(draft.vocabulary, endings)
+      if spellings.size > 1 {
+        if not may_choose { continue }
+        endings = endings_spelled(draft.vocabulary, spare_among(draft, reachable, index, spellings))
+      }
+
+      write_line(edit draft, wishes, index, endings, [], draw)
     }
   }
+}
+
+// Returns those of a typed line's spellings that the open and replaced lines can do without, or all
+// of them if there are none.
+fn spare_among(
+  draft: Draft,
+  reachable: [List<Spelling>],
+  index: Size,
+  spellings: [Spelling],
+) -> List<Spelling> {
+  var options = unused_among(draft, reachable)
+  options[index] = spellings
+  var scheme = Scheme(options)
+  scheme.begin_turn(index).sounds
 }
 
 // Writes a line whose end word leaves the verse as many different ones as it can have.

@@ -1,8 +1,8 @@
 // Examples of how the lines with no label end.
 
 import random
-import verses { FixedWord, Line, LineForm, Vocabulary, Wish }
-import ../src/samples { form_of, vocabulary_of }
+import verses { FixedWord, Line, LineForm, Vocabulary, Wish, Word }
+import ../src/samples { form_of, link_of, vocabulary_of }
 import ./finishing { keep, line_of, other_than, small }
 
 fn shown(verse: [Line]) -> Text { verse.map(line => line.text()).join(", ") }
@@ -115,6 +115,37 @@ test "a line with a label doesn't give way, even to a fixed last word" {
   form[0].fixed.push(FixedWord { text: "night", place: :last })
   expect tally(vocabulary_of("day:/ night:/"), form).keys().sorted()
     == ["night, day", "night, night"]
+}
+
+// "at night" is both one word and two.
+fn nights(more: [Word] = []) -> Vocabulary {
+  Vocabulary([Word("at", "x"), Word("night", "/"), Word("at night", "x/")] + more, [
+    link_of("at>night"),
+  ])
+}
+
+// The end words that come up together.
+fn end_words(vocabulary: Vocabulary, form: Str, wishes: [Wish]) -> List<Text> {
+  verses_found = List.filled_by(200, seed => {
+    var rng = random.new(seed)
+    verse = verses.finish(vocabulary, form_of(form), wishes, () => rng.float())
+    verse.map(line => line.words[line.words.size - 1].text).join(", ")
+  })
+
+  Set.of(verses_found).keys().sorted()
+}
+
+test "a typed line is divided so as to leave an open line its only end word" {
+  expect end_words(nights(), "x/ /", [:typed("at night"), :open]) == ["at night, night"]
+
+  // The last line uses up "day", which the second would otherwise do with.
+  expect end_words(nights([Word("day", "/")]), "x/ / /", [:typed("at night"), :open, :typed("day")])
+    == ["at night, night, day"]
+}
+
+test "a typed line may be divided either way if the open line can give way" {
+  expect end_words(nights([Word("day", "/")]), "x/ /", [:typed("at night"), :open])
+    == ["at night, day", "at night, night", "night, day"]
 }
 
 // Redoes the first line, and checks that it drew one number for each word.
