@@ -6,9 +6,13 @@ import ./against_model { is_at_fault }
 import ./model { Kind, World, one_of, text_of, world_of }
 import ./rhyme_sounds { right_schemes, scheme_of }
 
-// Most wishes are about the lines of one verse, so that they can often be met together.
 fn wishful_world(kind: Kind, edit rng: random.Rng) -> World {
   world = world_of(kind, edit rng)
+  add_wishes(world, edit rng)
+}
+
+// Most wishes are about the lines of one verse, so that they can often be met together.
+pub fn add_wishes(world: World, edit rng: random.Rng) -> World {
   verse = verses.compose(
     Vocabulary(world.words, world.links),
     world.form,
