@@ -10,13 +10,14 @@ import ./src/forms { rhyme_groups }
 import ./src/granting { find_wish_obstacle }
 import ./src/lines
 import ./src/outlooks { Outlook, are_outlooks, look_ahead }
+import ./src/reaching { any_ending }
 import ./src/refusals {
   can_fill_each, can_keep, cannot_be_redone, fits_in, has_no_verse, is_right_redo_refusal,
   is_right_refusal,
 }
 import ./src/rhyming { write_verse }
 import ./src/rules { has_most_sounds, is_good_verse, is_redone, is_wished_verse }
-import ./src/unlabeled { redone_endings }
+import ./src/unlabeled { own_endings }
 import ./src/vocabularies
 import ./src/wishing { all_open, tidied }
 import ./src/words
@@ -133,9 +134,13 @@ pub fn redo(
     }
   }
 
-  if find_obstacle(vocabulary, form[index]) is some(reason) { fail LineError { index, reason } }
   old_text = verse[index].text()
-  endings = redone_endings(draft, index, old_text)
+  own = own_endings(draft, index, old_text)
+  if own is none and find_obstacle(vocabulary, form[index]) is some(reason) {
+    fail LineError { index, reason }
+  }
+
+  endings = own else any_ending(vocabulary)
   prove is_rhyme_choice(vocabulary, [], [])
   prove every words: [Word] {
     draft.would_take(index, endings, [], words) == fits_in(vocabulary, form, verse, index, words)

@@ -43,7 +43,7 @@ pub fn write_verse(
   proof no_verse_has_more(vocabulary, form, wishes, groups, outlooks, scheme.options, most)
 
   var draft = Draft(vocabulary, form)
-  for done, group in groups {
+  for done, outlook in outlooks {
     invariant every index, slot in draft.lines {
       (slot is not none) == any earlier in 0..done { groups[earlier].has(index) }
     }
@@ -59,7 +59,7 @@ pub fn write_verse(
     proof groups_are_apart(form, groups, done)
     spec before = draft
     spec options = scheme.options
-    write_label(edit draft, edit scheme, wishes, done, outlooks[done], draw)
+    write_label(edit draft, edit scheme, wishes, done, outlook, draw)
     proof choices_stand(before, draft, groups, options, done)
   }
 

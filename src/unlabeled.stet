@@ -101,14 +101,15 @@ fn write_apart(
   if turn.sounds.has(spelling) { scheme.end_turn(turn, spelling) }
 }
 
-// Returns the endings that a redone line chooses among. One with no label only gets those that the
-// other lines leave, unless it would then have to read as it does now.
-pub fn redone_endings(draft: Draft, index: Size, old_text: Str) -> Endings {
-  proved require index < draft.form.size, draft.form[index].meter.size > 0
+// Returns the endings that a redone line can reach and the other lines leave. That's none if it has
+// a label, or if it would have to repeat an end word to read differently.
+pub fn own_endings(draft: Draft, index: Size, old_text: Str) -> Endings? {
+  proved require index < draft.form.size
 
-  if draft.form[index].rhyme is not none { return any_ending(draft.vocabulary) }
-  reachable = reachable_endings(draft.vocabulary, draft.form[index], old_text)
+  form = draft.form[index]
+  if form.rhyme is not none or form.meter.is_empty() { return none }
+  reachable = reachable_endings(draft.vocabulary, form, old_text)
   is_unused = draft.unused_endings()
   own = List.filled_by(reachable.size, id => reachable[id] and is_unused[id])
-  if own.has(true) { own } else { any_ending(draft.vocabulary) }
+  if own.has(true) { own } else { none }
 }
