@@ -46,6 +46,18 @@ fn main() {
   finish(vocabulary, sonnet, List.filled(sonnet.size, Wish.replace(page)), edit rng)
   report("finishing a sonnet whose old lines have 10,000 words", edit started)
 
+  blank_verse = List.filled(sonnet.size, LineForm(pentameter))
+  unrhymed = verses.compose(vocabulary, blank_verse, () => rng.float())
+  check(blank_verse, unrhymed)
+  report("14 lines with no label", edit started)
+
+  check(blank_verse, verses.redo(vocabulary, blank_verse, unrhymed, 5, () => rng.float()))
+  report("redoing a line with no label", edit started)
+
+  wishes = List.filled_by(verse.size, index => wish_for(WishKind.all[index % 4], unrhymed[index]))
+  finish(vocabulary, blank_verse, wishes, edit rng)
+  report("finishing those lines with mixed wishes", edit started)
+
   monorhyme = List.filled(100, LineForm(pentameter, "A"))
   check(monorhyme, verses.compose(vocabulary, monorhyme, () => rng.float()))
   report("100 lines on one rhyme", edit started)
@@ -75,6 +87,11 @@ fn main() {
   check(couplets, chain)
   check_sounds(chain, 1000)
   report("1,000 couplets with just enough keys", edit started)
+
+  crowd = List.filled(2000, LineForm("/"))
+  just_enough = Vocabulary(List.filled_by(crowd.size, n => Word("w{n}", "/")), [])
+  check(crowd, verses.compose(just_enough, crowd, () => rng.float()))
+  report("2,000 lines with no label and just enough words", edit started)
 }
 
 type WishKind = open | kept | typed | replaced
@@ -116,7 +133,9 @@ fn check(form: [LineForm], verse: [Line]) {
     }
 
     for j in 0..i {
-      if form[j].rhyme == line_form.rhyme and not endings[i].rhymes_with(endings[j]) {
+      if form[j].rhyme is none or line_form.rhyme is none {
+        if endings[i].text == endings[j].text { panic("a line has no end word of its own") }
+      } else if form[j].rhyme == line_form.rhyme and not endings[i].rhymes_with(endings[j]) {
         panic("a line doesn't rhyme")
       }
     }
