@@ -4,8 +4,8 @@
 import ./src/counting { most_sounds_keep_labels_apart }
 import ./src/refusals { cannot_be_redone, has_no_verse, is_right_redo_refusal, is_right_refusal }
 import ./src/rules {
-  can_keep_labels_apart, has_most_sounds, is_good_verse, is_redone, is_wished_verse,
-  keeps_labels_apart,
+  can_keep_labels_apart, has_most_sounds, has_own_end_words_if_it_can, is_good_verse, is_redone,
+  is_redone_apart_if_it_can, is_wished_verse, keeps_labels_apart,
 }
 import ./src/wishing { all_open, tidied }
 import ./verses { Fraction, Line, LineError, LineForm, Vocabulary, Wish, compose, finish, redo }
@@ -19,6 +19,10 @@ pub port Numbers {
 pub fn compose_with(vocabulary: Vocabulary, form: [LineForm]) -> List<Line> fails LineError {
   claim if succeeds { is_good_verse(vocabulary, form, result) }
   claim if succeeds { has_most_sounds(vocabulary, form, all_open(form), result) }
+  claim if succeeds {
+    has_own_end_words_if_it_can(vocabulary, form, all_open(form), result)
+  }
+
   claim if can_keep_labels_apart(vocabulary, form, all_open(form)) {
     succeeds and keeps_labels_apart(form, result)
   }
@@ -28,15 +32,34 @@ pub fn compose_with(vocabulary: Vocabulary, form: [LineForm]) -> List<Line> fail
   claim never panics
   claim terminates
 
+  // A verse with no labels never ends two lines in the same word, unless every verse would.
+  claim if succeeds and form.all(line => line.rhyme is none) and repeats_an_end_word(result) {
+    every other: [Line] {
+      if is_good_verse(vocabulary, form, other) { repeats_an_end_word(other) }
+    }
+  }
+
   verse = compose(vocabulary, form, () => Numbers.next())
   proof most_sounds_keep_labels_apart(vocabulary, form, all_open(form), verse)
   verse
+}
+
+spec fn repeats_an_end_word(verse: [Line]) -> Bool {
+  any i, line in verse {
+    any j, other in verse {
+      i != j and line.words.last()?.text == other.words.last()?.text
+    }
+  }
 }
 
 pub fn finish_with(vocabulary: Vocabulary, form: [LineForm], wishes: [Wish]) -> List<Line>
     fails LineError {
   claim if succeeds { is_wished_verse(vocabulary, form, tidied(wishes), result) }
   claim if succeeds { has_most_sounds(vocabulary, form, tidied(wishes), result) }
+  claim if succeeds {
+    has_own_end_words_if_it_can(vocabulary, form, tidied(wishes), result)
+  }
+
   claim if can_keep_labels_apart(vocabulary, form, tidied(wishes)) {
     succeeds and keeps_labels_apart(form, result)
   }
@@ -62,6 +85,10 @@ pub fn finish_with(vocabulary: Vocabulary, form: [LineForm], wishes: [Wish]) -> 
 pub fn redo_with(vocabulary: Vocabulary, form: [LineForm], verse: [Line], index: Size) -> List<Line>
     fails LineError {
   claim if succeeds { is_redone(vocabulary, form, verse, index, result) }
+  claim if succeeds {
+    is_redone_apart_if_it_can(vocabulary, form, verse, index, result[index].words)
+  }
+
   claim if fails LineError(error) { is_right_redo_refusal(vocabulary, form, verse, index, error) }
   claim fails == cannot_be_redone(vocabulary, form, verse, index)
   claim never panics

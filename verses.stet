@@ -16,7 +16,10 @@ import ./src/refusals {
   is_right_refusal,
 }
 import ./src/rhyming { write_verse }
-import ./src/rules { has_most_sounds, is_good_verse, is_redone, is_wished_verse }
+import ./src/rules {
+  has_most_sounds, has_own_end_words_if_it_can, is_good_verse, is_redone, is_redone_apart_if_it_can,
+  is_wished_verse,
+}
 import ./src/unlabeled { own_endings }
 import ./src/vocabularies
 import ./src/wishing { all_open, tidied }
@@ -44,6 +47,10 @@ pub fn compose(vocabulary: Vocabulary, form: [LineForm], draw: fn() -> Fraction)
     fails LineError {
   claim if succeeds { is_good_verse(vocabulary, form, result) }
   claim if succeeds { has_most_sounds(vocabulary, form, all_open(form), result) }
+  claim if succeeds {
+    has_own_end_words_if_it_can(vocabulary, form, all_open(form), result)
+  }
+
   claim if fails LineError(error) { is_right_refusal(vocabulary, form, all_open(form), error) }
   claim fails == has_no_verse(vocabulary, form, all_open(form))
 
@@ -60,6 +67,10 @@ pub fn finish(
 ) -> List<Line> fails LineError {
   claim if succeeds { is_wished_verse(vocabulary, form, tidied(wishes), result) }
   claim if succeeds { has_most_sounds(vocabulary, form, tidied(wishes), result) }
+  claim if succeeds {
+    has_own_end_words_if_it_can(vocabulary, form, tidied(wishes), result)
+  }
+
   claim if fails LineError(error) { is_right_refusal(vocabulary, form, tidied(wishes), error) }
   claim fails == has_no_verse(vocabulary, form, tidied(wishes))
 
@@ -75,6 +86,10 @@ fn grant(
 ) -> List<Line> fails LineError {
   claim if succeeds { is_wished_verse(vocabulary, form, wishes, result) }
   claim if succeeds { has_most_sounds(vocabulary, form, wishes, result) }
+  claim if succeeds {
+    has_own_end_words_if_it_can(vocabulary, form, wishes, result)
+  }
+
   claim if fails LineError(error) { is_right_refusal(vocabulary, form, wishes, error) }
   claim fails == has_no_verse(vocabulary, form, wishes)
 
@@ -112,6 +127,10 @@ pub fn redo(
   draw: fn() -> Fraction,
 ) -> List<Line> fails LineError {
   claim if succeeds { is_redone(vocabulary, form, verse, index, result) }
+  claim if succeeds {
+    is_redone_apart_if_it_can(vocabulary, form, verse, index, result[index].words)
+  }
+
   claim if fails LineError(error) { is_right_redo_refusal(vocabulary, form, verse, index, error) }
   claim fails == cannot_be_redone(vocabulary, form, verse, index)
 
@@ -140,9 +159,10 @@ pub fn redo(
     fail LineError { index, reason }
   }
 
+  spec has_own = own is not none
   endings = own else any_ending(vocabulary)
   prove is_rhyme_choice(vocabulary, [], [])
-  prove every words: [Word] {
+  prove has_own or every words: [Word] {
     draft.would_take(index, endings, [], words) == fits_in(vocabulary, form, verse, index, words)
   }
 

@@ -225,12 +225,28 @@ fn Draft.with_fresh_keys(self, index: Size, endings: Endings) -> Endings {
 
 // Returns the words that no written line ends in, in any pronunciation.
 pub fn Draft.unused_endings(self) -> Endings {
+  claim never panics
+  claim result.size == @vocabulary.words.size
+  claim every id, word in @vocabulary.words { result[id] == @leaves_unused(word) }
+
   var used = Set<Text>()
-  for slot in @lines {
+  for done, slot in @lines {
+    invariant every text: Text {
+      used.has(text) == any earlier in 0..done {
+        @lines[earlier] is some(line) and line.words[line.words.size - 1].text == text
+      }
+    }
+
     if slot is some(line) { used.add(line.last_word().text) }
   }
 
   @vocabulary.words.map(word => not used.has(word.text))
+}
+
+pub spec fn Draft.leaves_unused(self, word: Word) -> Bool {
+  every slot in @lines {
+    if slot is some(line) { line.words[line.words.size - 1].text != word.text }
+  }
 }
 
 // Returns the lines, which all have to be written by now.

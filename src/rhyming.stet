@@ -14,12 +14,12 @@ import ./plans { ends_among }
 import ./reaching { Endings, any_ending, every_ending, lists_endings }
 import ./refusals { can_fill_each }
 import ./rules {
-  has_label, has_most_sounds, is_good_verse, is_wished_line, is_wished_verse, meets, should_rhyme,
-  sound_count,
+  has_label, has_most_sounds, has_own_end_words_if_it_can, is_good_verse, is_wished_line,
+  is_wished_verse, meets, should_rhyme, sound_count,
 }
 import ./schemes { Scheme, Sound }
 import ./sounds { sound_number, sound_of }
-import ./unlabeled { write_unlabeled }
+import ./unlabeled { verse_has_own_end_words, write_unlabeled }
 import ./vocabularies { Vocabulary, WordId }
 import ./wishing { Wish }
 import ./words { Word }
@@ -37,6 +37,7 @@ pub fn write_verse(
   proved require wishes.size == form.size, can_fill_each(vocabulary, form, wishes)
   claim is_wished_verse(vocabulary, form, wishes, result)
   claim has_most_sounds(vocabulary, form, wishes, result)
+  claim has_own_end_words_if_it_can(vocabulary, form, wishes, result)
 
   var scheme = Scheme(outlooks.map(outlook => outlook.sounds(vocabulary)))
   spec most = scheme.holders.size
@@ -63,10 +64,13 @@ pub fn write_verse(
     proof choices_stand(before, draft, groups, options, done)
   }
 
+  spec labeled = draft
   write_unlabeled(edit draft, wishes, draw)
+  proof choices_stand(labeled, draft, groups, scheme.options, groups.size)
 
   verse = draft.finish()
   proof verse_has_the_held_sounds(draft, groups, scheme, verse)
+  proof verse_has_own_end_words(draft, wishes, verse)
   verse
 }
 

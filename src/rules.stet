@@ -106,6 +106,59 @@ pub spec fn has_label(form: [LineForm], index: Int) -> Bool {
 
 pub spec fn key_of(verse: [Line], index: Int) -> Text? { verse.get(index)?.words.last()?.rhyme_key }
 
+// Each line that needs an end word of its own has one, if the lines with labels and the kept and
+// typed lines leave any way to do that.
+pub spec fn has_own_end_words_if_it_can(
+  vocabulary: Vocabulary,
+  form: [LineForm],
+  wishes: [Wish],
+  verse: [Line],
+) -> Bool {
+  has_own_end_words(form, wishes, verse) or every other: [Line] {
+    if is_wished_verse(vocabulary, form, wishes, other) and has_own_end_words(form, wishes, other) {
+      any index, line in other {
+        not needs_own_end_word(form, wishes, index) and verse.get(index) != line
+      }
+    }
+  }
+}
+
+pub spec fn has_own_end_words(form: [LineForm], wishes: [Wish], verse: [Line]) -> Bool {
+  every index, line in verse {
+    if needs_own_end_word(form, wishes, index) { ends_apart(verse, index, line.words) }
+  }
+}
+
+// The line has no label, and the package writes it.
+pub spec fn needs_own_end_word(form: [LineForm], wishes: [Wish], index: Int) -> Bool {
+  0 <= index < form.size
+    and form[index].rhyme is none
+    and wishes.get(index) is some(:open | :replace(_))
+}
+
+// The words end in one that no line of the verse does, apart from the line at `index`.
+pub spec fn ends_apart(verse: [Line], index: Int, words: [Word]) -> Bool {
+  every other, line in verse { other == index or end_word(line.words) != end_word(words) }
+}
+
+pub spec fn end_word(words: [Word]) -> Text? { words.last()?.text }
+
+// A redone line with no label has an end word of its own, if any line that's new there does.
+pub spec fn is_redone_apart_if_it_can(
+  vocabulary: Vocabulary,
+  form: [LineForm],
+  verse: [Line],
+  index: Int,
+  words: [Word],
+) -> Bool {
+  0 <= index < min(form.size, verse.size)
+    and (has_label(form, index) or ends_apart(verse, index, words) or every other: [Word] {
+      if is_good_line(vocabulary, form[index], other) and ends_apart(verse, index, other) {
+        read_alike(other, verse[index].words)
+      }
+    })
+}
+
 // A good verse that reads differently at `index`, and has the same lines everywhere else.
 pub spec fn is_redone(
   vocabulary: Vocabulary,

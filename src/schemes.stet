@@ -96,6 +96,7 @@ pub fn Scheme.begin_turn(edit self, label: Size) -> Turn {
   claim @options == (old @options).with_item_at(label, [])
   claim every sound in result.sounds { (old @options)[label].has(sound) }
   claim result.sounds.is_empty() == (old @options)[label].is_empty()
+  claim if result.adds_a_sound() { result.sounds.size > 0 }
 
   sounds = replace(edit @options[label], [])
   held = find_held(@holders, label) else return Turn { label, sounds, slack: none }

@@ -10,16 +10,38 @@ pub type Spelling = Sound
 
 pub fn spelling_of(vocabulary: Vocabulary, word: Word) -> Spelling {
   proved require vocabulary.words.has(word)
+  claim never panics
+  claim result == spelling_number(vocabulary, word)
 
-  vocabulary.ids_of(word.text)[0]
+  vocabulary.pronunciations[word.text][0]
+}
+
+pub spec fn spelling_number(vocabulary: Vocabulary, word: Word) -> Int {
+  claim if vocabulary.words.has(word) {
+    0 <= result < vocabulary.words.size and vocabulary.words[result].text == word.text
+  }
+
+  vocabulary.pronunciations.get(word.text)?.first() else 0
 }
 
 // Returns the spellings of these endings, once each.
 pub fn spellings_of(vocabulary: Vocabulary, endings: Endings) -> List<Spelling> {
   proved require endings.size == vocabulary.words.size
+  claim never panics
+  claim every spelling: Spelling {
+    result.has(spelling) == any id, word in vocabulary.words {
+      endings[id] and spelling_number(vocabulary, word) == spelling
+    }
+  }
 
   var spellings = Set<Spelling>()
   for id, word in vocabulary.words {
+    invariant every spelling: Spelling {
+      spellings.has(spelling) == any earlier in 0..id {
+        endings[earlier] and spelling_number(vocabulary, vocabulary.words[earlier]) == spelling
+      }
+    }
+
     if endings[id] { spellings.add(spelling_of(vocabulary, word)) }
   }
 
@@ -28,6 +50,12 @@ pub fn spellings_of(vocabulary: Vocabulary, endings: Endings) -> List<Spelling> 
 
 // Returns the endings that have one of these spellings.
 pub fn endings_spelled(vocabulary: Vocabulary, spellings: [Spelling]) -> Endings {
+  claim never panics
+  claim result.size == vocabulary.words.size
+  claim every id, word in vocabulary.words {
+    result[id] == spellings.has(spelling_number(vocabulary, word))
+  }
+
   wanted = Set.of(spellings)
   vocabulary.words.map(word => wanted.has(spelling_of(vocabulary, word)))
 }

@@ -1,26 +1,44 @@
 // Writes the lines with no label, around the others. Those that are open or replaced get end words
 // of their own, and a scheme looks ahead so that none takes a word that a later one needs.
 
+part proofs/unlabeled
+
 import ./chance { Fraction }
 import ./drafts { Draft }
+import ./endings { is_rhyme_choice }
 import ./forms { LineForm }
-import ./granting { wished_endings }
+import ./granting { can_grant, wished_endings }
+import ./lines { Line }
 import ./reaching { Endings, any_ending, reachable_endings }
-import ./rhyming { write_line }
-import ./schemes { Scheme }
-import ./spellings { Spelling, endings_spelled, spelling_of, spellings_of }
+import ./refusals { can_fill_each }
+import ./rhyming { would_grant, write_line }
+import ./rules {
+  can_end_in, end_word, has_label, has_own_end_words, has_own_end_words_if_it_can, is_good_line,
+  is_wished_line, is_wished_verse, meets, needs_own_end_word, reads_as,
+}
+import ./schemes { Pairing, Scheme, has_at_most, is_pairing }
+import ./spellings { Spelling, endings_spelled, spelling_number, spelling_of, spellings_of }
 import ./vocabularies { Vocabulary }
 import ./wishing { Wish }
+import ./words { Word }
 
-// The lines with labels have to be written already.
 pub fn write_unlabeled(edit draft: Draft, wishes: [Wish], draw: fn() -> Fraction) {
-  reachable = reachable_spellings(draft.vocabulary, draft.form, wishes)
-  write_given(edit draft, wishes, reachable, draw)
-
-  var scheme = Scheme(unused_among(draft, reachable))
-  for index in 0..draft.form.size {
-    if draft.lines[index] is none { write_apart(edit draft, edit scheme, wishes, index, draw) }
+  proved require wishes.size == draft.form.size, can_fill_each(draft.vocabulary, draft.form, wishes)
+  proved require every index, slot in draft.lines {
+    (slot is not none) == has_label(draft.form, index)
   }
+
+  claim adds_lines(old draft, draft, wishes)
+  claim every slot in draft.lines { slot is not none }
+  claim if leaves_own_end_words(draft, wishes) { ends_are_own(draft, wishes) }
+
+  reachable = reachable_spellings(draft.vocabulary, draft.form, wishes)
+
+  // A typed line may have a choice of end words, as "at night" does if it's both one word and two.
+  // Those lines go second, since they have to know what the rest leave.
+  write_given(edit draft, wishes, reachable, may_choose: false, draw)
+  write_given(edit draft, wishes, reachable, may_choose: true, draw)
+  write_rest(edit draft, wishes, unused_among(draft, reachable), draw)
 }
 
 // By line: the spellings that it can end in, or nothing if it needs no end word of its own.
@@ -29,38 +47,92 @@ fn reachable_spellings(
   form: [LineForm],
   wishes: [Wish],
 ) -> List<List<Spelling>> {
+  proved require wishes.size == form.size, can_fill_each(vocabulary, form, wishes)
+  claim never panics
+  claim lists_reachable(vocabulary, form, wishes, result)
+
   List.filled_by(form.size, index => {
     if form[index].rhyme is not none or wishes[index].fixes_words() { return [] }
-    spellings_of(vocabulary, wished_endings(vocabulary, form[index], wishes[index]))
+    wished_spellings(vocabulary, form[index], wishes[index])
   })
+}
+
+fn wished_spellings(vocabulary: Vocabulary, form: LineForm, wish: Wish) -> List<Spelling> {
+  proved require can_grant(vocabulary, form, wish)
+  claim never panics
+  claim result.size > 0
+  claim every spelling: Spelling {
+    result.has(spelling) == can_end_as(vocabulary, form, wish, spelling)
+  }
+
+  spellings = spellings_of(vocabulary, wished_endings(vocabulary, form, wish))
+  prove every words: [Word] {
+    if is_wished_line(vocabulary, form, wish, words) {
+      spellings.has(spelling_number(vocabulary, words[words.size - 1]))
+    }
+  }
+
+  spellings
 }
 
 // Leaves out the spellings that the written lines end in.
 fn unused_among(draft: Draft, reachable: [List<Spelling>]) -> List<List<Spelling>> {
-  is_unused = draft.unused_endings()
-  reachable.map(spellings => spellings.filter(spelling => is_unused[spelling]))
+  proved require are_in_range(draft.vocabulary, reachable)
+  claim never panics
+  claim result.size == reachable.size
+  claim every index, spellings in reachable {
+    every spelling: Spelling {
+      result[index].has(spelling) == (spellings.has(spelling) and is_unused(draft, spelling))
+    }
+  }
+
+  unused = draft.unused_endings()
+  reachable.map(spellings => spellings.filter(spelling => unused[spelling]))
 }
 
-// Writes the kept and typed lines. A typed line may have a choice of end words, as "at night" does
-// if it's both one word and two. Those go last, since they have to know what the rest leave.
+// Writes the kept and typed lines that have only one end word, or if `may_choose`, all that are
+// left.
 fn write_given(
   edit draft: Draft,
   wishes: [Wish],
   reachable: [List<Spelling>],
+  may_choose: Bool,
   draw: fn() -> Fraction,
 ) {
-  for may_choose in [false, true] {
-    for index, wish in wishes {
-      if draft.lines[index] is not none or not wish.fixes_words() { continue }
-      var endings = wished_endings(draft.vocabulary, draft.form[index], wish)
-      spellings = spellings_of(draft.vocabulary, endings)
-      if spellings.size > 1 {
-        if not may_choose { continue }
-        endings = endings_spelled(draft.vocabulary, spare_among(draft, reachable, index, spellings))
-      }
+  proved require wishes.size == draft.form.size, can_fill_each(draft.vocabulary, draft.form, wishes)
+  proved require reachable.size == wishes.size, are_in_range(draft.vocabulary, reachable)
+  proved require every index, slot in draft.lines {
+    if slot is none { not has_label(draft.form, index) }
+  }
 
-      write_line(edit draft, wishes, index, endings, [], draw)
+  claim adds_lines(old draft, draft, wishes)
+  claim every index, slot in draft.lines {
+    if wishes[index] is :keep(_) | :typed(_) {
+      not may_choose or slot is not none
+    } else {
+      slot == (old draft).lines[index]
     }
+  }
+
+  for index, wish in wishes {
+    invariant adds_lines(old draft, draft, wishes)
+    invariant every other, slot in draft.lines {
+      if other < index and wishes[other] is :keep(_) | :typed(_) {
+        not may_choose or slot is not none
+      } else {
+        slot == (old draft).lines[other]
+      }
+    }
+
+    if draft.lines[index] is not none or not wish.fixes_words() { continue }
+    var spellings = wished_spellings(draft.vocabulary, draft.form[index], wish)
+    if spellings.size > 1 {
+      if not may_choose { continue }
+      spellings = spare_among(draft, reachable, index, spellings)
+    }
+
+    prove spellings.has(spellings[0])
+    write_spelled(edit draft, wishes, index, spellings, draw)
   }
 }
 
@@ -72,10 +144,49 @@ fn spare_among(
   index: Size,
   spellings: [Spelling],
 ) -> List<Spelling> {
+  proved require index < reachable.size, are_in_range(draft.vocabulary, reachable)
+  claim never panics
+  claim result.is_empty() == spellings.is_empty()
+  claim every spelling in result { spellings.has(spelling) }
+
   var options = unused_among(draft, reachable)
   options[index] = spellings
   var scheme = Scheme(options)
   scheme.begin_turn(index).sounds
+}
+
+// Writes the open and replaced lines, given the unused spellings that each can end in.
+fn write_rest(
+  edit draft: Draft,
+  wishes: [Wish],
+  take options: List<List<Spelling>>,
+  draw: fn() -> Fraction,
+) {
+  proved require lists_options(draft, wishes, options)
+  proved require can_fill_each(draft.vocabulary, draft.form, wishes)
+  claim adds_lines(old draft, draft, wishes)
+  claim every slot in draft.lines { slot is not none }
+  claim if leaves_own_end_words(old draft, wishes) { ends_are_own(draft, wishes) }
+
+  var scheme = Scheme(options)
+  spec most = scheme.holders.size
+  spec first_options = scheme.options
+  proof own_end_words_fill_the_scheme(draft, wishes, scheme.options, most)
+
+  for index in 0..draft.form.size {
+    invariant adds_lines(old draft, draft, wishes)
+    invariant every other, slot in draft.lines {
+      if other < index { slot is not none } else { slot == (old draft).lines[other] }
+    }
+
+    // The lines that have chosen are left with just their own spellings, and none has been lost.
+    invariant have_chosen(draft, first_options, scheme.options, index)
+    invariant scheme.holders.size == most
+
+    if draft.lines[index] is none { write_apart(edit draft, edit scheme, wishes, index, draw) }
+  }
+
+  proof full_scheme_gives_own_end_words(old draft, draft, wishes, first_options, scheme)
 }
 
 // Writes a line whose end word leaves the verse as many different ones as it can have.
@@ -86,30 +197,85 @@ fn write_apart(
   index: Size,
   draw: fn() -> Fraction,
 ) {
-  turn = scheme.begin_turn(index)
-
-  // If there are too few words to go round, a repeat is better than no verse.
-  endings = if turn.adds_a_sound() {
-    endings_spelled(draft.vocabulary, turn.sounds)
-  } else {
-    any_ending(draft.vocabulary)
+  proved require is_writable(draft, wishes, index), index < scheme.options.size
+  proved require every spelling in scheme.options[index] {
+    can_end_as(draft.vocabulary, draft.form[index], wishes[index], spelling)
   }
 
-  write_line(edit draft, wishes, index, endings, [], draw)
+  claim adds_line(old draft, draft, wishes, index)
+  claim scheme.holders.size == (old scheme).holders.size
+  claim scheme.options.size == (old scheme).options.size
+  claim every other, spellings in (old scheme).options {
+    other == index or scheme.options[other] == spellings
+  }
+
+  claim every spelling in scheme.options[index] {
+    (old scheme).options[index].has(spelling) and ends_as(draft, index, spelling)
+  }
+
+  turn = scheme.begin_turn(index)
+  if turn.adds_a_sound() {
+    prove turn.sounds.has(turn.sounds[0])
+    write_spelled(edit draft, wishes, index, turn.sounds, draw)
+  } else {
+    // There are too few words to go round, and a repeat is better than no verse.
+    endings = any_ending(draft.vocabulary)
+    proof takes_any_wished_line(draft, wishes, index, endings)
+    write_line(edit draft, wishes, index, endings, [], draw)
+  }
+
   line = draft.lines[index] else panic("the line has been written")
   spelling = spelling_of(draft.vocabulary, line.last_word())
   if turn.sounds.has(spelling) { scheme.end_turn(turn, spelling) }
+}
+
+fn write_spelled(
+  edit draft: Draft,
+  wishes: [Wish],
+  index: Size,
+  spellings: [Spelling],
+  draw: fn() -> Fraction,
+) {
+  proved require is_writable(draft, wishes, index)
+  proved require any spelling in spellings {
+    can_end_as(draft.vocabulary, draft.form[index], wishes[index], spelling)
+  }
+
+  claim adds_line(old draft, draft, wishes, index)
+  claim any spelling in spellings { ends_as(draft, index, spelling) }
+
+  endings = endings_spelled(draft.vocabulary, spellings)
+  proof takes_any_wished_line(draft, wishes, index, endings)
+  write_line(edit draft, wishes, index, endings, [], draw)
 }
 
 // Returns the endings that a redone line can reach and the other lines leave. That's none if it has
 // a label, or if it would have to repeat an end word to read differently.
 pub fn own_endings(draft: Draft, index: Size, old_text: Str) -> Endings? {
   proved require index < draft.form.size
+  claim never panics
+  claim (result is not none)
+    == (not has_label(draft.form, index) and any words: [Word] {
+      is_good_line(draft.vocabulary, draft.form[index], words)
+        and not reads_as(words, old_text)
+        and draft.leaves_unused(words[words.size - 1])
+    })
+
+  claim if result is some(own) {
+    own.size == draft.vocabulary.words.size
+      and (every id, word in draft.vocabulary.words {
+        if own[id] { draft.leaves_unused(word) }
+      })
+      and any words: [Word] {
+        draft.would_take(index, own, [], words) and not reads_as(words, old_text)
+      }
+  }
 
   form = draft.form[index]
   if form.rhyme is not none or form.meter.is_empty() { return none }
   reachable = reachable_endings(draft.vocabulary, form, old_text)
-  is_unused = draft.unused_endings()
-  own = List.filled_by(reachable.size, id => reachable[id] and is_unused[id])
+  unused = draft.unused_endings()
+  own = List.filled_by(reachable.size, id => reachable[id] and unused[id])
+  prove is_rhyme_choice(draft.vocabulary, [], [])
   if own.has(true) { own } else { none }
 }

@@ -18,7 +18,7 @@ pub type Vocabulary {
   pub readonly words: List<Word>,
   pub readonly links: ProofOnly<List<Link>>,
   internal readonly rhyme_families: Map<Text, List<WordId>>,  // The words of each rhyme key.
-  pronunciations: Map<Text, List<WordId>>,
+  internal readonly pronunciations: Map<Text, List<WordId>>,
   longest_text: Size,  // In bytes.
   openers: List<Step>,
   followers: List<List<Step>>,

@@ -4,7 +4,7 @@
 part of rhyming
 
 // The draft would take the line, and it meets its wish.
-spec fn would_grant(
+pub spec fn would_grant(
   draft: Draft,
   wishes: [Wish],
   index: Size,
