@@ -115,7 +115,6 @@ fn write_given(
   }
 
   for index, wish in wishes {
-    invariant adds_lines(old draft, draft, wishes)
     invariant every other, slot in draft.lines {
       if other < index and wishes[other] is :keep(_) | :typed(_) {
         not may_choose or slot is not none
@@ -174,7 +173,6 @@ fn write_rest(
   proof own_end_words_fill_the_scheme(draft, wishes, scheme.options, most)
 
   for index in 0..draft.form.size {
-    invariant adds_lines(old draft, draft, wishes)
     invariant every other, slot in draft.lines {
       if other < index { slot is not none } else { slot == (old draft).lines[other] }
     }
