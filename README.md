@@ -99,11 +99,20 @@ line 2 can't be divided into the vocabulary's words, at "gray day"
 ```
 Kept and typed lines obey the same rules as any other. The whole verse is planned together, so a typed line is read in a way that suits the rest, and the verse has as many rhyme sounds as any that meets your wishes. The weights and the numbers decide what's still free, including among a typed line's readings. With every line open, `finish` gives just what `compose` does.
 
+## How lines with no label end
+A line with no label ends in a word that no other line of the verse ends in, so a ballad stanza with labels on only its second and fourth lines has four end words. That goes for `compose`, for `redo` of such a line, and for `finish` where the line is open or replaced.
+- Every other line counts, earlier or later, with a label or without, and kept or typed. Two words are the same if their texts are, however they're said.
+- Only last words matter. A word may come back inside a line, and the line may happen to rhyme with another.
+- It's the line with no label that gives way. Lines with labels are chosen first, as if it weren't there, and a redone line with a label may take its end word.
+- Lines with no label leave each other the words that they need. The weights and the numbers decide among the lines that are left.
+
+If the other lines leave too few words, you still get a verse, with as many different end words as they allow, and no error. So three lines of `/` with only "day" and "night" use one of them twice. That can also happen when a line with a label takes the only word that one with no label can end in, such as its fixed last word. Likewise, `redo` repeats an end word sooner than refuse.
+
 ## What you give it
 | Input | What it says |
 |-|-|
 | `Word(text, pattern, rhyme_key)` | One pronunciation. List a word once for each way that it can be said, such as "fire" as `/` and `/x`, or "in" as `x` and `/`. A word with no key rhymes with nothing. `can_start_line: false` and `can_end_line: false` keep it from those places. |
-| `Link { from, to, weight }` | `to` may follow `from` within a line. Of the links that can still complete the verse with its rhymes apart, each is taken in proportion to its weight, which is 1 unless you give one. |
+| `Link { from, to, weight }` | `to` may follow `from` within a line. Of the links that can still complete the verse with its rhymes and end words apart, each is taken in proportion to its weight, which is 1 unless you give one. |
 | `Vocabulary(words, links)` | Checks and indexes them, or fails with a `VocabularyError`. Trim your words first: one with white space at either end, or a tab, carriage return or line feed anywhere, is refused with `:stray_space`, and such a rhyme key with `:stray_space_in_key`. A word that's repeated exactly counts once. Make it once, for any number of verses. |
 | `LineForm(pattern, rhyme, fixed)` | One line of the form. Its pattern may also have `?` for either stress, so `?????` is any five syllables. Lines with the same `rhyme` label rhyme. This call takes a label that's empty or only white space as no label. |
 | `FixedWord { text, place }` | A word of the vocabulary that has to come `:last`, or begin at a syllable, as in `:starts_at(0)`. |
@@ -134,12 +143,13 @@ Each call may fail with a `LineError { index, reason }`, which prints as a sente
 | `:typed_line_does_not_scan` | is typed, and no way of dividing and saying it has the line's syllables and stresses |
 | `:typed_line_breaks_rule` | is typed and scans, but breaks a rule on links, fixed words, starts or ends |
 
-A line's time grows with its syllables times the number of words and links. With 130,000 words and 2 million links, a sonnet took about 2 seconds, and redoing a line about 0.1. Finishing the sonnet took up to a fifth longer than composing it with every line replaced, and under 0.1 seconds with every line kept or typed. A line with a label takes about twice as long as one without. A link counts once for each pair of its words' pronunciations. Very large forms cost more than that:
+A line's time grows with its syllables times the number of words and links. With 130,000 words and 2 million links, a sonnet took about 2 seconds, and redoing a line about 0.1. Finishing the sonnet took up to a fifth longer than composing it with every line replaced, and under 0.1 seconds with every line kept or typed. A line with no label takes about as long as one with a label. A link counts once for each pair of its words' pronunciations. Very large forms cost more than that:
 - Lines on one rhyme take time with the cube of their number, or worse. With just enough words for them, 100 took 0.01 seconds, 400 took 0.8 and 800 took 9.
-- Lines with labels take time with the square of their number, and redoing a line can with the square of its length. 10,000 couplets took 3 seconds, and redoing 8,000 syllables took 0.5.
+- Lines take time with the square of their number, and redoing a line can with the square of its length. 10,000 couplets took 3 seconds, 4,000 lines with no label and as many words took 4, and redoing 8,000 syllables took 0.5.
 - A typed or replaced line that can be read in very many ways takes time with the square of its length. One of 2,000 syllables took 1.4 seconds.
-- Labels that compete for keys can take time with the cube of their number. Where each couplet had to leave a key for the next, 1,000 took 3 seconds and 3,000 took 80.
-- Memory grows with the labels times the keys that each can use. 4,000 couplets with 4,000 keys took 190 MB.
+- Labels that compete for keys can take time with the cube of their number. Where each couplet had to leave a key for the next, 1,000 took 3 seconds and 3,000 took 80. Lines with no label that compete for end words are much the same.
+- So are typed lines with no label that can be divided so as to end in different words, if there are many open lines too. 100 of each took 0.06 seconds, and 1,000 of each took 43.
+- Memory grows with the labels times the keys that each can use. 4,000 couplets with 4,000 keys took 190 MB. It also grows with the lines that have no label times the words that each can end in: 4,000 with 8,000 words took 500 MB.
 
 ## What's proved
 For every vocabulary, form and sequence of random numbers (src/rules.stet and src/refusals.stet have the main definitions):
@@ -153,6 +163,8 @@ For every vocabulary, form and sequence of random numbers (src/rules.stet and sr
 - It returns a verse whenever one meets your wishes, and none that meets them has more rhyme sounds. If one of those has no key that two labels share, then this one has none either.
 - Otherwise it names a missing line, or else the first line whose wish can't be met, with a reason that's true. A typed line gets the first of its reasons that applies, and the right `rest`. Only then does it say `:no_rhyme`, as `compose` does, among the lines that the wishes allow.
 - `redo` returns a line whose text differs whenever one fits, and keeps all the other lines. That covers a form that you've changed and lines that you've edited.
+- Each open or replaced line with no label has an end word of its own, whenever that can be done for all of them without changing the lines with labels or the kept and typed lines. So if no line has a label, `compose` only repeats an end word when every verse would.
+- A redone line with no label has an end word of its own, whenever some line that fits and reads differently does.
 - When `redo` refuses, the line and the reason are right. A kept line that it names is the first one at fault.
 - None of the three calls panics or runs forever. A function of yours can `claim never panics` and `claim terminates` of them. A file with `must terminate` or `must only panic explicitly` can call them, but one with `must not panic` can't.
 - `Vocabulary` keeps your links, and one copy of each of your words, as they are. It refuses them just when a word or key is blank or has stray white space, a word has no syllables, or a link has an unknown word or a weight that isn't finite and above 0.
@@ -163,11 +175,13 @@ The proofs start from `Word`s, `Link`s and `LineForm`s, and stop at a line's `wo
 ## What's only tested
 - A label avoids the keys of the labels that chose before it, if it can, and a redone line with a label avoids all other labels' keys, if it can. Ties in that order, and which label is blamed if several can't rhyme, go as NOTES.md says.
 - Within that, a label can get any key that leaves the verse its most sounds.
-- Choices follow the weights, `compose` and `finish` draw one number for each word that isn't in a kept line, and the same numbers give the same verse. With every line open, the two calls agree.
+- Where end words have to be repeated, the verse has as many different ones as the other lines allow. A typed line with no label is divided so as to leave the open lines theirs. If several such lines each have a choice of end words, they may miss a way to do that.
+- Lines with labels come out as they would with no other lines. If every line has a label, the answers on 3,000 small cases are those from before lines got their own end words.
+- Choices follow the weights, `compose` and `finish` draw one number for each word that isn't in a kept line, as does `redo` for a line with no label, and the same numbers give the same verse. With every line open, the two calls agree.
 - Reading patterns and blank labels, printing lines, marks and errors, and which error `Vocabulary` gives. That these and `Vocabulary` don't panic is only tested too.
 - That another program can add the package and be released, with the examples above or with `must terminate`. That it can claim that its calls never panic is tested by slow/importer_claims.sh, which has to be run by hand.
 - Time, by a script with a dictionary-sized vocabulary that prints its times but sets no limit. Nothing measures memory.
 
-The sounds that labels get, key avoidance and the odds of a line's first two words are compared with a model that tries everything, in tests/. So are `compose`, `finish` and `redo` as a whole, on 12,000 small vocabularies and forms, and `redo` again after edits to the form, the verse and the links.
+The sounds that labels get, key avoidance, the end words of lines with no label and the odds of a line's first two words are compared with a model that tries everything, in tests/. So are `compose`, `finish` and `redo` as a whole, on 12,000 small vocabularies and forms, and `redo` again after edits to the form, the verse and the links.
 
 That `draw`'s number is in range is checked at run time.

@@ -41,8 +41,9 @@ pub type Fraction = chance.Fraction
 pub type LineError = filling.LineError
 pub type Reason = filling.Reason
 
-// Writes a line for each line of the form, with as many different rhymes as there can be. `draw` is
-// called once for each word, and the same numbers give the same verse.
+// Writes a line for each line of the form, with as many different rhymes as there can be. A line
+// with no label gets an end word of its own, if the others leave one. `draw` is called once for
+// each word, and the same numbers give the same verse.
 pub fn compose(vocabulary: Vocabulary, form: [LineForm], draw: fn() -> Fraction) -> List<Line>
     fails LineError {
   claim if succeeds { is_good_verse(vocabulary, form, result) }
@@ -58,7 +59,8 @@ pub fn compose(vocabulary: Vocabulary, form: [LineForm], draw: fn() -> Fraction)
 }
 
 // Writes a verse that meets a wish for each line of the form, with as many different rhymes as the
-// wishes allow. `draw` is called once for each word that isn't in a kept line.
+// wishes allow. An open or replaced line with no label gets an end word of its own, if the others
+// leave one. `draw` is called once for each word that isn't in a kept line.
 pub fn finish(
   vocabulary: Vocabulary,
   form: [LineForm],
@@ -118,7 +120,8 @@ fn grant(
 }
 
 // Returns the verse with a line at `index` that reads differently. The lines that are kept have to
-// fit the form, but the old line needn't, so its form may have changed since it was written.
+// fit the form, but the old line needn't, so its form may have changed since it was written. If the
+// line has no label, it gets an end word of its own, unless that would leave nothing new.
 pub fn redo(
   vocabulary: Vocabulary,
   form: [LineForm],
