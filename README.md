@@ -152,25 +152,38 @@ A line's time grows with its syllables times the number of words and links. With
 - Memory grows with the labels times the keys that each can use. 4,000 couplets with 4,000 keys took 190 MB. It also grows with the lines that have no label times the words that each can end in: 4,000 with 8,000 words took 500 MB.
 
 ## What's proved
-For every vocabulary, form and sequence of random numbers (src/rules.stet and src/refusals.stet have the main definitions):
-- Each line that `compose`, `finish` or `redo` returns has exactly the syllables and stresses of its form, and its fixed words in their places.
-- It has only your words, every neighboring pair is one of your links, and it starts and ends with words that may.
-- Lines with the same label end in different words with the same rhyme key.
-- `compose` returns a verse whenever there is one. So no line is stranded, and none takes an ending that a later one needs.
-- No verse of that form has more rhyme sounds than the one that `compose` returns. If some verse has no key that two labels share, then this one has none either.
-- If there's no verse, it names the first line that can't be filled, with a reason that's true. It only says `:no_rhyme` if every line can be filled, and then names the first line of some label that can't rhyme with those before it, or has no ending with a key.
-- `finish` returns kept lines untouched, typed lines that read as their trimmed text, and replaced lines that read differently. Blank text is taken as open.
-- It returns a verse whenever one meets your wishes, and none that meets them has more rhyme sounds. If one of those has no key that two labels share, then this one has none either.
-- Otherwise it names a missing line, or else the first line whose wish can't be met, with a reason that's true. A typed line gets the first of its reasons that applies, and the right `rest`. Only then does it say `:no_rhyme`, as `compose` does, among the lines that the wishes allow.
-- `redo` returns a line whose text differs whenever one fits, and keeps all the other lines. That covers a form that you've changed and lines that you've edited.
-- Each open or replaced line with no label has an end word of its own, whenever that can be done for all of them without changing the lines with labels or the kept and typed lines. So if no line has a label, `compose` only repeats an end word when every verse would.
-- A redone line with no label has an end word of its own, whenever some line that fits and reads differently does.
-- When `redo` refuses, the line and the reason are right. A kept line that it names is the first one at fault.
-- None of the three calls panics or runs forever. A function of yours can `claim never panics` and `claim terminates` of them. A file with `must terminate` or `must only panic explicitly` can call them, but one with `must not panic` can't.
-- `Vocabulary` keeps your links, and one copy of each of your words, as they are. It refuses them just when a word or key is blank or has stray white space, a word has no syllables, or a link has an unknown word or a weight that isn't finite and above 0.
-- The labels are put in order with those that have fixed words, kept lines or typed lines first, and then those with more lines. What that order does to their keys is only tested.
+These hold for every vocabulary, form and sequence of random numbers. src/rules.stet and src/refusals.stet have the main definitions.
 
-The proofs start from `Word`s, `Link`s and `LineForm`s, and stop at a line's `words`, apart from comparing its text in `redo`. They take it that `draw` returns a number in its range each time (proved.stet stands in for it with a port that may give any such numbers, without end), that memory doesn't run out, and that Stet's own library does what it says.
+Of every verse that `compose`, `finish` or `redo` returns:
+- Each line has exactly the syllables and stresses of its form, and its fixed words in their places.
+- Each line has only your words, every neighboring pair is one of your links, and it starts and ends with words that may.
+- Lines with the same label end in different words with the same rhyme key.
+
+Of `compose` and `finish`:
+- You get a verse whenever one fits your form and wishes.
+- No verse that fits has more rhyme sounds. If one of them has no key that two labels share, then yours has none either.
+- Kept lines are untouched, typed lines read as their trimmed text, and replaced lines read differently. Blank text is taken as open.
+- If there's no verse, the error names a missing line, or else the first line that can't be written even without rhyming, with a reason that's true. A typed line gets the first of its reasons that applies, and the right `rest`.
+- You only get `:no_rhyme` if there's no such line. It names the first line of some label that can't rhyme with those before it, or has no ending with a key.
+
+Of `redo`:
+- If the other lines still fit the form and the vocabulary, you get a line that reads differently whenever one fits, and the others stay as they are. That holds even if you've changed the form or edited the lines.
+- When it refuses, the line and the reason are right. A kept line that it names is the first one at fault.
+
+Of lines with no label:
+- The open and replaced ones each get an end word of their own, if the words that the other lines end in leave enough for all of them. If even one has to repeat a word, as in a refrain with a fixed last word, it's only tested that the rest get theirs. Dividing a typed line so as to leave enough is only tested too.
+- If no line has a label, `compose` gives every line a different end word whenever that can be done.
+- A redone one has an end word of its own, whenever some line that fits and reads differently does.
+
+And also:
+- None of the three calls panics or runs forever.
+- `Vocabulary` keeps one copy of each of your words as it is, and links just the pairs that you linked. Its use of your weights is only tested.
+- `Vocabulary` fails just when a word or key is blank or has stray white space, a word has no syllables, or a link has an unknown word or a weight that isn't finite and above 0.
+- Labels with fixed words, kept lines or typed lines are put first in the order for choosing keys, and then those with more lines. What that order does to their keys is only tested.
+
+In all of these, a phrase that you list as one word counts as one. So "at night" and "night" are different end words, though both lines end in "night" on the page.
+
+The proofs start from `Word`s, `Link`s and `LineForm`s, and stop at a line's `words`, apart from comparing its text in `finish` and `redo`. They assume that `draw` always returns a number in its range, that memory doesn't run out, and that Stet's own library does what it says.
 
 ## What's only tested
 - A label avoids the keys of the labels that chose before it, if it can, and a redone line with a label avoids all other labels' keys, if it can. Ties in that order, and which label is blamed if several can't rhyme, go as NOTES.md says.
@@ -179,7 +192,7 @@ The proofs start from `Word`s, `Link`s and `LineForm`s, and stop at a line's `wo
 - Lines with labels come out as they would with no other lines. If every line has a label, the answers on 3,000 small cases are those from before lines got their own end words.
 - Choices follow the weights, `compose` and `finish` draw one number for each word that isn't in a kept line, as does `redo` for a line with no label, and the same numbers give the same verse. With every line open, the two calls agree.
 - Reading patterns and blank labels, printing lines, marks and errors, and which error `Vocabulary` gives. That these and `Vocabulary` don't panic is only tested too.
-- That another program can add the package and be released, with the examples above or with `must terminate`. That it can claim that its calls never panic is tested by slow/importer_claims.sh, which has to be run by hand.
+- That another program can add the package and be released, with the examples above or with `must terminate`. That it can use `must only panic explicitly`, and `claim never panics` and `claim terminates` of its calls, is tested by slow/importer_claims.sh, which has to be run by hand. A file with `must not panic` can't make those calls.
 - Time, by a script with a dictionary-sized vocabulary that prints its times but sets no limit. Nothing measures memory.
 
 The sounds that labels get, key avoidance, the end words of lines with no label and the odds of a line's first two words are compared with a model that tries everything, in tests/. So are `compose`, `finish` and `redo` as a whole, on 12,000 small vocabularies and forms, and `redo` again after edits to the form, the verse and the links.
