@@ -8,7 +8,7 @@ import ./finishing { keep, line_of, other_than, small }
 fn shown(verse: [Line]) -> Text { verse.map(line => line.text()).join(", ") }
 
 // How often each verse comes up. Lines are open unless there are wishes.
-fn tally(vocabulary: Vocabulary, form: [LineForm], wishes: [Wish] = []) -> Map<Text, Int> {
+pub fn tally(vocabulary: Vocabulary, form: [LineForm], wishes: [Wish] = []) -> Map<Text, Int> {
   var counts = Map<Text, Int>()
   for seed in 0..1000 {
     var rng = random.new(seed)
@@ -24,7 +24,7 @@ fn tally(vocabulary: Vocabulary, form: [LineForm], wishes: [Wish] = []) -> Map<T
   counts
 }
 
-fn found(vocabulary: Vocabulary, form: Str, wishes: [Wish] = []) -> List<Text> {
+pub fn found(vocabulary: Vocabulary, form: Str, wishes: [Wish] = []) -> List<Text> {
   tally(vocabulary, form_of(form), wishes).keys().sorted()
 }
 
