@@ -7,11 +7,11 @@ import ./model { Kind, World, ending_of, one_of, world_of }
 // A line that ends in a word with no key has a sound that's its label's alone.
 pub type Sound = key(Text) | own(Text)
 
-fn sound_of(label: Text, ending: Word) -> Sound {
+pub fn sound_of(label: Text, ending: Word) -> Sound {
   if ending.rhyme_key is some(key) { :key(key) } else { :own(label) }
 }
 
-fn labels_in_order(world: World) -> List<Text> {
+pub fn labels_in_order(world: World) -> List<Text> {
   var labels = Set.of(world.form.filter_map(line => line.rhyme)).keys()
   labels.sort_with((a, b) => world.chooses_before(a, b))
   labels
