@@ -1,8 +1,7 @@
 # Notes
 
 ## Open questions about the spec
-- What if a line with no label can't have an end word of its own, as with three such lines and two words? The ticket for rule 11 makes no exception, but rules 5, 7 and 10 promise a verse. Taken as: they win, so an end word is repeated, and nothing new is refused. The caller isn't told.
-- Should a line with a label leave a line with no label its only end word, such as a fixed last word? Taken as no, since lines with labels are chosen as before. So some numbers repeat that word, where others don't.
+- When a label chooses, can a line "end in only one word" because of its rhyme? Taken as no: only its form and wish count, both for making a word taken and for leaving a line aside. So if rhyme forces one of a label's lines onto a taken word, the label ignores taken words for all of its lines.
 
 ## Rules that must always hold
 1. Every line has exactly the syllables and stresses that I asked for.
@@ -16,7 +15,7 @@
 9. A finished verse obeys rules 1 to 4. My kept lines are untouched, my typed lines read as typed, and each replaced line reads differently.
 10. If any verse meets my wishes, I get one, with as many different rhymes as they allow, whatever the random numbers are. Otherwise I'm told which line is at fault, with a true reason.
 11. A line with no label that's written for me has an end word of its own, whatever the random numbers are, unless the other lines leave too few. Then I still get my verse, by rules 5, 7 and 10.
-12. If every line has a label, rule 11 changes nothing: the same numbers give the same answer as they did without it.
+12. A line with a label that's written for me avoids taken words, as README.md says, whatever the random numbers are. That never costs me a verse or a rhyme sound.
 
 ## Other rules
 - Rhyme keys and labels are compared exactly, as words are.
@@ -30,10 +29,10 @@
 - A link that's listed twice has the sum of its weights.
 - Each word that can start a line is equally likely to. Having more pronunciations makes no word likelier, there or after a link.
 - A fixed word has to scan and be linked like any other.
-- Labels with fixed words choose their keys first, then those with more lines, and then those that come earlier in the form. Each chooses among the keys that keep rule 8, and of those it avoids the ones already taken if it can, whatever the weights say.
+- Labels with fixed words choose their keys first, then those with more lines, and then those that come earlier in the form. Each chooses among the keys that keep rule 8, and of those it avoids the ones already taken if it can, and then taken words, whatever the weights say.
 - A redone line with a label avoids other labels' keys if it can. It takes one sooner than stay as it was, so `redo` can leave a verse with fewer sounds.
 - A line that's alone with its label may end in a word with no key. A line with no label may happen to rhyme with any other.
-- Lines with different labels may come out the same.
+- Lines with different labels may come out the same, where rule 12 lets them share an end word.
 - Lines with labels are written first, and take the first numbers. Then come the kept and typed lines with no label, and then the other lines with no label, in order.
 - Where there are too few end words for rule 11, the verse gets as many different ones as it can, given how the lines with labels and the kept and typed lines end. The weights decide which are repeated.
 - A redone line with no label repeats another line's end word sooner than stay as it was. It may keep its own old one. A redone line with a label may take the end word of a line with none.

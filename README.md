@@ -99,14 +99,26 @@ line 2 can't be divided into the vocabulary's words, at "gray day"
 ```
 Kept and typed lines obey the same rules as any other. The whole verse is planned together, so a typed line is read in a way that suits the rest, and the verse has as many rhyme sounds as any that meets your wishes. The weights and the numbers decide what's still free, including among a typed line's readings. With every line open, `finish` gives just what `compose` does.
 
+## How lines with labels end
+Labels choose their rhymes one at a time: first those with a fixed word or a kept or typed line, then those with more lines, and then those that come earlier. When a label chooses, a word is *taken* if a line of an earlier-choosing label ends in it. It's also taken if it's the only word that a line with another label, or with none, can end in, given that line's form and wish. A fixed last word is one of those, and so is a kept line's.
+
+A label wants these things, in this order:
+1. The verse has as many rhyme sounds as it can.
+2. The label's sound isn't that of an earlier-choosing label.
+3. None of its lines ends in a taken word. That leaves aside its kept and typed lines, and any that can end in only one word. If it has no such choice, it ignores taken words.
+
+The weights and the numbers decide the rest. So after a line that's typed as "night", a couplet ends in "day" and "way", or in "light" and "bright". It only ends in "night" and "light" if it has nothing else, or if anything else would cost a rhyme sound.
+
+**Labels look no further ahead for end words.** A label may use up all the words of a line that could have ended in several, or take a rhyme that leaves a later label too few. Then an end word is repeated, even if other choices would have avoided that, and there's no error.
+
 ## How lines with no label end
 A line with no label ends in a word that no other line of the verse ends in, so a ballad stanza with labels on only its second and fourth lines has four end words. That goes for `compose`, for `redo` of such a line, and for `finish` where the line is open or replaced.
 - Every other line counts, earlier or later, with a label or without, and kept or typed. Two words are the same if their texts are, however they're said.
 - Only last words matter. A word may come back inside a line, and the line may happen to rhyme with another.
-- It's the line with no label that gives way. Lines with labels are chosen first, as if it weren't there, and a redone line with a label may take its end word.
+- Lines with labels are chosen first, and only give way to a line that can end in just one word, as above. A redone line with a label may take its end word.
 - Lines with no label leave each other the words that they need. The weights and the numbers decide among the lines that are left.
 
-If the other lines leave too few words, you still get a verse, with as many different end words as they allow, and no error. So three lines of `/` with only "day" and "night" use one of them twice. That can also happen when a line with a label takes the only word that one with no label can end in, such as its fixed last word. Likewise, `redo` repeats an end word sooner than refuse.
+If the other lines leave too few words, you still get a verse, with as many different end words as they allow, and no error. So three lines of `/` with only "day" and "night" use one of them twice. That can also happen when the lines with labels take every word that one with no label can end in. Likewise, `redo` repeats an end word sooner than refuse.
 
 ## What you give it
 | Input | What it says |
@@ -187,14 +199,14 @@ The proofs start from `Word`s, `Link`s and `LineForm`s, and stop at a line's `wo
 
 ## What's only tested
 - A label avoids the keys of the labels that chose before it, if it can, and a redone line with a label avoids all other labels' keys, if it can. Ties in that order, and which label is blamed if several can't rhyme, go as NOTES.md says.
-- Within that, a label can get any key that leaves the verse its most sounds.
+- Within that, a label avoids taken words if it can, and may get any end words that are left.
 - Where end words have to be repeated, the verse has as many different ones as the other lines allow. A typed line with no label is divided so as to leave the open lines theirs. If several such lines each have a choice of end words, they may miss a way to do that.
-- Lines with labels come out as they would with no other lines. If every line has a label, the answers on 3,000 small cases are those from before lines got their own end words.
+- Lines with labels come out as they would with no other lines, if each of those has a choice of end words.
 - Choices follow the weights, `compose` and `finish` draw one number for each word that isn't in a kept line, as does `redo` for a line with no label, and the same numbers give the same verse. With every line open, the two calls agree.
 - Reading patterns and blank labels, printing lines, marks and errors, and which error `Vocabulary` gives. That these and `Vocabulary` don't panic is only tested too.
 - That another program can add the package and be released, with the examples above or with `must terminate`. That it can use `must only panic explicitly`, and `claim never panics` and `claim terminates` of its calls, is tested by slow/importer_claims.sh, which has to be run by hand. A file with `must not panic` can't make those calls.
 - Time, by a script with a dictionary-sized vocabulary that prints its times but sets no limit. Nothing measures memory.
 
-The sounds that labels get, key avoidance, the end words of lines with no label and the odds of a line's first two words are compared with a model that tries everything, in tests/. So are `compose`, `finish` and `redo` as a whole, on 12,000 small vocabularies and forms, and `redo` again after edits to the form, the verse and the links.
+The sounds that labels get, key avoidance, the lines' end words and the odds of a line's first two words are compared with a model that tries everything, in tests/. So are `compose`, `finish` and `redo` as a whole, on 12,000 small vocabularies and forms, and `redo` again after edits to the form, the verse and the links.
 
 That `draw`'s number is in range is checked at run time.

@@ -41,9 +41,10 @@ pub type Fraction = chance.Fraction
 pub type LineError = filling.LineError
 pub type Reason = filling.Reason
 
-// Writes a line for each line of the form, with as many different rhymes as there can be. A line
-// with no label gets an end word of its own, if the others leave one. `draw` is called once for
-// each word, and the same numbers give the same verse.
+// Writes a line for each line of the form, with as many different rhymes as there can be. A label
+// avoids the end words that are taken if it can, and a line with no label gets one of its own, if
+// the others leave one. `draw` is called once for each word, and the same numbers give the same
+// verse.
 pub fn compose(vocabulary: Vocabulary, form: [LineForm], draw: fn() -> Fraction) -> List<Line>
     fails LineError {
   claim if succeeds { is_good_verse(vocabulary, form, result) }
@@ -59,8 +60,8 @@ pub fn compose(vocabulary: Vocabulary, form: [LineForm], draw: fn() -> Fraction)
 }
 
 // Writes a verse that meets a wish for each line of the form, with as many different rhymes as the
-// wishes allow. An open or replaced line with no label gets an end word of its own, if the others
-// leave one. `draw` is called once for each word that isn't in a kept line.
+// wishes allow. Open and replaced lines avoid other lines' end words, as they do in composing.
+// `draw` is called once for each word that isn't in a kept line.
 pub fn finish(
   vocabulary: Vocabulary,
   form: [LineForm],

@@ -235,10 +235,8 @@ test "a fixed last word sets the rhyme for an earlier line, and keeps its key fr
   expect verse == ["sea", "high", "tree", "sky"] or verse == ["tree", "high", "sea", "sky"]
 }
 
-test "lines with labels come out as they would with no other lines" (seed: Int) {
-  var form = form_of("/ /:A / /:B /:B")
-  form[2].fixed.push(FixedWord { text: "sky", place: :last })
-  verse = composed(two_rhymes(), form, seed)
+test "lines with labels come out as they would alone, if the others have a choice" (seed: Int) {
+  verse = composed(two_rhymes(), form_of("/ /:A / /:B /:B"), seed)
   expect [verse[1], verse[3], verse[4]] == composed(two_rhymes(), form_of("/:A /:B /:B"), seed)
 }
 

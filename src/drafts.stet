@@ -6,7 +6,7 @@ import ./endings { leaves_rhymes, spare_endings }
 import ./forms { LineForm }
 import ./growing { grow_preferring }
 import ./lines { Line }
-import ./reaching { Endings }
+import ./reaching { Endings, in_both }
 import ./reading { choose_reading }
 import ./rules { end_in_rhyme, is_good_line, is_good_verse, reads_as, should_rhyme }
 import ./vocabularies { Vocabulary }
@@ -119,7 +119,7 @@ fn Draft.allowed_endings(self, index: Size, own: Endings, later: [Endings]) -> E
   prove rhymes == @open_endings(index)
 
   spare = spare_endings(@vocabulary, rhymes, later)
-  List.filled_by(spare.size, id => spare[id] and own[id])
+  in_both(spare, own)
 }
 
 // The line is good, has one of its `own` endings, rhymes with its partners that are written, and
@@ -201,7 +201,7 @@ fn Draft.partner_endings(self, index: Size) -> List<Word> {
 }
 
 // Leaves out the endings that have another label's rhyme key, which would turn ABAB into AAAA.
-fn Draft.with_fresh_keys(self, index: Size, endings: Endings) -> Endings {
+pub fn Draft.with_fresh_keys(self, index: Size, endings: Endings) -> Endings {
   require index < @form.size, endings.size == @vocabulary.words.size
   claim never panics
   claim result.size == endings.size

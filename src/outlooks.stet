@@ -8,7 +8,7 @@ import ./endings {
 import ./filling { LineError }
 import ./forms { LineForm, is_group, lists_label }
 import ./granting { can_grant, wished_endings }
-import ./reaching { Endings, any_ending, every_ending, lists_endings }
+import ./reaching { Endings, any_ending, every_ending, in_both, lists_endings, only_word }
 import ./refusals { has_no_verse, rhymeless_line_stops_the_verse }
 import ./rules {
   can_end_in, can_rhyme_before, has_label, is_rhymeless, rhyme_by_label, should_rhyme,
@@ -22,8 +22,9 @@ import ./words { Word }
 // The lines that share a label.
 pub data Outlook {
   group: List<Size>,
-  first: Endings,        // The first line's endings that leave each of the others a rhyme.
-  later: List<Endings>,  // The endings that each of the others can reach.
+  first: Endings,           // The first line's endings that leave each of the others a rhyme.
+  later: List<Endings>,     // The endings that each of the others can reach.
+  only_words: List<Text?>,  // For each line, its end word if its form and wish leave it just one.
 }
 
 // There's an outlook for each group.
@@ -117,8 +118,8 @@ pub fn look_ahead(
   proof first_line_can_start_a_rhyme(vocabulary, form, wishes, group, reachable)
 
   spare = spare_endings(vocabulary, any_ending(vocabulary), reachable[1..])
-  first = List.filled_by(spare.size, id => spare[id] and reachable[0][id])
-  Outlook { group, first, later: reachable[1..] }
+  only_words = reachable.map(endings => only_word(vocabulary, endings))
+  Outlook { group, first: in_both(spare, reachable[0]), later: reachable[1..], only_words }
 }
 
 // Returns the sounds that the label can have.

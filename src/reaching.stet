@@ -21,6 +21,28 @@ pub fn any_ending(vocabulary: Vocabulary) -> Endings {
 
 pub spec fn every_ending(vocabulary: Vocabulary) -> [Bool] { vocabulary.words.map(_ => true) }
 
+pub fn in_both(endings: Endings, others: Endings) -> Endings {
+  proved require others.size == endings.size
+  claim never panics
+  claim result.size == endings.size
+  claim every id, is_kept in result { is_kept == (endings[id] and others[id]) }
+
+  List.filled_by(endings.size, id => endings[id] and others[id])
+}
+
+// Returns the word that all of the endings are, however it's said, or none if there are several.
+pub fn only_word(vocabulary: Vocabulary, endings: Endings) -> Text? {
+  proved require endings.size == vocabulary.words.size
+  claim never panics
+
+  text = vocabulary.words[try endings.find(true)].text
+  for id, word in vocabulary.words {
+    if endings[id] and word.text != text { return none }
+  }
+
+  text
+}
+
 pub spec fn lists_endings(
   vocabulary: Vocabulary,
   form: LineForm,

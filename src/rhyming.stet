@@ -2,6 +2,7 @@
 
 part proofs/rhyming
 
+import ./avoiding { Choices, avoid_taken_words, reserved_words }
 import ./chance { Fraction }
 import ./counting { no_verse_has_more, sound_at, verse_has_them_all }
 import ./drafts { Draft }
@@ -19,7 +20,7 @@ import ./rules {
 }
 import ./schemes { Scheme, Sound }
 import ./sounds { sound_number, sound_of }
-import ./unlabeled { verse_has_own_end_words, write_unlabeled }
+import ./unlabeled { reachable_spellings, verse_has_own_end_words, write_unlabeled }
 import ./vocabularies { Vocabulary, WordId }
 import ./wishing { Wish }
 import ./words { Word }
@@ -43,6 +44,8 @@ pub fn write_verse(
   spec most = scheme.holders.size
   proof no_verse_has_more(vocabulary, form, wishes, groups, outlooks, scheme.options, most)
 
+  reachable = reachable_spellings(vocabulary, form, wishes)
+  reserved = reserved_words(vocabulary, outlooks, reachable)
   var draft = Draft(vocabulary, form)
   for done, outlook in outlooks {
     invariant every index, slot in draft.lines {
@@ -60,12 +63,12 @@ pub fn write_verse(
     proof groups_are_apart(form, groups, done)
     spec before = draft
     spec options = scheme.options
-    write_label(edit draft, edit scheme, wishes, done, outlook, draw)
+    write_label(edit draft, edit scheme, wishes, reserved, done, outlook, draw)
     proof choices_stand(before, draft, groups, options, done)
   }
 
   spec labeled = draft
-  write_unlabeled(edit draft, wishes, draw)
+  write_unlabeled(edit draft, wishes, reachable, draw)
   proof choices_stand(labeled, draft, groups, scheme.options, groups.size)
 
   verse = draft.finish()
@@ -74,11 +77,13 @@ pub fn write_verse(
   verse
 }
 
-// Writes a label's lines, with a sound that leaves the verse as many as it can have.
+// Writes a label's lines, with a sound that leaves the verse as many as it can have. Within that,
+// it avoids earlier labels' sounds if it can, and then taken words.
 fn write_label(
   edit draft: Draft,
   edit scheme: Scheme,
   wishes: [Wish],
+  reserved: Set<Text>,
   label: Size,
   outlook: Outlook,
   draw: fn() -> Fraction,
@@ -96,19 +101,27 @@ fn write_label(
   }
 
   turn = scheme.begin_turn(label)
-  first = outlook.endings_with(draft.vocabulary, turn.sounds)
+  offered = outlook.endings_with(draft.vocabulary, turn.sounds)
+  fresh = draft.with_fresh_keys(outlook.group[0], offered)
+  Choices { first, later } = avoid_taken_words(
+    draft,
+    wishes,
+    reserved,
+    outlook,
+    if fresh.has(true) { fresh } else { offered },
+  )
   prove any id in 0..first.size { first[id] }
   prove every id in 0..first.size {
     if first[id] {
       any words: [Word] {
-        would_grant(draft, wishes, outlook.group[0], first, outlook.later, words)
+        would_grant(draft, wishes, outlook.group[0], first, later, words)
       }
     }
   } by {
     first_line_has_an_ending(draft, wishes, outlook, first, id)
   }
 
-  write_group(edit draft, wishes, outlook.group, first, outlook.later, draw)
+  write_group(edit draft, wishes, outlook.group, first, later, draw)
   line = draft.lines[outlook.group[0]] else panic("the group has been written")
   scheme.end_turn(turn, sound_of(draft.vocabulary, outlook.group[0], line.last_word()))
 }

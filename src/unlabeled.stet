@@ -22,7 +22,13 @@ import ./vocabularies { Vocabulary }
 import ./wishing { Wish }
 import ./words { Word }
 
-pub fn write_unlabeled(edit draft: Draft, wishes: [Wish], draw: fn() -> Fraction) {
+pub fn write_unlabeled(
+  edit draft: Draft,
+  wishes: [Wish],
+  reachable: [List<Spelling>],
+  draw: fn() -> Fraction,
+) {
+  proved require lists_reachable(draft.vocabulary, draft.form, wishes, reachable)
   proved require wishes.size == draft.form.size, can_fill_each(draft.vocabulary, draft.form, wishes)
   proved require every index, slot in draft.lines {
     (slot is not none) == has_label(draft.form, index)
@@ -32,17 +38,15 @@ pub fn write_unlabeled(edit draft: Draft, wishes: [Wish], draw: fn() -> Fraction
   claim every slot in draft.lines { slot is not none }
   claim if leaves_own_end_words(draft, wishes) { ends_are_own(draft, wishes) }
 
-  reachable = reachable_spellings(draft.vocabulary, draft.form, wishes)
-
   // A typed line may have a choice of end words, as "at night" does if it's both one word and two.
   // Those lines go second, since they have to know what the rest leave.
   write_given(edit draft, wishes, reachable, may_choose: false, draw)
   write_given(edit draft, wishes, reachable, may_choose: true, draw)
-  write_rest(edit draft, wishes, unused_among(draft, reachable), draw)
+  write_rest(edit draft, wishes, unused_among(draft, wishes, reachable), draw)
 }
 
-// By line: the spellings that it can end in, or nothing if it needs no end word of its own.
-fn reachable_spellings(
+// By line: the spellings that it can end in, or nothing if it has a label.
+pub fn reachable_spellings(
   vocabulary: Vocabulary,
   form: [LineForm],
   wishes: [Wish],
@@ -52,7 +56,7 @@ fn reachable_spellings(
   claim lists_reachable(vocabulary, form, wishes, result)
 
   List.filled_by(form.size, index => {
-    if form[index].rhyme is not none or wishes[index].fixes_words() { return [] }
+    if form[index].rhyme is not none { return [] }
     wished_spellings(vocabulary, form[index], wishes[index])
   })
 }
@@ -75,19 +79,25 @@ fn wished_spellings(vocabulary: Vocabulary, form: LineForm, wish: Wish) -> List<
   spellings
 }
 
-// Leaves out the spellings that the written lines end in.
-fn unused_among(draft: Draft, reachable: [List<Spelling>]) -> List<List<Spelling>> {
-  proved require are_in_range(draft.vocabulary, reachable)
+// Returns the open and replaced lines' spellings, without those that the written lines end in.
+fn unused_among(draft: Draft, wishes: [Wish], reachable: [List<Spelling>]) -> List<List<Spelling>> {
+  proved require reachable.size == wishes.size, are_in_range(draft.vocabulary, reachable)
   claim never panics
   claim result.size == reachable.size
   claim every index, spellings in reachable {
     every spelling: Spelling {
-      result[index].has(spelling) == (spellings.has(spelling) and is_unused(draft, spelling))
+      result[index].has(spelling)
+        == (wishes[index] is :open | :replace(_)
+          and spellings.has(spelling)
+          and is_unused(draft, spelling))
     }
   }
 
   unused = draft.unused_endings()
-  reachable.map(spellings => spellings.filter(spelling => unused[spelling]))
+  List.filled_by(reachable.size, index => {
+    if wishes[index].fixes_words() { return [] }
+    reachable[index].filter(spelling => unused[spelling])
+  })
 }
 
 // Writes the kept and typed lines that have only one end word, or if `may_choose`, all that are
@@ -100,7 +110,7 @@ fn write_given(
   draw: fn() -> Fraction,
 ) {
   proved require wishes.size == draft.form.size, can_fill_each(draft.vocabulary, draft.form, wishes)
-  proved require reachable.size == wishes.size, are_in_range(draft.vocabulary, reachable)
+  proved require lists_reachable(draft.vocabulary, draft.form, wishes, reachable)
   proved require every index, slot in draft.lines {
     if slot is none { not has_label(draft.form, index) }
   }
@@ -124,10 +134,10 @@ fn write_given(
     }
 
     if draft.lines[index] is not none or not wish.fixes_words() { continue }
-    var spellings = wished_spellings(draft.vocabulary, draft.form[index], wish)
+    var spellings = reachable[index]
     if spellings.size > 1 {
       if not may_choose { continue }
-      spellings = spare_among(draft, reachable, index, spellings)
+      spellings = spare_among(draft, wishes, reachable, index, spellings)
     }
 
     prove spellings.has(spellings[0])
@@ -139,16 +149,17 @@ fn write_given(
 // of them if there are none.
 fn spare_among(
   draft: Draft,
+  wishes: [Wish],
   reachable: [List<Spelling>],
   index: Size,
   spellings: [Spelling],
 ) -> List<Spelling> {
-  proved require index < reachable.size, are_in_range(draft.vocabulary, reachable)
+  proved require index < reachable.size == wishes.size, are_in_range(draft.vocabulary, reachable)
   claim never panics
   claim result.is_empty() == spellings.is_empty()
   claim every spelling in result { spellings.has(spelling) }
 
-  var options = unused_among(draft, reachable)
+  var options = unused_among(draft, wishes, reachable)
   options[index] = spellings
   var scheme = Scheme(options)
   scheme.begin_turn(index).sounds

@@ -110,11 +110,10 @@ test "kept and typed lines may share an end word" {
   expect found(small(), "x/x/ x/x/", wishes) == ["the quiet light, the silver light"]
 }
 
-test "a line with a label doesn't give way, even to a fixed last word" {
+test "a line with a label leaves one with none its fixed last word" {
   var form = form_of("/ /:A")
   form[0].fixed.push(FixedWord { text: "night", place: :last })
-  expect tally(vocabulary_of("day:/ night:/"), form).keys().sorted()
-    == ["night, day", "night, night"]
+  expect tally(vocabulary_of("day:/ night:/"), form).keys() == ["night, day"]
 }
 
 // "at night" is both one word and two.

@@ -3,6 +3,7 @@
 import random
 import verses { Line, LineForm, Vocabulary, Word }
 import ./model { Kind, World, ending_of, one_of, world_of }
+import ./taken_words { schemes_with_right_end_words }
 
 // A line that ends in a word with no key has a sound that's its label's alone.
 pub type Sound = key(Text) | own(Text)
@@ -113,7 +114,7 @@ test "the numbers can give every scheme that's right" {
   for seed in 0..120 {
     var rng = random.new(seed)
     world = contested_world(edit rng, 4)
-    right = right_schemes(world)
+    right = schemes_with_right_end_words(world)
 
     expect schemes_found(world, 40 * right.size, edit rng) == right
     if right.size > 1 { choice_count += 1 }

@@ -86,6 +86,12 @@ fn Contest.right_ways(self) -> List<List<Choice>> {
   ways
 }
 
+// Of the sounds that are right for a label, taken words may rule some out.
+pub fn schemes_with_right_end_words(world: World) -> Set<List<Sound>> {
+  contest = Contest(world)
+  Set.of(contest.right_ways().map(way => contest.scheme_of(way)))
+}
+
 fn Contest.way_of(self, verse: [Line]) -> List<Choice> {
   @labels.map(label => @world.lines_labeled(label).map(index => ending_of(verse[index])))
 }

@@ -78,7 +78,7 @@ spec fn are_in_range(vocabulary: Vocabulary, reachable: [List<Spelling>]) -> Boo
   }
 }
 
-spec fn lists_reachable(
+pub spec fn lists_reachable(
   vocabulary: Vocabulary,
   form: [LineForm],
   wishes: [Wish],
@@ -87,7 +87,7 @@ spec fn lists_reachable(
   wishes.size == form.size and reachable.size == form.size and every index, spellings in reachable {
     every spelling: Spelling {
       spellings.has(spelling)
-        == (needs_own_end_word(form, wishes, index)
+        == (not has_label(form, index)
           and can_end_as(vocabulary, form[index], wishes[index], spelling))
     }
   }
