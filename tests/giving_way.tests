@@ -61,3 +61,30 @@ test "labels that share a key use different words" {
   expect verses_found.size == 24
   expect verses_found.all(verse => Set.of(verse.split_text(", ").list()).size == 4)
 }
+
+test "a ballad labeled ABCB ends its lines in four different words" {
+  expect found(vocabulary_of("night:/:ight light:/:ight bright:/:ight love:/"), "/:A /:B /:C /:B")
+    == [
+      "love, bright, light, night",
+      "love, bright, night, light",
+      "love, light, bright, night",
+      "love, light, night, bright",
+      "love, night, bright, light",
+      "love, night, light, bright",
+    ]
+}
+
+test "labels only share a word with no key if there's no other" {
+  expect found(vocabulary_of("love:/ heart:/"), "/:A /:B") == ["heart, love", "love, heart"]
+  expect found(vocabulary_of("love:/"), "/:A /:B") == ["love, love"]
+}
+
+test "a word with no key is one sound, however it's said" {
+  expect found(vocabulary_of("fire:/ fire:/x night:/:ight light:/:ight"), "/x:A /:B /:C")
+    == ["fire, light, night", "fire, night, light"]
+}
+
+test "a word with no key isn't the sound of a key that's spelled the same" {
+  vocabulary = vocabulary_of("ay:/ day:/:ay away:x/:ay today:x/:ay")
+  expect found(vocabulary, "/:A x/:B") == ["ay, away", "ay, today"]
+}
