@@ -3,9 +3,7 @@
 
 import random
 import verses { Line, LineError, LineForm, Stress, Vocabulary }
-import ./model {
-  Kind, World, ending_of, endings_of, has_key_in, one_of, random_line_form, world_of,
-}
+import ./model { Kind, World, ending_of, endings_of, one_of, random_line_form, sound_of, world_of }
 
 type Edit =
   | new_form
@@ -81,7 +79,7 @@ test "after any edits, a line is redone or refused just as the model says" {
       }
 
       expect world.accepts(redone) and world.other_lines(verse, index).has(redone[index])
-      expect takes_free_key_if_it_can(world, verse, index, redone[index])
+      expect takes_free_sound_if_it_can(world, verse, index, redone[index])
       verse[index] = redone[index]
       expect redone == verse
       outcomes.increment("redone")
@@ -120,9 +118,9 @@ fn find_bad_kept_line(world: World, verse: [Line], index: Size) -> Size? {
   none
 }
 
-fn takes_free_key_if_it_can(world: World, verse: [Line], index: Size, redone: Line) -> Bool {
+fn takes_free_sound_if_it_can(world: World, verse: [Line], index: Size, redone: Line) -> Bool {
   label = world.form[index].rhyme else return true
-  taken = world.keys_of(verse, other => other != label)
-  not has_key_in(ending_of(redone), taken)
-    or world.other_lines(verse, index).all(line => has_key_in(ending_of(line), taken))
+  taken = world.sounds_of(verse, other => other != label)
+  not taken.has(sound_of(ending_of(redone)))
+    or world.other_lines(verse, index).all(line => taken.has(sound_of(ending_of(line))))
 }

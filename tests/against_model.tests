@@ -1,6 +1,6 @@
 import random
 import verses { Line, LineError, Vocabulary }
-import ./model { Kind, World, ending_of, has_key_in, one_of, world_of }
+import ./model { Kind, World, ending_of, one_of, sound_of, world_of }
 
 test "a verse is written exactly when the model finds one, and is one that the model accepts" {
   set_time_limit(120s)
@@ -55,7 +55,7 @@ pub fn is_at_fault(world: World, error: LineError) -> Bool {
   world.can_write(partners) and not world.can_write(partners + [error.index])
 }
 
-test "a label shares a key with one that chose before it only if it has to" {
+test "a label shares a sound with one that chose before it only if it has to" {
   set_time_limit(120s)
   var shared_count = 0, avoided_count = 0
   for seed in 0..4000 {
@@ -64,10 +64,10 @@ test "a label shares a key with one that chose before it only if it has to" {
     vocabulary = Vocabulary(world.words, world.links)
     verse = verses.compose(vocabulary, world.form, () => rng.float()) catch _ { continue }
     for label in Set.of(world.form.filter_map(line => line.rhyme)) {
-      taken = world.keys_of(verse, other => world.chooses_before(other, label))
+      taken = world.sounds_of(verse, other => world.chooses_before(other, label))
       if taken.is_empty() { continue }
       lines = world.lines_labeled(label)
-      is_shared = lines.any(index => has_key_in(ending_of(verse[index]), taken))
+      is_shared = lines.any(index => taken.has(sound_of(ending_of(verse[index]))))
       expect is_shared == not world.can_write(lines, barred: taken)
       if is_shared { shared_count += 1 } else { avoided_count += 1 }
     }

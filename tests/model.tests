@@ -205,10 +205,10 @@ pub fn World.rhymes(self, index: Size, ending: Word, others: [(Size, Word)]) -> 
   })
 }
 
-// Whether all of these lines can be written, without ending in any of the `barred` keys.
-pub fn World.can_write(self, indexes: [Size], barred: [Text] = []) -> Bool {
+// Whether all of these lines can be written, without ending in any of the `barred` sounds.
+pub fn World.can_write(self, indexes: [Size], barred: [Sound] = []) -> Bool {
   options = indexes.map(index => {
-    (index, Set.of(@lines_for(index).map(ending_of).filter(word => not has_key_in(word, barred))))
+    (index, Set.of(@lines_for(index).map(ending_of).filter(word => not barred.has(sound_of(word)))))
   })
 
   @can_choose(options, [])
@@ -221,8 +221,11 @@ fn World.can_choose(self, options: [(Size, Set<Word>)], chosen: List<(Size, Word
   })
 }
 
-pub fn has_key_in(word: Word, keys: [Text]) -> Bool {
-  word.rhyme_key is some(key) and keys.has(key)
+// An end word with no key is one sound, whichever way it's said.
+pub type Sound = key(Text) | word(Text)
+
+pub fn sound_of(ending: Word) -> Sound {
+  if ending.rhyme_key is some(key) { :key(key) } else { :word(ending.text) }
 }
 
 pub fn World.lines_labeled(self, label: Text) -> List<Size> {
@@ -243,10 +246,10 @@ fn World.has_fixed_word(self, indexes: [Size]) -> Bool {
   )
 }
 
-// The keys that a verse's lines end in, for the labels that `is_counted` picks.
-pub fn World.keys_of(self, verse: [Line], is_counted: fn(Text) -> Bool) -> List<Text> {
+// The sounds that a verse's lines end in, for the labels that `is_counted` picks.
+pub fn World.sounds_of(self, verse: [Line], is_counted: fn(Text) -> Bool) -> List<Sound> {
   endings_of(verse).filter_map(((index, word)) => {
-    if @form[index].rhyme is some(label) and is_counted(label) { word.rhyme_key } else { none }
+    if @form[index].rhyme is some(label) and is_counted(label) { sound_of(word) } else { none }
   })
 }
 

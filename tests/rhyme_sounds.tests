@@ -2,15 +2,8 @@
 
 import random
 import verses { Line, LineForm, Vocabulary, Word }
-import ./model { Kind, World, ending_of, one_of, world_of }
+import ./model { Kind, Sound, World, ending_of, one_of, sound_of, world_of }
 import ./taken_words { schemes_with_right_end_words }
-
-// A line that ends in a word with no key has a sound that's its label's alone.
-pub type Sound = key(Text) | own(Text)
-
-pub fn sound_of(label: Text, ending: Word) -> Sound {
-  if ending.rhyme_key is some(key) { :key(key) } else { :own(label) }
-}
 
 pub fn labels_in_order(world: World) -> List<Text> {
   var labels = Set.of(world.form.filter_map(line => line.rhyme)).keys()
@@ -22,9 +15,12 @@ fn possible_sounds(world: World, label: Text) -> List<Sound> {
   lines = world.lines_labeled(label)
   keys = Set.of(world.words.filter_map(word => word.rhyme_key)).keys()
   endings = world.lines_for(lines[0]).map(ending_of)
-  Set.of(endings.map(ending => sound_of(label, ending))).keys().filter(sound => match sound {
-    :key(key) => world.can_write(lines, barred: keys.filter(other => other != key))
-    :own(_) => lines.size == 1
+  Set.of(endings.map(sound_of)).keys().filter(sound => match sound {
+    :key(key) => world.can_write(
+      lines,
+      barred: keys.filter(other => other != key).map(other => Sound.key(other)),
+    )
+    :word(_) => lines.size == 1
   })
 }
 
@@ -51,8 +47,7 @@ pub fn right_schemes(world: World) -> Set<List<Sound>> {
 fn is_new(scheme: [Sound], at: Size) -> Bool { not scheme[..at].has(scheme[at]) }
 
 pub fn scheme_of(world: World, verse: [Line]) -> List<Sound> {
-  labels_in_order(world)
-    .map(label => sound_of(label, ending_of(verse[world.lines_labeled(label)[0]])))
+  labels_in_order(world).map(label => sound_of(ending_of(verse[world.lines_labeled(label)[0]])))
 }
 
 // Each line is one word, and a label's pattern leaves it only a few keys, which others want too.
@@ -62,7 +57,11 @@ fn contested_world(edit rng: random.Rng, label_count: Int) -> World {
   for pattern in patterns {
     for _ in 0..rng.between(1, 3) {
       key: Text? = if rng.chance(0.1) { none } else { "key {rng.below(label_count)}" }
-      for _ in 0..2 { words.push(Word("w{words.size}", pattern, key)) }
+      for _ in 0..2 {
+        // The few words with no key are said in several ways, so that labels compete for them too.
+        text = if key is none { "unrhymed {rng.below(3)}" } else { "w{words.size}" }
+        words.push(Word(text, pattern, key))
+      }
     }
   }
 

@@ -2,8 +2,8 @@
 
 import random
 import verses { Line, Vocabulary, Wish, Word }
-import ./model { Kind, World, ending_of, world_of }
-import ./rhyme_sounds { Sound, labels_in_order, right_schemes, sound_of }
+import ./model { Kind, Sound, World, ending_of, sound_of, world_of }
+import ./rhyme_sounds { labels_in_order, right_schemes }
 import ./with_wishes { add_wishes }
 
 // The last word of each of a label's lines.
@@ -33,9 +33,7 @@ fn Contest.only_word(self, index: Size) -> Text? {
   if Set.of(@endings[index].map(word => word.text)).keys() is [only] { only } else { none }
 }
 
-fn Contest.scheme_of(self, choices: [Choice]) -> List<Sound> {
-  List.filled_by(choices.size, at => sound_of(@labels[at], choices[at][0]))
-}
+fn scheme_of(choices: [Choice]) -> List<Sound> { choices.map(choice => sound_of(choice[0])) }
 
 // The next label's choices that rhyme, and have a sound that's right after the `earlier` ones.
 fn Contest.choices_after(self, earlier: List<Choice>) -> List<Choice> {
@@ -51,7 +49,7 @@ fn Contest.choices_after(self, earlier: List<Choice>) -> List<Choice> {
   }
 
   choices.filter(choice => {
-    start = @scheme_of(earlier + [choice])
+    start = scheme_of(earlier + [choice])
     @schemes.any(scheme => scheme[..start.size] == start)
   })
 }
@@ -88,8 +86,7 @@ fn Contest.right_ways(self) -> List<List<Choice>> {
 
 // Of the sounds that are right for a label, taken words may rule some out.
 pub fn schemes_with_right_end_words(world: World) -> Set<List<Sound>> {
-  contest = Contest(world)
-  Set.of(contest.right_ways().map(way => contest.scheme_of(way)))
+  Set.of(Contest(world).right_ways().map(way => scheme_of(way)))
 }
 
 fn Contest.way_of(self, verse: [Line]) -> List<Choice> {
