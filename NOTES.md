@@ -2,6 +2,7 @@
 
 ## Open questions about the spec
 - When a label chooses, can a line "end in only one word" because of its rhyme? Taken as no: only its form and wish count, both for making a word taken and for leaving a line aside. So if rhyme forces one of a label's lines onto a taken word, the label ignores taken words for all of its lines.
+- Is a word one sound if it's listed both with a key and without? Taken as no: said with its key it has the key's sound, and said without one it has its own. So two labels can be made to end in it, to give the verse its most sounds.
 
 ## Rules that must always hold
 1. Every line has exactly the syllables and stresses that I asked for.
@@ -11,7 +12,7 @@
 5. If a verse can be written, I get one, whatever the random numbers are.
 6. If it can't, I'm told which line is at fault, and get nothing fudged.
 7. Redoing a line changes how that line reads, changes no other, and all of the above still holds.
-8. If a verse can be composed with a different rhyme for each label, I get such a verse, whatever the random numbers are. If it can't, I get as many different rhymes as there can be. Keeping rhymes apart never costs me a verse.
+8. If a verse can be composed with a different rhyme for each label, I get such a verse, whatever the random numbers are. If it can't, I get as many different rhymes as there can be. An end word with no key counts as one rhyme. Keeping rhymes apart never costs me a verse.
 9. A finished verse obeys rules 1 to 4. My kept lines are untouched, my typed lines read as typed, and each replaced line reads differently.
 10. If any verse meets my wishes, I get one, with as many different rhymes as they allow, whatever the random numbers are. Otherwise I'm told which line is at fault, with a true reason.
 11. A line with no label that's written for me has an end word of its own, whatever the random numbers are, unless the other lines leave too few. Then I still get my verse, by rules 5, 7 and 10.
@@ -29,8 +30,8 @@
 - A link that's listed twice has the sum of its weights.
 - Each word that can start a line is equally likely to. Having more pronunciations makes no word likelier, there or after a link.
 - A fixed word has to scan and be linked like any other.
-- Labels with fixed words choose their keys first, then those with more lines, and then those that come earlier in the form. Each chooses among the keys that keep rule 8, and of those it avoids the ones already taken if it can, and then taken words, whatever the weights say.
-- A redone line with a label avoids other labels' keys if it can. It takes one sooner than stay as it was, so `redo` can leave a verse with fewer sounds.
+- Labels with fixed words choose their sounds first, then those with more lines, and then those that come earlier in the form. Each chooses among the sounds that keep rule 8, and of those it avoids the ones already taken if it can, and then taken words, whatever the weights say.
+- A redone line with a label avoids other labels' sounds if it can. It takes one sooner than stay as it was, so `redo` can leave a verse with fewer sounds.
 - A line that's alone with its label may end in a word with no key. A line with no label may happen to rhyme with any other.
 - Lines with different labels may come out the same, where rule 12 lets them share an end word.
 - Lines with labels are written first, and take the first numbers. Then come the kept and typed lines with no label, and then the other lines with no label, in order.
@@ -41,7 +42,7 @@
 - `redo` names a missing line first, then the first kept line that doesn't fit or doesn't rhyme with the kept lines before it, and only then the line to redo.
 - `redo` refuses a line that would read as it does now, even if it's said another way. Passing a line with no words in its place gets it.
 - `finish` names a missing line first, then the first line whose wish can't be met even without rhyming, and only then one that can't rhyme. That one is chosen as in composing, among the lines that the wishes allow, and may be kept or typed.
-- A kept or typed line counts as a fixed word for the order in which labels choose. Its key counts as taken once its label has chosen. Blank typed text is an open line in every way.
+- A kept or typed line counts as a fixed word for the order in which labels choose. Its sound counts as taken once its label has chosen. Blank typed text is an open line in every way.
 - A typed line only gets the three reasons for typed lines, even if its form is at fault. So it doesn't scan, or it breaks a rule.
 - A typed line with no label that can be divided so as to end in different words leaves the open and replaced lines the words that they need for rule 11, if it can. Several such lines choose in order, and don't look ahead to each other.
 - Typed text is only trimmed at its ends. Its words are matched exactly, with one plain space between them. A message that quotes it shows other white space as an escape.

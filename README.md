@@ -137,7 +137,7 @@ Lines and syllables count from 0, but an error's message counts lines from 1.
 ## What you get
 `compose` and `finish` return a list of `Line`s. `redo` returns a verse in which one line reads differently, and the rest are as they were. You may change that line's form first, for example to fix a word. A line has its `words`, and `text()`, `texts()`, `stresses()` and `marked()`.
 
-`compose` gives each label a different rhyme if that can be done, and otherwise writes the verse with as many rhyme sounds as it can have. Each key that ends a line with a label counts as one sound. So does a line that's alone with its label and ends in a word with no key. Lines with no label don't count. Where several keys would do, the weights and the numbers decide.
+`compose` gives each label a different rhyme if that can be done, and otherwise writes the verse with as many rhyme sounds as it can have. Each key that ends a line with a label counts as one sound. So does each such end word that has no key, however many lines end in it and whichever way it's said, and labels avoid it as they do a key. So a ballad can be labeled ABCB. Lines with no label don't count. Where several keys would do, the weights and the numbers decide.
 
 Each call may fail with a `LineError { index, reason }`, which prints as a sentence:
 
@@ -173,7 +173,7 @@ Of every verse that `compose`, `finish` or `redo` returns:
 
 Of `compose` and `finish`:
 - You get a verse whenever one fits your form and wishes.
-- No verse that fits has more rhyme sounds. If one of them has no key that two labels share, then yours has none either.
+- No verse that fits has more rhyme sounds. If one of them has no sound that two labels share, then yours has none either.
 - Kept lines are untouched, typed lines read as their trimmed text, and replaced lines read differently. Blank text is taken as open.
 - If there's no verse, the error names a missing line, or else the first line that can't be written even without rhyming, with a reason that's true. A typed line gets the first of its reasons that applies, and the right `rest`.
 - You only get `:no_rhyme` if there's no such line. It names the first line of some label that can't rhyme with those before it, or has no ending with a key.
@@ -198,7 +198,7 @@ In all of these, a phrase that you list as one word counts as one. So "at night"
 The proofs start from `Word`s, `Link`s and `LineForm`s, and stop at a line's `words`, apart from comparing its text in `finish` and `redo`. They assume that `draw` always returns a number in its range, that memory doesn't run out, and that Stet's own library does what it says.
 
 ## What's only tested
-- A label avoids the keys of the labels that chose before it, if it can, and a redone line with a label avoids all other labels' keys, if it can. Ties in that order, and which label is blamed if several can't rhyme, go as NOTES.md says.
+- A label avoids the sounds of the labels that chose before it, if it can, and a redone line with a label avoids all other labels' sounds, if it can. Ties in that order, and which label is blamed if several can't rhyme, go as NOTES.md says.
 - Within that, a label avoids taken words if it can, and may get any end words that are left.
 - Where end words have to be repeated, the verse has as many different ones as the other lines allow. A typed line with no label is divided so as to leave the open lines theirs. If several such lines each have a choice of end words, they may miss a way to do that.
 - Lines with labels come out as they would with no other lines, if each of those has a choice of end words.

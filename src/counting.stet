@@ -1,4 +1,4 @@
-// A scheme counts its numbered sounds, and the rules count a verse's keys. This shows that they
+// A scheme counts its numbered sounds, and the rules count a verse's. This shows that they
 // agree.
 
 import ./endings { is_rhyme_choice, leaves_rhymes }
@@ -7,8 +7,8 @@ import ./lines { Line }
 import ./outlooks { Outlook, are_options, are_outlooks, id_of }
 import ./reaching { every_ending }
 import ./rules {
-  adds_a_sound, can_keep_labels_apart, has_label, has_most_sounds, is_good_verse, is_wished_verse,
-  keeps_labels_apart, key_of, should_rhyme, sound_count,
+  adds_a_sound, can_keep_labels_apart, end_alike, has_label, has_most_sounds, is_good_verse,
+  is_wished_verse, keeps_labels_apart, should_rhyme, sound_count,
 }
 import ./schemes { Pairing, Sound, has_at_most, is_pairing }
 import ./sounds { sound_number }
@@ -16,7 +16,7 @@ import ./vocabularies { Vocabulary }
 import ./wishing { Wish }
 
 pub spec fn sound_at(vocabulary: Vocabulary, verse: [Line], index: Int) -> Int {
-  sound_number(vocabulary, index, key_of(verse, index))
+  if verse.get(index)?.words.last() is some(ending) { sound_number(vocabulary, ending) } else { 0 }
 }
 
 // The outlooks miss no sound that a label could have, so a limit on the scheme holds of any verse.
@@ -100,7 +100,7 @@ proof fn verse_is_a_pairing(
     is_pairing(options, pairing) and pairing.labels.size == sound_count(form, verse)
   }
 
-  sounds_are_keys(vocabulary, form, verse)
+  numbers_are_sounds(vocabulary, form, verse)
   counted = range_list(0, form.size).filter(index => adds_a_sound(form, verse, index))
   labels = counted.map(index => group_of(groups, index))
   sounds = counted.map(index => sound_at(vocabulary, verse, index))
@@ -181,31 +181,23 @@ pub proof fn verse_has_them_all(
 proof fn sound_is_counted(vocabulary: Vocabulary, form: [LineForm], verse: [Line], index: Int) {
   require is_good_verse(vocabulary, form, verse), has_label(form, index)
   claim any first in 0..=index {
-    adds_a_sound(form, verse, first)
-      and (first == index or (key_of(verse, index) is some(key) and key_of(verse, first) == key))
+    adds_a_sound(form, verse, first) and end_alike(verse, first, index)
   }
 
   decreases index
 
-  key = key_of(verse, index) else {
-    prove adds_a_sound(form, verse, index)
-    return
-  }
-
   if range_list(0, index)
-        .first_where(other => has_label(form, other) and key_of(verse, other) == key)
+        .first_where(other => has_label(form, other) and end_alike(verse, other, index))
       is some(earlier) {
     sound_is_counted(vocabulary, form, verse, earlier)
   }
 }
 
-proof fn sounds_are_keys(vocabulary: Vocabulary, form: [LineForm], verse: [Line]) {
+proof fn numbers_are_sounds(vocabulary: Vocabulary, form: [LineForm], verse: [Line]) {
   require is_good_verse(vocabulary, form, verse)
   claim every i in 0..form.size {
     every j in 0..form.size {
-      if sound_at(vocabulary, verse, i) == sound_at(vocabulary, verse, j) {
-        i == j or (key_of(verse, i) is some(key) and key_of(verse, j) == key)
-      }
+      (sound_at(vocabulary, verse, i) == sound_at(vocabulary, verse, j)) == end_alike(verse, i, j)
     }
   }
 }
@@ -236,15 +228,12 @@ pub proof fn most_sounds_keep_labels_apart(
     counts_the_same_lines(form, verse, other, form.size)
     prove every i in 0..form.size {
       every j in 0..form.size {
-        if has_label(form, i)
-            and has_label(form, j)
-            and key_of(verse, i) is some(key)
-            and key_of(verse, j) == key {
+        if has_label(form, i) and has_label(form, j) and end_alike(verse, i, j) {
           form[i].rhyme == form[j].rhyme
         }
       }
     } by {
-      one_key_is_one_label(vocabulary, form, verse, i, j)
+      one_sound_is_one_label(vocabulary, form, verse, i, j)
     }
   }
 }
@@ -270,7 +259,7 @@ proof fn counts_the_same_lines(form: [LineForm], verse: [Line], other: [Line], c
   if count > 0 { counts_the_same_lines(form, verse, other, count - 1) }
 }
 
-proof fn one_key_is_one_label(
+proof fn one_sound_is_one_label(
   vocabulary: Vocabulary,
   form: [LineForm],
   verse: [Line],
@@ -278,7 +267,7 @@ proof fn one_key_is_one_label(
   j: Int,
 ) {
   require is_good_verse(vocabulary, form, verse), has_label(form, i), has_label(form, j)
-  require key_of(verse, i) is some(key) and key_of(verse, j) == key
+  require end_alike(verse, i, j)
   require every index in 0..form.size {
     if opens_a_label(form, index) { adds_a_sound(form, verse, index) }
   }
@@ -287,8 +276,8 @@ proof fn one_key_is_one_label(
   decreases i + j
 
   if range_list(0, i).first_where(other => should_rhyme(form, i, other)) is some(earlier) {
-    one_key_is_one_label(vocabulary, form, verse, earlier, j)
+    one_sound_is_one_label(vocabulary, form, verse, earlier, j)
   } else if range_list(0, j).first_where(other => should_rhyme(form, j, other)) is some(earlier) {
-    one_key_is_one_label(vocabulary, form, verse, i, earlier)
+    one_sound_is_one_label(vocabulary, form, verse, i, earlier)
   }
 }

@@ -9,6 +9,8 @@ import ./lines { Line }
 import ./reaching { Endings, in_both }
 import ./reading { choose_reading }
 import ./rules { end_in_rhyme, is_good_line, is_good_verse, reads_as, should_rhyme }
+import ./schemes { Sound }
+import ./sounds { sound_of }
 import ./vocabularies { Vocabulary }
 import ./words { Word }
 
@@ -63,7 +65,7 @@ pub fn Draft.write(
   }
 
   allowed = @allowed_endings(index, own, later)
-  fresh = @with_fresh_keys(index, allowed)
+  fresh = @with_fresh_sounds(index, allowed)
   line = grow_preferring(@vocabulary, @form[index], fresh, allowed, draw, avoided) else return false
   @lines[index] = line
   true
@@ -93,7 +95,7 @@ pub fn Draft.write_typed(
   }
 
   allowed = @allowed_endings(index, own, later)
-  fresh = @with_fresh_keys(index, allowed)
+  fresh = @with_fresh_sounds(index, allowed)
   line = choose_reading(@vocabulary, @form[index], text, fresh, draw)
     else choose_reading(@vocabulary, @form[index], text, allowed, draw)
     else return false
@@ -200,8 +202,8 @@ fn Draft.partner_endings(self, index: Size) -> List<Word> {
   endings
 }
 
-// Leaves out the endings that have another label's rhyme key, which would turn ABAB into AAAA.
-pub fn Draft.with_fresh_keys(self, index: Size, endings: Endings) -> Endings {
+// Leaves out the endings that have another label's sound, which would turn ABAB into AAAA.
+pub fn Draft.with_fresh_sounds(self, index: Size, endings: Endings) -> Endings {
   require index < @form.size, endings.size == @vocabulary.words.size
   claim never panics
   claim result.size == endings.size
@@ -210,16 +212,16 @@ pub fn Draft.with_fresh_keys(self, index: Size, endings: Endings) -> Endings {
   }
 
   label = @form[index].rhyme else return endings
-  var used = Set<Text>()
+  var used = Set<Sound>()
   for other, slot in @lines {
     line = slot else continue
     other_label = @form[other].rhyme else continue
-    if other_label != label and line.last_word().rhyme_key is some(key) { used.add(key) }
+    if other_label != label { used.add(sound_of(@vocabulary, line.last_word())) }
   }
 
   List.filled_by(
     endings.size,
-    id => endings[id] and not (@vocabulary.words[id].rhyme_key is some(key) and used.has(key)),
+    id => endings[id] and not used.has(sound_of(@vocabulary, @vocabulary.words[id])),
   )
 }
 

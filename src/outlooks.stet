@@ -124,7 +124,7 @@ pub fn look_ahead(
 
 // Returns the sounds that the label can have.
 pub fn Outlook.sounds(self, vocabulary: Vocabulary) -> List<Sound> {
-  proved require @group.size > 0, @first.size == vocabulary.words.size
+  proved require @first.size == vocabulary.words.size
   claim @lists_sounds(vocabulary, result)
 
   var sounds = Set<Sound>()
@@ -133,7 +133,7 @@ pub fn Outlook.sounds(self, vocabulary: Vocabulary) -> List<Sound> {
       sounds.has(sound) == any earlier in 0..id { @offers(vocabulary, earlier, sound) }
     }
 
-    if @first[id] { sounds.add(sound_of(vocabulary, @group[0], word)) }
+    if @first[id] { sounds.add(sound_of(vocabulary, word)) }
   }
 
   sounds.keys()
@@ -149,14 +149,13 @@ pub spec fn Outlook.lists_sounds(self, vocabulary: Vocabulary, sounds: [Sound]) 
 // The first line can end in word `id`, which has this sound.
 pub spec fn Outlook.offers(self, vocabulary: Vocabulary, id: Int, sound: Sound) -> Bool {
   @first.get(id) == true
-    and @group.first() is some(index)
     and vocabulary.words.get(id) is some(word)
-    and sound == sound_number(vocabulary, index, word.rhyme_key)
+    and sound == sound_number(vocabulary, word)
 }
 
 // Returns the first line's endings that have one of these sounds.
 pub fn Outlook.endings_with(self, vocabulary: Vocabulary, sounds: [Sound]) -> Endings {
-  proved require @group.size > 0, @first.size == vocabulary.words.size
+  proved require @first.size == vocabulary.words.size
   claim result.size == @first.size
   claim every id, is_kept in result {
     is_kept == any sound in sounds { @offers(vocabulary, id, sound) }
@@ -165,6 +164,6 @@ pub fn Outlook.endings_with(self, vocabulary: Vocabulary, sounds: [Sound]) -> En
   wanted = Set.of(sounds)
   List.filled_by(
     @first.size,
-    id => @first[id] and wanted.has(sound_of(vocabulary, @group[0], vocabulary.words[id])),
+    id => @first[id] and wanted.has(sound_of(vocabulary, vocabulary.words[id])),
   )
 }

@@ -102,7 +102,7 @@ fn write_label(
 
   turn = scheme.begin_turn(label)
   offered = outlook.endings_with(draft.vocabulary, turn.sounds)
-  fresh = draft.with_fresh_keys(outlook.group[0], offered)
+  fresh = draft.with_fresh_sounds(outlook.group[0], offered)
   Choices { first, later } = avoid_taken_words(
     draft,
     wishes,
@@ -123,7 +123,7 @@ fn write_label(
 
   write_group(edit draft, wishes, outlook.group, first, later, draw)
   line = draft.lines[outlook.group[0]] else panic("the group has been written")
-  scheme.end_turn(turn, sound_of(draft.vocabulary, outlook.group[0], line.last_word()))
+  scheme.end_turn(turn, sound_of(draft.vocabulary, line.last_word()))
 }
 
 // Writes every line of the group. The first has one of the `first` endings, which sets the rhyme.

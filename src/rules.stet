@@ -66,25 +66,19 @@ pub spec fn sound_count(form: [LineForm], verse: [Line]) -> Int {
   range_list(0, form.size).count(index => adds_a_sound(form, verse, index))
 }
 
-// Each key that ends a line with a label counts once. A line that's alone with its label, and ends
-// in a word with no key, is a sound of its own.
+// Each sound that ends a line with a label counts once.
 pub spec fn adds_a_sound(form: [LineForm], verse: [Line], index: Int) -> Bool {
-  if not has_label(form, index) { return false }
-  if key_of(verse, index) is some(key) {
-    every earlier in 0..index {
-      not (has_label(form, earlier) and key_of(verse, earlier) == key)
-    }
-  } else {
-    every other in 0..form.size { not should_rhyme(form, index, other) }
+  has_label(form, index) and every earlier in 0..index {
+    not (has_label(form, earlier) and end_alike(verse, earlier, index))
   }
 }
 
-// Lines with different labels never end in the same key, so ABAB isn't AAAA.
+// Lines with different labels never end in the same sound, so ABAB isn't AAAA.
 pub spec fn keeps_labels_apart(form: [LineForm], verse: [Line]) -> Bool {
   every i, first in form {
     every j, second in form {
       if first.rhyme is some(label) and second.rhyme is some(other) and label != other {
-        key_of(verse, i) is none or key_of(verse, i) != key_of(verse, j)
+        not end_alike(verse, i, j)
       }
     }
   }
@@ -104,7 +98,16 @@ pub spec fn has_label(form: [LineForm], index: Int) -> Bool {
   0 <= index < form.size and form[index].rhyme is not none
 }
 
-pub spec fn key_of(verse: [Line], index: Int) -> Text? { verse.get(index)?.words.last()?.rhyme_key }
+pub spec fn end_alike(verse: [Line], i: Int, j: Int) -> Bool {
+  verse.get(i)?.words.last() is some(a)
+    and verse.get(j)?.words.last() is some(b)
+    and sound_alike(a, b)
+}
+
+// Words have one sound if they have one key, or are the same word and have no key.
+pub spec fn sound_alike(a: Word, b: Word) -> Bool {
+  a.rhyme_key == b.rhyme_key and (a.rhyme_key is not none or a.text == b.text)
+}
 
 // Each line that needs an end word of its own has one, if the lines with labels and the kept and
 // typed lines leave any way to do that.

@@ -1,20 +1,22 @@
 // Numbers the rhyme sounds, so that a scheme can compare them quickly.
 
 import ./schemes { Sound }
+import ./spellings { spelling_number, spelling_of }
 import ./vocabularies { Vocabulary }
 import ./words { Word }
 
-// A key's sound is the id of its first word. A word with no key gives the line at `index` a sound
-// of its own, which is below 0.
-pub fn sound_of(vocabulary: Vocabulary, index: Size, ending: Word) -> Sound {
+// A key's sound is the id of its first word. A word with no key is a sound by itself, however it's
+// said, and that's below 0.
+pub fn sound_of(vocabulary: Vocabulary, ending: Word) -> Sound {
   proved require vocabulary.words.has(ending)
   claim never panics
-  claim result == sound_number(vocabulary, index, ending.rhyme_key)
+  claim result == sound_number(vocabulary, ending)
 
-  if ending.rhyme_key is some(key) { vocabulary.rhyme_families[key][0] } else { -1 - index }
+  key = ending.rhyme_key else return -1 - spelling_of(vocabulary, ending)
+  vocabulary.rhyme_families[key][0]
 }
 
-pub spec fn sound_number(vocabulary: Vocabulary, index: Int, key: Text?) -> Int {
-  text = key else return -1 - index
-  vocabulary.rhyme_families.get(text)?.first() else 0
+pub spec fn sound_number(vocabulary: Vocabulary, ending: Word) -> Int {
+  key = ending.rhyme_key else return -1 - spelling_number(vocabulary, ending)
+  vocabulary.rhyme_families.get(key)?.first() else 0
 }

@@ -79,7 +79,7 @@ proof fn rest_can_still_rhyme(
 spec fn has_sound(draft: Draft, index: Size, sound: Sound) -> Bool {
   has_label(draft.form, index)
     and draft.lines[index] is some(line)
-    and sound == sound_number(draft.vocabulary, index, line.words.last()?.rhyme_key)
+    and sound == sound_number(draft.vocabulary, line.words[line.words.size - 1])
 }
 
 // The group's lines are written as wished, and the others are as they were.
