@@ -160,6 +160,18 @@ test "lines with a blank label needn't rhyme" (seed: Int) {
   expect refusal(vocabulary, form_of("/:A /:A")) == LineError { index: 1, reason: :no_rhyme }
 }
 
+test "a label with stray white space rhymes with the same label without" (seed: Int) {
+  form = [LineForm("/", "A"), LineForm("/", each("A\r", "A ", " A"))]
+  vocabulary = vocabulary_of("day:/:ay way:/:ay night:/:ight light:/:ight")
+  expect composed(vocabulary, form, seed) == composed(vocabulary, form_of("/:A /:A"), seed)
+  expect refusal(vocabulary_of("day:/:ay night:/:ight"), form)
+    == LineError { index: 1, reason: :no_rhyme }
+}
+
+test "labels that differ in case needn't rhyme" {
+  expect refusal(vocabulary_of("day:/:ay night:/:ight"), form_of("/:A /:a")) is none
+}
+
 test "the line that's named is the one where the rhymes run out" {
   vocabulary = vocabulary_of("sea:/:ee tree:/:ee")
   expect composed(vocabulary, form_of("/:A / /:A /:A /:A")) fails LineError {
