@@ -1,6 +1,7 @@
 // What the caller asks of each line. A verse's form is a list of these.
 
 import ./fitting { fits_at }
+import ./spacing { trims_to }
 import ./wishing { Wish }
 import ./words { Stress, UnknownMark, Word }
 
@@ -28,6 +29,14 @@ pub data LineForm {
 // label, as from a table's empty cell, is no label.
 pub fn LineForm.new(pattern: Str, rhyme: Str? = none, take fixed: List<FixedWord> = []) -> LineForm
     fails UnknownMark {
+  claim if succeeds {
+    if rhyme is some(label) and not label.is_blank() {
+      result.rhyme is some(inner) and trims_to(label, inner)
+    } else {
+      result.rhyme is none
+    }
+  }
+
   meter = pattern.char_list().map(mark => {
     Beat.all.first_where(beat => beat.mark == mark) else fail UnknownMark { pattern, mark }
   })

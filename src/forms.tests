@@ -5,11 +5,13 @@ test "a pattern gives a beat for each syllable" {
   expect LineForm("x-") fails UnknownMark { pattern: "x-", mark: '-' }
 }
 
-test "a label is kept exactly if it has anything but white space, and is otherwise none" {
+test "a label is kept exactly between the white space at its ends, and a blank one is none" {
   for pieces in rows_of(white_space + ["A", "é"], 3) {
-    label = pieces.join("")
-    expected: Text? = if pieces.all(piece => white_space.has(piece)) { none } else { label }
-    expect LineForm("/", label).rhyme == expected
+    var inner = pieces[..]
+    while inner.first() is some(piece) and white_space.has(piece) { inner = inner[1..] }
+    while inner.last() is some(piece) and white_space.has(piece) { inner = inner[..inner.size - 1] }
+    expected: Text? = if inner.is_empty() { none } else { inner.join("") }
+    expect LineForm("/", pieces.join("")).rhyme == expected
   }
 }
 
