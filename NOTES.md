@@ -19,9 +19,9 @@
 12. A line with a label that's written for me avoids taken words, as README.md says, whatever the random numbers are. That never costs me a verse or a rhyme sound.
 
 ## Other rules
-- Rhyme keys and labels are compared exactly, as words are.
+- Rhyme keys are compared exactly, as words are.
 - White space means every Unicode space and line break, tabs, and the zero-width characters U+200B to U+200D, U+2060 and U+FEFF. A text is blank if it has nothing else.
-- Only `LineForm(pattern, rhyme)` takes a blank label as none. One that's put straight into the field, as in `LineForm { meter, rhyme: "" }`, is a label.
+- Only `LineForm(pattern, rhyme)` trims a label, or takes a blank one as none. One that's put straight into the field, as in `LineForm { meter, rhyme: "" }`, is a label just as it stands.
 - Two pronunciations of one spelling never rhyme with each other.
 - A word's text may have spaces in it, and still counts as one word. But a line isn't new just because the same text is divided into other words.
 - A vocabulary is refused for a blank word or rhyme key, a word with no syllables, a link with an unknown word, or a weight that isn't finite and above 0.

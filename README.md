@@ -126,7 +126,7 @@ If the other lines leave too few words, you still get a verse, with as many diff
 | `Word(text, pattern, rhyme_key)` | One pronunciation. List a word once for each way that it can be said, such as "fire" as `/` and `/x`, or "in" as `x` and `/`. A word with no key rhymes with nothing. `can_start_line: false` and `can_end_line: false` keep it from those places. |
 | `Link { from, to, weight }` | `to` may follow `from` within a line. Of the links that can still complete the verse with its rhymes and end words apart, each is taken in proportion to its weight, which is 1 unless you give one. |
 | `Vocabulary(words, links)` | Checks and indexes them, or fails with a `VocabularyError`. Trim your words first: one with white space at either end, or a tab, carriage return or line feed anywhere, is refused with `:stray_space`, and such a rhyme key with `:stray_space_in_key`. A word that's repeated exactly counts once. Make it once, for any number of verses. |
-| `LineForm(pattern, rhyme, fixed)` | One line of the form. Its pattern may also have `?` for either stress, so `?????` is any five syllables. Lines with the same `rhyme` label rhyme. This call takes a label that's empty or only white space as no label. |
+| `LineForm(pattern, rhyme, fixed)` | One line of the form. Its pattern may also have `?` for either stress, so `?????` is any five syllables. Lines with the same `rhyme` label rhyme. This call trims white space from a label's ends, and takes one that's empty or only white space as no label. Labels are otherwise compared exactly, so "A" isn't "a". |
 | `FixedWord { text, place }` | A word of the vocabulary that has to come `:last`, or begin at a syllable, as in `:starts_at(0)`. |
 | `draw` | Returns a random number that's at least 0 and less than 1. Any other is a panic. The same numbers give the same verse. |
 
@@ -189,6 +189,7 @@ Of lines with no label:
 
 And also:
 - None of the three calls panics or runs forever.
+- `LineForm` trims a label and keeps the rest of it exactly, or takes a blank one as none.
 - `Vocabulary` keeps one copy of each of your words as it is, and links just the pairs that you linked. Its use of your weights is only tested.
 - `Vocabulary` fails just when a word or key is blank or has stray white space, a word has no syllables, or a link has an unknown word or a weight that isn't finite and above 0.
 - Labels with fixed words, kept lines or typed lines are put first in the order for choosing keys, and then those with more lines. What that order does to their keys is only tested.
@@ -203,7 +204,7 @@ The proofs start from `Word`s, `Link`s and `LineForm`s, and stop at a line's `wo
 - Where end words have to be repeated, the verse has as many different ones as the other lines allow. A typed line with no label is divided so as to leave the open lines theirs. If several such lines each have a choice of end words, they may miss a way to do that.
 - Lines with labels come out as they would with no other lines, if each of those has a choice of end words.
 - Choices follow the weights, `compose` and `finish` draw one number for each word that isn't in a kept line, as does `redo` for a line with no label, and the same numbers give the same verse. With every line open, the two calls agree.
-- Reading patterns and blank labels, printing lines, marks and errors, and which error `Vocabulary` gives. That these and `Vocabulary` don't panic is only tested too.
+- Reading patterns, printing lines, marks and errors, and which error `Vocabulary` gives. That these and `Vocabulary` don't panic is only tested too.
 - That another program can add the package and be released, with the examples above or with `must terminate`. That it can use `must only panic explicitly`, and `claim never panics` and `claim terminates` of its calls, is tested by slow/importer_claims.sh, which has to be run by hand. A file with `must not panic` can't make those calls.
 - Time, by a script with a dictionary-sized vocabulary that prints its times but sets no limit. Nothing measures memory.
 

@@ -1,7 +1,7 @@
 // What the caller asks of each line. A verse's form is a list of these.
 
 import ./fitting { fits_at }
-import ./spacing { trims_to }
+import ./spacing { trimmed, trims_to }
 import ./wishing { Wish }
 import ./words { Stress, UnknownMark, Word }
 
@@ -25,8 +25,8 @@ pub data LineForm {
 }
 
 // Makes a line's form from a pattern that has `/` for each stressed syllable, `x` for each
-// unstressed one and `?` for each that may be either. So "?????" is any five syllables. A blank
-// label, as from a table's empty cell, is no label.
+// unstressed one and `?` for each that may be either. So "?????" is any five syllables. White space
+// is trimmed from the label's ends, and a blank one, as from a table's empty cell, is no label.
 pub fn LineForm.new(pattern: Str, rhyme: Str? = none, take fixed: List<FixedWord> = []) -> LineForm
     fails UnknownMark {
   claim if succeeds {
@@ -41,8 +41,8 @@ pub fn LineForm.new(pattern: Str, rhyme: Str? = none, take fixed: List<FixedWord
     Beat.all.first_where(beat => beat.mark == mark) else fail UnknownMark { pattern, mark }
   })
 
-  is_blank = rhyme is some(label) and label.is_blank()
-  LineForm { meter, rhyme: if is_blank { none } else { rhyme }, fixed }
+  label = rhyme else ""
+  LineForm { meter, rhyme: if label.is_blank() { none } else { trimmed(label) }, fixed }
 }
 
 // Returns the indexes of each label's lines. Groups with fixed words come first, and then larger
