@@ -298,6 +298,26 @@ test "a redone line takes another label's key sooner than stay as it was" {
     == ["sea", "sea"]
 }
 
+test "a redone line with a label repeats an end word only if it has nothing else" (seed: Int) {
+  (more, expected) = each((" white:/:ight", "white"), ("", "bright"))
+  vocabulary = vocabulary_of("day:/:ay way:/:ay night:/:ight light:/:ight bright:/:ight{more}")
+  verse = verse_of("bright:/:ight night:/:ight light:/:ight")
+  expect texts(redone(vocabulary, form_of("/ /:B /:B"), verse, 1, seed))
+    == ["bright", expected, "light"]
+}
+
+test "a redone line avoids another label's word with no key" (seed: Int) {
+  vocabulary = vocabulary_of("love:/ heart:/ home:/")
+  expect texts(redone(vocabulary, form_of("/:A /:B"), verse_of("love:/ heart:/"), 0, seed))
+    == ["home", "heart"]
+}
+
+test "a redone line repeats an end word sooner than take another label's sound" (seed: Int) {
+  vocabulary = vocabulary_of("love:/ day:/:ay night:/:ight light:/:ight")
+  verse = verse_of("love:/ night:/:ight day:/:ay")
+  expect texts(redone(vocabulary, form_of("/:A /:B /"), verse, 0, seed)) == ["day", "night", "day"]
+}
+
 // "by the" is both one word and two.
 fn shore(more_links: Str = "") -> Vocabulary {
   words = [

@@ -169,6 +169,11 @@ test "a redone line may keep its end word" (seed: Int) {
   expect redone(small(), "x/x/ x/x/ x/x/ x/x/", lines, seed) == "the silver light"
 }
 
+test "a redone line with a label may keep its end word too" (seed: Int) {
+  lines: List<Str> = ["the quiet light", "the quiet night", "the quiet day", "the quiet way"]
+  expect redone(small(), "x/x/:A x/x/ x/x/ x/x/", lines, seed) == "the silver light"
+}
+
 test "a redone line repeats an end word sooner than stay as it was" (seed: Int) {
   vocabulary = vocabulary_of("day:/:ay night:/:ight")
   expect redone(vocabulary, "/ /", ["day", "night"], seed) == "night"
