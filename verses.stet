@@ -12,13 +12,12 @@ import ./src/lines
 import ./src/outlooks { Outlook, are_outlooks, look_ahead }
 import ./src/reaching { any_ending }
 import ./src/refusals {
-  can_fill_each, can_keep, cannot_be_redone, fits_in, has_no_verse, is_right_redo_refusal,
-  is_right_refusal,
+  can_fill_each, can_keep, cannot_be_redone, has_no_verse, is_right_redo_refusal, is_right_refusal,
 }
 import ./src/rhyming { write_verse }
 import ./src/rules {
-  has_most_sounds, has_own_end_words_if_it_can, is_good_verse, is_redone, is_redone_apart_if_it_can,
-  is_wished_verse,
+  fits_in, has_most_sounds, has_own_end_words_if_it_can, is_good_verse, is_redone,
+  is_redone_apart_if_it_can, is_wished_verse,
 }
 import ./src/unlabeled { own_endings }
 import ./src/vocabularies

@@ -6,8 +6,8 @@ import ./forms { LineForm }
 import ./granting { can_grant, stops_wish }
 import ./lines { Line }
 import ./rules {
-  can_end_in, end_in_rhyme, is_good_line, is_wished_verse, is_redone, read_alike, is_rhymeless,
-  rhyme_by_label, should_rhyme,
+  can_end_in, end_in_rhyme, fits_in, is_good_line, is_wished_verse, is_redone, read_alike,
+  is_rhymeless, rhyme_by_label, should_rhyme,
 }
 import ./vocabularies { Vocabulary }
 import ./wishing { Wish }
@@ -114,21 +114,6 @@ pub spec fn can_keep(
         if j != index and should_rhyme(form, i, j) { end_in_rhyme(verse[i].words, verse[j].words) }
       })
   }
-}
-
-// The words make a good line at `index`, which rhymes as it should with the rest of the verse.
-pub spec fn fits_in(
-  vocabulary: Vocabulary,
-  form: [LineForm],
-  verse: [Line],
-  index: Int,
-  words: [Word],
-) -> Bool {
-  0 <= index < form.size
-    and is_good_line(vocabulary, form[index], words)
-    and every other, line in verse {
-      if should_rhyme(form, index, other) { end_in_rhyme(words, line.words) }
-    }
 }
 
 pub spec fn cannot_be_redone(

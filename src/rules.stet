@@ -146,7 +146,8 @@ pub spec fn ends_apart(verse: [Line], index: Int, words: [Word]) -> Bool {
 
 pub spec fn end_word(words: [Word]) -> Text? { words.last()?.text }
 
-// A redone line with no label has an end word of its own, if any line that's new there does.
+// Of the lines that fit and read differently, a redone one avoids other labels' sounds if any does.
+// Of those that are left, it has an end word of its own if any does.
 pub spec fn is_redone_apart_if_it_can(
   vocabulary: Vocabulary,
   form: [LineForm],
@@ -154,12 +155,46 @@ pub spec fn is_redone_apart_if_it_can(
   index: Int,
   words: [Word],
 ) -> Bool {
-  0 <= index < min(form.size, verse.size)
-    and (has_label(form, index) or ends_apart(verse, index, words) or every other: [Word] {
-      if is_good_line(vocabulary, form[index], other) and ends_apart(verse, index, other) {
-        read_alike(other, verse[index].words)
+  0 <= index < verse.size and every other: [Word] {
+    if fits_in(vocabulary, form, verse, index, other)
+        and not read_alike(other, verse[index].words) {
+      if sounds_apart(form, verse, index, other) == sounds_apart(form, verse, index, words) {
+        ends_apart(verse, index, words) or not ends_apart(verse, index, other)
+      } else {
+        sounds_apart(form, verse, index, words)
       }
-    })
+    }
+  }
+}
+
+// If the line at `index` has a label, the words end in a sound that no other label has.
+pub spec fn sounds_apart(form: [LineForm], verse: [Line], index: Int, words: [Word]) -> Bool {
+  every other, line in verse {
+    if have_different_labels(form, index, other)
+        and words.last() is some(a)
+        and line.words.last() is some(b) {
+      not sound_alike(a, b)
+    }
+  }
+}
+
+pub spec fn have_different_labels(form: [LineForm], i: Int, j: Int) -> Bool {
+  has_label(form, i) and has_label(form, j) and form[i].rhyme != form[j].rhyme
+}
+
+// The words make a good line at `index`, which rhymes as it should with the rest of the verse.
+pub spec fn fits_in(
+  vocabulary: Vocabulary,
+  form: [LineForm],
+  verse: [Line],
+  index: Int,
+  words: [Word],
+) -> Bool {
+  0 <= index < form.size
+    and is_good_line(vocabulary, form[index], words)
+    and every other, line in verse {
+      if should_rhyme(form, index, other) { end_in_rhyme(words, line.words) }
+    }
 }
 
 // A good verse that reads differently at `index`, and has the same lines everywhere else.

@@ -79,7 +79,7 @@ test "after any edits, a line is redone or refused just as the model says" {
       }
 
       expect world.accepts(redone) and world.other_lines(verse, index).has(redone[index])
-      expect takes_free_sound_if_it_can(world, verse, index, redone[index])
+      expect best_lines(world, verse, index).has(redone[index])
       verse[index] = redone[index]
       expect redone == verse
       outcomes.increment("redone")
@@ -118,9 +118,40 @@ fn find_bad_kept_line(world: World, verse: [Line], index: Size) -> Size? {
   none
 }
 
-fn takes_free_sound_if_it_can(world: World, verse: [Line], index: Size, redone: Line) -> Bool {
-  label = world.form[index].rhyme else return true
-  taken = world.sounds_of(verse, other => other != label)
-  not taken.has(sound_of(ending_of(redone)))
-    or world.other_lines(verse, index).all(line => taken.has(sound_of(ending_of(line))))
+// Of the other lines that fit, those that avoid other labels' sounds if any do, and of those, the
+// ones with an end word of their own if any have one.
+fn best_lines(world: World, verse: [Line], index: Size) -> List<Line> {
+  label = world.form[index].rhyme
+  sounds = world.sounds_of(verse, other => label is not none and label != other)
+  used = (verse[..index] + verse[index + 1..]).map(line => ending_of(line).text)
+  lines = world.other_lines(verse, index)
+  fresh = preferring(lines, line => not sounds.has(sound_of(ending_of(line))))
+  preferring(fresh, line => not used.has(ending_of(line).text))
+}
+
+fn preferring(lines: List<Line>, is_better: fn(Line) -> Bool) -> List<Line> {
+  if lines.any(is_better) { lines.filter(is_better) } else { lines }
+}
+
+test "the numbers can give every line that's best to redo one with" {
+  set_time_limit(120s)
+  kind = each(Kind.all)
+  var choice_count = 0
+  for seed in 0..200 {
+    var rng = random.new(seed)
+    var world = world_of(kind, edit rng)
+    for edit link in world.links { link.weight = 1.0 }
+    vocabulary = Vocabulary(world.words, world.links)
+    verse = verses.compose(vocabulary, world.form, () => rng.float()) catch _ { continue }
+    var unseen = Set.of(best_lines(world, verse, 0))
+    if unseen.size > 1 { choice_count += 1 }
+    for _ in 0..1_000_000 {
+      if unseen.is_empty() { break }
+      unseen.swap_remove(verses.redo(vocabulary, world.form, verse, 0, () => rng.float())[0])
+    }
+
+    expect unseen.is_empty()
+  }
+
+  expect choice_count > 10
 }
