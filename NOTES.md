@@ -16,7 +16,7 @@
 9. A finished verse obeys rules 1 to 4. My kept lines are untouched, my typed lines read as typed, and each replaced line reads differently.
 10. If any verse meets my wishes, I get one, with as many different rhymes as they allow, whatever the random numbers are. Otherwise I'm told which line is at fault, with a true reason.
 11. A line with no label that's written for me has an end word of its own, whatever the random numbers are, unless the other lines leave too few. Then I still get my verse, by rules 5, 7 and 10.
-12. A line with a label that's written for me avoids taken words, as README.md says, whatever the random numbers are. That never costs me a verse or a rhyme sound.
+12. A line with a label that's written or redone for me avoids other lines' end words, as README.md says, whatever the random numbers are. That never costs me a verse or a rhyme sound.
 
 ## Other rules
 - Rhyme keys are compared exactly, as words are.
@@ -36,7 +36,7 @@
 - Lines with different labels may come out the same, where rule 12 lets them share an end word.
 - Lines with labels are written first, and take the first numbers. Then come the kept and typed lines with no label, and then the other lines with no label, in order.
 - Where there are too few end words for rule 11, the verse gets as many different ones as it can, given how the lines with labels and the kept and typed lines end. The weights decide which are repeated.
-- A redone line with no label repeats another line's end word sooner than stay as it was. It may keep its own old one. A redone line with a label may take the end word of a line with none.
+- A redone line repeats another line's end word sooner than stay as it was, or than take another label's sound.
 - Kept and typed lines may share end words, and are never refused for that.
 - If several lines can't be filled, the first is named. Rhymes are only blamed if every line can be filled, and then the named line is the first of its label that can't rhyme with those before it, or that has no ending with a key. If several labels can't rhyme, the one that chooses first is blamed.
 - `redo` names a missing line first, then the first kept line that doesn't fit or doesn't rhyme with the kept lines before it, and only then the line to redo.

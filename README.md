@@ -111,11 +111,13 @@ The weights and the numbers decide the rest. So after a line that's typed as "ni
 
 **Labels look no further ahead for end words.** A label may use up all the words of a line that could have ended in several, or take a rhyme that leaves a later label too few. Then an end word is repeated, even if other choices would have avoided that, and there's no error.
 
+A redone line with a label has to read differently, and avoids other labels' sounds if it can. Among the lines that are left, it ends in a word that no other line ends in, if it can. It may keep its own old end word.
+
 ## How lines with no label end
 A line with no label ends in a word that no other line of the verse ends in, so a ballad stanza with labels on only its second and fourth lines has four end words. That goes for `compose`, for `redo` of such a line, and for `finish` where the line is open or replaced.
 - Every other line counts, earlier or later, with a label or without, and kept or typed. Two words are the same if their texts are, however they're said.
 - Only last words matter. A word may come back inside a line, and the line may happen to rhyme with another.
-- Lines with labels are chosen first, and only give way to a line that can end in just one word, as above. A redone line with a label may take its end word.
+- Lines with labels are chosen first, and only give way to a line that can end in just one word, as above.
 - Lines with no label leave each other the words that they need. The weights and the numbers decide among the lines that are left.
 
 If the other lines leave too few words, you still get a verse, with as many different end words as they allow, and no error. So three lines of `/` with only "day" and "night" use one of them twice. That can also happen when the lines with labels take every word that one with no label can end in. Likewise, `redo` repeats an end word sooner than refuse.
@@ -180,12 +182,12 @@ Of `compose` and `finish`:
 
 Of `redo`:
 - If the other lines still fit the form and the vocabulary, you get a line that reads differently whenever one fits, and the others stay as they are. That holds even if you've changed the form or edited the lines.
+- Of the lines that fit and read differently, one with a label avoids other labels' sounds if any does. Of those that are left, with a label or without, yours has an end word of its own if any does.
 - When it refuses, the line and the reason are right. A kept line that it names is the first one at fault.
 
 Of lines with no label:
 - The open and replaced ones each get an end word of their own, if the words that the other lines end in leave enough for all of them. If even one has to repeat a word, as in a refrain with a fixed last word, it's only tested that the rest get theirs. Dividing a typed line so as to leave enough is only tested too.
 - If no line has a label, `compose` gives every line a different end word whenever that can be done.
-- A redone one has an end word of its own, whenever some line that fits and reads differently does.
 
 And also:
 - None of the three calls panics or runs forever.
@@ -199,11 +201,11 @@ In all of these, a phrase that you list as one word counts as one. So "at night"
 The proofs start from `Word`s, `Link`s and `LineForm`s, and stop at a line's `words`, apart from comparing its text in `finish` and `redo`. They assume that `draw` always returns a number in its range, that memory doesn't run out, and that Stet's own library does what it says.
 
 ## What's only tested
-- A label avoids the sounds of the labels that chose before it, if it can, and a redone line with a label avoids all other labels' sounds, if it can. Ties in that order, and which label is blamed if several can't rhyme, go as NOTES.md says.
+- A label avoids the sounds of the labels that chose before it, if it can. Ties in that order, and which label is blamed if several can't rhyme, go as NOTES.md says.
 - Within that, a label avoids taken words if it can, and may get any end words that are left.
 - Where end words have to be repeated, the verse has as many different ones as the other lines allow. A typed line with no label is divided so as to leave the open lines theirs. If several such lines each have a choice of end words, they may miss a way to do that.
 - Lines with labels come out as they would with no other lines, if each of those has a choice of end words.
-- Choices follow the weights, `compose` and `finish` draw one number for each word that isn't in a kept line, as does `redo` for a line with no label, and the same numbers give the same verse. With every line open, the two calls agree.
+- Choices follow the weights, `compose` and `finish` draw one number for each word that isn't in a kept line, as does `redo`, and the same numbers give the same verse. With every line open, the two calls agree.
 - Reading patterns, printing lines, marks and errors, and which error `Vocabulary` gives. That these and `Vocabulary` don't panic is only tested too.
 - That another program can add the package and be released, with the examples above or with `must terminate`. That it can use `must only panic explicitly`, and `claim never panics` and `claim terminates` of its calls, is tested by slow/importer_claims.sh, which has to be run by hand. A file with `must not panic` can't make those calls.
 - Time, by a script with a dictionary-sized vocabulary that prints its times but sets no limit. Nothing measures memory.

@@ -2,6 +2,7 @@
 
 pub module
 
+import ./src/avoiding { best_new_endings }
 import ./src/chance
 import ./src/drafts { Draft }
 import ./src/endings { is_rhyme_choice }
@@ -19,7 +20,6 @@ import ./src/rules {
   fits_in, has_most_sounds, has_own_end_words_if_it_can, is_good_verse, is_redone,
   is_redone_apart_if_it_can, is_wished_verse,
 }
-import ./src/unlabeled { own_endings }
 import ./src/vocabularies
 import ./src/wishing { all_open, tidied }
 import ./src/words
@@ -120,8 +120,9 @@ fn grant(
 }
 
 // Returns the verse with a line at `index` that reads differently. The lines that are kept have to
-// fit the form, but the old line needn't, so its form may have changed since it was written. If the
-// line has no label, it gets an end word of its own, unless that would leave nothing new.
+// fit the form, but the old line needn't, so its form may have changed since it was written. The
+// new line avoids other labels' sounds if it can, and within that, gets an end word of its own if
+// it can.
 pub fn redo(
   vocabulary: Vocabulary,
   form: [LineForm],
@@ -157,15 +158,15 @@ pub fn redo(
   }
 
   old_text = verse[index].text()
-  own = own_endings(draft, index, old_text)
-  if own is none and find_obstacle(vocabulary, form[index]) is some(reason) {
+  best = best_new_endings(draft, index, old_text)
+  if best is none and find_obstacle(vocabulary, form[index]) is some(reason) {
     fail LineError { index, reason }
   }
 
-  spec has_own = own is not none
-  endings = own else any_ending(vocabulary)
+  spec is_new = best is not none
+  endings = best else any_ending(vocabulary)
   prove is_rhyme_choice(vocabulary, [], [])
-  prove has_own or every words: [Word] {
+  prove is_new or every words: [Word] {
     draft.would_take(index, endings, [], words) == fits_in(vocabulary, form, verse, index, words)
   }
 

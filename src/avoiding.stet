@@ -1,9 +1,10 @@
-// Steers a label's lines away from the words that other lines end in, or will have to.
+// Steers a label's lines, or one that's redone, away from the sounds and words that other lines end
+// in.
 
 import ./drafts { Draft }
 import ./endings { spare_endings }
 import ./outlooks { Outlook }
-import ./reaching { Endings, any_ending, in_both }
+import ./reaching { Endings, any_ending, in_both, reachable_endings }
 import ./spellings { Spelling }
 import ./vocabularies { Vocabulary }
 import ./wishing { Wish }
@@ -28,16 +29,17 @@ pub fn reserved_words(
 // The endings that a label's lines may have, as in an outlook.
 pub data Choices { first: Endings, later: List<Endings> }
 
-// Narrows a label's choices, which begin with one of the `first` endings, to those in which no line
-// ends in a taken word. If there are none, it leaves them all.
-pub fn avoid_taken_words(
+// Of a label's choices that begin with one of the `offered` endings, keeps those that avoid earlier
+// labels' sounds if any do, and then those in which no line ends in a taken word if there are any.
+pub fn best_choices(
   draft: Draft,
   wishes: [Wish],
   reserved: Set<Text>,
   outlook: Outlook,
-  first: Endings,
+  offered: Endings,
 ) -> Choices {
   vocabulary = draft.vocabulary
+  first = unless_empty(draft.with_fresh_sounds(outlook.group[0], offered), offered)
   unused = draft.unused_endings()
   untaken =
     List.filled_by(unused.size, id => unused[id] and not reserved.has(vocabulary.words[id].text))
@@ -54,4 +56,22 @@ pub fn avoid_taken_words(
   } else {
     Choices { first, later: outlook.later }
   }
+}
+
+// Returns the endings that a redone line can reach and read differently, or none if there are none.
+// They avoid other labels' sounds if any do, and then other lines' end words if any do.
+pub fn best_new_endings(draft: Draft, index: Size, old_text: Str) -> Endings? {
+  proved require index < draft.form.size
+  claim never panics
+
+  form = draft.form[index]
+  if form.meter.is_empty() { return none }
+  allowed = draft.allowed_endings(index, reachable_endings(draft.vocabulary, form, old_text), [])
+  if not allowed.has(true) { return none }
+  fresh = unless_empty(draft.with_fresh_sounds(index, allowed), allowed)
+  unless_empty(in_both(fresh, draft.unused_endings()), fresh)
+}
+
+fn unless_empty(take preferred: Endings, others: Endings) -> Endings {
+  if preferred.has(true) { preferred } else { others }
 }

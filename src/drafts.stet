@@ -4,7 +4,7 @@ import ./chance { Fraction }
 import ./checking { check_line }
 import ./endings { leaves_rhymes, spare_endings }
 import ./forms { LineForm }
-import ./growing { grow_preferring }
+import ./growing { try_to_grow }
 import ./lines { Line }
 import ./reaching { Endings, in_both }
 import ./reading { choose_reading }
@@ -65,8 +65,7 @@ pub fn Draft.write(
   }
 
   allowed = @allowed_endings(index, own, later)
-  fresh = @with_fresh_sounds(index, allowed)
-  line = grow_preferring(@vocabulary, @form[index], fresh, allowed, draw, avoided) else return false
+  line = try_to_grow(@vocabulary, @form[index], allowed, draw, avoided) else return false
   @lines[index] = line
   true
 }
@@ -95,17 +94,14 @@ pub fn Draft.write_typed(
   }
 
   allowed = @allowed_endings(index, own, later)
-  fresh = @with_fresh_sounds(index, allowed)
-  line = choose_reading(@vocabulary, @form[index], text, fresh, draw)
-    else choose_reading(@vocabulary, @form[index], text, allowed, draw)
-    else return false
+  line = choose_reading(@vocabulary, @form[index], text, allowed, draw) else return false
   @lines[index] = line
   true
 }
 
 // Returns those of a line's `own` endings that rhyme with its written partners, and leave a rhyme
 // for the `later` ones.
-fn Draft.allowed_endings(self, index: Size, own: Endings, later: [Endings]) -> Endings {
+pub fn Draft.allowed_endings(self, index: Size, own: Endings, later: [Endings]) -> Endings {
   proved require index < @form.size, own.size == @vocabulary.words.size
   proved require every endings in later { endings.size == @vocabulary.words.size }
   claim result.size == own.size

@@ -10,44 +10,8 @@ import ./rules { is_phrase, keeps, reads_as, spaced, syllables_before }
 import ./vocabularies { Vocabulary, WordId }
 import ./words { Word }
 
-// Grows a line with one of the `preferred` endings if it can, and otherwise with any that's
-// allowed.
-pub fn grow_preferring(
-  vocabulary: Vocabulary,
-  form: LineForm,
-  preferred: [Bool],
-  allowed: [Bool],
-  draw: fn() -> Fraction,
-  avoided: Str,
-) -> Line? {
-  proved require preferred.size == allowed.size, allowed.size == vocabulary.words.size
-  proved require every id, is_preferred in preferred {
-    if is_preferred { allowed[id] }
-  }
-
-  claim if result is some(line) {
-    ends_among(vocabulary, form, allowed, line.words)
-  } else {
-    every words: [Word] { not ends_among(vocabulary, form, allowed, words) }
-  }
-
-  claim if result is some(line) and reads_as(line.words, avoided) {
-    is_only_line(vocabulary, form, allowed, avoided)
-  }
-
-  claim if result is some(line) and not ends_among(vocabulary, form, preferred, line.words) {
-    is_only_line(vocabulary, form, preferred, avoided)
-  }
-
-  if try_to_grow(vocabulary, form, preferred, draw, avoided) is some(line)
-      and line.text() != avoided {
-    return line
-  }
-
-  try_to_grow(vocabulary, form, allowed, draw, avoided)
-}
-
-fn try_to_grow(
+// Grows a line with one of these endings, if there is one.
+pub fn try_to_grow(
   vocabulary: Vocabulary,
   form: LineForm,
   endings: [Bool],

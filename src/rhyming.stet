@@ -2,7 +2,7 @@
 
 part proofs/rhyming
 
-import ./avoiding { Choices, avoid_taken_words, reserved_words }
+import ./avoiding { Choices, best_choices, reserved_words }
 import ./chance { Fraction }
 import ./counting { no_verse_has_more, sound_at, verse_has_them_all }
 import ./drafts { Draft }
@@ -102,14 +102,7 @@ fn write_label(
 
   turn = scheme.begin_turn(label)
   offered = outlook.endings_with(draft.vocabulary, turn.sounds)
-  fresh = draft.with_fresh_sounds(outlook.group[0], offered)
-  Choices { first, later } = avoid_taken_words(
-    draft,
-    wishes,
-    reserved,
-    outlook,
-    if fresh.has(true) { fresh } else { offered },
-  )
+  Choices { first, later } = best_choices(draft, wishes, reserved, outlook, offered)
   prove any id in 0..first.size { first[id] }
   prove every id in 0..first.size {
     if first[id] {

@@ -257,34 +257,3 @@ fn write_spelled(
   proof takes_any_wished_line(draft, wishes, index, endings)
   write_line(edit draft, wishes, index, endings, [], draw)
 }
-
-// Returns the endings that a redone line can reach and the other lines leave. That's none if it has
-// a label, or if it would have to repeat an end word to read differently.
-pub fn own_endings(draft: Draft, index: Size, old_text: Str) -> Endings? {
-  proved require index < draft.form.size
-  claim never panics
-  claim (result is not none)
-    == (not has_label(draft.form, index) and any words: [Word] {
-      is_good_line(draft.vocabulary, draft.form[index], words)
-        and not reads_as(words, old_text)
-        and draft.leaves_unused(words[words.size - 1])
-    })
-
-  claim if result is some(own) {
-    own.size == draft.vocabulary.words.size
-      and (every id, word in draft.vocabulary.words {
-        if own[id] { draft.leaves_unused(word) }
-      })
-      and any words: [Word] {
-        draft.would_take(index, own, [], words) and not reads_as(words, old_text)
-      }
-  }
-
-  form = draft.form[index]
-  if form.rhyme is not none or form.meter.is_empty() { return none }
-  reachable = reachable_endings(draft.vocabulary, form, old_text)
-  unused = draft.unused_endings()
-  own = List.filled_by(reachable.size, id => reachable[id] and unused[id])
-  prove is_rhyme_choice(draft.vocabulary, [], [])
-  if own.has(true) { own } else { none }
-}

@@ -72,7 +72,11 @@ test "after any edits, a line is redone or refused just as the model says" {
       }
 
       vocabulary = Vocabulary(world.words, world.links)
-      redone = verses.redo(vocabulary, world.form, verse, index, () => rng.float()) catch error {
+      var draw_count = 0
+      redone = verses.redo(vocabulary, world.form, verse, index, () => {
+        draw_count += 1
+        rng.float()
+      }) catch error {
         expect is_right_refusal(world, verse, index, error)
         outcomes.increment("{error.reason}".cut('(').0)
         continue
@@ -80,6 +84,7 @@ test "after any edits, a line is redone or refused just as the model says" {
 
       expect world.accepts(redone) and world.other_lines(verse, index).has(redone[index])
       expect best_lines(world, verse, index).has(redone[index])
+      expect draw_count == redone[index].words.size
       verse[index] = redone[index]
       expect redone == verse
       outcomes.increment("redone")

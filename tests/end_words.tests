@@ -179,8 +179,7 @@ test "a redone line repeats an end word sooner than stay as it was" (seed: Int) 
   expect redone(vocabulary, "/ /", ["day", "night"], seed) == "night"
 }
 
-test "a redone line with a label may take the end word of a line with none" {
+test "a redone line with a label leaves a line with none its end word" (seed: Int) {
   vocabulary = vocabulary_of("day:/:ay night:/:ight way:/:ay")
-  lines = List.filled_by(50, seed => redone(vocabulary, "/:A /", ["day", "night"], seed))
-  expect Set.of(lines).keys().sorted() == ["night", "way"]
+  expect redone(vocabulary, "/:A /", ["day", "night"], seed) == "way"
 }
