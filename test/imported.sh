@@ -31,6 +31,45 @@ for example in 1 2; do
   block text $example | diff - "$work/printed"
 done
 
+# A draft is saved and read back, by itself and inside the program's own record.
+cat > src/main.stet <<'PROGRAM'
+import bytes { Bytes }
+import json { Json }
+import lyrics/verses { Line, LineForm, Vocabulary, Wish, Word }
+
+data Song is Json, Bytes { verse: List<Line>, wishes: List<Wish> }
+
+fn main() {
+  words = [Word("fire", "/", "ire"), Word("fire", "/x", "ire"), Word("at night", "x/")]
+  vocabulary = Vocabulary(words, [])
+  form = [LineForm("/x"), LineForm("x/")]
+  verse = verses.compose(vocabulary, form, () => 0.5)
+  from_json = json.decode<List<Line>>(json.encode(verse))
+  from_bytes = bytes.try_decode<List<Line>>(bytes.encode(verse)) else panic("unreadable")
+  for saved in [from_json, from_bytes] {
+    kept = verses.finish(vocabulary, form, saved.map(line => Wish.keep(line)), () => 0.5)
+    Console.print("{saved} {saved[0].stresses().size} {saved[1].words.size} {saved == verse} {kept == verse}")
+  }
+
+  wishes: List<Wish> = [:open, :keep(verse[0]), :typed(" at night"), :replace(verse[1])]
+  Console.print("{json.decode<List<Wish>>(json.encode(wishes)) == wishes}")
+  Console.print("{bytes.try_decode<List<Wish>>(bytes.encode(wishes)) == wishes}")
+
+  song = Song { verse, wishes }
+  Console.print("{json.decode<Song>(json.encode(song)) == song}")
+  Console.print("{bytes.try_decode<Song>(bytes.encode(song)) == song}")
+}
+PROGRAM
+stet run src/main.stet > "$work/printed"
+diff - "$work/printed" <<'PRINTED'
+[fire, at night] 2 1 true true
+[fire, at night] 2 1 true true
+true
+true
+true
+true
+PRINTED
+
 # A program that builds on the package's claims has to prove all that they rest on.
 cat > src/main.stet <<'PROGRAM'
 must terminate
