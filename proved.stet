@@ -1,6 +1,8 @@
 // This file is only here for its proofs. A function that takes a closure is proved for the calls
 // that the package makes, so these calls cover every vocabulary, form and sequence of numbers.
 
+import bytes
+import json
 import ./src/counting { most_sounds_keep_labels_apart }
 import ./src/refusals { cannot_be_redone, has_no_verse, is_right_redo_refusal, is_right_refusal }
 import ./src/rules {
@@ -95,4 +97,14 @@ pub fn redo_with(vocabulary: Vocabulary, form: [LineForm], verse: [Line], index:
   claim terminates
 
   redo(vocabulary, form, verse, index, () => Numbers.next())
+}
+
+pub proof fn saved_verse_reads_back(verse: List<Line>) {
+  claim json.try_decode<List<Line>>(json.encode(verse)) == verse
+  claim bytes.try_decode<List<Line>>(bytes.encode(verse)) == verse
+}
+
+pub proof fn saved_wishes_read_back(wishes: List<Wish>) {
+  claim json.try_decode<List<Wish>>(json.encode(wishes)) == wishes
+  claim bytes.try_decode<List<Wish>>(bytes.encode(wishes)) == wishes
 }
