@@ -17,6 +17,7 @@
 10. If any verse meets my wishes, I get one, with as many different rhymes as they allow, whatever the random numbers are. Otherwise I'm told which line is at fault, with a true reason.
 11. A line with no label that's written for me has an end word of its own, whatever the random numbers are, unless the other lines leave too few. Then I still get my verse, by rules 5, 7 and 10.
 12. A line with a label that's written or redone for me avoids other lines' end words, as README.md says, whatever the random numbers are. That never costs me a verse or a rhyme sound.
+13. A verse that I save and read back is the same verse.
 
 ## Other rules
 - Rhyme keys are compared exactly, as words are.

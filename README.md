@@ -99,6 +99,39 @@ line 2 can't be divided into the vocabulary's words, at "gray day"
 ```
 Kept and typed lines obey the same rules as any other. The whole verse is planned together, so a typed line is read in a way that suits the rest, and the verse has as many rhyme sounds as any that meets your wishes. The weights and the numbers decide what's still free, including among a typed line's readings. With every line open, `finish` gives just what `compose` does.
 
+## Saving a verse
+A `Line` or a `Wish` can be saved as JSON or as bytes, in a list or inside a record of your own. It reads back equal, with each word divided and said as it was.
+
+```stet
+import bytes
+import json
+import lyrics/verses { Line, LineForm, Vocabulary, Wish, Word }
+
+fn main() {
+  words = [Word("fire", "/", "ire"), Word("fire", "/x", "ire"), Word("at night", "x/")]
+  vocabulary = Vocabulary(words, [])
+  form = [LineForm("/x"), LineForm("x/")]
+  verse = verses.compose(vocabulary, form, () => 0.5)
+
+  // This text can go in a file.
+  saved = json.encode(verse)
+  draft = json.decode<List<Line>>(saved)
+  Console.print(draft[0].marked())
+
+  wishes: List<Wish> = [:keep(draft[0]), :open]
+  packed = bytes.encode(wishes)
+  unpacked = bytes.try_decode<List<Wish>>(packed) else panic("the bytes are damaged")
+  for line in verses.finish(vocabulary, form, unpacked, () => 0.5) { Console.print("{line}") }
+}
+```
+```text
+/x
+fire
+fire
+at night
+```
+The vocabulary and the form aren't saved with it. A line that's read back can be kept if it still fits them, like any other.
+
 ## How lines with labels end
 Labels choose their rhymes one at a time: first those with a fixed word or a kept or typed line, then those with more lines, and then those that come earlier. When a label chooses, a word is *taken* if a line of an earlier-choosing label ends in it. It's also taken if it's the only word that a line with another label, or with none, can end in, given that line's form and wish. A fixed last word is one of those, and so is a kept line's.
 
@@ -191,6 +224,7 @@ Of lines with no label:
 
 And also:
 - None of the three calls panics or runs forever.
+- Any list of lines or of wishes that's saved as JSON or as bytes reads back equal.
 - `LineForm` trims a label and keeps the rest of it exactly, or takes a blank one as none.
 - `Vocabulary` keeps one copy of each of your words as it is, and links just the pairs that you linked. Its use of your weights is only tested.
 - `Vocabulary` fails just when a word or key is blank or has stray white space, a word has no syllables, or a link has an unknown word or a weight that isn't finite and above 0.

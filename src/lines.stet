@@ -1,10 +1,15 @@
-// A written line, and the ways to show it.
+// A written line, and the ways to show and save it.
 
+import bytes { Bytes }
+import json { Json }
 import unicode
 import ./words { Stress, Word }
 
 // Each word is in the pronunciation that makes the line scan.
 pub data Line { words: List<Word> }
+
+// A line is saved as its words, since its text doesn't say how it's divided or said.
+pub Line is Json, Bytes { is_saved = true }
 
 pub Line is Shown {
   fn text(self) -> Text { @texts().join(" ") }

@@ -1,5 +1,7 @@
 // What the caller wants done with each line of a verse that they've begun.
 
+import bytes { Bytes }
+import json { Json }
 import ./forms { LineForm }
 import ./lines { Line }
 import ./spacing { trimmed, trims_to }
@@ -9,6 +11,8 @@ pub type Wish =
   | keep(Line)     // This line comes back as it is, pronunciations included.
   | typed(Text)    // The line prints as this text, trimmed. Blank text means `:open`.
   | replace(Line)  // The line reads differently from this one, which needn't fit.
+
+pub Wish is Json, Bytes { is_saved = true }
 
 // Trims the typed texts, and opens the blank ones. The other modules only see tidied wishes.
 pub fn tidied(wishes: [Wish]) -> List<Wish> {
