@@ -40,14 +40,19 @@ pub fn best_choices(
 ) -> Choices {
   vocabulary = draft.vocabulary
   first = unless_empty(draft.with_fresh_sounds(outlook.group[0], offered), offered)
+  gives_way = List.filled_by(
+    outlook.group.size,
+    member => not wishes[outlook.group[member]].fixes_words()
+      and outlook.only_words[member] is none,
+  )
+  if not gives_way.has(true) { return Choices { first, later: outlook.later } }
+
   unused = draft.unused_endings()
   untaken =
     List.filled_by(unused.size, id => unused[id] and not reserved.has(vocabulary.words[id].text))
   narrowed = List.filled_by(outlook.group.size, member => {
     endings = if member == 0 { first } else { outlook.later[member - 1] }
-    is_left_aside =
-      wishes[outlook.group[member]].fixes_words() or outlook.only_words[member] is not none
-    if is_left_aside { endings } else { in_both(endings, untaken) }
+    if gives_way[member] { in_both(endings, untaken) } else { endings }
   })
 
   starts = in_both(narrowed[0], spare_endings(vocabulary, any_ending(vocabulary), narrowed[1..]))
