@@ -2,7 +2,7 @@
 
 pub module
 
-import ./src/avoiding { best_new_endings }
+import ./src/avoiding { best_ending_is_apart, best_new_endings }
 import ./src/chance
 import ./src/drafts { Draft }
 import ./src/endings { is_rhyme_choice }
@@ -170,11 +170,14 @@ pub fn redo(
     draft.would_take(index, endings, [], words) == fits_in(vocabulary, form, verse, index, words)
   }
 
+  spec before = draft
   if not draft.write(index, endings, [], draw, old_text) {
     fail LineError { index, reason: :no_rhyme }
   }
 
   redone = draft.finish()
   if redone[index].text() == old_text { fail LineError { index, reason: :no_other_line } }
+  prove is_new
+  proof best_ending_is_apart(before, verse, index, old_text, endings, redone[index].words)
   redone
 }

@@ -1,13 +1,21 @@
 // Steers a label's lines, or one that's redone, away from the sounds and words that other lines end
 // in.
 
+part proofs/avoiding
+
 import ./drafts { Draft }
-import ./endings { spare_endings }
-import ./outlooks { Outlook }
-import ./reaching { Endings, any_ending, in_both, reachable_endings }
+import ./endings { is_rhyme_choice, leaves_rhymes, spare_endings }
+import ./lines { Line }
+import ./outlooks { Outlook, are_reachable }
+import ./reaching { Endings, any_ending, can_end_anew, every_ending, in_both, reachable_endings }
+import ./rules {
+  ends_apart, fits_in, is_redone_apart_if_it_can, read_alike, reads_as, sounds_apart,
+}
 import ./spellings { Spelling }
+import ./unlabeled { are_in_range }
 import ./vocabularies { Vocabulary }
 import ./wishing { Wish }
+import ./words { Word }
 
 // Returns the words that are some line's only end word, given the outlooks of the lines with labels
 // and the spellings that the others can reach. A label's own lines can count too, since its other
@@ -17,6 +25,9 @@ pub fn reserved_words(
   outlooks: [Outlook],
   reachable: [List<Spelling>],
 ) -> Set<Text> {
+  proved require are_in_range(vocabulary, reachable)
+  claim never panics
+
   var reserved = Set<Text>()
   for outlook in outlooks { reserved.extend(outlook.only_words.filter_map(text => text)) }
   for spellings in reachable {
@@ -38,6 +49,22 @@ pub fn best_choices(
   outlook: Outlook,
   offered: Endings,
 ) -> Choices {
+  proved require outlook.is_right(draft.vocabulary, draft.form, wishes)
+  proved require offered.size == outlook.first.size, offered.has(true)
+  proved require every id, is_offered in offered {
+    if is_offered { outlook.first[id] }
+  }
+
+  claim never panics
+  claim result.first.size == offered.size and result.first.has(true)
+  claim are_reachable(draft.vocabulary, draft.form, wishes, outlook.group, result.later)
+  claim every id, is_kept in result.first {
+    if is_kept {
+      offered[id]
+        and leaves_rhymes(draft.vocabulary, every_ending(draft.vocabulary), result.later, id)
+    }
+  }
+
   vocabulary = draft.vocabulary
   first = unless_empty(draft.with_fresh_sounds(outlook.group[0], offered), offered)
   gives_way = List.filled_by(
@@ -68,6 +95,13 @@ pub fn best_choices(
 pub fn best_new_endings(draft: Draft, index: Size, old_text: Str) -> Endings? {
   proved require index < draft.form.size
   claim never panics
+  claim if result is some(best) {
+    lists_best(draft, index, old_text, best)
+  } else {
+    every word in draft.vocabulary.words { not is_new_ending(draft, index, old_text, word) }
+  }
+
+  prove is_rhyme_choice(draft.vocabulary, [], [])
 
   form = draft.form[index]
   if form.meter.is_empty() { return none }

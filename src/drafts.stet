@@ -8,9 +8,12 @@ import ./growing { try_to_grow }
 import ./lines { Line }
 import ./reaching { Endings, in_both }
 import ./reading { choose_reading }
-import ./rules { end_in_rhyme, is_good_line, is_good_verse, reads_as, should_rhyme }
+import ./rules {
+  end_in_rhyme, have_different_labels, is_good_line, is_good_verse, reads_as, should_rhyme,
+  sound_alike,
+}
 import ./schemes { Sound }
-import ./sounds { sound_of }
+import ./sounds { sound_number, sound_of }
 import ./vocabularies { Vocabulary }
 import ./words { Word }
 
@@ -203,13 +206,18 @@ pub fn Draft.with_fresh_sounds(self, index: Size, endings: Endings) -> Endings {
   require index < @form.size, endings.size == @vocabulary.words.size
   claim never panics
   claim result.size == endings.size
-  claim every id, is_kept in result {
-    if is_kept { endings[id] }
+  claim every id, word in @vocabulary.words {
+    result[id] == (endings[id] and @is_fresh(index, word))
   }
 
   label = @form[index].rhyme else return endings
   var used = Set<Sound>()
   for other, slot in @lines {
+    invariant every word in @vocabulary.words {
+      used.has(sound_number(@vocabulary, word))
+        == any earlier in 0..other { @is_rival_sound(index, earlier, word) }
+    }
+
     line = slot else continue
     other_label = @form[other].rhyme else continue
     if other_label != label { used.add(sound_of(@vocabulary, line.last_word())) }
@@ -219,6 +227,17 @@ pub fn Draft.with_fresh_sounds(self, index: Size, endings: Endings) -> Endings {
     endings.size,
     id => endings[id] and not used.has(sound_of(@vocabulary, @vocabulary.words[id])),
   )
+}
+
+pub spec fn Draft.is_fresh(self, index: Int, word: Word) -> Bool {
+  every other in 0..@lines.size { not @is_rival_sound(index, other, word) }
+}
+
+// Line `other` has another label, and has been written with the word's sound.
+pub spec fn Draft.is_rival_sound(self, index: Int, other: Int, word: Word) -> Bool {
+  have_different_labels(@form, index, other)
+    and @lines[other] is some(line)
+    and sound_alike(word, line.words[line.words.size - 1])
 }
 
 // Returns the words that no written line ends in, in any pronunciation.

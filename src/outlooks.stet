@@ -8,7 +8,9 @@ import ./endings {
 import ./filling { LineError }
 import ./forms { LineForm, is_group, lists_label }
 import ./granting { can_grant, wished_endings }
-import ./reaching { Endings, any_ending, every_ending, in_both, lists_endings, only_word }
+import ./reaching {
+  Endings, any_ending, every_ending, in_both, lists_endings, only_word, reaches_all,
+}
 import ./refusals { has_no_verse, rhymeless_line_stops_the_verse }
 import ./rules {
   can_end_in, can_rhyme_before, has_label, is_rhymeless, rhyme_by_label, should_rhyme,
@@ -63,6 +65,7 @@ pub spec fn Outlook.is_right(
     and wishes.size == form.size
     and has_label(form, @group[0])
     and lists_later(vocabulary, form, wishes, @group, @later)
+    and @only_words.size == @group.size
     and @first.size == vocabulary.words.size
     and @first.has(true)
     and every id, word in vocabulary.words {
@@ -82,6 +85,20 @@ pub spec fn lists_later(
   wishes.size == form.size and later.size + 1 == group.size and every member, endings in later {
     group[member + 1] < form.size
       and lists_endings(vocabulary, form[group[member + 1]], wishes[group[member + 1]], endings)
+  }
+}
+
+// Each of the later lines can reach all of its endings, though it may reach others too.
+pub spec fn are_reachable(
+  vocabulary: Vocabulary,
+  form: [LineForm],
+  wishes: [Wish],
+  group: [Size],
+  later: [Endings],
+) -> Bool {
+  wishes.size == form.size and later.size + 1 == group.size and every member, endings in later {
+    group[member + 1] < form.size
+      and reaches_all(vocabulary, form[group[member + 1]], wishes[group[member + 1]], endings)
   }
 }
 

@@ -54,6 +54,17 @@ pub spec fn lists_endings(
   }
 }
 
+pub spec fn reaches_all(
+  vocabulary: Vocabulary,
+  form: LineForm,
+  wish: Wish,
+  endings: [Bool],
+) -> Bool {
+  endings.size == vocabulary.words.size and every id, word in vocabulary.words {
+    if endings[id] { can_end_in(vocabulary, form, wish, word) }
+  }
+}
+
 // Returns the words that some good line of this form ends in, without reading as `avoided`.
 pub fn reachable_endings(vocabulary: Vocabulary, form: LineForm, avoided: Str = "") -> Endings {
   require form.meter.size > 0

@@ -10,9 +10,9 @@ import ./endings { is_rhyme_choice, leaves_rhymes }
 import ./forms { LineForm, groups_are_apart, is_group, is_grouping }
 import ./granting { can_grant }
 import ./lines { Line }
-import ./outlooks { Outlook, are_options, are_outlooks, lists_later }
+import ./outlooks { Outlook, are_options, are_outlooks, are_reachable }
 import ./plans { ends_among }
-import ./reaching { Endings, any_ending, every_ending, lists_endings }
+import ./reaching { Endings, any_ending, every_ending, reaches_all }
 import ./refusals { can_fill_each }
 import ./rules {
   has_label, has_most_sounds, has_own_end_words_if_it_can, is_good_verse, is_wished_line,
@@ -111,7 +111,7 @@ fn write_label(
       }
     }
   } by {
-    first_line_has_an_ending(draft, wishes, outlook, first, id)
+    first_line_has_an_ending(draft, wishes, outlook, first, later, id)
   }
 
   write_group(edit draft, wishes, outlook.group, first, later, draw)
@@ -129,7 +129,7 @@ fn write_group(
   draw: fn() -> Fraction,
 ) {
   proved require is_group(draft.form, group),
-    lists_later(draft.vocabulary, draft.form, wishes, group, later)
+    are_reachable(draft.vocabulary, draft.form, wishes, group, later)
   proved require first.size == draft.vocabulary.words.size
   proved require every index in group { draft.lines[index] is none }
   proved require any words: [Word] { would_grant(draft, wishes, group[0], first, later, words) }

@@ -1,5 +1,6 @@
 // Numbers the rhyme sounds, so that a scheme can compare them quickly.
 
+import ./rules { sound_alike }
 import ./schemes { Sound }
 import ./spellings { spelling_number, spelling_of }
 import ./vocabularies { Vocabulary }
@@ -19,4 +20,11 @@ pub fn sound_of(vocabulary: Vocabulary, ending: Word) -> Sound {
 pub spec fn sound_number(vocabulary: Vocabulary, ending: Word) -> Int {
   key = ending.rhyme_key else return -1 - spelling_number(vocabulary, ending)
   vocabulary.rhyme_families.get(key)?.first() else 0
+}
+
+pub proof fn numbers_tell_sounds_apart(vocabulary: Vocabulary, a: Word, b: Word) {
+  about sound_number(vocabulary, a), sound_number(vocabulary, b)
+  claim if vocabulary.words.has(a) and vocabulary.words.has(b) {
+    (sound_number(vocabulary, a) == sound_number(vocabulary, b)) == sound_alike(a, b)
+  }
 }

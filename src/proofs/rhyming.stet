@@ -26,19 +26,22 @@ spec fn is_way_to_finish(draft: Draft, index: Size, left: [Endings], ids: [WordI
     and every id in ids { draft.suits_partners(index, draft.vocabulary.words[id]) }
 }
 
-// The first line of a label can have any ending that its outlook lists.
+// The first line of a label can have any ending that its outlook lists, if that leaves the rest a
+// rhyme.
 proof fn first_line_has_an_ending(
   draft: Draft,
   wishes: [Wish],
   outlook: Outlook,
   first: [Bool],
+  later: [Endings],
   id: Int,
 ) {
   require outlook.is_right(draft.vocabulary, draft.form, wishes)
   require every index in outlook.group { draft.lines[index] is none }
   require first.get(id) == true, outlook.first.get(id) == true
+  require leaves_rhymes(draft.vocabulary, every_ending(draft.vocabulary), later, id)
   claim any words: [Word] {
-    would_grant(draft, wishes, outlook.group[0], first, outlook.later, words)
+    would_grant(draft, wishes, outlook.group[0], first, later, words)
   }
 
   prove draft.open_endings(outlook.group[0]) == every_ending(draft.vocabulary)
@@ -47,7 +50,7 @@ proof fn first_line_has_an_ending(
 proof fn next_line_has_an_ending(draft: Draft, wishes: [Wish], index: Size, left: [Endings]) {
   require index < draft.form.size, left.size > 0, can_finish(draft, index, left)
   require index < wishes.size,
-    lists_endings(draft.vocabulary, draft.form[index], wishes[index], left[0])
+    reaches_all(draft.vocabulary, draft.form[index], wishes[index], left[0])
   claim any words: [Word] { would_grant(draft, wishes, index, left[0], left[1..], words) }
 
   prove every ids: [WordId] {

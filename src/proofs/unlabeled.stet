@@ -72,7 +72,7 @@ spec fn is_unused(draft: Draft, spelling: Int) -> Bool {
   draft.vocabulary.words.get(spelling) is some(word) and draft.leaves_unused(word)
 }
 
-spec fn are_in_range(vocabulary: Vocabulary, reachable: [List<Spelling>]) -> Bool {
+pub spec fn are_in_range(vocabulary: Vocabulary, reachable: [List<Spelling>]) -> Bool {
   every spellings in reachable {
     every spelling in spellings { 0 <= spelling < vocabulary.words.size }
   }
@@ -85,7 +85,7 @@ pub spec fn lists_reachable(
   reachable: [List<Spelling>],
 ) -> Bool {
   wishes.size == form.size and reachable.size == form.size and every index, spellings in reachable {
-    every spelling: Spelling {
+    spellings.is_empty() == has_label(form, index) and every spelling: Spelling {
       spellings.has(spelling)
         == (not has_label(form, index)
           and can_end_as(vocabulary, form[index], wishes[index], spelling))
