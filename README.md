@@ -209,6 +209,7 @@ Of every verse that `compose`, `finish` or `redo` returns:
 Of `compose` and `finish`:
 - You get a verse whenever one fits your form and wishes.
 - No verse that fits has more rhyme sounds. If one of them has no sound that two labels share, then yours has none either.
+- Given the lines of the labels that chose before it, each label avoids their sounds if it can without costing the verse a sound. Within that, it avoids taken words if it can, as "How lines with labels end" says.
 - Kept lines are untouched, typed lines read as their trimmed text, and replaced lines read differently. Blank text is taken as open.
 - If there's no verse, the error names a missing line, or else the first line that can't be written even without rhyming, with a reason that's true. A typed line gets the first of its reasons that applies, and the right `rest`.
 - You only get `:no_rhyme` if there's no such line. It names the first line of some label that can't rhyme with those before it, or has no ending with a key.
@@ -228,15 +229,15 @@ And also:
 - `LineForm` trims a label and keeps the rest of it exactly, or takes a blank one as none.
 - `Vocabulary` keeps one copy of each of your words as it is, and links just the pairs that you linked. Its use of your weights is only tested.
 - `Vocabulary` fails just when a word or key is blank or has stray white space, a word has no syllables, or a link has an unknown word or a weight that isn't finite and above 0.
-- Labels with fixed words, kept lines or typed lines are put first in the order for choosing keys, and then those with more lines. What that order does to their keys is only tested.
+- Labels with fixed words, kept lines or typed lines choose first, and then those with more lines. That the earlier label wins a tie is only tested.
 
 In all of these, a phrase that you list as one word counts as one. So "at night" and "night" are different end words, though both lines end in "night" on the page.
 
 The proofs start from `Word`s, `Link`s and `LineForm`s, and stop at a line's `words`, apart from comparing its text in `finish` and `redo`. They assume that `draw` always returns a number in its range, that memory doesn't run out, and that Stet's own library does what it says.
 
 ## What's only tested
-- A label avoids the sounds of the labels that chose before it, if it can. Ties in that order, and which label is blamed if several can't rhyme, go as NOTES.md says.
-- Within that, a label avoids taken words if it can, and may get any end words that are left.
+- Ties in the labels' order, and which label is blamed if several can't rhyme, go as NOTES.md says.
+- A label, or a redone line, can get any end words that the rules above leave it.
 - Where end words have to be repeated, the verse has as many different ones as the other lines allow. A typed line with no label is divided so as to leave the open lines theirs. If several such lines each have a choice of end words, they may miss a way to do that.
 - Lines with labels come out as they would with no other lines, if each of those has a choice of end words.
 - Choices follow the weights, `compose` and `finish` draw one number for each word that isn't in a kept line, as does `redo`, and the same numbers give the same verse. With every line open, the two calls agree.

@@ -7,7 +7,7 @@ import ./src/counting { most_sounds_keep_labels_apart }
 import ./src/refusals { cannot_be_redone, has_no_verse, is_right_redo_refusal, is_right_refusal }
 import ./src/rules {
   can_keep_labels_apart, has_most_sounds, has_own_end_words_if_it_can, is_good_verse, is_redone,
-  is_redone_apart_if_it_can, is_wished_verse, keeps_labels_apart,
+  is_redone_apart_if_it_can, is_wished_verse, keeps_labels_apart, labels_give_way,
 }
 import ./src/wishing { all_open, tidied }
 import ./verses { Fraction, Line, LineError, LineForm, Vocabulary, Wish, compose, finish, redo }
@@ -21,6 +21,7 @@ pub port Numbers {
 pub fn compose_with(vocabulary: Vocabulary, form: [LineForm]) -> List<Line> fails LineError {
   claim if succeeds { is_good_verse(vocabulary, form, result) }
   claim if succeeds { has_most_sounds(vocabulary, form, all_open(form), result) }
+  claim if succeeds { labels_give_way(vocabulary, form, all_open(form), result) }
   claim if succeeds {
     has_own_end_words_if_it_can(vocabulary, form, all_open(form), result)
   }
@@ -58,6 +59,7 @@ pub fn finish_with(vocabulary: Vocabulary, form: [LineForm], wishes: [Wish]) -> 
     fails LineError {
   claim if succeeds { is_wished_verse(vocabulary, form, tidied(wishes), result) }
   claim if succeeds { has_most_sounds(vocabulary, form, tidied(wishes), result) }
+  claim if succeeds { labels_give_way(vocabulary, form, tidied(wishes), result) }
   claim if succeeds {
     has_own_end_words_if_it_can(vocabulary, form, tidied(wishes), result)
   }

@@ -18,7 +18,7 @@ import ./src/refusals {
 import ./src/rhyming { write_verse }
 import ./src/rules {
   fits_in, has_most_sounds, has_own_end_words_if_it_can, is_good_verse, is_redone,
-  is_redone_apart_if_it_can, is_wished_verse,
+  is_redone_apart_if_it_can, is_wished_verse, labels_give_way,
 }
 import ./src/vocabularies
 import ./src/wishing { all_open, tidied }
@@ -48,6 +48,7 @@ pub fn compose(vocabulary: Vocabulary, form: [LineForm], draw: fn() -> Fraction)
     fails LineError {
   claim if succeeds { is_good_verse(vocabulary, form, result) }
   claim if succeeds { has_most_sounds(vocabulary, form, all_open(form), result) }
+  claim if succeeds { labels_give_way(vocabulary, form, all_open(form), result) }
   claim if succeeds {
     has_own_end_words_if_it_can(vocabulary, form, all_open(form), result)
   }
@@ -69,6 +70,7 @@ pub fn finish(
 ) -> List<Line> fails LineError {
   claim if succeeds { is_wished_verse(vocabulary, form, tidied(wishes), result) }
   claim if succeeds { has_most_sounds(vocabulary, form, tidied(wishes), result) }
+  claim if succeeds { labels_give_way(vocabulary, form, tidied(wishes), result) }
   claim if succeeds {
     has_own_end_words_if_it_can(vocabulary, form, tidied(wishes), result)
   }
@@ -88,6 +90,7 @@ fn grant(
 ) -> List<Line> fails LineError {
   claim if succeeds { is_wished_verse(vocabulary, form, wishes, result) }
   claim if succeeds { has_most_sounds(vocabulary, form, wishes, result) }
+  claim if succeeds { labels_give_way(vocabulary, form, wishes, result) }
   claim if succeeds {
     has_own_end_words_if_it_can(vocabulary, form, wishes, result)
   }

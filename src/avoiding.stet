@@ -3,14 +3,19 @@
 
 part proofs/avoiding
 
+import ./counting { outlook_has_the_ending, sound_at }
 import ./drafts { Draft }
 import ./endings { is_rhyme_choice, leaves_rhymes, spare_endings }
+import ./forms { LineForm, is_group }
 import ./lines { Line }
-import ./outlooks { Outlook, are_reachable }
+import ./outlooks { Outlook, are_reachable, id_of, lists_later, lists_only_words }
 import ./reaching { Endings, any_ending, can_end_anew, every_ending, in_both, reachable_endings }
 import ./rules {
-  ends_apart, fits_in, is_redone_apart_if_it_can, read_alike, reads_as, sounds_apart,
+  can_end_in, ends_apart, fits_in, is_good_verse, is_only_end_word, gives_way, is_wished_verse,
+  should_rhyme, is_redone_apart_if_it_can, read_alike, reads_as, sounds_apart,
 }
+import ./schemes { Sound }
+import ./sounds { sound_number }
 import ./spellings { Spelling }
 import ./unlabeled { are_in_range }
 import ./vocabularies { Vocabulary }
@@ -27,6 +32,9 @@ pub fn reserved_words(
 ) -> Set<Text> {
   proved require are_in_range(vocabulary, reachable)
   claim never panics
+  claim every text: Text {
+    result.has(text) == is_listed_alone(vocabulary, outlooks, reachable, text)
+  }
 
   var reserved = Set<Text>()
   for outlook in outlooks { reserved.extend(outlook.only_words.filter_map(text => text)) }
@@ -40,54 +48,142 @@ pub fn reserved_words(
 // The endings that a label's lines may have, as in an outlook.
 pub data Choices { first: Endings, later: List<Endings> }
 
-// Of a label's choices that begin with one of the `offered` endings, keeps those that avoid earlier
+// Of a label's choices that have one of these sounds, keeps those that avoid earlier
 // labels' sounds if any do, and then those in which no line ends in a taken word if there are any.
 pub fn best_choices(
   draft: Draft,
   wishes: [Wish],
   reserved: Set<Text>,
   outlook: Outlook,
-  offered: Endings,
+  sounds: [Sound],
 ) -> Choices {
   proved require outlook.is_right(draft.vocabulary, draft.form, wishes)
-  proved require offered.size == outlook.first.size, offered.has(true)
-  proved require every id, is_offered in offered {
-    if is_offered { outlook.first[id] }
-  }
+  proved require sounds.size > 0,
+    every sound in sounds {
+      any id in 0..outlook.first.size { outlook.offers(draft.vocabulary, id, sound) }
+    }
 
   claim never panics
-  claim result.first.size == offered.size and result.first.has(true)
-  claim are_reachable(draft.vocabulary, draft.form, wishes, outlook.group, result.later)
-  claim every id, is_kept in result.first {
-    if is_kept {
-      offered[id]
-        and leaves_rhymes(draft.vocabulary, every_ending(draft.vocabulary), result.later, id)
+  claim are_choices(draft, wishes, outlook, result.first, result.later)
+  claim every id, word in draft.vocabulary.words {
+    if result.first[id] { sounds.has(sound_number(draft.vocabulary, word)) }
+  }
+
+  claim are_best(draft, wishes, reserved, outlook.group, sounds, result)
+
+  offered = outlook.endings_with(draft.vocabulary, sounds)
+  prove sounds.has(sounds[0])
+  prove offered.has(true)
+  prove every verse: [Line] {
+    if is_wished_verse(draft.vocabulary, draft.form, wishes, verse)
+        and sounds.has(sound_at(draft.vocabulary, verse, outlook.group[0])) {
+      ends_in_one_of(draft.vocabulary, verse, outlook.group[0], offered)
+    }
+  } by {
+    outlook_has_the_ending(draft.vocabulary, draft.form, wishes, verse, outlook)
+  }
+
+  first = unless_empty(draft.with_fresh_sounds(outlook.group[0], offered), offered)
+  clear_choices(draft, wishes, reserved, outlook, first)
+    else Choices { first, later: outlook.later }
+}
+
+// Returns the choices that begin with one of the `first` endings, and in which no line that gives
+// way ends in a taken word, if there are any.
+fn clear_choices(
+  draft: Draft,
+  wishes: [Wish],
+  reserved: Set<Text>,
+  outlook: Outlook,
+  first: Endings,
+) -> Choices? {
+  proved require outlook.is_right(draft.vocabulary, draft.form, wishes)
+  proved require are_choices(draft, wishes, outlook, first, outlook.later)
+  claim never panics
+  claim if result is some(choices) {
+    are_choices(draft, wishes, outlook, choices.first, choices.later)
+      and every id, is_kept in choices.first {
+        if is_kept { first[id] }
+      }
+  }
+
+  claim every verse: [Line] {
+    if result is some(choices) and choices.allow(draft.vocabulary, outlook.group, verse) {
+      is_clear(draft, wishes, reserved, outlook.group, verse)
     }
   }
 
+  claim if result is none {
+    has_no_clear_choice(draft, wishes, reserved, outlook.group, first)
+  }
+
   vocabulary = draft.vocabulary
-  first = unless_empty(draft.with_fresh_sounds(outlook.group[0], offered), offered)
-  gives_way = List.filled_by(
-    outlook.group.size,
-    member => not wishes[outlook.group[member]].fixes_words()
-      and outlook.only_words[member] is none,
-  )
-  if not gives_way.has(true) { return Choices { first, later: outlook.later } }
+  giving_way = lines_giving_way(draft, wishes, outlook)
+  if not giving_way.has(true) { return Choices { first, later: outlook.later } }
 
   unused = draft.unused_endings()
   untaken =
     List.filled_by(unused.size, id => unused[id] and not reserved.has(vocabulary.words[id].text))
-  narrowed = List.filled_by(outlook.group.size, member => {
-    endings = if member == 0 { first } else { outlook.later[member - 1] }
-    if gives_way[member] { in_both(endings, untaken) } else { endings }
+  later = List.filled_by(outlook.later.size, member => {
+    if giving_way[member + 1] {
+      in_both(outlook.later[member], untaken)
+    } else {
+      outlook.later[member]
+    }
   })
 
-  starts = in_both(narrowed[0], spare_endings(vocabulary, any_ending(vocabulary), narrowed[1..]))
-  if starts.has(true) {
-    Choices { first: starts, later: narrowed[1..] }
-  } else {
-    Choices { first, later: outlook.later }
+  own = if giving_way[0] { in_both(first, untaken) } else { first }
+  starts = in_both(own, spare_endings(vocabulary, any_ending(vocabulary), later))
+  if starts.has(true) { return Choices { first: starts, later } }
+  prove every verse: [Line] {
+    if is_wished_verse(vocabulary, draft.form, wishes, verse)
+        and ends_in_one_of(vocabulary, verse, outlook.group[0], first) {
+      not is_clear(draft, wishes, reserved, outlook.group, verse)
+    }
+  } by {
+    if is_clear(draft, wishes, reserved, outlook.group, verse) {
+      verse_has_later_endings(vocabulary, draft.form, wishes, outlook.group, outlook.later, verse)
+      prove every member, endings in later {
+        ends_in_one_of(vocabulary, verse, outlook.group[member + 1], endings)
+      }
+
+      verse_leaves_rhymes(vocabulary, draft.form, outlook.group, later, verse)
+    }
   }
+
+  none
+}
+
+// For each of a label's lines: whether it has to avoid taken words.
+fn lines_giving_way(draft: Draft, wishes: [Wish], outlook: Outlook) -> List<Bool> {
+  proved require is_group(draft.form, outlook.group), wishes.size == draft.form.size
+  proved require lists_only_words(
+    draft.vocabulary, draft.form, wishes, outlook.group, outlook.only_words,
+  )
+  claim never panics
+  claim result.size == outlook.group.size
+  claim every member, index in outlook.group {
+    result[member] == gives_way(draft.vocabulary, draft.form, wishes, index)
+  }
+
+  prove every member, index in outlook.group {
+    if outlook.only_words[member] is some(text) {
+      draft.vocabulary.words.any(
+        word => word.text == text
+          and is_only_end_word(draft.vocabulary, draft.form, wishes, index, word.text)
+      )
+    }
+  } by {
+    if outlook.only_words[member] is some(text) {
+      unfold is_only_end_word(draft.vocabulary, draft.form, wishes, index, text)
+    }
+  }
+
+  List.filled_by(
+    outlook.group.size,
+    member => not wishes[outlook.group[member]].fixes_words()
+      and outlook.only_words[member] is none,
+  )
 }
 
 // Returns the endings that a redone line can reach and read differently, or none if there are none.
@@ -96,7 +192,9 @@ pub fn best_new_endings(draft: Draft, index: Size, old_text: Str) -> Endings? {
   proved require index < draft.form.size
   claim never panics
   claim if result is some(best) {
-    lists_best(draft, index, old_text, best)
+    lists_best(draft, index, old_text, best) and any words: [Word] {
+      draft.would_take(index, best, [], words) and not reads_as(words, old_text)
+    }
   } else {
     every word in draft.vocabulary.words { not is_new_ending(draft, index, old_text, word) }
   }

@@ -1,6 +1,7 @@
 // A scheme counts its numbered sounds, and the rules count a verse's. This shows that they
 // agree.
 
+import ./avoiding { ends_in_one_of, verse_has_later_endings, verse_leaves_rhymes }
 import ./endings { is_rhyme_choice, leaves_rhymes }
 import ./forms { LineForm, is_grouping }
 import ./lines { Line }
@@ -46,7 +47,7 @@ pub proof fn no_verse_has_more(
   }
 }
 
-proof fn outlook_has_the_sound(
+pub proof fn outlook_has_the_sound(
   vocabulary: Vocabulary,
   form: [LineForm],
   wishes: [Wish],
@@ -59,29 +60,26 @@ proof fn outlook_has_the_sound(
   require outlook.lists_sounds(vocabulary, sounds)
   claim sounds.has(sound_at(vocabulary, verse, outlook.group[0]))
 
-  ids = outlook.group.map(
-    index => id_of(vocabulary, verse[index].words[verse[index].words.size - 1])
-  )
-  prove every member, index in outlook.group {
-    ids[member] < vocabulary.words.size
-      and verse[index].words.last() == vocabulary.words[ids[member]]
-  }
+  outlook_has_the_ending(vocabulary, form, wishes, verse, outlook)
+}
 
-  prove every i, index in outlook.group {
-    every j, other in outlook.group { i == j or should_rhyme(form, index, other) }
-  }
+pub proof fn outlook_has_the_ending(
+  vocabulary: Vocabulary,
+  form: [LineForm],
+  wishes: [Wish],
+  verse: [Line],
+  outlook: Outlook,
+) {
+  require is_wished_verse(vocabulary, form, wishes, verse),
+    outlook.is_right(vocabulary, form, wishes)
+  claim ends_in_one_of(vocabulary, verse, outlook.group[0], outlook.first)
 
-  prove every i, id in ids {
-    every j, other in ids {
-      i == j or vocabulary.words[id].rhymes_with(vocabulary.words[other])
-    }
-  }
-
-  prove is_rhyme_choice(vocabulary, outlook.later, ids[1..])
+  verse_has_later_endings(vocabulary, form, wishes, outlook.group, outlook.later, verse)
+  verse_leaves_rhymes(vocabulary, form, outlook.group, outlook.later, verse)
 }
 
 // The lines that add a sound have different labels and different sounds.
-proof fn verse_is_a_pairing(
+pub proof fn verse_is_a_pairing(
   vocabulary: Vocabulary,
   form: [LineForm],
   verse: [Line],

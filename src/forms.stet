@@ -50,11 +50,7 @@ pub fn LineForm.new(pattern: Str, rhyme: Str? = none, take fixed: List<FixedWord
 pub fn rhyme_groups(form: [LineForm], wishes: [Wish]) -> List<List<Size>> {
   proved require wishes.size == form.size
   claim is_grouping(form, result)
-  claim every i, first in result {
-    every j, second in result {
-      if i < j { not chooses_before(form, wishes, second, first) }
-    }
-  }
+  claim are_in_order(form, wishes, result)
 
   var by_label = Map<Text, List<Size>>()
   for index, line in form {
@@ -112,6 +108,14 @@ pub proof fn groups_are_apart(form: [LineForm], groups: [List<Size>], at: Int) {
   require is_grouping(form, groups), 0 <= at < groups.size
   claim every other, group in groups {
     other == at or every index in group { not groups[at].has(index) }
+  }
+}
+
+pub spec fn are_in_order(form: [LineForm], wishes: [Wish], groups: [List<Size>]) -> Bool {
+  every i, first in groups {
+    every j, second in groups {
+      if i < j { not chooses_before(form, wishes, second, first) }
+    }
   }
 }
 

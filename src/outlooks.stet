@@ -9,11 +9,12 @@ import ./filling { LineError }
 import ./forms { LineForm, is_group, lists_label }
 import ./granting { can_grant, wished_endings }
 import ./reaching {
-  Endings, any_ending, every_ending, in_both, lists_endings, only_word, reaches_all,
+  Endings, any_ending, every_ending, in_both, lists_endings, is_just, only_word, reaches_all,
 }
 import ./refusals { has_no_verse, rhymeless_line_stops_the_verse }
 import ./rules {
-  can_end_in, can_rhyme_before, has_label, is_rhymeless, rhyme_by_label, should_rhyme,
+  can_end_in, can_rhyme_before, has_label, is_only_end_word, is_rhymeless, rhyme_by_label,
+  should_rhyme,
 }
 import ./schemes { Sound }
 import ./sounds { sound_number, sound_of }
@@ -65,7 +66,7 @@ pub spec fn Outlook.is_right(
     and wishes.size == form.size
     and has_label(form, @group[0])
     and lists_later(vocabulary, form, wishes, @group, @later)
-    and @only_words.size == @group.size
+    and lists_only_words(vocabulary, form, wishes, @group, @only_words)
     and @first.size == vocabulary.words.size
     and @first.has(true)
     and every id, word in vocabulary.words {
@@ -85,6 +86,20 @@ pub spec fn lists_later(
   wishes.size == form.size and later.size + 1 == group.size and every member, endings in later {
     group[member + 1] < form.size
       and lists_endings(vocabulary, form[group[member + 1]], wishes[group[member + 1]], endings)
+  }
+}
+
+pub spec fn lists_only_words(
+  vocabulary: Vocabulary,
+  form: [LineForm],
+  wishes: [Wish],
+  group: [Size],
+  only_words: [Text?],
+) -> Bool {
+  only_words.size == group.size and every member, index in group {
+    every text: Text {
+      (only_words[member] == text) == is_only_end_word(vocabulary, form, wishes, index, text)
+    }
   }
 }
 
@@ -123,7 +138,7 @@ pub fn look_ahead(
 
   prove every index in group { index < form.size and form[index].meter.size > 0 }
 
-  reachable = group.map(index => wished_endings(vocabulary, form[index], wishes[index]))
+  reachable = reachable_by_line(vocabulary, form, wishes, group)
 
   // A line with no partner needs no key.
   if group.size > 1 and find_unrhymable(vocabulary, reachable) is some(member) {
@@ -136,7 +151,21 @@ pub fn look_ahead(
 
   spare = spare_endings(vocabulary, any_ending(vocabulary), reachable[1..])
   only_words = reachable.map(endings => only_word(vocabulary, endings))
+  proof only_words_are_right(vocabulary, form, wishes, group, reachable, only_words)
   Outlook { group, first: in_both(spare, reachable[0]), later: reachable[1..], only_words }
+}
+
+fn reachable_by_line(
+  vocabulary: Vocabulary,
+  form: [LineForm],
+  wishes: [Wish],
+  group: [Size],
+) -> List<Endings> {
+  proved require is_group(form, group), wishes.size == form.size
+  proved require every index in group { can_grant(vocabulary, form[index], wishes[index]) }
+  claim lists_reachable(vocabulary, form, wishes, group, result)
+
+  group.map(index => wished_endings(vocabulary, form[index], wishes[index]))
 }
 
 // Returns the sounds that the label can have.

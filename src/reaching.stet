@@ -34,6 +34,7 @@ pub fn in_both(endings: Endings, others: Endings) -> Endings {
 pub fn only_word(vocabulary: Vocabulary, endings: Endings) -> Text? {
   proved require endings.size == vocabulary.words.size
   claim never panics
+  claim every text: Text { (result == text) == is_just(vocabulary, endings, text) }
 
   text = vocabulary.words[try endings.find(true)].text
   for id, word in vocabulary.words {
@@ -41,6 +42,12 @@ pub fn only_word(vocabulary: Vocabulary, endings: Endings) -> Text? {
   }
 
   text
+}
+
+pub spec fn is_just(vocabulary: Vocabulary, endings: [Bool], text: Text) -> Bool {
+  endings.has(true) and every id, word in vocabulary.words {
+    if endings.get(id) == true { word.text == text }
+  }
 }
 
 pub spec fn lists_endings(

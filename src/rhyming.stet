@@ -1,26 +1,36 @@
 // Writes each label's lines, one after another, without stranding any or costing the verse a sound.
 
-part proofs/rhyming
+part proofs/rhyming, proofs/choosing
 
-import ./avoiding { Choices, best_choices, reserved_words }
+import ./avoiding {
+  Choices, are_best, are_choices, best_choices, is_as_good_a_choice, is_clear, is_listed_alone,
+  reserved_words, starts_fresh,
+}
 import ./chance { Fraction }
-import ./counting { no_verse_has_more, sound_at, verse_has_them_all }
+import ./counting {
+  no_verse_has_more, outlook_has_the_sound, sound_at, verse_has_them_all, verse_is_a_pairing,
+}
 import ./drafts { Draft }
 import ./endings { is_rhyme_choice, leaves_rhymes }
-import ./forms { LineForm, groups_are_apart, is_group, is_grouping }
+import ./forms { LineForm, are_in_order, groups_are_apart, is_group, is_grouping }
 import ./granting { can_grant }
 import ./lines { Line }
-import ./outlooks { Outlook, are_options, are_outlooks, are_reachable }
+import ./outlooks { Outlook, are_options, are_outlooks, are_reachable, lists_only_words }
 import ./plans { ends_among }
 import ./reaching { Endings, any_ending, every_ending, reaches_all }
 import ./refusals { can_fill_each }
 import ./rules {
-  has_label, has_most_sounds, has_own_end_words_if_it_can, is_good_verse, is_wished_line,
-  is_wished_verse, meets, should_rhyme, sound_count,
+  avoids_taken_words, can_end_in, chooses_earlier, gives_way, has_label, has_new_sound,
+  is_best_choice, is_only_end_word, labels_give_way, has_most_sounds, has_own_end_words_if_it_can,
+  is_good_verse, is_wished_line, is_wished_verse, meets, should_rhyme, sound_count,
 }
-import ./schemes { Scheme, Sound }
+import ./schemes { Scheme, Sound, has_at_most }
 import ./sounds { sound_number, sound_of }
-import ./unlabeled { reachable_spellings, verse_has_own_end_words, write_unlabeled }
+import ./spellings { Spelling }
+import ./unlabeled {
+  lists_reachable, one_spelling_is_one_word, reachable_spellings, verse_has_own_end_words,
+  write_unlabeled,
+}
 import ./vocabularies { Vocabulary, WordId }
 import ./wishing { Wish }
 import ./words { Word }
@@ -36,8 +46,10 @@ pub fn write_verse(
 ) -> List<Line> {
   proved require is_grouping(form, groups), are_outlooks(vocabulary, form, wishes, groups, outlooks)
   proved require wishes.size == form.size, can_fill_each(vocabulary, form, wishes)
+  proved require are_in_order(form, wishes, groups)
   claim is_wished_verse(vocabulary, form, wishes, result)
   claim has_most_sounds(vocabulary, form, wishes, result)
+  claim labels_give_way(vocabulary, form, wishes, result)
   claim has_own_end_words_if_it_can(vocabulary, form, wishes, result)
 
   var scheme = Scheme(outlooks.map(outlook => outlook.sounds(vocabulary)))
@@ -46,6 +58,8 @@ pub fn write_verse(
 
   reachable = reachable_spellings(vocabulary, form, wishes)
   reserved = reserved_words(vocabulary, outlooks, reachable)
+  proof only_end_words_are_reserved(vocabulary, form, wishes, groups, outlooks, reachable, reserved)
+
   var draft = Draft(vocabulary, form)
   for done, outlook in outlooks {
     invariant every index, slot in draft.lines {
@@ -59,12 +73,14 @@ pub fn write_verse(
     // The labels that have chosen are left with just their own sounds, and none has been lost.
     invariant are_options(vocabulary, outlooks, scheme.options, done)
     invariant has_chosen(draft, groups, scheme.options, done) and scheme.holders.size == most
+    invariant have_chosen_well(draft, wishes, groups, most, done)
 
     proof groups_are_apart(form, groups, done)
     spec before = draft
-    spec options = scheme.options
+    spec planned = scheme
     write_label(edit draft, edit scheme, wishes, reserved, done, outlook, draw)
-    proof choices_stand(before, draft, groups, options, done)
+    proof choices_stand(before, draft, groups, planned.options, done)
+    proof one_more_has_chosen_well(before, draft, planned, wishes, groups, outlooks, reserved, done)
   }
 
   spec labeled = draft
@@ -73,6 +89,7 @@ pub fn write_verse(
 
   verse = draft.finish()
   proof verse_has_the_held_sounds(draft, groups, scheme, verse)
+  proof verse_gives_way(labeled, wishes, groups, most, verse)
   proof verse_has_own_end_words(draft, wishes, verse)
   verse
 }
@@ -100,21 +117,26 @@ fn write_label(
     other == label or scheme.options[other] == sounds
   }
 
-  turn = scheme.begin_turn(label)
-  offered = outlook.endings_with(draft.vocabulary, turn.sounds)
-  Choices { first, later } = best_choices(draft, wishes, reserved, outlook, offered)
-  prove any id in 0..first.size { first[id] }
-  prove every id in 0..first.size {
-    if first[id] {
-      any words: [Word] {
-        would_grant(draft, wishes, outlook.group[0], first, later, words)
-      }
-    }
-  } by {
-    first_line_has_an_ending(draft, wishes, outlook, first, later, id)
-  }
+  claim is_unbeaten(old draft, draft, old scheme, wishes, reserved, label, outlook.group)
 
-  write_group(edit draft, wishes, outlook.group, first, later, draw)
+  proof label_has_a_sound(draft.vocabulary, draft.form, wishes, outlook, scheme.options[label])
+
+  turn = scheme.begin_turn(label)
+  choices = best_choices(draft, wishes, reserved, outlook, turn.sounds)
+  proof first_line_has_an_ending(draft, wishes, outlook, choices.first, choices.later)
+  write_group(edit draft, wishes, outlook.group, choices.first, choices.later, draw)
+  proof best_choices_are_unbeaten(
+    old draft,
+    draft,
+    old scheme,
+    wishes,
+    reserved,
+    label,
+    outlook.group,
+    turn.sounds,
+    choices,
+  )
+
   line = draft.lines[outlook.group[0]] else panic("the group has been written")
   scheme.end_turn(turn, sound_of(draft.vocabulary, line.last_word()))
 }
@@ -134,16 +156,13 @@ fn write_group(
   proved require every index in group { draft.lines[index] is none }
   proved require any words: [Word] { would_grant(draft, wishes, group[0], first, later, words) }
   claim has_written(old draft, draft, wishes, group)
-  claim draft.lines[group[0]] is some(line)
-    and ends_among(draft.vocabulary, draft.form[group[0]], first, line.words)
+  claim have_endings(draft, group, first, later, group.size)
 
   for member, index in group {
     invariant has_written(old draft, draft, wishes, group[..member])
     invariant member > 0
       or any words: [Word] { would_grant(draft, wishes, group[0], first, later, words) }
-    invariant member == 0
-      or (draft.lines[group[0]] is some(line)
-        and ends_among(draft.vocabulary, draft.form[group[0]], first, line.words))
+    invariant have_endings(draft, group, first, later, member)
 
     // Each line leaves the rest a way to rhyme, which is why none is stranded.
     invariant member == 0

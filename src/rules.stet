@@ -1,7 +1,7 @@
 // What a good line is, in the words of SPEC.md. The claims are written in these terms, which call
 // none of the code that they judge.
 
-import ./forms { Beat, FixedWord, LineForm }
+import ./forms { Beat, FixedWord, LineForm, are_in_order, is_grouping }
 import ./lines { Line }
 import ./vocabularies { Vocabulary, is_linked }
 import ./wishing { Wish }
@@ -107,6 +107,112 @@ pub spec fn end_alike(verse: [Line], i: Int, j: Int) -> Bool {
 // Words have one sound if they have one key, or are the same word and have no key.
 pub spec fn sound_alike(a: Word, b: Word) -> Bool {
   a.rhyme_key == b.rhyme_key and (a.rhyme_key is not none or a.text == b.text)
+}
+
+// Each label has made its best choice, in an order that the labels may choose in.
+pub spec fn labels_give_way(
+  vocabulary: Vocabulary,
+  form: [LineForm],
+  wishes: [Wish],
+  verse: [Line],
+) -> Bool {
+  any groups: [List<Size>] {
+    is_grouping(form, groups)
+      and are_in_order(form, wishes, groups)
+      and every label in 0..groups.size {
+        is_best_choice(vocabulary, form, wishes, groups, label, verse)
+      }
+  }
+}
+
+// Given the earlier labels' lines, and the most sounds, this label avoids their sounds if it can.
+// Within that, it avoids taken words if it can.
+pub spec fn is_best_choice(
+  vocabulary: Vocabulary,
+  form: [LineForm],
+  wishes: [Wish],
+  groups: [List<Size>],
+  label: Int,
+  verse: [Line],
+) -> Bool {
+  opaque
+  every other: [Line] {
+    if is_wished_verse(vocabulary, form, wishes, other)
+        and sound_count(form, other) >= sound_count(form, verse)
+        and every index, line in other {
+          if chooses_earlier(groups, label, index) { verse.get(index) == line }
+        } {
+      if has_new_sound(groups, label, verse) == has_new_sound(groups, label, other) {
+        avoids_taken_words(vocabulary, form, wishes, groups, label, verse)
+          or not avoids_taken_words(vocabulary, form, wishes, groups, label, other)
+      } else {
+        has_new_sound(groups, label, verse)
+      }
+    }
+  }
+}
+
+// The line at `index` is in a group that comes before this label's.
+pub spec fn chooses_earlier(groups: [List<Size>], label: Int, index: Int) -> Bool {
+  any earlier, group in groups {
+    earlier < label and any each in group { each == index }
+  }
+}
+
+pub spec fn has_new_sound(groups: [List<Size>], label: Int, verse: [Line]) -> Bool {
+  groups.get(label)?.first() is some(first) and every index in 0..verse.size {
+    if chooses_earlier(groups, label, index) { not end_alike(verse, first, index) }
+  }
+}
+
+pub spec fn avoids_taken_words(
+  vocabulary: Vocabulary,
+  form: [LineForm],
+  wishes: [Wish],
+  groups: [List<Size>],
+  label: Int,
+  verse: [Line],
+) -> Bool {
+  groups.get(label) is some(group) and every index in group {
+    if gives_way(vocabulary, form, wishes, index) and verse.get(index)?.words.last() is some(word) {
+      every other, line in verse {
+        // These are the two ways for a word to be taken.
+        not (chooses_earlier(groups, label, other) and end_word(line.words) == word.text)
+          and not (form.get(other)?.rhyme != form.get(index)?.rhyme
+            and is_only_end_word(vocabulary, form, wishes, other, word.text))
+      }
+    }
+  }
+}
+
+// The line isn't kept or typed, and can end in more than one word.
+pub spec fn gives_way(
+  vocabulary: Vocabulary,
+  form: [LineForm],
+  wishes: [Wish],
+  index: Int,
+) -> Bool {
+  wishes.get(index) is some(:open | :replace(_)) and every word in vocabulary.words {
+    not is_only_end_word(vocabulary, form, wishes, index, word.text)
+  }
+}
+
+// Given its form and wish, the line can end in this word and in no other.
+pub spec fn is_only_end_word(
+  vocabulary: Vocabulary,
+  form: [LineForm],
+  wishes: [Wish],
+  index: Int,
+  text: Text,
+) -> Bool {
+  opaque
+  0 <= index < min(form.size, wishes.size)
+    and (any word in vocabulary.words {
+      word.text == text and can_end_in(vocabulary, form[index], wishes[index], word)
+    })
+    and every word in vocabulary.words {
+      if can_end_in(vocabulary, form[index], wishes[index], word) { word.text == text }
+    }
 }
 
 // Each line that needs an end word of its own has one, if the lines with labels and the kept and

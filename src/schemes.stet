@@ -88,6 +88,14 @@ pub spec fn Turn.is_open(self, scheme: Scheme, count: Int) -> Bool {
     }
 }
 
+// The label can have this sound, and still leave the scheme as many as it has.
+pub spec fn Scheme.can_afford(self, label: Size, sound: Sound) -> Bool {
+  opaque
+  label < @options.size
+    and @options[label].has(sound)
+    and not has_at_most(@options.with_item_at(label, [sound]), @holders.size - 1)
+}
+
 // Takes a label out of the scheme until `end_turn` says what it chose.
 pub fn Scheme.begin_turn(edit self, label: Size) -> Turn {
   proved require label < @options.size
@@ -95,6 +103,10 @@ pub fn Scheme.begin_turn(edit self, label: Size) -> Turn {
   claim result.label == label and result.is_open(self, (old @holders).size)
   claim @options == (old @options).with_item_at(label, [])
   claim every sound in result.sounds { (old @options)[label].has(sound) }
+  claim every sound: Sound {
+    if (old self).can_afford(label, sound) { result.sounds.has(sound) }
+  }
+
   claim result.sounds.is_empty() == (old @options)[label].is_empty()
   claim if result.adds_a_sound() { result.sounds.size > 0 }
 
@@ -103,6 +115,14 @@ pub fn Scheme.begin_turn(edit self, label: Size) -> Turn {
   @holders.swap_remove(held)
   slack = find_slack(@options, @holders)
   if add_a_sound(@options, edit @holders, slack) { return Turn { label, sounds, slack: none } }
+  prove every sound in sounds {
+    if slack.needed.has(sound) {
+      has_at_most((old @options).with_item_at(label, [sound]), @holders.size)
+    }
+  } by {
+    stuck_matching_is_largest((old @options).with_item_at(label, [sound]), @holders, slack.needed)
+  }
+
   Turn { label, sounds: sounds.filter(sound => not slack.needed.has(sound)), slack }
 }
 

@@ -28,6 +28,7 @@ pub spec fn spelling_number(vocabulary: Vocabulary, word: Word) -> Int {
 pub fn spellings_of(vocabulary: Vocabulary, endings: Endings) -> List<Spelling> {
   proved require endings.size == vocabulary.words.size
   claim never panics
+  claim result.all_distinct(spelling => spelling)
   claim every spelling: Spelling {
     result.has(spelling) == any id, word in vocabulary.words {
       endings[id] and spelling_number(vocabulary, word) == spelling

@@ -13,8 +13,8 @@ import ./reaching { Endings, any_ending, reachable_endings }
 import ./refusals { can_fill_each }
 import ./rhyming { would_grant, write_line }
 import ./rules {
-  can_end_in, end_word, has_label, has_own_end_words, has_own_end_words_if_it_can, is_good_line,
-  is_wished_line, is_wished_verse, meets, needs_own_end_word, reads_as,
+  can_end_in, end_word, has_label, has_own_end_words, has_own_end_words_if_it_can, is_only_end_word,
+  is_good_line, is_wished_line, is_wished_verse, meets, needs_own_end_word, reads_as,
 }
 import ./schemes { Pairing, Scheme, has_at_most, is_pairing }
 import ./spellings { Spelling, endings_spelled, spelling_number, spelling_of, spellings_of }
@@ -64,7 +64,7 @@ pub fn reachable_spellings(
 fn wished_spellings(vocabulary: Vocabulary, form: LineForm, wish: Wish) -> List<Spelling> {
   proved require can_grant(vocabulary, form, wish)
   claim never panics
-  claim result.size > 0
+  claim result.size > 0 and result.all_distinct(spelling => spelling)
   claim every spelling: Spelling {
     result.has(spelling) == can_end_as(vocabulary, form, wish, spelling)
   }

@@ -26,25 +26,47 @@ spec fn is_way_to_finish(draft: Draft, index: Size, left: [Endings], ids: [WordI
     and every id in ids { draft.suits_partners(index, draft.vocabulary.words[id]) }
 }
 
-// The first line of a label can have any ending that its outlook lists, if that leaves the rest a
-// rhyme.
+proof fn label_has_a_sound(
+  vocabulary: Vocabulary,
+  form: [LineForm],
+  wishes: [Wish],
+  outlook: Outlook,
+  sounds: [Sound],
+) {
+  require outlook.is_right(vocabulary, form, wishes), outlook.lists_sounds(vocabulary, sounds)
+  claim sounds.size > 0
+
+  prove every id, word in vocabulary.words {
+    if outlook.first[id] { sounds.has(sound_number(vocabulary, word)) }
+  } by {
+    prove outlook.offers(vocabulary, id, sound_number(vocabulary, word))
+  }
+}
+
+// The first line of a label can have any of the first endings of its choices.
 proof fn first_line_has_an_ending(
   draft: Draft,
   wishes: [Wish],
   outlook: Outlook,
   first: [Bool],
   later: [Endings],
-  id: Int,
 ) {
   require outlook.is_right(draft.vocabulary, draft.form, wishes)
   require every index in outlook.group { draft.lines[index] is none }
-  require first.get(id) == true, outlook.first.get(id) == true
-  require leaves_rhymes(draft.vocabulary, every_ending(draft.vocabulary), later, id)
+  require are_choices(draft, wishes, outlook, first, later)
   claim any words: [Word] {
     would_grant(draft, wishes, outlook.group[0], first, later, words)
   }
 
   prove draft.open_endings(outlook.group[0]) == every_ending(draft.vocabulary)
+  prove any id in 0..first.size { first[id] }
+  prove every id in 0..first.size {
+    if first[id] {
+      any words: [Word] {
+        would_grant(draft, wishes, outlook.group[0], first, later, words)
+      }
+    }
+  }
 }
 
 proof fn next_line_has_an_ending(draft: Draft, wishes: [Wish], index: Size, left: [Endings]) {
@@ -96,12 +118,28 @@ spec fn has_written(before: Draft, after: Draft, wishes: [Wish], group: [Size]) 
   }
 }
 
+// The group's first `count` lines are written, each with one of its endings.
+spec fn have_endings(
+  draft: Draft,
+  group: [Size],
+  first: [Bool],
+  later: [Endings],
+  count: Int,
+) -> Bool {
+  count <= group.size and group.size == later.size + 1 and every member in 0..count {
+    draft.lines.get(group[member]) is some(some(line)) and any id, word in draft.vocabulary.words {
+      line.words.last() == word
+        and (if member == 0 { first.get(id) } else { later[member - 1].get(id) }) == true
+    }
+  }
+}
+
 // The first `count` groups have no options but the sounds that they were written with.
 spec fn has_chosen(draft: Draft, groups: [List<Size>], options: [List<Sound>], count: Int) -> Bool {
   count <= groups.size and count <= options.size and every label in 0..count {
-    every sound in options[label] {
-      groups[label].size > 0 and has_sound(draft, groups[label][0], sound)
-    }
+    options[label] is [sound]
+      and groups[label].size > 0
+      and has_sound(draft, groups[label][0], sound)
   }
 }
 

@@ -85,11 +85,13 @@ pub spec fn lists_reachable(
   reachable: [List<Spelling>],
 ) -> Bool {
   wishes.size == form.size and reachable.size == form.size and every index, spellings in reachable {
-    spellings.is_empty() == has_label(form, index) and every spelling: Spelling {
-      spellings.has(spelling)
-        == (not has_label(form, index)
-          and can_end_as(vocabulary, form[index], wishes[index], spelling))
-    }
+    spellings.is_empty() == has_label(form, index)
+      and spellings.all_distinct(spelling => spelling)
+      and every spelling: Spelling {
+        spellings.has(spelling)
+          == (not has_label(form, index)
+            and can_end_as(vocabulary, form[index], wishes[index], spelling))
+      }
   }
 }
 
@@ -135,6 +137,57 @@ spec fn lines_in_need(form: [LineForm], wishes: [Wish]) -> [Int] {
   claim every index: Int { result.has(index) == needs_own_end_word(form, wishes, index) }
 
   range_list(0, form.size).filter(index => needs_own_end_word(form, wishes, index))
+}
+
+// A line with no label reaches one spelling just when that word is its only end word.
+pub proof fn one_spelling_is_one_word(
+  vocabulary: Vocabulary,
+  form: [LineForm],
+  wishes: [Wish],
+  reachable: [List<Spelling>],
+) {
+  require lists_reachable(vocabulary, form, wishes, reachable)
+  claim every index, spellings in reachable {
+    every text: Text {
+      (spellings is [only] and vocabulary.words.get(only)?.text == text)
+        == (not has_label(form, index) and is_only_end_word(vocabulary, form, wishes, index, text))
+    }
+  } by {
+    if not has_label(form, index) {
+      is_alone_if_only(vocabulary, form, wishes, index, spellings, text)
+    }
+  }
+}
+
+proof fn is_alone_if_only(
+  vocabulary: Vocabulary,
+  form: [LineForm],
+  wishes: [Wish],
+  index: Int,
+  spellings: [Spelling],
+  text: Text,
+) {
+  require 0 <= index < form.size == wishes.size,
+    spellings.size > 0,
+    spellings.all_distinct(spelling => spelling)
+  require every spelling: Spelling {
+    spellings.has(spelling) == can_end_as(vocabulary, form[index], wishes[index], spelling)
+  }
+
+  claim (spellings is [only] and vocabulary.words.get(only)?.text == text)
+    == is_only_end_word(vocabulary, form, wishes, index, text)
+
+  unfold is_only_end_word(vocabulary, form, wishes, index, text)
+  prove every word in vocabulary.words {
+    if can_end_in(vocabulary, form[index], wishes[index], word) {
+      spellings.has(spelling_number(vocabulary, word))
+    }
+  }
+
+  prove spellings.has(spellings[0])
+  if spellings.size > 1 {
+    prove spellings.has(spellings[1]) and spellings[0] != spellings[1]
+  }
 }
 
 // A line with no label has no rhyme to mind.

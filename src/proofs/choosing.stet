@@ -1,0 +1,275 @@
+// Why each label's choice is the best one, as the rules judge it in the finished verse.
+
+part of rhyming
+
+// The verse has every line that's written in the draft.
+spec fn completes(draft: Draft, verse: [Line]) -> Bool {
+  verse.size == draft.lines.size
+    and every index, slot in draft.lines { slot is none or slot == verse[index] }
+}
+
+spec fn lists_reserved(
+  vocabulary: Vocabulary,
+  form: [LineForm],
+  wishes: [Wish],
+  reserved: Set<Text>,
+) -> Bool {
+  opaque
+  every text: Text {
+    reserved.has(text)
+      == any index in 0..form.size { is_only_end_word(vocabulary, form, wishes, index, text) }
+  }
+}
+
+// The group's new lines are as good as any whose sound the scheme could afford.
+spec fn is_unbeaten(
+  before: Draft,
+  after: Draft,
+  scheme: Scheme,
+  wishes: [Wish],
+  reserved: Set<Text>,
+  label: Size,
+  group: [Size],
+) -> Bool {
+  opaque
+  group.size > 0 and every verse: [Line] {
+    every other: [Line] {
+      if completes(after, verse)
+          and is_wished_verse(before.vocabulary, before.form, wishes, other)
+          and scheme.can_afford(label, sound_at(before.vocabulary, other, group[0])) {
+        is_as_good_a_choice(before, wishes, reserved, group, verse, other)
+      }
+    }
+  }
+}
+
+// However the draft is finished with the most sounds, the first `count` labels have chosen well.
+spec fn have_chosen_well(
+  draft: Draft,
+  wishes: [Wish],
+  groups: [List<Size>],
+  most: Int,
+  count: Int,
+) -> Bool {
+  opaque
+  every verse: [Line] {
+    if completes(draft, verse)
+        and is_wished_verse(draft.vocabulary, draft.form, wishes, verse)
+        and sound_count(draft.form, verse) >= most {
+      every label in 0..count {
+        is_best_choice(draft.vocabulary, draft.form, wishes, groups, label, verse)
+      }
+    }
+  }
+}
+
+// Just the lines of the labels before this one are written.
+spec fn is_at_turn(draft: Draft, groups: [List<Size>], label: Int) -> Bool {
+  is_grouping(draft.form, groups)
+    and 0 <= label < groups.size
+    and every index, slot in draft.lines {
+      (slot is not none) == chooses_earlier(groups, label, index)
+    }
+}
+
+proof fn only_end_words_are_reserved(
+  vocabulary: Vocabulary,
+  form: [LineForm],
+  wishes: [Wish],
+  groups: [List<Size>],
+  outlooks: [Outlook],
+  reachable: [List<Spelling>],
+  reserved: Set<Text>,
+) {
+  require is_grouping(form, groups), are_outlooks(vocabulary, form, wishes, groups, outlooks)
+  require lists_reachable(vocabulary, form, wishes, reachable)
+  require every text: Text {
+    reserved.has(text) == is_listed_alone(vocabulary, outlooks, reachable, text)
+  }
+
+  claim lists_reserved(vocabulary, form, wishes, reserved)
+
+  prove every label, group in groups {
+    lists_only_words(vocabulary, form, wishes, group, outlooks[label].only_words)
+  }
+
+  one_spelling_is_one_word(vocabulary, form, wishes, reachable)
+}
+
+proof fn best_choices_are_unbeaten(
+  before: Draft,
+  after: Draft,
+  scheme: Scheme,
+  wishes: [Wish],
+  reserved: Set<Text>,
+  label: Size,
+  group: [Size],
+  sounds: [Sound],
+  choices: Choices,
+) {
+  require identical(after.vocabulary, before.vocabulary)
+  require every sound: Sound {
+    if scheme.can_afford(label, sound) { sounds.has(sound) }
+  }
+
+  require are_best(before, wishes, reserved, group, sounds, choices)
+  require have_endings(after, group, choices.first, choices.later, group.size)
+  claim is_unbeaten(before, after, scheme, wishes, reserved, label, group)
+
+  prove every verse: [Line] {
+    if completes(after, verse) { choices.allow(before.vocabulary, group, verse) }
+  }
+}
+
+// A verse that has the draft's lines and the most sounds shows that the scheme can afford its
+// sound.
+proof fn rival_sound_is_affordable(
+  draft: Draft,
+  scheme: Scheme,
+  wishes: [Wish],
+  groups: [List<Size>],
+  outlooks: [Outlook],
+  label: Size,
+  verse: [Line],
+) {
+  require is_grouping(draft.form, groups), label < groups.size, draft.form.size <= Size.max_items()
+  require are_outlooks(draft.vocabulary, draft.form, wishes, groups, outlooks)
+  require are_options(draft.vocabulary, outlooks, scheme.options, label),
+    has_chosen(draft, groups, scheme.options, label)
+  require completes(draft, verse), is_wished_verse(draft.vocabulary, draft.form, wishes, verse)
+  require sound_count(draft.form, verse) >= scheme.holders.size
+  claim scheme.can_afford(label, sound_at(draft.vocabulary, verse, groups[label][0]))
+
+  prove every other, group in groups {
+    scheme.options[other].has(sound_at(draft.vocabulary, verse, group[0]))
+  } by {
+    if other >= label {
+      outlook_has_the_sound(
+        draft.vocabulary,
+        draft.form,
+        wishes,
+        verse,
+        outlooks[other],
+        scheme.options[other],
+      )
+    }
+  }
+
+  options =
+    scheme.options.with_item_at(label, [sound_at(draft.vocabulary, verse, groups[label][0])])
+  verse_is_a_pairing(draft.vocabulary, draft.form, verse, groups, options)
+}
+
+// What the draft says of a label's choice is what the rules say of it in a whole verse.
+proof fn draft_judges_as_the_rules_do(
+  draft: Draft,
+  wishes: [Wish],
+  groups: [List<Size>],
+  reserved: Set<Text>,
+  label: Size,
+  verse: [Line],
+) {
+  require is_at_turn(draft, groups, label),
+    lists_reserved(draft.vocabulary, draft.form, wishes, reserved)
+  require completes(draft, verse), is_wished_verse(draft.vocabulary, draft.form, wishes, verse)
+  claim starts_fresh(draft, groups[label], verse) == has_new_sound(groups, label, verse)
+  claim is_clear(draft, wishes, reserved, groups[label], verse)
+    == avoids_taken_words(draft.vocabulary, draft.form, wishes, groups, label, verse)
+
+  groups_are_apart(draft.form, groups, label)
+  prove every index in 0..verse.size {
+    if chooses_earlier(groups, label, index) {
+      has_label(draft.form, index) and draft.form[index].rhyme != draft.form[groups[label][0]].rhyme
+    }
+  }
+
+  // A label's own lines reserve words too, but a rhyme keeps its other lines off those anyway.
+  prove every index in groups[label] {
+    every other in 0..verse.size {
+      if is_only_end_word(
+        draft.vocabulary,
+        draft.form,
+        wishes,
+        other,
+        verse[index].words[verse[index].words.size - 1].text,
+      ) and gives_way(draft.vocabulary, draft.form, wishes, index) {
+        draft.form[other].rhyme != draft.form[index].rhyme
+      }
+    }
+  } by {
+    prove can_end_in(
+      draft.vocabulary,
+      draft.form[other],
+      wishes[other],
+      verse[other].words[verse[other].words.size - 1],
+    )
+    prove draft.vocabulary.words.has(verse[index].words[verse[index].words.size - 1])
+    prove not should_rhyme(draft.form, index, other)
+  }
+}
+
+proof fn one_more_has_chosen_well(
+  before: Draft,
+  after: Draft,
+  scheme: Scheme,
+  wishes: [Wish],
+  groups: [List<Size>],
+  outlooks: [Outlook],
+  reserved: Set<Text>,
+  label: Size,
+) {
+  spec vocabulary = before.vocabulary
+  spec form = before.form
+
+  require identical(after.vocabulary, vocabulary), after.form == form, form.size <= Size.max_items()
+  require every index, slot in before.lines { slot is none or after.lines[index] == slot }
+  require is_at_turn(before, groups, label), lists_reserved(vocabulary, form, wishes, reserved)
+  require are_outlooks(vocabulary, form, wishes, groups, outlooks)
+  require are_options(vocabulary, outlooks, scheme.options, label),
+    has_chosen(before, groups, scheme.options, label)
+  require have_chosen_well(before, wishes, groups, scheme.holders.size, label)
+  require is_unbeaten(before, after, scheme, wishes, reserved, label, groups[label])
+
+  claim have_chosen_well(after, wishes, groups, scheme.holders.size, label + 1)
+
+  prove every verse: [Line] {
+    if completes(after, verse) { completes(before, verse) }
+  }
+
+  prove every verse: [Line] {
+    if completes(after, verse)
+        and is_wished_verse(vocabulary, form, wishes, verse)
+        and sound_count(form, verse) >= scheme.holders.size {
+      is_best_choice(vocabulary, form, wishes, groups, label, verse)
+    }
+  } by {
+    draft_judges_as_the_rules_do(before, wishes, groups, reserved, label, verse)
+    prove every other: [Line] {
+      if is_wished_verse(vocabulary, form, wishes, other)
+          and sound_count(form, other) >= scheme.holders.size
+          and completes(before, other) {
+        is_as_good_a_choice(before, wishes, reserved, groups[label], verse, other)
+          and starts_fresh(before, groups[label], other) == has_new_sound(groups, label, other)
+          and is_clear(before, wishes, reserved, groups[label], other)
+            == avoids_taken_words(vocabulary, form, wishes, groups, label, other)
+      }
+    } by {
+      rival_sound_is_affordable(before, scheme, wishes, groups, outlooks, label, other)
+      draft_judges_as_the_rules_do(before, wishes, groups, reserved, label, other)
+    }
+  }
+}
+
+proof fn verse_gives_way(
+  draft: Draft,
+  wishes: [Wish],
+  groups: [List<Size>],
+  most: Int,
+  verse: [Line],
+) {
+  require is_grouping(draft.form, groups), are_in_order(draft.form, wishes, groups)
+  require have_chosen_well(draft, wishes, groups, most, groups.size), completes(draft, verse)
+  require is_wished_verse(draft.vocabulary, draft.form, wishes, verse),
+    sound_count(draft.form, verse) >= most
+  claim labels_give_way(draft.vocabulary, draft.form, wishes, verse)
+}
