@@ -72,8 +72,6 @@ pub fn best_choices(
   claim are_best(draft, wishes, reserved, outlook.group, sounds, result)
 
   offered = outlook.endings_with(draft.vocabulary, sounds)
-  prove sounds.has(sounds[0])
-  prove offered.has(true)
   prove every verse: [Line] {
     if is_wished_verse(draft.vocabulary, draft.form, wishes, verse)
         and sounds.has(sound_at(draft.vocabulary, verse, outlook.group[0])) {

@@ -136,8 +136,6 @@ pub fn look_ahead(
     result.group == group and result.is_right(vocabulary, form, wishes)
   }
 
-  prove every index in group { index < form.size and form[index].meter.size > 0 }
-
   reachable = reachable_by_line(vocabulary, form, wishes, group)
 
   // A line with no partner needs no key.

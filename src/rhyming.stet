@@ -28,8 +28,8 @@ import ./schemes { Scheme, Sound, has_at_most }
 import ./sounds { sound_number, sound_of }
 import ./spellings { Spelling }
 import ./unlabeled {
-  lists_reachable, one_spelling_is_one_word, reachable_spellings, verse_has_own_end_words,
-  write_unlabeled,
+  are_in_range, lists_reachable, one_spelling_is_one_word, reachable_spellings,
+  verse_has_own_end_words, write_unlabeled,
 }
 import ./vocabularies { Vocabulary, WordId }
 import ./wishing { Wish }

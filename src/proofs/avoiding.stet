@@ -140,15 +140,6 @@ pub proof fn verse_has_later_endings(
     lists_later(vocabulary, form, wishes, group, later)
   claim every member, endings in later {
     ends_in_one_of(vocabulary, verse, group[member + 1], endings)
-  } by {
-    words = verse[group[member + 1]].words
-    prove vocabulary.words.has(words[words.size - 1])
-    prove can_end_in(
-      vocabulary,
-      form[group[member + 1]],
-      wishes[group[member + 1]],
-      words[words.size - 1],
-    )
   }
 }
 
@@ -163,6 +154,9 @@ pub proof fn verse_leaves_rhymes(
   require is_good_verse(vocabulary, form, verse),
     is_group(form, group),
     later.size + 1 == group.size
+
+  // An importer's release has to be told that code can hold the list of ids.
+  require group.size <= Size.max_items()
   require every member, endings in later {
     ends_in_one_of(vocabulary, verse, group[member + 1], endings)
   }
@@ -179,7 +173,6 @@ pub proof fn verse_leaves_rhymes(
       and verse[index].words.last() == vocabulary.words[ids[member]]
   }
 
-  prove every member, endings in later { endings.get(ids[member + 1]) == true }
   prove every i, index in group {
     every j, other in group { i == j or should_rhyme(form, index, other) }
   }
@@ -191,7 +184,6 @@ pub proof fn verse_leaves_rhymes(
   }
 
   prove is_rhyme_choice(vocabulary, later, ids[1..])
-  prove leaves_rhymes(vocabulary, every_ending(vocabulary), later, ids[0])
 }
 
 // Some line that ends in the word fits in the draft, and doesn't read as the old one.
@@ -240,7 +232,6 @@ pub proof fn best_ending_is_apart(
   require lists_best(draft, index, old_text, best), draft.would_take(index, best, [], words)
   claim is_redone_apart_if_it_can(draft.vocabulary, draft.form, verse, index, words)
 
-  judges_alike(draft, verse, index, words)
   prove every other: [Word] {
     if fits_in(draft.vocabulary, draft.form, verse, index, other)
         and not read_alike(other, verse[index].words) {

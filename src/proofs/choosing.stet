@@ -82,7 +82,7 @@ proof fn only_end_words_are_reserved(
   reserved: Set<Text>,
 ) {
   require is_grouping(form, groups), are_outlooks(vocabulary, form, wishes, groups, outlooks)
-  require lists_reachable(vocabulary, form, wishes, reachable)
+  require lists_reachable(vocabulary, form, wishes, reachable), are_in_range(vocabulary, reachable)
   require every text: Text {
     reserved.has(text) == is_listed_alone(vocabulary, outlooks, reachable, text)
   }
@@ -203,7 +203,6 @@ proof fn draft_judges_as_the_rules_do(
       wishes[other],
       verse[other].words[verse[other].words.size - 1],
     )
-    prove draft.vocabulary.words.has(verse[index].words[verse[index].words.size - 1])
     prove not should_rhyme(draft.form, index, other)
   }
 }
@@ -268,6 +267,9 @@ proof fn verse_gives_way(
   verse: [Line],
 ) {
   require is_grouping(draft.form, groups), are_in_order(draft.form, wishes, groups)
+
+  // An importer's release has to be told that code can hold the groups.
+  require groups.size <= Size.max_items(), every group in groups { group.size <= Size.max_items() }
   require have_chosen_well(draft, wishes, groups, most, groups.size), completes(draft, verse)
   require is_wished_verse(draft.vocabulary, draft.form, wishes, verse),
     sound_count(draft.form, verse) >= most

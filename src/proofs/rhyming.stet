@@ -38,8 +38,6 @@ proof fn label_has_a_sound(
 
   prove every id, word in vocabulary.words {
     if outlook.first[id] { sounds.has(sound_number(vocabulary, word)) }
-  } by {
-    prove outlook.offers(vocabulary, id, sound_number(vocabulary, word))
   }
 }
 
@@ -59,14 +57,6 @@ proof fn first_line_has_an_ending(
   }
 
   prove draft.open_endings(outlook.group[0]) == every_ending(draft.vocabulary)
-  prove any id in 0..first.size { first[id] }
-  prove every id in 0..first.size {
-    if first[id] {
-      any words: [Word] {
-        would_grant(draft, wishes, outlook.group[0], first, later, words)
-      }
-    }
-  }
 }
 
 proof fn next_line_has_an_ending(draft: Draft, wishes: [Wish], index: Size, left: [Endings]) {

@@ -146,7 +146,7 @@ pub proof fn one_spelling_is_one_word(
   wishes: [Wish],
   reachable: [List<Spelling>],
 ) {
-  require lists_reachable(vocabulary, form, wishes, reachable)
+  require lists_reachable(vocabulary, form, wishes, reachable), are_in_range(vocabulary, reachable)
   claim every index, spellings in reachable {
     every text: Text {
       (spellings is [only] and vocabulary.words.get(only)?.text == text)
@@ -170,6 +170,7 @@ proof fn is_alone_if_only(
   require 0 <= index < form.size == wishes.size,
     spellings.size > 0,
     spellings.all_distinct(spelling => spelling)
+  require every spelling in spellings { 0 <= spelling < vocabulary.words.size }
   require every spelling: Spelling {
     spellings.has(spelling) == can_end_as(vocabulary, form[index], wishes[index], spelling)
   }
