@@ -1,5 +1,7 @@
 // Composes with a vocabulary as large as a pronouncing dictionary, and prints how long that takes.
 
+import bytes
+import json
 import random
 import verses { Line, LineForm, Link, Vocabulary, Wish, Word }
 
@@ -57,6 +59,18 @@ fn main() {
   wishes = List.filled_by(verse.size, index => wish_for(WishKind.all[index % 4], unrhymed[index]))
   finish(vocabulary, blank_verse, wishes, edit rng)
   report("finishing those lines with mixed wishes", edit started)
+
+  typed = verse.map(line => wish_for(:typed, line))
+  finish(vocabulary, blank_verse + sonnet, typed + List.filled(sonnet.size, Wish.open), edit rng)
+  report("a sonnet after 14 typed lines with no label", edit started)
+
+  everything: List<Line> = [Line { words }]
+  if json.decode<List<Line>>(json.encode(everything)) != everything
+      or bytes.try_decode<List<Line>>(bytes.encode(everything)) != everything {
+    panic("a line doesn't read back")
+  }
+
+  report("saving and reading back a line of every word", edit started)
 
   monorhyme = List.filled(100, LineForm(pentameter, "A"))
   check(monorhyme, verses.compose(vocabulary, monorhyme, () => rng.float()))
@@ -133,9 +147,10 @@ fn check(form: [LineForm], verse: [Line]) {
     }
 
     for j in 0..i {
-      if form[j].rhyme is none or line_form.rhyme is none {
-        if endings[i].text == endings[j].text { panic("a line has no end word of its own") }
-      } else if form[j].rhyme == line_form.rhyme and not endings[i].rhymes_with(endings[j]) {
+      if endings[i].text == endings[j].text { panic("a line has no end word of its own") }
+      if line_form.rhyme is not none
+          and form[j].rhyme == line_form.rhyme
+          and not endings[i].rhymes_with(endings[j]) {
         panic("a line doesn't rhyme")
       }
     }

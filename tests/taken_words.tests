@@ -2,7 +2,7 @@
 
 import random
 import verses { Line, Vocabulary, Wish, Word }
-import ./model { Kind, Sound, World, ending_of, sound_of, world_of }
+import ./model { Kind, Sound, World, ending_of, endings_of, sound_of, world_of }
 import ./rhyme_sounds { labels_in_order, right_schemes }
 import ./with_wishes { add_wishes }
 
@@ -130,6 +130,40 @@ test "a label avoids taken words if it can, after the most sounds and earlier la
   }
 
   expect avoided_count > 100 and ignored_count > 20
+}
+
+// This looks only at the finished verse, and not at the order in which the labels chose.
+test "a label never repeats a kept end word if its rhyme has enough words that no other line uses" {
+  set_time_limit(120s)
+  kind = each(Kind.all)
+  var checked_count = 0
+  for seed in 0..3000 {
+    var rng = random.new(seed)
+    world = rival_world(kind, edit rng)
+    verse = finished(world, edit rng) else continue
+    kept =
+      world.wishes.filter_map(wish => if wish is :keep(line) { ending_of(line).text } else { none })
+    for label in labels_in_order(world) {
+      lines = world.lines_labeled(label)
+      if kept.is_empty() or lines.any(index => world.wishes[index] is :keep(_) | :typed(_)) {
+        continue
+      }
+
+      used =
+        endings_of(verse).filter(((index, _)) => not lines.has(index)).map(((_, word)) => word.text)
+      sound = sound_of(ending_of(verse[lines[0]]))
+      var without_used = copy world
+      for edit word in without_used.words {
+        if used.has(word.text) or sound_of(word) != sound { word.can_end_line = false }
+      }
+
+      if not without_used.can_write(lines) { continue }
+      expect lines.all(index => not kept.has(ending_of(verse[index]).text))
+      checked_count += 1
+    }
+  }
+
+  expect checked_count > 50
 }
 
 test "the numbers can give every way for the labels to end that's right" {
