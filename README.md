@@ -1,7 +1,7 @@
 # verses
 A Stet package that grows lines that scan and rhyme, for songwriting aids, word games and placeholder lyrics. You give it words, weighted links that say which may follow which, a form and random numbers. It works backward to find which choices can still complete each line, so it never has to retry, and it names a line that can't be filled.
 
-Add it to your program with `stet add DIR lyrics/verses`, where DIR is this folder. Your first `stet prove` or `stet release` proves part of the package again for your `draw`, which takes about 40 seconds.
+Add it to your program with `stet add DIR lyrics/verses`, where DIR is this folder. Your first `stet prove` or `stet release` proves part of the package again for your `draw`, which takes about a minute.
 
 ```stet
 import lyrics/verses { FixedWord, LineForm, Link, Vocabulary, Word }
@@ -135,12 +135,12 @@ The vocabulary and the form aren't saved with it. A line that's read back can be
 ## How lines with labels end
 Labels choose their rhymes one at a time: first those with a fixed word or a kept or typed line, then those with more lines, and then those that come earlier. When a label chooses, a word is *taken* if a line of an earlier-choosing label ends in it. It's also taken if it's the only word that a line with another label, or with none, can end in, given that line's form and wish. A fixed last word is one of those, and so is a kept line's.
 
-A label wants these things, in this order:
+A label goes by these rules, in this order:
 1. The verse has as many rhyme sounds as it can.
 2. The label's sound isn't that of an earlier-choosing label.
 3. None of its lines ends in a taken word. That leaves aside its kept and typed lines, and any that can end in only one word. If it has no such choice, it ignores taken words.
 
-The weights and the numbers decide the rest. So after a line that's typed as "night", a couplet ends in "day" and "way", or in "light" and "bright". It only ends in "night" and "light" if it has nothing else, or if anything else would cost a rhyme sound.
+The weights and the numbers decide the rest. So after a line that's typed as "night", a couplet ends in "day" and "way", or in "light" and "bright". It only ends in "night" and "light" if the first two rules leave it nothing else. Those come first even for a word with no key, so a label takes a taken one sooner than share an earlier label's rhyme.
 
 **Labels look no further ahead for end words.** A label may use up all the words of a line that could have ended in several, or take a rhyme that leaves a later label too few. Then an end word is repeated, even if other choices would have avoided that, and there's no error.
 
@@ -150,7 +150,7 @@ A redone line with a label has to read differently, and avoids other labels' sou
 A line with no label ends in a word that no other line of the verse ends in, so a ballad stanza with labels on only its second and fourth lines has four end words. That goes for `compose`, for `redo` of such a line, and for `finish` where the line is open or replaced.
 - Every other line counts, earlier or later, with a label or without, and kept or typed. Two words are the same if their texts are, however they're said.
 - Only last words matter. A word may come back inside a line, and the line may happen to rhyme with another.
-- Lines with labels are chosen first, and only give way to a line that can end in just one word, as above.
+- Lines with labels are chosen first. They only give way to a line with no label if it can end in just one word, as above.
 - Lines with no label leave each other the words that they need. The weights and the numbers decide among the lines that are left.
 
 If the other lines leave too few words, you still get a verse, with as many different end words as they allow, and no error. So three lines of `/` with only "day" and "night" use one of them twice. That can also happen when the lines with labels take every word that one with no label can end in. Likewise, `redo` repeats an end word sooner than refuse.
@@ -245,6 +245,6 @@ The proofs start from `Word`s, `Link`s and `LineForm`s, and stop at a line's `wo
 - That another program can add the package and be released, with the examples above or with `must terminate`. That it can use `must only panic explicitly`, and `claim never panics` and `claim terminates` of its calls, is tested by slow/importer_claims.sh, which has to be run by hand. A file with `must not panic` can't make those calls.
 - Time, by a script with a dictionary-sized vocabulary that prints its times but sets no limit. Nothing measures memory.
 
-The sounds that labels get, key avoidance, the lines' end words and the odds of a line's first two words are compared with a model that tries everything, in tests/. So are `compose`, `finish` and `redo` as a whole, on 12,000 small vocabularies and forms, and `redo` again after edits to the form, the verse and the links.
+The sounds that labels get, the lines' end words and the odds of a line's first two words are compared with a model that tries everything, in tests/. So are `compose`, `finish` and `redo` as a whole, on 12,000 small vocabularies and forms, and `redo` again after edits to the form, the verse and the links.
 
 That `draw`'s number is in range is checked at run time.

@@ -11,8 +11,8 @@ import ./lines { Line }
 import ./outlooks { Outlook, are_reachable, id_of, lists_later, lists_only_words }
 import ./reaching { Endings, any_ending, can_end_anew, every_ending, in_both, reachable_endings }
 import ./rules {
-  can_end_in, ends_apart, fits_in, is_good_verse, is_only_end_word, gives_way, is_wished_verse,
-  should_rhyme, is_redone_apart_if_it_can, read_alike, reads_as, sounds_apart,
+  ends_apart, fits_in, gives_way, is_good_verse, is_only_end_word, is_redone_apart_if_it_can,
+  is_wished_verse, read_alike, reads_as, should_rhyme, sounds_apart,
 }
 import ./schemes { Sound }
 import ./sounds { sound_number }

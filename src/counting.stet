@@ -1,12 +1,9 @@
-// A scheme counts its numbered sounds, and the rules count a verse's. This shows that they
-// agree.
+// A scheme counts its numbered sounds, and the rules count a verse's. This shows that they agree.
 
 import ./avoiding { ends_in_one_of, verse_has_later_endings, verse_leaves_rhymes }
-import ./endings { is_rhyme_choice, leaves_rhymes }
 import ./forms { LineForm, is_grouping }
 import ./lines { Line }
-import ./outlooks { Outlook, are_options, are_outlooks, id_of }
-import ./reaching { every_ending }
+import ./outlooks { Outlook, are_options, are_outlooks }
 import ./rules {
   adds_a_sound, can_keep_labels_apart, end_alike, has_label, has_most_sounds, is_good_verse,
   is_wished_verse, keeps_labels_apart, should_rhyme, sound_count,

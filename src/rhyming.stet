@@ -13,18 +13,16 @@ import ./counting {
 import ./drafts { Draft }
 import ./endings { is_rhyme_choice, leaves_rhymes }
 import ./forms { LineForm, are_in_order, groups_are_apart, is_group, is_grouping }
-import ./granting { can_grant }
 import ./lines { Line }
 import ./outlooks { Outlook, are_options, are_outlooks, are_reachable, lists_only_words }
-import ./plans { ends_among }
-import ./reaching { Endings, any_ending, every_ending, reaches_all }
+import ./reaching { Endings, every_ending, reaches_all }
 import ./refusals { can_fill_each }
 import ./rules {
-  avoids_taken_words, can_end_in, chooses_earlier, gives_way, has_label, has_new_sound,
-  is_best_choice, is_only_end_word, labels_give_way, has_most_sounds, has_own_end_words_if_it_can,
-  is_good_verse, is_wished_line, is_wished_verse, meets, should_rhyme, sound_count,
+  avoids_taken_words, can_end_in, chooses_earlier, gives_way, has_label, has_most_sounds,
+  has_new_sound, has_own_end_words_if_it_can, is_best_choice, is_good_verse, is_only_end_word,
+  is_wished_verse, labels_give_way, meets, should_rhyme, sound_count,
 }
-import ./schemes { Scheme, Sound, has_at_most }
+import ./schemes { Scheme, Sound }
 import ./sounds { sound_number, sound_of }
 import ./spellings { Spelling }
 import ./unlabeled {

@@ -9,12 +9,12 @@ import ./endings { is_rhyme_choice }
 import ./forms { LineForm }
 import ./granting { can_grant, wished_endings }
 import ./lines { Line }
-import ./reaching { Endings, any_ending, reachable_endings }
+import ./reaching { any_ending }
 import ./refusals { can_fill_each }
 import ./rhyming { would_grant, write_line }
 import ./rules {
   can_end_in, end_word, has_label, has_own_end_words, has_own_end_words_if_it_can, is_only_end_word,
-  is_good_line, is_wished_line, is_wished_verse, meets, needs_own_end_word, reads_as,
+  is_wished_line, is_wished_verse, meets, needs_own_end_word,
 }
 import ./schemes { Pairing, Scheme, has_at_most, is_pairing }
 import ./spellings { Spelling, endings_spelled, spelling_number, spelling_of, spellings_of }
