@@ -1,14 +1,8 @@
-import random
 import sim
 import tasks
-import ./src/samples { form_of, link_of, vocabulary_of, word_of }
-
-fn composed(vocabulary: Vocabulary, form: [LineForm], seed: Int = 0) -> List<Line> {
-  var rng = random.new(seed)
-  compose(vocabulary, form, () => rng.float())
-}
-
-fn texts(verse: [Line]) -> List<Text> { verse.map(line => line.text()) }
+import ./src/samples { form_of, link_of, vocabulary_of }
+import ./tests/support/calls { composed, redone, texts }
+import ./tests/support/lyrics { evening, two_rhymes, verse_of }
 
 test "each line follows its own meter" {
   vocabulary = vocabulary_of("the:x sea:/ returns:x/", "the>sea sea>returns")
@@ -63,13 +57,6 @@ test "a number outside its range is a panic" {
   expect tasks.isolated(() => compose_by(number)) fails tasks.StopReport { .. }
 }
 
-fn evening() -> Vocabulary {
-  vocabulary_of(
-    "the:x a:x moon:/ sea:/ river:/x returns:x/ recedes:x/ runs:/",
-    "the>moon the>sea the>river a>river moon>returns sea>recedes river>runs",
-  )
-}
-
 test "a fixed word steers the words before and after it" (seed: Int) {
   (fixed, expected) = each(
     (FixedWord { text: "a", place: :starts_at(0) }, "a river runs"),
@@ -97,7 +84,7 @@ test "a fixed word that can't be kept is never dropped or moved" {
     (FixedWord { text: "returns", place: :starts_at(3) }, Reason.no_words_fit),
     (FixedWord { text: "moon", place: :last }, Reason.no_words_fit),
   )
-  expect refusal(evening(), [LineForm("x/x/", fixed: [fixed])])
+  expect compose_refusal(evening(), [LineForm("x/x/", fixed: [fixed])])
     == LineError { index: 0, reason: expected }
 }
 
@@ -111,7 +98,7 @@ test "two words can't be fixed at one place" {
   expect composed(evening(), form) fails LineError { index: 0, reason: :no_words_fit }
 }
 
-fn refusal(vocabulary: Vocabulary, form: [LineForm]) -> LineError? {
+fn compose_refusal(vocabulary: Vocabulary, form: [LineForm]) -> LineError? {
   _ = composed(vocabulary, form) catch error { return error }
   none
 }
@@ -157,19 +144,20 @@ test "lines with a blank label needn't rhyme" (seed: Int) {
   vocabulary = vocabulary_of("day:/:ay night:/:ight")
   blank = LineForm("/", each("", " "))
   expect composed(vocabulary, [blank, blank], seed) == composed(vocabulary, form_of("/ /"), seed)
-  expect refusal(vocabulary, form_of("/:A /:A")) == LineError { index: 1, reason: :no_rhyme }
+  expect compose_refusal(vocabulary, form_of("/:A /:A"))
+    == LineError { index: 1, reason: :no_rhyme }
 }
 
 test "a label with stray white space rhymes with the same label without" (seed: Int) {
   form = [LineForm("/", "A"), LineForm("/", each("A\r", "A ", " A"))]
   vocabulary = vocabulary_of("day:/:ay way:/:ay night:/:ight light:/:ight")
   expect composed(vocabulary, form, seed) == composed(vocabulary, form_of("/:A /:A"), seed)
-  expect refusal(vocabulary_of("day:/:ay night:/:ight"), form)
+  expect compose_refusal(vocabulary_of("day:/:ay night:/:ight"), form)
     == LineError { index: 1, reason: :no_rhyme }
 }
 
 test "labels that differ in case needn't rhyme" {
-  expect refusal(vocabulary_of("day:/:ay night:/:ight"), form_of("/:A /:a")) is none
+  expect compose_refusal(vocabulary_of("day:/:ay night:/:ight"), form_of("/:A /:a")) is none
 }
 
 test "the line that's named is the one where the rhymes run out" {
@@ -255,24 +243,6 @@ test "lines with labels come out as they would alone, if the others have a choic
 test "a line with no label doesn't steer away from a label's key" {
   vocabulary = vocabulary_of("sea:/:ee tree:/:ee free:/:ee sky:/:y high:/:y")
   expect texts(compose(vocabulary, form_of("/:A /:A /"), () => 0.0)) == ["sea", "tree", "free"]
-}
-
-fn two_rhymes() -> Vocabulary { vocabulary_of("sea:/:ee tree:/:ee sky:/:y high:/:y") }
-
-fn redone(
-  vocabulary: Vocabulary,
-  form: [LineForm],
-  verse: [Line],
-  index: Size,
-  seed: Int = 0,
-) -> List<Line> {
-  var rng = random.new(seed)
-  redo(vocabulary, form, verse, index, () => rng.float())
-}
-
-// A verse with one of these words in each line.
-fn verse_of(words: Str) -> List<Line> {
-  words.words().map(entry => Line { words: [word_of(entry)] })
 }
 
 test "a redone line is new, and rhymes with the kept lines before and after it" (seed: Int) {
@@ -392,7 +362,7 @@ test "a line that the form or the verse lacks is named" {
 }
 
 // How often each line comes up, for 12 evenly spread numbers.
-fn tally(vocabulary: Vocabulary, pattern: Str) -> Map<Text, Int> {
+fn line_counts(vocabulary: Vocabulary, pattern: Str) -> Map<Text, Int> {
   var counts = Map<Text, Int>()
   for n in 0..12 {
     counts.increment(compose(vocabulary, form_of(pattern), () => (F64(n) + 0.5) / 12.0)[0].text())
@@ -402,11 +372,11 @@ fn tally(vocabulary: Vocabulary, pattern: Str) -> Map<Text, Int> {
 }
 
 test "first words are equally likely, however many pronunciations they have" {
-  counts = tally(vocabulary_of("in:x sea:/ in:/"), "?")
+  counts = line_counts(vocabulary_of("in:x sea:/ in:/"), "?")
   expect counts["in"] == 6 and counts["sea"] == 6
 }
 
 test "a link that's listed twice has the sum of its weights" {
-  counts = tally(vocabulary_of("the:x sea:/ sky:/", "the>sea the>sky the>sea*2"), "x/")
+  counts = line_counts(vocabulary_of("the:x sea:/ sky:/", "the>sea the>sky the>sea*2"), "x/")
   expect counts["the sea"] == 9 and counts["the sky"] == 3
 }

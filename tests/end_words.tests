@@ -1,32 +1,10 @@
 // Examples of how the lines with no label end.
 
 import random
-import verses { FixedWord, Line, LineForm, Vocabulary, Wish, Word }
+import verses { FixedWord, Vocabulary, Wish, Word }
 import ../src/samples { form_of, link_of, vocabulary_of }
-import ./finishing { keep, line_of, other_than, small }
-
-fn shown(verse: [Line]) -> Text { verse.map(line => line.text()).join(", ") }
-
-// How often each verse comes up. Lines are open unless there are wishes.
-pub fn tally(vocabulary: Vocabulary, form: [LineForm], wishes: [Wish] = []) -> Map<Text, Int> {
-  var counts = Map<Text, Int>()
-  for seed in 0..1000 {
-    var rng = random.new(seed)
-    verse = if wishes.is_empty() {
-      verses.compose(vocabulary, form, () => rng.float())
-    } else {
-      verses.finish(vocabulary, form, wishes, () => rng.float())
-    }
-
-    counts.increment(shown(verse))
-  }
-
-  counts
-}
-
-pub fn found(vocabulary: Vocabulary, form: Str, wishes: [Wish] = []) -> List<Text> {
-  tally(vocabulary, form_of(form), wishes).keys().sorted()
-}
+import ./support/calls { found, redone, tally }
+import ./support/lyrics { keep, line_of, other_than, small }
 
 test "a ballad stanza has four end words, whichever key its label takes" {
   var keys = Set<Text?>()
@@ -117,14 +95,14 @@ test "a line with a label leaves one with none its fixed last word" {
 }
 
 // "at night" is both one word and two.
-fn nights(more: [Word] = []) -> Vocabulary {
+fn at_night_with(more: [Word]) -> Vocabulary {
   Vocabulary([Word("at", "x"), Word("night", "/"), Word("at night", "x/")] + more, [
     link_of("at>night"),
   ])
 }
 
 // The end words that come up together.
-fn end_words(vocabulary: Vocabulary, form: Str, wishes: [Wish]) -> List<Text> {
+fn end_words_found(vocabulary: Vocabulary, form: Str, wishes: [Wish]) -> List<Text> {
   verses_found = List.filled_by(200, seed => {
     var rng = random.new(seed)
     verse = verses.finish(vocabulary, form_of(form), wishes, () => rng.float())
@@ -135,51 +113,47 @@ fn end_words(vocabulary: Vocabulary, form: Str, wishes: [Wish]) -> List<Text> {
 }
 
 test "a typed line is divided so as to leave an open line its only end word" {
-  expect end_words(nights(), "x/ /", [:typed("at night"), :open]) == ["at night, night"]
+  expect end_words_found(at_night_with([]), "x/ /", [:typed("at night"), :open])
+    == ["at night, night"]
 
   // The last line uses up "day", which the second would otherwise do with.
-  expect end_words(nights([Word("day", "/")]), "x/ / /", [:typed("at night"), :open, :typed("day")])
-    == ["at night, night, day"]
+  expect end_words_found(at_night_with([Word("day", "/")]), "x/ / /", [
+    :typed("at night"),
+    :open,
+    :typed("day"),
+  ]) == ["at night, night, day"]
 }
 
 test "a typed line may be divided either way if the open line can give way" {
-  expect end_words(nights([Word("day", "/")]), "x/ /", [:typed("at night"), :open])
+  expect end_words_found(at_night_with([Word("day", "/")]), "x/ /", [:typed("at night"), :open])
     == ["at night, day", "at night, night", "night, day"]
 }
 
-// Redoes the first line, and checks that it drew one number for each word.
-fn redone(vocabulary: Vocabulary, form: Str, lines: [Str], seed: Int) -> Text {
-  var rng = random.new(seed), count = 0
-  verse = verses.redo(vocabulary, form_of(form), lines.map(line_of), 0, () => {
-    count += 1
-    rng.float()
-  })
-
-  expect count == verse[0].words.size
-  verse[0].text()
-}
-
 test "a redone line ends in a word that no other line does" (seed: Int) {
-  lines: List<Str> = ["the quiet day", "the quiet night", "the silver light"]
-  expect redone(small(), "x/x/ x/x/:B x/x/:B", lines, seed) == "the quiet way"
+  verse = ["the quiet day", "the quiet night", "the silver light"].map(line_of)
+  expect redone(small(), form_of("x/x/ x/x/:B x/x/:B"), verse, 0, seed)[0].text() == "the quiet way"
 }
 
 test "a redone line may keep its end word" (seed: Int) {
-  lines: List<Str> = ["the quiet light", "the quiet night", "the quiet day", "the quiet way"]
-  expect redone(small(), "x/x/ x/x/ x/x/ x/x/", lines, seed) == "the silver light"
+  verse = ["the quiet light", "the quiet night", "the quiet day", "the quiet way"].map(line_of)
+  expect redone(small(), form_of("x/x/ x/x/ x/x/ x/x/"), verse, 0, seed)[0].text()
+    == "the silver light"
 }
 
 test "a redone line with a label may keep its end word too" (seed: Int) {
-  lines: List<Str> = ["the quiet light", "the quiet night", "the quiet day", "the quiet way"]
-  expect redone(small(), "x/x/:A x/x/ x/x/ x/x/", lines, seed) == "the silver light"
+  verse = ["the quiet light", "the quiet night", "the quiet day", "the quiet way"].map(line_of)
+  expect redone(small(), form_of("x/x/:A x/x/ x/x/ x/x/"), verse, 0, seed)[0].text()
+    == "the silver light"
 }
 
 test "a redone line repeats an end word sooner than stay as it was" (seed: Int) {
   vocabulary = vocabulary_of("day:/:ay night:/:ight")
-  expect redone(vocabulary, "/ /", ["day", "night"], seed) == "night"
+  expect redone(vocabulary, form_of("/ /"), ["day", "night"].map(line_of), 0, seed)[0].text()
+    == "night"
 }
 
 test "a redone line with a label leaves a line with none its end word" (seed: Int) {
   vocabulary = vocabulary_of("day:/:ay night:/:ight way:/:ay")
-  expect redone(vocabulary, "/:A /", ["day", "night"], seed) == "way"
+  expect redone(vocabulary, form_of("/:A /"), ["day", "night"].map(line_of), 0, seed)[0].text()
+    == "way"
 }

@@ -1,39 +1,15 @@
 // Examples of finishing a verse around the lines that the caller already has.
 
-import random
 import verses { FixedWord, Line, LineError, LineForm, Reason, Vocabulary, Wish, Word }
 import ../src/samples { form_of, link_of, vocabulary_of, white_space, word_of }
-
-pub fn small() -> Vocabulary {
-  vocabulary_of(
-    "the:x silver:/x quiet:/x night:/:ight light:/:ight day:/:ay way:/:ay",
-    "the>silver*3 the>quiet silver>light quiet>night quiet>light quiet>day quiet>way",
-  )
-}
-
-// A line of the small vocabulary's words.
-pub fn line_of(text: Str) -> Line {
-  words = small().words
-  Line {
-    words: text.words()
-      .map(part => words.first_where(word => word.text == part) else panic("unknown word")),
-  }
-}
-
-pub fn keep(text: Str) -> Wish { :keep(line_of(text)) }
-
-fn finished(vocabulary: Vocabulary, form: Str, wishes: [Wish], seed: Int) -> List<Line> {
-  var rng = random.new(seed)
-  verses.finish(vocabulary, form_of(form), wishes, () => rng.float())
-}
+import ./support/calls { finished, texts }
+import ./support/lyrics { keep, line_of, other_than, small }
 
 // A refusal comes before any number is drawn, so it's the same for all of them.
-fn refusal(vocabulary: Vocabulary, form: [LineForm], wishes: [Wish]) -> LineError? {
+fn finish_refusal(vocabulary: Vocabulary, form: [LineForm], wishes: [Wish]) -> LineError? {
   _ = verses.finish(vocabulary, form, wishes, () => panic("a draw")) catch error { return error }
   none
 }
-
-fn texts(verse: [Line]) -> List<Text> { verse.map(line => line.text()) }
 
 test "a late line sets an earlier one's rhyme, and the weights decide the rest" {
   wishes: List<Wish> = [
@@ -77,12 +53,14 @@ test "a missing line is named first, then one that can't be kept, then one that 
   form = form_of("x/x/:A x/x/:A x/x/")
   (day, night, unlinked) =
     (keep("the quiet day"), keep("the quiet night"), keep("the silver night"))
-  expect refusal(small(), form, [day, night]) == LineError { index: 2, reason: :no_such_line }
-  expect refusal(small(), form, [unlinked, day, day, day])
+  expect finish_refusal(small(), form, [day, night])
+    == LineError { index: 2, reason: :no_such_line }
+  expect finish_refusal(small(), form, [unlinked, day, day, day])
     == LineError { index: 3, reason: :no_such_line }
-  expect refusal(small(), form, [day, night, each(unlinked, keep(""))])
+  expect finish_refusal(small(), form, [day, night, each(unlinked, keep(""))])
     == LineError { index: 2, reason: :bad_kept_line }
-  expect refusal(small(), form, [day, night, :open]) == LineError { index: 1, reason: :no_rhyme }
+  expect finish_refusal(small(), form, [day, night, :open])
+    == LineError { index: 1, reason: :no_rhyme }
 }
 
 test "a label with a line that's given chooses first, and so is blamed first" {
@@ -90,7 +68,7 @@ test "a label with a line that's given chooses first, and so is blamed first" {
   form = form_of("/:A /:A /:B /:B")
   (wish, index) =
     each((Wish.open, 1), (Wish.typed(" "), 1), (keep("day"), 3), (Wish.typed("day"), 3))
-  expect refusal(vocabulary, form, [:open, :open, wish, :open])
+  expect finish_refusal(vocabulary, form, [:open, :open, wish, :open])
     == LineError { index, reason: :no_rhyme }
 }
 
@@ -112,12 +90,16 @@ test "a typed line is said in the way that suits the rest" (seed: Int) {
 }
 
 test "a typed word doesn't rhyme with itself" {
-  expect refusal(winds(), form_of(two_couplets), [:typed("wind"), :typed("wind"), :open, :open])
-    == LineError { index: 1, reason: :no_rhyme }
+  expect finish_refusal(winds(), form_of(two_couplets), [
+    :typed("wind"),
+    :typed("wind"),
+    :open,
+    :open,
+  ]) == LineError { index: 1, reason: :no_rhyme }
 }
 
 // "at night" is both one word and two.
-fn nights() -> Vocabulary {
+fn rhyming_at_night() -> Vocabulary {
   Vocabulary(
     [Word("at", "x"), Word("night", "/", "ight"), Word("at night", "x/", "ight")],
     [link_of("at>night")],
@@ -125,19 +107,21 @@ fn nights() -> Vocabulary {
 }
 
 test "a typed line is divided in the way that lets it rhyme" (seed: Int) {
-  verse = finished(nights(), "x/:A /:A", [:typed("at night"), :open], seed)
+  verse = finished(rhyming_at_night(), "x/:A /:A", [:typed("at night"), :open], seed)
   expect verse[0].texts() == ["at night"] and verse[1].texts() == ["night"]
 }
 
 test "the numbers choose how a typed line is divided, if either way will do" {
-  sizes =
-    List.filled_by(50, seed => finished(nights(), "x/", [:typed("at night")], seed)[0].words.size)
+  sizes = List.filled_by(
+    50,
+    seed => finished(rhyming_at_night(), "x/", [:typed("at night")], seed)[0].words.size,
+  )
   expect Set.of(sizes).keys().sorted() == [1, 2]
 }
 
 test "the weights choose among a typed line's readings" {
   vocabulary = Vocabulary(
-    nights().words + [Word("sing", "/"), Word("dawn", "/")],
+    rhyming_at_night().words + [Word("sing", "/"), Word("dawn", "/")],
     "sing>at,sing>at night*3,at>night,at>dawn*100".split(',').map(link_of),
   )
   lines = List.filled_by(12, n => {
@@ -161,16 +145,14 @@ test "a typed line is refused for the first reason that applies" {
     ("the night", Reason.typed_line_does_not_scan),
     ("the silver night", Reason.typed_line_breaks_rule),
   )
-  expect refusal(small(), form_of("x/x/"), [:typed(text)]) == LineError { index: 0, reason }
+  expect finish_refusal(small(), form_of("x/x/"), [:typed(text)]) == LineError { index: 0, reason }
 }
 
 test "a typed line has to have the form's fixed words" {
   form = [LineForm("x/x/", fixed: [FixedWord { text: "day", place: :last }])]
-  expect refusal(small(), form, [:typed("the quiet night")])
+  expect finish_refusal(small(), form, [:typed("the quiet night")])
     == LineError { index: 0, reason: :typed_line_breaks_rule }
 }
-
-pub fn other_than(text: Str) -> Wish { :replace(line_of(text)) }
 
 test "replacing both lines of a couplet can move it to another rhyme" {
   wishes = [other_than("the quiet day"), other_than("the quiet way")]
@@ -186,22 +168,22 @@ test "replacing both lines of a couplet can move it to another rhyme" {
 }
 
 test "a replaced line can't rhyme if only its old words would" {
-  expect refusal(small(), form_of("x/x/:A x/x/:A"), [
+  expect finish_refusal(small(), form_of("x/x/:A x/x/:A"), [
     keep("the quiet day"),
     other_than("the quiet way"),
   ]) == LineError { index: 1, reason: :no_rhyme }
 }
 
 test "a line isn't replaced by dividing it another way" {
-  words = nights().words
+  words = rhyming_at_night().words
   line = Line { words: if each(false, true) { words[..2] } else { words[2..] } }
-  expect refusal(nights(), form_of("x/"), [:replace(line)])
+  expect finish_refusal(rhyming_at_night(), form_of("x/"), [:replace(line)])
     == LineError { index: 0, reason: :no_other_line }
 }
 
 test "a line to replace has composing's reason if nothing can fill it" {
   (pattern, reason) = each(("", Reason.no_syllables), ("xx", Reason.no_words_fit))
-  expect refusal(small(), [LineForm(pattern)], [other_than("day")])
+  expect finish_refusal(small(), [LineForm(pattern)], [other_than("day")])
     == LineError { index: 0, reason }
 }
 

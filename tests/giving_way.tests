@@ -2,8 +2,8 @@
 
 import verses { FixedWord, Wish }
 import ../src/samples { form_of, vocabulary_of }
-import ./end_words { found, tally }
-import ./finishing { keep }
+import ./support/calls { found, tally }
+import ./support/lyrics { keep }
 
 const four_words = "day:/:ay way:/:ay night:/:ight light:/:ight"
 
