@@ -1,12 +1,17 @@
 // Short ways for the examples to call the package.
 
 import random
-import verses { Line, LineForm, Vocabulary, Wish }
+import verses { Line, LineError, LineForm, Vocabulary, Wish }
 import /src/samples { form_of }
 
 pub fn composed(vocabulary: Vocabulary, form: [LineForm], seed: Int = 0) -> List<Line> {
   var rng = random.new(seed)
   verses.compose(vocabulary, form, () => rng.float())
+}
+
+pub fn compose_refusal(vocabulary: Vocabulary, form: [LineForm]) -> LineError? {
+  _ = composed(vocabulary, form) catch error { return error }
+  none
 }
 
 pub fn finished(vocabulary: Vocabulary, form: Str, wishes: [Wish], seed: Int) -> List<Line> {

@@ -1,9 +1,9 @@
 // Examples of finishing a verse around the lines that the caller already has.
 
 import verses { FixedWord, Line, LineError, LineForm, Reason, Vocabulary, Wish, Word }
-import ../src/samples { form_of, link_of, vocabulary_of, white_space, word_of }
-import ./support/calls { finished, texts }
-import ./support/lyrics { keep, line_of, other_than, small }
+import /src/samples { form_of, link_of, vocabulary_of, white_space, word_of }
+import ../support/calls { finished, texts }
+import ../support/lyrics { keep, line_of, other_than, small }
 
 // A refusal comes before any number is drawn, so it's the same for all of them.
 fn finish_refusal(vocabulary: Vocabulary, form: [LineForm], wishes: [Wish]) -> LineError? {
@@ -156,9 +156,9 @@ test "a typed line has to have the form's fixed words" {
 
 test "replacing both lines of a couplet can move it to another rhyme" {
   wishes = [other_than("the quiet day"), other_than("the quiet way")]
-  found =
+  verses_found =
     List.filled_by(200, seed => texts(finished(small(), "x/x/:A x/x/:A", wishes, seed)).join(", "))
-  expect Set.of(found).keys().sorted() == [
+  expect Set.of(verses_found).keys().sorted() == [
     "the quiet light, the quiet night",
     "the quiet night, the quiet light",
     "the quiet night, the silver light",

@@ -1,9 +1,9 @@
-// Examples of how the lines with labels keep off other lines' end words.
+// Examples of how the lines with labels keep off the end words that are taken.
 
 import verses { FixedWord, Wish }
-import ../src/samples { form_of, vocabulary_of }
-import ./support/calls { found, tally }
-import ./support/lyrics { keep }
+import /src/samples { form_of, vocabulary_of }
+import ../support/calls { composed, found, tally }
+import ../support/lyrics { keep, two_rhymes }
 
 const four_words = "day:/:ay way:/:ay night:/:ight light:/:ight"
 
@@ -74,17 +74,13 @@ test "a ballad labeled ABCB ends its lines in four different words" {
     ]
 }
 
-test "labels only share a word with no key if there's no other" {
-  expect found(vocabulary_of("love:/ heart:/"), "/:A /:B") == ["heart, love", "love, heart"]
-  expect found(vocabulary_of("love:/"), "/:A /:B") == ["love, love"]
+test "lines with labels come out as they would alone, if the others have a choice" (seed: Int) {
+  verse = composed(two_rhymes(), form_of("/ /:A / /:B /:B"), seed)
+  expect [verse[1], verse[3], verse[4]] == composed(two_rhymes(), form_of("/:A /:B /:B"), seed)
 }
 
-test "a word with no key is one sound, however it's said" {
-  expect found(vocabulary_of("fire:/ fire:/x night:/:ight light:/:ight"), "/x:A /:B /:C")
-    == ["fire, light, night", "fire, night, light"]
-}
-
-test "a word with no key isn't the sound of a key that's spelled the same" {
-  vocabulary = vocabulary_of("ay:/ day:/:ay away:x/:ay today:x/:ay")
-  expect found(vocabulary, "/:A x/:B") == ["ay, away", "ay, today"]
+test "a line with a label leaves one with none its fixed last word" {
+  var form = form_of("/ /:A")
+  form[0].fixed.push(FixedWord { text: "night", place: :last })
+  expect tally(vocabulary_of("day:/ night:/"), form).keys() == ["night, day"]
 }

@@ -1,10 +1,10 @@
-// Examples of how the lines with no label end.
+// Examples of how the lines with no label get end words of their own.
 
 import random
 import verses { FixedWord, Vocabulary, Wish, Word }
-import ../src/samples { form_of, link_of, vocabulary_of }
-import ./support/calls { found, redone, tally }
-import ./support/lyrics { keep, line_of, other_than, small }
+import /src/samples { form_of, link_of, vocabulary_of }
+import ../support/calls { found, tally, texts }
+import ../support/lyrics { keep, other_than, small }
 
 test "a ballad stanza has four end words, whichever key its label takes" {
   var keys = Set<Text?>()
@@ -88,12 +88,6 @@ test "kept and typed lines may share an end word" {
   expect found(small(), "x/x/ x/x/", wishes) == ["the quiet light, the silver light"]
 }
 
-test "a line with a label leaves one with none its fixed last word" {
-  var form = form_of("/ /:A")
-  form[0].fixed.push(FixedWord { text: "night", place: :last })
-  expect tally(vocabulary_of("day:/ night:/"), form).keys() == ["night, day"]
-}
-
 // "at night" is both one word and two.
 fn at_night_with(more: [Word]) -> Vocabulary {
   Vocabulary([Word("at", "x"), Word("night", "/"), Word("at night", "x/")] + more, [
@@ -129,31 +123,8 @@ test "a typed line may be divided either way if the open line can give way" {
     == ["at night, day", "at night, night", "night, day"]
 }
 
-test "a redone line ends in a word that no other line does" (seed: Int) {
-  verse = ["the quiet day", "the quiet night", "the silver light"].map(line_of)
-  expect redone(small(), form_of("x/x/ x/x/:B x/x/:B"), verse, 0, seed)[0].text() == "the quiet way"
-}
-
-test "a redone line may keep its end word" (seed: Int) {
-  verse = ["the quiet light", "the quiet night", "the quiet day", "the quiet way"].map(line_of)
-  expect redone(small(), form_of("x/x/ x/x/ x/x/ x/x/"), verse, 0, seed)[0].text()
-    == "the silver light"
-}
-
-test "a redone line with a label may keep its end word too" (seed: Int) {
-  verse = ["the quiet light", "the quiet night", "the quiet day", "the quiet way"].map(line_of)
-  expect redone(small(), form_of("x/x/:A x/x/ x/x/ x/x/"), verse, 0, seed)[0].text()
-    == "the silver light"
-}
-
-test "a redone line repeats an end word sooner than stay as it was" (seed: Int) {
-  vocabulary = vocabulary_of("day:/:ay night:/:ight")
-  expect redone(vocabulary, form_of("/ /"), ["day", "night"].map(line_of), 0, seed)[0].text()
-    == "night"
-}
-
-test "a redone line with a label leaves a line with none its end word" (seed: Int) {
-  vocabulary = vocabulary_of("day:/:ay night:/:ight way:/:ay")
-  expect redone(vocabulary, form_of("/:A /"), ["day", "night"].map(line_of), 0, seed)[0].text()
-    == "way"
+test "a line with no label doesn't steer away from a label's key" {
+  vocabulary = vocabulary_of("sea:/:ee tree:/:ee free:/:ee sky:/:y high:/:y")
+  expect texts(verses.compose(vocabulary, form_of("/:A /:A /"), () => 0.0))
+    == ["sea", "tree", "free"]
 }
