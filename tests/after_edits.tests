@@ -2,8 +2,10 @@
 // vocabulary.
 
 import random
-import verses { Line, LineError, LineForm, Stress, Vocabulary }
-import ./model { Kind, World, ending_of, endings_of, one_of, random_line_form, sound_of, world_of }
+import verses { Line, LineForm, Stress, Vocabulary }
+import ./model/lines { World, ending_of, sound_of }
+import ./model/refusals { is_right_redo_refusal }
+import ./support/worlds { Kind, expect_all_come_up, one_of, random_line_form, world_of }
 
 type Edit =
   | new_form
@@ -73,54 +75,26 @@ test "after any edits, a line is redone or refused just as the model says" {
 
       vocabulary = Vocabulary(world.words, world.links)
       var draw_count = 0
-      redone = verses.redo(vocabulary, world.form, verse, index, () => {
+      new_verse = verses.redo(vocabulary, world.form, verse, index, () => {
         draw_count += 1
         rng.float()
       }) catch error {
-        expect is_right_refusal(world, verse, index, error)
+        expect is_right_redo_refusal(world, verse, index, error)
         outcomes.increment("{error.reason}".cut('(').0)
         continue
       }
 
-      expect world.accepts(redone) and world.other_lines(verse, index).has(redone[index])
-      expect best_lines(world, verse, index).has(redone[index])
-      expect draw_count == redone[index].words.size
-      verse[index] = redone[index]
-      expect redone == verse
+      expect world.accepts(new_verse) and world.other_lines(verse, index).has(new_verse[index])
+      expect best_lines(world, verse, index).has(new_verse[index])
+      expect draw_count == new_verse[index].words.size
+      verse[index] = new_verse[index]
+      expect new_verse == verse
       outcomes.increment("redone")
     }
   }
 
   // A line was redone, and refused for each of the eight reasons.
   expect outcomes.size == 9 and outcomes.all((_, count) => count >= 5)
-}
-
-fn is_right_refusal(world: World, verse: [Line], index: Size, error: LineError) -> Bool {
-  if verse.size != world.form.size {
-    return error == LineError { index: min(verse.size, world.form.size), reason: :no_such_line }
-  }
-
-  if find_bad_kept_line(world, verse, index) is some(bad) {
-    return error == LineError { index: bad, reason: :bad_kept_line }
-  }
-
-  if error.index != index { return false }
-  if world.lines_for(index).is_empty() { return world.explains(index, error.reason) }
-  if world.rhyming_lines(verse, index).is_empty() { return error.reason is :no_rhyme }
-  world.other_lines(verse, index).is_empty() and error.reason is :no_other_line
-}
-
-// The first kept line that isn't good, or doesn't rhyme with the kept lines before it.
-fn find_bad_kept_line(world: World, verse: [Line], index: Size) -> Size? {
-  for at, line in verse {
-    if at == index { continue }
-    earlier = endings_of(verse[..at]).filter(((other, _)) => other != index)
-    if not (world.lines_for(at).has(line) and world.rhymes(at, ending_of(line), earlier)) {
-      return at
-    }
-  }
-
-  none
 }
 
 // Of the other lines that fit, those that avoid other labels' sounds if any do, and of those, the
@@ -148,14 +122,12 @@ test "the numbers can give every line that's best to redo one with" {
     for edit link in world.links { link.weight = 1.0 }
     vocabulary = Vocabulary(world.words, world.links)
     verse = verses.compose(vocabulary, world.form, () => rng.float()) catch _ { continue }
-    var unseen = Set.of(best_lines(world, verse, 0))
-    if unseen.size > 1 { choice_count += 1 }
-    for _ in 0..1_000_000 {
-      if unseen.is_empty() { break }
-      unseen.swap_remove(verses.redo(vocabulary, world.form, verse, 0, () => rng.float())[0])
-    }
-
-    expect unseen.is_empty()
+    best = Set.of(best_lines(world, verse, 0))
+    if best.size > 1 { choice_count += 1 }
+    expect_all_come_up(
+      best,
+      () => verses.redo(vocabulary, world.form, verse, 0, () => rng.float())[0],
+    )
   }
 
   expect choice_count > 10

@@ -1,6 +1,10 @@
+// Compares `compose` and `redo` with the model.
+
 import random
 import verses { Line, LineError, Vocabulary }
-import ./model { Kind, World, ending_of, one_of, sound_of, world_of }
+import ./model/lines { World, ending_of, sound_of }
+import ./model/refusals { is_at_fault }
+import ./support/worlds { Kind, one_of, world_of }
 
 test "a verse is written exactly when the model finds one, and is one that the model accepts" {
   set_time_limit(120s)
@@ -21,38 +25,6 @@ test "a verse is written exactly when the model finds one, and is one that the m
   }
 
   expect outcomes.size == 3 and outcomes.all((_, count) => count > 400)
-}
-
-// Whether the named line is the first that can't be filled, or the first that can't
-// rhyme of the first label to fail.
-pub fn is_at_fault(world: World, error: LineError) -> Bool {
-  earlier = List.filled_by(error.index, index => Size(index))
-  lines = world.lines_for(error.index)
-  if error.reason is not :no_rhyme {
-    return lines.is_empty()
-      and world.explains(error.index, error.reason)
-      and earlier.all(index => world.can_write([index]))
-  }
-
-  label = world.form[error.index].rhyme else return false
-  if lines.is_empty() or world.form.count(line => line.rhyme == label) < 2 { return false }
-  if not List
-      .filled_by(world.form.size, index => Size(index))
-      .all(index => world.can_write([index])) {
-    return false
-  }
-
-  if world.form.any(
-    line => line.rhyme is some(other)
-      and world.chooses_before(other, label)
-      and not world.can_write(world.lines_labeled(other))
-  ) {
-    return false
-  }
-
-  partners = earlier.filter(index => world.form[index].rhyme == label)
-  if partners.is_empty() { return lines.all(line => ending_of(line).rhyme_key is none) }
-  world.can_write(partners) and not world.can_write(partners + [error.index])
 }
 
 test "a label shares a sound with one that chose before it only if it has to" {
@@ -87,15 +59,15 @@ test "a line is redone exactly when the model finds other words for it" {
     var verse = verses.compose(vocabulary, world.form, () => rng.float()) catch _ { continue }
     for index in 0..world.form.size {
       others = world.other_lines(verse, index)
-      redone = verses.redo(vocabulary, world.form, verse, index, () => rng.float()) catch error {
+      new_verse = verses.redo(vocabulary, world.form, verse, index, () => rng.float()) catch error {
         expect others.is_empty() and error == LineError { index, reason: :no_other_line }
         refused_count += 1
         continue
       }
 
-      expect others.has(redone[index])
-      verse[index] = redone[index]
-      expect redone == verse
+      expect others.has(new_verse[index])
+      verse[index] = new_verse[index]
+      expect new_verse == verse
       redone_count += 1
     }
   }

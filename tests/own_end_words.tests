@@ -1,9 +1,10 @@
 // Compares the end words of lines with no label to those of a model that tries every combination.
 
 import random
-import verses { Line, Vocabulary, Wish }
-import ./model { Kind, World, ending_of, world_of }
-import ./with_wishes { add_wishes }
+import verses { Vocabulary, Wish }
+import ./model/end_words { are_own, end_words, needs_own, right_unlabeled_ways, ways_to_end }
+import ./model/lines { World, ending_of }
+import ./support/worlds { Kind, expect_all_come_up, maybe_add_wishes, try_to_finish, world_of }
 
 // Most lines lose their labels, so that they compete for end words.
 fn unrhymed_world(kind: Kind, edit rng: random.Rng) -> World {
@@ -13,43 +14,7 @@ fn unrhymed_world(kind: Kind, edit rng: random.Rng) -> World {
     if rng.chance(0.7) { line.rhyme = none }
   }
 
-  if rng.chance(0.5) { return add_wishes(world, edit rng) }
-  World { ..world, wishes: world.form.map(_ => Wish.open) }
-}
-
-fn finished(world: World, edit rng: random.Rng) -> List<Line>? {
-  vocabulary = Vocabulary(world.words, world.links)
-  verses.finish(vocabulary, world.form, world.wishes, () => rng.float()) catch _ { return none }
-}
-
-fn end_words(verse: [Line]) -> List<Text> { verse.map(line => ending_of(line).text) }
-
-fn needs_own(world: World, index: Size) -> Bool {
-  world.form[index].rhyme is none and world.wishes[index] is :open | :replace(_)
-}
-
-fn are_own(world: World, ends: [Text]) -> Bool {
-  every index, word in ends {
-    not needs_own(world, index) or ends.count(other => other == word) == 1
-  }
-}
-
-// Every way for the lines to end, if only those that `is_free` picks may differ from the verse's.
-fn ways_to_end(world: World, verse: [Line], is_free: fn(Size) -> Bool) -> List<List<Text>> {
-  var ways: List<List<Text>> = [[]]
-  for index, own in end_words(verse) {
-    words = if is_free(index) { Set.of(end_words(world.lines_for(index))).keys() } else { [own] }
-    ways = ways.flat_map(way => words.map(word => way + [word]))
-  }
-
-  ways
-}
-
-// The ways with the most different words, given the lines that have labels or are kept or typed.
-fn right_ways(world: World, verse: [Line]) -> List<List<Text>> {
-  ways = ways_to_end(world, verse, index => needs_own(world, index))
-  most = ways.map(way => Set.of(way).size).max()
-  ways.filter(way => Set.of(way).size == most)
+  maybe_add_wishes(world, edit rng)
 }
 
 test "lines have their own end words if they can, and otherwise as many as there can be" {
@@ -60,12 +25,12 @@ test "lines have their own end words if they can, and otherwise as many as there
     var rng = random.new(seed)
     world = unrhymed_world(kind, edit rng)
     indexes = List.filled_by(world.form.size, index => Size(index))
-    verse = finished(world, edit rng) else {
+    verse = try_to_finish(world, edit rng) else {
       expect not world.can_write(indexes)
       continue
     }
 
-    right = right_ways(world, verse)
+    right = right_unlabeled_ways(world, verse)
     expect world.accepts(verse) and right.has(end_words(verse))
     expect are_own(world, end_words(verse)) == right.any(way => are_own(world, way))
     if indexes.count(index => needs_own(world, index)) < 2 { continue }
@@ -84,15 +49,10 @@ test "the numbers can give every way to end that's right" {
     for edit link in world.links { link.weight = 1.0 }
     for edit line in world.form { line.rhyme = none }
     world.wishes = world.form.map(_ => Wish.open)
-    verse = finished(world, edit rng) else continue
-    var unseen = Set.of(right_ways(world, verse))
-    if unseen.size > 1 { choice_count += 1 }
-    for _ in 0..1_000_000 {
-      if unseen.is_empty() { break }
-      unseen.swap_remove(end_words(finished(world, edit rng) else []))
-    }
-
-    expect unseen.is_empty()
+    verse = try_to_finish(world, edit rng) else continue
+    right = Set.of(right_unlabeled_ways(world, verse))
+    if right.size > 1 { choice_count += 1 }
+    expect_all_come_up(right, () => end_words(try_to_finish(world, edit rng) else []))
   }
 
   expect choice_count > 40
@@ -112,7 +72,7 @@ test "how one typed line is divided never costs a line its own end word" {
     }
 
     world.wishes[typed] = :typed(line.text())
-    verse = finished(world, edit rng) else continue
+    verse = try_to_finish(world, edit rng) else continue
     ways = ways_to_end(world, verse, index => index == typed or needs_own(world, index))
     good = ways.filter(way => are_own(world, way))
     expect are_own(world, end_words(verse)) == (good.size > 0)

@@ -1,35 +1,15 @@
 // Compares `finish` with the model, for wishes of every kind.
 
 import random
-import verses { Line, Vocabulary, Wish }
-import ./against_model { is_at_fault }
-import ./model { Kind, World, one_of, text_of, world_of }
-import ./rhyme_sounds { right_schemes, scheme_of }
+import verses { Vocabulary, Wish }
+import ./model/lines { World }
+import ./model/refusals { is_at_fault }
+import ./model/sounds { right_schemes, scheme_of }
+import ./support/worlds { Kind, add_wishes, expect_all_come_up, one_of, world_of }
 
 fn wishful_world(kind: Kind, edit rng: random.Rng) -> World {
   world = world_of(kind, edit rng)
   add_wishes(world, edit rng)
-}
-
-// Most wishes are about the lines of one verse, so that they can often be met together.
-pub fn add_wishes(world: World, edit rng: random.Rng) -> World {
-  verse = verses.compose(
-    Vocabulary(world.words, world.links),
-    world.form,
-    () => rng.float(),
-  ) catch _ {
-    []
-  }
-
-  wishes = List.filled_by(world.form.size, index => {
-    var line = Line { words: List.filled_by(rng.between(1, 2), _ => one_of(edit rng, world.words)) }
-    if rng.chance(0.9) and rng.choice(world.good_lines(index)) is some(good) { line = good }
-    if rng.chance(0.7) and verse.get(index) is some(written) { line = written }
-    if rng.chance(0.03) { line.words[rng.below(line.words.size)].text.add("s") }
-    one_of(edit rng, [Wish.open, :keep(line), :typed(text_of(line)), :replace(line)])
-  })
-
-  World { ..world, wishes }
 }
 
 test "a verse is finished or refused just as the model says" {
@@ -71,16 +51,12 @@ test "the numbers can give every line that meets a wish" {
     var world = wishful_world(kind, edit rng)
     for edit link in world.links { link.weight = 1.0 }
     vocabulary = Vocabulary(world.words, world.links)
-    var unseen = Set.of(world.lines_for(0))
-    if unseen.size > 1 { choice_count += 1 }
-    for _ in 0..1_000_000 {
-      if unseen.is_empty() { break }
-      unseen.swap_remove(
-        verses.finish(vocabulary, world.form[..1], world.wishes[..1], () => rng.float())[0]
-      )
-    }
-
-    expect unseen.is_empty()
+    lines = Set.of(world.lines_for(0))
+    if lines.size > 1 { choice_count += 1 }
+    expect_all_come_up(
+      lines,
+      () => verses.finish(vocabulary, world.form[..1], world.wishes[..1], () => rng.float())[0],
+    )
   }
 
   expect choice_count > 50

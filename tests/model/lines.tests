@@ -1,7 +1,6 @@
-// A slow model, written from SPEC.md, that tries every line and every way of rhyming. It uses the
-// package's data types, and none of its functions.
+// A slow model, written from SPEC.md, that tries every line and every way of rhyming. The model's
+// files use the package's data types, and none of its functions.
 
-import random
 import verses { Beat, FixedWord, Line, LineForm, Link, Reason, Stress, Wish, Word }
 
 // A line with no wish is open. Typed texts are trimmed, and not blank.
@@ -11,87 +10,6 @@ pub data World {
   form: List<LineForm>,
   wishes: List<Wish> = [],
 }
-
-// With so few texts and keys, words often have several pronunciations, and lines compete for them.
-fn small_world(edit rng: random.Rng, texts: List<Text>) -> World {
-  words = List.filled_by(rng.between(5, 9), n => Word {
-    text: if n < texts.size { texts[n] } else { one_of(edit rng, texts) },
-    stresses: List.filled_by(
-      one_of(edit rng, [1, 1, 1, 2, 2, 3]),
-      _ => one_of(edit rng, Stress.all),
-    ),
-    rhyme_key: if rng.chance(0.1) { none } else { "key {rng.below(2)}" },
-    can_start_line: rng.chance(0.9),
-    can_end_line: rng.chance(0.9),
-  })
-
-  links = List.filled_by(rng.between(5, 30), _ => Link {
-    from: one_of(edit rng, texts),
-    to: one_of(edit rng, texts),
-    weight: one_of(edit rng, [1e-300, 1.0, 1.0, 2.0, 1e308]),
-  })
-
-  form = List.filled_by(rng.between(1, 5), _ => random_line_form(edit rng, texts + ["unknown"]))
-  World { words, links, form }
-}
-
-// Has more words, keys and labels, and longer forms. Lines are short and links are few, so that
-// each line can reach different endings, and the labels compete for keys.
-fn crowded_world(edit rng: random.Rng) -> World {
-  texts = List.filled_by(rng.between(8, 14), n => "w{n}")
-  key_count = rng.between(1, 4)
-  words = List.filled_by(texts.size + rng.below(5), n => Word {
-    text: if n < texts.size { texts[n] } else { one_of(edit rng, texts) },
-    stresses: List.filled_by(one_of(edit rng, [1, 1, 1, 2]), _ => one_of(edit rng, Stress.all)),
-    rhyme_key: if rng.chance(0.1) { none } else { "key {rng.below(key_count)}" },
-  })
-
-  links = List.filled_by(rng.between(15, 40), _ => Link {
-    from: one_of(edit rng, texts),
-    to: one_of(edit rng, texts),
-    weight: one_of(edit rng, [1e-300, 1.0, 1e308]),
-  })
-
-  label_count = rng.between(1, 4)
-  form = List.filled_by(rng.between(3, 8), _ => LineForm {
-    meter: List.filled_by(rng.between(1, 2), _ => one_of(edit rng, Beat.all)),
-    rhyme: if rng.chance(0.1) { none } else { "label {rng.below(label_count)}" },
-    fixed: List.filled_by(if rng.chance(0.1) { 1 } else { 0 }, _ => FixedWord {
-      text: one_of(edit rng, texts),
-      place: if rng.chance(0.6) { :last } else { :starts_at(0) },
-    }),
-  })
-
-  World { words, links, form }
-}
-
-pub type Kind = small | phrases | crowded
-
-pub fn world_of(kind: Kind, edit rng: random.Rng) -> World {
-  match kind {
-    :small => small_world(edit rng, ["a", "b", "c", "d", "e"])
-    // One line can be divided into these in several ways, and some begin with others.
-    :phrases => small_world(edit rng, ["a", "aa", "a a", "a aa", "a a a"])
-    :crowded => crowded_world(edit rng)
-  }
-}
-
-pub fn random_line_form(edit rng: random.Rng, texts: [Text]) -> LineForm {
-  LineForm {
-    meter: List.filled_by(rng.between(1, 4), _ => if rng.chance(0.6) {
-      Beat.either
-    } else {
-      one_of(edit rng, Beat.all)
-    }),
-    rhyme: if rng.chance(0.15) { none } else { "{one_of(edit rng, ['A', 'A', 'B'])}" },
-    fixed: List.filled_by(if rng.chance(0.15) { rng.between(1, 2) } else { 0 }, _ => FixedWord {
-      text: one_of(edit rng, texts),
-      place: if rng.chance(0.4) { :last } else { :starts_at(rng.below(3)) },
-    }),
-  }
-}
-
-pub fn one_of<T: Copy>(edit rng: random.Rng, items: [T]) -> T { items[rng.below(items.size)] }
 
 // Every good line for one line of the form that meets its wish, whether or not it rhymes.
 pub fn World.lines_for(self, index: Size) -> List<Line> {
