@@ -68,6 +68,53 @@ fn crowded_world(edit rng: random.Rng) -> World {
   World { words, links, form }
 }
 
+// Most lines lose their labels, so that the lines with no label compete for end words.
+pub fn unrhymed_world(kind: Kind, edit rng: random.Rng) -> World {
+  var world = world_of(kind, edit rng)
+  world.form.truncate(5)
+  for edit line in world.form {
+    if rng.chance(0.7) { line.rhyme = none }
+  }
+
+  maybe_add_wishes(world, edit rng)
+}
+
+// Some lines lose their labels, and some get new ones, so that more labels compete for words.
+pub fn rival_world(kind: Kind, edit rng: random.Rng) -> World {
+  var world = world_of(kind, edit rng)
+  for edit line in world.form {
+    if rng.chance(0.4) {
+      line.rhyme = if rng.chance(0.5) { none } else { "other {rng.below(3)}" }
+    }
+  }
+
+  maybe_add_wishes(world, edit rng)
+}
+
+// Each line is one word, and a label's pattern leaves it only a few keys, which others want too.
+pub fn contested_world(edit rng: random.Rng, label_count: Int) -> World {
+  patterns: List<Text> = ["/", "x", "x/", "/x", "//", "xx"]
+  var words = List<Word>(), form = List<LineForm>()
+  for pattern in patterns {
+    for _ in 0..rng.between(1, 3) {
+      key: Text? = if rng.chance(0.1) { none } else { "key {rng.below(label_count)}" }
+      for _ in 0..2 {
+        // The few words with no key are said in several ways, so that labels compete for them too.
+        text = if key is none { "unrhymed {rng.below(3)}" } else { "w{words.size}" }
+        words.push(Word(text, pattern, key))
+      }
+    }
+  }
+
+  for label in 0..label_count {
+    line = LineForm(one_of(edit rng, patterns), if rng.chance(0.1) { none } else { "{label}" })
+    form.grow_by(rng.between(1, 2), line)
+  }
+
+  rng.shuffle(edit form)
+  World { words, links: [], form }
+}
+
 pub fn random_line_form(edit rng: random.Rng, texts: [Text]) -> LineForm {
   LineForm {
     meter: List.filled_by(rng.between(1, 4), _ => if rng.chance(0.6) {
@@ -107,7 +154,7 @@ pub fn add_wishes(world: World, edit rng: random.Rng) -> World {
 }
 
 // Half of the worlds get wishes, and the rest have every line open.
-pub fn maybe_add_wishes(world: World, edit rng: random.Rng) -> World {
+fn maybe_add_wishes(world: World, edit rng: random.Rng) -> World {
   if rng.chance(0.5) { return add_wishes(world, edit rng) }
   World { ..world, wishes: world.form.map(_ => Wish.open) }
 }

@@ -1,21 +1,9 @@
 // Compares the end words of lines with no label to those of a model that tries every combination.
 
 import random
-import verses { Vocabulary, Wish }
-import ./model/end_words { are_own, end_words, needs_own, right_unlabeled_ways, ways_to_end }
-import ./model/lines { World, ending_of }
-import ./support/worlds { Kind, expect_all_come_up, maybe_add_wishes, try_to_finish, world_of }
-
-// Most lines lose their labels, so that they compete for end words.
-fn unrhymed_world(kind: Kind, edit rng: random.Rng) -> World {
-  var world = world_of(kind, edit rng)
-  world.form.truncate(5)
-  for edit line in world.form {
-    if rng.chance(0.7) { line.rhyme = none }
-  }
-
-  maybe_add_wishes(world, edit rng)
-}
+import verses { Wish }
+import ../model/end_words { are_own, end_words, needs_own, right_unlabeled_ways, ways_to_end }
+import ../support/worlds { Kind, expect_all_come_up, try_to_finish, unrhymed_world, world_of }
 
 test "lines have their own end words if they can, and otherwise as many as there can be" {
   set_time_limit(120s)
@@ -82,33 +70,4 @@ test "how one typed line is divided never costs a line its own end word" {
   }
 
   expect contested_count > 20
-}
-
-test "a redone line has its own end word if a new line can, and draws one number for each word" {
-  set_time_limit(120s)
-  kind = each(Kind.all)
-  var own_count = 0, repeat_count = 0
-  for seed in 0..2000 {
-    var rng = random.new(seed)
-    world = World { ..unrhymed_world(kind, edit rng), wishes: [] }
-    vocabulary = Vocabulary(world.words, world.links)
-    verse = verses.compose(vocabulary, world.form, () => rng.float()) catch _ { continue }
-    for index, line_form in world.form {
-      others = world.other_lines(verse, index)
-      if line_form.rhyme is not none or others.is_empty() { continue }
-      var draw_count = 0
-      line = verses.redo(vocabulary, world.form, verse, index, () => {
-        draw_count += 1
-        rng.float()
-      })[index]
-
-      used = end_words(verse[..index] + verse[index + 1..])
-      is_own = not used.has(ending_of(line).text)
-      expect others.has(line) and draw_count == line.words.size
-      expect is_own == end_words(others).any(word => not used.has(word))
-      if is_own { own_count += 1 } else { repeat_count += 1 }
-    }
-  }
-
-  expect own_count > 400 and repeat_count > 50
 }

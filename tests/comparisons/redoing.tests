@@ -1,11 +1,70 @@
-// Compares `redo` with the model after the caller has changed the form, the verse or the
-// vocabulary.
+// Compares `redo` with the model, both on a verse as it was written, and after the caller has
+// changed the form, the verse or the vocabulary.
 
 import random
-import verses { Line, LineForm, Stress, Vocabulary }
-import ./model/lines { World, ending_of, sound_of }
-import ./model/refusals { is_right_redo_refusal }
-import ./support/worlds { Kind, expect_all_come_up, one_of, random_line_form, world_of }
+import verses { Line, LineError, LineForm, Stress, Vocabulary }
+import ../model/end_words { end_words }
+import ../model/lines { World, ending_of, sound_of }
+import ../model/refusals { is_right_redo_refusal }
+import ../support/worlds {
+  Kind, expect_all_come_up, one_of, random_line_form, unrhymed_world, world_of,
+}
+
+test "a line is redone exactly when the model finds other words for it" {
+  set_time_limit(120s)
+  kind = each(Kind.all)
+  var redone_count = 0, refused_count = 0
+  for seed in 0..4000 {
+    var rng = random.new(seed)
+    world = world_of(kind, edit rng)
+    vocabulary = Vocabulary(world.words, world.links)
+    var verse = verses.compose(vocabulary, world.form, () => rng.float()) catch _ { continue }
+    for index in 0..world.form.size {
+      others = world.other_lines(verse, index)
+      new_verse = verses.redo(vocabulary, world.form, verse, index, () => rng.float()) catch error {
+        expect others.is_empty() and error == LineError { index, reason: :no_other_line }
+        refused_count += 1
+        continue
+      }
+
+      expect others.has(new_verse[index])
+      verse[index] = new_verse[index]
+      expect new_verse == verse
+      redone_count += 1
+    }
+  }
+
+  expect redone_count > 1000 and refused_count > 100
+}
+
+test "a redone line has its own end word if a new line can, and draws one number for each word" {
+  set_time_limit(120s)
+  kind = each(Kind.all)
+  var own_count = 0, repeat_count = 0
+  for seed in 0..2000 {
+    var rng = random.new(seed)
+    world = World { ..unrhymed_world(kind, edit rng), wishes: [] }
+    vocabulary = Vocabulary(world.words, world.links)
+    verse = verses.compose(vocabulary, world.form, () => rng.float()) catch _ { continue }
+    for index, line_form in world.form {
+      others = world.other_lines(verse, index)
+      if line_form.rhyme is not none or others.is_empty() { continue }
+      var draw_count = 0
+      line = verses.redo(vocabulary, world.form, verse, index, () => {
+        draw_count += 1
+        rng.float()
+      })[index]
+
+      used = end_words(verse[..index] + verse[index + 1..])
+      is_own = not used.has(ending_of(line).text)
+      expect others.has(line) and draw_count == line.words.size
+      expect is_own == end_words(others).any(word => not used.has(word))
+      if is_own { own_count += 1 } else { repeat_count += 1 }
+    }
+  }
+
+  expect own_count > 400 and repeat_count > 50
+}
 
 type Edit =
   | new_form

@@ -2,8 +2,8 @@
 
 import random
 import verses { Line, LineForm, Link, Vocabulary }
-import ./model/lines { World }
-import ./support/worlds { world_of }
+import ../model/lines { World }
+import ../support/worlds { world_of }
 
 // Writes the world's first line by itself, with these numbers for its first two words.
 fn line_for(world: World, is_redo: Bool, first: F64, second: F64) -> Line {

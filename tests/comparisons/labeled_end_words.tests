@@ -1,22 +1,10 @@
 // Compares the end words of lines with labels to those of a model that tries every combination.
 
 import random
-import ./model/end_words { Contest }
-import ./model/lines { World, ending_of, endings_of, sound_of }
-import ./model/sounds { labels_in_order }
-import ./support/worlds { Kind, expect_all_come_up, maybe_add_wishes, try_to_finish, world_of }
-
-// Some lines lose their labels, and some get new ones, so that more of them compete for words.
-fn rival_world(kind: Kind, edit rng: random.Rng) -> World {
-  var world = world_of(kind, edit rng)
-  for edit line in world.form {
-    if rng.chance(0.4) {
-      line.rhyme = if rng.chance(0.5) { none } else { "other {rng.below(3)}" }
-    }
-  }
-
-  maybe_add_wishes(world, edit rng)
-}
+import ../model/end_words { Contest }
+import ../model/lines { ending_of, endings_of, sound_of }
+import ../model/sounds { labels_in_order }
+import ../support/worlds { Kind, expect_all_come_up, rival_world, try_to_finish }
 
 test "a label avoids taken words if it can, after the most sounds and earlier labels' sounds" {
   set_time_limit(120s)

@@ -2,10 +2,10 @@
 
 import random
 import verses { Vocabulary, Wish }
-import ./model/lines { World }
-import ./model/refusals { is_at_fault }
-import ./model/sounds { right_schemes, scheme_of }
-import ./support/worlds { Kind, add_wishes, expect_all_come_up, one_of, world_of }
+import ../model/lines { World }
+import ../model/refusals { is_at_fault }
+import ../model/sounds { right_schemes, scheme_of }
+import ../support/worlds { Kind, add_wishes, expect_all_come_up, one_of, world_of }
 
 fn wishful_world(kind: Kind, edit rng: random.Rng) -> World {
   world = world_of(kind, edit rng)

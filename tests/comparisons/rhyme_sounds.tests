@@ -1,35 +1,11 @@
 // Compares the sounds that labels end up with to those of a model that tries every combination.
 
 import random
-import verses { LineForm, Vocabulary, Word }
-import ./model/end_words { schemes_with_right_end_words }
-import ./model/lines { Sound, World }
-import ./model/sounds { right_schemes, scheme_of }
-import ./support/worlds { Kind, one_of, world_of }
-
-// Each line is one word, and a label's pattern leaves it only a few keys, which others want too.
-fn contested_world(edit rng: random.Rng, label_count: Int) -> World {
-  patterns: List<Text> = ["/", "x", "x/", "/x", "//", "xx"]
-  var words = List<Word>(), form = List<LineForm>()
-  for pattern in patterns {
-    for _ in 0..rng.between(1, 3) {
-      key: Text? = if rng.chance(0.1) { none } else { "key {rng.below(label_count)}" }
-      for _ in 0..2 {
-        // The few words with no key are said in several ways, so that labels compete for them too.
-        text = if key is none { "unrhymed {rng.below(3)}" } else { "w{words.size}" }
-        words.push(Word(text, pattern, key))
-      }
-    }
-  }
-
-  for label in 0..label_count {
-    line = LineForm(one_of(edit rng, patterns), if rng.chance(0.1) { none } else { "{label}" })
-    form.grow_by(rng.between(1, 2), line)
-  }
-
-  rng.shuffle(edit form)
-  World { words, links: [], form }
-}
+import verses { Vocabulary }
+import ../model/end_words { schemes_with_right_end_words }
+import ../model/lines { Sound, World, ending_of, sound_of }
+import ../model/sounds { right_schemes, scheme_of }
+import ../support/worlds { Kind, contested_world, world_of }
 
 // Returns the schemes that come up in some verses, and none if the form can't be written.
 fn schemes_found(world: World, verse_count: Int, edit rng: random.Rng) -> Set<List<Sound>> {
@@ -77,4 +53,25 @@ test "the numbers can give every scheme that's right" {
   }
 
   expect choice_count > 60
+}
+
+test "a label shares a sound with one that chose before it only if it has to" {
+  set_time_limit(120s)
+  var shared_count = 0, avoided_count = 0
+  for seed in 0..4000 {
+    var rng = random.new(seed)
+    world = world_of(:crowded, edit rng)
+    vocabulary = Vocabulary(world.words, world.links)
+    verse = verses.compose(vocabulary, world.form, () => rng.float()) catch _ { continue }
+    for label in Set.of(world.form.filter_map(line => line.rhyme)) {
+      taken = world.sounds_of(verse, other => world.chooses_before(other, label))
+      if taken.is_empty() { continue }
+      lines = world.lines_labeled(label)
+      is_shared = lines.any(index => taken.has(sound_of(ending_of(verse[index]))))
+      expect is_shared == not world.can_write(lines, barred: taken)
+      if is_shared { shared_count += 1 } else { avoided_count += 1 }
+    }
+  }
+
+  expect shared_count > 400 and avoided_count > 400
 }
