@@ -2,7 +2,7 @@
 
 import verses { FixedWord, Line, LineError, LineForm, Reason, Vocabulary, Wish, Word }
 import /src/samples { form_of, link_of, vocabulary_of, white_space, word_of }
-import ../support/calls { finished, texts }
+import ../support/calls { finished, found, texts }
 import ../support/lyrics { keep, line_of, other_than, small }
 
 // A refusal comes before any number is drawn, so it's the same for all of them.
@@ -195,4 +195,21 @@ test "a line is replaced even if that costs a sound, and the old one needn't fit
   )
   vocabulary = vocabulary_of("day:/:ay night:/:ight away:x/:ay")
   expect texts(finished(vocabulary, "/:A x/:B", [wish, :open], seed)) == [first, "away"]
+}
+
+test "a refrain's repeat has to go without a label" {
+  vocabulary = vocabulary_of("night:/:ight light:/:ight bright:/:ight")
+  wishes: List<Wish> = [:typed("night"), :open, :typed("night")]
+  expect finish_refusal(vocabulary, form_of("/:A /:A /:A"), wishes)
+    == LineError { index: 2, reason: :no_rhyme }
+  expect found(vocabulary, "/:A /:A /", wishes) == ["night, bright, night", "night, light, night"]
+}
+
+test "a line with a word that has since been corrected can be typed, but not kept" {
+  vocabulary = vocabulary_of("day:/:ay night:/:ight")
+  expect finish_refusal(vocabulary, form_of("/ /"), [
+    :keep(Line { words: [word_of("day:/")] }),
+    :open,
+  ]) == LineError { index: 0, reason: :bad_kept_line }
+  expect found(vocabulary, "/ /", [:typed("day"), :open]) == ["day, night"]
 }

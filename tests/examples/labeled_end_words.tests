@@ -84,3 +84,24 @@ test "a line with a label leaves one with none its fixed last word" {
   form[0].fixed.push(FixedWord { text: "night", place: :last })
   expect tally(vocabulary_of("day:/ night:/"), form).keys() == ["night, day"]
 }
+
+test "a label ignores taken words for all of its lines if rhyme forces one of them onto one" {
+  (more, last_words) = each((" away:x/:ay", "bright light night"), ("", "bright light"))
+  vocabulary = vocabulary_of("night:/:ight light:/:ight bright:/:ight tonight:x/:ight{more}")
+  expect found(vocabulary, "x/ / x/:B /:B", [:typed("tonight"), :typed("night"), :open, :open])
+    == last_words.words().map(word => "tonight, night, tonight, {word}")
+}
+
+test "a label may use up the words of a line that could have ended in several" {
+  vocabulary = vocabulary_of("night:/:ight light:/:ight day:x:ay way:x:ay")
+  expect found(vocabulary, "/ ?:B ?:B") == [
+    "light, day, way",
+    "light, light, night",
+    "light, night, light",
+    "light, way, day",
+    "night, day, way",
+    "night, light, night",
+    "night, night, light",
+    "night, way, day",
+  ]
+}

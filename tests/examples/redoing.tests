@@ -1,6 +1,7 @@
 // Examples of redoing one line of a verse: what it can be, how it ends, and when it's refused.
 
-import verses { FixedWord, Line, LineError, LineForm, Vocabulary, Word }
+import random
+import verses { FixedWord, Line, LineError, LineForm, Reason, Vocabulary, Word }
 import /src/samples { form_of, link_of, vocabulary_of }
 import ../support/calls { composed, redone, texts }
 import ../support/lyrics { evening, line_of, small, two_rhymes, verse_of }
@@ -148,4 +149,22 @@ test "a line that the form or the verse lacks is named" {
     index: 1,
     reason: :no_such_line,
   }
+}
+
+test "a refusal draws the old line's numbers if only that line fits, and none if no line does" (
+  seed: Int,
+) {
+  (lines, reason, expected_count) =
+    each(("x/:A /:A", Reason.no_other_line, 2), ("x:A /:A", Reason.no_rhyme, 0))
+  vocabulary = vocabulary_of("the:x day:/:ay way:/:ay", "the>day")
+  verse = composed(vocabulary, form_of("x/:A /:A"), seed)
+  expect texts(verse) == ["the day", "way"]
+
+  var rng = random.new(seed), draw_count = 0
+  expect verses.redo(vocabulary, form_of(lines), verse, 0, () => {
+    draw_count += 1
+    rng.float()
+  }) fails LineError(error) and error == LineError { index: 0, reason }
+
+  expect draw_count == expected_count
 }

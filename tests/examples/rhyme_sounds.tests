@@ -87,3 +87,13 @@ test "a word with no key isn't the sound of a key that's spelled the same" {
   vocabulary = vocabulary_of("ay:/ day:/:ay away:x/:ay today:x/:ay")
   expect found(vocabulary, "/:A x/:B") == ["ay, away", "ay, today"]
 }
+
+test "a word that's listed both with a key and without has two sounds" {
+  expect found(vocabulary_of("love:/:uv love:/ dove:/:uv"), "/:A /:B")
+    == ["dove, love", "love, dove", "love, love"]
+}
+
+test "a label takes a taken word with no key sooner than share an earlier label's rhyme" {
+  expect found(vocabulary_of("night:/:ight light:/:ight love:/ love:x"), "/:A /:B x:C")
+    == ["light, love, love", "night, love, love"]
+}

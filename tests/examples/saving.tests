@@ -14,6 +14,16 @@ test "any wishes read back equal" (wishes: List<Wish>) {
   expect bytes.try_decode<List<Wish>>(bytes.encode(wishes)) == wishes
 }
 
+test "a verse is saved as the JSON that earlier drafts have" {
+  verse = [Word("fire", "/x", "ire"), Word("at night", "x/")].map(word => Line { words: [word] })
+  saved = `[{"words":[{"text":"fire","stresses":["stressed","unstressed"],"rhyme_key":"ire",`
+    + `"can_start_line":true,"can_end_line":true}]},`
+    + `{"words":[{"text":"at night","stresses":["unstressed","stressed"],`
+    + `"can_start_line":true,"can_end_line":true}]}]`
+  expect json.encode(verse) == saved
+  expect json.decode<List<Line>>(saved) == verse
+}
+
 test "lines and wishes print as text, though they're saved as words" {
   line = Line { words: [Word("fire", "/x", "ire"), Word("at night", "x/")] }
   wishes: List<Wish> = [:open, :keep(line), :typed("fire"), :replace(line)]
