@@ -14,8 +14,7 @@ import ./rules {
   ends_apart, fits_in, gives_way, is_good_verse, is_only_end_word, is_redone_apart_if_it_can,
   is_wished_verse, read_alike, reads_as, should_rhyme, sounds_apart,
 }
-import ./schemes { Sound }
-import ./sounds { sound_number }
+import ./sounds { Sound, sound_number }
 import ./spellings { Spelling }
 import ./unlabeled { are_in_range }
 import ./vocabularies { Vocabulary }

@@ -8,8 +8,8 @@ import ./rules {
   adds_a_sound, can_keep_labels_apart, end_alike, has_label, has_most_sounds, is_good_verse,
   is_wished_verse, keeps_labels_apart, should_rhyme, sound_count,
 }
-import ./schemes { Pairing, Sound, has_at_most, is_pairing }
-import ./sounds { sound_number }
+import ./schemes { Pairing, has_at_most, is_pairing }
+import ./sounds { Sound, sound_number }
 import ./vocabularies { Vocabulary }
 import ./wishing { Wish }
 
@@ -92,7 +92,7 @@ pub proof fn verse_is_a_pairing(
     }
 
   claim any pairing: Pairing {
-    is_pairing(options, pairing) and pairing.labels.size == sound_count(form, verse)
+    is_pairing(options, pairing) and pairing.choosers.size == sound_count(form, verse)
   }
 
   numbers_are_sounds(vocabulary, form, verse)
@@ -110,7 +110,7 @@ pub proof fn verse_is_a_pairing(
 
   prove labels.all_distinct(label => label)
   prove sounds.all_distinct(sound => sound)
-  prove is_pairing(options, Pairing { labels, sounds })
+  prove is_pairing(options, Pairing { choosers: labels, items: sounds })
 }
 
 proof fn counted_line_is_first(

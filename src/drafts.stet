@@ -12,8 +12,7 @@ import ./rules {
   end_in_rhyme, have_different_labels, is_good_line, is_good_verse, reads_as, should_rhyme,
   sound_alike,
 }
-import ./schemes { Sound }
-import ./sounds { sound_number, sound_of }
+import ./sounds { Sound, sound_number, sound_of }
 import ./vocabularies { Vocabulary }
 import ./words { Word }
 

@@ -16,8 +16,7 @@ import ./rules {
   can_end_in, can_rhyme_before, has_label, is_only_end_word, is_rhymeless, rhyme_by_label,
   should_rhyme,
 }
-import ./schemes { Sound }
-import ./sounds { sound_number, sound_of }
+import ./sounds { Sound, sound_number, sound_of }
 import ./vocabularies { Vocabulary, WordId }
 import ./wishing { Wish }
 import ./words { Word }

@@ -22,8 +22,8 @@ import ./rules {
   has_new_sound, has_own_end_words_if_it_can, is_best_choice, is_good_verse, is_only_end_word,
   is_wished_verse, labels_give_way, meets, should_rhyme, sound_count,
 }
-import ./schemes { Scheme, Sound }
-import ./sounds { sound_number, sound_of }
+import ./schemes { Scheme }
+import ./sounds { Sound, sound_number, sound_of }
 import ./spellings { Spelling }
 import ./unlabeled {
   are_in_range, lists_reachable, one_spelling_is_one_word, reachable_spellings,
@@ -120,7 +120,7 @@ fn write_label(
   proof label_has_a_sound(draft.vocabulary, draft.form, wishes, outlook, scheme.options[label])
 
   turn = scheme.begin_turn(label)
-  choices = best_choices(draft, wishes, reserved, outlook, turn.sounds)
+  choices = best_choices(draft, wishes, reserved, outlook, turn.items)
   proof first_line_has_an_ending(draft, wishes, outlook, choices.first, choices.later)
   write_group(edit draft, wishes, outlook.group, choices.first, choices.later, draw)
   proof best_choices_are_unbeaten(
@@ -131,7 +131,7 @@ fn write_label(
     reserved,
     label,
     outlook.group,
-    turn.sounds,
+    turn.items,
     choices,
   )
 

@@ -1,10 +1,13 @@
 // Numbers the rhyme sounds, so that a scheme can compare them quickly.
 
 import ./rules { sound_alike }
-import ./schemes { Sound }
+import ./schemes { Item }
 import ./spellings { spelling_number, spelling_of }
 import ./vocabularies { Vocabulary }
 import ./words { Word }
+
+// Equal numbers are the same rhyme sound.
+pub type Sound = Item
 
 // A key's sound is the id of its first word. A word with no key is a sound by itself, however it's
 // said, and that's below 0.

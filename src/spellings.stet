@@ -1,12 +1,12 @@
 // Numbers the words' texts, so that a scheme can share out end words as it does rhyme sounds.
 
 import ./reaching { Endings }
-import ./schemes { Sound }
+import ./schemes { Item }
 import ./vocabularies { Vocabulary }
 import ./words { Word }
 
 // The id of the first word with some text. All of a word's pronunciations have the same spelling.
-pub type Spelling = Sound
+pub type Spelling = Item
 
 pub fn spelling_of(vocabulary: Vocabulary, word: Word) -> Spelling {
   proved require vocabulary.words.has(word)

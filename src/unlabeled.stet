@@ -162,7 +162,7 @@ fn spare_among(
   var options = unused_among(draft, wishes, reachable)
   options[index] = spellings
   var scheme = Scheme(options)
-  scheme.begin_turn(index).sounds
+  scheme.begin_turn(index).items
 }
 
 // Writes the open and replaced lines, given the unused spellings that each can end in.
@@ -223,9 +223,9 @@ fn write_apart(
   }
 
   turn = scheme.begin_turn(index)
-  if turn.adds_a_sound() {
-    prove turn.sounds.has(turn.sounds[0])
-    write_spelled(edit draft, wishes, index, turn.sounds, draw)
+  if turn.adds_an_item() {
+    prove turn.items.has(turn.items[0])
+    write_spelled(edit draft, wishes, index, turn.items, draw)
   } else {
     // There are too few words to go round, and a repeat is better than no verse.
     endings = any_ending(draft.vocabulary)
@@ -235,7 +235,7 @@ fn write_apart(
 
   line = draft.lines[index] else panic("the line has been written")
   spelling = spelling_of(draft.vocabulary, line.last_word())
-  if turn.sounds.has(spelling) { scheme.end_turn(turn, spelling) }
+  if turn.items.has(spelling) { scheme.end_turn(turn, spelling) }
 }
 
 fn write_spelled(

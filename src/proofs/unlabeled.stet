@@ -213,19 +213,19 @@ proof fn own_end_words_fill_the_scheme(
   require lists_options(draft, wishes, options), has_at_most(options, most)
   claim if leaves_own_end_words(draft, wishes) { lines_in_need(draft.form, wishes).size <= most }
 
-  labels = lines_in_need(draft.form, wishes)
+  needy = lines_in_need(draft.form, wishes)
   prove every verse: [Line] {
-    if is_own_way(draft, wishes, verse) { labels.size <= most }
+    if is_own_way(draft, wishes, verse) { needy.size <= most }
   } by {
-    sounds = labels.map(
+    spellings = needy.map(
       index => spelling_number(draft.vocabulary, verse[index].words[verse[index].words.size - 1])
     )
-    prove every i, index in labels { options[index].has(sounds[i]) } by {
+    prove every i, index in needy { options[index].has(spellings[i]) } by {
       own_end_word_is_an_option(draft, wishes, options, verse, index)
     }
 
-    prove sounds.all_distinct(sound => sound)
-    prove is_pairing(options, Pairing { labels, sounds })
+    prove spellings.all_distinct(spelling => spelling)
+    prove is_pairing(options, Pairing { choosers: needy, items: spellings })
   }
 }
 
