@@ -178,7 +178,7 @@ pub fn redo(
     fail LineError { index, reason: :no_rhyme }
   }
 
-  redone = draft.finish()
+  redone = draft.verse()
   if redone[index].text() == old_text { fail LineError { index, reason: :no_other_line } }
   prove is_new
   proof best_ending_is_apart(before, verse, index, old_text, endings, redone[index].words)

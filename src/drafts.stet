@@ -266,7 +266,7 @@ pub spec fn Draft.leaves_unused(self, word: Word) -> Bool {
 }
 
 // Returns the lines, which all have to be written by now.
-pub fn Draft.finish(self) -> List<Line> {
+pub fn Draft.verse(self) -> List<Line> {
   proved require every slot in @lines { slot is not none }
   claim is_good_verse(@vocabulary, @form, result)
   claim every index, line in result { @lines[index] == line }

@@ -2,7 +2,7 @@
 
 part proofs/endings
 
-import ./matching { can_assign, can_do_without, is_assignment, needed_words }
+import ./matching { can_do_without, is_assignment, needed_words }
 import ./reaching { Endings }
 import ./vocabularies { Vocabulary, WordId }
 
@@ -65,7 +65,7 @@ pub fn spare_endings(vocabulary: Vocabulary, available: Endings, later: [Endings
 
     ids = family.filter(id => available[id])
     prove is_family(vocabulary, available, key, ids)
-    spare_ids = spare_among(vocabulary, proof_only(available), ids, later)
+    spare_ids = spare_in_family(vocabulary, proof_only(available), ids, later)
     spec before = spare
     for done, id in spare_ids {
       invariant spare.size == before.size
@@ -81,7 +81,7 @@ pub fn spare_endings(vocabulary: Vocabulary, available: Endings, later: [Endings
 }
 
 // Does the same for the available words of one key.
-fn spare_among(
+fn spare_in_family(
   vocabulary: Vocabulary,
   available: ProofOnly<Endings>,
   ids: [WordId],
@@ -172,7 +172,7 @@ fn can_rhyme(vocabulary: Vocabulary, lines: [Endings]) -> Bool {
 
 // Pronunciations of one word count once, since they don't rhyme with each other.
 fn options_among(vocabulary: Vocabulary, ids: [WordId], lines: [Endings]) -> List<Set<Text>> {
-  claim lists_options(vocabulary, ids, lines, result)
+  claim lists_texts(vocabulary, ids, lines, result)
 
   lines.map(
     reachable => Set.of(ids.filter(id => reachable[id]).map(id => vocabulary.words[id].text))

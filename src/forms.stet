@@ -45,8 +45,9 @@ pub fn LineForm.new(pattern: Str, rhyme: Str? = none, take fixed: List<FixedWord
   LineForm { meter, rhyme: if label.is_blank() { none } else { trimmed(label) }, fixed }
 }
 
-// Returns the indexes of each label's lines. Groups with fixed words come first, and then larger
-// ones, so that others don't take the few rhyme keys that they can use.
+// Returns the indexes of each label's lines, in the order that the labels choose: those with fixed
+// words first, and then larger ones. The order decides which label gives way to which, and which is
+// blamed. It doesn't decide how many sounds the verse has, since a scheme looks ahead for that.
 pub fn rhyme_groups(form: [LineForm], wishes: [Wish]) -> List<List<Size>> {
   proved require wishes.size == form.size
   claim is_grouping(form, result)

@@ -6,8 +6,8 @@ import ./forms { LineForm }
 import ./granting { can_grant, stops_wish }
 import ./lines { Line }
 import ./rules {
-  can_end_in, end_in_rhyme, fits_in, is_good_line, is_wished_verse, is_redone, read_alike,
-  is_rhymeless, rhyme_by_label, should_rhyme,
+  end_in_rhyme, fits_in, is_good_line, is_wished_verse, is_redone, read_alike, is_rhymeless,
+  rhyme_by_label, should_rhyme,
 }
 import ./vocabularies { Vocabulary }
 import ./wishing { Wish }

@@ -85,7 +85,7 @@ pub fn write_verse(
   write_unlabeled(edit draft, wishes, reachable, draw)
   proof choices_stand(labeled, draft, groups, scheme.options, groups.size)
 
-  verse = draft.finish()
+  verse = draft.verse()
   proof verse_has_the_held_sounds(draft, groups, scheme, verse)
   proof verse_gives_way(labeled, wishes, groups, most, verse)
   proof verse_has_own_end_words(draft, wishes, verse)

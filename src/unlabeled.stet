@@ -137,7 +137,7 @@ fn write_given(
     var spellings = reachable[index]
     if spellings.size > 1 {
       if not may_choose { continue }
-      spellings = spare_among(draft, wishes, reachable, index, spellings)
+      spellings = spare_spellings(draft, wishes, reachable, index, spellings)
     }
 
     prove spellings.has(spellings[0])
@@ -147,7 +147,7 @@ fn write_given(
 
 // Returns those of a typed line's spellings that the open and replaced lines can do without, or all
 // of them if there are none.
-fn spare_among(
+fn spare_spellings(
   draft: Draft,
   wishes: [Wish],
   reachable: [List<Spelling>],
@@ -172,7 +172,7 @@ fn write_rest(
   take options: List<List<Spelling>>,
   draw: fn() -> Fraction,
 ) {
-  proved require lists_options(draft, wishes, options)
+  proved require lists_unused_spellings(draft, wishes, options)
   proved require can_fill_each(draft.vocabulary, draft.form, wishes)
   claim adds_lines(old draft, draft, wishes)
   claim every slot in draft.lines { slot is not none }

@@ -37,7 +37,7 @@ pub fn tidied(wishes: [Wish]) -> List<Wish> {
 // Composing a verse is finishing it with these wishes.
 pub spec fn all_open(form: [LineForm]) -> [Wish] { form.map(_ => Wish.open) }
 
-// Whether the wish counts as a fixed word, for the order in which labels choose.
+// Whether the caller has given the line's text, so that the package doesn't choose its words.
 internal fn Wish.fixes_words(self) -> Bool {
   match self {
     :open | :replace(_) => false

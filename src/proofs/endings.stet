@@ -17,7 +17,7 @@ spec fn offers(vocabulary: Vocabulary, endings: [Bool], id: Int, text: Text) -> 
   endings.get(id) == true and vocabulary.words.get(id) is some(word) and word.text == text
 }
 
-spec fn lists_options(
+spec fn lists_texts(
   vocabulary: Vocabulary,
   family: [WordId],
   lines: [Endings],
@@ -67,7 +67,7 @@ proof fn assignment_is_choice(
     }
   }
 
-  require lists_options(vocabulary, family, lines, options), is_assignment(options, texts)
+  require lists_texts(vocabulary, family, lines, options), is_assignment(options, texts)
   claim is_rhyme_choice(vocabulary, lines, ids_for(vocabulary, family, lines, texts))
   claim every line, id in ids_for(vocabulary, family, lines, texts) {
     family.has(id) and vocabulary.words[id].text == texts[line]
@@ -81,7 +81,7 @@ proof fn choice_is_assignment(
   options: [Set<Text>],
   ids: [WordId],
 ) {
-  require lists_options(vocabulary, family, lines, options), is_rhyme_choice(vocabulary, lines, ids)
+  require lists_texts(vocabulary, family, lines, options), is_rhyme_choice(vocabulary, lines, ids)
   require every id in ids { family.has(id) }
   claim is_assignment(options, ids.map(id => vocabulary.words[id].text))
 }
@@ -95,7 +95,7 @@ proof fn spare_text_is_spare(
   id: WordId,
 ) {
   require any key: Text { is_family(vocabulary, available, key, family) }
-  require lists_options(vocabulary, family, later, options), family.has(id)
+  require lists_texts(vocabulary, family, later, options), family.has(id)
   claim leaves_rhymes(vocabulary, available, later, id)
     == can_do_without(options, vocabulary.words[id].text)
 

@@ -97,7 +97,7 @@ pub spec fn lists_reachable(
 
 // Just the lines that need their own end words are left, each with the unused ones that it can
 // have.
-spec fn lists_options(draft: Draft, wishes: [Wish], options: [List<Spelling>]) -> Bool {
+spec fn lists_unused_spellings(draft: Draft, wishes: [Wish], options: [List<Spelling>]) -> Bool {
   wishes.size == draft.form.size
     and options.size == draft.form.size
     and (every index, slot in draft.lines {
@@ -210,7 +210,7 @@ proof fn own_end_words_fill_the_scheme(
   options: [List<Spelling>],
   most: Int,
 ) {
-  require lists_options(draft, wishes, options), has_at_most(options, most)
+  require lists_unused_spellings(draft, wishes, options), has_at_most(options, most)
   claim if leaves_own_end_words(draft, wishes) { lines_in_need(draft.form, wishes).size <= most }
 
   needy = lines_in_need(draft.form, wishes)
@@ -236,7 +236,7 @@ proof fn own_end_word_is_an_option(
   verse: [Line],
   index: Int,
 ) {
-  require lists_options(draft, wishes, options), is_own_way(draft, wishes, verse)
+  require lists_unused_spellings(draft, wishes, options), is_own_way(draft, wishes, verse)
   require needs_own_end_word(draft.form, wishes, index)
 
   spec word = verse[index].words[verse[index].words.size - 1]
@@ -256,7 +256,7 @@ proof fn full_scheme_gives_own_end_words(
   scheme: Scheme,
 ) {
   require identical(after.vocabulary, before.vocabulary), after.form == before.form
-  require lists_options(before, wishes, first), adds_lines(before, after, wishes)
+  require lists_unused_spellings(before, wishes, first), adds_lines(before, after, wishes)
   require have_chosen(after, first, scheme.options, first.size)
   claim if lines_in_need(before.form, wishes).size <= scheme.holders.size {
     ends_are_own(after, wishes)
