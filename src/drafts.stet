@@ -46,7 +46,7 @@ pub fn Draft.write(
   own: Endings,
   later: [Endings],
   draw: fn() -> Fraction,
-  avoided: Str = "",
+  avoided: Str? = none,
 ) -> Bool {
   require index < @form.size
   proved require own.size == @vocabulary.words.size
@@ -56,9 +56,12 @@ pub fn Draft.write(
     @lines[index] is some(line) and (old self).would_take(index, own, later, line.words)
   }
 
-  claim if result and @lines[index] is some(line) and reads_as(line.words, avoided) {
+  claim if result
+      and @lines[index] is some(line)
+      and avoided is some(text)
+      and reads_as(line.words, text) {
     every words: [Word] {
-      if (old self).would_take(index, own, later, words) { reads_as(words, avoided) }
+      if (old self).would_take(index, own, later, words) { reads_as(words, text) }
     }
   }
 

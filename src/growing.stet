@@ -10,13 +10,14 @@ import ./rules { is_phrase, keeps, reads_as, spaced, syllables_before }
 import ./vocabularies { Vocabulary, WordId }
 import ./words { Word }
 
-// Grows a line with one of these endings, if there is one.
+// Grows a line with one of these endings, if there is one. Given a text to avoid, it only reads as
+// that if nothing else will do.
 pub fn try_to_grow(
   vocabulary: Vocabulary,
   form: LineForm,
   endings: [Bool],
   draw: fn() -> Fraction,
-  avoided: Str,
+  avoided: Str? = none,
 ) -> Line? {
   proved require endings.size == vocabulary.words.size
   claim if result is some(line) {
@@ -25,8 +26,8 @@ pub fn try_to_grow(
     every words: [Word] { not ends_among(vocabulary, form, endings, words) }
   }
 
-  claim if result is some(line) and reads_as(line.words, avoided) {
-    is_only_line(vocabulary, form, endings, avoided)
+  claim if result is some(line) and avoided is some(text) and reads_as(line.words, text) {
+    is_only_line(vocabulary, form, endings, text)
   }
 
   plan = Plan(vocabulary, form, endings)
@@ -38,17 +39,19 @@ pub fn try_to_grow(
   none
 }
 
-// Draws one number for each word, and never has to take a word back. The line reads as
-// `avoided` only if every line that the plan allows does.
-pub fn grow(plan: Plan, draw: fn() -> Fraction, avoided: Str = "") -> Line {
+// Draws one number for each word, and never has to take a word back. Given a text to avoid, the
+// line only reads as that if every line that the plan allows does.
+pub fn grow(plan: Plan, draw: fn() -> Fraction, avoided: Str? = none) -> Line {
   require plan.has_line()
   proved require plan.can_go_on(none, 0)
   claim plan.allows(result.words)
-  claim if reads_as(result.words, avoided) {
-    is_only_line(plan.vocabulary, plan.form, plan.is_ending, avoided)
+  claim if avoided is some(old_text) and reads_as(result.words, old_text) {
+    is_only_line(plan.vocabulary, plan.form, plan.is_ending, old_text)
   }
 
-  detour = Detour(plan, avoided)
+  // No line reads as the empty text, so a detour around that leaves every choice open.
+  avoided_text = avoided else ""
+  detour = Detour(plan, avoided_text)
   var words = List<Word>(), text = "", previous: WordId? = none, at: Size = 0
   while at < plan.form.meter.size {
     invariant at == syllables_before(words, words.size)
@@ -92,7 +95,9 @@ pub fn grow(plan: Plan, draw: fn() -> Fraction, avoided: Str = "") -> Line {
   }
 
   prove every other: [Word] {
-    if plan.allows(other) and not reads_as(other, avoided) { detour.can_leave(plan, none, 0, 0) }
+    if plan.allows(other) and not reads_as(other, avoided_text) {
+      detour.can_leave(plan, none, 0, 0)
+    }
   } by {
     sees_other_line(detour, plan, other, 0, none)
   }

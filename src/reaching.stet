@@ -72,19 +72,27 @@ pub spec fn reaches_all(
   }
 }
 
-// Returns the words that some good line of this form ends in, without reading as `avoided`.
-pub fn reachable_endings(vocabulary: Vocabulary, form: LineForm, avoided: Str = "") -> Endings {
+// Returns the words that some good line of this form ends in. Given a text to avoid, it leaves out
+// the lines that read as that.
+pub fn reachable_endings(vocabulary: Vocabulary, form: LineForm, avoided: Str? = none) -> Endings {
   require form.meter.size > 0
   claim never panics
   claim result.size == vocabulary.words.size
   claim every id, word in vocabulary.words {
-    result[id] == can_end_anew(vocabulary, form, avoided, word)
+    result[id]
+      == if avoided is some(text) {
+        can_end_anew(vocabulary, form, text, word)
+      } else {
+        can_end_in(vocabulary, form, :open, word)
+      }
   }
 
   var endings = List.filled(vocabulary.words.size, false)
 
-  // A line only counts from the word at which it turns off the avoided one.
-  trail = Trail(vocabulary, form, avoided)
+  // A line only counts from the word at which it turns off the avoided one. Every line turns off
+  // the empty text at its first word.
+  avoided_text = avoided else ""
+  trail = Trail(vocabulary, form, avoided_text)
   var is_reached = find_turns(trail)
   spec turns = is_reached
   for at in 0..form.meter.size {
@@ -104,10 +112,10 @@ pub fn reachable_endings(vocabulary: Vocabulary, form: LineForm, avoided: Str = 
   }
 
   prove every id, word in vocabulary.words {
-    endings[id] == can_end_anew(vocabulary, form, avoided, word)
+    endings[id] == can_end_anew(vocabulary, form, avoided_text, word)
   } by {
-    marked_ending_is_real(trail, avoided, turns, is_reached, endings, id)
-    real_ending_is_marked(trail, avoided, turns, is_reached, endings, id)
+    marked_ending_is_real(trail, avoided_text, turns, is_reached, endings, id)
+    real_ending_is_marked(trail, avoided_text, turns, is_reached, endings, id)
   }
 
   endings
