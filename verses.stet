@@ -2,23 +2,20 @@
 
 pub module
 
-import ./src/avoiding { best_ending_is_apart, best_new_endings }
 import ./src/chance
-import ./src/drafts { Draft }
-import ./src/endings { is_rhyme_choice }
-import ./src/filling { find_obstacle }
+import ./src/filling
 import ./src/forms { rhyme_groups }
 import ./src/granting { find_wish_obstacle }
 import ./src/lines
 import ./src/outlooks { Outlook, are_outlooks, look_ahead }
-import ./src/reaching { any_ending }
+import ./src/redoing { redo_line }
 import ./src/refusals {
-  can_fill_each, can_keep, cannot_be_redone, has_no_verse, is_right_redo_refusal, is_right_refusal,
+  can_fill_each, cannot_be_redone, has_no_verse, is_right_redo_refusal, is_right_refusal,
 }
 import ./src/rhyming { write_verse }
 import ./src/rules {
-  fits_in, has_most_sounds, has_own_end_words_if_it_can, is_good_verse, is_redone,
-  is_redone_apart_if_it_can, is_wished_verse, labels_give_way,
+  has_most_sounds, has_own_end_words_if_it_can, is_good_verse, is_redone, is_redone_apart_if_it_can,
+  is_wished_verse, labels_give_way,
 }
 import ./src/vocabularies
 import ./src/wishing { all_open, tidied }
@@ -141,46 +138,5 @@ pub fn redo(
   claim if fails LineError(error) { is_right_redo_refusal(vocabulary, form, verse, index, error) }
   claim fails == cannot_be_redone(vocabulary, form, verse, index)
 
-  if verse.size != form.size {
-    fail LineError { index: min(verse.size, form.size), reason: :no_such_line }
-  }
-
-  if index >= form.size { fail LineError { index, reason: :no_such_line } }
-
-  var draft = Draft(vocabulary, form)
-  for other, line in verse {
-    invariant every at, slot in draft.lines {
-      if at < other and at != index { slot == verse[at] } else { slot is none }
-    }
-
-    invariant can_keep(vocabulary, form, verse, index, other)
-
-    if other != index and not draft.keep(other, line) {
-      fail LineError { index: other, reason: :bad_kept_line }
-    }
-  }
-
-  old_text = verse[index].text()
-  best = best_new_endings(draft, index, old_text)
-  if best is none and find_obstacle(vocabulary, form[index]) is some(reason) {
-    fail LineError { index, reason }
-  }
-
-  spec is_new = best is not none
-  endings = best else any_ending(vocabulary)
-  prove is_rhyme_choice(vocabulary, [], [])
-  prove is_new or every words: [Word] {
-    draft.would_take(index, endings, [], words) == fits_in(vocabulary, form, verse, index, words)
-  }
-
-  spec before = draft
-  if not draft.write(index, endings, [], draw, old_text) {
-    fail LineError { index, reason: :no_rhyme }
-  }
-
-  redone = draft.verse()
-  if redone[index].text() == old_text { fail LineError { index, reason: :no_other_line } }
-  prove is_new
-  proof best_ending_is_apart(before, verse, index, old_text, endings, redone[index].words)
-  redone
+  redo_line(vocabulary, form, verse, index, draw)
 }

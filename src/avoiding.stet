@@ -1,5 +1,4 @@
-// Steers a label's lines, or one that's redone, away from the sounds and words that other lines end
-// in.
+// Steers a label's lines away from the sounds and words that other lines end in.
 
 part proofs/avoiding
 
@@ -9,17 +8,13 @@ import ./endings { is_rhyme_choice, leaves_rhymes, spare_endings }
 import ./forms { LineForm, is_group }
 import ./lines { Line }
 import ./outlooks { Outlook, are_reachable, id_of, lists_later, lists_only_words }
-import ./reaching { Endings, any_ending, can_end_anew, every_ending, in_both, reachable_endings }
-import ./rules {
-  ends_apart, fits_in, gives_way, is_good_verse, is_only_end_word, is_redone_apart_if_it_can,
-  is_wished_verse, read_alike, reads_as, should_rhyme, sounds_apart,
-}
+import ./reaching { Endings, any_ending, every_ending, in_both, unless_empty }
+import ./rules { gives_way, is_good_verse, is_only_end_word, is_wished_verse, should_rhyme }
 import ./sounds { Sound, sound_number }
 import ./spellings { Spelling }
 import ./unlabeled { are_in_range }
 import ./vocabularies { Vocabulary }
 import ./wishing { Wish }
-import ./words { Word }
 
 // Returns the words that are some line's only end word, given the outlooks of the lines with labels
 // and the spellings that the others can reach. A label's own lines can count too, since its other
@@ -181,31 +176,4 @@ fn lines_giving_way(draft: Draft, wishes: [Wish], outlook: Outlook) -> List<Bool
     member => not wishes[outlook.group[member]].fixes_words()
       and outlook.only_words[member] is none,
   )
-}
-
-// Returns the endings that a redone line can reach and read differently, or none if there are none.
-// They avoid other labels' sounds if any do, and then other lines' end words if any do.
-pub fn best_new_endings(draft: Draft, index: Size, old_text: Str) -> Endings? {
-  proved require index < draft.form.size
-  claim never panics
-  claim if result is some(best) {
-    lists_best(draft, index, old_text, best) and any words: [Word] {
-      draft.would_take(index, best, [], words) and not reads_as(words, old_text)
-    }
-  } else {
-    every word in draft.vocabulary.words { not is_new_ending(draft, index, old_text, word) }
-  }
-
-  prove is_rhyme_choice(draft.vocabulary, [], [])
-
-  form = draft.form[index]
-  if form.meter.is_empty() { return none }
-  allowed = draft.allowed_endings(index, reachable_endings(draft.vocabulary, form, old_text), [])
-  if not allowed.has(true) { return none }
-  fresh = unless_empty(draft.with_fresh_sounds(index, allowed), allowed)
-  unless_empty(in_both(fresh, draft.unused_endings()), fresh)
-}
-
-fn unless_empty(take preferred: Endings, others: Endings) -> Endings {
-  if preferred.has(true) { preferred } else { others }
 }

@@ -30,6 +30,10 @@ pub fn in_both(endings: Endings, others: Endings) -> Endings {
   List.filled_by(endings.size, id => endings[id] and others[id])
 }
 
+pub fn unless_empty(take preferred: Endings, others: Endings) -> Endings {
+  if preferred.has(true) { preferred } else { others }
+}
+
 // Returns the word that all of the endings are, however it's said, or none if there are several.
 pub fn only_word(vocabulary: Vocabulary, endings: Endings) -> Text? {
   proved require endings.size == vocabulary.words.size

@@ -1,7 +1,7 @@
 // When a refusal is right, in the words of README.md. Like the rules, these call none of the code
 // that they judge.
 
-import ./filling { LineError, is_obstacle, is_unfillable }
+import ./filling { LineError, Reason, is_obstacle, is_unfillable }
 import ./forms { LineForm }
 import ./granting { can_grant, stops_wish }
 import ./lines { Line }
@@ -87,17 +87,26 @@ pub spec fn is_right_redo_refusal(
 
   error.index == index
     and can_keep(vocabulary, form, verse, index, verse.size)
-    and match error.reason {
-      :no_rhyme => not is_unfillable(vocabulary, form[index])
-        and every words: [Word] { not fits_in(vocabulary, form, verse, index, words) }
-      :no_other_line => (any words: [Word] { fits_in(vocabulary, form, verse, index, words) })
-        and every words: [Word] {
-          if fits_in(vocabulary, form, verse, index, words) {
-            read_alike(words, verse[index].words)
-          }
-        }
-      else => is_obstacle(vocabulary, form[index], error.reason)
-    }
+    and stops_redo(vocabulary, form, verse, index, error.reason)
+}
+
+// No new line fits at `index`, and the reason is the one for that.
+pub spec fn stops_redo(
+  vocabulary: Vocabulary,
+  form: [LineForm],
+  verse: [Line],
+  index: Int,
+  reason: Reason,
+) -> Bool {
+  0 <= index < min(form.size, verse.size) and match reason {
+    :no_rhyme => not is_unfillable(vocabulary, form[index])
+      and every words: [Word] { not fits_in(vocabulary, form, verse, index, words) }
+    :no_other_line => (any words: [Word] { fits_in(vocabulary, form, verse, index, words) })
+      and every words: [Word] {
+        if fits_in(vocabulary, form, verse, index, words) { read_alike(words, verse[index].words) }
+      }
+    else => is_obstacle(vocabulary, form[index], reason)
+  }
 }
 
 // The first `count` lines, apart from the one at `index`, are good and rhyme as they should.
