@@ -9,11 +9,12 @@ import ./lines { Line }
 import ./reaching { Endings, in_both }
 import ./reading { choose_reading }
 import ./rules {
-  end_in_rhyme, have_different_labels, is_good_line, is_good_verse, reads_as, should_rhyme,
+  end_in_rhyme, have_different_labels, is_good_line, is_good_verse, meets, should_rhyme,
   sound_alike,
 }
 import ./sounds { Sound, sound_number, sound_of }
 import ./vocabularies { Vocabulary }
+import ./wishing { Wish }
 import ./words { Word }
 
 pub type Draft {
@@ -37,71 +38,49 @@ pub fn Draft.new(vocabulary: Vocabulary, form: [LineForm]) -> Draft {
   Draft { vocabulary, form, lines: List<Line?>.filled(form.size, none) }
 }
 
-// Writes a line with one of the `own` endings, leaving a rhyme for each of the `later` lines, which
-// are given by the endings that they can reach. Returns false if there's no such line. It only
-// reads as `avoided` if nothing else will do.
+// Writes a line that meets the wish and has one of the `own` endings. It leaves a rhyme for each of
+// the `later` lines, which are given by the endings that they can reach. Every caller has to prove
+// that there's such a line, so the panic is never reached.
 pub fn Draft.write(
   edit self,
   index: Size,
+  wish: Wish,
   own: Endings,
   later: [Endings],
   draw: fn() -> Fraction,
-  avoided: Str? = none,
-) -> Bool {
-  require index < @form.size
+) {
   proved require own.size == @vocabulary.words.size
   proved require every endings in later { endings.size == @vocabulary.words.size }
+  proved require any words: [Word] { @would_grant(index, wish, own, later, words) }
+  claim @lines[index] is some(line) and (old self).would_grant(index, wish, own, later, line.words)
   claim every other, slot in old @lines { other == index or @lines[other] == slot }
-  claim if result {
-    @lines[index] is some(line) and (old self).would_take(index, own, later, line.words)
+
+  form = @form[index]
+  written: Line? = match wish {
+    :open => try_to_grow(@vocabulary, form, @allowed_endings(index, own, later), draw)
+    :keep(line) => line
+    :typed(text) =>
+      choose_reading(@vocabulary, form, text, @allowed_endings(index, own, later), draw)
+    :replace(line) =>
+      try_to_grow(@vocabulary, form, @allowed_endings(index, own, later), draw, line.text())
   }
 
-  claim if result
-      and @lines[index] is some(line)
-      and avoided is some(text)
-      and reads_as(line.words, text) {
-    every words: [Word] {
-      if (old self).would_take(index, own, later, words) { reads_as(words, text) }
-    }
-  }
+  // This is what rules the panic out.
+  prove written is not none
 
-  claim if not result {
-    every words: [Word] { not (old self).would_take(index, own, later, words) }
-  }
-
-  allowed = @allowed_endings(index, own, later)
-  line = try_to_grow(@vocabulary, @form[index], allowed, draw, avoided) else return false
-  @lines[index] = line
-  true
+  @lines[index] = written else panic("planning ahead leaves every line an ending")
 }
 
-// Does the same for a line that has to read as `text`.
-pub fn Draft.write_typed(
-  edit self,
+// The draft would take the line, and it meets its wish.
+pub spec fn Draft.would_grant(
+  self,
   index: Size,
-  own: Endings,
+  wish: Wish,
+  own: [Bool],
   later: [Endings],
-  draw: fn() -> Fraction,
-  text: Str,
+  words: [Word],
 ) -> Bool {
-  require index < @form.size
-  proved require own.size == @vocabulary.words.size
-  proved require every endings in later { endings.size == @vocabulary.words.size }
-  claim every other, slot in old @lines { other == index or @lines[other] == slot }
-  claim if result {
-    @lines[index] is some(line)
-      and (old self).would_take(index, own, later, line.words)
-      and reads_as(line.words, text)
-  } else {
-    every words: [Word] {
-      not ((old self).would_take(index, own, later, words) and reads_as(words, text))
-    }
-  }
-
-  allowed = @allowed_endings(index, own, later)
-  line = choose_reading(@vocabulary, @form[index], text, allowed, draw) else return false
-  @lines[index] = line
-  true
+  @would_take(index, own, later, words) and meets(wish, words)
 }
 
 // Returns those of a line's `own` endings that rhyme with its written partners, and leave a rhyme

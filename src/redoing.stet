@@ -46,8 +46,7 @@ pub fn redo_line(
     else fail LineError { index, reason: why_no_new_line(draft, verse, index, draw) }
 
   spec before = draft
-  is_written = draft.write(index, endings, [], draw, old_text)
-  if not is_written { panic("each of the endings has a line") }
+  draft.write(index, :replace(verse[index]), endings, [], draw)
   redone = draft.verse()
   proof best_ending_is_apart(before, verse, index, old_text, endings, redone[index].words)
   redone

@@ -152,14 +152,19 @@ fn write_group(
     are_reachable(draft.vocabulary, draft.form, wishes, group, later)
   proved require first.size == draft.vocabulary.words.size
   proved require every index in group { draft.lines[index] is none }
-  proved require any words: [Word] { would_grant(draft, wishes, group[0], first, later, words) }
+  proved require any words: [Word] {
+    draft.would_grant(group[0], wishes[group[0]], first, later, words)
+  }
+
   claim has_written(old draft, draft, wishes, group)
   claim have_endings(draft, group, first, later, group.size)
 
   for member, index in group {
     invariant has_written(old draft, draft, wishes, group[..member])
-    invariant member > 0
-      or any words: [Word] { would_grant(draft, wishes, group[0], first, later, words) }
+    invariant member > 0 or any words: [Word] {
+      draft.would_grant(group[0], wishes[group[0]], first, later, words)
+    }
+
     invariant have_endings(draft, group, first, later, member)
 
     // Each line leaves the rest a way to rhyme, which is why none is stranded.
@@ -171,44 +176,15 @@ fn write_group(
     spec before = draft
     prove if member > 0 {
       any words: [Word] {
-        would_grant(draft, wishes, index, own, later[member..], words)
+        draft.would_grant(index, wishes[index], own, later[member..], words)
       }
     } by {
       next_line_has_an_ending(draft, wishes, index, later[member - 1..])
     }
 
-    write_line(edit draft, wishes, index, own, later[member..], draw)
+    draft.write(index, wishes[index], own, later[member..], draw)
     prove if member + 1 < group.size { can_finish(draft, group[member + 1], later[member..]) } by {
       rest_can_still_rhyme(before, draft, index, group[member + 1], own, later[member..])
     }
   }
-}
-
-// Every caller has to prove that there's a line to write, so the panic is never reached.
-pub fn write_line(
-  edit draft: Draft,
-  wishes: [Wish],
-  index: Size,
-  own: Endings,
-  later: [Endings],
-  draw: fn() -> Fraction,
-) {
-  proved require own.size == draft.vocabulary.words.size
-  proved require every endings in later { endings.size == draft.vocabulary.words.size }
-  proved require any words: [Word] { would_grant(draft, wishes, index, own, later, words) }
-  claim draft.lines[index] is some(line)
-    and would_grant(old draft, wishes, index, own, later, line.words)
-  claim every other, slot in (old draft).lines { other == index or draft.lines[other] == slot }
-
-  is_written = match wishes[index] {
-    :open => draft.write(index, own, later, draw)
-    :keep(line) => draft.keep(index, line)
-    :typed(text) => draft.write_typed(index, own, later, draw, text)
-    :replace(line) => draft.write(index, own, later, draw, line.text())
-  }
-
-  // This is what rules the panic out.
-  prove is_written
-
-  if not is_written { panic("planning ahead leaves every line an ending") }
 }

@@ -11,7 +11,6 @@ import ./granting { can_grant, wished_endings }
 import ./lines { Line }
 import ./reaching { any_ending }
 import ./refusals { can_fill_each }
-import ./rhyming { would_grant, write_line }
 import ./rules {
   can_end_in, end_word, has_label, has_own_end_words, has_own_end_words_if_it_can, is_only_end_word,
   is_wished_line, is_wished_verse, meets, needs_own_end_word,
@@ -230,7 +229,7 @@ fn write_apart(
     // There are too few words to go round, and a repeat is better than no verse.
     endings = any_ending(draft.vocabulary)
     proof takes_any_wished_line(draft, wishes, index, endings)
-    write_line(edit draft, wishes, index, endings, [], draw)
+    draft.write(index, wishes[index], endings, [], draw)
   }
 
   line = draft.lines[index] else panic("the line has been written")
@@ -255,5 +254,5 @@ fn write_spelled(
 
   endings = endings_spelled(draft.vocabulary, spellings)
   proof takes_any_wished_line(draft, wishes, index, endings)
-  write_line(edit draft, wishes, index, endings, [], draw)
+  draft.write(index, wishes[index], endings, [], draw)
 }

@@ -3,18 +3,6 @@
 
 part of rhyming
 
-// The draft would take the line, and it meets its wish.
-pub spec fn would_grant(
-  draft: Draft,
-  wishes: [Wish],
-  index: Size,
-  own: [Bool],
-  later: [Endings],
-  words: [Word],
-) -> Bool {
-  draft.would_take(index, own, later, words) and index < wishes.size and meets(wishes[index], words)
-}
-
 // The lines that are left, of which `index` is the first, can rhyme with each other and with those
 // that are written.
 spec fn can_finish(draft: Draft, index: Size, left: [Endings]) -> Bool {
@@ -53,7 +41,7 @@ proof fn first_line_has_an_ending(
   require every index in outlook.group { draft.lines[index] is none }
   require are_choices(draft, wishes, outlook, first, later)
   claim any words: [Word] {
-    would_grant(draft, wishes, outlook.group[0], first, later, words)
+    draft.would_grant(outlook.group[0], wishes[outlook.group[0]], first, later, words)
   }
 
   prove draft.open_endings(outlook.group[0]) == every_ending(draft.vocabulary)
@@ -63,11 +51,15 @@ proof fn next_line_has_an_ending(draft: Draft, wishes: [Wish], index: Size, left
   require index < draft.form.size, left.size > 0, can_finish(draft, index, left)
   require index < wishes.size,
     reaches_all(draft.vocabulary, draft.form[index], wishes[index], left[0])
-  claim any words: [Word] { would_grant(draft, wishes, index, left[0], left[1..], words) }
+  claim any words: [Word] {
+    draft.would_grant(index, wishes[index], left[0], left[1..], words)
+  }
 
   prove every ids: [WordId] {
     if is_way_to_finish(draft, index, left, ids) {
-      any words: [Word] { would_grant(draft, wishes, index, left[0], left[1..], words) }
+      any words: [Word] {
+        draft.would_grant(index, wishes[index], left[0], left[1..], words)
+      }
     }
   } by {
     prove is_rhyme_choice(draft.vocabulary, left[1..], ids[1..])

@@ -198,7 +198,7 @@ proof fn takes_any_wished_line(draft: Draft, wishes: [Wish], index: Size, ending
     endings.get(id) == true and can_end_in(draft.vocabulary, draft.form[index], wishes[index], word)
   }
 
-  claim any words: [Word] { would_grant(draft, wishes, index, endings, [], words) }
+  claim any words: [Word] { draft.would_grant(index, wishes[index], endings, [], words) }
 
   prove is_rhyme_choice(draft.vocabulary, [], [])
 }
