@@ -3,16 +3,12 @@
 pub module
 
 import ./src/chance
+import ./src/composing { write_verse }
 import ./src/filling
-import ./src/forms { rhyme_groups }
-import ./src/granting { find_wish_obstacle }
+import ./src/forms
 import ./src/lines
-import ./src/outlooks { Outlook, are_outlooks, look_ahead }
 import ./src/redoing { redo_line }
-import ./src/refusals {
-  can_fill_each, cannot_be_redone, has_no_verse, is_right_redo_refusal, is_right_refusal,
-}
-import ./src/rhyming { write_verse }
+import ./src/refusals { cannot_be_redone, has_no_verse, is_right_redo_refusal, is_right_refusal }
 import ./src/rules {
   has_most_sounds, has_own_end_words_if_it_can, is_good_verse, is_redone, is_redone_apart_if_it_can,
   is_wished_verse, labels_give_way,
@@ -53,7 +49,7 @@ pub fn compose(vocabulary: Vocabulary, form: [LineForm], draw: fn() -> Fraction)
   claim if fails LineError(error) { is_right_refusal(vocabulary, form, all_open(form), error) }
   claim fails == has_no_verse(vocabulary, form, all_open(form))
 
-  grant(vocabulary, form, form.map(_ => Wish.open), draw)
+  write_verse(vocabulary, form, form.map(_ => Wish.open), draw)
 }
 
 // Writes a verse that meets a wish for each line of the form, with as many different rhymes as the
@@ -75,48 +71,7 @@ pub fn finish(
   claim if fails LineError(error) { is_right_refusal(vocabulary, form, tidied(wishes), error) }
   claim fails == has_no_verse(vocabulary, form, tidied(wishes))
 
-  grant(vocabulary, form, tidied(wishes), draw)
-}
-
-// Does the work of both `compose` and `finish`, for wishes that are already tidied.
-fn grant(
-  vocabulary: Vocabulary,
-  form: [LineForm],
-  wishes: [Wish],
-  draw: fn() -> Fraction,
-) -> List<Line> fails LineError {
-  claim if succeeds { is_wished_verse(vocabulary, form, wishes, result) }
-  claim if succeeds { has_most_sounds(vocabulary, form, wishes, result) }
-  claim if succeeds { labels_give_way(vocabulary, form, wishes, result) }
-  claim if succeeds {
-    has_own_end_words_if_it_can(vocabulary, form, wishes, result)
-  }
-
-  claim if fails LineError(error) { is_right_refusal(vocabulary, form, wishes, error) }
-  claim fails == has_no_verse(vocabulary, form, wishes)
-
-  if wishes.size != form.size {
-    fail LineError { index: min(wishes.size, form.size), reason: :no_such_line }
-  }
-
-  for index, line_form in form {
-    // This is why the line that's named is the first one at fault.
-    invariant can_fill_each(vocabulary, form[..index], wishes)
-
-    if find_wish_obstacle(vocabulary, line_form, wishes[index]) is some(reason) {
-      fail LineError { index, reason }
-    }
-  }
-
-  groups = rhyme_groups(form, wishes)
-  var outlooks = List<Outlook>()
-  for done, group in groups {
-    invariant are_outlooks(vocabulary, form, wishes, groups[..done], outlooks)
-
-    outlooks.push(look_ahead(vocabulary, form, wishes, group))
-  }
-
-  write_verse(vocabulary, form, wishes, groups, outlooks, draw)
+  write_verse(vocabulary, form, tidied(wishes), draw)
 }
 
 // Returns the verse with a line at `index` that reads differently. The lines that are kept have to

@@ -247,6 +247,11 @@ pub spec fn Draft.leaves_unused(self, word: Word) -> Bool {
   }
 }
 
+// The verse has every line that's written in the draft.
+pub spec fn Draft.is_part_of(self, verse: [Line]) -> Bool {
+  verse.size == @lines.size and every index, slot in @lines { slot is none or slot == verse[index] }
+}
+
 // Returns the lines, which all have to be written by now.
 pub fn Draft.verse(self) -> List<Line> {
   proved require every slot in @lines { slot is not none }

@@ -4,7 +4,7 @@ part proofs/rhyming, proofs/choosing
 
 import ./avoiding {
   Choices, are_best, are_choices, best_choices, is_as_good_a_choice, is_clear, is_listed_alone,
-  reserved_words, starts_fresh,
+  starts_fresh,
 }
 import ./chance { Fraction }
 import ./counting {
@@ -16,49 +16,46 @@ import ./forms { LineForm, are_in_order, groups_are_apart, is_group, is_grouping
 import ./lines { Line }
 import ./outlooks { Outlook, are_options, are_outlooks, are_reachable, lists_only_words }
 import ./reaching { Endings, every_ending, reaches_all }
-import ./refusals { can_fill_each }
 import ./rules {
   avoids_taken_words, can_end_in, chooses_earlier, gives_way, has_label, has_most_sounds,
-  has_new_sound, has_own_end_words_if_it_can, is_best_choice, is_good_verse, is_only_end_word,
-  is_wished_verse, labels_give_way, meets, should_rhyme, sound_count,
+  has_new_sound, is_best_choice, is_good_verse, is_only_end_word, is_wished_verse, labels_give_way,
+  meets, should_rhyme, sound_count,
 }
 import ./schemes { Scheme }
 import ./sounds { Sound, sound_number, sound_of }
 import ./spellings { Spelling }
-import ./unlabeled {
-  are_in_range, lists_reachable, one_spelling_is_one_word, reachable_spellings,
-  verse_has_own_end_words, write_unlabeled,
-}
+import ./unlabeled { are_in_range, lists_reachable, one_spelling_is_one_word }
 import ./vocabularies { Vocabulary, WordId }
 import ./wishing { Wish }
 import ./words { Word }
 
-// Writes the groups in order, and then the lines with no label.
-pub fn write_verse(
-  vocabulary: Vocabulary,
-  form: [LineForm],
+// Writes the groups in order, in a draft that's empty.
+pub fn write_labels(
+  edit draft: Draft,
   wishes: [Wish],
   groups: [List<Size>],
   outlooks: [Outlook],
+  reserved: Set<Text>,
   draw: fn() -> Fraction,
-) -> List<Line> {
-  proved require is_grouping(form, groups), are_outlooks(vocabulary, form, wishes, groups, outlooks)
-  proved require wishes.size == form.size, can_fill_each(vocabulary, form, wishes)
-  proved require are_in_order(form, wishes, groups)
-  claim is_wished_verse(vocabulary, form, wishes, result)
-  claim has_most_sounds(vocabulary, form, wishes, result)
-  claim labels_give_way(vocabulary, form, wishes, result)
-  claim has_own_end_words_if_it_can(vocabulary, form, wishes, result)
+) {
+  proved require every slot in draft.lines { slot is none }
+  proved require is_grouping(draft.form, groups), are_in_order(draft.form, wishes, groups)
+  proved require wishes.size == draft.form.size,
+    are_outlooks(draft.vocabulary, draft.form, wishes, groups, outlooks)
+  proved require lists_reserved(draft.vocabulary, draft.form, wishes, reserved)
+  claim every index, slot in draft.lines {
+    (slot is not none) == has_label(draft.form, index)
+      and if slot is some(line) { meets(wishes[index], line.words) }
+  }
 
-  var scheme = Scheme(outlooks.map(outlook => outlook.sounds(vocabulary)))
+  claim labels_are_best(draft, wishes)
+
+  var scheme = Scheme(outlooks.map(outlook => outlook.sounds(draft.vocabulary)))
   spec most = scheme.holders.size
-  proof no_verse_has_more(vocabulary, form, wishes, groups, outlooks, scheme.options, most)
+  proof no_verse_has_more(
+    draft.vocabulary, draft.form, wishes, groups, outlooks, scheme.options, most,
+  )
 
-  reachable = reachable_spellings(vocabulary, form, wishes)
-  reserved = reserved_words(vocabulary, outlooks, reachable)
-  proof only_end_words_are_reserved(vocabulary, form, wishes, groups, outlooks, reachable, reserved)
-
-  var draft = Draft(vocabulary, form)
   for done, outlook in outlooks {
     invariant every index, slot in draft.lines {
       (slot is not none) == any earlier in 0..done { groups[earlier].has(index) }
@@ -69,11 +66,11 @@ pub fn write_verse(
     }
 
     // The labels that have chosen are left with just their own sounds, and none has been lost.
-    invariant are_options(vocabulary, outlooks, scheme.options, done)
+    invariant are_options(draft.vocabulary, outlooks, scheme.options, done)
     invariant has_chosen(draft, groups, scheme.options, done) and scheme.holders.size == most
     invariant have_chosen_well(draft, wishes, groups, most, done)
 
-    proof groups_are_apart(form, groups, done)
+    proof groups_are_apart(draft.form, groups, done)
     spec before = draft
     spec planned = scheme
     write_label(edit draft, edit scheme, wishes, reserved, done, outlook, draw)
@@ -81,15 +78,18 @@ pub fn write_verse(
     proof one_more_has_chosen_well(before, draft, planned, wishes, groups, outlooks, reserved, done)
   }
 
-  spec labeled = draft
-  write_unlabeled(edit draft, wishes, reachable, draw)
-  proof choices_stand(labeled, draft, groups, scheme.options, groups.size)
+  proof good_choices_are_best(draft, wishes, groups, scheme)
+}
 
-  verse = draft.verse()
-  proof verse_has_the_held_sounds(draft, groups, scheme, verse)
-  proof verse_gives_way(labeled, wishes, groups, most, verse)
-  proof verse_has_own_end_words(draft, wishes, verse)
-  verse
+// However the lines with no label are written, the verse has the most sounds, and each label has
+// made its best choice.
+pub spec fn labels_are_best(draft: Draft, wishes: [Wish]) -> Bool {
+  every verse: [Line] {
+    if draft.is_part_of(verse) and is_wished_verse(draft.vocabulary, draft.form, wishes, verse) {
+      has_most_sounds(draft.vocabulary, draft.form, wishes, verse)
+        and labels_give_way(draft.vocabulary, draft.form, wishes, verse)
+    }
+  }
 }
 
 // Writes a label's lines, with a sound that leaves the verse as many as it can have. Within that,

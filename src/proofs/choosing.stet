@@ -2,13 +2,7 @@
 
 part of rhyming
 
-// The verse has every line that's written in the draft.
-spec fn completes(draft: Draft, verse: [Line]) -> Bool {
-  verse.size == draft.lines.size
-    and every index, slot in draft.lines { slot is none or slot == verse[index] }
-}
-
-spec fn lists_reserved(
+pub spec fn lists_reserved(
   vocabulary: Vocabulary,
   form: [LineForm],
   wishes: [Wish],
@@ -34,7 +28,7 @@ spec fn is_unbeaten(
   opaque
   group.size > 0 and every verse: [Line] {
     every other: [Line] {
-      if completes(after, verse)
+      if after.is_part_of(verse)
           and is_wished_verse(before.vocabulary, before.form, wishes, other)
           and scheme.can_afford(label, sound_at(before.vocabulary, other, group[0])) {
         is_as_good_a_choice(before, wishes, reserved, group, verse, other)
@@ -53,7 +47,7 @@ spec fn have_chosen_well(
 ) -> Bool {
   opaque
   every verse: [Line] {
-    if completes(draft, verse)
+    if draft.is_part_of(verse)
         and is_wished_verse(draft.vocabulary, draft.form, wishes, verse)
         and sound_count(draft.form, verse) >= most {
       every label in 0..count {
@@ -72,7 +66,7 @@ spec fn is_at_turn(draft: Draft, groups: [List<Size>], label: Int) -> Bool {
     }
 }
 
-proof fn only_end_words_are_reserved(
+pub proof fn only_end_words_are_reserved(
   vocabulary: Vocabulary,
   form: [LineForm],
   wishes: [Wish],
@@ -117,7 +111,7 @@ proof fn best_choices_are_unbeaten(
   claim is_unbeaten(before, after, scheme, wishes, reserved, label, group)
 
   prove every verse: [Line] {
-    if completes(after, verse) { choices.allow(before.vocabulary, group, verse) }
+    if after.is_part_of(verse) { choices.allow(before.vocabulary, group, verse) }
   }
 }
 
@@ -136,7 +130,7 @@ proof fn rival_sound_is_affordable(
   require are_outlooks(draft.vocabulary, draft.form, wishes, groups, outlooks)
   require are_options(draft.vocabulary, outlooks, scheme.options, label),
     has_chosen(draft, groups, scheme.options, label)
-  require completes(draft, verse), is_wished_verse(draft.vocabulary, draft.form, wishes, verse)
+  require draft.is_part_of(verse), is_wished_verse(draft.vocabulary, draft.form, wishes, verse)
   require sound_count(draft.form, verse) >= scheme.holders.size
   claim scheme.can_afford(label, sound_at(draft.vocabulary, verse, groups[label][0]))
 
@@ -171,7 +165,7 @@ proof fn draft_judges_as_the_rules_do(
 ) {
   require is_at_turn(draft, groups, label),
     lists_reserved(draft.vocabulary, draft.form, wishes, reserved)
-  require completes(draft, verse), is_wished_verse(draft.vocabulary, draft.form, wishes, verse)
+  require draft.is_part_of(verse), is_wished_verse(draft.vocabulary, draft.form, wishes, verse)
   claim starts_fresh(draft, groups[label], verse) == has_new_sound(groups, label, verse)
   claim is_clear(draft, wishes, reserved, groups[label], verse)
     == avoids_taken_words(draft.vocabulary, draft.form, wishes, groups, label, verse)
@@ -232,11 +226,11 @@ proof fn one_more_has_chosen_well(
   claim have_chosen_well(after, wishes, groups, scheme.holders.size, label + 1)
 
   prove every verse: [Line] {
-    if completes(after, verse) { completes(before, verse) }
+    if after.is_part_of(verse) { before.is_part_of(verse) }
   }
 
   prove every verse: [Line] {
-    if completes(after, verse)
+    if after.is_part_of(verse)
         and is_wished_verse(vocabulary, form, wishes, verse)
         and sound_count(form, verse) >= scheme.holders.size {
       is_best_choice(vocabulary, form, wishes, groups, label, verse)
@@ -246,7 +240,7 @@ proof fn one_more_has_chosen_well(
     prove every other: [Line] {
       if is_wished_verse(vocabulary, form, wishes, other)
           and sound_count(form, other) >= scheme.holders.size
-          and completes(before, other) {
+          and before.is_part_of(other) {
         is_as_good_a_choice(before, wishes, reserved, groups[label], verse, other)
           and starts_fresh(before, groups[label], other) == has_new_sound(groups, label, other)
           and is_clear(before, wishes, reserved, groups[label], other)
@@ -259,19 +253,29 @@ proof fn one_more_has_chosen_well(
   }
 }
 
-proof fn verse_gives_way(
-  draft: Draft,
-  wishes: [Wish],
-  groups: [List<Size>],
-  most: Int,
-  verse: [Line],
-) {
-  require is_grouping(draft.form, groups), are_in_order(draft.form, wishes, groups)
+proof fn good_choices_are_best(draft: Draft, wishes: [Wish], groups: [List<Size>], scheme: Scheme) {
+  spec vocabulary = draft.vocabulary
+  spec form = draft.form
+
+  require is_grouping(form, groups), are_in_order(form, wishes, groups)
 
   // An importer's release has to be told that code can hold the groups.
   require groups.size <= Size.max_items(), every group in groups { group.size <= Size.max_items() }
-  require have_chosen_well(draft, wishes, groups, most, groups.size), completes(draft, verse)
-  require is_wished_verse(draft.vocabulary, draft.form, wishes, verse),
-    sound_count(draft.form, verse) >= most
-  claim labels_give_way(draft.vocabulary, draft.form, wishes, verse)
+  require scheme.options.size == groups.size, has_chosen(draft, groups, scheme.options, groups.size)
+  require have_chosen_well(draft, wishes, groups, scheme.holders.size, groups.size)
+  require every verse: [Line] {
+    if is_wished_verse(vocabulary, form, wishes, verse) {
+      sound_count(form, verse) <= scheme.holders.size
+    }
+  }
+
+  claim labels_are_best(draft, wishes)
+
+  prove every verse: [Line] {
+    if draft.is_part_of(verse) and is_wished_verse(vocabulary, form, wishes, verse) {
+      sound_count(form, verse) >= scheme.holders.size
+    }
+  } by {
+    verse_has_the_held_sounds(draft, groups, scheme, verse)
+  }
 }

@@ -144,8 +144,7 @@ proof fn verse_has_the_held_sounds(
   scheme: Scheme,
   verse: [Line],
 ) {
-  require is_good_verse(draft.vocabulary, draft.form, verse),
-    every index, line in verse { draft.lines[index] == line }
+  require is_good_verse(draft.vocabulary, draft.form, verse), draft.is_part_of(verse)
   require scheme.options.size == groups.size, has_chosen(draft, groups, scheme.options, groups.size)
   claim scheme.holders.size <= sound_count(draft.form, verse)
 
