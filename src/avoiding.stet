@@ -2,15 +2,17 @@
 
 part proofs/avoiding
 
-import ./counting { outlook_has_the_ending, sound_at }
 import ./drafts { Draft }
-import ./endings { is_rhyme_choice, leaves_rhymes, spare_endings }
-import ./forms { LineForm, is_group }
+import ./endings { leaves_rhymes, spare_endings }
+import ./forms { is_group }
 import ./lines { Line }
-import ./outlooks { Outlook, are_reachable, id_of, lists_later, lists_only_words }
+import ./outlooks {
+  Outlook, are_reachable, ends_in_one_of, lists_only_words, outlook_has_the_ending,
+  verse_has_later_endings, verse_leaves_rhymes,
+}
 import ./reaching { Endings, any_ending, every_ending, in_both, unless_empty }
-import ./rules { gives_way, is_good_verse, is_only_end_word, is_wished_verse, should_rhyme }
-import ./sounds { Sound, sound_number }
+import ./rules { gives_way, is_only_end_word, is_wished_verse }
+import ./sounds { Sound, sound_at, sound_number }
 import ./spellings { Spelling }
 import ./unlabeled { are_in_range }
 import ./vocabularies { Vocabulary }

@@ -1,21 +1,16 @@
 // A scheme counts its numbered sounds, and the rules count a verse's. This shows that they agree.
 
-import ./avoiding { ends_in_one_of, verse_has_later_endings, verse_leaves_rhymes }
 import ./forms { LineForm, is_grouping }
 import ./lines { Line }
-import ./outlooks { Outlook, are_options, are_outlooks }
+import ./outlooks { Outlook, are_options, are_outlooks, outlook_has_the_ending }
 import ./rules {
   adds_a_sound, can_keep_labels_apart, end_alike, has_label, has_most_sounds, is_good_verse,
   is_wished_verse, keeps_labels_apart, should_rhyme, sound_count,
 }
 import ./schemes { Pairing, has_at_most, is_pairing }
-import ./sounds { Sound, sound_number }
+import ./sounds { Sound, sound_at }
 import ./vocabularies { Vocabulary }
 import ./wishing { Wish }
-
-pub spec fn sound_at(vocabulary: Vocabulary, verse: [Line], index: Int) -> Int {
-  if verse.get(index)?.words.last() is some(ending) { sound_number(vocabulary, ending) } else { 0 }
-}
 
 // The outlooks miss no sound that a label could have, so a limit on the scheme holds of any verse.
 pub proof fn no_verse_has_more(
@@ -58,21 +53,6 @@ pub proof fn outlook_has_the_sound(
   claim sounds.has(sound_at(vocabulary, verse, outlook.group[0]))
 
   outlook_has_the_ending(vocabulary, form, wishes, verse, outlook)
-}
-
-pub proof fn outlook_has_the_ending(
-  vocabulary: Vocabulary,
-  form: [LineForm],
-  wishes: [Wish],
-  verse: [Line],
-  outlook: Outlook,
-) {
-  require is_wished_verse(vocabulary, form, wishes, verse),
-    outlook.is_right(vocabulary, form, wishes)
-  claim ends_in_one_of(vocabulary, verse, outlook.group[0], outlook.first)
-
-  verse_has_later_endings(vocabulary, form, wishes, outlook.group, outlook.later, verse)
-  verse_leaves_rhymes(vocabulary, form, outlook.group, outlook.later, verse)
 }
 
 // The lines that add a sound have different labels and different sounds.

@@ -8,13 +8,14 @@ import ./endings {
 import ./filling { LineError }
 import ./forms { LineForm, is_group, lists_label }
 import ./granting { can_grant, wished_endings }
+import ./lines { Line }
 import ./reaching {
   Endings, any_ending, every_ending, in_both, lists_endings, is_just, only_word, reaches_all,
 }
 import ./refusals { has_no_verse, rhymeless_line_stops_the_verse }
 import ./rules {
-  can_end_in, can_rhyme_before, has_label, is_only_end_word, is_rhymeless, rhyme_by_label,
-  should_rhyme,
+  can_end_in, can_rhyme_before, has_label, is_good_verse, is_only_end_word, is_rhymeless,
+  is_wished_verse, rhyme_by_label, should_rhyme,
 }
 import ./sounds { Sound, sound_number, sound_of }
 import ./vocabularies { Vocabulary, WordId }

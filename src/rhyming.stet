@@ -8,7 +8,7 @@ import ./avoiding {
 }
 import ./chance { Fraction }
 import ./counting {
-  no_verse_has_more, outlook_has_the_sound, sound_at, verse_has_them_all, verse_is_a_pairing,
+  no_verse_has_more, outlook_has_the_sound, verse_has_them_all, verse_is_a_pairing,
 }
 import ./drafts { Draft }
 import ./endings { is_rhyme_choice, leaves_rhymes }
@@ -22,7 +22,7 @@ import ./rules {
   meets, should_rhyme, sound_count,
 }
 import ./schemes { Scheme }
-import ./sounds { Sound, sound_number, sound_of }
+import ./sounds { Sound, sound_at, sound_number, sound_of }
 import ./spellings { Spelling }
 import ./unlabeled { are_in_range, lists_reachable, one_spelling_is_one_word }
 import ./vocabularies { Vocabulary, WordId }

@@ -1,5 +1,6 @@
 // Numbers the rhyme sounds, so that a scheme can compare them quickly.
 
+import ./lines { Line }
 import ./rules { sound_alike }
 import ./schemes { Item }
 import ./spellings { spelling_number, spelling_of }
@@ -23,6 +24,10 @@ pub fn sound_of(vocabulary: Vocabulary, ending: Word) -> Sound {
 pub spec fn sound_number(vocabulary: Vocabulary, ending: Word) -> Int {
   key = ending.rhyme_key else return -1 - spelling_number(vocabulary, ending)
   vocabulary.rhyme_families.get(key)?.first() else 0
+}
+
+pub spec fn sound_at(vocabulary: Vocabulary, verse: [Line], index: Int) -> Int {
+  if verse.get(index)?.words.last() is some(ending) { sound_number(vocabulary, ending) } else { 0 }
 }
 
 pub proof fn numbers_tell_sounds_apart(vocabulary: Vocabulary, a: Word, b: Word) {

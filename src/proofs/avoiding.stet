@@ -16,17 +16,6 @@ pub spec fn is_listed_alone(
     }
 }
 
-pub spec fn ends_in_one_of(
-  vocabulary: Vocabulary,
-  verse: [Line],
-  index: Int,
-  endings: [Bool],
-) -> Bool {
-  any id, word in vocabulary.words {
-    endings.get(id) == true and verse.get(index)?.words.last() == word
-  }
-}
-
 pub spec fn Choices.allow(self, vocabulary: Vocabulary, group: [Size], verse: [Line]) -> Bool {
   group.size == @later.size + 1
     and ends_in_one_of(vocabulary, verse, group[0], @first)
@@ -126,62 +115,4 @@ pub spec fn are_choices(
           and leaves_rhymes(draft.vocabulary, every_ending(draft.vocabulary), later, id)
       }
     }
-}
-
-pub proof fn verse_has_later_endings(
-  vocabulary: Vocabulary,
-  form: [LineForm],
-  wishes: [Wish],
-  group: [Size],
-  later: [Endings],
-  verse: [Line],
-) {
-  require is_wished_verse(vocabulary, form, wishes, verse),
-    lists_later(vocabulary, form, wishes, group, later)
-  claim every member, endings in later {
-    ends_in_one_of(vocabulary, verse, group[member + 1], endings)
-  }
-}
-
-// If a verse's later lines have these endings, its first leaves them a rhyme among those.
-pub proof fn verse_leaves_rhymes(
-  vocabulary: Vocabulary,
-  form: [LineForm],
-  group: [Size],
-  later: [Endings],
-  verse: [Line],
-) {
-  require is_good_verse(vocabulary, form, verse),
-    is_group(form, group),
-    later.size + 1 == group.size
-
-  // An importer's release has to be told that code can hold the list of ids.
-  require group.size <= Size.max_items()
-  require every member, endings in later {
-    ends_in_one_of(vocabulary, verse, group[member + 1], endings)
-  }
-
-  claim every id, word in vocabulary.words {
-    if verse[group[0]].words.last() == word {
-      leaves_rhymes(vocabulary, every_ending(vocabulary), later, id)
-    }
-  }
-
-  ids = group.map(index => id_of(vocabulary, verse[index].words[verse[index].words.size - 1]))
-  prove every member, index in group {
-    ids[member] < vocabulary.words.size
-      and verse[index].words.last() == vocabulary.words[ids[member]]
-  }
-
-  prove every i, index in group {
-    every j, other in group { i == j or should_rhyme(form, index, other) }
-  }
-
-  prove every i, id in ids {
-    every j, other in ids {
-      i == j or vocabulary.words[id].rhymes_with(vocabulary.words[other])
-    }
-  }
-
-  prove is_rhyme_choice(vocabulary, later, ids[1..])
 }
