@@ -7,7 +7,7 @@ import ./endings { leaves_rhymes, spare_endings }
 import ./forms { is_group }
 import ./lines { Line }
 import ./outlooks {
-  Outlook, are_reachable, ends_in_one_of, lists_only_words, outlook_has_the_ending,
+  Choices, Outlook, are_reachable, ends_in_one_of, lists_only_words, outlook_has_the_ending,
   verse_has_later_endings, verse_leaves_rhymes,
 }
 import ./reaching { Endings, any_ending, every_ending, in_both, unless_empty }
@@ -41,9 +41,6 @@ pub fn reserved_words(
   reserved
 }
 
-// The endings that a label's lines may have, as in an outlook.
-pub data Choices { first: Endings, later: List<Endings> }
-
 // Of a label's choices that have one of these sounds, keeps those that avoid earlier
 // labels' sounds if any do, and then those in which no line ends in a taken word if there are any.
 pub fn best_choices(
@@ -56,7 +53,7 @@ pub fn best_choices(
   proved require outlook.is_right(draft.vocabulary, draft.form, wishes)
   proved require sounds.size > 0,
     every sound in sounds {
-      any id in 0..outlook.first.size { outlook.offers(draft.vocabulary, id, sound) }
+      any id in 0..outlook.choices.first.size { outlook.offers(draft.vocabulary, id, sound) }
     }
 
   claim never panics
@@ -79,7 +76,7 @@ pub fn best_choices(
 
   first = unless_empty(draft.with_fresh_sounds(outlook.group[0], offered), offered)
   clear_choices(draft, wishes, reserved, outlook, first)
-    else Choices { first, later: outlook.later }
+    else Choices { first, later: outlook.choices.later }
 }
 
 // Returns the choices that begin with one of the `first` endings, and in which no line that gives
@@ -92,7 +89,7 @@ fn clear_choices(
   first: Endings,
 ) -> Choices? {
   proved require outlook.is_right(draft.vocabulary, draft.form, wishes)
-  proved require are_choices(draft, wishes, outlook, first, outlook.later)
+  proved require are_choices(draft, wishes, outlook, first, outlook.choices.later)
   claim never panics
   claim if result is some(choices) {
     are_choices(draft, wishes, outlook, choices.first, choices.later)
@@ -113,16 +110,16 @@ fn clear_choices(
 
   vocabulary = draft.vocabulary
   giving_way = lines_giving_way(draft, wishes, outlook)
-  if not giving_way.has(true) { return Choices { first, later: outlook.later } }
+  if not giving_way.has(true) { return Choices { first, later: outlook.choices.later } }
 
   unused = draft.unused_endings()
   untaken =
     List.filled_by(unused.size, id => unused[id] and not reserved.has(vocabulary.words[id].text))
-  later = List.filled_by(outlook.later.size, member => {
+  later = List.filled_by(outlook.choices.later.size, member => {
     if giving_way[member + 1] {
-      in_both(outlook.later[member], untaken)
+      in_both(outlook.choices.later[member], untaken)
     } else {
-      outlook.later[member]
+      outlook.choices.later[member]
     }
   })
 
@@ -136,7 +133,9 @@ fn clear_choices(
     }
   } by {
     if is_clear(draft, wishes, reserved, outlook.group, verse) {
-      verse_has_later_endings(vocabulary, draft.form, wishes, outlook.group, outlook.later, verse)
+      verse_has_later_endings(
+        vocabulary, draft.form, wishes, outlook.group, outlook.choices.later, verse,
+      )
       prove every member, endings in later {
         ends_in_one_of(vocabulary, verse, outlook.group[member + 1], endings)
       }

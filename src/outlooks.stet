@@ -22,11 +22,16 @@ import ./vocabularies { Vocabulary, WordId }
 import ./wishing { Wish }
 import ./words { Word }
 
+// The endings that a label's lines may have.
+pub data Choices {
+  first: Endings,        // The first line's, which each leave the other lines a rhyme.
+  later: List<Endings>,  // Those of each of the other lines.
+}
+
 // The lines that share a label.
 pub data Outlook {
   group: List<Size>,
-  first: Endings,           // The first line's endings that leave each of the others a rhyme.
-  later: List<Endings>,     // The endings that each of the others can reach.
+  choices: Choices,         // All that they have, before the label avoids anything.
   only_words: List<Text?>,  // For each line, its end word if its form and wish leave it just one.
 }
 
@@ -65,14 +70,22 @@ pub spec fn Outlook.is_right(
   is_group(form, @group)
     and wishes.size == form.size
     and has_label(form, @group[0])
-    and lists_later(vocabulary, form, wishes, @group, @later)
+    and lists_later(vocabulary, form, wishes, @group, @choices.later)
     and lists_only_words(vocabulary, form, wishes, @group, @only_words)
-    and @first.size == vocabulary.words.size
-    and @first.has(true)
+    and @choices.first.size == vocabulary.words.size
+    and @choices.first.has(true)
     and every id, word in vocabulary.words {
-      @first[id]
+      @choices.first[id]
         == (can_end_in(vocabulary, form[@group[0]], wishes[@group[0]], word)
-          and leaves_rhymes(vocabulary, every_ending(vocabulary), @later, id))
+          and leaves_rhymes(vocabulary, every_ending(vocabulary), @choices.later, id))
+    }
+}
+
+pub spec fn Choices.allow(self, vocabulary: Vocabulary, group: [Size], verse: [Line]) -> Bool {
+  group.size == @later.size + 1
+    and ends_in_one_of(vocabulary, verse, group[0], @first)
+    and every member, endings in @later {
+      ends_in_one_of(vocabulary, verse, group[member + 1], endings)
     }
 }
 
@@ -150,7 +163,8 @@ pub fn look_ahead(
   spare = spare_endings(vocabulary, any_ending(vocabulary), reachable[1..])
   only_words = reachable.map(endings => only_word(vocabulary, endings))
   proof only_words_are_right(vocabulary, form, wishes, group, reachable, only_words)
-  Outlook { group, first: in_both(spare, reachable[0]), later: reachable[1..], only_words }
+  choices = Choices { first: in_both(spare, reachable[0]), later: reachable[1..] }
+  Outlook { group, choices, only_words }
 }
 
 fn reachable_by_line(
@@ -168,7 +182,7 @@ fn reachable_by_line(
 
 // Returns the sounds that the label can have.
 pub fn Outlook.sounds(self, vocabulary: Vocabulary) -> List<Sound> {
-  proved require @first.size == vocabulary.words.size
+  proved require @choices.first.size == vocabulary.words.size
   claim @lists_sounds(vocabulary, result)
 
   var sounds = Set<Sound>()
@@ -177,7 +191,7 @@ pub fn Outlook.sounds(self, vocabulary: Vocabulary) -> List<Sound> {
       sounds.has(sound) == any earlier in 0..id { @offers(vocabulary, earlier, sound) }
     }
 
-    if @first[id] { sounds.add(sound_of(vocabulary, word)) }
+    if @choices.first[id] { sounds.add(sound_of(vocabulary, word)) }
   }
 
   sounds.keys()
@@ -192,22 +206,22 @@ pub spec fn Outlook.lists_sounds(self, vocabulary: Vocabulary, sounds: [Sound]) 
 
 // The first line can end in word `id`, which has this sound.
 pub spec fn Outlook.offers(self, vocabulary: Vocabulary, id: Int, sound: Sound) -> Bool {
-  @first.get(id) == true
+  @choices.first.get(id) == true
     and vocabulary.words.get(id) is some(word)
     and sound == sound_number(vocabulary, word)
 }
 
 // Returns the first line's endings that have one of these sounds.
 pub fn Outlook.endings_with(self, vocabulary: Vocabulary, sounds: [Sound]) -> Endings {
-  proved require @first.size == vocabulary.words.size
-  claim result.size == @first.size
+  proved require @choices.first.size == vocabulary.words.size
+  claim result.size == @choices.first.size
   claim every id, is_kept in result {
     is_kept == any sound in sounds { @offers(vocabulary, id, sound) }
   }
 
   wanted = Set.of(sounds)
   List.filled_by(
-    @first.size,
-    id => @first[id] and wanted.has(sound_of(vocabulary, vocabulary.words[id])),
+    @choices.first.size,
+    id => @choices.first[id] and wanted.has(sound_of(vocabulary, vocabulary.words[id])),
   )
 }

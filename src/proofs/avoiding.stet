@@ -16,14 +16,6 @@ pub spec fn is_listed_alone(
     }
 }
 
-pub spec fn Choices.allow(self, vocabulary: Vocabulary, group: [Size], verse: [Line]) -> Bool {
-  group.size == @later.size + 1
-    and ends_in_one_of(vocabulary, verse, group[0], @first)
-    and every member, endings in @later {
-      ends_in_one_of(vocabulary, verse, group[member + 1], endings)
-    }
-}
-
 // Whatever the choices allow is as good as any verse that gives the group one of these sounds.
 pub spec fn are_best(
   draft: Draft,
@@ -111,7 +103,7 @@ pub spec fn are_choices(
     and are_reachable(draft.vocabulary, draft.form, wishes, outlook.group, later)
     and every id, is_kept in first {
       if is_kept {
-        outlook.first.get(id) == true
+        outlook.choices.first.get(id) == true
           and leaves_rhymes(draft.vocabulary, every_ending(draft.vocabulary), later, id)
       }
     }

@@ -180,10 +180,10 @@ pub proof fn outlook_has_the_ending(
 ) {
   require is_wished_verse(vocabulary, form, wishes, verse),
     outlook.is_right(vocabulary, form, wishes)
-  claim ends_in_one_of(vocabulary, verse, outlook.group[0], outlook.first)
+  claim ends_in_one_of(vocabulary, verse, outlook.group[0], outlook.choices.first)
 
-  verse_has_later_endings(vocabulary, form, wishes, outlook.group, outlook.later, verse)
-  verse_leaves_rhymes(vocabulary, form, outlook.group, outlook.later, verse)
+  verse_has_later_endings(vocabulary, form, wishes, outlook.group, outlook.choices.later, verse)
+  verse_leaves_rhymes(vocabulary, form, outlook.group, outlook.choices.later, verse)
 }
 
 pub proof fn verse_has_later_endings(

@@ -25,7 +25,7 @@ proof fn label_has_a_sound(
   claim sounds.size > 0
 
   prove every id, word in vocabulary.words {
-    if outlook.first[id] { sounds.has(sound_number(vocabulary, word)) }
+    if outlook.choices.first[id] { sounds.has(sound_number(vocabulary, word)) }
   }
 }
 
