@@ -39,8 +39,8 @@ pub fn write_unlabeled(
 
   // A typed line may have a choice of end words, as "at night" does if it's both one word and two.
   // Those lines go second, since they have to know what the rest leave.
-  write_given(edit draft, wishes, reachable, may_choose: false, draw)
-  write_given(edit draft, wishes, reachable, may_choose: true, draw)
+  write_settled(edit draft, wishes, reachable, draw)
+  write_divisible(edit draft, wishes, reachable, draw)
   write_rest(edit draft, wishes, unused_among(draft, wishes, reachable), draw)
 }
 
@@ -99,48 +99,50 @@ fn unused_among(draft: Draft, wishes: [Wish], reachable: [List<Spelling>]) -> Li
   })
 }
 
-// Writes the kept and typed lines that have only one end word, or if `may_choose`, all that are
-// left.
-fn write_given(
+// Writes the kept lines, and the typed ones that have only one end word.
+fn write_settled(
   edit draft: Draft,
   wishes: [Wish],
   reachable: [List<Spelling>],
-  may_choose: Bool,
   draw: fn() -> Fraction,
 ) {
-  proved require wishes.size == draft.form.size, can_fill_each(draft.vocabulary, draft.form, wishes)
   proved require lists_reachable(draft.vocabulary, draft.form, wishes, reachable)
-  proved require every index, slot in draft.lines {
-    if slot is none { not has_label(draft.form, index) }
-  }
+  proved require can_write_the_rest(draft, wishes)
+  claim adds_given_lines(old draft, draft, wishes, wishes.size)
 
-  claim adds_lines(old draft, draft, wishes)
-  claim every index, slot in draft.lines {
-    if wishes[index] is :keep(_) | :typed(_) {
-      not may_choose or slot is not none
-    } else {
-      slot == (old draft).lines[index]
+  for index, wish in wishes {
+    invariant adds_given_lines(old draft, draft, wishes, index)
+
+    if draft.lines[index] is none and wish.fixes_words() and reachable[index].size == 1 {
+      write_spelled(edit draft, wishes, index, reachable[index], draw)
     }
+  }
+}
+
+// Writes the typed lines that are left, which can be divided so as to end in different words.
+fn write_divisible(
+  edit draft: Draft,
+  wishes: [Wish],
+  reachable: [List<Spelling>],
+  draw: fn() -> Fraction,
+) {
+  proved require lists_reachable(draft.vocabulary, draft.form, wishes, reachable)
+  proved require can_write_the_rest(draft, wishes)
+  claim adds_given_lines(old draft, draft, wishes, wishes.size)
+  claim every index, slot in draft.lines {
+    slot is not none or wishes[index] is :open | :replace(_)
   }
 
   for index, wish in wishes {
-    invariant every other, slot in draft.lines {
-      if other < index and wishes[other] is :keep(_) | :typed(_) {
-        not may_choose or slot is not none
-      } else {
-        slot == (old draft).lines[other]
-      }
+    invariant adds_given_lines(old draft, draft, wishes, index)
+    invariant every earlier in 0..index {
+      draft.lines[earlier] is not none or wishes[earlier] is :open | :replace(_)
     }
 
     if draft.lines[index] is not none or not wish.fixes_words() { continue }
-    var spellings = reachable[index]
-    if spellings.size > 1 {
-      if not may_choose { continue }
-      spellings = spare_spellings(draft, wishes, reachable, index, spellings)
-    }
-
-    prove spellings.has(spellings[0])
-    write_spelled(edit draft, wishes, index, spellings, draw)
+    spare = spare_spellings(draft, wishes, reachable, index, reachable[index])
+    prove spare.has(spare[0])
+    write_spelled(edit draft, wishes, index, spare, draw)
   }
 }
 

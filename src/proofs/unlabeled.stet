@@ -39,6 +39,14 @@ pub spec fn adds_lines(before: Draft, after: Draft, wishes: [Wish]) -> Bool {
   }
 }
 
+// The only new lines are kept or typed ones, among the first `count`.
+spec fn adds_given_lines(before: Draft, after: Draft, wishes: [Wish], count: Int) -> Bool {
+  adds_lines(before, after, wishes) and every index, slot in after.lines {
+    slot == before.lines[index]
+      or (index < count and wishes.get(index) is some(:keep(_) | :typed(_)))
+  }
+}
+
 spec fn adds_line(before: Draft, after: Draft, wishes: [Wish], index: Size) -> Bool {
   after.lines.size == before.lines.size
     and index < wishes.size
@@ -54,6 +62,12 @@ spec fn is_writable(draft: Draft, wishes: [Wish], index: Size) -> Bool {
     and index < wishes.size
     and not has_label(draft.form, index)
     and can_grant(draft.vocabulary, draft.form[index], wishes[index])
+}
+
+spec fn can_write_the_rest(draft: Draft, wishes: [Wish]) -> Bool {
+  wishes.size == draft.form.size and every index in 0..draft.lines.size {
+    if draft.lines[index] is none { is_writable(draft, wishes, index) }
+  }
 }
 
 spec fn can_end_as(vocabulary: Vocabulary, form: LineForm, wish: Wish, spelling: Int) -> Bool {
