@@ -4,7 +4,8 @@ part proofs/avoiding
 
 import ./drafts { Draft }
 import ./endings { leaves_rhymes, spare_endings }
-import ./forms { is_group }
+import ./forms { LineForm, is_group }
+import ./granting { Reach }
 import ./lines { Line }
 import ./outlooks {
   Choices, Outlook, are_reachable, ends_in_one_of, lists_only_words, outlook_has_the_ending,
@@ -13,31 +14,19 @@ import ./outlooks {
 import ./reaching { Endings, any_ending, every_ending, in_both, unless_empty }
 import ./rules { gives_way, is_only_end_word, is_wished_verse }
 import ./sounds { Sound, sound_at, sound_number }
-import ./spellings { Spelling }
-import ./unlabeled { are_in_range }
 import ./vocabularies { Vocabulary }
 import ./wishing { Wish }
 
-// Returns the words that are some line's only end word, given the outlooks of the lines with labels
-// and the spellings that the others can reach. A label's own lines can count too, since its other
-// lines couldn't rhyme with them in the same word.
-pub fn reserved_words(
-  vocabulary: Vocabulary,
-  outlooks: [Outlook],
-  reachable: [List<Spelling>],
-) -> Set<Text> {
-  proved require are_in_range(vocabulary, reachable)
+// Returns the words that are some line's only end word. A label's own lines can count too, since
+// its other lines couldn't rhyme with them in the same word.
+pub fn reserved_words(outlooks: [Outlook], unlabeled: [Reach?]) -> Set<Text> {
   claim never panics
   claim every text: Text {
-    result.has(text) == is_listed_alone(vocabulary, outlooks, reachable, text)
+    result.has(text) == is_listed_alone(outlooks, unlabeled, text)
   }
 
-  var reserved = Set<Text>()
+  var reserved = Set.of(unlabeled.filter_map(reach => reach?.only_word))
   for outlook in outlooks { reserved.extend(outlook.only_words.filter_map(text => text)) }
-  for spellings in reachable {
-    if spellings is [only] { reserved.add(vocabulary.words[only].text) }
-  }
-
   reserved
 }
 

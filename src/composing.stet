@@ -1,17 +1,17 @@
 // Writes a whole verse: first the lines with labels, and then the rest around them.
 
-import ./avoiding { reserved_words }
+import ./avoiding { lists_reserved, reserved_words }
 import ./chance { Fraction }
 import ./drafts { Draft }
 import ./filling { LineError }
 import ./forms { LineForm, rhyme_groups }
 import ./granting { find_wish_obstacle }
 import ./lines { Line }
-import ./outlooks { Outlook, are_outlooks, look_ahead }
+import ./outlooks { Outlook, are_outlooks, lists_only_words, look_ahead }
 import ./refusals { can_fill_each, has_no_verse, is_right_refusal }
-import ./rhyming { only_end_words_are_reserved, write_labels }
+import ./rhyming { write_labels }
 import ./rules { has_most_sounds, has_own_end_words_if_it_can, is_wished_verse, labels_give_way }
-import ./unlabeled { reachable_spellings, verse_has_own_end_words, write_unlabeled }
+import ./unlabeled { unlabeled_reaches, verse_has_own_end_words, write_unlabeled }
 import ./vocabularies { Vocabulary }
 import ./wishing { Wish }
 
@@ -43,14 +43,18 @@ pub fn write_verse(
     outlooks.push(look_ahead(vocabulary, form, wishes, group))
   }
 
-  reachable = reachable_spellings(vocabulary, form, wishes)
-  reserved = reserved_words(vocabulary, outlooks, reachable)
-  proof only_end_words_are_reserved(vocabulary, form, wishes, groups, outlooks, reachable, reserved)
+  unlabeled = unlabeled_reaches(vocabulary, form, wishes)
+  reserved = reserved_words(outlooks, unlabeled)
+  prove every label, group in groups {
+    lists_only_words(vocabulary, form, wishes, group, outlooks[label].only_words)
+  }
+
+  prove lists_reserved(vocabulary, form, wishes, reserved)
 
   var draft = Draft(vocabulary, form)
   write_labels(edit draft, wishes, groups, outlooks, reserved, draw)
   spec labeled = draft
-  write_unlabeled(edit draft, wishes, reachable, draw)
+  write_unlabeled(edit draft, wishes, unlabeled, draw)
 
   verse = draft.verse()
   prove labeled.is_part_of(verse)

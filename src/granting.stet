@@ -3,8 +3,8 @@
 import ./checking { check_line }
 import ./filling { Reason, find_obstacle, is_obstacle, is_unfillable }
 import ./forms { LineForm }
-import ./reaching { Endings, lists_endings, reachable_endings }
-import ./rules { is_wished_line }
+import ./reaching { Endings, lists_endings, only_word, reachable_endings }
+import ./rules { is_only_end_word, is_wished_line }
 import ./typing { find_typed_obstacle, is_typed_obstacle, typed_endings }
 import ./vocabularies { Vocabulary }
 import ./wishing { Wish }
@@ -29,8 +29,46 @@ pub fn find_wish_obstacle(vocabulary: Vocabulary, form: LineForm, wish: Wish) ->
   }
 }
 
+// What a line can end in, given only its form and its wish. Every line has one of these, whether or
+// not it has a label.
+pub data Reach {
+  endings: Endings,
+  only_word: Text?,  // This is none if it can end in several words.
+}
+
+pub fn Reach.new(vocabulary: Vocabulary, form: [LineForm], wishes: [Wish], index: Size) -> Reach {
+  proved require index < form.size == wishes.size, can_grant(vocabulary, form[index], wishes[index])
+  claim never panics
+  claim result.is_right(vocabulary, form, wishes, index)
+
+  endings = wished_endings(vocabulary, form[index], wishes[index])
+  only = only_word(vocabulary, endings)
+  prove every text: Text {
+    (only == text) == is_only_end_word(vocabulary, form, wishes, index, text)
+  } by {
+    unfold is_only_end_word(vocabulary, form, wishes, index, text)
+  }
+
+  Reach { endings, only_word: only }
+}
+
+pub spec fn Reach.is_right(
+  self,
+  vocabulary: Vocabulary,
+  form: [LineForm],
+  wishes: [Wish],
+  index: Int,
+) -> Bool {
+  0 <= index < form.size
+    and wishes.size == form.size
+    and lists_endings(vocabulary, form[index], wishes[index], @endings)
+    and every text: Text {
+      (@only_word == text) == is_only_end_word(vocabulary, form, wishes, index, text)
+    }
+}
+
 // Returns the words that a line can end in and meet its wish.
-pub fn wished_endings(vocabulary: Vocabulary, form: LineForm, wish: Wish) -> Endings {
+fn wished_endings(vocabulary: Vocabulary, form: LineForm, wish: Wish) -> Endings {
   proved require can_grant(vocabulary, form, wish)
   claim never panics
   claim lists_endings(vocabulary, form, wish, result)

@@ -7,11 +7,9 @@ import ./endings {
 }
 import ./filling { LineError }
 import ./forms { LineForm, is_group, lists_label }
-import ./granting { can_grant, wished_endings }
+import ./granting { Reach, can_grant }
 import ./lines { Line }
-import ./reaching {
-  Endings, any_ending, every_ending, in_both, lists_endings, is_just, only_word, reaches_all,
-}
+import ./reaching { Endings, any_ending, every_ending, in_both, lists_endings, reaches_all }
 import ./refusals { has_no_verse, rhymeless_line_stops_the_verse }
 import ./rules {
   can_end_in, can_rhyme_before, has_label, is_good_verse, is_only_end_word, is_rhymeless,
@@ -32,7 +30,7 @@ pub data Choices {
 pub data Outlook {
   group: List<Size>,
   choices: Choices,         // All that they have, before the label avoids anything.
-  only_words: List<Text?>,  // For each line, its end word if its form and wish leave it just one.
+  only_words: List<Text?>,  // From each line's reach.
 }
 
 // There's an outlook for each group.
@@ -149,7 +147,11 @@ pub fn look_ahead(
     result.group == group and result.is_right(vocabulary, form, wishes)
   }
 
-  reachable = reachable_by_line(vocabulary, form, wishes, group)
+  reaches = group.map(index => Reach(vocabulary, form, wishes, index))
+  only_words = reaches.map(reach => reach.only_word)
+  reachable = reaches.map(reach => reach.endings)
+  prove lists_only_words(vocabulary, form, wishes, group, only_words)
+  prove lists_reachable(vocabulary, form, wishes, group, reachable)
 
   // A line with no partner needs no key.
   if group.size > 1 and find_unrhymable(vocabulary, reachable) is some(member) {
@@ -161,23 +163,8 @@ pub fn look_ahead(
   proof first_line_can_start_a_rhyme(vocabulary, form, wishes, group, reachable)
 
   spare = spare_endings(vocabulary, any_ending(vocabulary), reachable[1..])
-  only_words = reachable.map(endings => only_word(vocabulary, endings))
-  proof only_words_are_right(vocabulary, form, wishes, group, reachable, only_words)
   choices = Choices { first: in_both(spare, reachable[0]), later: reachable[1..] }
   Outlook { group, choices, only_words }
-}
-
-fn reachable_by_line(
-  vocabulary: Vocabulary,
-  form: [LineForm],
-  wishes: [Wish],
-  group: [Size],
-) -> List<Endings> {
-  proved require is_group(form, group), wishes.size == form.size
-  proved require every index in group { can_grant(vocabulary, form[index], wishes[index]) }
-  claim lists_reachable(vocabulary, form, wishes, group, result)
-
-  group.map(index => wished_endings(vocabulary, form[index], wishes[index]))
 }
 
 // Returns the sounds that the label can have.

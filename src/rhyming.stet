@@ -3,7 +3,7 @@
 part proofs/rhyming, proofs/choosing
 
 import ./avoiding {
-  are_best, are_choices, best_choices, is_as_good_a_choice, is_clear, is_listed_alone, starts_fresh,
+  are_best, are_choices, best_choices, is_as_good_a_choice, is_clear, lists_reserved, starts_fresh,
 }
 import ./chance { Fraction }
 import ./counting {
@@ -13,7 +13,7 @@ import ./drafts { Draft }
 import ./endings { is_rhyme_choice, leaves_rhymes }
 import ./forms { LineForm, are_in_order, groups_are_apart, is_group, is_grouping }
 import ./lines { Line }
-import ./outlooks { Choices, Outlook, are_options, are_outlooks, are_reachable, lists_only_words }
+import ./outlooks { Choices, Outlook, are_options, are_outlooks, are_reachable }
 import ./reaching { Endings, every_ending, reaches_all }
 import ./rules {
   avoids_taken_words, can_end_in, chooses_earlier, gives_way, has_label, has_most_sounds,
@@ -22,8 +22,6 @@ import ./rules {
 }
 import ./schemes { Scheme }
 import ./sounds { Sound, sound_at, sound_number, sound_of }
-import ./spellings { Spelling }
-import ./unlabeled { are_in_range, lists_reachable, one_spelling_is_one_word }
 import ./vocabularies { Vocabulary, WordId }
 import ./wishing { Wish }
 import ./words { Word }

@@ -2,18 +2,23 @@
 
 part of avoiding
 
-pub spec fn is_listed_alone(
-  vocabulary: Vocabulary,
-  outlooks: [Outlook],
-  reachable: [List<Spelling>],
-  text: Text,
-) -> Bool {
+pub spec fn is_listed_alone(outlooks: [Outlook], unlabeled: [Reach?], text: Text) -> Bool {
   (any outlook in outlooks {
     any only in outlook.only_words { only == text }
-  })
-    or any spellings in reachable {
-      spellings is [only] and vocabulary.words.get(only)?.text == text
-    }
+  }) or any reach in unlabeled { reach?.only_word == text }
+}
+
+pub spec fn lists_reserved(
+  vocabulary: Vocabulary,
+  form: [LineForm],
+  wishes: [Wish],
+  reserved: Set<Text>,
+) -> Bool {
+  opaque
+  every text: Text {
+    reserved.has(text)
+      == any index in 0..form.size { is_only_end_word(vocabulary, form, wishes, index, text) }
+  }
 }
 
 // Whatever the choices allow is as good as any verse that gives the group one of these sounds.

@@ -2,19 +2,6 @@
 
 part of rhyming
 
-pub spec fn lists_reserved(
-  vocabulary: Vocabulary,
-  form: [LineForm],
-  wishes: [Wish],
-  reserved: Set<Text>,
-) -> Bool {
-  opaque
-  every text: Text {
-    reserved.has(text)
-      == any index in 0..form.size { is_only_end_word(vocabulary, form, wishes, index, text) }
-  }
-}
-
 // The group's new lines are as good as any whose sound the scheme could afford.
 spec fn is_unbeaten(
   before: Draft,
@@ -64,30 +51,6 @@ spec fn is_at_turn(draft: Draft, groups: [List<Size>], label: Int) -> Bool {
     and every index, slot in draft.lines {
       (slot is not none) == chooses_earlier(groups, label, index)
     }
-}
-
-pub proof fn only_end_words_are_reserved(
-  vocabulary: Vocabulary,
-  form: [LineForm],
-  wishes: [Wish],
-  groups: [List<Size>],
-  outlooks: [Outlook],
-  reachable: [List<Spelling>],
-  reserved: Set<Text>,
-) {
-  require is_grouping(form, groups), are_outlooks(vocabulary, form, wishes, groups, outlooks)
-  require lists_reachable(vocabulary, form, wishes, reachable), are_in_range(vocabulary, reachable)
-  require every text: Text {
-    reserved.has(text) == is_listed_alone(vocabulary, outlooks, reachable, text)
-  }
-
-  claim lists_reserved(vocabulary, form, wishes, reserved)
-
-  prove every label, group in groups {
-    lists_only_words(vocabulary, form, wishes, group, outlooks[label].only_words)
-  }
-
-  one_spelling_is_one_word(vocabulary, form, wishes, reachable)
 }
 
 proof fn best_choices_are_unbeaten(

@@ -15,24 +15,6 @@ spec fn lists_reachable(
   }
 }
 
-proof fn only_words_are_right(
-  vocabulary: Vocabulary,
-  form: [LineForm],
-  wishes: [Wish],
-  group: [Size],
-  reachable: [Endings],
-  only_words: [Text?],
-) {
-  require lists_reachable(vocabulary, form, wishes, group, reachable), only_words.size == group.size
-  require every member, only in only_words {
-    every text: Text {
-      (only == text) == is_just(vocabulary, reachable[member], text)
-    }
-  }
-
-  claim lists_only_words(vocabulary, form, wishes, group, only_words)
-}
-
 proof fn first_line_can_start_a_rhyme(
   vocabulary: Vocabulary,
   form: [LineForm],

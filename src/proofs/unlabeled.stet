@@ -86,26 +86,25 @@ spec fn is_unused(draft: Draft, spelling: Int) -> Bool {
   draft.vocabulary.words.get(spelling) is some(word) and draft.leaves_unused(word)
 }
 
-pub spec fn are_in_range(vocabulary: Vocabulary, reachable: [List<Spelling>]) -> Bool {
-  every spellings in reachable {
+spec fn are_in_range(vocabulary: Vocabulary, options: [List<Spelling>]) -> Bool {
+  every spellings in options {
     every spelling in spellings { 0 <= spelling < vocabulary.words.size }
   }
 }
 
-pub spec fn lists_reachable(
+// Each line that needs its own end word has those that it can have, and the other lines have none.
+spec fn lists_spellings(
   vocabulary: Vocabulary,
   form: [LineForm],
   wishes: [Wish],
-  reachable: [List<Spelling>],
+  options: [List<Spelling>],
 ) -> Bool {
-  wishes.size == form.size and reachable.size == form.size and every index, spellings in reachable {
-    spellings.is_empty() == has_label(form, index)
-      and spellings.all_distinct(spelling => spelling)
-      and every spelling: Spelling {
-        spellings.has(spelling)
-          == (not has_label(form, index)
-            and can_end_as(vocabulary, form[index], wishes[index], spelling))
-      }
+  wishes.size == form.size and options.size == form.size and every index, spellings in options {
+    every spelling: Spelling {
+      spellings.has(spelling)
+        == (needs_own_end_word(form, wishes, index)
+          and can_end_as(vocabulary, form[index], wishes[index], spelling))
+    }
   }
 }
 
@@ -153,68 +152,25 @@ spec fn lines_in_need(form: [LineForm], wishes: [Wish]) -> [Int] {
   range_list(0, form.size).filter(index => needs_own_end_word(form, wishes, index))
 }
 
-// A line with no label reaches one spelling just when that word is its only end word.
-pub proof fn one_spelling_is_one_word(
+proof fn line_has_a_spelling(
   vocabulary: Vocabulary,
-  form: [LineForm],
-  wishes: [Wish],
-  reachable: [List<Spelling>],
-) {
-  require lists_reachable(vocabulary, form, wishes, reachable), are_in_range(vocabulary, reachable)
-  claim every index, spellings in reachable {
-    every text: Text {
-      (spellings is [only] and vocabulary.words.get(only)?.text == text)
-        == (not has_label(form, index) and is_only_end_word(vocabulary, form, wishes, index, text))
-    }
-  } by {
-    if not has_label(form, index) {
-      is_alone_if_only(vocabulary, form, wishes, index, spellings, text)
-    }
-  }
-}
-
-proof fn is_alone_if_only(
-  vocabulary: Vocabulary,
-  form: [LineForm],
-  wishes: [Wish],
-  index: Int,
+  form: LineForm,
+  wish: Wish,
+  endings: [Bool],
   spellings: [Spelling],
-  text: Text,
 ) {
-  require 0 <= index < form.size == wishes.size,
-    spellings.size > 0,
-    spellings.all_distinct(spelling => spelling)
-  require every spelling in spellings { 0 <= spelling < vocabulary.words.size }
-  require every spelling: Spelling {
-    spellings.has(spelling) == can_end_as(vocabulary, form[index], wishes[index], spelling)
+  require can_grant(vocabulary, form, wish), lists_endings(vocabulary, form, wish, endings)
+  require every id, word in vocabulary.words {
+    if endings[id] { spellings.has(spelling_number(vocabulary, word)) }
   }
 
-  claim (spellings is [only] and vocabulary.words.get(only)?.text == text)
-    == is_only_end_word(vocabulary, form, wishes, index, text)
+  claim spellings.size > 0
 
-  unfold is_only_end_word(vocabulary, form, wishes, index, text)
-  prove every word in vocabulary.words {
-    if can_end_in(vocabulary, form[index], wishes[index], word) {
-      spellings.has(spelling_number(vocabulary, word))
+  prove every words: [Word] {
+    if is_wished_line(vocabulary, form, wish, words) {
+      spellings.has(spelling_number(vocabulary, words[words.size - 1]))
     }
   }
-
-  prove spellings.has(spellings[0])
-  if spellings.size > 1 {
-    prove spellings.has(spellings[1]) and spellings[0] != spellings[1]
-  }
-}
-
-// A line with no label has no rhyme to mind.
-proof fn takes_any_wished_line(draft: Draft, wishes: [Wish], index: Size, endings: [Bool]) {
-  require is_writable(draft, wishes, index)
-  require any id, word in draft.vocabulary.words {
-    endings.get(id) == true and can_end_in(draft.vocabulary, draft.form[index], wishes[index], word)
-  }
-
-  claim any words: [Word] { draft.would_grant(index, wishes[index], endings, [], words) }
-
-  prove is_rhyme_choice(draft.vocabulary, [], [])
 }
 
 // A verse in which the lines have their own end words pairs each with a different option.
