@@ -4,7 +4,7 @@ part proofs/avoiding
 
 import ./drafts { Draft }
 import ./endings { leaves_rhymes, spare_endings }
-import ./forms { LineForm, is_group }
+import ./forms { is_group }
 import ./granting { Reach }
 import ./lines { Line }
 import ./outlooks {
@@ -12,30 +12,57 @@ import ./outlooks {
   verse_has_later_endings, verse_leaves_rhymes,
 }
 import ./reaching { Endings, any_ending, every_ending, in_both, unless_empty }
-import ./rules { gives_way, is_only_end_word, is_wished_verse }
+import ./rules { end_word, gives_way, is_only_end_word, is_wished_verse }
 import ./sounds { Sound, sound_at, sound_number }
-import ./vocabularies { Vocabulary }
 import ./wishing { Wish }
 
-// Returns the words that are some line's only end word. A label's own lines can count too, since
-// its other lines couldn't rhyme with them in the same word.
-pub fn reserved_words(outlooks: [Outlook], unlabeled: [Reach?]) -> Set<Text> {
+// A word is taken if it's the only one that some line can end in, or if a line that's written ends
+// in it. A label's own lines can count too, since its other lines couldn't rhyme with them in the
+// same word.
+pub spec fn lists_taken(draft: Draft, wishes: [Wish], taken: Set<Text>) -> Bool {
+  opaque
+  every text: Text {
+    taken.has(text) == any index, slot in draft.lines {
+      is_only_end_word(draft.vocabulary, draft.form, wishes, index, text)
+        or (slot is some(line) and end_word(line.words) == text)
+    }
+  }
+}
+
+// Returns the words that are taken before any line is written.
+pub fn taken_at_first(outlooks: [Outlook], unlabeled: [Reach?]) -> Set<Text> {
   claim never panics
   claim every text: Text {
     result.has(text) == is_listed_alone(outlooks, unlabeled, text)
   }
 
-  var reserved = Set.of(unlabeled.filter_map(reach => reach?.only_word))
-  for outlook in outlooks { reserved.extend(outlook.only_words.filter_map(text => text)) }
-  reserved
+  var taken = Set.of(unlabeled.filter_map(reach => reach?.only_word))
+  for outlook in outlooks { taken.extend(outlook.only_words.filter_map(text => text)) }
+  taken
 }
 
-// Of a label's choices that have one of these sounds, keeps those that avoid earlier
-// labels' sounds if any do, and then those in which no line ends in a taken word if there are any.
+// Adds the end words of a group that has just been written.
+pub fn mark_as_taken(edit taken: Set<Text>, draft: Draft, group: [Size]) {
+  proved require every index in group { index < draft.lines.size }
+  claim never panics
+  claim every text: Text {
+    taken.has(text)
+      == ((old taken).has(text) or any index in group {
+        draft.lines[index] is some(line) and end_word(line.words) == text
+      })
+  }
+
+  for index in group {
+    if draft.lines[index] is some(line) { taken.add(line.last_word().text) }
+  }
+}
+
+// Of a label's choices that have one of these sounds, keeps those that avoid earlier labels' sounds
+// if any do, and then those in which no line ends in a taken word if there are any.
 pub fn best_choices(
   draft: Draft,
   wishes: [Wish],
-  reserved: Set<Text>,
+  taken: Set<Text>,
   outlook: Outlook,
   sounds: [Sound],
 ) -> Choices {
@@ -51,7 +78,7 @@ pub fn best_choices(
     if result.first[id] { sounds.has(sound_number(draft.vocabulary, word)) }
   }
 
-  claim are_best(draft, wishes, reserved, outlook.group, sounds, result)
+  claim are_best(draft, wishes, taken, outlook.group, sounds, result)
 
   offered = outlook.endings_with(draft.vocabulary, sounds)
   prove every verse: [Line] {
@@ -64,16 +91,16 @@ pub fn best_choices(
   }
 
   first = unless_empty(draft.with_fresh_sounds(outlook.group[0], offered), offered)
-  clear_choices(draft, wishes, reserved, outlook, first)
+  untaken_choices(draft, wishes, taken, outlook, first)
     else Choices { first, later: outlook.choices.later }
 }
 
 // Returns the choices that begin with one of the `first` endings, and in which no line that gives
 // way ends in a taken word, if there are any.
-fn clear_choices(
+fn untaken_choices(
   draft: Draft,
   wishes: [Wish],
-  reserved: Set<Text>,
+  taken: Set<Text>,
   outlook: Outlook,
   first: Endings,
 ) -> Choices? {
@@ -89,21 +116,19 @@ fn clear_choices(
 
   claim every verse: [Line] {
     if result is some(choices) and choices.allow(draft.vocabulary, outlook.group, verse) {
-      is_clear(draft, wishes, reserved, outlook.group, verse)
+      ends_untaken(draft, wishes, taken, outlook.group, verse)
     }
   }
 
   claim if result is none {
-    has_no_clear_choice(draft, wishes, reserved, outlook.group, first)
+    has_no_untaken_choice(draft, wishes, taken, outlook.group, first)
   }
 
   vocabulary = draft.vocabulary
   giving_way = lines_giving_way(draft, wishes, outlook)
   if not giving_way.has(true) { return Choices { first, later: outlook.choices.later } }
 
-  unused = draft.unused_endings()
-  untaken =
-    List.filled_by(unused.size, id => unused[id] and not reserved.has(vocabulary.words[id].text))
+  untaken = vocabulary.words.map(word => not taken.has(word.text))
   later = List.filled_by(outlook.choices.later.size, member => {
     if giving_way[member + 1] {
       in_both(outlook.choices.later[member], untaken)
@@ -118,10 +143,10 @@ fn clear_choices(
   prove every verse: [Line] {
     if is_wished_verse(vocabulary, draft.form, wishes, verse)
         and ends_in_one_of(vocabulary, verse, outlook.group[0], first) {
-      not is_clear(draft, wishes, reserved, outlook.group, verse)
+      not ends_untaken(draft, wishes, taken, outlook.group, verse)
     }
   } by {
-    if is_clear(draft, wishes, reserved, outlook.group, verse) {
+    if ends_untaken(draft, wishes, taken, outlook.group, verse) {
       verse_has_later_endings(
         vocabulary, draft.form, wishes, outlook.group, outlook.choices.later, verse,
       )

@@ -1,17 +1,19 @@
 // Writes a whole verse: first the lines with labels, and then the rest around them.
 
-import ./avoiding { lists_reserved, reserved_words }
+import ./avoiding { is_listed_alone, lists_taken, taken_at_first }
 import ./chance { Fraction }
 import ./drafts { Draft }
 import ./filling { LineError }
-import ./forms { LineForm, rhyme_groups }
-import ./granting { find_wish_obstacle }
+import ./forms { LineForm, is_grouping, rhyme_groups }
+import ./granting { Reach, find_wish_obstacle }
 import ./lines { Line }
 import ./outlooks { Outlook, are_outlooks, lists_only_words, look_ahead }
 import ./refusals { can_fill_each, has_no_verse, is_right_refusal }
 import ./rhyming { write_labels }
 import ./rules { has_most_sounds, has_own_end_words_if_it_can, is_wished_verse, labels_give_way }
-import ./unlabeled { unlabeled_reaches, verse_has_own_end_words, write_unlabeled }
+import ./unlabeled {
+  are_unlabeled_reaches, unlabeled_reaches, verse_has_own_end_words, write_unlabeled,
+}
 import ./vocabularies { Vocabulary }
 import ./wishing { Wish }
 
@@ -44,15 +46,11 @@ pub fn write_verse(
   }
 
   unlabeled = unlabeled_reaches(vocabulary, form, wishes)
-  reserved = reserved_words(outlooks, unlabeled)
-  prove every label, group in groups {
-    lists_only_words(vocabulary, form, wishes, group, outlooks[label].only_words)
-  }
-
-  prove lists_reserved(vocabulary, form, wishes, reserved)
-
+  taken = taken_at_first(outlooks, unlabeled)
   var draft = Draft(vocabulary, form)
-  write_labels(edit draft, wishes, groups, outlooks, reserved, draw)
+  proof only_end_words_are_taken(draft, wishes, groups, outlooks, unlabeled, taken)
+
+  write_labels(edit draft, wishes, groups, outlooks, taken, draw)
   spec labeled = draft
   write_unlabeled(edit draft, wishes, unlabeled, draw)
 
@@ -83,5 +81,32 @@ fn check_wishes(vocabulary: Vocabulary, form: [LineForm], wishes: [Wish]) fails 
     if find_wish_obstacle(vocabulary, line_form, wishes[index]) is some(reason) {
       fail LineError { index, reason }
     }
+  }
+}
+
+// Each line has its reach in an outlook or among those with no label, so no only end word is
+// missed.
+proof fn only_end_words_are_taken(
+  draft: Draft,
+  wishes: [Wish],
+  groups: [List<Size>],
+  outlooks: [Outlook],
+  unlabeled: [Reach?],
+  taken: Set<Text>,
+) {
+  spec vocabulary = draft.vocabulary
+  spec form = draft.form
+
+  require every slot in draft.lines { slot is none }
+  require is_grouping(form, groups), are_outlooks(vocabulary, form, wishes, groups, outlooks)
+  require are_unlabeled_reaches(vocabulary, form, wishes, unlabeled)
+  require every text: Text {
+    taken.has(text) == is_listed_alone(outlooks, unlabeled, text)
+  }
+
+  claim lists_taken(draft, wishes, taken)
+
+  prove every label, group in groups {
+    lists_only_words(vocabulary, form, wishes, group, outlooks[label].only_words)
   }
 }

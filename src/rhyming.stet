@@ -3,7 +3,8 @@
 part proofs/rhyming, proofs/choosing
 
 import ./avoiding {
-  are_best, are_choices, best_choices, is_as_good_a_choice, is_clear, lists_reserved, starts_fresh,
+  are_best, are_choices, best_choices, is_as_good_a_choice, ends_untaken, lists_taken,
+  mark_as_taken, starts_fresh,
 }
 import ./chance { Fraction }
 import ./counting {
@@ -32,14 +33,14 @@ pub fn write_labels(
   wishes: [Wish],
   groups: [List<Size>],
   outlooks: [Outlook],
-  reserved: Set<Text>,
+  take taken: Set<Text>,
   draw: fn() -> Fraction,
 ) {
   proved require every slot in draft.lines { slot is none }
   proved require is_grouping(draft.form, groups), are_in_order(draft.form, wishes, groups)
   proved require wishes.size == draft.form.size,
     are_outlooks(draft.vocabulary, draft.form, wishes, groups, outlooks)
-  proved require lists_reserved(draft.vocabulary, draft.form, wishes, reserved)
+  proved require lists_taken(draft, wishes, taken)
   claim every index, slot in draft.lines {
     (slot is not none) == has_label(draft.form, index)
       and if slot is some(line) { meets(wishes[index], line.words) }
@@ -66,13 +67,15 @@ pub fn write_labels(
     invariant are_options(draft.vocabulary, outlooks, scheme.options, done)
     invariant has_chosen(draft, groups, scheme.options, done) and scheme.holders.size == most
     invariant have_chosen_well(draft, wishes, groups, most, done)
+    invariant lists_taken(draft, wishes, taken)
 
     proof groups_are_apart(draft.form, groups, done)
     spec before = draft
     spec planned = scheme
-    write_label(edit draft, edit scheme, wishes, reserved, done, outlook, draw)
+    write_label(edit draft, edit scheme, wishes, taken, done, outlook, draw)
     proof choices_stand(before, draft, groups, planned.options, done)
-    proof one_more_has_chosen_well(before, draft, planned, wishes, groups, outlooks, reserved, done)
+    proof one_more_has_chosen_well(before, draft, planned, wishes, groups, outlooks, taken, done)
+    mark_as_taken(edit taken, draft, outlook.group)
   }
 
   proof good_choices_are_best(draft, wishes, groups, scheme)
@@ -95,7 +98,7 @@ fn write_label(
   edit draft: Draft,
   edit scheme: Scheme,
   wishes: [Wish],
-  reserved: Set<Text>,
+  taken: Set<Text>,
   label: Size,
   outlook: Outlook,
   draw: fn() -> Fraction,
@@ -112,12 +115,12 @@ fn write_label(
     other == label or scheme.options[other] == sounds
   }
 
-  claim is_unbeaten(old draft, draft, old scheme, wishes, reserved, label, outlook.group)
+  claim is_unbeaten(old draft, draft, old scheme, wishes, taken, label, outlook.group)
 
   proof label_has_a_sound(draft.vocabulary, draft.form, wishes, outlook, scheme.options[label])
 
   turn = scheme.begin_turn(label)
-  choices = best_choices(draft, wishes, reserved, outlook, turn.items)
+  choices = best_choices(draft, wishes, taken, outlook, turn.items)
   proof first_line_has_an_ending(draft, wishes, outlook, choices.first, choices.later)
   write_group(edit draft, wishes, outlook.group, choices.first, choices.later, draw)
   proof best_choices_are_unbeaten(
@@ -125,7 +128,7 @@ fn write_label(
     draft,
     old scheme,
     wishes,
-    reserved,
+    taken,
     label,
     outlook.group,
     turn.items,

@@ -8,24 +8,11 @@ pub spec fn is_listed_alone(outlooks: [Outlook], unlabeled: [Reach?], text: Text
   }) or any reach in unlabeled { reach?.only_word == text }
 }
 
-pub spec fn lists_reserved(
-  vocabulary: Vocabulary,
-  form: [LineForm],
-  wishes: [Wish],
-  reserved: Set<Text>,
-) -> Bool {
-  opaque
-  every text: Text {
-    reserved.has(text)
-      == any index in 0..form.size { is_only_end_word(vocabulary, form, wishes, index, text) }
-  }
-}
-
 // Whatever the choices allow is as good as any verse that gives the group one of these sounds.
 pub spec fn are_best(
   draft: Draft,
   wishes: [Wish],
-  reserved: Set<Text>,
+  taken: Set<Text>,
   group: [Size],
   sounds: [Sound],
   choices: Choices,
@@ -36,7 +23,7 @@ pub spec fn are_best(
       if choices.allow(draft.vocabulary, group, verse)
           and is_wished_verse(draft.vocabulary, draft.form, wishes, other)
           and sounds.has(sound_at(draft.vocabulary, other, group[0])) {
-        is_as_good_a_choice(draft, wishes, reserved, group, verse, other)
+        is_as_good_a_choice(draft, wishes, taken, group, verse, other)
       }
     }
   }
@@ -45,14 +32,14 @@ pub spec fn are_best(
 pub spec fn is_as_good_a_choice(
   draft: Draft,
   wishes: [Wish],
-  reserved: Set<Text>,
+  taken: Set<Text>,
   group: [Size],
   verse: [Line],
   other: [Line],
 ) -> Bool {
   if starts_fresh(draft, group, verse) == starts_fresh(draft, group, other) {
-    is_clear(draft, wishes, reserved, group, verse)
-      or not is_clear(draft, wishes, reserved, group, other)
+    ends_untaken(draft, wishes, taken, group, verse)
+      or not ends_untaken(draft, wishes, taken, group, other)
   } else {
     starts_fresh(draft, group, verse)
   }
@@ -64,33 +51,33 @@ pub spec fn starts_fresh(draft: Draft, group: [Size], verse: [Line]) -> Bool {
     and draft.is_fresh(index, word)
 }
 
-// The group's lines that give way end in words that are neither used in the draft nor reserved.
-pub spec fn is_clear(
+// None of the group's lines that give way ends in a taken word.
+pub spec fn ends_untaken(
   draft: Draft,
   wishes: [Wish],
-  reserved: Set<Text>,
+  taken: Set<Text>,
   group: [Size],
   verse: [Line],
 ) -> Bool {
   every index in group {
     if gives_way(draft.vocabulary, draft.form, wishes, index)
         and verse.get(index)?.words.last() is some(word) {
-      draft.leaves_unused(word) and not reserved.has(word.text)
+      not taken.has(word.text)
     }
   }
 }
 
-spec fn has_no_clear_choice(
+spec fn has_no_untaken_choice(
   draft: Draft,
   wishes: [Wish],
-  reserved: Set<Text>,
+  taken: Set<Text>,
   group: [Size],
   first: [Bool],
 ) -> Bool {
   group.size > 0 and every verse: [Line] {
     if is_wished_verse(draft.vocabulary, draft.form, wishes, verse)
         and ends_in_one_of(draft.vocabulary, verse, group[0], first) {
-      not is_clear(draft, wishes, reserved, group, verse)
+      not ends_untaken(draft, wishes, taken, group, verse)
     }
   }
 }

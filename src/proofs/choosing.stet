@@ -8,7 +8,7 @@ spec fn is_unbeaten(
   after: Draft,
   scheme: Scheme,
   wishes: [Wish],
-  reserved: Set<Text>,
+  taken: Set<Text>,
   label: Size,
   group: [Size],
 ) -> Bool {
@@ -18,7 +18,7 @@ spec fn is_unbeaten(
       if after.is_part_of(verse)
           and is_wished_verse(before.vocabulary, before.form, wishes, other)
           and scheme.can_afford(label, sound_at(before.vocabulary, other, group[0])) {
-        is_as_good_a_choice(before, wishes, reserved, group, verse, other)
+        is_as_good_a_choice(before, wishes, taken, group, verse, other)
       }
     }
   }
@@ -58,7 +58,7 @@ proof fn best_choices_are_unbeaten(
   after: Draft,
   scheme: Scheme,
   wishes: [Wish],
-  reserved: Set<Text>,
+  taken: Set<Text>,
   label: Size,
   group: [Size],
   sounds: [Sound],
@@ -69,9 +69,9 @@ proof fn best_choices_are_unbeaten(
     if scheme.can_afford(label, sound) { sounds.has(sound) }
   }
 
-  require are_best(before, wishes, reserved, group, sounds, choices)
+  require are_best(before, wishes, taken, group, sounds, choices)
   require have_endings(after, group, choices.first, choices.later, group.size)
-  claim is_unbeaten(before, after, scheme, wishes, reserved, label, group)
+  claim is_unbeaten(before, after, scheme, wishes, taken, label, group)
 
   prove every verse: [Line] {
     if after.is_part_of(verse) { choices.allow(before.vocabulary, group, verse) }
@@ -122,15 +122,14 @@ proof fn draft_judges_as_the_rules_do(
   draft: Draft,
   wishes: [Wish],
   groups: [List<Size>],
-  reserved: Set<Text>,
+  taken: Set<Text>,
   label: Size,
   verse: [Line],
 ) {
-  require is_at_turn(draft, groups, label),
-    lists_reserved(draft.vocabulary, draft.form, wishes, reserved)
+  require is_at_turn(draft, groups, label), lists_taken(draft, wishes, taken)
   require draft.is_part_of(verse), is_wished_verse(draft.vocabulary, draft.form, wishes, verse)
   claim starts_fresh(draft, groups[label], verse) == has_new_sound(groups, label, verse)
-  claim is_clear(draft, wishes, reserved, groups[label], verse)
+  claim ends_untaken(draft, wishes, taken, groups[label], verse)
     == avoids_taken_words(draft.vocabulary, draft.form, wishes, groups, label, verse)
 
   groups_are_apart(draft.form, groups, label)
@@ -140,7 +139,7 @@ proof fn draft_judges_as_the_rules_do(
     }
   }
 
-  // A label's own lines reserve words too, but a rhyme keeps its other lines off those anyway.
+  // A label's own lines make words taken too, but a rhyme keeps its other lines off those anyway.
   prove every index in groups[label] {
     every other in 0..verse.size {
       if is_only_end_word(
@@ -171,7 +170,7 @@ proof fn one_more_has_chosen_well(
   wishes: [Wish],
   groups: [List<Size>],
   outlooks: [Outlook],
-  reserved: Set<Text>,
+  taken: Set<Text>,
   label: Size,
 ) {
   spec vocabulary = before.vocabulary
@@ -179,12 +178,12 @@ proof fn one_more_has_chosen_well(
 
   require identical(after.vocabulary, vocabulary), after.form == form, form.size <= Size.max_items()
   require every index, slot in before.lines { slot is none or after.lines[index] == slot }
-  require is_at_turn(before, groups, label), lists_reserved(vocabulary, form, wishes, reserved)
+  require is_at_turn(before, groups, label), lists_taken(before, wishes, taken)
   require are_outlooks(vocabulary, form, wishes, groups, outlooks)
   require are_options(vocabulary, outlooks, scheme.options, label),
     has_chosen(before, groups, scheme.options, label)
   require have_chosen_well(before, wishes, groups, scheme.holders.size, label)
-  require is_unbeaten(before, after, scheme, wishes, reserved, label, groups[label])
+  require is_unbeaten(before, after, scheme, wishes, taken, label, groups[label])
 
   claim have_chosen_well(after, wishes, groups, scheme.holders.size, label + 1)
 
@@ -199,19 +198,19 @@ proof fn one_more_has_chosen_well(
       is_best_choice(vocabulary, form, wishes, groups, label, verse)
     }
   } by {
-    draft_judges_as_the_rules_do(before, wishes, groups, reserved, label, verse)
+    draft_judges_as_the_rules_do(before, wishes, groups, taken, label, verse)
     prove every other: [Line] {
       if is_wished_verse(vocabulary, form, wishes, other)
           and sound_count(form, other) >= scheme.holders.size
           and before.is_part_of(other) {
-        is_as_good_a_choice(before, wishes, reserved, groups[label], verse, other)
+        is_as_good_a_choice(before, wishes, taken, groups[label], verse, other)
           and starts_fresh(before, groups[label], other) == has_new_sound(groups, label, other)
-          and is_clear(before, wishes, reserved, groups[label], other)
+          and ends_untaken(before, wishes, taken, groups[label], other)
             == avoids_taken_words(vocabulary, form, wishes, groups, label, other)
       }
     } by {
       rival_sound_is_affordable(before, scheme, wishes, groups, outlooks, label, other)
-      draft_judges_as_the_rules_do(before, wishes, groups, reserved, label, other)
+      draft_judges_as_the_rules_do(before, wishes, groups, taken, label, other)
     }
   }
 }

@@ -69,8 +69,8 @@ pub fn Contest.takes_a_taken_word(self, earlier: [Choice], choice: Choice) -> Bo
 
 pub fn Contest.right_choices_after(self, earlier: List<Choice>) -> List<Choice> {
   choices = @choices_after(earlier)
-  clear = choices.filter(choice => not @takes_a_taken_word(earlier, choice))
-  if clear.is_empty() { choices } else { clear }
+  untaken = choices.filter(choice => not @takes_a_taken_word(earlier, choice))
+  if untaken.is_empty() { choices } else { untaken }
 }
 
 // Every way for all of the labels to choose.
