@@ -58,7 +58,7 @@ pub fn Draft.write(
   form = @form[index]
   written: Line? = match wish {
     :open => try_to_grow(@vocabulary, form, @allowed_endings(index, own, later), draw)
-    :keep(line) => line
+    :keep(line) => copy line
     :typed(text) =>
       choose_reading(@vocabulary, form, text, @allowed_endings(index, own, later), draw)
     :replace(line) =>

@@ -51,12 +51,24 @@ pub fn spellings_of(vocabulary: Vocabulary, endings: Endings) -> List<Spelling> 
 
 // Returns the endings that have one of these spellings.
 pub fn endings_spelled(vocabulary: Vocabulary, spellings: [Spelling]) -> Endings {
+  proved require every spelling in spellings {
+    any word in vocabulary.words { spelling_number(vocabulary, word) == spelling }
+  }
+
   claim never panics
   claim result.size == vocabulary.words.size
   claim every id, word in vocabulary.words {
     result[id] == spellings.has(spelling_number(vocabulary, word))
   }
 
-  wanted = Set.of(spellings)
-  vocabulary.words.map(word => wanted.has(spelling_of(vocabulary, word)))
+  var endings = List.filled(vocabulary.words.size, false)
+  for done, spelling in spellings {
+    invariant endings.size == vocabulary.words.size and every id, word in vocabulary.words {
+      endings[id] == spellings[..done].has(spelling_number(vocabulary, word))
+    }
+
+    for id in vocabulary.ids_of(vocabulary.words[spelling].text) { endings[id] = true }
+  }
+
+  endings
 }

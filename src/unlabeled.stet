@@ -149,7 +149,6 @@ fn write_divisible(
     spellings = spellings_of(draft.vocabulary, reach.endings)
     proof line_has_a_spelling(draft.vocabulary, draft.form[index], wish, reach.endings, spellings)
     spare = spare_spellings(unused_among(draft, options), index, spellings)
-    prove spare.has(spare[0])
     write_spelled(edit draft, wishes, index, spare, draw)
   }
 }
@@ -230,7 +229,6 @@ fn write_apart(
 
   turn = scheme.begin_turn(index)
   if turn.adds_an_item() {
-    prove turn.items.has(turn.items[0])
     write_spelled(edit draft, wishes, index, turn.items, draw)
   } else {
     // There are too few words to go round, and a repeat is better than no verse.
@@ -250,13 +248,15 @@ fn write_spelled(
   draw: fn() -> Fraction,
 ) {
   proved require is_writable(draft, wishes, index)
-  proved require any spelling in spellings {
-    can_end_as(draft.vocabulary, draft.form[index], wishes[index], spelling)
-  }
+  proved require spellings.size > 0,
+    every spelling in spellings {
+      can_end_as(draft.vocabulary, draft.form[index], wishes[index], spelling)
+    }
 
   claim adds_line(old draft, draft, wishes, index)
   claim any spelling in spellings { ends_as(draft, index, spelling) }
 
+  prove spellings.has(spellings[0])
   write_ending_in(edit draft, wishes, index, endings_spelled(draft.vocabulary, spellings), draw)
 }
 
