@@ -67,7 +67,15 @@ pub fn endings_spelled(vocabulary: Vocabulary, spellings: [Spelling]) -> Endings
       endings[id] == spellings[..done].has(spelling_number(vocabulary, word))
     }
 
-    for id in vocabulary.ids_of(vocabulary.words[spelling].text) { endings[id] = true }
+    ids = vocabulary.ids_of(vocabulary.words[spelling].text)
+    spec before = endings
+    for marked, id in ids {
+      invariant endings.size == before.size and every other in 0..endings.size {
+        endings[other] == (before[other] or any earlier in ids[..marked] { earlier == other })
+      }
+
+      endings[id] = true
+    }
   }
 
   endings
