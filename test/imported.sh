@@ -24,7 +24,7 @@ stet add "$package" lyrics/verses > "$work/added"
 # That report counts the loops that aren't proved to end, even in code that isn't called below.
 if grep "may not terminate" "$work/added"; then exit 1; fi
 
-for example in 1 2 3; do
+for example in 1 2 3 4; do
   block stet $example > src/main.stet
   stet release
   out/main > "$work/printed"
