@@ -1,5 +1,7 @@
 // Writes a whole verse: first the lines with labels, and then the rest around them.
 
+part proofs/composing
+
 import ./avoiding { is_listed_alone, lists_taken, taken_at_first }
 import ./chance { Fraction }
 import ./drafts { Draft }
@@ -81,32 +83,5 @@ fn check_wishes(vocabulary: Vocabulary, form: [LineForm], wishes: [Wish]) fails 
     if find_wish_obstacle(vocabulary, line_form, wishes[index]) is some(reason) {
       fail LineError { index, reason }
     }
-  }
-}
-
-// Each line has its reach in an outlook or among those with no label, so no only end word is
-// missed.
-proof fn only_end_words_are_taken(
-  draft: Draft,
-  wishes: [Wish],
-  groups: [List<Size>],
-  outlooks: [Outlook],
-  unlabeled: [Reach?],
-  taken: Set<Text>,
-) {
-  spec vocabulary = draft.vocabulary
-  spec form = draft.form
-
-  require every slot in draft.lines { slot is none }
-  require is_grouping(form, groups), are_outlooks(vocabulary, form, wishes, groups, outlooks)
-  require are_unlabeled_reaches(vocabulary, form, wishes, unlabeled)
-  require every text: Text {
-    taken.has(text) == is_listed_alone(outlooks, unlabeled, text)
-  }
-
-  claim lists_taken(draft, wishes, taken)
-
-  prove every label, group in groups {
-    lists_only_words(vocabulary, form, wishes, group, outlooks[label].only_words)
   }
 }

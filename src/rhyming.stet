@@ -3,7 +3,7 @@
 part proofs/rhyming, proofs/choosing
 
 import ./avoiding {
-  are_best, are_choices, best_choices, is_as_good_a_choice, ends_untaken, lists_taken,
+  are_best, are_choices, best_choices, ends_untaken, is_as_good_a_choice, lists_taken,
   mark_as_taken, starts_fresh,
 }
 import ./chance { Fraction }
