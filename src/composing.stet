@@ -13,9 +13,7 @@ import ./outlooks { Outlook, are_outlooks, lists_only_words, look_ahead }
 import ./refusals { can_fill_each, has_no_verse, is_right_refusal }
 import ./rhyming { write_labels }
 import ./rules { has_most_sounds, has_own_end_words_if_it_can, is_wished_verse, labels_give_way }
-import ./unlabeled {
-  are_unlabeled_reaches, unlabeled_reaches, verse_has_own_end_words, write_unlabeled,
-}
+import ./unlabeled { are_unlabeled_reaches, unlabeled_reaches, write_unlabeled }
 import ./vocabularies { Vocabulary }
 import ./wishing { Wish }
 
@@ -53,13 +51,8 @@ pub fn write_verse(
   proof only_end_words_are_taken(draft, wishes, groups, outlooks, unlabeled, taken)
 
   write_labels(edit draft, wishes, groups, outlooks, taken, draw)
-  spec labeled = draft
   write_unlabeled(edit draft, wishes, unlabeled, draw)
-
-  verse = draft.verse()
-  prove labeled.is_part_of(verse)
-  proof verse_has_own_end_words(draft, wishes, verse)
-  verse
+  draft.verse()
 }
 
 // Names a missing line, or else the first whose wish can't be met even without rhyming.

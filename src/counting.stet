@@ -88,7 +88,6 @@ pub proof fn verse_is_a_pairing(
     counted_line_is_first(vocabulary, form, verse, groups, index)
   }
 
-  prove labels.all_distinct(label => label)
   prove sounds.all_distinct(sound => sound)
   prove is_pairing(options, Pairing { choosers: labels, items: sounds })
 }

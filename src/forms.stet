@@ -67,7 +67,6 @@ pub fn rhyme_groups(form: [LineForm], wishes: [Wish]) -> List<List<Size>> {
   }
 
   var groups = by_label.values()
-  prove is_grouping(form, groups)
   groups.sort_by(group => {
     is_free = group.all(index => form[index].fixed.is_empty() and not wishes[index].fixes_words())
     (is_free, -group.size)

@@ -43,12 +43,6 @@ pub fn Reach.new(vocabulary: Vocabulary, form: [LineForm], wishes: [Wish], index
 
   endings = wished_endings(vocabulary, form[index], wishes[index])
   only = only_word(vocabulary, endings)
-  prove every text: Text {
-    (only == text) == is_only_end_word(vocabulary, form, wishes, index, text)
-  } by {
-    unfold is_only_end_word(vocabulary, form, wishes, index, text)
-  }
-
   Reach { endings, only_word: only }
 }
 

@@ -49,7 +49,6 @@ fn assign(options: [Set<Text>]) -> List<Text>? {
   // If the lines with the fewest options go first, they seldom have to make room.
   var order = List.filled_by(options.size, line => line)
   order.sort_by_int(line => options[line].size)
-  prove order.all_distinct(line => line)
   prove every line in 0..options.size { order.has(line) }
 
   sorted = order.map(line => options[line])

@@ -69,6 +69,7 @@ fn keep_other_lines(edit draft: Draft, verse: [Line], index: Size) fails LineErr
       if at < other and at != index { slot == verse[at] } else { slot is none }
     }
 
+    // This is why the line that's named is the first one at fault.
     invariant can_keep(draft.vocabulary, draft.form, verse, index, other)
 
     if other != index and not draft.keep(other, line) {

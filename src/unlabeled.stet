@@ -12,14 +12,12 @@ import ./lines { Line }
 import ./reaching { Endings, any_ending, lists_endings }
 import ./refusals { can_fill_each }
 import ./rules {
-  can_end_in, end_word, has_label, has_own_end_words, has_own_end_words_if_it_can, is_wished_line,
-  is_wished_verse, meets, needs_own_end_word,
+  can_end_in, end_word, has_label, has_own_end_words, is_wished_verse, meets, needs_own_end_word,
 }
 import ./schemes { Pairing, Scheme, has_at_most, is_pairing }
 import ./spellings { Spelling, endings_spelled, spelling_number, spelling_of, spellings_of }
 import ./vocabularies { Vocabulary }
 import ./wishing { Wish }
-import ./words { Word }
 
 // By line: what it can end in, or none if it has a label.
 pub fn unlabeled_reaches(vocabulary: Vocabulary, form: [LineForm], wishes: [Wish]) -> List<Reach?> {
@@ -113,8 +111,6 @@ fn write_settled(edit draft: Draft, wishes: [Wish], reaches: [Reach?], draw: fn(
   claim adds_given_lines(old draft, draft, wishes, wishes.size)
 
   for index, wish in wishes {
-    invariant adds_given_lines(old draft, draft, wishes, index)
-
     reach = reaches[index] else continue
     if wish.fixes_words() and reach.only_word is not none {
       write_ending_in(edit draft, wishes, index, reach.endings, draw)
@@ -140,9 +136,6 @@ fn write_divisible(
 
   for index, wish in wishes {
     invariant adds_given_lines(old draft, draft, wishes, index)
-    invariant every earlier in 0..index {
-      draft.lines[earlier] is not none or wishes[earlier] is :open | :replace(_)
-    }
 
     reach = reaches[index] else continue
     if draft.lines[index] is not none or not wish.fixes_words() { continue }

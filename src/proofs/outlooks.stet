@@ -208,14 +208,6 @@ pub proof fn verse_leaves_rhymes(
   }
 
   ids = group.map(index => id_of(vocabulary, verse[index].words[verse[index].words.size - 1]))
-  prove every member, index in group {
-    ids[member] < vocabulary.words.size
-      and verse[index].words.last() == vocabulary.words[ids[member]]
-  }
-
-  prove every i, index in group {
-    every j, other in group { i == j or should_rhyme(form, index, other) }
-  }
 
   prove every i, id in ids {
     every j, other in ids {

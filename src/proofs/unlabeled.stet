@@ -165,12 +165,6 @@ proof fn line_has_a_spelling(
   }
 
   claim spellings.size > 0
-
-  prove every words: [Word] {
-    if is_wished_line(vocabulary, form, wish, words) {
-      spellings.has(spelling_number(vocabulary, words[words.size - 1]))
-    }
-  }
 }
 
 // A verse in which the lines have their own end words pairs each with a different option.
@@ -251,10 +245,4 @@ proof fn full_scheme_gives_own_end_words(
     prove needy.has(index)
     prove any _, holder in scheme.holders { holder == index }
   }
-}
-
-pub proof fn verse_has_own_end_words(draft: Draft, wishes: [Wish], verse: [Line]) {
-  require verse.size == draft.lines.size, every index, line in verse { draft.lines[index] == line }
-  require if leaves_own_end_words(draft, wishes) { ends_are_own(draft, wishes) }
-  claim has_own_end_words_if_it_can(draft.vocabulary, draft.form, wishes, verse)
 }
